@@ -1,0 +1,55 @@
+// All that a split depends on, once the table has been read and the questions answered.
+import ./groups { Link, find_groups, respects_all }
+
+// Times and gaps count in millionths, of a second or of whatever the time column counts. The limit
+// leaves room to add any two.
+pub const max_time = 4_000_000_000_000_000_000
+
+pub type Time = Int where -max_time <= it <= max_time
+pub type Gap = Int where 0 <= it <= max_time
+
+pub data Forecast { times: List<Time?>, gap: Gap }
+
+// Even with no gap, a training row has to come strictly before a test row.
+pub fn Forecast.least_lead(self) -> Int { max(@gap, 1) }
+
+// What's wrong with a row that can't go on either side.
+pub type Flaw = ragged | no_outcome | blank(column: Text)
+
+pub type Facts {
+  pub readonly flaws: List<Flaw?>,
+  pub readonly links: List<Link>,
+  pub readonly forecast: Forecast?,
+  // Each row's group, which is known by its first row. Flawed rows still link others together.
+  pub readonly groups: List<Size>,
+}
+  claim @groups.size == @flaws.size
+  claim every row, first in @groups { first <= row }
+  claim respects_all(@groups, @links)
+  claim if @forecast is some(forecast) { forecast.times.size == @flaws.size }
+
+pub fn Facts.new(
+  take flaws: List<Flaw?>,
+  take links: List<Link>,
+  take forecast: Forecast?,
+) -> Facts {
+  require links.all(link => link.codes.size == flaws.size)
+  require forecast is none or forecast?.times.size == flaws.size
+  claim result.flaws == flaws and result.links == links and result.forecast == forecast
+
+  groups = find_groups(flaws.size, links)
+  Facts { flaws, links, forecast, groups }
+}
+
+pub fn Facts.row_count(self) -> Size { @flaws.size }
+
+// A row's time, if this is a forecast and the row has one.
+pub fn Facts.time_of(self, row: Size) -> Time? {
+  forecast = try @forecast
+  forecast.times[row]
+}
+
+// Whether a row could go on some side.
+pub fn Facts.is_usable(self, row: Size) -> Bool {
+  @flaws[row] is none and (@forecast is none or @time_of(row) is not none)
+}

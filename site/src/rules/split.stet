@@ -1,0 +1,120 @@
+// Gives each row its fate. A search may propose whatever it likes, since no proposal can make a
+// Split that breaks the page's rules.
+import ./facts { Facts, Flaw, Time }
+import ./groups { Link, shares_code }
+
+pub type Reason =
+  | flawed(Flaw)
+  | no_time
+  | in_gap
+  // The row is from the training period, but its group is tested.
+  | early_in_test_group
+  // The row is from the test period, but its group is trained on.
+  | late_in_training_group
+
+pub type Fate = train | test | dropped(Reason)
+
+// The groups to test on. In a forecast, `cutoff` is when the test period starts.
+pub data Proposal { test_groups: Set<Size>, cutoff: Time = 0 }
+
+pub type Split {
+  pub readonly facts: Facts,
+  pub readonly cutoff: Time,
+  pub readonly fates: List<Fate>,
+}
+  // Every row has exactly one fate.
+  claim @fates.size == @facts.row_count()
+  // No group has rows on both sides.
+  claim every a, fate in @fates {
+    every b, other in @fates {
+      if fate is :train and other is :test { @facts.groups[a] != @facts.groups[b] }
+    }
+  }
+  // In a forecast, every training row precedes every test row, by at least the gap.
+  claim if @facts.forecast is some(forecast) {
+    every a, fate in @fates {
+      every b, other in @fates {
+        if fate is :train and other is :test {
+          forecast.times[a] is some(trained)
+            and forecast.times[b] is some(tested)
+            and trained < tested
+            and tested - trained >= forecast.gap
+        }
+      }
+    }
+  }
+  // A flawed row is dropped, and no row is dropped for a reason that isn't true of it.
+  claim every row, flaw in @facts.flaws {
+    if flaw is some(found) { @fates[row] == :dropped(:flawed(found)) }
+  }
+  claim every row, fate in @fates {
+    if fate is :dropped(reason) { is_true_of(reason, row, @facts, @cutoff) }
+  }
+
+spec fn is_true_of(reason: Reason, row: Size, facts: Facts, cutoff: Int) -> Bool {
+  if reason is :flawed(flaw) { return facts.flaws[row] == some(flaw) }
+  forecast = facts.forecast else return false
+  time = forecast.times[row] else return reason is :no_time
+  match reason {
+    :in_gap => cutoff - forecast.gap < time < cutoff
+    :early_in_test_group => time < cutoff and time <= cutoff - forecast.gap
+    :late_in_training_group => time >= cutoff
+    else => false
+  }
+}
+
+pub fn Split.new(take facts: Facts, proposal: Proposal) -> Split {
+  claim result.facts == facts and result.cutoff == proposal.cutoff
+  claim every row, fate in result.fates {
+    is_tested = proposal.test_groups.has(facts.groups[row])
+    match fate {
+      :test | :dropped(:early_in_test_group) => is_tested
+      :train | :dropped(:late_in_training_group) => not is_tested
+      else => true
+    }
+  }
+
+  fates = List.filled_by(facts.row_count(), row => fate_of(Size(row), facts, proposal))
+  Split { facts, cutoff: proposal.cutoff, fates }
+}
+
+fn fate_of(row: Size, facts: Facts, proposal: Proposal) -> Fate {
+  if facts.flaws[row] is some(flaw) { return :dropped(:flawed(flaw)) }
+  is_tested = proposal.test_groups.has(facts.groups[row])
+  forecast = facts.forecast else return if is_tested { :test } else { :train }
+  time = forecast.times[row] else return :dropped(:no_time)
+  if time >= proposal.cutoff {
+    if is_tested { :test } else { :dropped(:late_in_training_group) }
+  } else if time <= proposal.cutoff - forecast.least_lead() {
+    if is_tested { :dropped(:early_in_test_group) } else { :train }
+  } else {
+    :dropped(:in_gap)
+  }
+}
+
+pub fn Split.count(self, wanted: Fate) -> Size { @fates.count(fate => fate == wanted) }
+
+pub fn Split.dropped_count(self) -> Size { @fates.count(fate => fate is :dropped(_)) }
+
+// Whether each of these rows is linked directly to the next.
+spec fn is_chain(rows: [Size], facts: Facts) -> Bool {
+  (every row in rows { row < facts.row_count() })
+    and (every at in 1..rows.size {
+      any link in facts.links { shares_code(link, rows[at - 1], rows[at]) }
+    })
+}
+
+proof fn chain_stays_in_group(rows: [Size], facts: Facts) {
+  require is_chain(rows, facts)
+  claim every at in 0..rows.size { facts.groups[rows[at]] == facts.groups[rows[0]] }
+}
+
+// No chain of links leads from a training row to a test row, even by way of rows that were dropped.
+pub proof fn no_chain_crosses(split: Split, rows: [Size]) {
+  require is_chain(rows, split.facts)
+  claim every a in rows {
+    every b in rows { not (split.fates[a] is :train and split.fates[b] is :test) }
+  }
+
+  chain_stays_in_group(rows, split.facts)
+}

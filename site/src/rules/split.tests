@@ -1,0 +1,31 @@
+import ./facts { Forecast }
+
+fn facts_of(codes: List<Size?>, forecast: Forecast? = none) -> Facts {
+  Facts(codes.map(_ => none), [Link { name: "site", codes }], forecast)
+}
+
+test "a group goes to one side, whole" {
+  split = Split(facts_of([1, 2, 1, 3]), Proposal { test_groups: Set.of([0]) })
+  expect split.fates == [:test, :train, :test, :train]
+}
+
+test "a dropped row still links the rows on either side of it" {
+  patients = Link { name: "patient", codes: [1, 1, 2, 3] }
+  devices = Link { name: "device", codes: [7, 8, 8, 9] }
+  facts = Facts([none, :no_outcome, none, none], [patients, devices], none)
+  split = Split(facts, Proposal { test_groups: Set.of([0]) })
+  expect split.fates == [:test, :dropped(:flawed(:no_outcome)), :test, :train]
+}
+
+test "a forecast keeps a row that's exactly the gap before the cutoff, and drops a later one" {
+  facts = facts_of([1, 2, 3, 4], Forecast { times: [10, 8, 7, none], gap: 3 })
+  split = Split(facts, Proposal { test_groups: Set.of([0]), cutoff: 10 })
+  expect split.fates == [:test, :dropped(:in_gap), :train, :dropped(:no_time)]
+}
+
+test "a group that spans the cutoff loses the rows from the other period" {
+  facts = facts_of([1, 1, 2, 2], Forecast { times: [1, 9, 1, 9], gap: 0 })
+  split = Split(facts, Proposal { test_groups: Set.of([0]), cutoff: 9 })
+  expect split.fates
+    == [:dropped(:early_in_test_group), :test, :train, :dropped(:late_in_training_group)]
+}
