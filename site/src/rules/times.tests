@@ -1,0 +1,74 @@
+fn shown(cell: Str, order: DayOrder = :day_first) -> Text? {
+  show_stamp(try (try read_stamp(cell, order)).time())
+}
+
+test "a date reads the same however it's written" {
+  cell = each(
+    "2026-03-05",
+    "2026/3/5",
+    " 20260305 ",
+    "5 Mar 2026",
+    "05-MAR-26",
+    "March 5, 2026",
+    "5/3/2026",
+    "5/3/26",
+    "05.03.2026",
+    "2026-03-05T00:00:00Z",
+    "5 Mar 2026 12:00 AM",
+  )
+  expect shown(cell) == "2026-03-05"
+}
+
+expect shown("5/3/2026", order: :month_first) == "2026-05-03"
+expect shown("June 5, 2026") == "2026-06-05"
+expect shown("2026-03") == "2026-03-01" and shown("Sept 2026") == "2026-09-01"
+expect shown("31/12/69") == "1969-12-31"
+
+test "a time of day is brought to UTC" {
+  expect shown("2026-03-05 9:30") == "2026-03-05 09:30"
+  expect shown("2026-03-05T01:00:05.25+02:00") == "2026-03-04 23:00:05.25"
+  expect shown("2026-03-05 22:00:00 -0330") == "2026-03-06 01:30"
+  expect shown("5/3/2026 12:15 pm") == "2026-03-05 12:15"
+  expect shown("5/3/2026 1:15:00 PM") == "2026-03-05 13:15"
+}
+
+test "what isn't plainly a date is refused" {
+  cell = each(
+    "",
+    "soon",
+    "2026",
+    "2026.05",
+    "2026-02-30",
+    "13/13/2026",
+    "24-03-01",
+    "1.10.12",
+    "12:30",
+    "2026-03-05 25:00",
+    "2026-03-05 10:00 EST",
+    "12345678",
+    "P-10-2026",
+  )
+  expect shown(cell) is none
+}
+
+test "a number is read exactly" {
+  expect read_number("12") == 12_000_000 and read_number(" -0.5") == -500_000
+  expect read_number(".25") == 250_000 and read_number("0.30000000000000004") == 300_000
+  expect read_number(each("", ".", "-", "1,5", "1e3", "--1", "1.2.3", "99999999999999999")) is none
+}
+
+test "a number reads back as it's shown" (time: Time) {
+  expect read_number(show_number(time)) == time
+}
+
+test "a moment reads back as it's shown" (date: Date, seconds: u16, fraction: u16) {
+  time = Int(date.day_number()) * day + Int(seconds) * unit + fraction
+  expect read_stamp(show_stamp(time), :month_first)?.time() == time
+}
+
+test "no text makes a reader panic" (before: Text, after: Text) {
+  _ = read_number(before)
+  _ = shown("{before}:{after}")
+  _ = shown("2026-03-05 {before}:{after}")
+  _ = shown(before)
+}
