@@ -1,0 +1,128 @@
+// One column of the table: what kind of thing it holds, and which of its cells are the same.
+import unicode
+import ./coding { Value, encode, tally }
+import ./times { DayOrder, read_stamp }
+
+const blank_words: List<Text> = ["", "na", "n/a", "#n/a", "nan", "null", "?"]
+
+// A column of dates or numbers may have a few cells that are neither.
+const least_percent_readable = 80
+
+pub type Kind = words | numbers | dates
+
+pub type Column {
+  pub readonly name: Text,
+  pub readonly cells: List<Text>,
+  pub readonly kind: Kind,
+  // Rows with the same code hold the same value. In a column of dates, that's the same day.
+  pub readonly codes: List<Size?>,
+  pub readonly values: List<Value>,
+}
+  claim @codes.size == @cells.size
+  claim every a, cell in @cells {
+    every b, other in @cells {
+      if cell == other { @codes[a] == @codes[b] }
+    }
+  }
+
+pub fn Column.new(take name: Text, take cells: List<Text>) -> Column {
+  claim result.cells == cells
+
+  kind = kind_of(cells)
+  order = if kind is :dates { likely_order(cells) } else { :day_first }
+  codes =
+    encode(cells.map(cell => if kind is :dates { day_key(cell, order) } else { key_of(cell) }))
+  Column { name, kind, values: tally(codes), codes, cells }
+}
+
+// What a cell is compared by, or none if it's blank. Case and stray spaces don't count, and nor
+// does the ".0" that some tools put after a whole number.
+pub fn key_of(cell: Str) -> Text? {
+  key = unicode.name_key(cell)
+  if blank_words.has(key) { return none }
+  if key.strip_suffix(".0") is some(whole) and whole.to_int() is not none { return whole }
+  key
+}
+
+fn day_key(cell: Str, order: DayOrder) -> Text? {
+  stamp = read_stamp(cell, order) else return key_of(cell)
+  "{stamp.date}"
+}
+
+// Reads a measurement, in which a comma may mark either thousands or decimals.
+pub fn read_amount(cell: Str) -> F64? {
+  text = cell.trim()
+  marks_thousands = text.has('.') or text.cut_last(',').1?.size == 3
+  amount = try text.replace(",", if marks_thousands { "" } else { "." }).to_float()
+  if amount.is_finite() { amount } else { none }
+}
+
+fn kind_of(cells: [Text]) -> Kind {
+  filled = sample(cells).filter(cell => key_of(cell) is not none)
+  needed = max(1, (filled.size * least_percent_readable).ceil_div(100))
+  if DayOrder.all.any(order => readable_count(filled, order) >= needed) { return :dates }
+  if filled.count(cell => read_amount(cell) is not none) >= needed { :numbers } else { :words }
+}
+
+// A few hundred cells that aren't empty, from all through the column.
+fn sample(cells: [Text]) -> List<Text> {
+  filled = cells.filter(cell => not cell.is_empty())
+  step = max(1, filled.size / 300)
+  List.filled_by(filled.size / step, at => filled[at * step])
+}
+
+fn readable_count(cells: [Text], order: DayOrder) -> Size {
+  cells.count(cell => read_stamp(cell, order) is not none)
+}
+
+// The order of day and month in which more of these dates make sense.
+pub fn likely_order(cells: [Text]) -> DayOrder {
+  unread = cells.filter(cell => read_stamp(cell, :day_first) is none)
+  if unread.is_empty() { return :day_first }
+  if readable_count(cells, :month_first) > cells.size - unread.size {
+    :month_first
+  } else {
+    :day_first
+  }
+}
+
+pub fn Column.repeats(self) -> Bool { @values.any(value => value.row_count > 1) }
+
+pub fn Column.blank_count(self) -> Size { @codes.count(code => code is none) }
+
+// A value as the table first spells it.
+pub fn Column.label(self, value: Value) -> Text { @cells[value.first_row].trim() }
+
+// The most common values first.
+pub fn Column.commonest(self, count: Size) -> List<Value> {
+  var values = @values.sorted_by(value => -Int(value.row_count))
+  values.truncate(count)
+  values
+}
+
+// Whether the column only gives each row a name or a number of its own, like a file name.
+pub fn Column.is_identifier(self) -> Bool {
+  if @values.size < @cells.size { return false }
+  match @kind {
+    :words => @cells.all(cell => not cell.trim().has(' '))
+    :numbers => @name_has(["id", "index", "row", "no", "number"]) or @counts_up()
+    :dates => false
+  }
+}
+
+fn Column.counts_up(self) -> Bool {
+  numbers = @cells.filter_map(cell => cell.trim().parse_digits(10))
+  numbers.size == @cells.size and (numbers.max() else 0) - (numbers.min() else 0) < numbers.size
+}
+
+// Whether the column's name has one of these words, as both `site_id` and `siteID` have "id".
+pub fn Column.name_has(self, wanted: [Str]) -> Bool {
+  var spaced = "", follows_lower = false
+  for letter in @name.chars {
+    if follows_lower and unicode.is_upper(letter) { spaced.push(' ') }
+    spaced.push_char(if unicode.is_letter(letter) { unicode.lower_char(letter) } else { ' ' })
+    follows_lower = unicode.is_lower(letter)
+  }
+
+  spaced.words().list().any(word => wanted.has(word))
+}

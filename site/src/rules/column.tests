@@ -1,0 +1,43 @@
+fn column(cells: List<Text>, name: Str = "x") -> Column { Column(name, cells) }
+
+test "case, spaces and a trailing .0 don't make a new value" {
+  expect column(["Leeds", " leeds ", "LEEDS", "York"]).codes == [0, 0, 0, 1]
+  expect column(["7", "7.0", "70", "7.05"]).codes == [0, 0, 1, 2]
+}
+
+test "the usual ways to write a missing value are blank" {
+  found = column(["", "NA", "n/a", " ", "NaN", "null", "?", "none"])
+  expect found.blank_count() == 7 and not found.repeats()
+}
+
+test "times on the same day are the same value" {
+  found = column(["2026-03-05 09:00", "2026-03-06 09:00", "5 Mar 2026 17:30"])
+  expect found.kind is :dates and found.codes == [0, 1, 0]
+}
+
+test "a column's kind survives a few odd cells" {
+  expect column(["1", "2.5", "1,200", "3,5", "lost", ""]).kind is :numbers
+  expect column(["1", "two", "three"]).kind is :words
+  expect column(["", ""]).kind is :words
+}
+
+expect read_amount("1,200") == 1200.0 and read_amount("3,5") == 3.5
+expect read_amount("1,200.5") == 1200.5 and read_amount("inf") is none
+
+expect likely_order(["03/04/2026", "03/25/2026"]) is :month_first
+expect likely_order(["03/04/2026", "25/03/2026"]) is :day_first
+
+test "the commonest values come first, as they were first spelled" {
+  found = column(["a", " York", "york", "b", "b", "YORK"])
+  expect found.commonest(2).map(value => (found.label(value), value.row_count))
+    == [("York", 3), ("b", 2)]
+}
+
+test "an identifier is told from a measurement or a sentence" {
+  expect column(["a.jpg", "b.jpg"]).is_identifier()
+  expect column(["3", "1", "2"]).is_identifier()
+  expect column(["310", "122"], name: "sampleID").is_identifier()
+  expect not column(["310", "122"], name: "width").is_identifier()
+  expect not column(["too slow", "very good"]).is_identifier()
+  expect not column(["a.jpg", "a.jpg"]).is_identifier()
+}

@@ -1,0 +1,122 @@
+// Reads pasted text into columns, and finds the rows that are copies of each other.
+import csv
+import ./coding { encode }
+import ./column { Column, key_of }
+
+pub const max_rows = 50_000
+
+// With fewer columns than this to compare, rows match by chance too often to be called twins.
+const least_twin_columns = 3
+
+pub type Problem =
+  | empty
+  | one_column
+  | too_few_rows
+  | too_many_rows
+  | unreadable(line: Size, message: Text)
+
+pub fn Problem.message(self) -> Text {
+  match self {
+    :empty => "Paste a table first, or try one of the examples."
+    :one_column =>
+      "That has only one column. Separate the cells with commas, tabs, semicolons or bars."
+    :too_few_rows => "A split needs a row of column names and at least two rows under it."
+    :too_many_rows =>
+      "That has more than {max_rows.with_commas()} rows, which is this page's limit."
+    :unreadable(line, message) => "Line {line} can't be read: {message}."
+  }
+}
+
+pub type Dataset {
+  pub readonly columns: List<Column>,
+  // Whether each row has too few or too many cells, so that they may be under the wrong names.
+  pub readonly is_ragged: List<Bool>,
+  // Rows with the same code match in every column but the identifiers.
+  pub readonly twin_codes: List<Size?>,
+}
+  claim every column in @columns { column.cells.size == @is_ragged.size }
+
+pub fn Dataset.row_count(self) -> Size { @is_ragged.size }
+
+pub fn Dataset.names(self) -> List<Text> { @columns.map(column => column.name) }
+
+pub fn Dataset.row(self, row: Size) -> List<Text> { @columns.map(column => column.cells[row]) }
+
+pub fn Dataset.read(text: Str) -> Dataset fails Problem {
+  if text.is_blank() { fail Problem.empty }
+  separator = csv.guess_separator(text)
+  var rows = read_rows(text, separator)
+  if rows.is_empty() { fail Problem.empty }
+  names = distinct_names(rows.remove(0))
+  if names.size < 2 { fail Problem.one_column }
+  if rows.size < 2 { fail Problem.too_few_rows }
+
+  is_ragged = rows.map(row => row.size < names.size or has_spill(row, names.size))
+  var columns = List<Column>()
+  for at, name in names {
+    columns.push(Column(name, rows.map(row => cell_at(row, at, names.size, separator))))
+  }
+
+  Dataset { twin_codes: find_twins(columns, rows.size), columns, is_ragged }
+}
+
+fn read_rows(text: Str, separator: csv.Separator) -> List<List<Text>> fails Problem {
+  leniency = csv.Leniency { quotes: :allow_stray, trim_around_quotes: true }
+  repaired = csv.repair(text, separator, leniency: leniency)
+  var reader = csv.reader(repaired, separator), rows = List<List<Text>>()
+  loop {
+    has_row = reader.next() catch error {
+      fail Problem.unreadable(error.line, "{error.kind.message()}")
+    }
+
+    if not has_row { return rows }
+    if rows.size > max_rows { fail Problem.too_many_rows }
+    rows.push(reader.row)
+  }
+}
+
+fn has_spill(row: [Text], width: Size) -> Bool {
+  row.size > width and row[width..].any(cell => not cell.is_blank())
+}
+
+// A short row is filled out with blanks. A long one keeps its extra cells in its last column.
+fn cell_at(row: [Text], at: Size, width: Size, separator: csv.Separator) -> Text {
+  if at == width - 1 and has_spill(row, width) { return row[at..].join("{Char(separator)}") }
+  row.get(at) else ""
+}
+
+// Gives every column a name, and no two the same one.
+pub fn distinct_names(header: [Text]) -> List<Text> {
+  var names = List<Text>()
+  for at, cell in header {
+    wanted: Text = if cell.is_blank() { "column_{at + 1}" } else { cell.trim() }
+    var name = copy wanted, copies = 1
+    while names.has(name) {
+      copies += 1
+      name = "{wanted}_{copies}"
+    }
+
+    names.push(name)
+  }
+
+  names
+}
+
+fn find_twins(columns: [Column], row_count: Size) -> List<Size?> {
+  described = columns.filter(column => not column.is_identifier())
+  compared = if described.size >= least_twin_columns { described[..] } else { columns }
+  encode(List.filled_by(row_count, row => twin_key(compared, Size(row))))
+}
+
+fn twin_key(columns: [Column], row: Size) -> Text? {
+  if columns.all(column => column.codes[row] is none) { return none }
+  var key = ""
+  for column in columns {
+    key.add("{column.codes[row] else -1},")
+
+    // A date's code stands for its whole day, but twins have to match in their time of day too.
+    if column.kind is :dates { key.add("{key_of(column.cells[row]) else ""},") }
+  }
+
+  key
+}
