@@ -1,0 +1,75 @@
+// What it means for a split to be balanced, and whether whole groups can ever add up to one.
+
+// The share of the rows that she wants to test on.
+pub type Share = Int where 10 <= it <= 50
+
+// How many percentage points the test share may be off by, for all rows and for each outcome.
+pub const size_tolerance = 5
+pub const outcome_tolerance = 10
+
+// The fewest and the most test rows that count as balanced.
+pub data Window { low: Int, high: Int }
+
+// Rounds outward to whole rows, so that small tables aren't held to fractions of a row. Neither
+// side may be empty.
+pub fn window(total: Int, share: Share, tolerance: Int) -> Window {
+  Window {
+    low: max(1, total * (share - tolerance) / 100),
+    high: min(total - 1, (total * (share + tolerance)).ceil_div(100)),
+  }
+}
+
+pub fn Window.has(self, count: Int) -> Bool { @low <= count <= @high }
+
+// How many rows of one kind are on each side.
+pub data Sides { train: Int = 0, test: Int = 0 }
+
+pub fn Sides.total(self) -> Int { @train + @test }
+
+pub fn Sides.is_within(self, share: Share, tolerance: Int) -> Bool {
+  window(@total(), share, tolerance).has(@test)
+}
+
+pub fn add_up(outcomes: [Sides]) -> Sides {
+  Sides { train: outcomes.sum(sides => sides.train), test: outcomes.sum(sides => sides.test) }
+}
+
+pub fn is_balanced(outcomes: [Sides], share: Share) -> Bool {
+  add_up(outcomes).is_within(share, size_tolerance)
+    and outcomes.all(sides => sides.is_within(share, outcome_tolerance))
+}
+
+// Whether some of these sizes add up to between low and high, by trying every choice of them.
+spec fn some_add_up(sizes: [Size], low: Int, high: Int) -> Bool {
+  claim if result { low <= high and low <= sizes.sum() and high >= 0 }
+  claim if low <= 0 <= high { result }
+
+  if sizes.is_empty() { return low <= 0 <= high }
+  some_add_up(sizes[1..], low, high) or some_add_up(sizes[1..], low - sizes[0], high - sizes[0])
+}
+
+// Sizes that are no wider than the window can't step over it.
+proof fn small_steps_land(sizes: [Size], low: Int, high: Int) {
+  require low <= high and high >= 0 and low <= sizes.sum()
+  require every size in sizes { size <= high - low + 1 }
+  claim some_add_up(sizes, low, high)
+
+  if low > 0 {
+    small_steps_land(sizes[1..], low - sizes[0], high - sizes[0])
+  }
+}
+
+// Whether groups of these sizes can fill a window. With the largest first, only the few that are
+// wider than the window have to be tried both ways.
+pub fn can_fill(sizes: [Size], low: Int, high: Int) -> Bool {
+  claim result == some_add_up(sizes, low, high)
+
+  if low > high or high < 0 or low > sizes.sum() { return false }
+  if low <= 0 { return true }
+  if sizes.all(size => size <= high - low + 1) {
+    proof small_steps_land(sizes, low, high)
+    return true
+  }
+
+  can_fill(sizes[1..], low, high) or can_fill(sizes[1..], low - sizes[0], high - sizes[0])
+}

@@ -1,0 +1,131 @@
+// Looks for the groups to test on. Nothing here is trusted: the most that a mistake can do is make
+// a split less balanced than it could have been.
+import random { Rng }
+import ./balance { Share, Sides, add_up, is_balanced }
+
+// With no more groups than this to choose among, every choice is tried.
+pub const most_tried_in_full = 12
+
+const swaps_per_start = 1500
+
+// A group that could go on either side. For each outcome, it has the rows that it would bring to
+// training and those that it would bring to the test. The two differ only in a forecast.
+pub data Piece { group: Size, rows: List<Sides> }
+
+pub data Puzzle {
+  pieces: List<Piece>,
+  // For each outcome, the rows whose side is already decided.
+  settled: List<Sides>,
+  share: Share,
+  usable_rows: Int,
+  // What missing the balance costs, where dropping every row costs 1.
+  imbalance_cost: F64,
+}
+
+pub data Solution { test_groups: List<Size>, cost: F64 }
+
+// A choice of sides, with its running totals.
+data Trial { is_tested: List<Bool>, outcomes: List<Sides> }
+
+// `starts` is how many times to begin again from a random choice.
+pub fn solve(puzzle: Puzzle, starts: Int, edit rng: Rng) -> Solution {
+  if puzzle.pieces.size <= most_tried_in_full { return try_every_choice(puzzle, edit rng) }
+  var best = climb(puzzle, edit rng)
+  for _ in 1..starts {
+    found = climb(puzzle, edit rng)
+    if found.cost < best.cost { best = found }
+  }
+
+  best
+}
+
+fn try_every_choice(puzzle: Puzzle, edit rng: Rng) -> Solution {
+  var trial = puzzle.all_in_training()
+  var best = puzzle.solution(trial, puzzle.cost(trial))
+
+  // Flipping the piece at each number's lowest set bit visits every choice once.
+  for step in 1..1 << puzzle.pieces.size {
+    puzzle.flip(edit trial, Size(step.trailing_zeros()))
+
+    // A little noise lets another draw pick another of the balanced choices.
+    noise = if is_balanced(trial.outcomes, puzzle.share) { 0.04 * rng.float() } else { 0.0 }
+    cost = puzzle.cost(trial) + noise
+    if cost < best.cost { best = puzzle.solution(trial, cost) }
+  }
+
+  best
+}
+
+// Starts at random, so that the test groups are a fair sample, and keeps each change that helps.
+fn climb(puzzle: Puzzle, edit rng: Rng) -> Solution {
+  var trial = puzzle.all_in_training()
+  var order = List.filled_by(puzzle.pieces.size, at => Size(at))
+  rng.shuffle(edit order)
+  for piece in order {
+    if rng.below(100) < puzzle.share { puzzle.flip(edit trial, piece) }
+  }
+
+  var cost = puzzle.cost(trial)
+  for piece in order { puzzle.keep_if_better(edit trial, edit cost, [piece]) }
+  for _ in 0..swaps_per_start {
+    moved = List.filled_by(rng.below(3) + 1, _ => order[rng.below(order.size)])
+    puzzle.keep_if_better(edit trial, edit cost, moved)
+  }
+
+  puzzle.solution(trial, cost)
+}
+
+fn Puzzle.keep_if_better(self, edit trial: Trial, edit cost: F64, moved: [Size]) {
+  for piece in moved { @flip(edit trial, piece) }
+  new_cost = @cost(trial)
+  if new_cost < cost {
+    cost = new_cost
+  } else {
+    for piece in moved { @flip(edit trial, piece) }
+  }
+}
+
+fn Puzzle.all_in_training(self) -> Trial {
+  var outcomes = copy @settled
+  for piece in @pieces {
+    for outcome, rows in piece.rows { outcomes[outcome].train += rows.train }
+  }
+
+  Trial { is_tested: List.filled(@pieces.size, false), outcomes }
+}
+
+fn Puzzle.flip(self, edit trial: Trial, piece: Size) {
+  trial.is_tested[piece] = not trial.is_tested[piece]
+  toward_test = if trial.is_tested[piece] { 1 } else { -1 }
+  for outcome, rows in @pieces[piece].rows {
+    trial.outcomes[outcome].test += toward_test * rows.test
+    trial.outcomes[outcome].train -= toward_test * rows.train
+  }
+}
+
+// An empty side is worst of all. After that come imbalance, distance from the share, and lost rows.
+fn Puzzle.cost(self, trial: Trial) -> F64 {
+  all = add_up(trial.outcomes)
+  if all.train == 0 or all.test == 0 { return 1000.0 }
+  imbalance = if is_balanced(trial.outcomes, @share) { 0.0 } else { @imbalance_cost }
+  outcome_miss = trial.outcomes.sum(sides => @miss(sides)) / F64(trial.outcomes.size)
+  lost = F64(@usable_rows - all.total()) / F64(@usable_rows)
+  imbalance + 3.0 * @miss(all) + outcome_miss + lost
+}
+
+// How far these rows' test share is from the one that she wants. It grows faster as it gets
+// larger, so that one outcome isn't sacrificed for the others.
+fn Puzzle.miss(self, sides: Sides) -> F64 {
+  if sides.total() == 0 { return 1.0 }
+  distance = (F64(sides.test) / F64(sides.total()) - F64(@share) / 100.0).abs()
+  distance + 4.0 * distance * distance
+}
+
+fn Puzzle.solution(self, trial: Trial, cost: F64) -> Solution {
+  var test_groups = List<Size>()
+  for at, piece in @pieces {
+    if trial.is_tested[at] { test_groups.push(piece.group) }
+  }
+
+  Solution { test_groups, cost }
+}
