@@ -26,6 +26,11 @@ pub data Sides { train: Int = 0, test: Int = 0 }
 
 pub fn Sides.total(self) -> Int { @train + @test }
 
+pub fn Sides.add(edit self, other: Sides) {
+  @train += other.train
+  @test += other.test
+}
+
 pub fn Sides.is_within(self, share: Share, tolerance: Int) -> Bool {
   window(@total(), share, tolerance).has(@test)
 }

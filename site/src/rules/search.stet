@@ -46,14 +46,18 @@ fn try_every_choice(puzzle: Puzzle, edit rng: Rng) -> Solution {
   // Flipping the piece at each number's lowest set bit visits every choice once.
   for step in 1..1 << puzzle.pieces.size {
     puzzle.flip(edit trial, Size(step.trailing_zeros()))
-
-    // A little noise lets another draw pick another of the balanced choices.
-    noise = if is_balanced(trial.outcomes, puzzle.share) { 0.04 * rng.float() } else { 0.0 }
-    cost = puzzle.cost(trial) + noise
+    cost = puzzle.cost(trial) + puzzle.leeway(trial) * rng.float()
     if cost < best.cost { best = puzzle.solution(trial, cost) }
   }
 
   best
+}
+
+// How much noise to add to a cost, so that another draw can pick another balanced choice. Where
+// rows are at stake, it only breaks ties.
+fn Puzzle.leeway(self, trial: Trial) -> F64 {
+  keeps_every_row = add_up(trial.outcomes).total() == @usable_rows
+  if keeps_every_row and is_balanced(trial.outcomes, @share) { 0.04 } else { 0.000_001 }
 }
 
 // Starts at random, so that the test groups are a fair sample, and keeps each change that helps.

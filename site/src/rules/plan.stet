@@ -1,0 +1,125 @@
+// Turns the facts into puzzles for the search, and proposes the best answer to them.
+import random { Rng }
+import ./balance { Share, Sides }
+import ./facts { Facts, Forecast, Time }
+import ./search { Piece, Puzzle, solve }
+import ./split { Proposal }
+import ./strata { Strata }
+
+// `draw` seeds the choice among equally good splits, so the same goal always gives the same one.
+pub data Goal { strata: Strata, share: Share, draw: Int }
+
+data Scored { proposal: Proposal, cost: F64 }
+
+pub fn propose(facts: Facts, goal: Goal) -> Proposal {
+  var rng = random.new(goal.draw)
+  if facts.forecast is some(forecast) { return propose_forecast(facts, forecast, goal, edit rng) }
+
+  // Balance comes before all else, since no rows are lost in seeking it.
+  puzzle = puzzle_for(facts, goal, 100.0, _ => Sides { train: 1, test: 1 })
+  starts = (4000 / max(1, puzzle.pieces.size)).clamp(1, 24)
+  Proposal { test_groups: Set.of(solve(puzzle, starts, edit rng).test_groups) }
+}
+
+// Tries cutoffs all through the rows, fewer for a large table, and then looks closely near the
+// best.
+fn propose_forecast(facts: Facts, forecast: Forecast, goal: Goal, edit rng: Rng) -> Proposal {
+  rows = dated_rows(facts)
+  if rows.is_empty() { return Proposal { test_groups: Set() } }
+  steps = (200_000 / rows.size).clamp(15, 60)
+  coarse = List.filled_by(steps, at => rows[rows.size * at / steps].time) + last_resorts(rows)
+  rough = best_of(coarse, facts, forecast, goal, edit rng)
+  near = rows.partition_point(row => row.time < rough.proposal.cutoff)
+  fine = List.filled_by(9, at => {
+    rows[(near + rows.size * (at - 4) / (5 * steps)).clamp(0, rows.size - 1)].time
+  })
+
+  refined = best_of(fine, facts, forecast, goal, edit rng)
+  if refined.cost < rough.cost { refined.proposal } else { rough.proposal }
+}
+
+pub data DatedRow { time: Time, group: Size }
+
+// The usable rows of a forecast, from the earliest.
+pub fn dated_rows(facts: Facts) -> List<DatedRow> {
+  var rows = List<DatedRow>()
+  for row, group in facts.groups {
+    if facts.is_usable(row) and facts.time_of(row) is some(time) {
+      rows.push(DatedRow { time, group })
+    }
+  }
+
+  rows.sorted_by(row => row.time)
+}
+
+// If any cutoff leaves rows on both sides, one of these does. They're the latest time of all, and
+// the latest outside the group that starts first.
+fn last_resorts(rows: [DatedRow]) -> List<Time> {
+  [rows.last(), rows.last_where(row => row.group != rows[0].group)].filter_map(row => row?.time)
+}
+
+fn best_of(cutoffs: [Time], facts: Facts, forecast: Forecast, goal: Goal, edit rng: Rng) -> Scored {
+  var tried = List<Scored>()
+  for cutoff in Set.of(cutoffs) { tried.push(cut_at(cutoff, facts, forecast, goal, edit rng)) }
+  tried.sort_with((a, b) => a.cost < b.cost)
+  tried.remove(0)
+}
+
+fn cut_at(cutoff: Time, facts: Facts, forecast: Forecast, goal: Goal, edit rng: Rng) -> Scored {
+  last_training_time = cutoff - forecast.least_lead()
+
+  // Balance is worth losing up to a sixth of the rows for.
+  var puzzle = puzzle_for(facts, goal, 1.0 / 6.0, row => {
+    time = forecast.times[row] else panic("a usable row has a time")
+    Sides {
+      train: if time <= last_training_time { 1 } else { 0 },
+      test: if time >= cutoff { 1 } else { 0 },
+    }
+  })
+
+  var test_groups = settle(edit puzzle)
+  solution = solve(puzzle, 2, edit rng)
+  test_groups.extend(solution.test_groups)
+  Scored { proposal: Proposal { test_groups: Set.of(test_groups), cutoff }, cost: solution.cost }
+}
+
+// `sides_of` says which sides a usable row could count on.
+fn puzzle_for(
+  facts: Facts,
+  goal: Goal,
+  imbalance_cost: F64,
+  sides_of: fn(Size) -> Sides,
+) -> Puzzle {
+  no_rows = List.filled(goal.strata.labels.size, Sides {})
+  var pieces = List<Piece>(), piece_of = List<Size?>.filled(facts.row_count(), none)
+  for row, group in facts.groups {
+    outcome = goal.strata.of_row[row] else continue
+    at = piece_of[group] else pieces.size
+    if at == pieces.size {
+      piece_of[group] = at
+      pieces.push(Piece { group, rows: no_rows })
+    }
+
+    pieces[at].rows[outcome].add(sides_of(row))
+  }
+
+  usable_rows = goal.strata.usable_count()
+  Puzzle { pieces, settled: no_rows, share: goal.share, usable_rows, imbalance_cost }
+}
+
+// A group that lies in just one period has only one side worth going to. This takes those out of
+// the puzzle, and returns the ones that go to the test.
+fn settle(edit puzzle: Puzzle) -> List<Size> {
+  var test_groups = List<Size>()
+  for piece in take replace(edit puzzle.pieces, []) {
+    could_test = piece.rows.any(sides => sides.test > 0)
+    if could_test and piece.rows.any(sides => sides.train > 0) {
+      puzzle.pieces.push(piece)
+    } else {
+      for outcome, sides in piece.rows { puzzle.settled[outcome].add(sides) }
+      if could_test { test_groups.push(piece.group) }
+    }
+  }
+
+  test_groups
+}

@@ -1,0 +1,26 @@
+fn strata_of(cells: List<Text>) -> Strata { stratify(Column("y", cells), cells.map(_ => true)) }
+
+test "with no outcome, the usable rows are all alike" {
+  expect stratify(none, [true, false]) == Strata { labels: ["All rows"], of_row: [0, none] }
+}
+
+test "outcomes are listed from the commonest, without those that only dropped rows have" {
+  found = stratify(Column("y", ["ill", "well", "Well", "lost"]), [true, true, true, false])
+  expect found == Strata { labels: ["well", "ill"], of_row: [1, 0, 0, none] }
+}
+
+test "a number with many values is cut at its quartiles" {
+  found = strata_of(List.filled_by(16, at => "{16 - at}"))
+  expect found.labels == ["1 to 4", "5 to 8", "9 to 12", "13 to 16"] and found.are_bands
+  expect found.of_row[0] == 3 and found.of_row[12] == 0 and found.of_row[11] == 1
+}
+
+test "equal numbers share a band, and a word has one of its own" {
+  found = strata_of(List.filled(20, "0") + List.filled_by(12, at => "{at + 1}") + ["lots"])
+  expect found.labels == ["0", "1 to 4", "5 to 12", "not a number"]
+}
+
+test "the rarest of many outcomes are pooled" {
+  found = strata_of(List.filled_by(14, at => "kind {at}") + ["kind 13"])
+  expect found.labels.size == 12 and found.labels[..2] == ["everything else", "kind 13"]
+}

@@ -1,0 +1,107 @@
+import random
+import ./balance { Share }
+import ./column { Column }
+import ./facts { Forecast, Gap }
+import ./groups { Link }
+import ./plan { propose }
+import ./split { Fate }
+import ./strata { stratify }
+
+type Few = Int where 0 <= it <= 7
+data Row { site: Size, is_ill: Bool = false, time: Int = 0 }
+
+fn advise(rows: [Row], share: Share = 20, gap: Gap? = none) -> (Split, Goal) {
+  link = Link { name: "site", codes: rows.map(row => row.site) }
+  forecast = gap.map(it => Forecast { times: rows.map(row => row.time), gap: it })
+  facts = Facts(rows.map(_ => none), [link], forecast)
+  outcome = Column("y", rows.map(row => if row.is_ill { "ill" } else { "well" }))
+  goal = Goal { strata: stratify(outcome, rows.map(_ => true)), share, draw: 1 }
+  (Split(facts, propose(facts, goal)), goal)
+}
+
+fn verdict_on(rows: [Row], gap: Gap? = none) -> Verdict {
+  (split, goal) = advise(rows, gap: gap)
+  judge(split, goal)
+}
+
+// Each site is given as its numbers of well and ill rows.
+fn sites(counts: [(Int, Int)]) -> List<Row> {
+  var rows = List<Row>()
+  for site, (well, ill) in counts {
+    for at in 0..well + ill { rows.push(Row { site, is_ill: at >= well }) }
+  }
+
+  rows
+}
+
+test "each thing that stands in the way of balance is named" {
+  expect verdict_on(sites([(40, 40), (10, 10)])) is :balanced
+  expect verdict_on(sites([(9, 9)])) == :no_split(:one_group)
+  expect verdict_on(sites([(25, 25), (25, 25)]))
+    == :unbalanced(:sizes(Window { low: 15, high: 25 }))
+  expect verdict_on(sites([(70, 10), (20, 0)])) == :unbalanced(:outcome("ill", 10, 1))
+  expect verdict_on(sites([(24, 0), (60, 2), (50, 8)])) == :unbalanced(:combination)
+}
+
+// Tries every choice of sites, and shares no arithmetic with the code that it checks.
+fn could_balance(counts: [(Int, Int)], share: Int) -> Bool {
+  for choice in 0..1 << counts.size {
+    var well = 0, ill = 0
+    for site, count in counts {
+      if (choice >> site) & 1 == 1 { (well, ill) = (well + count.0, ill + count.1) }
+    }
+
+    (all_well, all_ill) = (counts.sum(count => count.0), counts.sum(count => count.1))
+    if is_near(well + ill, all_well + all_ill, share, 5)
+        and (all_well == 0 or is_near(well, all_well, share, 10))
+        and (all_ill == 0 or is_near(ill, all_ill, share, 10)) {
+      return true
+    }
+  }
+
+  false
+}
+
+fn is_near(tested: Int, total: Int, share: Int, points: Int) -> Bool {
+  0 < tested < total
+    and (tested + 1) * 100 > total * (share - points)
+    and (tested - 1) * 100 < total * (share + points)
+}
+
+test "with few groups, a split is balanced exactly when one can be" (
+  groups: [(Few, Few); 7],
+  share: Share,
+) {
+  counts = groups.map(((well, ill)) => (well * well, Int(ill)))
+  (split, goal) = advise(sites(counts), share: share)
+  expect (judge(split, goal) is :balanced) == could_balance(counts, share)
+  expect judge(split, goal) is not :not_found
+}
+
+test "with more groups than are tried in full, the search still finds balance where there is one" {
+  var rng = random.new(each(0..12))
+  counts =
+    List.filled_by(13, _ => (1 << rng.below(7), if rng.chance(0.3) { rng.below(12) } else { 0 }))
+  expect (verdict_on(sites(counts)) is :balanced) == could_balance(counts, 20)
+}
+
+test "a forecast has rows on both sides whenever it could" (found: List<(Few, Few)>, gap: Few) {
+  rows = found.map(((site, time)) => Row { site: site % 3, time })
+  is_possible = rows.any(a => rows.any(b => a.site != b.site and b.time - a.time >= max(gap, 1)))
+  expect (verdict_on(rows, gap: gap) is not :no_split(_)) == is_possible
+}
+
+test "a forecast of unrelated rows tests on the last of them, and loses only the gap" {
+  (split, _) = advise(List.filled_by(105, at => Row { site: Size(at), time: at }), gap: 6)
+  expect split.fates
+    == List.filled(80, Fate.train)
+      + List.filled(5, Fate.dropped(:in_gap))
+      + List.filled(20, Fate.test)
+}
+
+test "a forecast for new sites keeps as many rows as it can" {
+  // Testing a third of the sites in the last third of the time is the best that can be done.
+  rows = List.filled_by(9 * 30, at => Row { site: Size(at % 9), time: at / 9 })
+  (split, goal) = advise(rows, gap: 0)
+  expect judge(split, goal) is :balanced and split.count(:train) + split.count(:test) >= 150
+}
