@@ -14,7 +14,7 @@ pub data Forecast { times: List<Time?>, gap: Gap }
 pub fn Forecast.least_lead(self) -> Int { max(@gap, 1) }
 
 // What's wrong with a row that can't go on either side.
-pub type Flaw = ragged | no_outcome | blank(column: Text)
+pub type Flaw = ragged | no_outcome | blank(column: Size)
 
 pub type Facts {
   pub readonly flaws: List<Flaw?>,

@@ -1,0 +1,122 @@
+// Goes from a table and her answers to a split, and claims the rules in terms of those two.
+import ./answers { Answers, Blanks }
+import ./balance { Share }
+import ./column { Column }
+import ./dataset { Dataset }
+import ./facts { Facts, Flaw, Forecast }
+import ./groups { Link }
+import ./interview { columns_with_blanks }
+import ./plan { Goal, propose }
+import ./split { Fate, Split }
+import ./strata { stratify }
+import ./verdict { Verdict, judge }
+
+pub data Advice { split: Split, goal: Goal, verdict: Verdict }
+
+// Whether no training row has the same code as a test row.
+spec fn keeps_together(fates: [Fate], codes: [Size?]) -> Bool {
+  every a, fate in fates {
+    every b, other in fates {
+      if fate is :train and other is :test and codes.get(a) is some(some(code)) {
+        codes.get(b) != some(some(code))
+      }
+    }
+  }
+}
+
+pub fn advise(dataset: Dataset, answers: Answers, share: Share) -> Advice {
+  claim result.split.fates.size == dataset.row_count()
+  claim every at, column in dataset.columns {
+    if answers.links_by(at) { keeps_together(result.split.fates, column.codes) }
+  }
+
+  claim if answers.links_twins == true { keeps_together(result.split.fates, dataset.twin_codes) }
+  claim if answers.purpose == :forecast and answers.timing is some(timing) {
+    cells = dataset.columns[timing.column].cells
+    every a, fate in result.split.fates {
+      every b, other in result.split.fates {
+        if fate is :train and other is :test {
+          timing.read(cells[a]) is some(trained)
+            and timing.read(cells[b]) is some(tested)
+            and trained < tested
+            and tested - trained >= timing.gap
+        }
+      }
+    }
+  }
+
+  facts =
+    Facts(flaws_of(dataset, answers), links_of(dataset, answers), forecast_of(dataset, answers))
+  is_usable = List.filled_by(facts.row_count(), row => facts.is_usable(Size(row)))
+  outcome = answers.outcome_column().map(at => copy dataset.columns[at])
+  goal = Goal { strata: stratify(outcome, is_usable), share, draw: answers.draw }
+  proposal = propose(facts, goal)
+  split = Split(facts, proposal)
+  Advice { verdict: judge(split, goal), split, goal }
+}
+
+// Whether a link joins at least the rows that have the same code.
+spec fn covers(link: Link, codes: [Size?]) -> Bool {
+  every row, code in codes {
+    if code is not none { link.codes.get(row) == some(code) }
+  }
+}
+
+pub fn links_of(dataset: Dataset, answers: Answers) -> List<Link> {
+  claim every at, column in dataset.columns {
+    if answers.links_by(at) {
+      any link in result { covers(link, column.codes) }
+    }
+  }
+
+  claim if answers.links_twins == true {
+    any link in result { covers(link, dataset.twin_codes) }
+  }
+
+  var links = List<Link>()
+  for at, column in dataset.columns {
+    invariant every done in 0..at {
+      if answers.links_by(done) {
+        any link in links { covers(link, dataset.columns[done].codes) }
+      }
+    }
+
+    if answers.links_by(at) { links.push(link_for(at, column, answers.blanks)) }
+  }
+
+  if answers.links_twins == true { links.push(Link { column: none, codes: dataset.twin_codes }) }
+  links
+}
+
+fn link_for(at: Size, column: Column, blanks: Blanks?) -> Link {
+  claim covers(result, column.codes)
+
+  code_for_blanks: Size? = if blanks == :alike { column.values.size } else { none }
+  Link {
+    column: at,
+    codes: column.codes.map(code => if code is none { code_for_blanks } else { code }),
+  }
+}
+
+fn flaws_of(dataset: Dataset, answers: Answers) -> List<Flaw?> {
+  claim result.size == dataset.row_count()
+
+  needed = if answers.blanks == :drop { columns_with_blanks(dataset, answers) } else { [] }
+  List.filled_by(
+    dataset.row_count(),
+    row => flaw_of(Size(row), dataset, answers.outcome_column(), needed),
+  )
+}
+
+// `needed` has the linking columns in which a row may not be blank.
+fn flaw_of(row: Size, dataset: Dataset, outcome: Size?, needed: [Size]) -> Flaw? {
+  if dataset.is_ragged[row] { return :ragged }
+  if outcome is some(at) and dataset.columns[at].codes[row] is none { return :no_outcome }
+  :blank(try needed.first_where(at => dataset.columns[at].codes[row] is none))
+}
+
+fn forecast_of(dataset: Dataset, answers: Answers) -> Forecast? {
+  timing = try answers.forecast_timing()
+  times = dataset.columns[timing.column].cells.map(cell => timing.read(cell))
+  Forecast { times, gap: timing.gap }
+}

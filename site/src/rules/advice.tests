@@ -1,0 +1,97 @@
+import ./answers { Novelty, Timing, gap_of }
+
+fn answering(novelty: [(Size, Novelty)], blanks: Blanks? = none) -> Answers {
+  Answers { purpose: :new_cases, novelty: Map.of(novelty, pair => pair), blanks }
+}
+
+const gappy = "site,y\na,1\n,0\nNA,1\nb,\nb,0\nc,1,extra"
+
+test "each flawed row is dropped for its own reason" {
+  answers = Answers { ..answering([(0, :new)], blanks: :drop), outcome: :column(1) }
+  fates = advise(Dataset.read(gappy), answers, 50).split.fates
+  expect fates[1] == :dropped(:flawed(:blank(0))) and fates[2] == fates[1]
+  expect fates[3] == :dropped(:flawed(:no_outcome)) and fates[5] == :dropped(:flawed(:ragged))
+  expect fates.count(fate => fate is :dropped(_)) == 4
+}
+
+test "blanks can be kept, either apart or as one value" {
+  apart = advise(Dataset.read(gappy), answering([(0, :new)], blanks: :unrelated), 50).split
+  alike = advise(Dataset.read(gappy), answering([(0, :new)], blanks: :alike), 50).split
+  expect apart.facts.groups == [0, 1, 2, 3, 3, 5] and apart.dropped_count() == 1
+  expect alike.facts.groups == [0, 1, 1, 3, 3, 5] and alike.dropped_count() == 1
+}
+
+test "a familiar column links nothing, and its blanks cost no rows" {
+  split = advise(Dataset.read(gappy), answering([(0, :familiar)], blanks: :drop), 50).split
+  expect split.facts.groups == [0, 1, 2, 3, 4, 5] and split.dropped_count() == 1
+}
+
+test "twins are linked only if she says so" {
+  dataset = Dataset.read("a,b\n1,2\n3,4\n1,2")
+  expect advise(dataset, Answers { links_twins: true }, 30).split.facts.groups == [0, 1, 0]
+  expect advise(dataset, Answers { links_twins: false }, 30).split.facts.groups == [0, 1, 2]
+}
+
+test "a table with no usable rows has no split" {
+  timing = Timing { column: 0, order: :day_first, gap: 0, unit: :days }
+  advice = advise(Dataset.read("a,b\nx,1\ny,2"), Answers { purpose: :forecast, timing }, 20)
+  expect advice.verdict == :no_split(:no_usable_rows)
+    and advice.split.count(:dropped(:no_time)) == 2
+}
+
+type Small = Int where 0 <= it <= 11
+data Visit { patient: Small, device: Small?, day: Small }
+
+// Spreads from one row to all that it's linked to, in the slowest and plainest way.
+fn reached_from(start: Size, visits: [Visit]) -> List<Size> {
+  var reached: List<Size> = [start]
+  for _ in visits {
+    for row, visit in visits {
+      is_linked = reached.any(known => {
+        visits[known].patient == visit.patient
+          or (visit.device is not none and visits[known].device == visit.device)
+      })
+
+      if is_linked and not reached.has(row) { reached.push(row) }
+    }
+  }
+
+  reached
+}
+
+test "from text to fates, the rules hold however the cells are spelled" (
+  more: List<Visit>,
+  gap: Small?,
+  blanks: Blanks,
+) {
+  visits =
+    [Visit { patient: 0, device: 0, day: 0 }, Visit { patient: 1, device: 1, day: 11 }] + more
+  var text = "patient,device,date\n"
+  for row, visit in visits {
+    (letter, date) = if row % 2 == 0 {
+      ("p", "{visit.day + 1} Mar 2026")
+    } else {
+      (" P", "2026-3-{visit.day + 1}")
+    }
+
+    text.add("{letter}{visit.patient},{visit.device.map(it => "{it}") else "NA"},{date}\n")
+  }
+
+  var answers = answering([(0, :new), (1, :unsure)], blanks: blanks)
+  if gap is some(days) and gap_of(days, :days) is some(length) {
+    answers.purpose = :forecast
+    answers.timing = Timing { column: 2, order: :day_first, gap: length, unit: :days }
+  }
+
+  fates = advise(Dataset.read(text), answers, 30).split.fates
+  expect fates.size == visits.size
+  for trained, fate in fates {
+    if fate is not :train { continue }
+    expect reached_from(trained, visits).all(row => fates[row] is not :test)
+    for tested, other in fates {
+      if other is :test and gap is some(days) {
+        expect visits[tested].day - visits[trained].day >= max(1, days)
+      }
+    }
+  }
+}

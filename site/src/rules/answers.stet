@@ -1,0 +1,77 @@
+// What she has said about how the model will be used. Each answer is none until she gives it.
+import ./balance { Share }
+import ./facts { Gap, Time }
+import ./times {
+  DayOrder, day, hour, minute, read_number, read_stamp, show_number, show_stamp, unit,
+}
+
+pub type Purpose = new_cases | forecast
+
+// Whether a column's values will be ones that the model has met, once it's in real use.
+pub type Novelty = new | familiar | unsure
+
+// What to do with a row that's blank in a column that links rows.
+pub type Blanks = drop | unrelated | alike
+
+pub type Outcome = column(Size) | nothing
+
+// `steps` is for a time column of plain numbers, and the others are for dates.
+pub table GapUnit | singular: Str | length: Int {
+  minutes         | "minute"      | minute
+  hours           | "hour"        | hour
+  days            | "day"         | day
+  weeks           | "week"        | 7 * day
+  steps           | "step"        | unit
+}
+
+pub data Timing { column: Size, order: DayOrder, gap: Gap, unit: GapUnit }
+
+// Returns none if the amount is negative, or too large to reckon with.
+pub fn gap_of(amount: Int, gap_unit: GapUnit) -> Gap? {
+  Gap.of(try amount.checked_mul(gap_unit.length))
+}
+
+pub fn Timing.read(self, cell: Str) -> Time? {
+  if @unit is :steps { read_number(cell) } else { (try read_stamp(cell, @order)).time() }
+}
+
+pub fn Timing.show(self, time: Int) -> Text {
+  if @unit is :steps { show_number(time) } else { show_stamp(time) }
+}
+
+// Writes a length of time in the gap's own unit, rounded down to a tenth.
+pub fn Timing.show_span(self, span: Int) -> Text {
+  amount = show_number(span / (@unit.length / 10) * (times.unit / 10))
+  "{amount} {if amount == "1" { @unit.singular } else { @unit.name }}"
+}
+
+pub data Answers {
+  purpose: Purpose? = none,
+  timing: Timing? = none,
+  outcome: Outcome? = none,
+  novelty: Map<Size, Novelty> = Map(),
+  blanks: Blanks? = none,
+  links_twins: Bool? = none,
+  share: Share? = none,
+  draw: Int = 1,
+}
+
+// The timing is remembered if she changes her purpose, but it only counts in a forecast.
+pub fn Answers.forecast_timing(self) -> Timing? {
+  if @purpose == :forecast { @timing } else { none }
+}
+
+pub fn Answers.is_time_column(self, column: Size) -> Bool { @forecast_timing()?.column == column }
+
+pub fn Answers.outcome_column(self) -> Size? {
+  if @outcome is some(:column(column)) and not @is_time_column(column) { column } else { none }
+}
+
+pub fn Answers.is_time_or_outcome(self, column: Size) -> Bool {
+  @is_time_column(column) or @outcome_column() == column
+}
+
+// Doubt counts as new, since a needless link costs some freedom but a missing one is a leak.
+pub fn Answers.links_by(self, column: Size) -> Bool {
+  @novelty.get(column) is some(:new | :unsure) and not @is_time_or_outcome(column)
+}

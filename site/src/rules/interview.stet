@@ -1,0 +1,119 @@
+// Works out which questions a table raises, in the order that they're asked.
+import ./answers { Answers }
+import ./coding { tally }
+import ./column { Column }
+import ./dataset { Dataset }
+
+// Any more columns than this share one question, so that a wide table isn't a chore.
+const most_asked_singly = 6
+
+// A column with one of these words in its name probably says where a row came from.
+const source_words: List<Str> = [
+  "id", "site", "device", "patient", "subject", "participant", "person", "user", "customer",
+  "hospital", "clinic", "center", "centre", "school", "store", "lab", "batch", "session", "sensor",
+  "station", "scanner", "camera", "machine", "household", "family", "author", "speaker", "animal",
+  "plot", "plate", "run", "trial", "group", "cohort", "source",
+]
+
+const outcome_words: List<Str> = [
+  "label", "target", "outcome", "class", "diagnosis", "result", "y", "response",
+]
+
+pub type Question =
+  | purpose
+  | timing
+  | outcome
+  | column(Size)
+  | other_columns
+  | blanks
+  | twins
+  | share
+
+pub fn questions(dataset: Dataset, answers: Answers) -> List<Question> {
+  var asked: List<Question> = [:purpose]
+  if answers.purpose == :forecast { asked.push(:timing) }
+  asked.push(:outcome)
+  for column in suspects(dataset, answers) { asked.push(:column(column)) }
+  if not other_columns(dataset, answers).is_empty() { asked.push(:other_columns) }
+  if not columns_with_blanks(dataset, answers).is_empty() { asked.push(:blanks) }
+  if twin_count(dataset) > 0 { asked.push(:twins) }
+  asked.push(:share)
+  asked
+}
+
+pub fn is_answered(question: Question, dataset: Dataset, answers: Answers) -> Bool {
+  match question {
+    :purpose => answers.purpose is not none
+    :timing => answers.timing is not none
+    :outcome => answers.outcome == :nothing or answers.outcome_column() is not none
+    :column(column) => answers.novelty.has(column)
+    :other_columns => other_columns(dataset, answers).all(column => answers.novelty.has(column))
+    :blanks => answers.blanks is not none
+    :twins => answers.links_twins is not none
+    :share => answers.share is not none
+  }
+}
+
+pub fn positions_where(dataset: Dataset, is_wanted: fn(Size, Column) -> Bool) -> List<Size> {
+  var found = List<Size>()
+  for at, column in dataset.columns {
+    if is_wanted(at, column) { found.push(at) }
+  }
+
+  found
+}
+
+// The columns that could link rows. One that has a single value counts, since a model from one
+// site can't be tested for use at another.
+pub fn repeating_columns(dataset: Dataset, answers: Answers) -> List<Size> {
+  positions_where(dataset, (at, column) => column.repeats() and not answers.is_time_or_outcome(at))
+}
+
+// The repeating columns that get a question each.
+fn suspects(dataset: Dataset, answers: Answers) -> List<Size> {
+  var likely = repeating_columns(dataset, answers).filter(at => {
+    column = dataset.columns[at]
+    column.name_has(source_words) or (column.kind is not :numbers and column.values.size > 2)
+  })
+
+  likely.sort_by(at => not dataset.columns[at].name_has(source_words))
+  likely.truncate(most_asked_singly)
+  likely.sorted()
+}
+
+// The rest of the repeating columns, which are mostly measurements that match by chance.
+pub fn other_columns(dataset: Dataset, answers: Answers) -> List<Size> {
+  asked = suspects(dataset, answers)
+  repeating_columns(dataset, answers).filter(at => not asked.has(at))
+}
+
+pub fn linking_columns(dataset: Dataset, answers: Answers) -> List<Size> {
+  positions_where(dataset, (at, _) => answers.links_by(at))
+}
+
+pub fn columns_with_blanks(dataset: Dataset, answers: Answers) -> List<Size> {
+  linking_columns(dataset, answers).filter(at => dataset.columns[at].blank_count() > 0)
+}
+
+// How many rows have a twin.
+pub fn twin_count(dataset: Dataset) -> Int {
+  tally(dataset.twin_codes).sum(value => if value.row_count > 1 { value.row_count } else { 0 })
+}
+
+// The columns that could put rows in order, with dates first.
+pub fn time_columns(dataset: Dataset) -> List<Size> {
+  positions_where(dataset, (_, column) => column.kind is not :words)
+    .sorted_by(at => dataset.columns[at].kind is not :dates)
+}
+
+// A column that's named like an outcome, or else the last.
+pub fn likely_outcome(dataset: Dataset, answers: Answers) -> Size? {
+  possible = positions_where(dataset, (at, _) => not answers.is_time_column(at))
+  possible.first_where(at => dataset.columns[at].name_has(outcome_words)) else possible.last()
+}
+
+// Her answers still apply to an edited table if it has the same columns, of the same kinds.
+pub fn has_same_columns(before: Dataset, after: Dataset) -> Bool {
+  before.names() == after.names()
+    and before.columns.map(column => column.kind) == after.columns.map(column => column.kind)
+}
