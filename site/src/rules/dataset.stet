@@ -22,8 +22,8 @@ pub fn Problem.message(self) -> Text {
       "That has only one column. Separate the cells with commas, tabs, semicolons or bars."
     :too_few_rows => "A split needs a row of column names and at least two rows under it."
     :too_many_rows =>
-      "That has more than {max_rows.with_commas()} rows, which is this page's limit."
-    :unreadable(line, message) => "Line {line} can't be read: {message}."
+      "That has more than {max_rows.with_commas()} rows, which is this page’s limit."
+    :unreadable(line, message) => "Line {line} can’t be read: {message}."
   }
 }
 

@@ -1,0 +1,1 @@
+.preview { max-height: 19rem; padding: 0 }
