@@ -1,13 +1,17 @@
 // An interview about how a model will be used, which ends in a split of its data without leaks.
 import icons { Icon }
 import ./study
+import ./views/interview { Interview }
 import ./views/rows { Preview }
 import ./views/start { Start }
 
 view Page() {
   if study.source is some(source) and not study.is_editing {
     <TopBar source={source}/>
-    <main class="workspace"><Preview dataset={source.dataset}/></main>
+    <main class="workspace">
+      <Interview dataset={source.dataset}/>
+      <div class="findings"><Preview dataset={source.dataset}/></div>
+    </main>
   } else {
     <Start/>
   }

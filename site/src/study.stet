@@ -1,17 +1,54 @@
-// The page's state: the table that she's working on.
+// The page's state: the table that she's working on, and how far the interview has got.
+import ./rules/advice { Advice, advise }
+import ./rules/answers { Answers }
 import ./rules/dataset { Dataset }
+import ./rules/interview { Question, has_same_columns, is_answered, questions }
 
 pub data Source { name: Text, text: Text, dataset: Dataset }
 
 pub var source: Source? = none
+pub var answers = Answers {}
 
 // Whether she has gone back to the first screen, to change the table or choose another.
 pub var is_editing = false
 
+// A question that she has gone back to.
+var reopened: Question? = none
+
+live first_unanswered: Question? = if @source is some(source) {
+  questions(source.dataset, @answers)
+    .first_where(it => not is_answered(it, source.dataset, @answers))
+} else {
+  none
+}
+
+pub live open_question: Question? = if @reopened is none { @first_unanswered } else { @reopened }
+
+// There's no advice until every question is answered, so none of it rests on a guess.
+pub live advice: Advice? = if @source is some(source)
+    and @first_unanswered is none
+    and @answers.share is some(share) {
+  advise(source.dataset, @answers, share)
+} else {
+  none
+}
+
 // Fails, and changes nothing, if the text isn't a table.
 pub fn open(name: Str, text: Str) {
-  @source = Source { name, text, dataset: Dataset.read(text) }
+  dataset = Dataset.read(text)
+  is_same_study = @source is some(before) and has_same_columns(before.dataset, dataset)
+  if not is_same_study { @answers = Answers {} }
+  @source = Source { name, text, dataset }
+  @reopened = none
   @is_editing = false
 }
 
 pub fn set_editing(is_wanted: Bool) { @is_editing = is_wanted }
+
+// Records an answer to the open question, and moves on.
+pub fn answer(change: fn(edit Answers)) {
+  change(edit @answers)
+  @reopened = none
+}
+
+pub fn reopen(question: Question?) { @reopened = question }

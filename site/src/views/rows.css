@@ -1,1 +1,1 @@
-.preview { max-height: 19rem; padding: 0 }
+.preview { display: grid; grid-template-columns: minmax(0, 1fr); gap: 0.6rem }

@@ -13,11 +13,14 @@ pub view Preview(dataset: Dataset) {
   })
 
   live columns = [data_table.column("number", "Row", sortable: false)] + cell_columns(dataset)
-  live table = data_table.table(@lines, line => "{line.number}", @columns, is_paged: false)
+  live table = data_table.table(@lines, line => "{line.number}", @columns)
 
-  <data_table.Table table={@table} label="Your table" cards={false} class="sheet preview">
-    view cell(line, field) { {cell_text(line, field) else "{line.number}"} }
-  </data_table.Table>
+  <section class="sheet preview" aria-label="Your table">
+    <data_table.Table table={@table} label="Your table" cards={false} style.max-height="15rem">
+      view cell(line, field) { {cell_text(line, field) else "{line.number}"} }
+    </data_table.Table>
+    <data_table.Footer table={@table}/>
+  </section>
 }
 
 // Her own columns aren't fields of a Line, so each goes by its position.

@@ -1,0 +1,11 @@
+select, input[type="range"] { width: 100% }
+
+.values { display: flex; flex-wrap: wrap; gap: 0.3rem; margin: 0; padding: 0; list-style: none; font-size: 0.85rem }
+.values li { max-width: 100%; margin: 0; padding: 0.1rem 0.55rem; overflow: hidden; border-radius: 1rem; background: var(--secondary); text-overflow: ellipsis; white-space: nowrap }
+.values small, .values .more { color: var(--muted-foreground) }
+.values .more { background: none }
+
+.ticks { display: grid; gap: 0.45rem; max-height: 16rem; padding: 3px; overflow: auto }
+
+.share { color: var(--muted-foreground) }
+.share strong { color: var(--foreground); font-family: var(--font-heading); font-size: 1.8rem }

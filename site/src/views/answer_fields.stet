@@ -1,0 +1,189 @@
+// The controls that answer each question.
+import ../rules/answers { Blanks, Novelty, Outcome }
+import ../rules/balance { Share }
+import ../rules/column { Column }
+import ../rules/dataset { Dataset }
+import ../rules/interview { Question, likely_outcome, other_columns, time_columns }
+import ../rules/prompts { Option, blanks_option, novelty_option }
+import ../rules/wording
+import ../study
+import ./timing_form { TimingForm }
+
+pub view AnswerFields(question: Question, dataset: Dataset) {
+  match question {
+    :purpose => <PurposeChoices has_time={not time_columns(dataset).is_empty()}/>
+    :timing => <TimingForm dataset={dataset}/>
+    :outcome => <OutcomeForm dataset={dataset}/>
+    :column(at) => <NoveltyChoices at={at} column={dataset.columns[at]}/>
+    :other_columns => <OtherColumnsForm dataset={dataset}/>
+    :blanks => <BlanksChoices/>
+    :twins => <TwinsChoices/>
+    :share => <ShareForm row_count={dataset.row_count()}/>
+  }
+}
+
+// The second click of a double click is ignored, since by then it's over the next question.
+view Choice(option: Option, is_chosen: Bool, on.choose, ...button) {
+  <button
+    class="option"
+    aria-label={option.label}
+    aria-description={option.meaning}
+    aria-pressed={is_chosen}
+    on.click={if event.click_count < 2 { on.choose() }}
+    ...
+  >
+    <strong>{option.label}</strong>
+    <small>{option.meaning}</small>
+  </button>
+}
+
+view PurposeChoices(has_time: Bool) {
+  forecast_meaning = if has_time {
+    "It learns from the past to predict what comes later."
+  } else {
+    "This needs a column of dates or numbers, to put the rows in order."
+  }
+
+  <Choice
+    option={Option {
+      label: "To judge new cases",
+      meaning: "It labels or scores rows like these, and their order doesn’t matter.",
+    }}
+    is_chosen={study.answers.purpose == :new_cases}
+    on.choose={study.answer(it => it.purpose = :new_cases)}
+  />
+  <Choice
+    option={Option { label: "To forecast", meaning: forecast_meaning }}
+    disabled={not has_time}
+    is_chosen={study.answers.purpose == :forecast}
+    on.choose={study.answer(it => it.purpose = :forecast)}
+  />
+}
+
+view OutcomeForm(dataset: Dataset) {
+  var chosen: Size? = if study.answers.outcome == :nothing {
+    none
+  } else if study.answers.outcome_column() is some(column) {
+    column
+  } else {
+    likely_outcome(dataset, study.answers)
+  }
+
+  fn submit() {
+    outcome: Outcome = if @chosen is some(column) { :column(column) } else { :nothing }
+    study.answer(it => it.outcome = outcome)
+  }
+
+  <form on.submit={submit()}>
+    <select aria-label="Outcome" value={edit @chosen}>
+      for at, column in dataset.columns key at {
+        if not study.answers.is_time_column(at) { <option value="{at}">{column.name}</option> }
+      }
+      <option value="">"It isn’t in this table"</option>
+    </select>
+    if @chosen is some(at) { <CommonValues column={dataset.columns[at]}/> }
+    <footer><button class="primary">"Continue"</button></footer>
+  </form>
+}
+
+view CommonValues(column: Column) {
+  shown = column.commonest(4)
+
+  <ul class="values" aria-label="Commonest values">
+    for value in shown key value.first_row {
+      <li>{column.label(value)} <small>" ×{value.row_count.with_commas()}"</small></li>
+    }
+    if column.values.size > shown.size {
+      <li class="more">"and {(column.values.size - shown.size).with_commas()} more"</li>
+    }
+  </ul>
+}
+
+view NoveltyChoices(at: Size, column: Column) {
+  <CommonValues column={column}/>
+  for novelty in Novelty.all {
+    <Choice
+      option={novelty_option(novelty)}
+      is_chosen={study.answers.novelty.get(at) == novelty}
+      on.choose={study.answer(it => it.novelty[at] = novelty)}
+    />
+  }
+}
+
+view OtherColumnsForm(dataset: Dataset) {
+  live columns = other_columns(dataset, study.answers)
+  var is_new = List.filled_by(dataset.columns.size, at => study.answers.links_by(Size(at)))
+
+  fn submit() {
+    chosen = @columns.map(at => (at, if @is_new[at] { Novelty.new } else { Novelty.familiar }))
+    study.answer(it => for (at, novelty) in chosen { it.novelty[at] = novelty })
+  }
+
+  <form on.submit={submit()}>
+    <div class="ticks">
+      for at in @columns {
+        column = dataset.columns[at]
+
+        <label>
+          <input type="checkbox" aria-label={column.name} checked={edit @is_new[at]}/>
+          <span>
+            <code>{column.name}</code> <small class="muted">
+              " {column.values.size.with_noun("value", "values")}"
+            </small>
+          </span>
+        </label>
+      }
+    </div>
+    <footer>
+      <button class="primary">
+        if @columns.any(at => @is_new[at]) { "Continue" } else { "None of these" }
+      </button>
+    </footer>
+  </form>
+}
+
+view BlanksChoices() {
+  for blanks in Blanks.all {
+    <Choice
+      option={blanks_option(blanks)}
+      is_chosen={study.answers.blanks == blanks}
+      on.choose={study.answer(it => it.blanks = blanks)}
+    />
+  }
+}
+
+view TwinsChoices() {
+  <Choice
+    option={Option {
+      label: "Keep them together",
+      meaning: "They could be the same thing, entered twice.",
+    }}
+    is_chosen={study.answers.links_twins == true}
+    on.choose={study.answer(it => it.links_twins = true)}
+  />
+  <Choice
+    option={Option {
+      label: "It’s a coincidence",
+      meaning: "They’re separate cases that happen to match.",
+    }}
+    is_chosen={study.answers.links_twins == false}
+    on.choose={study.answer(it => it.links_twins = false)}
+  />
+}
+
+view ShareForm(row_count: Size) {
+  var share: Share = study.answers.share else 20
+
+  fn submit() {
+    chosen = @share
+    study.answer(it => it.share = chosen)
+  }
+
+  <form on.submit={submit()}>
+    <p class="share">
+      <strong>"{@share}%"</strong> " of {wording.rows(row_count)}, less any that are dropped"
+    </p>
+    <input type="range" aria-label="Test share" min="10" max="50" step="5" value={edit @share}/>
+    <footer><button class="primary">"Split the rows"</button></footer>
+  </form>
+}
