@@ -2,6 +2,7 @@
 import icons { Icon }
 import ./study
 import ./views/interview { Interview }
+import ./views/progress { Progress }
 import ./views/rows { Preview }
 import ./views/start { Start }
 
@@ -10,7 +11,10 @@ view Page() {
     <TopBar source={source}/>
     <main class="workspace">
       <Interview dataset={source.dataset}/>
-      <div class="findings"><Preview dataset={source.dataset}/></div>
+      <div class="findings">
+        <Progress dataset={source.dataset}/>
+        <Preview dataset={source.dataset}/>
+      </div>
     </main>
   } else {
     <Start/>

@@ -63,6 +63,7 @@ spec fn covers(link: Link, codes: [Size?]) -> Bool {
 }
 
 pub fn links_of(dataset: Dataset, answers: Answers) -> List<Link> {
+  claim every link in result { link.codes.size == dataset.row_count() }
   claim every at, column in dataset.columns {
     if answers.links_by(at) {
       any link in result { covers(link, column.codes) }

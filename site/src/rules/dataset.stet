@@ -34,6 +34,7 @@ pub type Dataset {
   // Rows with the same code match in every column but the identifiers.
   pub readonly twin_codes: List<Size?>,
 }
+  claim @twin_codes.size == @is_ragged.size
   claim every column in @columns { column.cells.size == @is_ragged.size }
 
 pub fn Dataset.row_count(self) -> Size { @is_ragged.size }

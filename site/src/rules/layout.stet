@@ -1,0 +1,145 @@
+// Places a dot for each row, so that a group is a cluster and each side is a tray of clusters.
+import math { tau }
+
+pub const width = 760.0
+pub const height = 330.0
+
+// A larger table is drawn from an even sample of its rows.
+pub const most_dots = 600
+
+const tray_gap = 12.0
+const tray_padding = 10.0
+const narrowest_tray = 70.0
+const widest_pitch = 26.0
+const golden_angle = 2.399963
+
+// `unsplit` holds every row, before there's a split.
+pub type Tray = unsplit | train | test | dropped
+
+pub data Dot { key row: Size, x: F64, y: F64 }
+
+pub data Cluster {
+  group: Size,
+  tray: Tray,
+  rows: List<Size>,
+  x: F64 = 0.0,
+  y: F64 = 0.0,
+  radius: F64 = 0.0,
+}
+
+pub data TrayBox { key tray: Tray, left: F64, width: F64 }
+
+// `pitch` is about how far apart neighboring dots are.
+pub data Layout { pitch: F64, trays: List<TrayBox>, clusters: List<Cluster>, dots: List<Dot> }
+
+pub fn lay_out(groups: [Size], trays: [Tray]) -> Layout {
+  clusters = gather(groups, trays)
+  boxes = tray_boxes(clusters)
+  var pitch = widest_pitch
+  loop {
+    if pack_all(clusters, boxes, pitch) is some(placed) {
+      dots = placed.flat_map(cluster => dots_of(cluster, pitch)).sorted_by(dot => dot.row)
+      return Layout { pitch, trays: boxes, clusters: placed, dots }
+    }
+
+    pitch *= 0.96
+  }
+}
+
+// The rows to draw, by tray and group, with the largest clusters first.
+fn gather(groups: [Size], trays: [Tray]) -> List<Cluster> {
+  count = min(groups.size, most_dots)
+  var found = Map<(Tray, Size), Cluster>()
+  for at in 0..count {
+    row = Size(at * groups.size / count)
+    (tray, group) = (trays[row], groups[row])
+    found.get_or_insert((tray, group), Cluster { group, tray, rows: [] }).rows.push(row)
+  }
+
+  found.values().sorted_by(cluster => -Int(cluster.rows.size))
+}
+
+// Each tray that has rows gets a least width, and then shares the rest by its number of rows.
+fn tray_boxes(clusters: [Cluster]) -> List<TrayBox> {
+  used = Tray.all.filter(tray => clusters.any(cluster => cluster.tray == tray))
+  spare = width + tray_gap - F64(used.size) * (narrowest_tray + tray_gap)
+  total = clusters.sum(cluster => cluster.rows.size)
+  var boxes = List<TrayBox>(), left = 0.0
+  for tray in used {
+    rows = clusters.sum(cluster => if cluster.tray == tray { cluster.rows.size } else { 0 })
+    box_width = narrowest_tray + spare * F64(rows) / F64(total)
+    boxes.push(TrayBox { tray, left, width: box_width })
+    left += box_width + tray_gap
+  }
+
+  boxes
+}
+
+fn pack_all(clusters: [Cluster], boxes: [TrayBox], pitch: F64) -> List<Cluster>? {
+  var placed = List<Cluster>()
+  for box in boxes {
+    var own = clusters.filter(cluster => cluster.tray == box.tray)
+    for edit cluster in own {
+      cluster.radius = reach(cluster.rows.size, pitch) + 0.62 * pitch
+    }
+
+    if not pack(edit own, box, 0.16 * pitch) { return none }
+    placed.append(own)
+  }
+
+  placed
+}
+
+// Sets clusters out like words in a centered paragraph. Returns false if they don't fit.
+fn pack(edit clusters: List<Cluster>, box: TrayBox, spacing: F64) -> Bool {
+  room = box.width - 2.0 * tray_padding
+  var start: Size = 0, top = 0.0
+  while start < clusters.size {
+    var end = start, used = 0.0
+    while end < clusters.size and used + 2.0 * clusters[end].radius <= room {
+      clusters[end].x = used + clusters[end].radius
+      used += 2.0 * clusters[end].radius + spacing
+      end += 1
+    }
+
+    if end == start { return false }
+    tallest = clusters[start].radius
+    for at in start..end {
+      clusters[at].x += box.left + (box.width - used + spacing) / 2.0
+      clusters[at].y = top + tallest
+    }
+
+    top += 2.0 * tallest + spacing
+    start = end
+  }
+
+  for edit cluster in clusters { cluster.y += (height - top + spacing) / 2.0 }
+  top <= height - 2.0 * tray_padding
+}
+
+// A few dots make a ring, and more than this make a sunflower's spiral.
+const most_in_ring = 5
+
+// How far from a cluster's center its outermost dot is.
+fn reach(count: Size, pitch: F64) -> F64 {
+  if count == 1 { return 0.0 }
+  if count <= most_in_ring { return 0.45 * pitch / (tau / 2.0 / F64(count)).sin() }
+  0.56 * pitch * (F64(count) - 0.5).sqrt()
+}
+
+fn dots_of(cluster: Cluster, pitch: F64) -> List<Dot> {
+  count = cluster.rows.size
+  List.filled_by(count, at => {
+    (distance, angle) = if count <= most_in_ring {
+      (reach(count, pitch), tau * F64(at) / F64(count) + F64(cluster.group))
+    } else {
+      (0.56 * pitch * (F64(at) + 0.5).sqrt(), golden_angle * F64(at))
+    }
+
+    Dot {
+      row: cluster.rows[at],
+      x: cluster.x + distance * angle.cos(),
+      y: cluster.y + distance * angle.sin(),
+    }
+  })
+}
