@@ -14,7 +14,10 @@
   --leak: light-dark(#cf3340, #ff7079);
 }
 
-body { background: var(--paper) }
+html, body { background: var(--paper) }
+
+h1, h2, h3, p { margin: 0 }
+h2 { font-size: 1.3rem }
 
 h1, h2 { font-family: var(--font-heading); font-weight: 600; letter-spacing: -0.01em }
 
@@ -34,6 +37,13 @@ code {
   background: var(--card);
 }
 
+.unsplit { --side: light-dark(#5d6b75, #9aa8b2) }
+.train { --side: var(--train) }
+.test { --side: var(--test) }
+.dropped { --side: var(--dropped) }
+
+.swatch { display: inline-block; width: 0.7em; height: 0.7em; margin-inline-end: 0.45em; border-radius: 50%; background: var(--side) }
+
 .eyebrow {
   color: var(--muted-foreground);
   font-size: 0.75rem;
@@ -52,6 +62,7 @@ button.option {
   width: 100%;
   height: auto;
   padding: 0.7rem 0.9rem;
+  border: 1px solid var(--border);
   background: var(--card);
   text-align: start;
   white-space: normal;

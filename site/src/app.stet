@@ -2,7 +2,8 @@
 import icons { Icon }
 import ./study
 import ./views/interview { Interview }
-import ./views/progress { Progress }
+import ./views/overview { Overview }
+import ./views/verdict { Verdict }
 import ./views/rows { Preview }
 import ./views/start { Start }
 
@@ -12,7 +13,10 @@ view Page() {
     <main class="workspace">
       <Interview dataset={source.dataset}/>
       <div class="findings">
-        <Progress dataset={source.dataset}/>
+        if study.advice is some(advice) {
+          <Verdict dataset={source.dataset} advice={advice}/>
+        }
+        <Overview dataset={source.dataset} advice={study.usable_advice}/>
         <Preview dataset={source.dataset}/>
       </div>
     </main>

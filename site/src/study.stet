@@ -33,6 +33,13 @@ pub live advice: Advice? = if @source is some(source)
   none
 }
 
+// The advice, if it has rows on both sides.
+pub live usable_advice: Advice? = if @advice?.verdict is some(:no_split(_)) {
+  none
+} else {
+  @advice
+}
+
 // Fails, and changes nothing, if the text isn't a table.
 pub fn open(name: Str, text: Str) {
   dataset = Dataset.read(text)
@@ -50,5 +57,7 @@ pub fn answer(change: fn(edit Answers)) {
   change(edit @answers)
   @reopened = none
 }
+
+pub fn draw_again() { @answers.draw += 1 }
 
 pub fn reopen(question: Question?) { @reopened = question }

@@ -81,6 +81,12 @@ fn suspects(dataset: Dataset, answers: Answers) -> List<Size> {
   likely.sorted()
 }
 
+// The question that decides whether a column links rows, or whether twins do if it's none.
+pub fn question_about(column: Size?, dataset: Dataset, answers: Answers) -> Question {
+  at = column else return :twins
+  if suspects(dataset, answers).has(at) { :column(at) } else { :other_columns }
+}
+
 // The rest of the repeating columns, which are mostly measurements that match by chance.
 pub fn other_columns(dataset: Dataset, answers: Answers) -> List<Size> {
   asked = suspects(dataset, answers)

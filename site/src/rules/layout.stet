@@ -1,5 +1,6 @@
 // Places a dot for each row, so that a group is a cluster and each side is a tray of clusters.
 import math { tau }
+import ./split { Fate }
 
 pub const width = 760.0
 pub const height = 330.0
@@ -15,6 +16,14 @@ const golden_angle = 2.399963
 
 // `unsplit` holds every row, before there's a split.
 pub type Tray = unsplit | train | test | dropped
+
+pub fn tray_of(fate: Fate) -> Tray {
+  match fate {
+    :train => :train
+    :test => :test
+    :dropped(_) => :dropped
+  }
+}
 
 pub data Dot { key row: Size, x: F64, y: F64 }
 
@@ -117,29 +126,39 @@ fn pack(edit clusters: List<Cluster>, box: TrayBox, spacing: F64) -> Bool {
   top <= height - 2.0 * tray_padding
 }
 
-// A few dots make a ring, and more than this make a sunflower's spiral.
+// A few dots make a ring, a few more a ring around a center, and the rest a sunflower's spiral.
 const most_in_ring = 5
+const most_around_center = 9
 
-// How far from a cluster's center its outermost dot is.
-fn reach(count: Size, pitch: F64) -> F64 {
-  if count == 1 { return 0.0 }
-  if count <= most_in_ring { return 0.45 * pitch / (tau / 2.0 / F64(count)).sin() }
-  0.56 * pitch * (F64(count) - 0.5).sqrt()
+fn ring_radius(count: Int, pitch: F64) -> F64 { 0.45 * pitch / (tau / 2.0 / F64(count)).sin() }
+
+// How far from its cluster's center a dot is, and in which direction.
+fn place(at: Int, count: Int, pitch: F64) -> (F64, F64) {
+  if count > most_around_center {
+    return (0.54 * pitch * (F64(at) + 0.5).sqrt(), golden_angle * F64(at))
+  }
+
+  if count == 1 or (count > most_in_ring and at == 0) { return (0.0, 0.0) }
+  if count <= most_in_ring {
+    return (ring_radius(count, pitch), tau * F64(at) / F64(count))
+  }
+
+  (ring_radius(max(6, count - 1), pitch), tau * F64(at) / F64(count - 1))
 }
 
-fn dots_of(cluster: Cluster, pitch: F64) -> List<Dot> {
-  count = cluster.rows.size
-  List.filled_by(count, at => {
-    (distance, angle) = if count <= most_in_ring {
-      (reach(count, pitch), tau * F64(at) / F64(count) + F64(cluster.group))
-    } else {
-      (0.56 * pitch * (F64(at) + 0.5).sqrt(), golden_angle * F64(at))
-    }
+// How far from a cluster's center its outermost dot is.
+fn reach(count: Int, pitch: F64) -> F64 { place(count - 1, count, pitch).0 }
 
+fn dots_of(cluster: Cluster, pitch: F64) -> List<Dot> {
+  List.filled_by(cluster.rows.size, at => {
+    (distance, angle) = place(at, cluster.rows.size, pitch)
+
+    // Each cluster is turned differently, so that they don't look stamped out.
+    turned = angle + F64(cluster.group)
     Dot {
       row: cluster.rows[at],
-      x: cluster.x + distance * angle.cos(),
-      y: cluster.y + distance * angle.sin(),
+      x: cluster.x + distance * turned.cos(),
+      y: cluster.y + distance * turned.sin(),
     }
   })
 }

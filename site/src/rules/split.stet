@@ -96,6 +96,16 @@ pub fn Split.count(self, wanted: Fate) -> Size { @fates.count(fate => fate == wa
 
 pub fn Split.dropped_count(self) -> Size { @fates.count(fate => fate is :dropped(_)) }
 
+// How many groups have a row with this fate.
+pub fn Split.group_count(self, wanted: Fate) -> Size {
+  var found = Set<Size>()
+  for row, fate in @fates {
+    if fate == wanted { found.add(@facts.groups[row]) }
+  }
+
+  found.size
+}
+
 // Whether each of these rows is linked directly to the next.
 spec fn is_chain(rows: [Size], facts: Facts) -> Bool {
   (every row in rows { row < facts.row_count() })

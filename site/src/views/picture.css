@@ -1,10 +1,5 @@
 .picture { display: block; width: 100%; height: auto }
 
-.unsplit { --side: light-dark(#5d6b75, #9aa8b2) }
-.train { --side: var(--train) }
-.test { --side: var(--test) }
-.dropped { --side: var(--dropped) }
-
 .tray { fill: color-mix(in srgb, var(--side) 8%, transparent) }
 .dot { fill: var(--side) }
 

@@ -1,0 +1,148 @@
+// Puts the verdict, the warnings and each row's fate into words.
+import ./advice { Advice }
+import ./answers { Answers }
+import ./balance { outcome_tolerance, size_tolerance }
+import ./census { Alternative, Census, take_census, ways_out }
+import ./dataset { Dataset }
+import ./interview { linking_columns }
+import ./split { Reason, Split }
+import ./verdict { Blocker, Obstacle }
+import ./wording { name, names, percent, quoted, rows }
+
+// A score from fewer groups than this says as much about those groups as about the model.
+const enough_test_groups = 5
+const heavy_loss_percent = 25
+
+pub data Note { key title: Text, text: Text }
+
+pub fn verdict_note(dataset: Dataset, answers: Answers, advice: Advice) -> Note {
+  (trained, tested) = (advice.split.count(:train), advice.split.count(:test))
+  achieved = "{percent(tested, trained + tested)} of the rows that it keeps"
+  closest = "The closest one found still keeps linked rows together, and tests on {achieved}."
+  match advice.verdict {
+    :balanced => Note {
+      title: "A balanced split is possible",
+      text: "It tests on {achieved}{balanced_outcomes(dataset, answers)}.",
+    }
+    :unbalanced(obstacle) => Note {
+      title: "No balanced split is possible",
+      text: "{explain_obstacle(obstacle, advice.goal.share)} {closest}",
+    }
+    :not_found => Note {
+      title: "No balanced split was found",
+      text: "There were too many choices to try them all, so one may exist. {closest}",
+    }
+    :no_split(blocker) => Note {
+      title: "This table can’t be split without a leak",
+      text: explain_blocker(blocker, dataset, advice.split),
+    }
+  }
+}
+
+fn balanced_outcomes(dataset: Dataset, answers: Answers) -> Text {
+  column = answers.outcome_column() else return ""
+  ", and on a fair share of each {name(dataset, column)}"
+}
+
+fn explain_obstacle(obstacle: Obstacle, share: Int) -> Text {
+  match obstacle {
+    :sizes(wanted) => "A test of about {share}% needs from {wanted.low.with_commas()} to {rows(wanted.high)}, and no set of whole groups adds up to that."
+    :outcome(label, 1, _) =>
+      "Only one row has the outcome {quoted(label)}, so it can’t be on both sides."
+    :outcome(label, count, 1) => "All {rows(count)} with the outcome {quoted(label)} are in one group, so they can’t be on both sides."
+    :outcome(label, count, holders) => "The {rows(count)} with the outcome {quoted(label)} are in {wording.groups(holders)}, and no set of those holds about {share}% of them."
+    :combination => "Every set of whole groups was tried, and none has both the right size and a fair share of each outcome."
+  }
+}
+
+fn explain_blocker(blocker: Blocker, dataset: Dataset, split: Split) -> Text {
+  match blocker {
+    :no_usable_rows => "Every row had to be dropped. {describe_drops(dataset, split)}"
+    :one_group => "All the usable rows are in one group, so nothing is left to test on. It needs rows from a separate source."
+    :too_brief => "No row comes a whole gap after one that it isn’t linked to. It needs a shorter gap, or a longer record."
+  }
+}
+
+pub fn explain_balance(share: Int, has_outcome: Bool) -> Text {
+  outcomes = if has_outcome {
+    ", and of each outcome within {outcome_tolerance} points"
+  } else {
+    ""
+  }
+
+  "A split counts as balanced if the test’s share of the rows is within {size_tolerance} points of {share}%{outcomes}. Those limits are rounded outward to whole rows, and neither side may be left with none."
+}
+
+pub fn explain_reason(reason: Reason, dataset: Dataset) -> Text {
+  match reason {
+    :flawed(:ragged) => "wrong number of cells"
+    :flawed(:no_outcome) => "no outcome"
+    :flawed(:blank(column)) => "no {dataset.columns[column].name}"
+    :no_time => "no readable time"
+    :in_gap => "inside the gap"
+    :early_in_test_group => "too early to test, but linked to test rows"
+    :late_in_training_group => "too late to train on, but linked to training rows"
+  }
+}
+
+pub fn describe_drops(dataset: Dataset, split: Split) -> Text {
+  var counts = Map<Text, Int>()
+  for fate in split.fates {
+    if fate is :dropped(reason) {
+      counts.get_or_insert(explain_reason(reason, dataset), 0) += 1
+    }
+  }
+
+  if counts.size == 0 { return "No row was dropped." }
+  "Dropped: {counts.map((reason, count) => "{rows(count)} ({reason})").join("; ")}."
+}
+
+// The warning that one group swallows nearly everything, and what would break that group up.
+pub data Giant { note: Note, ways_out: List<Alternative> }
+
+pub fn giant_warning(dataset: Dataset, answers: Answers, split: Split) -> Giant? {
+  counted = take_census(split.facts.groups)
+  if not counted.has_giant() { return none }
+  columns = linking_columns(dataset, answers)
+  cause = match columns.size {
+    0 => "are twins"
+    1 => "are tied together by their {names(dataset, columns)}"
+    else => "are chained together by {names(dataset, columns)}"
+  }
+
+  share = percent(counted.largest, counted.row_count)
+  Giant {
+    note: Note {
+      title: "One group swallows nearly everything",
+      text: "{rows(counted.largest)}, or {share} of the table, {cause}. They can’t be parted, so little or nothing is left for the other side.",
+    },
+    ways_out: ways_out(counted.row_count, split.facts.links),
+  }
+}
+
+pub fn describe_way_out(way: Alternative, dataset: Dataset) -> Text {
+  link = if way.column is some(column) { name(dataset, column) } else { "twins" }
+  Census { row_count, group_count, largest } = way.census
+  "Without linking by {link}, there would be {wording.groups(group_count)}, the largest with {percent(largest, row_count)} of the rows."
+}
+
+// Warnings that don't stop the split from being used.
+pub fn cautions(split: Split) -> List<Note> {
+  var notes = List<Note>()
+  test_groups = split.group_count(:test)
+  if 0 < test_groups < enough_test_groups {
+    notes.push(Note {
+      title: "The test rests on just {wording.groups(test_groups)}",
+      text: "Expect the score to swing with which are tested. If you can, also cross-validate by group.",
+    })
+  }
+
+  if split.dropped_count() * 100 >= split.fates.size * heavy_loss_percent {
+    notes.push(Note {
+      title: "{percent(split.dropped_count(), split.fates.size)} of the rows are dropped",
+      text: "Check that those which are left still stand for real use. Each dropped row is listed with its reason.",
+    })
+  }
+
+  notes
+}

@@ -1,0 +1,4 @@
+.totals { display: flex; flex-wrap: wrap; gap: 0.5rem 2rem; margin: 0 }
+.totals dt, .totals small { color: var(--muted-foreground) }
+.totals dd { margin: 0 }
+.totals strong { font-family: var(--font-heading); font-size: 1.3rem; line-height: 1.2 }

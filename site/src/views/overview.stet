@@ -1,0 +1,68 @@
+// The picture and its caption. It's one view before and after the split, so that the dots can move.
+import ../rules/advice { Advice, links_of }
+import ../rules/census { Census, take_census }
+import ../rules/dataset { Dataset }
+import ../rules/groups { find_groups }
+import ../rules/layout { Tray, tray_of }
+import ../rules/split { Split }
+import ../rules/wording { percent, rows }
+import ../study
+import ./picture { Picture }
+
+pub view Overview(dataset: Dataset, advice: Advice?) {
+  live row_groups = find_groups(dataset.row_count(), links_of(dataset, study.answers))
+  live counted = take_census(@row_groups)
+  live trays = advice?.split.fates.map(tray_of) else List.filled(dataset.row_count(), Tray.unsplit)
+  live headline = "{rows(@counted.row_count)} in {wording.groups(@counted.group_count)}"
+
+  <section class="overview sheet stack">
+    if advice is some(given) {
+      <Totals split={given.split}/>
+    } else {
+      <GroupsSoFar counted={@counted} headline={@headline}/>
+    }
+    <Picture groups={@row_groups} trays={@trays} colors={@trays} label={@headline}/>
+  </section>
+}
+
+view GroupsSoFar(counted: Census, headline: Str) {
+  <hgroup>
+    if counted.largest == 1 {
+      <h2>"{rows(counted.row_count)}, none of them linked"</h2>
+      <p>"Each dot is a row. Your answers will draw the related ones together."</p>
+    } else {
+      <h2>{headline}</h2>
+      <p class.warning={counted.has_giant()}>
+        "The largest has {rows(counted.largest)}, or {percent(counted.largest, counted.row_count)} of the table. A group is never parted."
+      </p>
+    }
+  </hgroup>
+}
+
+view Totals(split: Split) {
+  <dl class="totals">
+    <Total
+      tray={:train}
+      title="Training"
+      count={split.count(:train)}
+      group_count={split.group_count(:train)}
+    />
+    <Total
+      tray={:test}
+      title="Test"
+      count={split.count(:test)}
+      group_count={split.group_count(:test)}
+    />
+    <Total tray={:dropped} title="Dropped" count={split.dropped_count()} group_count={none}/>
+  </dl>
+}
+
+view Total(tray: Tray, title: Str, count: Size, group_count: Size?) {
+  <div>
+    <dt><span class="swatch {tray.name}"></span>{title}</dt>
+    <dd>
+      <strong>{rows(count)}</strong>
+      if group_count is some(held) and held < count { <small>" in {wording.groups(held)}"</small> }
+    </dd>
+  </div>
+}

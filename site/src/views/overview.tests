@@ -1,0 +1,20 @@
+import test_tabs { css }
+import ../steps { begin, split_sites }
+
+test "the dots gather into groups as she answers" with test_tabs {
+  tab = begin("site,device,y\na,1,0\na,2,1\nb,2,0\nb,3,1\nc,4,0\nc,5,1\nd,6,0")
+  expect tab.texts(css(".overview h2")) == ["7 rows, none of them linked"]
+  expect tab.count(css(".dot")) == 7 and tab.count(css(".halo")) == 0
+  for step in ["To judge new cases", "Continue", "Yes, a new one"] { tab.click(step) }
+  expect tab.texts(css(".overview h2")) == ["7 rows in 4 groups"] and tab.count(css(".halo")) == 3
+  tab.click("Yes, a new one")
+  expect tab.texts(css(".overview h2")) == ["7 rows in 3 groups"] and tab.count(css(".halo")) == 2
+  expect tab.has_text(css(".overview p"), "The largest has 4 rows, or 57% of the table.")
+}
+
+test "the totals and the dots show the split" with test_tabs {
+  tab = split_sites([(8, 8), (2, 2), (4, 4), (2, 2), (4, 4)])
+  expect tab.texts(css(".totals dd strong")) == ["32 rows", "8 rows", "0 rows"]
+  expect tab.count(css(".dot.train")) == 32 and tab.count(css(".dot.test")) == 8
+  expect tab.count(css(".halo")) == 5 and tab.count(css(".halo.torn")) == 0
+}

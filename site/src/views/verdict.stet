@@ -1,0 +1,63 @@
+// The verdict on balance, and the warnings that go with it.
+import icons { Icon }
+import ../rules/advice { Advice }
+import ../rules/dataset { Dataset }
+import ../rules/findings { Giant, Note, cautions, describe_way_out, giant_warning, verdict_note }
+import ../rules/interview { question_about }
+import ../study
+import ./prose { Prose }
+
+pub view Verdict(dataset: Dataset, advice: Advice) {
+  live note = verdict_note(dataset, study.answers, advice)
+  live giant = giant_warning(dataset, study.answers, advice.split)
+  live is_balanced = advice.verdict is :balanced
+
+  <section class="verdict sheet" class.balanced={@is_balanced}>
+    <header>
+      <Icon name={if @is_balanced { icons.circle_check_big } else { icons.scale }} class="mark"/>
+      <hgroup>
+        <h2 tabindex="-1" autofocus={study.open_question is none}>{@note.title}</h2>
+        <p><Prose text={@note.text}/></p>
+      </hgroup>
+    </header>
+    if @giant is some(found) { <GiantWarning giant={found} dataset={dataset}/> }
+    if advice.verdict is not :no_split(_) {
+      for caution in cautions(advice.split) { <Warning note={caution}/> }
+    }
+  </section>
+}
+
+view Warning(note: Note, children: view(), ...div) {
+  <div class="caution" role="note" ...>
+    <Icon name={icons.triangle_alert}/>
+    <div>
+      <h3>{note.title}</h3>
+      <p><Prose text={note.text}/></p>
+      children()
+    </div>
+  </div>
+}
+
+view GiantWarning(giant: Giant, dataset: Dataset) {
+  <Warning note={giant.note} class="giant">
+    for way in giant.ways_out key way.column {
+      topic: Text = if way.column is some(at) { dataset.columns[at].name } else { "twins" }
+
+      <p class="way-out">
+        <Prose text={describe_way_out(way, dataset)}/>
+        " "
+        <button
+          class="link"
+          on.click={study.reopen(question_about(way.column, dataset, study.answers))}
+        >
+          "Revisit {topic}"
+        </button>
+      </p>
+    }
+    if not giant.ways_out.is_empty() {
+      <p>
+        "Only change an answer if the new one is true. Otherwise what’s needed is more data, from separate sources."
+      </p>
+    }
+  </Warning>
+}

@@ -1,0 +1,75 @@
+import test_tabs { BrowserTab, css }
+import ../steps { begin, click_all, question, split_sites }
+
+with test_tabs
+
+fn verdict(tab: BrowserTab) -> List<Text> { tab.texts(css(".verdict hgroup > *")) }
+
+fn warnings(tab: BrowserTab) -> List<Text> { tab.texts(css(".caution h3")) }
+
+test "a balanced split of many groups needs no warning" {
+  tab = split_sites(List.filled(25, (2, 1)))
+  expect verdict(tab) == [
+    "A balanced split is possible",
+    "It tests on 20% of the rows that it keeps, and on a fair share of each label.",
+  ]
+  expect warnings(tab).is_empty() and tab.is_focused(css(".verdict h2"))
+  expect tab.texts(css(".totals dd")) == ["60 rows in 20 groups", "15 rows in 5 groups", "0 rows"]
+}
+
+test "groups that are too large are named as the obstacle" {
+  tab = split_sites([(15, 15), (10, 10)])
+  expect verdict(tab) == [
+    "No balanced split is possible",
+    "A test of about 20% needs from 7 to 13 rows, and no set of whole groups adds up to that. The closest one found still keeps linked rows together, and tests on 40% of the rows that it keeps.",
+  ]
+  expect warnings(tab) == ["The test rests on just 1 group"]
+}
+
+test "an outcome that's all in one group is named as the obstacle" {
+  tab = split_sites([(10, 6), (5, 0), (4, 0)])
+  expect verdict(tab)[1].starts_with("All 6 rows with the outcome “ill” are in one group")
+}
+
+test "one site can't be split for use at another" {
+  tab = split_sites([(5, 5)])
+  expect verdict(tab)[0] == "This table can’t be split without a leak"
+  expect warnings(tab) == ["One group swallows nearly everything"]
+  expect tab.count(css(".totals")) == 0 and tab.count(css(".dot.unsplit")) == 10
+}
+
+test "a giant group gets a warning, which says what would break it up and leads back there" {
+  tab = begin("site,device,y\na,1,0\na,2,1\nb,2,0\nb,3,1\nc,3,0\nc,4,1\nd,4,0\nd,4,1\nd,5,1\ne,6,0")
+  click_all(tab, [
+    "To judge new cases", "Continue", "Yes, a new one", "Yes, a new one", "Split the rows",
+  ])
+  expect tab.has_text(
+    css(".giant"),
+    "9 rows, or 90% of the table, are chained together by site and device.",
+  )
+  expect tab.texts(css(".way-out")) == [
+    "Without linking by site, there would be 6 groups, the largest with 30% of the rows. Revisit site",
+    "Without linking by device, there would be 5 groups, the largest with 30% of the rows. Revisit device",
+  ]
+  tab.click("Revisit device")
+  expect question(tab).contains("the device")
+  tab.click("No, the same ones")
+  expect tab.count(css(".giant")) == 0 and verdict(tab)[0] == "A balanced split is possible"
+}
+
+test "a gap that's longer than the record leaves no split, until it's shortened" {
+  tab = begin("date,y\n2026-01-01,1\n2026-01-02,2\n2026-01-04,3\n2026-01-05,4")
+  click_all(tab, ["To forecast", "Continue", "Continue", "Split the rows"])
+  expect verdict(tab)[1].starts_with("No row comes a whole gap after")
+  tab.click("Change Time")
+  tab.type("Gap", "4")
+  tab.click("Continue")
+  expect tab.texts(css(".totals dd")) == ["1 row", "1 row", "2 rows"]
+  expect warnings(tab).has("50% of the rows are dropped")
+}
+
+test "an answer that raises a new question takes the advice away until that's answered too" {
+  tab = split_sites([(8, 8), (2, 2)])
+  click_all(tab, ["Change Use", "To forecast"])
+  expect verdict(tab).is_empty() and question(tab) == "How far ahead will it forecast?"
+}
