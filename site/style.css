@@ -18,8 +18,9 @@ html, body { background: var(--paper) }
 
 h1, h2, h3, p { margin: 0 }
 h2 { font-size: 1.3rem }
+h3 { font-size: 1.15rem }
 
-h1, h2 { font-family: var(--font-heading); font-weight: 600; letter-spacing: -0.01em }
+h1, h2, h3 { font-family: var(--font-heading); font-weight: 600; letter-spacing: -0.01em }
 
 code {
   padding: 0.08em 0.32em;

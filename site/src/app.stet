@@ -1,6 +1,7 @@
 // An interview about how a model will be used, which ends in a split of its data without leaks.
 import icons { Icon }
 import ./study
+import ./views/checks { Checks }
 import ./views/interview { Interview }
 import ./views/overview { Overview }
 import ./views/verdict { Verdict }
@@ -17,7 +18,11 @@ view Page() {
           <Verdict dataset={source.dataset} advice={advice}/>
         }
         <Overview dataset={source.dataset} advice={study.usable_advice}/>
-        <Preview dataset={source.dataset}/>
+        if study.usable_advice is some(advice) {
+          <div class="sheet"><Checks dataset={source.dataset} advice={advice}/></div>
+        } else {
+          <Preview dataset={source.dataset}/>
+        }
       </div>
     </main>
   } else {

@@ -70,7 +70,7 @@ pub fn repeating_columns(dataset: Dataset, answers: Answers) -> List<Size> {
 }
 
 // The repeating columns that get a question each.
-fn suspects(dataset: Dataset, answers: Answers) -> List<Size> {
+pub fn suspects(dataset: Dataset, answers: Answers) -> List<Size> {
   var likely = repeating_columns(dataset, answers).filter(at => {
     column = dataset.columns[at]
     column.name_has(source_words) or (column.kind is not :numbers and column.values.size > 2)
