@@ -4,19 +4,25 @@ import extra/data_table
 import ../rules/advice { Advice }
 import ../rules/audit { Check, checks, random_fates }
 import ../rules/balance { Sides, add_up, outcome_tolerance, size_tolerance }
+import ../rules/copycat { Copycat }
 import ../rules/dataset { Dataset }
 import ../rules/findings { explain_balance }
 import ../rules/split { Fate }
 import ../rules/verdict { outcome_sides }
 import ../rules/wording { name }
 import ../study
+import ./copycat_scores { CopycatScores }
 import ./meter { Meter, Ratio }
 import ./prose { Prose }
 
 pub view Checks(dataset: Dataset, advice: Advice) {
   live shuffled = random_fates(advice)
+  live model = Copycat.of(dataset, study.answers)
 
   <div class="checks">
+    if @model is some(found) and advice.goal.strata.labels.size > 1 {
+      <CopycatScores model={found} advice={advice} shuffled={@shuffled}/>
+    }
     <Leaks dataset={dataset} advice={advice} shuffled={@shuffled}/>
     <Balance advice={advice}/>
   </div>

@@ -27,3 +27,16 @@ test "the balance is given for each outcome, and one that's lopsided is marked" 
     "All rows kept", "40", "9", "18%",
   ]
 }
+
+test "a copycat is flattered by a random split of near twins" {
+  // One site is all well and the other all ill, and their sizes are far apart.
+  var text = "site,size,label"
+  for row in 0..60 {
+    text.add(if row < 40 { "\nS1,{row}.5,well" } else { "\nS2,{500 + row}.5,ill" })
+  }
+
+  tab = begin(text)
+  click_all(tab, ["To judge new cases", "Continue", "Yes, a new one", "Split the rows"])
+  expect tab.texts(css(".copycat dd")) == ["100%", "0%", "0%"]
+  expect tab.has_text(css(".copycat small"), "from 12 rows of one test and 20 rows of the other")
+}

@@ -1,28 +1,65 @@
 // The picture and its caption. It's one view before and after the split, so that the dots can move.
 import ../rules/advice { Advice, links_of }
+import ../rules/audit { overlap, random_fates }
 import ../rules/census { Census, take_census }
 import ../rules/dataset { Dataset }
 import ../rules/groups { find_groups }
 import ../rules/layout { Tray, tray_of }
-import ../rules/split { Split }
+import ../rules/split { Fate, Split }
 import ../rules/wording { percent, rows }
 import ../study
 import ./picture { Picture }
 
 pub view Overview(dataset: Dataset, advice: Advice?) {
+  var wants_random = false
+
   live row_groups = find_groups(dataset.row_count(), links_of(dataset, study.answers))
   live counted = take_census(@row_groups)
-  live trays = advice?.split.fates.map(tray_of) else List.filled(dataset.row_count(), Tray.unsplit)
   live headline = "{rows(@counted.row_count)} in {wording.groups(@counted.group_count)}"
+  live shuffled: List<Fate>? = if @wants_random { advice.map(random_fates) } else { none }
+  live unsplit = List.filled(dataset.row_count(), Tray.unsplit)
+  live sides = advice?.split.fates.map(tray_of) else @unsplit
 
   <section class="overview sheet stack">
     if advice is some(given) {
-      <Totals split={given.split}/>
+      <header>
+        if @shuffled is some(fates) {
+          <Tears row_groups={@row_groups} fates={fates}/>
+        } else {
+          <Totals split={given.split}/>
+        }
+        if @counted.largest > 1 or @wants_random {
+          <div class="segmented" role="group" aria-label="Split to draw">
+            <button aria-pressed={not @wants_random} on.click={@wants_random = false}>
+              "This split"
+            </button>
+            <button aria-pressed={@wants_random} on.click={@wants_random = true}>
+              "A random split"
+            </button>
+          </div>
+        }
+      </header>
     } else {
       <GroupsSoFar counted={@counted} headline={@headline}/>
     }
-    <Picture groups={@row_groups} trays={@trays} colors={@trays} label={@headline}/>
+    <Picture
+      groups={@row_groups}
+      trays={if @shuffled is none { @sides } else { @unsplit }}
+      colors={@shuffled?.map(tray_of) else @sides}
+      label={@headline}
+    />
   </section>
+}
+
+view Tears(row_groups: [Size], fates: [Fate]) {
+  leaked = overlap(fates, row_groups.map(group => some(group)))
+
+  <hgroup class="tears">
+    <p>"A red ring is a group that’s torn in two"</p>
+    <h2>
+      "{leaked.with_commas()} of {fates.count(fate => fate is :test).with_commas()} test rows would have a relative in training"
+    </h2>
+  </hgroup>
 }
 
 view GroupsSoFar(counted: Census, headline: Str) {

@@ -18,3 +18,12 @@ test "the totals and the dots show the split" with test_tabs {
   expect tab.count(css(".dot.train")) == 32 and tab.count(css(".dot.test")) == 8
   expect tab.count(css(".halo")) == 5 and tab.count(css(".halo.torn")) == 0
 }
+
+test "a random split is drawn with the groups that it tears" with test_tabs {
+  tab = split_sites([(20, 20), (20, 20)])
+  tab.click("A random split")
+  expect tab.texts(css(".tears h2")) == ["16 of 16 test rows would have a relative in training"]
+  expect tab.count(css(".dot.test")) == 16 and tab.count(css(".halo.torn")) == 2
+  tab.click("This split")
+  expect tab.count(css(".dot.test")) == 40 and tab.count(css(".halo.torn")) == 0
+}

@@ -1,0 +1,35 @@
+import ./strata { stratify }
+
+const pairs = """
+  photo,patient,size,label
+  a.jpg,P1,1.0,ill
+  b.jpg,P1,1.1,ill
+  c.jpg,P2,2.0,well
+  d.jpg,P2,2.1,well
+  e.jpg,P3,9.0,ill
+  f.jpg,P3,9.1,ill
+  """
+
+fn score_on(fates: [Fate]) -> (Score?, Score) {
+  dataset = Dataset.read(pairs) catch _ { panic("that's a table") }
+  answers = Answers { outcome: :column(3), novelty: Map.of([1], at => (Size(at), :new)) }
+  strata = stratify(dataset.columns[3], List.filled(6, true))
+  (Copycat.of(dataset, answers)?.score(fates, strata), guessing_score(fates, strata))
+}
+
+test "it's perfect when each test row has a near twin in training" {
+  expect score_on([:train, :test, :train, :test, :train, :test])
+    == (Score { right: 3, tried: 3 }, Score { right: 2, tried: 3 })
+}
+
+test "it fails on a new patient, whose nearest neighbor is someone else" {
+  expect score_on([:train, :train, :train, :dropped(:in_gap), :test, :test])
+    == (Score { right: 0, tried: 2 }, Score { right: 2, tried: 2 })
+}
+
+test "it needs an outcome, and a column that it may look at" {
+  dataset = Dataset.read("photo,label\na.jpg,ill\nb.jpg,well")
+  expect Copycat.of(dataset, Answers { outcome: each(:nothing, :column(1)) }) is none
+}
+
+expect scaled([1.0, 3.0, none]) == [-0.25, 0.25, missing]
