@@ -5,6 +5,7 @@
 :root {
   --font-heading: "Iowan Old Style", "Palatino Linotype", Palatino, Charter, Georgia, "Liberation Serif", serif;
   --radius: 8px;
+  --background: var(--card);
   --paper: light-dark(#f8f6f1, #161514);
 
   /* Each of these means one thing, everywhere on the page. */

@@ -1,7 +1,8 @@
 // An interview about how a model will be used, which ends in a split of its data without leaks.
 import icons { Icon }
+import widgets/toasts
 import ./study
-import ./views/checks { Checks }
+import ./views/details { Details }
 import ./views/interview { Interview }
 import ./views/overview { Overview }
 import ./views/verdict { Verdict }
@@ -15,11 +16,11 @@ view Page() {
       <Interview dataset={source.dataset}/>
       <div class="findings">
         if study.advice is some(advice) {
-          <Verdict dataset={source.dataset} advice={advice}/>
+          <Verdict source={source} advice={advice}/>
         }
         <Overview dataset={source.dataset} advice={study.usable_advice}/>
         if study.usable_advice is some(advice) {
-          <div class="sheet"><Checks dataset={source.dataset} advice={advice}/></div>
+          <Details dataset={source.dataset} advice={advice}/>
         } else {
           <Preview dataset={source.dataset}/>
         }
@@ -28,6 +29,7 @@ view Page() {
   } else {
     <Start/>
   }
+  <toasts.ToastList/>
 }
 
 view TopBar(source: study.Source) {

@@ -37,3 +37,32 @@ pub fn split_sites(counts: [(Int, Int)]) -> BrowserTab {
   click_all(tab, ["To judge new cases", "Continue", "Yes, a new one", "Split the rows"])
   tab
 }
+
+// Ten days of two stations, with a row for each way of being dropped. It's split as a forecast for
+// new stations, two days ahead.
+pub fn split_stations() -> BrowserTab {
+  tab = begin("""
+    day,station,split,level
+    2026-03-01,A,"x, y",low
+    2026-03-02,A,=1+1,high
+    2026-03-03,A,3,low
+    2026-03-04,A,4,high
+    2026-03-05,A,5,low
+    2026-03-06,A,6,high
+    2026-03-07,A,7,low
+    2026-03-08,A,8,high
+    2026-03-09,A,9,low
+    2026-03-10,A,10,high
+    2026-03-01,B,11,low
+    2026-03-10,B,12,high
+    2026-03-10,b,13,low
+    soon,B,14,low
+    2026-03-10,,15,low
+    2026-03-10,B,16,
+    2026-03-10,B
+    """)
+  tab.click("To forecast")
+  tab.type("Gap", "2")
+  click_all(tab, ["Continue", "Continue", "Yes, a new one", "Drop them", "Split the rows"])
+  tab
+}

@@ -1,1 +1,1 @@
-.preview { display: grid; grid-template-columns: minmax(0, 1fr); gap: 0.6rem }
+.rows { display: grid; grid-template-columns: minmax(0, 1fr); gap: 0.6rem }

@@ -1,9 +1,21 @@
-// The table's rows, as she pasted them.
+// The table's rows: first as she pasted them, and then with where each one went.
 import fields
-import extra/data_table
+import extra/data_table { DataTable }
 import ../rules/dataset { Dataset }
+import ../rules/exports { assignments }
+import ../rules/layout { tray_of }
+import ../rules/split { Fate, Split }
 
-data Line { number: Int, cells: List<Text> }
+// `text` has all of the cells, for the search to read.
+data Line {
+  number: Int,
+  cells: List<Text>,
+  text: Text = "",
+  side: Text = "",
+  group: Int = 0,
+  reason: Text = "",
+}
+
 Line is fields.Fields
 
 pub view Preview(dataset: Dataset) {
@@ -15,12 +27,61 @@ pub view Preview(dataset: Dataset) {
   live columns = [data_table.column("number", "Row", sortable: false)] + cell_columns(dataset)
   live table = data_table.table(@lines, line => "{line.number}", @columns)
 
-  <section class="sheet preview" aria-label="Your table">
+  <section class="sheet rows" aria-label="Your table">
     <data_table.Table table={@table} label="Your table" cards={false} style.max-height="15rem">
       view cell(line, field) { {cell_text(line, field) else "{line.number}"} }
     </data_table.Table>
     <data_table.Footer table={@table}/>
   </section>
+}
+
+pub view Assignments(dataset: Dataset, split: Split) {
+  live lines = assigned_lines(dataset, split)
+  live columns = [
+    data_table.column("number", "Row", also_shows: ["text"]),
+    data_table.column("side", "Side", filter: true, also_shows: ["reason"]),
+    data_table.column("group", "Group", searchable: false),
+  ] + cell_columns(dataset)
+  live table = data_table.table(@lines, line => "{line.number}", @columns)
+
+  <div class="rows">
+    <DataTable table={@table} label="Row assignments" cards={false}>
+      view cell(line, field) {
+        match field {
+          "number" => "{line.number}"
+          "side" => <Side fate={split.fates[line.number - 1]} reason={line.reason}/>
+          else => "{cell_text(line, field) else "{line.group}"}"
+        }
+      }
+    </DataTable>
+  </div>
+}
+
+pub view Side(fate: Fate, reason: Str) {
+  tray = tray_of(fate)
+
+  <span>
+    <span class="swatch {tray.name}"></span>
+    {tray.name}
+    if not reason.is_empty() { <small class="muted">": {reason}"</small> }
+  </span>
+}
+
+fn assigned_lines(dataset: Dataset, split: Split) -> List<Line> {
+  var lines = List<Line>()
+  for row, it in assignments(dataset, split) {
+    cells = dataset.row(row)
+    lines.push(Line {
+      number: row + 1,
+      text: cells.join(" "),
+      cells,
+      side: it.side,
+      group: it.group,
+      reason: it.reason,
+    })
+  }
+
+  lines
 }
 
 // Her own columns aren't fields of a Line, so each goes by its position.

@@ -4,12 +4,13 @@ import ../rules/advice { Advice }
 import ../rules/dataset { Dataset }
 import ../rules/findings { Giant, Note, cautions, describe_way_out, giant_warning, verdict_note }
 import ../rules/interview { question_about }
-import ../study
+import ../study { Source }
 import ./prose { Prose }
+import ./takeaway { Takeaway }
 
-pub view Verdict(dataset: Dataset, advice: Advice) {
-  live note = verdict_note(dataset, study.answers, advice)
-  live giant = giant_warning(dataset, study.answers, advice.split)
+pub view Verdict(source: Source, advice: Advice) {
+  live note = verdict_note(source.dataset, study.answers, advice)
+  live giant = giant_warning(source.dataset, study.answers, advice.split)
   live is_balanced = advice.verdict is :balanced
 
   <section class="verdict sheet" class.balanced={@is_balanced}>
@@ -20,9 +21,10 @@ pub view Verdict(dataset: Dataset, advice: Advice) {
         <p><Prose text={@note.text}/></p>
       </hgroup>
     </header>
-    if @giant is some(found) { <GiantWarning giant={found} dataset={dataset}/> }
+    if @giant is some(found) { <GiantWarning giant={found} dataset={source.dataset}/> }
     if advice.verdict is not :no_split(_) {
       for caution in cautions(advice.split) { <Warning note={caution}/> }
+      <Takeaway source={source} advice={advice}/>
     }
   </section>
 }

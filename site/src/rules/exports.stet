@@ -1,0 +1,52 @@
+// What she takes away: each row's assignment, and the reasoning.
+import csv
+import ./advice { Advice }
+import ./answers { Answers }
+import ./dataset { Dataset, distinct_names }
+import ./findings { Note, cautions, explain_reason, giant_warning, verdict_note }
+import ./layout { tray_of }
+import ./reasoning { reasoning }
+import ./split { Split }
+
+pub data Assignment { side: Text, group: Int, reason: Text }
+
+// Groups are numbered from 1, in the order that they first appear.
+pub fn assignments(dataset: Dataset, split: Split) -> List<Assignment> {
+  var numbers = Map<Size, Int>(), found = List<Assignment>()
+  for row, fate in split.fates {
+    next_number = numbers.size + 1
+    group = numbers.get_or_insert(split.facts.groups[row], next_number)
+    reason: Text = if fate is :dropped(why) { explain_reason(why, dataset) } else { "" }
+    found.push(Assignment { side: tray_of(fate).name, group, reason })
+  }
+
+  found
+}
+
+// Her table with three more columns. It's for a program to read, so no cell is altered.
+pub fn split_csv(dataset: Dataset, split: Split) -> Text {
+  var writer = csv.Writer.for_programs(',')
+  writer.write_row(distinct_names(dataset.names() + ["split", "split_group", "drop_reason"]))
+  for row, it in assignments(dataset, split) {
+    writer.write_row(dataset.row(row) + [it.side, "{it.group}", it.reason])
+  }
+
+  writer.take_text()
+}
+
+pub fn reasoning_markdown(title: Str, dataset: Dataset, answers: Answers, advice: Advice) -> Text {
+  var notes: List<Note> = [verdict_note(dataset, answers, advice)]
+  if giant_warning(dataset, answers, advice.split) is some(giant) { notes.push(giant.note) }
+  notes.append(cautions(advice.split))
+  notes.append(reasoning(dataset, answers, advice))
+  "# Training and test split: {title}\n{notes.map(note => "\n## {note.title}\n\n{note.text}\n").join("")}"
+}
+
+// Turns "Visits 2026.csv" into "visits-2026".
+pub fn file_stem(title: Str) -> Text {
+  (stem, _) = title.cut_last('.')
+  stem.lower_ascii().words().list().join("-")
+}
+
+expect file_stem("Visits 2026.v2.csv") == "visits-2026.v2"
+  and file_stem("Skin photos") == "skin-photos"

@@ -1,0 +1,115 @@
+// Explains the split step by step, in words that could go in a paper's methods.
+import ./advice { Advice }
+import ./answers { Answers, Novelty, Timing }
+import ./audit { times_of }
+import ./census { take_census }
+import ./dataset { Dataset }
+import ./findings { Note, describe_drops, explain_balance }
+import ./interview { columns_with_blanks, repeating_columns, twin_count }
+import ./split { Split }
+import ./wording { name, names, percent, rows }
+
+pub fn reasoning(dataset: Dataset, answers: Answers, advice: Advice) -> List<Note> {
+  var notes: List<Note> = [
+    Note { title: "What the test stands in for", text: describe_use(dataset, answers) },
+    Note { title: "Which rows are linked", text: describe_links(dataset, answers) },
+    Note { title: "The groups", text: describe_groups(advice.split) },
+  ]
+
+  if answers.forecast_timing() is some(timing)
+      and describe_time(dataset, timing, advice.split) is some(text) {
+    notes.push(Note { title: "The order of time", text })
+  }
+
+  notes.push(Note { title: "The choice of sides", text: describe_sides(advice) })
+  notes.push(Note { title: "What’s left out", text: describe_drops(dataset, advice.split) })
+  notes.push(Note { title: "What a split can’t do", text: limits })
+  notes
+}
+
+const limits = "It only knows the links that are in the table. Fit scaling, imputation and feature selection on the training rows alone, and tune with folds made of whole groups. Settle on the split before you look at a score."
+
+fn describe_use(dataset: Dataset, answers: Answers) -> Text {
+  outcome: Text = if answers.outcome_column() is some(at) {
+    name(dataset, at)
+  } else {
+    "an outcome"
+  }
+
+  if answers.forecast_timing() is some(timing) {
+    "The model will forecast {outcome}, so it’s tested only on rows whose {name(dataset, timing.column)} is later than any it has learned from."
+  } else {
+    "The model will predict {outcome} for new cases, so it’s tested only on cases that are as new to it as those will be."
+  }
+}
+
+fn describe_links(dataset: Dataset, answers: Answers) -> Text {
+  var sentences = List<Text>()
+  for novelty in [Novelty.new, Novelty.unsure, Novelty.familiar] {
+    columns = repeating_columns(dataset, answers).filter(at => answers.novelty.get(at) == novelty)
+    if columns.is_empty() { continue }
+    listed = names(dataset, columns, last_word: "or")
+    sentences.push(match novelty {
+      :new => "Rows that share their {listed} are linked, since that will be new in real use."
+      :unsure => "Rows that share their {listed} are linked, since that may be new in real use."
+      :familiar =>
+        "Sharing their {listed} doesn’t link rows, since the same values will come up in real use."
+    })
+  }
+
+  if describe_blanks(dataset, answers) is some(sentence) { sentences.push(sentence) }
+  if twin_count(dataset) > 0 {
+    fate = if answers.links_twins == true {
+      "are linked to it"
+    } else {
+      "were taken to match by chance"
+    }
+
+    sentences.push("The {rows(twin_count(dataset))} that have a twin {fate}.")
+  }
+
+  if sentences.is_empty() {
+    "No column was found that could link rows."
+  } else {
+    sentences.join(" ")
+  }
+}
+
+fn describe_blanks(dataset: Dataset, answers: Answers) -> Text? {
+  columns = columns_with_blanks(dataset, answers)
+  if columns.is_empty() { return none }
+  treatment = match try answers.blanks {
+    :drop => "are dropped"
+    :alike => "are linked to the others that lack it"
+    :unrelated => "are kept, and aren’t linked by that blank"
+  }
+
+  "Rows with no {names(dataset, columns, last_word: "or")} {treatment}."
+}
+
+fn describe_groups(split: Split) -> Text {
+  counted = take_census(split.facts.groups)
+  if counted.largest == 1 {
+    return "No two rows are linked, so each is a group of its own."
+  }
+
+  "Following every chain of links, the {rows(counted.row_count)} form {wording.groups(counted.group_count)}. The largest has {rows(counted.largest)}, or {percent(counted.largest, counted.row_count)}. No group has rows on both sides."
+}
+
+fn describe_time(dataset: Dataset, timing: Timing, split: Split) -> Text? {
+  forecast = try split.facts.forecast
+  last_trained = try times_of(:train, split.fates, forecast).max()
+  first_tested = try times_of(:test, split.fates, forecast).min()
+  periods = "By {name(dataset, timing.column)}, training ends at {timing.show(last_trained)} and the test starts at {timing.show(first_tested)}."
+  lead = "That’s {timing.show_span(first_tested - last_trained)} later, and the gap asked for was {timing.show_span(timing.gap)}."
+  loses_rows =
+    split.fates.any(fate => fate is :dropped(:early_in_test_group | :late_in_training_group))
+  if not loses_rows { return "{periods} {lead}" }
+  "{periods} {lead} A group with rows in both periods keeps only those of its own side."
+}
+
+fn describe_sides(advice: Advice) -> Text {
+  (split, goal) = (advice.split, advice.goal)
+  totals = "Training has {rows(split.count(:train))} in {wording.groups(split.group_count(:train))}, and the test has {rows(split.count(:test))} in {wording.groups(split.group_count(:test))}."
+  "{totals} {explain_balance(goal.share, goal.strata.labels.size > 1)} This is draw {goal.draw}, which the same table and answers will always give."
+}

@@ -1,0 +1,38 @@
+// The buttons that take the advice away, or ask for another draw.
+import browser
+import icons { Icon }
+import widgets/toasts
+import ../rules/advice { Advice }
+import ../rules/exports { file_stem, reasoning_markdown, split_csv }
+import ../study { Source }
+
+pub view Takeaway(source: Source, advice: Advice) {
+  fn download_rows() {
+    Files.download(
+      File([split_csv(source.dataset, advice.split)], "{file_stem(source.name)}-split.csv")
+    )
+  }
+
+  fn download_reasoning() {
+    text = reasoning_markdown(source.name, source.dataset, study.answers, advice)
+    Files.download(File([text], "{file_stem(source.name)}-reasoning.md"))
+  }
+
+  fn draw_again() {
+    before = copy advice.split.fates
+    study.draw_again()
+    if study.advice?.split.fates == before {
+      toasts.show("That draw gave the same split. There may be no other as good.")
+    }
+  }
+
+  <div class="row">
+    <button class="primary" on.click={download_rows()}>
+      <Icon name={icons.download}/>"Download the split"
+    </button>
+    <button on.click={download_reasoning()}>
+      <Icon name={icons.file_text}/>"Download the reasoning"
+    </button>
+    <button class="ghost" on.click={draw_again()}><Icon name={icons.dices}/>"Draw again"</button>
+  </div>
+}
