@@ -6,6 +6,7 @@ import ./views/details { Details }
 import ./views/interview { Interview }
 import ./views/overview { Overview }
 import ./views/verdict { Verdict }
+import ./views/row_dialog { RowDialog }
 import ./views/rows { Preview }
 import ./views/start { Start }
 
@@ -26,6 +27,14 @@ view Page() {
         }
       </div>
     </main>
+    if study.advice is some(advice) and study.inspected_row is some(row) {
+      <RowDialog
+        row={row}
+        dataset={source.dataset}
+        split={advice.split}
+        shows_sides={study.usable_advice is not none}
+      />
+    }
   } else {
     <Start/>
   }

@@ -12,6 +12,9 @@ pub var answers = Answers {}
 // Whether she has gone back to the first screen, to change the table or choose another.
 pub var is_editing = false
 
+// The row that she's looking at up close.
+pub var inspected_row: Size? = none
+
 // A question that she has gone back to.
 var reopened: Question? = none
 
@@ -59,5 +62,7 @@ pub fn answer(change: fn(edit Answers)) {
 }
 
 pub fn draw_again() { @answers.draw += 1 }
+
+pub fn inspect(row: Size?) { @inspected_row = row }
 
 pub fn reopen(question: Question?) { @reopened = question }

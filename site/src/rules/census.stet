@@ -4,12 +4,14 @@ import ./groups { Link, find_groups }
 // The share of the rows, in percent, at which the largest group gets a warning.
 pub const giant_percent = 80
 
-pub data Census { row_count: Size, group_count: Size, largest: Size }
+pub data Census { row_count: Size, group_count: Size, largest_group: Size, largest: Size }
 
 pub fn take_census(groups: [Size]) -> Census {
   var sizes = Map<Size, Size>()
   for group in groups { sizes.get_or_insert(group, 0) += 1 }
-  Census { row_count: groups.size, group_count: sizes.size, largest: sizes.values().max() else 0 }
+  (largest_group, largest) =
+    sizes.map((group, size) => (group, size)).max_by(it => it.1) else (0, 0)
+  Census { row_count: groups.size, group_count: sizes.size, largest_group, largest }
 }
 
 pub fn Census.has_giant(self) -> Bool { Int(@largest) * 100 >= Int(@row_count) * giant_percent }
@@ -29,7 +31,9 @@ pub fn ways_out(row_count: Size, links: [Link]) -> List<Alternative> {
   alternatives.filter(it => not it.census.has_giant()).sorted_by(it => it.census.largest)
 }
 
-expect take_census([0, 1, 0, 3, 0]) == Census { row_count: 5, group_count: 3, largest: 3 }
+expect take_census([0, 1, 1, 3, 1])
+  == Census { row_count: 5, group_count: 3, largest_group: 1, largest: 3 }
+
 expect take_census([0, 0, 0, 0, 4]).has_giant() and not take_census([0, 0, 0, 3]).has_giant()
 
 test "only a link that holds the giant together is a way out" {

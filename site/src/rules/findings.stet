@@ -3,6 +3,7 @@ import ./advice { Advice }
 import ./answers { Answers }
 import ./balance { outcome_tolerance, size_tolerance }
 import ./census { Alternative, Census, take_census, ways_out }
+import ./chain { Hop }
 import ./dataset { Dataset }
 import ./interview { linking_columns }
 import ./split { Reason, Split }
@@ -97,8 +98,17 @@ pub fn describe_drops(dataset: Dataset, split: Split) -> Text {
   "Dropped: {counts.map((reason, count) => "{rows(count)} ({reason})").join("; ")}."
 }
 
+// Says what a row in a chain has in common with the one before it.
+pub fn describe_hop(hop: Hop, dataset: Dataset) -> Text {
+  at = hop.column else return "is its twin"
+  column = dataset.columns[at]
+  code = column.codes[hop.row] else return "also has no {name(dataset, at)}"
+  if column.kind is :dates { return "has its {name(dataset, at)} on the same day" }
+  "has the same {name(dataset, at)}, {quoted(column.label(column.values[code]))}"
+}
+
 // The warning that one group swallows nearly everything, and what would break that group up.
-pub data Giant { note: Note, ways_out: List<Alternative> }
+pub data Giant { note: Note, first_row: Size, ways_out: List<Alternative> }
 
 pub fn giant_warning(dataset: Dataset, answers: Answers, split: Split) -> Giant? {
   counted = take_census(split.facts.groups)
@@ -116,13 +126,14 @@ pub fn giant_warning(dataset: Dataset, answers: Answers, split: Split) -> Giant?
       title: "One group swallows nearly everything",
       text: "{rows(counted.largest)}, or {share} of the table, {cause}. They can’t be parted, so little or nothing is left for the other side.",
     },
+    first_row: counted.largest_group,
     ways_out: ways_out(counted.row_count, split.facts.links),
   }
 }
 
 pub fn describe_way_out(way: Alternative, dataset: Dataset) -> Text {
   link = if way.column is some(column) { name(dataset, column) } else { "twins" }
-  Census { row_count, group_count, largest } = way.census
+  Census { row_count, group_count, largest, .. } = way.census
   "Without linking by {link}, there would be {wording.groups(group_count)}, the largest with {percent(largest, row_count)} of the rows."
 }
 

@@ -6,3 +6,6 @@
 header { display: flex; flex-wrap: wrap; align-items: center; justify-content: space-between; gap: 0.75rem }
 .tears p { margin: 0 }
 .tears h2 { line-height: 1.2 }
+
+.pickable :global(.dot) { cursor: pointer }
+.pickable :global(.dot:hover) { stroke: var(--foreground); stroke-width: 2 }

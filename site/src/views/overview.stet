@@ -20,7 +20,7 @@ pub view Overview(dataset: Dataset, advice: Advice?) {
   live unsplit = List.filled(dataset.row_count(), Tray.unsplit)
   live sides = advice?.split.fates.map(tray_of) else @unsplit
 
-  <section class="overview sheet stack">
+  <section class="overview sheet stack" class.pickable={advice is not none and @shuffled is none}>
     if advice is some(given) {
       <header>
         if @shuffled is some(fates) {
@@ -47,6 +47,7 @@ pub view Overview(dataset: Dataset, advice: Advice?) {
       trays={if @shuffled is none { @sides } else { @unsplit }}
       colors={@shuffled?.map(tray_of) else @sides}
       label={@headline}
+      on.pick={if advice is not none and @shuffled is none { study.inspect(value) }}
     />
   </section>
 }

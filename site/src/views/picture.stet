@@ -2,7 +2,7 @@
 import ../rules/layout { Cluster, Tray, lay_out, most_dots }
 
 // `trays` says where each row is drawn, and `colors` which side's color it has.
-pub view Picture(groups: [Size], trays: [Tray], colors: [Tray], label: Str) {
+pub view Picture(groups: [Size], trays: [Tray], colors: [Tray], label: Str, on.pick: Size) {
   live drawn = lay_out(groups, trays)
 
   <svg class="picture" viewBox="0 0 {layout.width} {layout.height}" role="img" aria-label={label}>
@@ -32,6 +32,7 @@ pub view Picture(groups: [Size], trays: [Tray], colors: [Tray], label: Str) {
         r={0.36 * @drawn.pitch}
         style.translate="{dot.x}px {dot.y}px"
         style.transition-delay="{dot.row * 250 / groups.size}ms"
+        on.click={on.pick(dot.row)}
       >
         <title>"Row {dot.row + 1}"</title>
       </circle>

@@ -3,8 +3,9 @@ import fields
 import extra/data_table { DataTable }
 import ../rules/dataset { Dataset }
 import ../rules/exports { assignments }
-import ../rules/layout { tray_of }
-import ../rules/split { Fate, Split }
+import ../rules/split { Split }
+import ../study
+import ./side { Side }
 
 // `text` has all of the cells, for the search to read.
 data Line {
@@ -48,23 +49,19 @@ pub view Assignments(dataset: Dataset, split: Split) {
     <DataTable table={@table} label="Row assignments" cards={false}>
       view cell(line, field) {
         match field {
-          "number" => "{line.number}"
-          "side" => <Side fate={split.fates[line.number - 1]} reason={line.reason}/>
+          "number" => <button
+            class="link"
+            aria-label="Open row {line.number}"
+            on.click={study.inspect(Size(line.number - 1))}
+          >
+            "{line.number}"
+          </button>
+          "side" => <Side fate={split.fates[line.number - 1]} dataset={dataset}/>
           else => "{cell_text(line, field) else "{line.group}"}"
         }
       }
     </DataTable>
   </div>
-}
-
-pub view Side(fate: Fate, reason: Str) {
-  tray = tray_of(fate)
-
-  <span>
-    <span class="swatch {tray.name}"></span>
-    {tray.name}
-    if not reason.is_empty() { <small class="muted">": {reason}"</small> }
-  </span>
 }
 
 fn assigned_lines(dataset: Dataset, split: Split) -> List<Line> {

@@ -42,6 +42,11 @@ view Warning(note: Note, children: view(), ...div) {
 
 view GiantWarning(giant: Giant, dataset: Dataset) {
   <Warning note={giant.note} class="giant">
+    <p>
+      <button class="link" on.click={study.inspect(giant.first_row)}>
+        "Trace a chain through it"
+      </button>
+    </p>
     for way in giant.ways_out key way.column {
       topic: Text = if way.column is some(at) { dataset.columns[at].name } else { "twins" }
 

@@ -1,0 +1,54 @@
+import test_tabs { BrowserTab, css, role }
+import ../steps { begin, click_all, split_stations }
+
+with test_tabs
+
+fn split_chain() -> BrowserTab {
+  tab = begin("site,device,y\ne,6,0\na,1,0\na,2,1\nb,2,0\nb,3,1")
+  click_all(tab, [
+    "To judge new cases", "Continue", "Yes, a new one", "Yes, a new one", "Split the rows",
+  ])
+  tab
+}
+
+test "the giant's warning leads to a chain through it" {
+  tab = split_chain()
+  tab.click("Trace a chain through it")
+  expect tab.texts(css(".kin")) == ["It’s in a group with 3 other rows."]
+  expect tab.texts(css(".chain li")) == [
+    "Row 2",
+    "Row 3 has the same site, “a”",
+    "Row 4 has the same device, “2”",
+    "Row 5 has the same site, “b”",
+  ]
+  tab.press("escape")
+  expect tab.count(role(:dialog)) == 0
+}
+
+test "a chain can be asked for to any row, or to one that isn't there" {
+  tab = split_chain()
+  tab.click("Trace a chain through it")
+  (typed, said) = each(
+    ("1", "No chain of links joins rows 2 and 1."),
+    ("2", "That’s this row."),
+    ("0", "Give a row’s number, from 1 to 5."),
+    ("6", "Give a row’s number, from 1 to 5."),
+    ("", "Give a row’s number, from 1 to 5."),
+  )
+  tab.type("Trace its chain to row", typed)
+  expect tab.texts(css(".trace")) == [said]
+}
+
+test "a row opens from the list, with its cells and its fate" {
+  tab = split_stations()
+  click_all(tab, ["Row assignments", "Open row 15"])
+  expect tab.texts(css("dialog .fate")) == ["dropped: no station"]
+  expect tab.texts(css(".cells dd")) == ["2026-03-10", "", "15", "low"]
+  expect tab.texts(css(".kin")) == ["It isn’t linked to any other row."]
+}
+
+test "a row opens from its dot" {
+  tab = split_chain()
+  tab.click(css(".dot.test"))
+  expect tab.texts(css("dialog h2")) == ["Row 1"] and tab.texts(css("dialog .fate")) == ["test"]
+}

@@ -1,0 +1,17 @@
+// Where a row went, with its color, and the reason if it was dropped.
+import ../rules/dataset { Dataset }
+import ../rules/findings { explain_reason }
+import ../rules/layout { tray_of }
+import ../rules/split { Fate }
+
+pub view Side(fate: Fate, dataset: Dataset) {
+  tray = tray_of(fate)
+
+  <span class="fate">
+    <span class="swatch {tray.name}"></span>
+    {tray.name}
+    if fate is :dropped(reason) {
+      <small class="muted">": {explain_reason(reason, dataset)}"</small>
+    }
+  </span>
+}
