@@ -6,9 +6,11 @@ import ../rules/dataset { Dataset }
 import ../rules/groups { find_groups }
 import ../rules/layout { Tray, tray_of }
 import ../rules/split { Fate, Split }
+import ../rules/timeline { Timeline }
 import ../rules/wording { percent, rows }
 import ../study
 import ./picture { Picture }
+import ./time_chart { TimeChart }
 
 pub view Overview(dataset: Dataset, advice: Advice?) {
   var wants_random = false
@@ -19,6 +21,11 @@ pub view Overview(dataset: Dataset, advice: Advice?) {
   live shuffled: List<Fate>? = if @wants_random { advice.map(random_fates) } else { none }
   live unsplit = List.filled(dataset.row_count(), Tray.unsplit)
   live sides = advice?.split.fates.map(tray_of) else @unsplit
+  live charted = if advice is some(it) and it.split.facts.forecast is some(forecast) {
+    Timeline.of(it.split.fates, forecast)
+  } else {
+    none
+  }
 
   <section class="overview sheet stack" class.pickable={advice is not none and @shuffled is none}>
     if advice is some(given) {
@@ -49,6 +56,11 @@ pub view Overview(dataset: Dataset, advice: Advice?) {
       label={@headline}
       on.pick={if advice is not none and @shuffled is none { study.inspect(value) }}
     />
+    if @shuffled is none
+        and @charted is some(found)
+        and study.answers.forecast_timing() is some(timing) {
+      <TimeChart timeline={found} timing={timing}/>
+    }
   </section>
 }
 

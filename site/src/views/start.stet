@@ -3,6 +3,7 @@ import icons { Icon }
 import uploads
 import ../rules/examples { Example }
 import ../study
+import ./lesson { Lesson }
 
 const pasted_name = "Pasted table"
 const max_file_bytes = 30_000_000
@@ -25,6 +26,7 @@ pub view Start() {
         "Paste your table and say how the model will be used. You’ll get a split that keeps related rows on one side, and the reasons for it."
       </p>
     </header>
+    <Lesson/>
     <PasteForm/>
     <section class="examples" aria-labelledby="examples-title">
       <h2 id="examples-title" class="eyebrow">"Or try a made-up study"</h2>
