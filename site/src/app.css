@@ -12,7 +12,14 @@
   padding-bottom: 4rem;
 }
 
-.findings { display: grid; grid-template-columns: minmax(0, 1fr); gap: 1rem }
+.asking, .findings { display: grid; grid-template-columns: minmax(0, 1fr); gap: 1rem }
+.asking { gap: 0.6rem }
+.story { padding: 0.7rem 0.9rem; border-radius: var(--radius); background: var(--selected) }
+
+/* Her answers stay in view beside the advice, where there's room. */
+@media (width >= 60rem) and (height >= 44rem) {
+  .asking.finished { position: sticky; top: 1rem }
+}
 
 @media (width < 60rem) {
   .top-bar, .workspace { padding-inline: 0.75rem }

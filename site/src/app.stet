@@ -14,7 +14,10 @@ view Page() {
   if study.source is some(source) and not study.is_editing {
     <TopBar source={source}/>
     <main class="workspace">
-      <Interview dataset={source.dataset}/>
+      <div class="asking" class.finished={study.open_question is none}>
+        <Preface source={source}/>
+        <Interview dataset={source.dataset}/>
+      </div>
       <div class="findings">
         if study.advice is some(advice) {
           <Verdict source={source} advice={advice}/>
@@ -53,4 +56,15 @@ view TopBar(source: study.Source) {
     </p>
     <button on.click={study.set_editing(true)}><Icon name={icons.table}/>"Change table"</button>
   </header>
+}
+
+view Preface(source: study.Source) {
+  if source.story is some(story) {
+    <p class="story"><strong>"In this study: "</strong>{story}</p>
+  }
+  if source.dataset.may_lack_header() {
+    <p class="alert warning" role="note">
+      "The first row was taken for the column names, but it looks like data. If it is, change the table and put a row of names above it."
+    </p>
+  }
 }

@@ -1,4 +1,5 @@
 import test_tabs { css, open_tab, role }
+import ./steps { answers_shown, begin, click_all }
 
 with test_tabs
 
@@ -35,9 +36,47 @@ test "a change of table can be called off, even after a mistake" {
   tab = open_tab("/")
   tab.click("River levels")
   tab.click("Change table")
-  expect tab.value(css("textarea")).starts_with("date,station,rain_mm,level_m\n2026-03-01,Ashford")
+  expect tab.value(css("textarea")).starts_with("date,station,water_temp_c,level_m\n2026-03-01,")
   tab.type(css("textarea"), "oops")
   tab.click("Start the interview")
   tab.click("Cancel")
   expect tab.texts(css(".source")) == ["River levels · 450 rows · 4 columns"]
+}
+
+test "a first row that looks like data is pointed out" {
+  expect begin("Leeds,31\nYork,45\nHull,52").has_text(css(".alert"), "but it looks like data")
+  expect begin("site,age\nYork,45\nHull,52").count(css(".alert")) == 0
+}
+
+test "an example starts afresh each time that it's chosen" {
+  tab = open_tab("/")
+  click_all(tab, ["Skin photos", "To judge new cases", "Change table", "Skin photos"])
+  expect answers_shown(tab).is_empty() and tab.has_text(css(".story"), "diagnose new patients")
+}
+
+fn percents(tab: test_tabs.BrowserTab, selector: Str) -> List<Int> {
+  tab.texts(css(selector)).filter_map(text => (try text.strip_suffix("%")).to_int())
+}
+
+test "each example, answered as its story says, shows what its card promises" {
+  (steps, verdict) = each(
+    (
+      "Skin photos|To judge new cases|Continue|Yes, a new one|No, the same ones|None of these|Drop them|Keep them together",
+      "A balanced split is possible",
+    ),
+    (
+      "River levels|To forecast|Continue|Continue|No, the same ones|None of these",
+      "The split is the right size, but its outcomes shift",
+    ),
+    (
+      "Bird songs|To judge new cases|Continue|Yes, a new one|Yes, a new one|None of these",
+      "No balanced split is possible",
+    ),
+  )
+  tab = open_tab("/")
+  click_all(tab, steps.split('|').list() + ["Split the rows"])
+  expect tab.texts(css(".verdict h2")) == [verdict]
+  expect tab.count(css(".giant")) == if steps.starts_with("Bird") { 1 } else { 0 }
+  scores = percents(tab, ".copycat dd")
+  expect scores[0] >= scores[1] + 15
 }

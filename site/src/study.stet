@@ -2,9 +2,11 @@
 import ./rules/advice { Advice, advise }
 import ./rules/answers { Answers }
 import ./rules/dataset { Dataset }
-import ./rules/interview { Question, has_same_columns, is_answered, questions }
+import ./rules/examples { Example }
+import ./rules/interview { Question, carry_over, is_answered, questions }
 
-pub data Source { name: Text, text: Text, dataset: Dataset }
+// Only an example has a `story`, which says how its model is meant to be used.
+pub data Source { name: Text, text: Text, dataset: Dataset, story: Text? }
 
 pub var source: Source? = none
 pub var answers = Answers {}
@@ -46,11 +48,18 @@ pub live usable_advice: Advice? = if @advice?.verdict is some(:no_split(_)) {
 // Fails, and changes nothing, if the text isn't a table.
 pub fn open(name: Str, text: Str) {
   dataset = Dataset.read(text)
-  is_same_study = @source is some(before) and has_same_columns(before.dataset, dataset)
-  if not is_same_study { @answers = Answers {} }
-  @source = Source { name, text, dataset }
+  if @source is some(before) { @answers = carry_over(@answers, before.dataset, dataset) }
+  @source = Source { name, text, dataset, story: none }
   @reopened = none
   @is_editing = false
+}
+
+// An example always starts from the first question.
+pub fn open_example(example: Example) {
+  @source = none
+  @answers = Answers {}
+  open(example.title, example.text()) catch _ { panic("every example is a table") }
+  if edit @source is some(source) { source.story = example.story() }
 }
 
 pub fn set_editing(is_wanted: Bool) { @is_editing = is_wanted }

@@ -43,6 +43,13 @@ pub fn Dataset.names(self) -> List<Text> { @columns.map(column => column.name) }
 
 pub fn Dataset.row(self, row: Size) -> List<Text> { @columns.map(column => column.cells[row]) }
 
+// Whether a column of numbers or dates has one for its name, as if the names had been left off.
+pub fn Dataset.may_lack_header(self) -> Bool {
+  @columns.any(
+    column => column.kind is not :words and Column("", [column.name]).kind == column.kind
+  )
+}
+
 pub fn Dataset.read(text: Str) -> Dataset fails Problem {
   if text.is_blank() { fail Problem.empty }
   separator = csv.guess_separator(text)

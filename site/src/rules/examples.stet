@@ -8,6 +8,15 @@ pub table Example | title: Str     | lesson: Str {
   birds           | "Bird songs"   | "Recorders that moved between woods chain nearly every row together."
 }
 
+// What someone who's trying the example needs to know to answer its questions.
+pub fn Example.story(self) -> Str {
+  match self {
+    :skin => "The model will diagnose new patients, at these same twelve clinics."
+    :rivers => "The model will forecast the level a week ahead, at these same six stations."
+    :birds => "The model will name the species in woods that it hasn’t heard, from new recorders."
+  }
+}
+
 pub fn Example.text(self) -> Text {
   var rng = random.new(7)
   lines = match self {
@@ -57,13 +66,16 @@ fn skin_photos(edit rng: Rng) -> List<Text> {
 const stations: List<Str> = ["Ashford", "Bewdley", "Colwick", "Durham", "Evesham", "Fordwich"]
 
 fn river_levels(edit rng: Rng) -> List<Text> {
-  var lines: List<Text> = ["date,station,rain_mm,level_m"]
-  var levels = stations.map(_ => 2.0)
+  var lines: List<Text> = ["date,station,water_temp_c,level_m"]
+  var levels = stations.map(_ => 2.0), temperatures = stations.map(_ => 9.0)
   for day in 0..75 {
     for at, station in stations {
-      rain = near(0.0, 6.0, edit rng).abs()
-      levels[at] = near(2.0 + 0.93 * (levels[at] - 2.0) + (rain - 4.8) / 100.0, 0.13, edit rng)
-      lines.push("{date_after(day)},{station},{rain.to_fixed(1)},{levels[at].to_fixed(2)}")
+      // Each reading drifts a little from the day before.
+      temperatures[at] = near(temperatures[at] + 0.05, 0.2, edit rng)
+      levels[at] = near(2.0 + 0.95 * (levels[at] - 2.0), 0.1, edit rng)
+      lines.push(
+        "{date_after(day)},{station},{temperatures[at].to_fixed(1)},{levels[at].to_fixed(2)}"
+      )
     }
   }
 

@@ -29,9 +29,13 @@ pub fn verdict_note(dataset: Dataset, answers: Answers, advice: Advice) -> Note 
       title: "No balanced split is possible",
       text: "{explain_obstacle(obstacle, advice.goal.share)} {closest}",
     }
+    :shifted => Note {
+      title: "The split is the right size, but its outcomes shift",
+      text: "It tests on {achieved}, and those have another mix of outcomes than training has. If that’s a change over time, real use will meet it too, so it’s no reason to shuffle.",
+    }
     :not_found => Note {
       title: "No balanced split was found",
-      text: "There were too many choices to try them all, so one may exist. {closest}",
+      text: "Not every choice could be tried, so one may exist. {closest}",
     }
     :no_split(blocker) => Note {
       title: "This table can’t be split without a leak",

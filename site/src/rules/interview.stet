@@ -118,8 +118,18 @@ pub fn likely_outcome(dataset: Dataset, answers: Answers) -> Size? {
   possible.first_where(at => dataset.columns[at].name_has(outcome_words)) else possible.last()
 }
 
-// Her answers still apply to an edited table if it has the same columns, of the same kinds.
-pub fn has_same_columns(before: Dataset, after: Dataset) -> Bool {
-  before.names() == after.names()
-    and before.columns.map(column => column.kind) == after.columns.map(column => column.kind)
+// The answers that still apply after she has changed the table. None do if its columns are others.
+pub fn carry_over(answers: Answers, before: Dataset, after: Dataset) -> Answers {
+  if before.names() != after.names() { return Answers {} }
+  var kept = copy answers
+  kept.novelty.retain((at, _) => after.columns[at].repeats())
+
+  // New times may be written another way, so she has to see how they're read.
+  if answers.timing is some(timing)
+      and before.columns[timing.column].cells != after.columns[timing.column].cells {
+    kept.timing = none
+  }
+
+  if time_columns(after).is_empty() and answers.purpose == :forecast { kept.purpose = none }
+  kept
 }

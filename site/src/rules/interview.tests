@@ -68,3 +68,24 @@ test "the likeliest columns are offered first" {
 expect gap_of(2, :weeks) == gap_of(14, :days) and gap_of(1, :days) == 86_400_000_000
 expect gap_of(-1, :days) is none and gap_of(Int.max_value(), :weeks) is none
 expect daily.show_span(86_400_000_000) == "1 day" and daily.show_span(135_000_000_000) == "1.5 days"
+
+test "an edit keeps the answers that still apply, and has changed times looked at again" {
+  before = Dataset.read(visits)
+  var answers = Answers { purpose: :forecast, timing: daily, share: 30 }
+  answers.novelty[1] = :new
+  expect carry_over(answers, before, Dataset.read(visits.replace("ill", "sick"))) == answers
+  expect carry_over(answers, before, Dataset.read(visits.replace("2026-01-02", "1/2/2026")))
+    == Answers { ..answers, timing: none }
+  expect carry_over(
+    answers,
+    before,
+    Dataset.read(visits.replace("b.jpg,1", "b.jpg,3")),
+  ).novelty.size == 0
+  expect carry_over(answers, before, Dataset.read(visits.replace("sex", "gender"))) == Answers {}
+}
+
+test "a forecast is asked about again if nothing is left to order the rows by" {
+  answers = Answers { purpose: :forecast }
+  expect carry_over(answers, Dataset.read("a,b\n1,x\n2,y"), Dataset.read("a,b\np,x\nq,y")).purpose
+    is none
+}

@@ -2,7 +2,7 @@
 import random { Rng }
 import ./balance { Share, Sides }
 import ./facts { Facts, Forecast, Time }
-import ./search { Piece, Puzzle, solve }
+import ./search { Piece, Puzzle, Weights, forecast_weights, solve, usual_weights }
 import ./split { Proposal }
 import ./strata { Strata }
 
@@ -14,9 +14,7 @@ data Scored { proposal: Proposal, cost: F64 }
 pub fn propose(facts: Facts, goal: Goal) -> Proposal {
   var rng = random.new(goal.draw)
   if facts.forecast is some(forecast) { return propose_forecast(facts, forecast, goal, edit rng) }
-
-  // Balance comes before all else, since no rows are lost in seeking it.
-  puzzle = puzzle_for(facts, goal, 100.0, _ => Sides { train: 1, test: 1 })
+  puzzle = puzzle_for(facts, goal, usual_weights, _ => Sides { train: 1, test: 1 })
   starts = (4000 / max(1, puzzle.pieces.size)).clamp(1, 24)
   Proposal { test_groups: Set.of(solve(puzzle, starts, edit rng).test_groups) }
 }
@@ -67,9 +65,7 @@ fn best_of(cutoffs: [Time], facts: Facts, forecast: Forecast, goal: Goal, edit r
 
 fn cut_at(cutoff: Time, facts: Facts, forecast: Forecast, goal: Goal, edit rng: Rng) -> Scored {
   last_training_time = cutoff - forecast.least_lead()
-
-  // Balance is worth losing up to a sixth of the rows for.
-  var puzzle = puzzle_for(facts, goal, 1.0 / 6.0, row => {
+  var puzzle = puzzle_for(facts, goal, forecast_weights, row => {
     time = forecast.times[row] else panic("a usable row has a time")
     Sides {
       train: if time <= last_training_time { 1 } else { 0 },
@@ -84,12 +80,7 @@ fn cut_at(cutoff: Time, facts: Facts, forecast: Forecast, goal: Goal, edit rng: 
 }
 
 // `sides_of` says which sides a usable row could count on.
-fn puzzle_for(
-  facts: Facts,
-  goal: Goal,
-  imbalance_cost: F64,
-  sides_of: fn(Size) -> Sides,
-) -> Puzzle {
+fn puzzle_for(facts: Facts, goal: Goal, weights: Weights, sides_of: fn(Size) -> Sides) -> Puzzle {
   no_rows = List.filled(goal.strata.labels.size, Sides {})
   var pieces = List<Piece>(), piece_of = List<Size?>.filled(facts.row_count(), none)
   for row, group in facts.groups {
@@ -104,7 +95,7 @@ fn puzzle_for(
   }
 
   usable_rows = goal.strata.usable_count()
-  Puzzle { pieces, settled: no_rows, share: goal.share, usable_rows, imbalance_cost }
+  Puzzle { pieces, settled: no_rows, share: goal.share, usable_rows, weights }
 }
 
 // A group that lies in just one period has only one side worth going to. This takes those out of

@@ -1,7 +1,7 @@
 // Looks for the groups to test on. Nothing here is trusted: the most that a mistake can do is make
 // a split less balanced than it could have been.
 import random { Rng }
-import ./balance { Share, Sides, add_up, is_balanced }
+import ./balance { Share, Sides, add_up, is_balanced, size_tolerance }
 
 // With no more groups than this to choose among, every choice is tried.
 pub const most_tried_in_full = 12
@@ -18,9 +18,19 @@ pub data Puzzle {
   settled: List<Sides>,
   share: Share,
   usable_rows: Int,
-  // What missing the balance costs, where dropping every row costs 1.
-  imbalance_cost: F64,
+  weights: Weights,
 }
+
+// What a choice's faults cost, where dropping every row costs 1. `imbalance` is paid once for being
+// unbalanced, and again for being the wrong size.
+pub data Weights { imbalance: F64, outcome_miss: F64 }
+
+// Balance comes before all else when no rows are lost in seeking it.
+pub const usual_weights = Weights { imbalance: 100.0, outcome_miss: 1.0 }
+
+// In a forecast, balance is only worth a sixth of the rows. Outcomes often change over time, so
+// they mustn't drag the cutoff far from the share that she wants.
+pub const forecast_weights = Weights { imbalance: 1.0 / 6.0, outcome_miss: 0.1 }
 
 pub data Solution { test_groups: List<Size>, cost: F64 }
 
@@ -111,10 +121,11 @@ fn Puzzle.flip(self, edit trial: Trial, piece: Size) {
 fn Puzzle.cost(self, trial: Trial) -> F64 {
   all = add_up(trial.outcomes)
   if all.train == 0 or all.test == 0 { return 1000.0 }
-  imbalance = if is_balanced(trial.outcomes, @share) { 0.0 } else { @imbalance_cost }
+  imbalance = if is_balanced(trial.outcomes, @share) { 0.0 } else { @weights.imbalance }
+  wrong_size = if all.is_within(@share, size_tolerance) { 0.0 } else { @weights.imbalance }
   outcome_miss = trial.outcomes.sum(sides => @miss(sides)) / F64(trial.outcomes.size)
   lost = F64(@usable_rows - all.total()) / F64(@usable_rows)
-  imbalance + 3.0 * @miss(all) + outcome_miss + lost
+  imbalance + wrong_size + 3.0 * @miss(all) + @weights.outcome_miss * outcome_miss + lost
 }
 
 // How far these rows' test share is from the one that she wants. It grows faster as it gets

@@ -10,7 +10,7 @@ fn tested(groups: [(Int, Int)], seed: Int = 1) -> List<Size> {
   settled = List.filled(2, Sides {})
   var rng = random.new(seed)
   solve(
-    Puzzle { pieces, settled, share: 20, usable_rows, imbalance_cost: 100.0 },
+    Puzzle { pieces, settled, share: 20, usable_rows, weights: usual_weights },
     8,
     edit rng,
   ).test_groups

@@ -22,6 +22,8 @@ pub type Verdict =
   | balanced
   // The search found no balanced split, though there may be one.
   | not_found
+  // A forecast has a test of the right size, but with another mix of outcomes than training has.
+  | shifted
   | unbalanced(Obstacle)
   | no_split(Blocker)
 
@@ -47,7 +49,10 @@ pub fn judge(split: Split, goal: Goal) -> Verdict {
   if all.train == 0 or all.test == 0 { return :no_split(:too_brief) }
 
   // A forecast drops more or fewer rows with each cutoff, and not every cutoff is tried.
-  if split.facts.forecast is not none { return :not_found }
+  if split.facts.forecast is not none {
+    return if all.is_within(goal.share, size_tolerance) { :shifted } else { :not_found }
+  }
+
   if find_obstacle(split.facts, goal, sizes) is some(obstacle) {
     :unbalanced(obstacle)
   } else {

@@ -105,3 +105,10 @@ test "a forecast for new sites keeps as many rows as it can" {
   (split, goal) = advise(rows, gap: 0)
   expect judge(split, goal) is :balanced and split.count(:train) + split.count(:test) >= 150
 }
+
+test "a forecast tells an outcome that changes over time from a test of the wrong size" {
+  rising = List.filled_by(100, at => Row { site: Size(at), is_ill: at >= 70, time: at })
+  expect verdict_on(rising, gap: 0) is :shifted
+  two_days = List.filled_by(100, at => Row { site: Size(at), time: at / 50 })
+  expect verdict_on(two_days, gap: 0) is :not_found
+}

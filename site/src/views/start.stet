@@ -31,17 +31,13 @@ pub view Start() {
     <section class="examples" aria-labelledby="examples-title">
       <h2 id="examples-title" class="eyebrow">"Or try a made-up study"</h2>
       for example in Example.all {
-        <button class="option" aria-label={example.title} on.click={open_example(example)}>
+        <button class="option" aria-label={example.title} on.click={study.open_example(example)}>
           <strong>{example.title}</strong>
           <small>{example.lesson}</small>
         </button>
       }
     </section>
   </main>
-}
-
-fn open_example(example: Example) {
-  study.open(example.title, example.text()) catch _ { panic("every example is a table") }
 }
 
 view PasteForm() {
