@@ -24,6 +24,6 @@
 @media (width < 60rem) {
   .top-bar, .workspace { padding-inline: 0.75rem }
   .top-bar h1 { flex-basis: 80% }
-  .source { flex: 1 }
+  .source { flex: 1 1 10rem }
   .workspace { grid-template-columns: minmax(0, 1fr) }
 }

@@ -5,10 +5,10 @@ import ./study
 import ./views/details { Details }
 import ./views/interview { Interview }
 import ./views/overview { Overview }
-import ./views/verdict { Verdict }
 import ./views/row_dialog { RowDialog }
 import ./views/rows { Preview }
 import ./views/start { Start }
+import ./views/verdict { Verdict }
 
 view Page() {
   if study.source is some(source) and not study.is_editing {
@@ -18,30 +18,32 @@ view Page() {
         <Preface source={source}/>
         <Interview dataset={source.dataset}/>
       </div>
-      <div class="findings">
-        if study.advice is some(advice) {
-          <Verdict source={source} advice={advice}/>
-        }
-        <Overview dataset={source.dataset} advice={study.usable_advice}/>
-        if study.usable_advice is some(advice) {
-          <Details dataset={source.dataset} advice={advice}/>
-        } else {
-          <Preview dataset={source.dataset}/>
-        }
-      </div>
+      <Findings source={source}/>
     </main>
-    if study.advice is some(advice) and study.inspected_row is some(row) {
-      <RowDialog
-        row={row}
-        dataset={source.dataset}
-        split={advice.split}
-        shows_sides={study.usable_advice is not none}
-      />
-    }
   } else {
     <Start/>
   }
   <toasts.ToastList/>
+}
+
+view Findings(source: study.Source) {
+  <div class="findings">
+    if study.advice is some(advice) { <Verdict source={source} advice={advice}/> }
+    <Overview dataset={source.dataset} advice={study.usable_advice}/>
+    if study.usable_advice is some(advice) {
+      <Details dataset={source.dataset} advice={advice}/>
+    } else {
+      <Preview dataset={source.dataset}/>
+    }
+  </div>
+  if study.advice is some(advice) and study.inspected_row is some(row) {
+    <RowDialog
+      row={row}
+      dataset={source.dataset}
+      split={advice.split}
+      shows_sides={study.usable_advice is not none}
+    />
+  }
 }
 
 view TopBar(source: study.Source) {

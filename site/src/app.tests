@@ -80,3 +80,16 @@ test "each example, answered as its story says, shows what its card promises" {
   scores = percents(tab, ".copycat dd")
   expect scores[0] >= scores[1] + 15
 }
+
+test "each screen fits a phone" {
+  tab = open_tab("/")
+  tab.resize(360, 740)
+  steps = "River levels|To forecast|Continue|Continue|Yes, a new one|None of these|Split the rows|Reasoning|Row assignments"
+  for step in steps.split('|') {
+    expect not tab.overflows_horizontally(css("html"))
+    tab.click(step)
+  }
+
+  expect not tab.overflows_horizontally(css("html"))
+  expect tab.bounding_box(css(".top-bar")).height < 130.0
+}

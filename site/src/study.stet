@@ -49,17 +49,21 @@ pub live usable_advice: Advice? = if @advice?.verdict is some(:no_split(_)) {
 pub fn open(name: Str, text: Str) {
   dataset = Dataset.read(text)
   if @source is some(before) { @answers = carry_over(@answers, before.dataset, dataset) }
-  @source = Source { name, text, dataset, story: none }
-  @reopened = none
-  @is_editing = false
+  show(Source { name, text, dataset, story: none })
 }
 
 // An example always starts from the first question.
 pub fn open_example(example: Example) {
-  @source = none
+  text = example.text()
+  dataset = Dataset.read(text) catch _ { panic("every example is a table") }
   @answers = Answers {}
-  open(example.title, example.text()) catch _ { panic("every example is a table") }
-  if edit @source is some(source) { source.story = example.story() }
+  show(Source { name: example.title, text, dataset, story: example.story() })
+}
+
+fn show(take opened: Source) {
+  @source = opened
+  @reopened = none
+  @is_editing = false
 }
 
 pub fn set_editing(is_wanted: Bool) { @is_editing = is_wanted }

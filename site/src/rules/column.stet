@@ -1,12 +1,14 @@
 // One column of the table: what kind of thing it holds, and which of its cells are the same.
 import unicode
 import ./coding { Value, encode, tally }
+import ./sampling { sample_positions }
 import ./times { DayOrder, read_stamp }
 
 const blank_words: List<Text> = ["", "na", "n/a", "#n/a", "nan", "null", "?"]
 
 // A column of dates or numbers may have a few cells that are neither.
 const least_percent_readable = 80
+const cells_to_judge_by = 500
 
 pub type Kind = words | numbers | dates
 
@@ -58,17 +60,12 @@ pub fn read_amount(cell: Str) -> F64? {
 }
 
 fn kind_of(cells: [Text]) -> Kind {
-  filled = sample(cells).filter(cell => key_of(cell) is not none)
+  written = cells.filter(cell => not cell.is_empty())
+  sample = sample_positions(written.size, cells_to_judge_by).map(at => written[at])
+  filled = sample.filter(cell => key_of(cell) is not none)
   needed = max(1, (filled.size * least_percent_readable).ceil_div(100))
   if DayOrder.all.any(order => readable_count(filled, order) >= needed) { return :dates }
   if filled.count(cell => read_amount(cell) is not none) >= needed { :numbers } else { :words }
-}
-
-// A few hundred cells that aren't empty, from all through the column.
-fn sample(cells: [Text]) -> List<Text> {
-  filled = cells.filter(cell => not cell.is_empty())
-  step = max(1, filled.size / 300)
-  List.filled_by(filled.size / step, at => filled[at * step])
 }
 
 fn readable_count(cells: [Text], order: DayOrder) -> Size {

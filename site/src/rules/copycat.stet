@@ -4,6 +4,7 @@ import ./answers { Answers }
 import ./column { Column, likely_order, read_amount }
 import ./dataset { Dataset }
 import ./interview { positions_where }
+import ./sampling { sample_positions }
 import ./split { Fate }
 import ./strata { Strata }
 import ./times { read_stamp }
@@ -98,8 +99,7 @@ pub fn guessing_score(fates: [Fate], strata: Strata) -> Score {
 
 fn tested_rows(fates: [Fate]) -> List<Size> {
   all = rows_with(:test, fates)
-  count = min(all.size, most_tested)
-  List.filled_by(count, at => all[at * all.size / count])
+  sample_positions(all.size, most_tested).map(at => all[at])
 }
 
 fn rows_with(wanted: Fate, fates: [Fate]) -> List<Size> {

@@ -1,11 +1,12 @@
 // Places a dot for each row, so that a group is a cluster and each side is a tray of clusters.
 import math { tau }
+import ./sampling { sample_positions }
 import ./split { Fate }
 
 pub const width = 760.0
 pub const height = 330.0
 
-// A larger table is drawn from an even sample of its rows.
+// A larger table is drawn from a sample of its rows.
 pub const most_dots = 600
 
 const tray_gap = 12.0
@@ -57,10 +58,8 @@ pub fn lay_out(groups: [Size], trays: [Tray]) -> Layout {
 
 // The rows to draw, by tray and group, with the largest clusters first.
 fn gather(groups: [Size], trays: [Tray]) -> List<Cluster> {
-  count = min(groups.size, most_dots)
   var found = Map<(Tray, Size), Cluster>()
-  for at in 0..count {
-    row = Size(at * groups.size / count)
+  for row in sample_positions(groups.size, most_dots) {
     (tray, group) = (trays[row], groups[row])
     found.get_or_insert((tray, group), Cluster { group, tray, rows: [] }).rows.push(row)
   }

@@ -52,8 +52,7 @@ fn describe_links(dataset: Dataset, answers: Answers) -> Text {
     sentences.push(match novelty {
       :new => "Rows that share their {listed} are linked, since that will be new in real use."
       :unsure => "Rows that share their {listed} are linked, since that may be new in real use."
-      :familiar =>
-        "Sharing their {listed} doesn’t link rows, since the same values will come up in real use."
+      :familiar => "Sharing their {listed} doesn’t link rows, since that doesn’t name anything that will be new."
     })
   }
 

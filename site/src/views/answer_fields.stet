@@ -7,6 +7,7 @@ import ../rules/interview { Question, likely_outcome, other_columns, time_column
 import ../rules/prompts { Option, blanks_option, novelty_option }
 import ../rules/wording
 import ../study
+import ./submit { Submit }
 import ./timing_form { TimingForm }
 
 pub view AnswerFields(question: Question, dataset: Dataset) {
@@ -82,7 +83,7 @@ view OutcomeForm(dataset: Dataset) {
       <option value="">"It isn’t in this table"</option>
     </select>
     if @chosen is some(at) { <CommonValues column={dataset.columns[at]}/> }
-    <footer><button class="primary">"Continue"</button></footer>
+    <Submit>"Continue"</Submit>
   </form>
 }
 
@@ -134,11 +135,9 @@ view OtherColumnsForm(dataset: Dataset) {
         </label>
       }
     </div>
-    <footer>
-      <button class="primary">
-        if @columns.any(at => @is_new[at]) { "Continue" } else { "None of these" }
-      </button>
-    </footer>
+    <Submit>
+      if @columns.any(at => @is_new[at]) { "Continue" } else { "None of these" }
+    </Submit>
   </form>
 }
 
@@ -184,6 +183,6 @@ view ShareForm(row_count: Size) {
       <strong>"{@share}%"</strong> " of {wording.rows(row_count)}, less any that are dropped"
     </p>
     <input type="range" aria-label="Test share" min="10" max="50" step="5" value={edit @share}/>
-    <footer><button class="primary">"Split the rows"</button></footer>
+    <Submit>"Split the rows"</Submit>
   </form>
 }

@@ -33,9 +33,9 @@ LeakLine is fields.Fields
 
 fn leak_line(found: Check, dataset: Dataset, advice: Advice, shuffled: [Fate]) -> LeakLine {
   subject: Text = match found.subject {
-    :time => "come too soon after a training row, or before one"
-    :column(column) => "share their {name(dataset, column)} with a training row"
-    :twins => "have a twin in training"
+    :time => "Test rows that don’t follow all training by the gap"
+    :column(column) => "Test rows that share their {name(dataset, column)} with a training row"
+    :twins => "Test rows that have a twin in training"
   }
 
   LeakLine {
@@ -57,7 +57,7 @@ fn drawn_column(field: Str, label: Str, numeric: Bool = false) -> data_table.Col
 view Leaks(dataset: Dataset, advice: Advice, shuffled: [Fate]) {
   live lines = checks(dataset, study.answers).map(it => leak_line(it, dataset, advice, shuffled))
   live columns = [
-    drawn_column("subject", "Test rows that…"),
+    drawn_column("subject", "What’s counted"),
     drawn_column("random", "Random split"),
     drawn_column("advised", "This split"),
   ]

@@ -111,3 +111,10 @@ test "her answers outlast an edit of the rows, but not a change of columns" {
     expect answers_shown(tab).size == kept
   }
 }
+
+test "a double click on Continue answers only one question too" {
+  tab = begin(visits)
+  tab.click("To forecast")
+  tab.double_click("Continue")
+  expect question(tab) == "Which column will it predict?"
+}

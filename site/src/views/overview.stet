@@ -19,6 +19,7 @@ pub view Overview(dataset: Dataset, advice: Advice?) {
   live counted = take_census(@row_groups)
   live headline = "{rows(@counted.row_count)} in {wording.groups(@counted.group_count)}"
   live shuffled: List<Fate>? = if @wants_random { advice.map(random_fates) } else { none }
+  live shows_advice = advice is not none and @shuffled is none
   live unsplit = List.filled(dataset.row_count(), Tray.unsplit)
   live sides = advice?.split.fates.map(tray_of) else @unsplit
   live charted = if advice is some(it) and it.split.facts.forecast is some(forecast) {
@@ -27,7 +28,7 @@ pub view Overview(dataset: Dataset, advice: Advice?) {
     none
   }
 
-  <section class="overview sheet stack" class.pickable={advice is not none and @shuffled is none}>
+  <section class="overview sheet stack" class.pickable={@shows_advice}>
     if advice is some(given) {
       <header>
         if @shuffled is some(fates) {
@@ -54,9 +55,12 @@ pub view Overview(dataset: Dataset, advice: Advice?) {
       trays={if @shuffled is none { @sides } else { @unsplit }}
       colors={@shuffled?.map(tray_of) else @sides}
       label={@headline}
-      on.pick={if advice is not none and @shuffled is none { study.inspect(value) }}
+      on.pick={if @shows_advice { study.inspect(value) }}
     />
-    if @shuffled is none
+    if @shows_advice {
+      <small class="muted">"Pick a dot to see its row, and what links it to others."</small>
+    }
+    if @shows_advice
         and @charted is some(found)
         and study.answers.forecast_timing() is some(timing) {
       <TimeChart timeline={found} timing={timing}/>

@@ -40,7 +40,7 @@ pub view Picture(groups: [Size], trays: [Tray], colors: [Tray], label: Str, on.p
   </svg>
   if groups.size > most_dots {
     <small class="muted">
-      "This draws {most_dots} of the {groups.size.with_commas()} rows, evenly spaced through the table."
+      "This draws a random sample of {most_dots} of the {groups.size.with_commas()} rows."
     </small>
   }
 }

@@ -46,7 +46,13 @@ pub view Assignments(dataset: Dataset, split: Split) {
   live table = data_table.table(@lines, line => "{line.number}", @columns)
 
   <div class="rows">
-    <DataTable table={@table} label="Row assignments" cards={false}>
+    <DataTable
+      table={@table}
+      label="Row assignments"
+      cards={false}
+      class="pin-first"
+      style.max-height="30rem"
+    >
       view cell(line, field) {
         match field {
           "number" => <button

@@ -6,6 +6,7 @@ import ../rules/interview { time_columns }
 import ../rules/prompts { describe_reading }
 import ../rules/times { DayOrder, read_stamp }
 import ../study
+import ./submit { Submit }
 
 const date_units: List<GapUnit> = [:minutes, :hours, :days, :weeks]
 
@@ -67,6 +68,6 @@ pub view TimingForm(dataset: Dataset) {
         "The gap has to be a whole number, from 0 up to a sensible size."
       </p>
     }
-    <footer><button class="primary" disabled={@gap is none}>"Continue"</button></footer>
+    <Submit disabled={@gap is none}>"Continue"</Submit>
   </form>
 }

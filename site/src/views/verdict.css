@@ -21,4 +21,5 @@ h2 { font-size: 1.6rem; line-height: 1.2; outline: none }
 
 .caution.giant { background: var(--destructive-soft) }
 .caution.giant > :global(svg) { color: var(--destructive) }
+.caution :global(code) { background: color-mix(in srgb, var(--foreground) 8%, transparent) }
 .way-out { padding-inline-start: 0.7rem; border-inline-start: 2px solid var(--destructive) }
