@@ -24,6 +24,12 @@ pub table GapUnit | singular: Str | length: Int {
   steps           | "step"        | unit
 }
 
+pub const date_units: List<GapUnit> = [:minutes, :hours, :days, :weeks]
+
+fn GapUnit.phrase(self, amount: Str) -> Text {
+  "{amount} {if amount == "1" { @singular } else { @name }}"
+}
+
 pub data Timing { column: Size, order: DayOrder, gap: Gap, unit: GapUnit }
 
 // Returns none if the amount is negative, or too large to reckon with.
@@ -39,10 +45,14 @@ pub fn Timing.show(self, time: Int) -> Text {
   if @unit is :steps { show_number(time) } else { show_stamp(time) }
 }
 
-// Writes a length of time in the gap's own unit, rounded down to a tenth.
+// Writes a length of time, rounded down to a tenth of the gap's unit, or of a smaller one if it's
+// shorter than that.
 pub fn Timing.show_span(self, span: Int) -> Text {
-  amount = show_number(span / (@unit.length / 10) * (times.unit / 10))
-  "{amount} {if amount == "1" { @unit.singular } else { @unit.name }}"
+  if @unit is :steps { return @unit.phrase(show_number(span)) }
+  if span == 0 { return @unit.phrase("0") }
+  fitting = date_units.last_where(it => it.length <= min(span, @unit.length))
+    else return "less than a minute"
+  fitting.phrase(show_number(span / (fitting.length / 10) * (times.unit / 10)))
 }
 
 pub data Answers {

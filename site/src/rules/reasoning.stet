@@ -9,6 +9,8 @@ import ./interview { columns_with_blanks, repeating_columns, twin_count }
 import ./split { Split }
 import ./wording { name, names, percent, rows }
 
+const most_named = 8
+
 pub fn reasoning(dataset: Dataset, answers: Answers, advice: Advice) -> List<Note> {
   var notes: List<Note> = [
     Note { title: "What the test stands in for", text: describe_use(dataset, answers) },
@@ -48,11 +50,19 @@ fn describe_links(dataset: Dataset, answers: Answers) -> Text {
   for novelty in [Novelty.new, Novelty.unsure, Novelty.familiar] {
     columns = repeating_columns(dataset, answers).filter(at => answers.novelty.get(at) == novelty)
     if columns.is_empty() { continue }
-    listed = names(dataset, columns, last_word: "or")
+
+    // Every column that links rows is named, but a wide table may have thousands that don't.
+    listed = if novelty is :familiar and columns.size > most_named {
+      "{columns.size.with_commas()} other repeating columns"
+    } else {
+      names(dataset, columns, last_word: "or")
+    }
+
     sentences.push(match novelty {
       :new => "Rows that share their {listed} are linked, since that will be new in real use."
       :unsure => "Rows that share their {listed} are linked, since that may be new in real use."
-      :familiar => "Sharing their {listed} doesn’t link rows, since that doesn’t name anything that will be new."
+      :familiar =>
+        "A match in {listed} doesn’t link rows, since it doesn’t mark anything that will be new."
     })
   }
 

@@ -7,6 +7,8 @@ import ../rules/split { Split }
 import ../study
 import ./side { Side }
 
+const most_columns = 40
+
 // `text` has all of the cells, for the search to read.
 data Line {
   number: Int,
@@ -33,6 +35,7 @@ pub view Preview(dataset: Dataset) {
       view cell(line, field) { {cell_text(line, field) else "{line.number}"} }
     </data_table.Table>
     <data_table.Footer table={@table}/>
+    <WidthNote dataset={dataset}/>
   </section>
 }
 
@@ -67,7 +70,16 @@ pub view Assignments(dataset: Dataset, split: Split) {
         }
       }
     </DataTable>
+    <WidthNote dataset={dataset}/>
   </div>
+}
+
+view WidthNote(dataset: Dataset) {
+  if dataset.columns.size > most_columns {
+    <small class="muted">
+      "Only the first {most_columns} columns are shown here. All of them count, and are in the download."
+    </small>
+  }
 }
 
 fn assigned_lines(dataset: Dataset, split: Split) -> List<Line> {
@@ -89,7 +101,7 @@ fn assigned_lines(dataset: Dataset, split: Split) -> List<Line> {
 
 // Her own columns aren't fields of a Line, so each goes by its position.
 fn cell_columns(dataset: Dataset) -> List<data_table.Column> {
-  List.filled_by(dataset.columns.size, at => {
+  List.filled_by(min(dataset.columns.size, most_columns), at => {
     column = dataset.columns[at]
     data_table.column("{at}", column.name, numeric: column.kind is :numbers, has_data: false)
   })

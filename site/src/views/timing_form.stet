@@ -1,5 +1,5 @@
 // Asks which column puts a forecast's rows in order, and how long the gap is.
-import ../rules/answers { GapUnit, Timing, gap_of }
+import ../rules/answers { GapUnit, Timing, date_units, gap_of }
 import ../rules/column { likely_order }
 import ../rules/dataset { Dataset }
 import ../rules/interview { time_columns }
@@ -7,8 +7,6 @@ import ../rules/prompts { describe_reading }
 import ../rules/times { DayOrder, read_stamp }
 import ../study
 import ./submit { Submit }
-
-const date_units: List<GapUnit> = [:minutes, :hours, :days, :weeks]
 
 pub view TimingForm(dataset: Dataset) {
   var at: Size = study.answers.timing?.column else time_columns(dataset)[0]

@@ -1,0 +1,65 @@
+// The page at the edges of what it takes.
+import test_tabs { BrowserTab, css, open_tab }
+import ./rules/dataset { max_rows }
+import ./steps { click_all }
+
+with test_tabs
+
+fn open_file(text: Str) -> BrowserTab {
+  tab = open_tab("/")
+  tab.add_file("large.csv", "text/csv", text.bytes)
+  tab.drop_files(css(".paste"), ["large.csv"])
+  tab
+}
+
+test "the longest table is split as a forecast for new patients" {
+  set_time_limit(120s)
+
+  // It has 5,000 patients, who are each seen ten times over 500 days.
+  var text = "visit,patient,day,weight,outcome"
+  for row in 0..max_rows {
+    patient = row * 7919 % 5000
+    text.add("\nV{row},P{patient},{row / 100},{50 + patient % 47}.{row % 9},{patient % 3}")
+  }
+
+  tab = open_file(text)
+  click_all(tab, ["To forecast", "Continue", "Continue", "Yes, a new one", "None of these"])
+  click_all(tab, ["Split the rows", "Download the split"])
+  expect tab.texts(css(".verdict h2")) == ["A balanced split is possible"]
+  expect tab.count(css(".dot")) == 600
+
+  var side_of = Map<Text, Text>(), last_trained = 0, first_tested = 500
+  lines = tab.downloads()[0].text().lines().map(line => copy line)
+  for line in lines[1..] {
+    [_, patient, day, _, _, side, ..] = line.split(',').list() else panic("a line is short")
+    if side == "dropped" { continue }
+    expect side_of.get_or_insert(patient, side) == side
+    number = day.to_int() else panic("a day is a number")
+    if side == "train" {
+      last_trained = max(last_trained, number)
+    } else {
+      first_tested = min(first_tested, number)
+    }
+  }
+
+  expect lines.size == max_rows + 1 and first_tested - last_trained == 7
+}
+
+test "a table of a thousand columns takes no more questions than a narrow one" {
+  set_time_limit(120s)
+  var text = "site,{List.filled_by(1000, at => "gene{at}").join(",")},label"
+  for row in 0..50 {
+    text.add(
+      "\nS{row / 5},{List.filled_by(1000, at => "{row * (at + 1) % 53 / 2}").join(",")},{row % 2}"
+    )
+  }
+
+  tab = open_file(text)
+  click_all(tab, ["To judge new cases", "Continue", "Yes, a new one", "None of these"])
+  expect tab.count(css("thead th")) == 41
+  click_all(tab, ["Split the rows", "Reasoning"])
+  expect tab.has_text(
+    css(".reasoning"),
+    "A match in 1,000 other repeating columns doesn’t link rows",
+  )
+}
