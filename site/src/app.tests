@@ -1,5 +1,5 @@
 import test_tabs { css, open_tab, role }
-import ./steps { answers_shown, begin, click_all }
+import ./steps { answers_shown, begin, click_all, split_stations }
 
 with test_tabs
 
@@ -92,4 +92,9 @@ test "each screen fits a phone" {
 
   expect not tab.overflows_horizontally(css("html"))
   expect tab.bounding_box(css(".top-bar")).height < 130.0
+}
+
+test "no run of clicks after a split makes the page panic" {
+  set_time_limit(6m)
+  simulate(only: [], () => split_stations().run_random_steps(20))
 }

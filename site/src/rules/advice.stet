@@ -4,7 +4,7 @@ import ./balance { Share }
 import ./column { Column }
 import ./dataset { Dataset }
 import ./facts { Facts, Flaw, Forecast }
-import ./groups { Link }
+import ./groups { Link, find_groups }
 import ./interview { columns_with_blanks }
 import ./plan { Goal, propose }
 import ./split { Fate, Split }
@@ -24,8 +24,26 @@ spec fn keeps_together(fates: [Fate], codes: [Size?]) -> Bool {
   }
 }
 
+// Whether a row really has a flaw, and one that she hasn't said to overlook.
+spec fn has_flaw(row: Int, flaw: Flaw, dataset: Dataset, answers: Answers) -> Bool {
+  match flaw {
+    :ragged => dataset.is_ragged[row]
+    :no_outcome => answers.outcome is some(:column(at)) and dataset.columns[at].codes[row] is none
+    :blank(at) =>
+      answers.blanks == :drop and answers.links_by(at) and dataset.columns[at].codes[row] is none
+  }
+}
+
 pub fn advise(dataset: Dataset, answers: Answers, share: Share) -> Advice {
   claim result.split.fates.size == dataset.row_count()
+  claim every row, fate in result.split.fates {
+    match fate {
+      :dropped(:flawed(flaw)) => has_flaw(row, flaw, dataset, answers)
+      :dropped(_) => answers.purpose == :forecast
+      else => true
+    }
+  }
+
   claim every at, column in dataset.columns {
     if answers.links_by(at) { keeps_together(result.split.fates, column.codes) }
   }
@@ -55,6 +73,11 @@ pub fn advise(dataset: Dataset, answers: Answers, share: Share) -> Advice {
   Advice { verdict: judge(split, goal), split, goal }
 }
 
+// The groups that the answers so far make, which can be drawn before there's a split.
+pub fn groups_so_far(dataset: Dataset, answers: Answers) -> List<Size> {
+  find_groups(dataset.row_count(), links_of(dataset, answers))
+}
+
 // Whether a link joins at least the rows that have the same code.
 spec fn covers(link: Link, codes: [Size?]) -> Bool {
   every row, code in codes {
@@ -62,7 +85,7 @@ spec fn covers(link: Link, codes: [Size?]) -> Bool {
   }
 }
 
-pub fn links_of(dataset: Dataset, answers: Answers) -> List<Link> {
+fn links_of(dataset: Dataset, answers: Answers) -> List<Link> {
   claim every link in result { link.codes.size == dataset.row_count() }
   claim every at, column in dataset.columns {
     if answers.links_by(at) {
@@ -101,6 +124,9 @@ fn link_for(at: Size, column: Column, blanks: Blanks?) -> Link {
 
 fn flaws_of(dataset: Dataset, answers: Answers) -> List<Flaw?> {
   claim result.size == dataset.row_count()
+  claim every row, flaw in result {
+    if flaw is some(found) { has_flaw(row, found, dataset, answers) }
+  }
 
   needed = if answers.blanks == :drop { columns_with_blanks(dataset, answers) } else { [] }
   List.filled_by(

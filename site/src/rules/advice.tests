@@ -43,13 +43,14 @@ type Small = Int where 0 <= it <= 11
 data Visit { patient: Small, device: Small?, day: Small }
 
 // Spreads from one row to all that it's linked to, in the slowest and plainest way.
-fn reached_from(start: Size, visits: [Visit]) -> List<Size> {
+fn reached_from(start: Size, visits: [Visit], blanks: Blanks) -> List<Size> {
   var reached: List<Size> = [start]
   for _ in visits {
     for row, visit in visits {
       is_linked = reached.any(known => {
         visits[known].patient == visit.patient
-          or (visit.device is not none and visits[known].device == visit.device)
+          or ((visit.device is not none or blanks is :alike)
+            and visits[known].device == visit.device)
       })
 
       if is_linked and not reached.has(row) { reached.push(row) }
@@ -85,9 +86,17 @@ test "from text to fates, the rules hold however the cells are spelled" (
 
   fates = advise(Dataset.read(text), answers, 30).split.fates
   expect fates.size == visits.size
+  if fates.has(:train) and fates.has(:test) {
+    for row, fate in fates {
+      kin = reached_from(row, visits, blanks).map(other => copy fates[other])
+      if fate is :dropped(:early_in_test_group) { expect kin.has(:test) }
+      if fate is :dropped(:late_in_training_group) { expect kin.has(:train) }
+    }
+  }
+
   for trained, fate in fates {
     if fate is not :train { continue }
-    expect reached_from(trained, visits).all(row => fates[row] is not :test)
+    expect reached_from(trained, visits, blanks).all(row => fates[row] is not :test)
     for tested, other in fates {
       if other is :test and gap is some(days) {
         expect visits[tested].day - visits[trained].day >= max(1, days)

@@ -94,7 +94,9 @@ pub fn other_columns(dataset: Dataset, answers: Answers) -> List<Size> {
 }
 
 pub fn linking_columns(dataset: Dataset, answers: Answers) -> List<Size> {
-  positions_where(dataset, (at, _) => answers.links_by(at))
+  claim every at in result { answers.links_by(at) }
+
+  List.filled_by(dataset.columns.size, at => Size(at)).filter(at => answers.links_by(at))
 }
 
 pub fn columns_with_blanks(dataset: Dataset, answers: Answers) -> List<Size> {

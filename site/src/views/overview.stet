@@ -1,9 +1,8 @@
 // The picture and its caption. It's one view before and after the split, so that the dots can move.
-import ../rules/advice { Advice, links_of }
+import ../rules/advice { Advice, groups_so_far }
 import ../rules/audit { overlap, random_fates }
 import ../rules/census { Census, take_census }
 import ../rules/dataset { Dataset }
-import ../rules/groups { find_groups }
 import ../rules/layout { Tray, tray_of }
 import ../rules/split { Fate, Split }
 import ../rules/timeline { Timeline }
@@ -15,7 +14,7 @@ import ./time_chart { TimeChart }
 pub view Overview(dataset: Dataset, advice: Advice?) {
   var wants_random = false
 
-  live row_groups = find_groups(dataset.row_count(), links_of(dataset, study.answers))
+  live row_groups = groups_so_far(dataset, study.answers)
   live counted = take_census(@row_groups)
   live headline = "{rows(@counted.row_count)} in {wording.groups(@counted.group_count)}"
   live shuffled: List<Fate>? = if @wants_random { advice.map(random_fates) } else { none }

@@ -27,7 +27,9 @@ pub view Picture(groups: [Size], trays: [Tray], colors: [Tray], label: Str, on.p
       }
     }
     for dot in @drawn.dots {
+      // The list of rows opens the same dialog, for someone who has no pointer.
       <circle
+        role="presentation"
         class="dot {colors[dot.row].name}"
         r={0.36 * @drawn.pitch}
         style.translate="{dot.x}px {dot.y}px"

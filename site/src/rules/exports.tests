@@ -1,0 +1,84 @@
+import ./advice { advise }
+import ./answers { Blanks, GapUnit, Novelty, Timing }
+import ./audit { checks, random_fates }
+import ./balance { Share }
+import ./copycat { Copycat }
+import ./interview { is_answered, questions, repeating_columns, time_columns }
+import ./prompts { prompt, summary }
+import ./timeline { Timeline }
+
+const odd_cells: List<Str> = [
+  "", "NA", "a", "A ", "b`", "0", "1", "1.0", "-3999999999999", "3999999999999", "1e308", "-1e308",
+  "2026-03-01", "9999-12-31", "0000-01-01", "1/2/26", "\"x,\ny\"", "x,y",
+]
+
+type Cell = Int where 0 <= it < 18
+
+data Choices {
+  is_forecast: Bool,
+  gap: u32,
+  novelty: [Novelty; 3],
+  blanks: Blanks,
+  twins: Bool,
+  share: Share,
+}
+
+fn answers_for(dataset: Dataset, choices: Choices) -> Answers {
+  var answers = Answers {
+    purpose: :new_cases,
+    blanks: choices.blanks,
+    links_twins: choices.twins,
+    share: choices.share,
+  }
+
+  if choices.is_forecast and time_columns(dataset).first() is some(column) {
+    unit: GapUnit = if dataset.columns[column].kind is :dates { :days } else { :steps }
+    answers.purpose = :forecast
+    answers.timing = Timing { column, order: :day_first, gap: choices.gap, unit }
+  }
+
+  answers.outcome = if answers.is_time_column(2) { :nothing } else { :column(2) }
+  for column in repeating_columns(dataset, answers) {
+    answers.novelty[column] = choices.novelty[column]
+  }
+
+  answers
+}
+
+test "however odd the table, it's explained, no check finds a leak, and the download reads back" (
+  more: List<[Cell; 3]>,
+  choices: Choices,
+) {
+  rows = more.map(row => row.map(cell => odd_cells[cell]).join(","))
+  dataset = Dataset.read("site,when,y\na,1,0\nc,2,1\n{rows.join("\n")}")
+  given = answers_for(dataset, choices)
+  for question in questions(dataset, given) {
+    expect is_answered(question, dataset, given) and summary(question, dataset, given) is not none
+    expect not prompt(question, dataset, given).title.is_empty()
+  }
+
+  advice = advise(dataset, given, choices.share)
+  fates = advice.split.fates
+  expect reasoning_markdown("odd", dataset, given, advice).contains("## The groups")
+  for check in checks(dataset, given) {
+    if check.is_leak { expect check.count(fates, dataset, advice) == 0 }
+  }
+
+  read_back = csv.rows(split_csv(dataset, advice.split), ',')
+  expect read_back.size == more.size + 3
+  for row, fate in fates {
+    line = read_back[row + 1]
+    expect line[..3] == dataset.row(row) and line[3] == tray_of(fate).name
+    expect line[5].is_empty() == (fate is not :dropped(_))
+  }
+
+  if advice.verdict is :no_split(_) { return }
+  if advice.split.facts.forecast is some(forecast) {
+    expect Timeline.of(fates, forecast) is not none
+  }
+
+  if Copycat.of(dataset, given) is some(model) {
+    expect model.score(fates, advice.goal.strata).tried > 0
+    expect model.score(random_fates(advice), advice.goal.strata).tried > 0
+  }
+}
