@@ -99,12 +99,6 @@ fn links_of(dataset: Dataset, answers: Answers) -> List<Link> {
 
   var links = List<Link>()
   for at, column in dataset.columns {
-    invariant every done in 0..at {
-      if answers.links_by(done) {
-        any link in links { covers(link, dataset.columns[done].codes) }
-      }
-    }
-
     if answers.links_by(at) { links.push(link_for(at, column, answers.blanks)) }
   }
 

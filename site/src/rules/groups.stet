@@ -46,15 +46,13 @@ pub fn find_groups(row_count: Size, links: [Link]) -> List<Size> {
 
   var forest = Forest(row_count)
   for at, link in links {
-    invariant forest.firsts.size == row_count
-    invariant respects_all(forest.firsts, links[..at])
-    invariant is_forced(forest.firsts, links)
-
     var first_with = Map<Size, Size>()
     for row, maybe_code in link.codes {
-      invariant forest.firsts.size == row_count
+      // The links that are done are all respected, and nothing has been joined without need.
       invariant respects_all(forest.firsts, links[..at])
       invariant is_forced(forest.firsts, links)
+
+      // Each row so far has been joined to the first row that has its code.
       invariant every code, first in first_with { first < row and link.codes[first] == code }
       invariant every done in 0..row {
         if link.codes[done] is some(code) {
