@@ -1,5 +1,5 @@
 import test_tabs { css }
-import ../steps { begin, click_all, sites_table, split_sites }
+import ../steps { begin, click_all, sites_table, split_sites, split_stations }
 
 with test_tabs
 
@@ -40,4 +40,25 @@ test "a copycat is flattered by a random split of near twins" {
   click_all(tab, ["To judge new cases", "Continue", "Yes, a new one", "Split the rows"])
   expect tab.texts(css(".copycat dd")) == ["100%", "0%", "0%"]
   expect tab.has_text(css(".copycat small"), "from 12 rows of one test and 20 rows of the other")
+}
+
+test "a bar is as long as its figure" {
+  tab = split_sites([(30, 10), (10, 0)])
+  expect tab.attribute(css(".balance tbody tr:first-child .fill"), "style")?.contains("25%") == true
+}
+
+test "a forecast is checked for test rows that come too soon" {
+  cells = split_stations().texts(css(".leaks td"))
+  expect cells[0] == "Test rows that don’t follow all training by the gap"
+  expect cells[1] == "100%" and cells[2] == "0%"
+}
+
+test "twins are kept together or not, as she says, and the check counts them" {
+  // Every row has nine twins, so any test that's drawn row by row has twins in training.
+  tab = begin("size,label\n" + List.filled_by(50, row => "{row % 5}.5,well").join("\n"))
+  click_all(tab, ["To judge new cases", "Continue", "None of these"])
+  click_all(tab, ["Keep them together", "Split the rows"])
+  expect tab.texts(css(".leaks td")) == ["Test rows that have a twin in training", "100%", "0%"]
+  click_all(tab, ["Change Twins", "It’s a coincidence"])
+  expect tab.texts(css(".leaks td"))[1..] == ["100%", "100%"]
 }

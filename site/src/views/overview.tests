@@ -27,3 +27,11 @@ test "a random split is drawn with the groups that it tears" with test_tabs {
   tab.click("This split")
   expect tab.count(css(".dot.test")) == 40 and tab.count(css(".halo.torn")) == 0
 }
+
+test "a test row's dot is drawn in the test's tray" with test_tabs {
+  tab = split_sites([(2, 2), (1, 0)])
+  test_tabs.wait(2s)
+  (dot, tray) = (tab.bounding_box(css(".dot.test")), tab.bounding_box(css(".tray.test")))
+  expect tray.x < dot.x and dot.x + dot.width < tray.x + tray.width
+  expect tray.y < dot.y and dot.y + dot.height < tray.y + tray.height
+}
