@@ -63,6 +63,14 @@ pub fn advise(dataset: Dataset, answers: Answers, share: Share) -> Advice {
     }
   }
 
+  // The split was made from her links and her times, so all that a Split claims is true of those.
+  claim has_her_links(result.split.facts.links, dataset, answers)
+  claim if answers.forecast_timing() is some(timing) {
+    result.split.facts.forecast is some(forecast)
+      and forecast.gap == timing.gap
+      and forecast.times == dataset.columns[timing.column].cells.map(cell => timing.read(cell))
+  }
+
   facts =
     Facts(flaws_of(dataset, answers), links_of(dataset, answers), forecast_of(dataset, answers))
   is_usable = List.filled_by(facts.row_count(), row => facts.is_usable(Size(row)))
@@ -85,17 +93,20 @@ spec fn covers(link: Link, codes: [Size?]) -> Bool {
   }
 }
 
-fn links_of(dataset: Dataset, answers: Answers) -> List<Link> {
-  claim every link in result { link.codes.size == dataset.row_count() }
-  claim every at, column in dataset.columns {
+spec fn has_her_links(links: [Link], dataset: Dataset, answers: Answers) -> Bool {
+  has_columns = every at, column in dataset.columns {
     if answers.links_by(at) {
-      any link in result { covers(link, column.codes) }
+      any link in links { covers(link, column.codes) }
     }
   }
 
-  claim if answers.links_twins == true {
-    any link in result { covers(link, dataset.twin_codes) }
-  }
+  has_twins = any link in links { covers(link, dataset.twin_codes) }
+  has_columns and (has_twins or answers.links_twins != true)
+}
+
+fn links_of(dataset: Dataset, answers: Answers) -> List<Link> {
+  claim every link in result { link.codes.size == dataset.row_count() }
+  claim has_her_links(result, dataset, answers)
 
   var links = List<Link>()
   for at, column in dataset.columns {

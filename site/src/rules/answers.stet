@@ -83,5 +83,9 @@ pub fn Answers.is_time_or_outcome(self, column: Size) -> Bool {
 
 // Doubt counts as new, since a needless link costs some freedom but a missing one is a leak.
 pub fn Answers.links_by(self, column: Size) -> Bool {
+  spec is_time = @purpose == :forecast and @timing?.column == column
+  spec is_asked = @novelty.has(column) and not is_time and @outcome != :column(column)
+  claim result == (is_asked and @novelty.get(column) != :familiar)
+
   @novelty.get(column) is some(:new | :unsure) and not @is_time_or_outcome(column)
 }

@@ -1,5 +1,5 @@
 // All that a split depends on, once the table has been read and the questions answered.
-import ./groups { Link, find_groups, respects_all }
+import ./groups { Link, find_groups, is_forced, respects_all }
 
 // Times and gaps count in millionths, of a second or of whatever the time column counts. The limit
 // leaves room to add any two.
@@ -26,6 +26,7 @@ pub type Facts {
   claim @groups.size == @flaws.size
   claim every row, first in @groups { first <= row }
   claim respects_all(@groups, @links)
+  claim is_forced(@groups, @links)
   claim if @forecast is some(forecast) { forecast.times.size == @flaws.size }
 
 pub fn Facts.new(

@@ -28,7 +28,7 @@ pub spec fn respects_all(labels: [Size], links: [Link]) -> Bool {
 
 // Whether the links force each row together with its group's first row. If they do, there's no way
 // to label the two differently without cutting a link.
-spec fn is_forced(firsts: [Size], links: [Link]) -> Bool {
+pub spec fn is_forced(firsts: [Size], links: [Link]) -> Bool {
   every labels: List<Size> {
     if labels.size == firsts.size and respects_all(labels, links) {
       every row, first in firsts { first < labels.size and labels[first] == labels[row] }
