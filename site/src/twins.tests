@@ -1,0 +1,94 @@
+// Finding twins in a table whose names are untidy.
+import test_tabs { BrowserTab, css }
+import ./steps { begin, click_all, question }
+
+with test_tabs
+
+const photos = """
+  photo,width,depth,mass,label
+  p1.jpg,4,11,31,ill
+  p2.jpg,5,12,32,well
+  p3.jpg,6,13,33,ill
+  p4.jpg,7,14,34,well
+  p5.jpg,8,15,35,well
+  p6.jpg,4,11,31,ill
+  p7.jpg,5,12,32,well
+  p8.jpg,6,13,33,ill
+  p9.jpg,7,14,34,well
+  p10.jpg,8,15,35,well
+  """
+
+const five_pairs = "1 2 3 4 5 1 2 3 4 5"
+
+// Says that no column will be new, which leaves the question about twins open if there is one.
+fn reach_twins(text: Str) -> BrowserTab {
+  tab = begin(text)
+  click_all(tab, ["To judge new cases", "Continue"])
+  if tab.is_visible("No, the same ones") { tab.click("No, the same ones") }
+  tab.click("None of these")
+  tab
+}
+
+fn split_with_twins_together(tab: BrowserTab) {
+  tab.click("Keep them together")
+  tab.type("Test share", "40")
+  click_all(tab, ["Split the rows", "Row assignments"])
+}
+
+fn sides(tab: BrowserTab) -> List<Text> { tab.texts(css("tbody td:nth-child(2)")) }
+
+fn groups(tab: BrowserTab) -> Text { tab.texts(css("tbody td:nth-child(3)")).join(" ") }
+
+// Whether the reasoning has this sentence, both on the page and in the download.
+fn reasons_that(tab: BrowserTab, sentence: Str) -> Bool {
+  click_all(tab, ["Reasoning", "Download the reasoning"])
+  tab.has_text(css(".reasoning"), sentence.replace("`", ""))
+    and tab.downloads()[0].text().contains(sentence)
+}
+
+test "a line of empty cells at the end hides no twins, whether the rows are named or numbered" {
+  numbered = photos.replace("photo,", "n,").replace("\np", "\n").replace(".jpg", "")
+  (text, name) = each((photos, "photo"), (numbered[..], "n"))
+  tab = reach_twins("{text}\n,,,,")
+  expect question(tab) == "10 rows have a twin. Are they copies?"
+  split_with_twins_together(tab)
+  expect groups(tab) == "{five_pairs} 6"
+  expect sides(tab)[..5] == sides(tab)[5..10] and sides(tab)[10] == "dropped: no outcome"
+  expect reasons_that(tab, "In looking for twins, `{name}` was set aside")
+}
+
+test "a name that's missing or has a space hides no twins" {
+  tab = reach_twins(photos.replace("p10.jpg", each("", "NA", "p5 copy.jpg")))
+  expect question(tab) == "10 rows have a twin. Are they copies?"
+  split_with_twins_together(tab)
+  expect groups(tab) == five_pairs and sides(tab)[..5] == sides(tab)[5..]
+  expect tab.texts(css(".totals dd strong")) == ["6 rows", "4 rows", "0 rows"]
+}
+
+test "a row that's pasted twice joins its twins, and hides no others" {
+  tab = reach_twins("{photos}\np1.jpg,4,11,31,ill")
+  expect question(tab) == "11 rows have a twin. Are they copies?"
+  split_with_twins_together(tab)
+  expect groups(tab) == "{five_pairs} 1"
+}
+
+test "every column is compared if different rows share a name, or the table is narrow" {
+  narrow = photos.lines().map(line => {
+    cells = line.split(',').list()
+    "{cells[0]},{cells[1]},{cells[4]}"
+  })
+
+  tab = reach_twins(each(photos.replace("p10.jpg", "p1.jpg"), narrow.join("\n")))
+  expect question(tab) == "How much should be held back for the test?"
+  tab.click("Split the rows")
+  expect reasons_that(tab, "In looking for twins, every column was compared.")
+}
+
+test "the columns that were set aside are named even if no twins were found" {
+  tab = begin("photo,n,width,depth,label\na.jpg,1,4.5,1.5,ill\nb.jpg,2,5.5,2.5,ill")
+  click_all(tab, ["To judge new cases", "Continue", "Split the rows"])
+  expect reasons_that(
+    tab,
+    "No column was found that could link rows. In looking for twins, `photo` and `n` were set aside",
+  )
+}
