@@ -36,7 +36,8 @@ These hold for every table as it was read, and every set of answers.
 
 ### What's only tested
 
-- Reading the text: its rows and cells, dates and numbers, which cells are blank, which different spellings are one value, and which rows are twins.
+- Reading the text: its rows and cells, dates and numbers, which cells are blank, and which different spellings are one value.
+- Which rows are twins, which is compared with a plain model of the rule below on small tables, and that a line of empty cells never changes it for the other rows.
 - Which questions are asked, and that the controls record your answers.
 - That the search puts rows on both sides whenever it can, and finds a balanced split. It's compared with a search of every choice on small tables.
 - The verdict, the warnings, the chains, the comparison with a random split, and everything that's drawn or downloaded.
@@ -44,8 +45,14 @@ These hold for every table as it was read, and every set of answers.
 ## What it decides for you
 
 - **Same values.** Case, stray spaces and a trailing `.0` don't make a new value. In a column of dates, the same day is the same value. Values are only matched within a column, so a person who's a `sender` in one row and a `receiver` in another isn't linked.
-- **Twins** match in every column, apart from those that only name or number the row. Rows that are merely similar are linked only by what they share.
-- **Blanks** are empty cells, `NA`, `N/A`, `#N/A`, `NaN`, `null` and `?`. A row with no outcome or the wrong number of cells is always dropped. An empty line isn't a row.
+- **Twins** match in every column, apart from those that only name or number the rows, which are set aside. Rows that are merely similar are linked only by what they share. A row with nothing but a name is the twin only of its own copies, and a row of blanks is no row's twin. The reasoning names the columns that were set aside, or says that every column was compared.
+- **Whether a column only names or numbers the rows** is a guess, by one rule. Leave out its blank cells, and count rows that match in every column as one row. Some cells must be left, and they must all differ. Then:
+  - A column of words qualifies if more than half of those cells have no space inside.
+  - A column of numbers qualifies if its name has the word `id`, `index`, `row`, `no` or `number`, or if those cells are whole numbers, in digits alone, that run in any order without a gap.
+  - A column of dates never does.
+
+  The rule has limits, and each can hide twins. A name that two different rows share makes its column an ordinary one. So does a gap in a run of numbers, unless the column has one of those names. And a narrow table, in which fewer than three columns would be left, has every column compared. The model that only copies is never shown a column that qualifies.
+- **Blanks** are empty cells, `NA`, `N/A`, `#N/A`, `NaN`, `null` and `?`. A row with no outcome or the wrong number of cells is always dropped. An empty line isn't a row, and nor is a line of empty cells above the column names.
 - **Balanced** means that the test's share is within 5 points of the one you asked for, and within 10 for each outcome, rounded outward to whole rows, with some of each on both sides. A number with more than 12 values is balanced by quartile, and the rarest of more than 12 labels are pooled. "No balanced split is possible" is only said when it's certain. Otherwise the page says that none was found.
 - **Nearly everything** is 80% of the rows or more.
 - **Time.** The gap runs from the last training row to the first test row, which is strictly later even if the gap is 0. A time with no zone is taken as UTC, and times are read to a millionth. A group with rows in both periods keeps only those of its own side.

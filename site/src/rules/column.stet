@@ -30,10 +30,10 @@ pub type Column {
 pub fn Column.new(take name: Text, take cells: List<Text>) -> Column {
   claim result.cells == cells
 
-  kind = kind_of(cells)
+  keys = cells.map(cell => key_of(cell))
+  kind = kind_of(cells, keys)
   order = if kind is :dates { likely_order(cells) } else { :day_first }
-  codes =
-    encode(cells.map(cell => if kind is :dates { day_key(cell, order) } else { key_of(cell) }))
+  codes = encode(if kind is :dates { cells.map(cell => day_key(cell, order)) } else { keys })
   Column { name, kind, values: tally(codes), codes, cells }
 }
 
@@ -59,10 +59,10 @@ pub fn read_amount(cell: Str) -> F64? {
   if amount.is_finite() { amount } else { none }
 }
 
-fn kind_of(cells: [Text]) -> Kind {
-  written = cells.filter(cell => not cell.is_empty())
-  sample = sample_positions(written.size, cells_to_judge_by).map(at => written[at])
-  filled = sample.filter(cell => key_of(cell) is not none)
+// Blanks are left out before the sample is taken, so that they have no say in it.
+fn kind_of(cells: [Text], keys: [Text?]) -> Kind {
+  rows = List.filled_by(cells.size, row => Size(row)).filter(row => keys[row] is not none)
+  filled = sample_positions(rows.size, cells_to_judge_by).map(at => cells[rows[at]])
   needed = max(1, (filled.size * least_percent_readable).ceil_div(100))
   if DayOrder.all.any(order => readable_count(filled, order) >= needed) { return :dates }
   if filled.count(cell => read_amount(cell) is not none) >= needed { :numbers } else { :words }
@@ -98,18 +98,20 @@ pub fn Column.commonest(self, count: Size) -> List<Value> {
 }
 
 // Whether the column only gives each row a name or a number of its own, like a file name.
-pub fn Column.is_identifier(self) -> Bool {
-  if @values.size < @cells.size { return false }
+// `distinct_rows` has one row from each set that match in every column.
+pub fn Column.is_identifier(self, distinct_rows: [Size]) -> Bool {
+  filled = distinct_rows.filter(row => @codes[row] is not none)
+  if filled.is_empty() or @values.size < filled.size { return false }
   match @kind {
-    :words => @cells.all(cell => not cell.trim().has(' '))
-    :numbers => @name_has(["id", "index", "row", "no", "number"]) or @counts_up()
+    :words => 2 * filled.count(row => not @cells[row].trim().has(' ')) > filled.size
+    :numbers => @name_has(["id", "index", "row", "no", "number"]) or @counts_up(filled)
     :dates => false
   }
 }
 
-fn Column.counts_up(self) -> Bool {
-  numbers = @cells.filter_map(cell => cell.trim().parse_digits(10))
-  numbers.size == @cells.size and (numbers.max() else 0) - (numbers.min() else 0) < numbers.size
+fn Column.counts_up(self, rows: [Size]) -> Bool {
+  numbers = rows.filter_map(row => @cells[row].trim().parse_digits(10))
+  numbers.size == rows.size and (numbers.max() else 0) - (numbers.min() else 0) < numbers.size
 }
 
 // Whether the column's name has one of these words, as both `site_id` and `siteID` have "id".

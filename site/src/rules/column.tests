@@ -33,11 +33,27 @@ test "the commonest values come first, as they were first spelled" {
     == [("York", 3), ("b", 2)]
 }
 
+// Every row is taken to differ from the others in some column.
+fn is_identifier(cells: List<Text>, name: Str = "x") -> Bool {
+  Column(name, cells).is_identifier(List.filled_by(cells.size, row => Size(row)))
+}
+
 test "an identifier is told from a measurement or a sentence" {
-  expect column(["a.jpg", "b.jpg"]).is_identifier()
-  expect column(["3", "1", "2"]).is_identifier()
-  expect column(["310", "122"], name: "sampleID").is_identifier()
-  expect not column(["310", "122"], name: "width").is_identifier()
-  expect not column(["too slow", "very good"]).is_identifier()
-  expect not column(["a.jpg", "a.jpg"]).is_identifier()
+  expect is_identifier(["a.jpg", "b.jpg"])
+  expect is_identifier(["3", "1", "2"])
+  expect is_identifier(["310", "122"], name: "sampleID")
+  expect not is_identifier(["310", "122"], name: "width")
+  expect not is_identifier(["too slow", "very good"])
+  expect not is_identifier(["a.jpg", "a.jpg"])
+}
+
+test "an identifier is judged by its filled cells, of which more than half must be one word" {
+  expect is_identifier(["a.jpg", "", "NA", "?"]) and not is_identifier(["", "NA"])
+  expect is_identifier([" a ", "b", "c d"]) and not is_identifier(["a", "b c", "", ""])
+  expect is_identifier(["1", "", "2", "3"]) and not is_identifier(["1", "", "3", "4"])
+  expect not is_identifier(["2026-03-01", "2026-03-02"], name: "id")
+}
+
+test "a long column of dates isn't taken for names because nearly all of it is NA" {
+  expect not is_identifier(List<Text>.filled(5000, "NA") + ["2026-03-01", "2026-03-02"])
 }

@@ -22,8 +22,8 @@ pub data Score { right: Int, tried: Int }
 // Returns none if there's no outcome, or nothing to predict it from.
 pub fn Copycat.of(dataset: Dataset, answers: Answers) -> Copycat? {
   outcome = try answers.outcome_column()
-  var shown = positions_where(dataset, (at, column) => {
-    at != outcome and not answers.links_by(at) and not column.is_identifier()
+  var shown = positions_where(dataset, (at, _) => {
+    at != outcome and not answers.links_by(at) and not dataset.identifiers.has(at)
   })
 
   shown.truncate(most_features)

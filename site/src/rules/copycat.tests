@@ -32,4 +32,9 @@ test "it needs an outcome, and a column that it may look at" {
   expect Copycat.of(dataset, Answers { outcome: each(:nothing, :column(1)) }) is none
 }
 
+test "it isn't shown a column of names that has a blank" {
+  dataset = Dataset.read("photo,label\na.jpg,ill\n,well\nc.jpg,well")
+  expect Copycat.of(dataset, Answers { outcome: :column(1) }) is none
+}
+
 expect scaled([1.0, 3.0, none]) == [-0.25, 0.25, missing]

@@ -1,6 +1,6 @@
 // Reads pasted text into columns, and finds the rows that are copies of each other.
 import csv
-import ./coding { encode }
+import ./coding { encode, tally }
 import ./column { Column, key_of }
 
 pub const max_rows = 50_000
@@ -31,7 +31,9 @@ pub type Dataset {
   pub readonly columns: List<Column>,
   // Whether each row has too few or too many cells, so that they may be under the wrong names.
   pub readonly is_ragged: List<Bool>,
-  // Rows with the same code match in every column but the identifiers.
+  // The columns that only name or number the rows.
+  pub readonly identifiers: List<Size>,
+  // Rows with the same code match in every column but those that are set aside.
   pub readonly twin_codes: List<Size?>,
 }
   claim @twin_codes.size == @is_ragged.size
@@ -42,6 +44,9 @@ pub fn Dataset.row_count(self) -> Size { @is_ragged.size }
 pub fn Dataset.names(self) -> List<Text> { @columns.map(column => column.name) }
 
 pub fn Dataset.row(self, row: Size) -> List<Text> { @columns.map(column => column.cells[row]) }
+
+// The columns that weren't compared in looking for twins.
+pub fn Dataset.set_aside(self) -> List<Size> { columns_to_set_aside(@columns, @identifiers) }
 
 // Whether a column of numbers or dates has one for its name, as if the names had been left off.
 pub fn Dataset.may_lack_header(self) -> Bool {
@@ -65,7 +70,11 @@ pub fn Dataset.read(text: Str) -> Dataset fails Problem {
     columns.push(Column(name, rows.map(row => cell_at(row, at, names.size, separator))))
   }
 
-  Dataset { twin_codes: find_twins(columns, rows.size), columns, is_ragged }
+  // Rows have the same one of these if they match in every column.
+  copy_codes = encode(List.filled_by(rows.size, row => twin_key(columns, Size(row))))
+  identifiers = find_identifiers(columns, copy_codes)
+  twin_codes = find_twins(columns, columns_to_set_aside(columns, identifiers), copy_codes)
+  Dataset { columns, is_ragged, identifiers, twin_codes }
 }
 
 fn read_rows(text: Str, separator: csv.Separator) -> List<List<Text>> fails Problem {
@@ -78,6 +87,9 @@ fn read_rows(text: Str, separator: csv.Separator) -> List<List<Text>> fails Prob
     }
 
     if not has_row { return rows }
+
+    // Empty cells above the names would otherwise be taken for them.
+    if rows.is_empty() and reader.row.all(cell => cell.is_blank()) { continue }
     if rows.size > max_rows { fail Problem.too_many_rows }
     rows.push(reader.row)
   }
@@ -110,10 +122,32 @@ pub fn distinct_names(header: [Text]) -> List<Text> {
   names
 }
 
-fn find_twins(columns: [Column], row_count: Size) -> List<Size?> {
-  described = columns.filter(column => not column.is_identifier())
-  compared = if described.size >= least_twin_columns { described[..] } else { columns }
-  encode(List.filled_by(row_count, row => twin_key(compared, Size(row))))
+fn find_identifiers(columns: [Column], copy_codes: [Size?]) -> List<Size> {
+  distinct_rows = tally(copy_codes).map(value => value.first_row)
+  List
+    .filled_by(columns.size, at => Size(at))
+    .filter(at => columns[at].is_identifier(distinct_rows))
+}
+
+fn columns_to_set_aside(columns: [Column], identifiers: [Size]) -> List<Size> {
+  if columns.size - identifiers.size >= least_twin_columns { identifiers } else { [] }
+}
+
+fn find_twins(columns: [Column], set_aside: [Size], copy_codes: [Size?]) -> List<Size?> {
+  if set_aside.is_empty() { return copy_codes }
+  var compared = List<Column>()
+  for at, column in columns {
+    if not set_aside.has(at) { compared.push(column) }
+  }
+
+  copies = tally(copy_codes)
+  encode(List.filled_by(copy_codes.size, row => {
+    if twin_key(compared, Size(row)) is some(key) { return some(key) }
+
+    // A row that has nothing but its name is still the twin of its own copies.
+    code = try copy_codes[row]
+    if copies[code].row_count > 1 { "copy {code}" } else { none }
+  }))
 }
 
 fn twin_key(columns: [Column], row: Size) -> Text? {

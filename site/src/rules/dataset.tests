@@ -46,6 +46,10 @@ test "an identifier and a label aren't enough to make twins" {
   expect Dataset.read("file,label\na.jpg,cat\nb.jpg,cat").twin_codes == [0, 1]
 }
 
+test "a row with nothing but a name is the twin of its copy, and of no other" {
+  expect Dataset.read("file,a,b,c\nd.jpg,,,\ne.jpg,,,\nd.jpg,,,").twin_codes == [0, none, 0]
+}
+
 test "no text makes the reader panic" (cells: List<Text>) {
   _ = Dataset.read("a,b\n{cells.join(",")}\n{cells.join("\n")}") catch _ { return }
 }

@@ -77,10 +77,17 @@ fn describe_links(dataset: Dataset, answers: Answers) -> Text {
     sentences.push("The {rows(twin_count(dataset))} that have a twin {fate}.")
   }
 
-  if sentences.is_empty() {
-    "No column was found that could link rows."
-  } else {
-    sentences.join(" ")
+  if sentences.is_empty() { sentences.push("No column was found that could link rows.") }
+  sentences.push("In looking for twins, {describe_set_aside(dataset)}.")
+  sentences.join(" ")
+}
+
+fn describe_set_aside(dataset: Dataset) -> Text {
+  columns = dataset.set_aside()
+  match columns.size {
+    0 => "every column was compared"
+    1 => "{names(dataset, columns)} was set aside, since it only names or numbers the rows"
+    else => "{names(dataset, columns)} were set aside, since they only name or number the rows"
   }
 }
 

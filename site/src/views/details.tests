@@ -36,7 +36,7 @@ test "the reasoning gives the figures of the split that was made" {
   said = tab.texts(css(".reasoning p"))
   expect said[0].starts_with("The model will forecast level, so it’s tested only on rows whose day")
   expect said[1]
-    == "Rows that share their station are linked, since that will be new in real use. Rows with no station are dropped."
+    == "Rows that share their station are linked, since that will be new in real use. Rows with no station are dropped. In looking for twins, every column was compared."
   expect said[2].contains("the 17 rows form 3 groups. The largest has 10 rows, or 59%.")
   expect said[3].contains(
     "training ends at 2026-03-08 and the test starts at 2026-03-10. That’s 2 days later, and the gap asked for was 2 days."
