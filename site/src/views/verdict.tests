@@ -57,6 +57,62 @@ test "a giant group gets a warning, which says what would break it up and leads 
   expect tab.count(css(".giant")) == 0 and verdict(tab)[0] == "A balanced split is possible"
 }
 
+// A table with a labeled row from each of some sites, and then an unlabeled row from each of
+// others.
+fn partly_labeled(labeled: [Text], unlabeled: [Text]) -> BrowserTab {
+  var text = "site,size,label"
+  for row, site in labeled + unlabeled {
+    label = if row >= labeled.size { "" } else if row % 2 == 0 { "ill" } else { "well" }
+    text.add("\n{site},{row + 1}.5,{label}")
+  }
+
+  tab = begin(text)
+  click_all(tab, ["To judge new cases", "Continue", "Yes, a new one"])
+  tab
+}
+
+fn beside_ten_unlabeled(from_a: Size, from_b: Size) -> BrowserTab {
+  partly_labeled(
+    List<Text>.filled(from_a, "A") + List<Text>.filled(from_b, "B"),
+    List.filled_by(10, at => "C{at + 1}"),
+  )
+}
+
+test "rows with no outcome don't hide a group that holds 80% of the usable ones" {
+  from_a = each(9, 8)
+  tab = beside_ten_unlabeled(Size(from_a), Size(10 - from_a))
+  expect tab.texts(css(".overview p.warning")) == [
+    "The largest has {from_a} rows, or {from_a * 5}% of the table. A group is never parted. One holds {from_a}0% of the usable rows.",
+  ]
+  click_all(tab, ["Split the rows", "Download the reasoning"])
+  said = "{from_a} rows, or {from_a}0% of the usable rows, are tied together by their"
+  expect tab.has_text(css(".giant"), said) and tab.downloads()[0].text().contains(said)
+  expect tab.texts(css(".way-out")) == [
+    "Without linking by site, the usable rows would form 10 groups, the largest with 10% of them. Revisit site",
+  ]
+}
+
+test "a group with just under 80% of the usable rows gets no warning" {
+  tab = beside_ten_unlabeled(7, 2)
+  tab.click("Split the rows")
+  expect warnings(tab) == ["The test rests on just 1 group", "53% of the rows are dropped"]
+}
+
+test "a large group of rows that have no outcome gets no warning" {
+  tab = partly_labeled(["B", "B", "C", "C", "D", "D", "E", "E", "F", "F"], List.filled(40, "A"))
+  expect tab.count(css(".overview p.warning")) == 0
+  tab.click("Split the rows")
+  expect verdict(tab)[0] == "A balanced split is possible"
+  expect warnings(tab) == ["The test rests on just 1 group", "80% of the rows are dropped"]
+}
+
+test "with fewer than two usable rows, there's no warning about their group" {
+  tab = partly_labeled(List.filled(Size(each(0, 1)), "A"), ["A", "A"])
+  tab.click("Split the rows")
+  expect verdict(tab)[0] == "This table can’t be split without a leak" and warnings(tab).is_empty()
+  expect tab.count(css(".overview p.warning")) == 0
+}
+
 test "a gap that's longer than the record leaves no split, until it's shortened" {
   tab = begin("date,y\n2026-01-01,1\n2026-01-02,2\n2026-01-04,3\n2026-01-05,4")
   click_all(tab, ["To forecast", "Continue", "Continue", "Split the rows"])
