@@ -114,7 +114,21 @@ pub fn describe_hop(hop: Hop, dataset: Dataset) -> Text {
 // The warning that one group swallows nearly everything, and what would break that group up.
 pub data Giant { note: Note, first_row: Size, ways_out: List<Alternative> }
 
+// The group of each usable row. One that's dropped only for the gap or its period is usable.
+spec fn groups_of_usable_rows(split: Split) -> [Size] {
+  range_list(0, split.fates.size)
+    .filter(row => split.fates[row] is not :dropped(:flawed(_) | :no_time))
+    .map(row => split.facts.groups[row])
+}
+
 pub fn giant_warning(dataset: Dataset, answers: Answers, split: Split) -> Giant? {
+  spec usable = groups_of_usable_rows(split)
+  spec is_swallowed = any group in usable {
+    100 * usable.count(it => it == group) >= 80 * usable.size
+  }
+
+  claim (result is not none) == (usable.size >= 2 and is_swallowed)
+
   counted = take_census(split.facts.groups)
   if not counted.has_giant() { return none }
   columns = linking_columns(dataset, answers)
