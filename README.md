@@ -32,6 +32,7 @@ These hold for every table as it was read, and every set of answers.
 - No group is larger than its links force it to be.
 - Every row has exactly one fate. A row is dropped as ragged, blank, undated or inside the gap only if it is, and as early or late only if it's in the other period from its group's side. Outside a forecast, only ragged and blank rows are dropped.
 - In a forecast, every training row's time is before every test row's, by at least the gap. This assumes that reading a time comes to an end without a panic.
+- A split comes with the warning about one group exactly when it has at least two usable rows, and one group holds 80% or more of them. The warning's figures and ways out, and that it's shown, are only tested.
 - The check of whether some groups' sizes can add up to a given range is exact.
 
 ### What's only tested
@@ -40,7 +41,7 @@ These hold for every table as it was read, and every set of answers.
 - Which rows are twins, which is compared with a plain model of the rule below on small tables, and that a line of empty cells never changes it for the other rows.
 - Which questions are asked, and that the controls record your answers.
 - That the search puts rows on both sides whenever it can, and finds a balanced split. It's compared with a search of every choice on small tables.
-- The verdict, the warnings, the chains, the comparison with a random split, and everything that's drawn or downloaded.
+- The verdict, the other warnings, the chains, the comparison with a random split, and everything that's drawn or downloaded.
 
 ## What it decides for you
 
@@ -54,7 +55,7 @@ These hold for every table as it was read, and every set of answers.
   The rule has limits, and each can hide twins. A name that two different rows share makes its column an ordinary one. So does a gap in a run of numbers, unless the column has one of those names. And a narrow table, in which fewer than three columns would be left, has every column compared. The model that only copies is never shown a column that qualifies.
 - **Blanks** are empty cells, `NA`, `N/A`, `#N/A`, `NaN`, `null` and `?`. A row with no outcome or the wrong number of cells is always dropped. An empty line isn't a row, and nor is a line of empty cells above the column names.
 - **Balanced** means that the test's share is within 5 points of the one you asked for, and within 10 for each outcome, rounded outward to whole rows, with some of each on both sides. A number with more than 12 values is balanced by quartile, and the rarest of more than 12 labels are pooled. "No balanced split is possible" is only said when it's certain. Otherwise the page says that none was found.
-- **Nearly everything** is 80% of the rows or more.
+- **Nearly everything** is 80% or more of the usable rows, when there are at least two. A row is usable unless it's dropped for the wrong number of cells, no outcome, a blank or no readable time, so one that a forecast drops for the gap or for its period still counts. The warning and each way out that it offers count those same rows, and only the groups that have one. Dropped rows still link others together. During the interview, the picture's caption warns by the same rule, going by the answers so far. Its own figures, like those of the groups in the reasoning, are for the whole table.
 - **Time.** The gap runs from the last training row to the first test row, which is strictly later even if the gap is 0. A time with no zone is taken as UTC, and times are read to a millionth. A group with rows in both periods keeps only those of its own side.
 - **The download** leaves your cells as they are, for a program to read. So a spreadsheet would run a cell that starts with `=`.
 - **Limits.** A table can have 50,000 rows, and a file 30 MB. The picture draws up to 600 rows, and the lists show up to 40 columns.

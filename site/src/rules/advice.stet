@@ -4,7 +4,7 @@ import ./balance { Share }
 import ./column { Column }
 import ./dataset { Dataset }
 import ./facts { Facts, Flaw, Forecast }
-import ./groups { Link, find_groups }
+import ./groups { Link }
 import ./interview { columns_with_blanks }
 import ./plan { Goal, propose }
 import ./split { Fate, Split }
@@ -71,19 +71,17 @@ pub fn advise(dataset: Dataset, answers: Answers, share: Share) -> Advice {
       and forecast.times == dataset.columns[timing.column].cells.map(cell => timing.read(cell))
   }
 
-  facts =
-    Facts(flaws_of(dataset, answers), links_of(dataset, answers), forecast_of(dataset, answers))
-  is_usable = List.filled_by(facts.row_count(), row => facts.is_usable(Size(row)))
+  facts = facts_of(dataset, answers)
   outcome = answers.outcome_column().map(at => copy dataset.columns[at])
-  goal = Goal { strata: stratify(outcome, is_usable), share, draw: answers.draw }
+  goal = Goal { strata: stratify(outcome, facts.usability()), share, draw: answers.draw }
   proposal = propose(facts, goal)
   split = Split(facts, proposal)
   Advice { verdict: judge(split, goal), split, goal }
 }
 
-// The groups that the answers so far make, which can be drawn before there's a split.
-pub fn groups_so_far(dataset: Dataset, answers: Answers) -> List<Size> {
-  find_groups(dataset.row_count(), links_of(dataset, answers))
+// The interview needn't be over, so the groups can be drawn before there's a split.
+pub fn facts_of(dataset: Dataset, answers: Answers) -> Facts {
+  Facts(flaws_of(dataset, answers), links_of(dataset, answers), forecast_of(dataset, answers))
 }
 
 // Whether a link joins at least the rows that have the same code.

@@ -1,31 +1,64 @@
 // Counts the groups, and notices when one of them swallows nearly everything.
+import ./facts { Facts }
 import ./groups { Link, find_groups }
 
-// The share of the rows, in percent, at which the largest group gets a warning.
+// The share of the usable rows, in percent, at which the largest group gets a warning.
 pub const giant_percent = 80
 
 pub data Census { row_count: Size, group_count: Size, largest_group: Size, largest: Size }
 
 pub fn take_census(groups: [Size]) -> Census {
+  claim result.row_count == groups.size
+  claim result.largest == groups.count(it => it == result.largest_group)
+  claim groups.is_empty() or groups.has(result.largest_group)
+  claim every group in groups { groups.count(it => it == group) <= result.largest }
+
   var sizes = Map<Size, Size>()
-  for group in groups { sizes.get_or_insert(group, 0) += 1 }
+  for row, group in groups {
+    invariant every known: Size {
+      (sizes.get(known) else 0) == groups[..row].count(it => it == known)
+    }
+
+    sizes.get_or_insert(group, 0) += 1
+  }
+
   (largest_group, largest) =
     sizes.map((group, size) => (group, size)).max_by(it => it.1) else (0, 0)
   Census { row_count: groups.size, group_count: sizes.size, largest_group, largest }
 }
 
-pub fn Census.has_giant(self) -> Bool { Int(@largest) * 100 >= Int(@row_count) * giant_percent }
+// Counts only the usable rows, and the groups that have one.
+fn count_usable(groups: [Size], is_usable: [Bool]) -> Census {
+  var usable = List<Size>()
+  for row, group in groups {
+    invariant usable == range_list(0, row).filter(it => is_usable[it]).map(it => groups[it])
 
-// What the groups would be without one of the links.
+    if is_usable[row] { usable.push(group) }
+  }
+
+  take_census(usable)
+}
+
+fn Census.has_giant(self) -> Bool {
+  @row_count >= 2 and Int(@largest) * 100 >= Int(@row_count) * giant_percent
+}
+
+// The census of the usable rows, if one group has nearly all of them.
+pub fn find_giant(facts: Facts) -> Census? {
+  counted = count_usable(facts.groups, facts.usability())
+  if counted.has_giant() { counted } else { none }
+}
+
+// What the groups of those same rows would be without one of the links.
 pub data Alternative { column: Size?, census: Census }
 
 // The links whose removal would break up a giant group, with the most helpful first.
-pub fn ways_out(row_count: Size, links: [Link]) -> List<Alternative> {
-  require links.all(link => link.codes.size == row_count)
-
-  alternatives = links.map(left_out => {
-    others = links.filter(link => link.column != left_out.column)
-    Alternative { column: left_out.column, census: take_census(find_groups(row_count, others)) }
+pub fn ways_out(facts: Facts) -> List<Alternative> {
+  is_usable = facts.usability()
+  alternatives = facts.links.map(left_out => {
+    others = facts.links.filter(link => link.column != left_out.column)
+    groups = find_groups(facts.row_count(), others)
+    Alternative { column: left_out.column, census: count_usable(groups, is_usable) }
   })
 
   alternatives.filter(it => not it.census.has_giant()).sorted_by(it => it.census.largest)
@@ -40,6 +73,6 @@ test "only a link that holds the giant together is a way out" {
   sites = Link { column: 0, codes: [1, 1, 1, 2, 2, 2] }
   devices = Link { column: 1, codes: [1, 2, 3, 3, 4, 5] }
   twins = Link { column: none, codes: [1, 1, 2, 3, 4, 5] }
-  found = ways_out(6, [devices, sites, twins])
+  found = ways_out(Facts(List.filled(6, none), [devices, sites, twins], none))
   expect found.map(it => (it.column, it.census.largest)) == [(0, 2), (1, 3)]
 }

@@ -25,6 +25,7 @@ pub type Facts {
 }
   claim @groups.size == @flaws.size
   claim every row, first in @groups { first <= row }
+  claim every link in @links { link.codes.size == @flaws.size }
   claim respects_all(@groups, @links)
   claim is_forced(@groups, @links)
   claim if @forecast is some(forecast) { forecast.times.size == @flaws.size }
@@ -53,4 +54,9 @@ pub fn Facts.time_of(self, row: Size) -> Time? {
 // Whether a row could go on some side.
 pub fn Facts.is_usable(self, row: Size) -> Bool {
   @flaws[row] is none and (@forecast is none or @time_of(row) is not none)
+}
+
+// Whether each row is usable.
+pub fn Facts.usability(self) -> List<Bool> {
+  List.filled_by(@row_count(), row => @is_usable(Size(row)))
 }

@@ -2,7 +2,7 @@
 import ./advice { Advice }
 import ./answers { Answers }
 import ./balance { outcome_tolerance, size_tolerance }
-import ./census { Alternative, Census, take_census, ways_out }
+import ./census { Alternative, Census, find_giant, ways_out }
 import ./chain { Hop }
 import ./dataset { Dataset }
 import ./interview { linking_columns }
@@ -129,8 +129,15 @@ pub fn giant_warning(dataset: Dataset, answers: Answers, split: Split) -> Giant?
 
   claim (result is not none) == (usable.size >= 2 and is_swallowed)
 
-  counted = take_census(split.facts.groups)
-  if not counted.has_giant() { return none }
+  // The facts and the fates agree on which rows are usable.
+  spec is_usable = split.facts.usability()
+  proof filter_same(
+    range_list(0, split.fates.size),
+    row => is_usable[row],
+    row => split.fates[row] is not :dropped(:flawed(_) | :no_time),
+  )
+
+  counted = try find_giant(split.facts)
   columns = linking_columns(dataset, answers)
   cause = match columns.size {
     0 => "are twins"
@@ -142,17 +149,17 @@ pub fn giant_warning(dataset: Dataset, answers: Answers, split: Split) -> Giant?
   Giant {
     note: Note {
       title: "One group swallows nearly everything",
-      text: "{rows(counted.largest)}, or {share} of the table, {cause}. They can’t be parted, so little or nothing is left for the other side.",
+      text: "{rows(counted.largest)}, or {share} of the usable rows, {cause}. They can’t be parted, so little or nothing is left for the other side.",
     },
     first_row: counted.largest_group,
-    ways_out: ways_out(counted.row_count, split.facts.links),
+    ways_out: ways_out(split.facts),
   }
 }
 
 pub fn describe_way_out(way: Alternative, dataset: Dataset) -> Text {
   link = if way.column is some(column) { name(dataset, column) } else { "twins" }
   Census { row_count, group_count, largest, .. } = way.census
-  "Without linking by {link}, there would be {wording.groups(group_count)}, the largest with {percent(largest, row_count)} of the rows."
+  "Without linking by {link}, the usable rows would form {wording.groups(group_count)}, the largest with {percent(largest, row_count)} of them."
 }
 
 // Warnings that don't stop the split from being used.

@@ -50,6 +50,12 @@ pub type Split {
   claim every row, fate in @fates {
     if fate is :dropped(reason) { is_true_of(reason, row, @facts, @cutoff) }
   }
+  // In a forecast, a row with no time is dropped for that, or else for a flaw.
+  claim if @facts.forecast is some(forecast) {
+    every row, time in forecast.times {
+      if time is none { @fates[row] is :dropped(:flawed(_) | :no_time) }
+    }
+  }
 
 spec fn is_true_of(reason: Reason, row: Size, facts: Facts, cutoff: Int) -> Bool {
   if reason is :flawed(flaw) { return facts.flaws[row] == some(flaw) }

@@ -1,7 +1,7 @@
 // The picture and its caption. It's one view before and after the split, so that the dots can move.
-import ../rules/advice { Advice, groups_so_far }
+import ../rules/advice { Advice, facts_of }
 import ../rules/audit { overlap, random_fates }
-import ../rules/census { Census, take_census }
+import ../rules/census { Census, find_giant, take_census }
 import ../rules/dataset { Dataset }
 import ../rules/layout { Tray, tray_of }
 import ../rules/split { Fate, Split }
@@ -14,7 +14,13 @@ import ./time_chart { TimeChart }
 pub view Overview(dataset: Dataset, advice: Advice?) {
   var wants_random = false
 
-  live row_groups = groups_so_far(dataset, study.answers)
+  live facts = if advice is some(given) {
+    given.split.facts
+  } else {
+    facts_of(dataset, study.answers)
+  }
+
+  live row_groups = @facts.groups
   live counted = take_census(@row_groups)
   live headline = "{rows(@counted.row_count)} in {wording.groups(@counted.group_count)}"
   live shuffled: List<Fate>? = if @wants_random { advice.map(random_fates) } else { none }
@@ -47,7 +53,7 @@ pub view Overview(dataset: Dataset, advice: Advice?) {
         }
       </header>
     } else {
-      <GroupsSoFar counted={@counted} headline={@headline}/>
+      <GroupsSoFar counted={@counted} giant={find_giant(@facts)} headline={@headline}/>
     }
     <Picture
       groups={@row_groups}
@@ -78,15 +84,19 @@ view Tears(row_groups: [Size], fates: [Fate]) {
   </hgroup>
 }
 
-view GroupsSoFar(counted: Census, headline: Str) {
+// `counted` is a census of the whole table, and `giant` of its usable rows.
+view GroupsSoFar(counted: Census, giant: Census?, headline: Str) {
   <hgroup>
     if counted.largest == 1 {
       <h2>"{rows(counted.row_count)}, none of them linked"</h2>
       <p>"Each dot is a row. Your answers will draw the related ones together."</p>
     } else {
       <h2>{headline}</h2>
-      <p class.warning={counted.has_giant()}>
+      <p class.warning={giant is not none}>
         "The largest has {rows(counted.largest)}, or {percent(counted.largest, counted.row_count)} of the table. A group is never parted."
+        if giant is some(usable) and usable.row_count < counted.row_count {
+          " One holds {percent(usable.largest, usable.row_count)} of the usable rows."
+        }
       </p>
     }
   </hgroup>

@@ -45,11 +45,11 @@ test "a giant group gets a warning, which says what would break it up and leads 
   ])
   expect tab.has_text(
     css(".giant"),
-    "9 rows, or 90% of the table, are chained together by site and device.",
+    "9 rows, or 90% of the usable rows, are chained together by site and device.",
   )
   expect tab.texts(css(".way-out")) == [
-    "Without linking by site, there would be 6 groups, the largest with 30% of the rows. Revisit site",
-    "Without linking by device, there would be 5 groups, the largest with 30% of the rows. Revisit device",
+    "Without linking by site, the usable rows would form 6 groups, the largest with 30% of them. Revisit site",
+    "Without linking by device, the usable rows would form 5 groups, the largest with 30% of them. Revisit device",
   ]
   tab.click("Revisit device")
   expect question(tab).contains("the device")
