@@ -1,7 +1,7 @@
 // The page at the edges of what it takes.
 import test_tabs { BrowserTab, css, open_tab }
 import ./rules/dataset { max_rows }
-import ./steps { click_all }
+import ./steps { click_all, question }
 
 with test_tabs
 
@@ -43,6 +43,26 @@ test "the longest table is split as a forecast for new patients" {
   }
 
   expect lines.size == max_rows + 1 and first_tested - last_trained == 7
+}
+
+test "the longest table has its twins and its giant found, in spite of untidy rows" {
+  set_time_limit(120s)
+
+  // Each photo has one twin. Half have no label, and nine in ten of the others are from one site.
+  var text = "photo,site,width,label"
+  for row in 0..max_rows - 2 {
+    pair = row / 2
+    photo: Text = if row % 1000 == 7 { "" } else { "p{row}.jpg" }
+    site = if pair % 2 == 0 and pair % 20 != 0 { 0 } else { 1 + pair % 100 }
+    text.add("\n{photo},S{site},{pair}.5,{if pair % 2 == 0 { "ill" } else { "" }}")
+  }
+
+  tab = open_file("{text}\np0.jpg,S1,0.5,ill\n,,,")
+  click_all(tab, ["To judge new cases", "Continue", "No, the same ones", "Yes, a new one"])
+  click_all(tab, ["None of these", "Drop them"])
+  expect question(tab) == "49,999 rows have a twin. Are they copies?"
+  click_all(tab, ["Keep them together", "Split the rows"])
+  expect tab.has_text(css(".giant"), "22,500 rows, or 90% of the usable rows,")
 }
 
 test "a table of a thousand columns takes no more questions than a narrow one" {

@@ -152,6 +152,12 @@ fn find_twins(columns: [Column], set_aside: [Size], copy_codes: [Size?]) -> List
 
 fn twin_key(columns: [Column], row: Size) -> Text? {
   if columns.all(column => column.codes[row] is none) { return none }
+
+  // A row with a value of its own matches no other, so it's spared the work of a long key.
+  if columns.any(column => column.codes[row] is some(code) and column.values[code].row_count == 1) {
+    return "row {row}"
+  }
+
   var key = ""
   for column in columns {
     key.add("{column.codes[row] else -1},")
