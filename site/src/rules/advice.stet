@@ -4,7 +4,7 @@ import ./balance { Share }
 import ./column { Column }
 import ./dataset { Dataset }
 import ./facts { Facts, Flaw, Forecast }
-import ./groups { Link }
+import ./groups { Link, shares_code }
 import ./interview { columns_with_blanks }
 import ./plan { Goal, propose }
 import ./split { Fate, Split }
@@ -20,6 +20,39 @@ spec fn keeps_together(fates: [Fate], codes: [Size?]) -> Bool {
       if fate is :train and other is :test and codes.get(a) is some(some(code)) {
         codes.get(b) != some(some(code))
       }
+    }
+  }
+}
+
+// Whether two rows match in a column. Two blanks only do if she treats blank as one value.
+spec fn match_in(column: Column, a: Int, b: Int, blanks: Blanks?) -> Bool {
+  column.codes[a] == column.codes[b] and (column.codes[a] is not none or blanks == :alike)
+}
+
+// Whether her answers link two rows directly.
+spec fn are_linked(a: Int, b: Int, dataset: Dataset, answers: Answers) -> Bool {
+  share_a_value = any at, column in dataset.columns {
+    answers.links_by(at) and match_in(column, a, b, answers.blanks)
+  }
+
+  are_twins = dataset.twin_codes[a] is not none and dataset.twin_codes[a] == dataset.twin_codes[b]
+  share_a_value or (are_twins and answers.links_twins == true)
+}
+
+// Whether these links join all the rows that her answers do, and no others.
+spec fn are_her_links(links: [Link], dataset: Dataset, answers: Answers) -> Bool {
+  every a in 0..dataset.row_count() {
+    every b in 0..dataset.row_count() {
+      (any link in links { shares_code(link, a, b) }) == are_linked(a, b, dataset, answers)
+    }
+  }
+}
+
+// Whether each row has a label, and rows that her answers link have the same one.
+spec fn cuts_no_link(labels: [Size], dataset: Dataset, answers: Answers) -> Bool {
+  labels.size == dataset.row_count() and every a, label in labels {
+    every b, other in labels {
+      if are_linked(a, b, dataset, answers) { label == other }
     }
   }
 }
@@ -49,6 +82,21 @@ pub fn advise(dataset: Dataset, answers: Answers, share: Share) -> Advice {
   }
 
   claim if answers.links_twins == true { keeps_together(result.split.fates, dataset.twin_codes) }
+
+  // That goes for every link, so for blanks too if she treats them as one value.
+  claim every a, fate in result.split.fates {
+    every b, other in result.split.fates {
+      if fate is :train and other is :test { not are_linked(a, b, dataset, answers) }
+    }
+  }
+
+  // Two rows are only in one group if there's no way to part them without cutting a link of hers.
+  claim every labels: List<Size> {
+    if cuts_no_link(labels, dataset, answers) {
+      every row, first in result.split.facts.groups { labels[row] == labels[first] }
+    }
+  }
+
   claim if answers.purpose == :forecast and answers.timing is some(timing) {
     cells = dataset.columns[timing.column].cells
     every a, fate in result.split.fates {
@@ -64,7 +112,7 @@ pub fn advise(dataset: Dataset, answers: Answers, share: Share) -> Advice {
   }
 
   // The split was made from her links and her times, so all that a Split claims is true of those.
-  claim has_her_links(result.split.facts.links, dataset, answers)
+  claim are_her_links(result.split.facts.links, dataset, answers)
   claim if answers.forecast_timing() is some(timing) {
     result.split.facts.forecast is some(forecast)
       and forecast.gap == timing.gap
@@ -84,27 +132,9 @@ pub fn facts_of(dataset: Dataset, answers: Answers) -> Facts {
   Facts(flaws_of(dataset, answers), links_of(dataset, answers), forecast_of(dataset, answers))
 }
 
-// Whether a link joins at least the rows that have the same code.
-spec fn covers(link: Link, codes: [Size?]) -> Bool {
-  every row, code in codes {
-    if code is not none { link.codes.get(row) == some(code) }
-  }
-}
-
-spec fn has_her_links(links: [Link], dataset: Dataset, answers: Answers) -> Bool {
-  has_columns = every at, column in dataset.columns {
-    if answers.links_by(at) {
-      any link in links { covers(link, column.codes) }
-    }
-  }
-
-  has_twins = any link in links { covers(link, dataset.twin_codes) }
-  has_columns and (has_twins or answers.links_twins != true)
-}
-
 fn links_of(dataset: Dataset, answers: Answers) -> List<Link> {
   claim every link in result { link.codes.size == dataset.row_count() }
-  claim has_her_links(result, dataset, answers)
+  claim are_her_links(result, dataset, answers)
 
   var links = List<Link>()
   for at, column in dataset.columns {
@@ -116,7 +146,10 @@ fn links_of(dataset: Dataset, answers: Answers) -> List<Link> {
 }
 
 fn link_for(at: Size, column: Column, blanks: Blanks?) -> Link {
-  claim covers(result, column.codes)
+  claim result.codes.size == column.codes.size
+  claim every a in 0..column.codes.size {
+    every b in 0..column.codes.size { shares_code(result, a, b) == match_in(column, a, b, blanks) }
+  }
 
   code_for_blanks: Size? = if blanks == :alike { column.values.size } else { none }
   Link {

@@ -42,6 +42,10 @@ pub data Value { first_row: Size, row_count: Size }
 
 // Lists the values in the order of their codes, which `encode` gives out as it meets them.
 pub fn tally(codes: [Size?]) -> List<Value> {
+  claim every code in codes {
+    if code is some(at) { at < result.size }
+  }
+
   var values = List<Value>()
   for row, maybe_code in codes {
     code = maybe_code else continue

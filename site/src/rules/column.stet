@@ -21,6 +21,9 @@ pub type Column {
   pub readonly values: List<Value>,
 }
   claim @codes.size == @cells.size
+  claim every code in @codes {
+    if code is some(at) { at < @values.size }
+  }
   claim every a, cell in @cells {
     every b, other in @cells {
       if cell == other { @codes[a] == @codes[b] }
