@@ -30,7 +30,7 @@ These hold for every table as it was read, and every set of answers.
 
 - Two rows with the same value in a column that will be new, or may be, are never on opposite sides. Nor are two that are blank there, if you treat blank as one value, or twins, if you keep them together, or any two rows that a chain of links joins, even by way of dropped rows. Identical cells always count as the same value.
 - Nothing else links rows, and no group is larger than those links force it to be.
-- Every row has exactly one fate. A row is dropped as ragged, blank, undated or inside the gap only if it is, and as early or late only if it's in the other period from its group's side. Outside a forecast, only ragged and blank rows are dropped.
+- Every row has exactly one fate. A row that's ragged, has no outcome, or has a blank that you said to drop is always dropped, and so is an undated one in a forecast. A row is dropped as ragged, blank, undated or inside the gap only if it is, and as early or late only if it's in the other period from its group's side. Outside a forecast, only ragged and blank rows are dropped.
 - In a forecast, every training row's time is before every test row's, by at least the gap. This assumes that reading a time comes to an end without a panic.
 - A split comes with the warning about one group exactly when it has at least two usable rows, and one group holds 80% or more of them. The warning's figures and ways out, and that it's shown, are only tested.
 - The check of whether some groups' sizes can add up to a given range is exact.

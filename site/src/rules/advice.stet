@@ -67,6 +67,18 @@ spec fn has_flaw(row: Int, flaw: Flaw, dataset: Dataset, answers: Answers) -> Bo
   }
 }
 
+// Whether a row has any flaw at all. The time column is never the outcome as well.
+spec fn is_flawed(row: Int, dataset: Dataset, answers: Answers) -> Bool {
+  lacks_a_cell = any at, column in dataset.columns {
+    is_time = answers.purpose == :forecast and answers.timing?.column == at
+    is_outcome = answers.outcome == :column(at) and not is_time
+    is_needed = is_outcome or (answers.links_by(at) and answers.blanks == :drop)
+    is_needed and column.codes[row] is none
+  }
+
+  dataset.is_ragged[row] or lacks_a_cell
+}
+
 pub fn advise(dataset: Dataset, answers: Answers, share: Share) -> Advice {
   claim result.split.fates.size == dataset.row_count()
   claim every row, fate in result.split.fates {
@@ -75,6 +87,10 @@ pub fn advise(dataset: Dataset, answers: Answers, share: Share) -> Advice {
       :dropped(_) => answers.purpose == :forecast
       else => true
     }
+  }
+
+  claim every row, fate in result.split.fates {
+    (fate is :dropped(:flawed(_))) == is_flawed(row, dataset, answers)
   }
 
   claim every at, column in dataset.columns {
@@ -163,6 +179,8 @@ fn flaws_of(dataset: Dataset, answers: Answers) -> List<Flaw?> {
   claim every row, flaw in result {
     if flaw is some(found) { has_flaw(row, found, dataset, answers) }
   }
+
+  claim every row, flaw in result { (flaw is not none) == is_flawed(row, dataset, answers) }
 
   needed = if answers.blanks == :drop { columns_with_blanks(dataset, answers) } else { [] }
   List.filled_by(

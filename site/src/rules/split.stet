@@ -30,6 +30,15 @@ pub type Split {
       if fate is :train and other is :test { @facts.groups[a] != @facts.groups[b] }
     }
   }
+  // Nor is a row dropped for its period unless its group is on the other side.
+  claim every a, fate in @fates {
+    every b, other in @fates {
+      if fate is :train | :dropped(:late_in_training_group)
+          and other is :test | :dropped(:early_in_test_group) {
+        @facts.groups[a] != @facts.groups[b]
+      }
+    }
+  }
   // In a forecast, every training row precedes every test row, by at least the gap.
   claim if @facts.forecast is some(forecast) {
     every a, fate in @fates {
