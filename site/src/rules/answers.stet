@@ -38,6 +38,10 @@ pub fn gap_of(amount: Int, gap_unit: GapUnit) -> Gap? {
 }
 
 pub fn Timing.read(self, cell: Str) -> Time? {
+  // The claims about a forecast read her cells with this, so they'd say nothing where it panicked.
+  claim never panics
+  claim terminates
+
   if @unit is :steps { read_number(cell) } else { (try read_stamp(cell, @order)).time() }
 }
 

@@ -103,10 +103,14 @@ fn read_zoned_clock(text: Str) -> Int? {
 }
 
 fn read_offset(text: Str) -> Int? {
+  claim if result is some(offset) { 0 <= offset < day }
+
   digits = text.replace(":", "")
   if digits.size is not 2 | 4 { return none }
   number = try digits.pad_end(4, fill: '0').parse_digits(10)
-  number / 100 * hour + number % 100 * minute
+  (hours, minutes) = (number / 100, number % 100)
+  if hours > 23 or minutes > 59 { return none }
+  hours * hour + minutes * minute
 }
 
 fn read_clock(spaced: Str) -> Int? {

@@ -45,6 +45,8 @@ test "what isn't plainly a date is refused" {
     "12:30",
     "2026-03-05 25:00",
     "2026-03-05 10:00 EST",
+    "2026-03-05 10:00+24:00",
+    "2026-03-05 10:00-0160",
     "12345678",
     "P-10-2026",
   )
