@@ -31,7 +31,7 @@ These hold for every table as it was read, and every set of answers.
 - Two rows with the same value in a column that will be new, or may be, are never on opposite sides. Nor are two that are blank there, if you treat blank as one value, or twins, if you keep them together, or any two rows that a chain of links joins, even by way of dropped rows. Identical cells always count as the same value.
 - Nothing else links rows, and no group is larger than those links force it to be.
 - Every row has exactly one fate. A row that's ragged, has no outcome, or has a blank that you said to drop is always dropped, and so is an undated one in a forecast. A row is dropped as ragged, blank, undated or inside the gap only if it is, and as early or late only if it's in the other period from its group's side. Outside a forecast, only ragged and blank rows are dropped.
-- In a forecast, every training row's time is before every test row's, by at least the gap. This assumes that reading a time comes to an end without a panic.
+- In a forecast, every training row's time is before every test row's, by at least the gap. That gap is exactly the number of minutes, hours, days, weeks or steps that it was made from, and reading a time always ends without a panic.
 - A split comes with the warning about one group exactly when it has at least two usable rows, and one group holds 80% or more of them. The warning's figures and ways out, and that it's shown, are only tested.
 - The check of whether some groups' sizes can add up to a given range is exact.
 
@@ -56,7 +56,7 @@ These hold for every table as it was read, and every set of answers.
 - **Blanks** are empty cells, `NA`, `N/A`, `#N/A`, `NaN`, `null` and `?`. A row with no outcome or the wrong number of cells is always dropped. An empty line isn't a row, and nor is a line of empty cells above the column names.
 - **Balanced** means that the test's share is within 5 points of the one you asked for, and within 10 for each outcome, rounded outward to whole rows, with some of each on both sides. A number with more than 12 values is balanced by quartile, and the rarest of more than 12 labels are pooled. "No balanced split is possible" is only said when it's certain. Otherwise the page says that none was found.
 - **Nearly everything** is 80% or more of the usable rows, when there are at least two. A row is usable unless it's dropped for the wrong number of cells, no outcome, a blank or no readable time, so one that a forecast drops for the gap or for its period still counts. The warning and each way out that it offers count those same rows, and only the groups that have one. Dropped rows still link others together. During the interview, the picture's caption warns by the same rule, going by the answers so far. Its own figures, like those of the groups in the reasoning, are for the whole table.
-- **Time.** The gap runs from the last training row to the first test row, which is strictly later even if the gap is 0. A time with no zone is taken as UTC, and times are read to a millionth. A group with rows in both periods keeps only those of its own side.
+- **Time.** The gap runs from the last training row to the first test row, which is strictly later even if the gap is 0. A time with no zone is taken as UTC, one whose offset is past 23:59 can't be read, and times are read to a millionth. A group with rows in both periods keeps only those of its own side.
 - **The download** leaves your cells as they are, for a program to read. So a spreadsheet would run a cell that starts with `=`.
 - **Limits.** A table can have 50,000 rows, and a file 30 MB. The picture draws up to 600 rows, and the lists show up to 40 columns.
 

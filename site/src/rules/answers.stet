@@ -1,6 +1,6 @@
 // What she has said about how the model will be used. Each answer is none until she gives it.
 import ./balance { Share }
-import ./facts { Gap, Time }
+import ./facts { Gap, Time, max_time }
 import ./times {
   DayOrder, day, hour, minute, read_number, read_stamp, show_number, show_stamp, unit,
 }
@@ -34,6 +34,17 @@ pub data Timing { column: Size, order: DayOrder, gap: Gap, unit: GapUnit }
 
 // Returns none if the amount is negative, or too large to reckon with.
 pub fn gap_of(amount: Int, gap_unit: GapUnit) -> Gap? {
+  spec seconds = match gap_unit {
+    :steps => 1
+    :minutes => 60
+    :hours => 3_600
+    :days => 86_400
+    :weeks => 604_800
+  }
+
+  spec millionths = amount * seconds * 1_000_000
+  claim if result is some(gap) { gap == millionths } else { not (0 <= millionths <= max_time) }
+
   Gap.of(try amount.checked_mul(gap_unit.length))
 }
 

@@ -68,6 +68,66 @@ test "a moment reads back as it's shown" (date: Date, seconds: u16, fraction: u1
   expect read_stamp(show_stamp(time), :month_first)?.time() == time
 }
 
+type Year = Int where 1969 <= it <= 2068
+type Month = Int where 1 <= it <= 12
+type DayOfMonth = Int where 1 <= it <= 31
+type Hour = Int where 0 <= it <= 23
+type Sixtieth = Int where 0 <= it <= 59
+
+const short_months = "Jan Feb Mar Apr May Jun Jul Aug Sep Oct Nov Dec"
+
+// std reads RFC 3339 with none of this file's code, so it also knows which dates don't exist.
+fn by_std(stamp: Str) -> Int? { (try time.parse(stamp)).ms() * 1000 }
+
+test "each way of writing a date gives the time that std reads from its standard form" (
+  year: Year,
+  date: DayOfMonth,
+) {
+  for at, name in short_months.words().list() {
+    (mm, dd, yy) = ((at + 1).zero_pad(2), date.zero_pad(2), (year % 100).zero_pad(2))
+    expected = by_std("{year}-{mm}-{dd}T00:00:00Z")
+    for order in DayOrder.all {
+      pair = if order is :day_first { "{date}/{at + 1}" } else { "{at + 1}/{date}" }
+      for cell in [
+        "{year}-{mm}-{dd}",
+        "{year}{mm}{dd}",
+        "{date} {name} {year}",
+        "{name} {date}, {year}",
+        "{dd}-{name}-{yy}",
+        "{pair}/{year}",
+        "{pair}/{yy}",
+      ] {
+        expect read_stamp(cell, order)?.time() == expected
+      }
+    }
+  }
+}
+
+test "each way of writing a time of day does too" (
+  month: Month,
+  clock: (Hour, Sixtieth, Sixtieth),
+  offset: (Hour, Sixtieth),
+  is_east: Bool,
+) {
+  date = "2026-{month.zero_pad(2)}-01"
+  past_the_hour = "{clock.1.zero_pad(2)}:{clock.2.zero_pad(2)}.125"
+  standard = "{date}T{clock.0.zero_pad(2)}:{past_the_hour}"
+  twelve_hour =
+    "{date} {(clock.0 + 11) % 12 + 1}:{past_the_hour} {if clock.0 < 12 { "AM" } else { "PM" }}"
+  zone = "{if is_east { "+" } else { "-" }}{offset.0.zero_pad(2)}:{offset.1.zero_pad(2)}"
+  for local in [standard, twelve_hour] {
+    for (written, meant) in [
+      ("", "Z"),
+      (" UTC", "Z"),
+      (zone, zone),
+      (" {zone.replace(":", "")}", zone),
+    ] {
+      expected = by_std("{standard}{meant}") else panic("that's RFC 3339")
+      expect read_stamp("{local}{written}", :day_first)?.time() == expected
+    }
+  }
+}
+
 test "no text makes a reader panic" (before: Text, after: Text) {
   _ = read_number(before)
   _ = shown("{before}:{after}")
