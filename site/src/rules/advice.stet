@@ -127,6 +127,8 @@ pub fn advise(dataset: Dataset, answers: Answers, share: Share) -> Advice {
     }
   }
 
+  claim result.goal.share == share and result.goal.strata.covers(result.split.facts.usability())
+
   // The split was made from her links and her times, so all that a Split claims is true of those.
   claim are_her_links(result.split.facts.links, dataset, answers)
   claim if answers.forecast_timing() is some(timing) {

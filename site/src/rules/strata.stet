@@ -1,20 +1,37 @@
 // Sorts the usable rows by their outcome, so that each side can get its share of every one.
-import ./coding { encode, tally }
 import ./column { Column, key_of, read_amount }
 
 const most_strata = 12
 
-pub data Strata {
-  labels: List<Text>,
+pub type Strata {
+  pub readonly labels: List<Text>,
   // Each row's place in `labels`, or none if the row can't be used.
-  of_row: List<Size?>,
+  pub readonly of_row: List<Size?>,
   // Whether the labels are ranges of a number.
-  are_bands: Bool = false,
+  pub readonly are_bands: Bool = false,
+}
+  claim every stratum in @of_row {
+    if stratum is some(at) { at < @labels.size }
+  }
+  // A label with no rows could never be balanced, so it would rule out every split.
+  claim every at in 0..@labels.size { @of_row.has(some(at)) }
+
+// Whether just the usable rows have a place.
+pub spec fn Strata.covers(self, is_usable: [Bool]) -> Bool {
+  @of_row.size == is_usable.size
+    and every row, stratum in @of_row { (stratum is not none) == is_usable[row] }
 }
 
 pub fn Strata.usable_count(self) -> Size { @of_row.count(stratum => stratum is not none) }
 
 pub fn stratify(outcome: Column?, is_usable: [Bool]) -> Strata {
+  proved require if outcome is some(column) {
+    column.codes.size == is_usable.size
+      and every row, code in column.codes { code is not none or not is_usable[row] }
+  }
+
+  claim result.covers(is_usable)
+
   column = outcome else return in_order(is_usable.map(it => if it { "All rows" } else { none }))
   are_bands = column.kind is :numbers and column.values.size > most_strata
   if are_bands { return bands(column, is_usable) }
@@ -35,15 +52,25 @@ pub fn stratify(outcome: Column?, is_usable: [Bool]) -> Strata {
 
 // Splits a number at its quartiles. Equal numbers stay together, so there may be fewer than four.
 fn bands(column: Column, is_usable: [Bool]) -> Strata {
+  proved require column.cells.size == is_usable.size
+  claim result.covers(is_usable)
+
   var rows = List<(F64, Size)>(), labels = List<Text?>()
   for row, cell in column.cells {
+    invariant labels.size == row
+    invariant every done, label in labels { (label is not none) == is_usable[done] }
+    invariant every measured in rows { measured.1 < row and is_usable[measured.1] }
+
     labels.push(if is_usable[row] { "not a number" } else { none })
     if is_usable[row] and read_amount(cell) is some(amount) { rows.push((amount, row)) }
   }
 
   rows.sort_with((a, b) => a.0 < b.0)
   var start: Size = 0, order = List<Text>()
-  for quarter in 1..=4 {
+  for quarter in 1..5 {
+    invariant labels.size == is_usable.size
+    invariant every row, label in labels { (label is not none) == is_usable[row] }
+
     var end = Size(rows.size * quarter / 4)
     if end <= start { continue }
     while end < rows.size and rows[end].0 == rows[end - 1].0 { end += 1 }
@@ -62,8 +89,27 @@ fn range_label(lowest: Str, highest: Str) -> Text {
 
 // Numbers the labels that are in use: those in `first`, and then the rest by how common they are.
 fn in_order(row_labels: [Text?], first: [Text] = []) -> Strata {
-  commonest = tally(encode(row_labels)).sorted_by(value => -Int(value.row_count))
-  rest = commonest.filter_map(value => row_labels[value.first_row]).filter(it => not first.has(it))
-  labels = first.list() + rest
-  Strata { of_row: row_labels.map(label => labels.find(try label)), labels }
+  claim result.of_row.size == row_labels.size
+  claim every row, label in row_labels { (result.of_row[row] is none) == (label is none) }
+
+  var counts = Map<Text, Int>()
+  for row, maybe_label in row_labels {
+    invariant every label, _ in counts { row_labels.has(some(label)) }
+    invariant every done in row_labels[..row] {
+      if done is some(label) { counts.has(label) }
+    }
+
+    if maybe_label is some(label) { counts.get_or_insert(label, 0) += 1 }
+  }
+
+  labels = counts.keys()
+    .sorted_by(label => (first.find(label) else first.size, -(counts.get(label) else 0)))
+  of_row: List<Size?> = row_labels.map(label => labels.find(try label))
+  prove every at, label in labels { labels.find(label) == at }
+  prove every label in labels { row_labels.has(some(label)) }
+  prove every at, label in labels {
+    row_labels.find(some(label)) is some(row) and of_row[row] == at
+  }
+
+  Strata { of_row, labels }
 }
