@@ -9,9 +9,15 @@ import ./interview { columns_with_blanks }
 import ./plan { Goal, propose }
 import ./split { Fate, Split }
 import ./strata { stratify }
-import ./verdict { Verdict, judge }
+import ./verdict { Verdict, is_balanced_split, judge }
 
-pub data Advice { split: Split, goal: Goal, verdict: Verdict }
+pub type Advice {
+  pub readonly split: Split,
+  pub readonly goal: Goal,
+  pub readonly verdict: Verdict,
+}
+  claim @goal.strata.covers(@split.facts.usability())
+  claim (@verdict is :balanced) == is_balanced_split(@split, @goal)
 
 // Whether no training row has the same code as a test row.
 spec fn keeps_together(fates: [Fate], codes: [Size?]) -> Bool {
@@ -127,7 +133,7 @@ pub fn advise(dataset: Dataset, answers: Answers, share: Share) -> Advice {
     }
   }
 
-  claim result.goal.share == share and result.goal.strata.covers(result.split.facts.usability())
+  claim result.goal.share == share
 
   // The split was made from her links and her times, so all that a Split claims is true of those.
   claim are_her_links(result.split.facts.links, dataset, answers)

@@ -7,12 +7,24 @@ pub type Share = Int where 10 <= it <= 50
 pub const size_tolerance = 5
 pub const outcome_tolerance = 10
 
+// Whether a test is within some points of the share, once that's rounded outward to whole rows, and
+// leaves rows on both sides.
+pub spec fn is_near_share(tested: Int, total: Int, share: Int, points: Int) -> Bool {
+  0 < tested < total
+    and 100 * (tested + 1) > total * (share - points)
+    and 100 * (tested - 1) < total * (share + points)
+}
+
 // The fewest and the most test rows that count as balanced.
 pub data Window { low: Int, high: Int }
 
 // Rounds outward to whole rows, so that small tables aren't held to fractions of a row. Neither
 // side may be empty.
 pub fn window(total: Int, share: Share, tolerance: Int) -> Window {
+  claim every tested: Int {
+    result.has(tested) == is_near_share(tested, total, share, tolerance)
+  }
+
   Window {
     low: max(1, total * (share - tolerance) / 100),
     high: min(total - 1, (total * (share + tolerance)).ceil_div(100)),
@@ -40,6 +52,17 @@ pub fn add_up(outcomes: [Sides]) -> Sides {
 }
 
 pub fn is_balanced(outcomes: [Sides], share: Share) -> Bool {
+  claim result
+    == (is_near_share(
+      outcomes.sum(sides => sides.test),
+      outcomes.sum(sides => sides.train) + outcomes.sum(sides => sides.test),
+      share,
+      5,
+    )
+      and every sides in outcomes {
+        is_near_share(sides.test, sides.train + sides.test, share, 10)
+      })
+
   add_up(outcomes).is_within(share, size_tolerance)
     and outcomes.all(sides => sides.is_within(share, outcome_tolerance))
 }

@@ -7,7 +7,7 @@ import ./chain { Hop }
 import ./dataset { Dataset }
 import ./interview { linking_columns }
 import ./split { Reason, Split }
-import ./verdict { Blocker, Obstacle }
+import ./verdict { Blocker, Obstacle, is_balanced_split }
 import ./wording { name, names, percent, quoted, rows }
 
 // A score from fewer groups than this says as much about those groups as about the model.
@@ -17,6 +17,9 @@ const heavy_loss_percent = 25
 pub data Note { key title: Text, text: Text }
 
 pub fn verdict_note(dataset: Dataset, answers: Answers, advice: Advice) -> Note {
+  claim (result.title == "A balanced split is possible")
+    == is_balanced_split(advice.split, advice.goal)
+
   (trained, tested) = (advice.split.count(:train), advice.split.count(:test))
   achieved = "{percent(tested, trained + tested)} of the rows that it keeps"
   closest = "The closest one found still keeps linked rows together, and tests on {achieved}."

@@ -1,11 +1,12 @@
 // Says whether a split is balanced, and if it isn't, whether any split could have been.
 import ./balance {
-  Sides, Window, add_up, can_fill, is_balanced, outcome_tolerance, size_tolerance, window,
+  Sides, Window, add_up, can_fill, is_balanced, is_near_share, outcome_tolerance, size_tolerance,
+  window,
 }
 import ./facts { Facts }
 import ./plan { Goal }
 import ./search { most_tried_in_full }
-import ./split { Split }
+import ./split { Fate, Split }
 import ./strata { Strata }
 
 // Why there's no way to put even one row on each side.
@@ -27,8 +28,41 @@ pub type Verdict =
   | unbalanced(Obstacle)
   | no_split(Blocker)
 
+// How many rows have both this fate and this outcome.
+pub spec fn rows_with(fate: Fate, outcome: Int, split: Split, strata: Strata) -> Int {
+  range_list(0, split.fates.size)
+    .count(row => split.fates[row] == fate and strata.of_row.get(row) == some(some(outcome)))
+}
+
+// What "balanced" means, in terms of the rows: the test is within 5 points of her share, and within
+// 10 for each outcome.
+pub spec fn is_balanced_split(split: Split, goal: Goal) -> Bool {
+  tested = split.fates.count(fate => fate is :test)
+  trained = split.fates.count(fate => fate is :train)
+  is_near_share(tested, trained + tested, goal.share, 5)
+    and every outcome in 0..goal.strata.labels.size {
+      held_out = rows_with(:test, outcome, split, goal.strata)
+      is_near_share(
+        held_out,
+        rows_with(:train, outcome, split, goal.strata) + held_out,
+        goal.share,
+        10,
+      )
+    }
+}
+
 // How many rows of each outcome are on each side.
 pub fn outcome_sides(split: Split, strata: Strata) -> List<Sides> {
+  proved require strata.covers(split.facts.usability())
+  claim result.size == strata.labels.size
+  claim every outcome, sides in result {
+    sides.train == rows_with(:train, outcome, split, strata)
+      and sides.test == rows_with(:test, outcome, split, strata)
+  }
+
+  claim result.sum(sides => sides.train) == split.fates.count(fate => fate is :train)
+  claim result.sum(sides => sides.test) == split.fates.count(fate => fate is :test)
+
   var outcomes = List.filled(strata.labels.size, Sides {})
   for row, fate in split.fates {
     outcome = strata.of_row[row] else continue
@@ -40,6 +74,9 @@ pub fn outcome_sides(split: Split, strata: Strata) -> List<Sides> {
 }
 
 pub fn judge(split: Split, goal: Goal) -> Verdict {
+  proved require goal.strata.covers(split.facts.usability())
+  claim (result is :balanced) == is_balanced_split(split, goal)
+
   outcomes = outcome_sides(split, goal.strata)
   if is_balanced(outcomes, goal.share) { return :balanced }
   sizes = group_sizes(split.facts, row => goal.strata.of_row[row] is not none)
