@@ -7,9 +7,10 @@ import ./facts { Facts, Flaw, Forecast }
 import ./groups { Link, shares_code }
 import ./interview { columns_with_blanks }
 import ./plan { Goal, propose }
+import ./sides { is_balanced_split }
 import ./split { Fate, Split }
 import ./strata { stratify }
-import ./verdict { Verdict, is_balanced_split, judge }
+import ./verdict { Verdict, judge }
 
 pub type Advice {
   pub readonly split: Split,

@@ -68,7 +68,7 @@ pub fn is_balanced(outcomes: [Sides], share: Share) -> Bool {
 }
 
 // Whether some of these sizes add up to between low and high, by trying every choice of them.
-spec fn some_add_up(sizes: [Size], low: Int, high: Int) -> Bool {
+pub spec fn some_add_up(sizes: [Size], low: Int, high: Int) -> Bool {
   claim if result { low <= high and low <= sizes.sum() and high >= 0 }
   claim if low <= 0 <= high { result }
 

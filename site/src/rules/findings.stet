@@ -6,8 +6,10 @@ import ./census { Alternative, Census, find_giant, ways_out }
 import ./chain { Hop }
 import ./dataset { Dataset }
 import ./interview { linking_columns }
+import ./obstacle { Obstacle }
+import ./sides { is_balanced_split }
 import ./split { Reason, Split }
-import ./verdict { Blocker, Obstacle, is_balanced_split }
+import ./verdict { Blocker }
 import ./wording { name, names, percent, quoted, rows }
 
 // A score from fewer groups than this says as much about those groups as about the model.

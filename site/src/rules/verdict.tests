@@ -1,7 +1,7 @@
 import random
-import ./balance { Share }
+import ./balance { Share, Window }
 import ./column { Column }
-import ./facts { Forecast, Gap }
+import ./facts { Facts, Forecast, Gap }
 import ./groups { Link }
 import ./plan { propose }
 import ./split { Fate }

@@ -7,8 +7,8 @@ import ../rules/balance { Sides, add_up, outcome_tolerance, size_tolerance }
 import ../rules/copycat { Copycat }
 import ../rules/dataset { Dataset }
 import ../rules/findings { explain_balance }
+import ../rules/sides { outcome_sides }
 import ../rules/split { Fate }
-import ../rules/verdict { outcome_sides }
 import ../rules/wording { name }
 import ../study
 import ./copycat_scores { CopycatScores }

@@ -1,0 +1,160 @@
+// Finds what rules out every balanced split, if anything can be shown to.
+import ./balance { Window, is_near_share, outcome_tolerance, size_tolerance }
+import ./facts { Facts }
+import ./plan { Goal }
+import ./quota { Quota }
+import ./search { most_tried_in_full }
+import ./sides { is_balanced_split, rows_with }
+import ./split { Fate, Split }
+import ./strata { Strata }
+
+// Why no split can be balanced.
+pub type Obstacle =
+  | sizes(Window)
+  | outcome(label: Text, rows: Size, groups: Size)
+  // The size and each outcome can be balanced alone, but no choice of groups does them all.
+  | combination
+
+// Whether every split that keeps the page's rules is unbalanced.
+pub spec fn none_is_balanced(facts: Facts, goal: Goal) -> Bool {
+  every split: Split {
+    if split.facts == facts { not is_balanced_split(split, goal) }
+  }
+}
+
+// Whether a row is usable and has this outcome, where none stands for any.
+fn is_among(outcome: Size?, stratum: Size?) -> Bool {
+  stratum is not none and (outcome is none or outcome == stratum)
+}
+
+// The group of each such row before `end`.
+spec fn members(outcome: Size?, facts: Facts, strata: Strata, end: Int) -> [Size] {
+  require end <= facts.row_count() and end <= strata.of_row.size
+  claim every group in result { 0 <= group < facts.row_count() }
+
+  range_list(0, end)
+    .filter(row => is_among(outcome, strata.of_row[row]))
+    .map(row => facts.groups[row])
+}
+
+pub fn members_of(outcome: Size?, facts: Facts, strata: Strata) -> List<Size> {
+  proved require strata.covers(facts.usability())
+  claim result == members(outcome, facts, strata, facts.row_count())
+
+  var found = List<Size>()
+  for row, group in facts.groups {
+    invariant found == members(outcome, facts, strata, row)
+
+    if is_among(outcome, strata.of_row[row]) { found.push(group) }
+  }
+
+  found
+}
+
+spec fn test_groups(split: Split) -> [Size] {
+  range_list(0, split.fates.size)
+    .filter(row => split.fates[row] is :test)
+    .map(row => split.facts.groups[row])
+}
+
+// Outside a forecast, a usable row is tested if its group is, and is otherwise trained on.
+spec fn groups_decide(tested: [Size], split: Split, strata: Strata) -> Bool {
+  strata.of_row.size == split.fates.size and every row, fate in split.fates {
+    if strata.of_row[row] is none {
+      fate is :dropped(_)
+    } else {
+      fate == if tested.has(split.facts.groups[row]) { Fate.test } else { Fate.train }
+    }
+  }
+}
+
+spec fn rows_among(outcome: Size?, fate: Fate, split: Split, strata: Strata, end: Int) -> Int {
+  range_list(0, end)
+    .count(row => split.fates[row] == fate and is_among(outcome, strata.of_row[row]))
+}
+
+proof fn members_match_rows(
+  outcome: Size?,
+  tested: [Size],
+  split: Split,
+  strata: Strata,
+  end: Int,
+) {
+  require groups_decide(tested, split, strata) and 0 <= end <= split.fates.size
+
+  spec found = members(outcome, split.facts, strata, end)
+  spec held_out = rows_among(outcome, :test, split, strata, end)
+  claim found.count(group => tested.has(group)) == held_out
+  claim found.size == rows_among(outcome, :train, split, strata, end) + held_out
+
+  if end > 0 { members_match_rows(outcome, tested, split, strata, end - 1) }
+}
+
+proof fn balance_gives_each_its_share(outcome: Size?, split: Split, goal: Goal) {
+  require split.facts.forecast is none and goal.strata.covers(split.facts.usability())
+  require is_balanced_split(split, goal) and (outcome else -1) < goal.strata.labels.size
+
+  spec found = members(outcome, split.facts, goal.strata, split.fates.size)
+  spec points = if outcome is none { 5 } else { 10 }
+  claim is_near_share(
+    found.count(group => test_groups(split).has(group)),
+    found.size,
+    goal.share,
+    points,
+  )
+
+  prove groups_decide(test_groups(split), split, goal.strata)
+  members_match_rows(outcome, test_groups(split), split, goal.strata, split.fates.size)
+  if outcome is some(at) {
+    prove rows_among(outcome, :test, split, goal.strata, split.fates.size)
+      == rows_with(:test, at, split, goal.strata)
+    prove rows_among(outcome, :train, split, goal.strata, split.fates.size)
+      == rows_with(:train, at, split, goal.strata)
+  } else {
+    prove rows_among(outcome, :test, split, goal.strata, split.fates.size)
+      == split.fates.count(fate => fate is :test)
+    prove rows_among(outcome, :train, split, goal.strata, split.fates.size)
+      == split.fates.count(fate => fate is :train)
+  }
+}
+
+// Whether every balanced split meets this quota.
+spec fn is_needed(quota: Quota, facts: Facts, goal: Goal) -> Bool {
+  every split: Split {
+    if split.facts == facts and is_balanced_split(split, goal) {
+      quota.is_met_by(test_groups(split))
+    }
+  }
+}
+
+fn quota_for(outcome: Size?, facts: Facts, goal: Goal) -> Quota {
+  proved require facts.forecast is none and goal.strata.covers(facts.usability())
+  proved require if outcome is some(at) { at < goal.strata.labels.size }
+  claim is_needed(result, facts, goal)
+
+  tolerance = if outcome is none { size_tolerance } else { outcome_tolerance }
+  quota = Quota(members_of(outcome, facts, goal.strata), goal.share, tolerance)
+  prove every split: Split {
+    if split.facts == facts and is_balanced_split(split, goal) {
+      quota.is_met_by(test_groups(split))
+    }
+  } by {
+    balance_gives_each_its_share(outcome, split, goal)
+  }
+
+  quota
+}
+
+pub fn find_obstacle(facts: Facts, goal: Goal) -> Obstacle? {
+  proved require facts.forecast is none and goal.strata.covers(facts.usability())
+  claim if result is some(:sizes(_) | :outcome(_, _, _)) { none_is_balanced(facts, goal) }
+
+  all = quota_for(none, facts, goal)
+  if not all.can_be_met() { return :sizes(all.window) }
+  for outcome, label in goal.strata.labels {
+    quota = quota_for(outcome, facts, goal)
+    if not quota.can_be_met() { return :outcome(label, quota.row_count, quota.holders.size) }
+  }
+
+  if all.holders.size <= most_tried_in_full { :combination } else { none }
+}
