@@ -33,6 +33,7 @@ These hold for every table as it was read, and every set of answers.
 - Every row has exactly one fate. A row that's ragged, has no outcome, or has a blank that you said to drop is always dropped, and so is an undated one in a forecast. A row is dropped as ragged, blank, undated or inside the gap only if it is, and as early or late only if it's in the other period from its group's side. Outside a forecast, only ragged and blank rows are dropped.
 - In a forecast, every training row's time is before every test row's, by at least the gap. That gap is exactly the number of minutes, hours, days, weeks or steps that it was made from, and reading a time always ends without a panic.
 - A split comes with the warning about one group exactly when it has at least two usable rows, and one group holds 80% or more of them. The warning's figures and ways out, and that it's shown, are only tested.
+- The verdict is "A balanced split is possible" exactly when the split that you're given is balanced. It's "No balanced split is possible" only if every split of those rows that keeps the groups whole is unbalanced.
 - The check of whether some groups' sizes can add up to a given range is exact.
 
 ### What's only tested
@@ -41,7 +42,7 @@ These hold for every table as it was read, and every set of answers.
 - Which rows are twins, which is compared with a plain model of the rule below on small tables, and that a line of empty cells never changes it for the other rows.
 - Which questions are asked, and that the controls record your answers.
 - That the search puts rows on both sides whenever it can, and finds a balanced split. It's compared with a search of every choice on small tables.
-- The verdict, the other warnings, the chains, the comparison with a random split, and everything that's drawn or downloaded.
+- The rest of the verdict's words, the other warnings, the chains, the comparison with a random split, and everything that's drawn or downloaded.
 
 ## What it decides for you
 

@@ -6,6 +6,7 @@ import ./dataset { Dataset }
 import ./facts { Facts, Flaw, Forecast }
 import ./groups { Link, shares_code }
 import ./interview { columns_with_blanks }
+import ./obstacle { none_is_balanced }
 import ./plan { Goal, propose }
 import ./sides { is_balanced_split }
 import ./split { Fate, Split }
@@ -19,6 +20,7 @@ pub type Advice {
 }
   claim @goal.strata.covers(@split.facts.usability())
   claim (@verdict is :balanced) == is_balanced_split(@split, @goal)
+  claim if @verdict is :unbalanced(_) { none_is_balanced(@split.facts, @goal) }
 
 // Whether no training row has the same code as a test row.
 spec fn keeps_together(fates: [Fate], codes: [Size?]) -> Bool {

@@ -6,7 +6,7 @@ import ./census { Alternative, Census, find_giant, ways_out }
 import ./chain { Hop }
 import ./dataset { Dataset }
 import ./interview { linking_columns }
-import ./obstacle { Obstacle }
+import ./obstacle { Obstacle, none_is_balanced }
 import ./sides { is_balanced_split }
 import ./split { Reason, Split }
 import ./verdict { Blocker }
@@ -21,6 +21,9 @@ pub data Note { key title: Text, text: Text }
 pub fn verdict_note(dataset: Dataset, answers: Answers, advice: Advice) -> Note {
   claim (result.title == "A balanced split is possible")
     == is_balanced_split(advice.split, advice.goal)
+  claim if result.title == "No balanced split is possible" {
+    none_is_balanced(advice.split.facts, advice.goal)
+  }
 
   (trained, tested) = (advice.split.count(:train), advice.split.count(:test))
   achieved = "{percent(tested, trained + tested)} of the rows that it keeps"

@@ -1,8 +1,9 @@
-// Finds what rules out every balanced split, if anything can be shown to.
+// Finds what rules out every balanced split, if anything can be shown to. It doesn't take the
+// search's word for it.
 import ./balance { Window, is_near_share, outcome_tolerance, size_tolerance }
 import ./facts { Facts }
 import ./plan { Goal }
-import ./quota { Quota }
+import ./quota { Quota, can_meet_all }
 import ./search { most_tried_in_full }
 import ./sides { is_balanced_split, rows_with }
 import ./split { Fate, Split }
@@ -130,6 +131,7 @@ spec fn is_needed(quota: Quota, facts: Facts, goal: Goal) -> Bool {
 fn quota_for(outcome: Size?, facts: Facts, goal: Goal) -> Quota {
   proved require facts.forecast is none and goal.strata.covers(facts.usability())
   proved require if outcome is some(at) { at < goal.strata.labels.size }
+  claim result.members == members(outcome, facts, goal.strata, facts.row_count())
   claim is_needed(result, facts, goal)
 
   tolerance = if outcome is none { size_tolerance } else { outcome_tolerance }
@@ -147,14 +149,22 @@ fn quota_for(outcome: Size?, facts: Facts, goal: Goal) -> Quota {
 
 pub fn find_obstacle(facts: Facts, goal: Goal) -> Obstacle? {
   proved require facts.forecast is none and goal.strata.covers(facts.usability())
-  claim if result is some(:sizes(_) | :outcome(_, _, _)) { none_is_balanced(facts, goal) }
+  claim if result is not none { none_is_balanced(facts, goal) }
 
   all = quota_for(none, facts, goal)
   if not all.can_be_met() { return :sizes(all.window) }
+  groups = all.holders.map(holder => holder.group)
+  var quotas: List<Quota> = [all]
   for outcome, label in goal.strata.labels {
+    invariant every quota in quotas { is_needed(quota, facts, goal) }
+    invariant every quota in quotas {
+      every group in quota.members { groups.has(group) }
+    }
+
     quota = quota_for(outcome, facts, goal)
     if not quota.can_be_met() { return :outcome(label, quota.row_count, quota.holders.size) }
+    quotas.push(quota)
   }
 
-  if all.holders.size <= most_tried_in_full { :combination } else { none }
+  if groups.size > most_tried_in_full or can_meet_all(quotas, groups) { none } else { :combination }
 }

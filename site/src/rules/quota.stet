@@ -97,3 +97,38 @@ pub fn Quota.can_be_met(self) -> Bool {
 
   can_fill(@holders.map(holder => holder.rows), @window.low, @window.high)
 }
+
+fn Quota.accepts(self, tested: [Size]) -> Bool {
+  claim result == @is_met_by(tested)
+
+  proof counts_agree(@holders, @members, tested)
+  @window.has(@holders.sum(holder => if tested.has(holder.group) { Int(holder.rows) } else { 0 }))
+}
+
+// Every set of these groups.
+fn choices(groups: [Size]) -> List<List<Size>> {
+  claim every tested: List<Size> {
+    any choice in result {
+      every group: Size {
+        choice.has(group) == (groups.has(group) and tested.has(group))
+      }
+    }
+  }
+
+  first = groups.first() else return [[]]
+  without = choices(groups[1..])
+  without + without.map(choice => choice + [first])
+}
+
+// Whether one choice of groups meets all of the quotas. Each group doubles the work.
+pub fn can_meet_all(quotas: [Quota], groups: [Size]) -> Bool {
+  proved require every quota in quotas {
+    every group in quota.members { groups.has(group) }
+  }
+
+  claim every tested: List<Size> {
+    if every quota in quotas { quota.is_met_by(tested) } { result }
+  }
+
+  choices(groups).any(choice => quotas.all(quota => quota.accepts(choice)))
+}

@@ -20,9 +20,7 @@ pub type Verdict =
 pub fn judge(split: Split, goal: Goal) -> Verdict {
   proved require goal.strata.covers(split.facts.usability())
   claim (result is :balanced) == is_balanced_split(split, goal)
-  claim if result is :unbalanced(:sizes(_) | :outcome(_, _, _)) {
-    none_is_balanced(split.facts, goal)
-  }
+  claim if result is :unbalanced(_) { none_is_balanced(split.facts, goal) }
 
   outcomes = outcome_sides(split, goal.strata)
   if is_balanced(outcomes, goal.share) { return :balanced }

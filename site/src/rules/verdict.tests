@@ -4,7 +4,7 @@ import ./column { Column }
 import ./facts { Facts, Forecast, Gap }
 import ./groups { Link }
 import ./plan { propose }
-import ./split { Fate }
+import ./split { Fate, Proposal }
 import ./strata { stratify }
 
 type Few = Int where 0 <= it <= 7
@@ -76,6 +76,16 @@ test "with few groups, a split is balanced exactly when one can be" (
   (split, goal) = advise(sites(counts), share: share)
   expect (judge(split, goal) is :balanced) == could_balance(counts, share)
   expect judge(split, goal) is not :not_found
+}
+
+test "however badly the search did, balance is only ruled out when no choice has it" (
+  groups: [(Few, Few); 5],
+  share: Share,
+) {
+  counts = [(1, 0), (0, 1)] + groups.map(((well, ill)) => (well * well, Int(ill)))
+  (searched, goal) = advise(sites(counts), share: share)
+  first_site_alone = Split(searched.facts, Proposal { test_groups: Set.of([0]) })
+  expect (judge(first_site_alone, goal) is :unbalanced(_)) == not could_balance(counts, share)
 }
 
 test "with more groups than are tried in full, the search still finds balance where there is one" {
