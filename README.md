@@ -34,6 +34,7 @@ These hold for every table as it was read, and every set of answers.
 - In a forecast, every training row's time is before every test row's, by at least the gap. That gap is exactly the number of minutes, hours, days, weeks or steps that it was made from, and reading a time always ends without a panic.
 - A split comes with the warning about one group exactly when it has at least two usable rows, and one group holds 80% or more of them. The warning's figures and ways out, and that it's shown, are only tested.
 - The verdict is "A balanced split is possible" exactly when the split that you're given is balanced. It's "No balanced split is possible" only if every split of those rows that keeps the groups whole is unbalanced.
+- It's "This table can't be split without a leak" exactly when no split could have a row on each side. That the search fills both sides of any other table is checked on every call, and the page would show an error rather than a false verdict.
 - The check of whether some groups' sizes can add up to a given range is exact.
 
 ### What's only tested

@@ -1,6 +1,7 @@
 // Goes from a table and her answers to a split, and claims the rules in terms of those two.
 import ./answers { Answers, Blanks }
 import ./balance { Share }
+import ./blocker { cannot_be_split }
 import ./column { Column }
 import ./dataset { Dataset }
 import ./facts { Facts, Flaw, Forecast }
@@ -21,6 +22,11 @@ pub type Advice {
   claim @goal.strata.covers(@split.facts.usability())
   claim (@verdict is :balanced) == is_balanced_split(@split, @goal)
   claim if @verdict is :unbalanced(_) { none_is_balanced(@split.facts, @goal) }
+  claim if @verdict is :no_split(_) {
+    cannot_be_split(@split.facts)
+  } else {
+    @split.fates.has(:train) and @split.fates.has(:test)
+  }
 
 // Whether no training row has the same code as a test row.
 spec fn keeps_together(fates: [Fate], codes: [Size?]) -> Bool {

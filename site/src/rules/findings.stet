@@ -2,6 +2,7 @@
 import ./advice { Advice }
 import ./answers { Answers }
 import ./balance { outcome_tolerance, size_tolerance }
+import ./blocker { Blocker, cannot_be_split }
 import ./census { Alternative, Census, find_giant, ways_out }
 import ./chain { Hop }
 import ./dataset { Dataset }
@@ -9,7 +10,6 @@ import ./interview { linking_columns }
 import ./obstacle { Obstacle, none_is_balanced }
 import ./sides { is_balanced_split }
 import ./split { Reason, Split }
-import ./verdict { Blocker }
 import ./wording { name, names, percent, quoted, rows }
 
 // A score from fewer groups than this says as much about those groups as about the model.
@@ -24,6 +24,9 @@ pub fn verdict_note(dataset: Dataset, answers: Answers, advice: Advice) -> Note 
   claim if result.title == "No balanced split is possible" {
     none_is_balanced(advice.split.facts, advice.goal)
   }
+
+  claim (result.title == "This table can’t be split without a leak")
+    == cannot_be_split(advice.split.facts)
 
   (trained, tested) = (advice.split.count(:train), advice.split.count(:test))
   achieved = "{percent(tested, trained + tested)} of the rows that it keeps"

@@ -38,7 +38,7 @@ spec fn members(outcome: Size?, facts: Facts, strata: Strata, end: Int) -> [Size
     .map(row => facts.groups[row])
 }
 
-pub fn members_of(outcome: Size?, facts: Facts, strata: Strata) -> List<Size> {
+fn members_of(outcome: Size?, facts: Facts, strata: Strata) -> List<Size> {
   proved require strata.covers(facts.usability())
   claim result == members(outcome, facts, strata, facts.row_count())
 

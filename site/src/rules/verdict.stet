@@ -1,12 +1,10 @@
 // Says whether a split is balanced, and if it isn't, whether any split could have been.
 import ./balance { add_up, is_balanced, size_tolerance }
-import ./obstacle { Obstacle, find_obstacle, members_of, none_is_balanced }
+import ./blocker { Blocker, cannot_be_split, find_blocker }
+import ./obstacle { Obstacle, find_obstacle, none_is_balanced }
 import ./plan { Goal }
 import ./sides { is_balanced_split, outcome_sides }
 import ./split { Split }
-
-// Why there's no way to put even one row on each side.
-pub type Blocker = no_usable_rows | one_group | too_brief
 
 pub type Verdict =
   | balanced
@@ -21,14 +19,18 @@ pub fn judge(split: Split, goal: Goal) -> Verdict {
   proved require goal.strata.covers(split.facts.usability())
   claim (result is :balanced) == is_balanced_split(split, goal)
   claim if result is :unbalanced(_) { none_is_balanced(split.facts, goal) }
+  claim if result is :no_split(_) {
+    cannot_be_split(split.facts)
+  } else {
+    split.fates.has(:train) and split.fates.has(:test)
+  }
 
   outcomes = outcome_sides(split, goal.strata)
   if is_balanced(outcomes, goal.share) { return :balanced }
-  groups = members_of(none, split.facts, goal.strata)
-  if groups.is_empty() { return :no_split(:no_usable_rows) }
-  if groups.all(group => group == groups[0]) { return :no_split(:one_group) }
   all = add_up(outcomes)
-  if all.train == 0 or all.test == 0 { return :no_split(:too_brief) }
+  if all.train == 0 or all.test == 0 {
+    return :no_split(find_blocker(split.facts) else panic("the search fills both sides if it can"))
+  }
 
   // A forecast drops more or fewer rows with each cutoff, and not every cutoff is tried.
   if split.facts.forecast is not none {

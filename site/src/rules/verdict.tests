@@ -101,6 +101,27 @@ test "a forecast has rows on both sides whenever it could" (found: List<(Few, Fe
   expect (verdict_on(rows, gap: gap) is not :no_split(_)) == is_possible
 }
 
+test "so does a forecast with one such pair of rows, among more than the search tries as cutoffs" {
+  // One site has the first row, the last row and nearly all the others.
+  other_time = each(0, 7, 1001, 1999, 2000)
+  rows = List.filled_by(2001, time => Row { site: 0, time }) + [Row { site: 1, time: other_time }]
+  longest = max(other_time, 2000 - other_time)
+  expect verdict_on(rows, gap: longest) is not :no_split(_)
+  expect verdict_on(rows, gap: longest + 1) == :no_split(:too_brief)
+}
+
+test "a table with more groups than are tried in full has rows on both sides too" (
+  more: List<(Few, Few, Bool)>,
+  gap: Few?,
+  share: Share,
+) {
+  // Thirteen sites have a row in the first period and in the last, so each could go either way.
+  spanning = List.filled_by(26, at => Row { site: Size(at / 2), time: at % 2 * 7 })
+  rows = spanning + more.map(((site, time, is_ill)) => Row { site, is_ill, time })
+  (split, _) = advise(rows, share: share, gap: gap.map(it => Gap(it)))
+  expect split.fates.has(:train) and split.fates.has(:test)
+}
+
 test "a forecast of unrelated rows tests on the last of them, and loses only the gap" {
   (split, _) = advise(List.filled_by(105, at => Row { site: Size(at), time: at }), gap: 6)
   expect split.fates
