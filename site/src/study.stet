@@ -3,7 +3,7 @@ import ./rules/advice { Advice, advise }
 import ./rules/answers { Answers }
 import ./rules/dataset { Dataset }
 import ./rules/examples { Example }
-import ./rules/interview { Question, carry_over, is_answered, questions }
+import ./rules/interview { Question, carry_over }
 
 // Only an example has a `story`, which says how its model is meant to be used.
 pub data Source { name: Text, text: Text, dataset: Dataset, story: Text? }
@@ -21,8 +21,7 @@ pub var inspected_row: Size? = none
 var reopened: Question? = none
 
 live first_unanswered: Question? = if @source is some(source) {
-  questions(source.dataset, @answers)
-    .first_where(it => not is_answered(it, source.dataset, @answers))
+  interview.first_unanswered(source.dataset, @answers)
 } else {
   none
 }

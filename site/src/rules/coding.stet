@@ -46,12 +46,27 @@ pub fn tally(codes: [Size?]) -> List<Value> {
     if code is some(at) { at < result.size }
   }
 
+  claim every at, value in result { value.row_count == codes.count(code => code == at) }
+
   var values = List<Value>()
   for row, maybe_code in codes {
+    invariant every at, value in values {
+      value.row_count == codes[..row].count(code => code == at)
+    }
+
+    invariant every done in codes[..row] {
+      if done is some(at) { at < values.size }
+    }
+
     code = maybe_code else continue
     if code == values.size { values.push(Value { first_row: row, row_count: 0 }) }
     values[code].row_count += 1
   }
 
   values
+}
+
+// Whether some two rows have the same code.
+pub spec fn has_repeat(codes: [Size?]) -> Bool {
+  any at: Size { codes.count(code => code == at) >= 2 }
 }

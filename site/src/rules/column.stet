@@ -1,6 +1,6 @@
 // One column of the table: what kind of thing it holds, and which of its cells are the same.
 import unicode
-import ./coding { Value, encode, tally }
+import ./coding { Value, encode, has_repeat, tally }
 import ./sampling { sample_positions }
 import ./times { DayOrder, read_stamp }
 
@@ -24,6 +24,7 @@ pub type Column {
   claim every code in @codes {
     if code is some(at) { at < @values.size }
   }
+  claim every at, value in @values { value.row_count == @codes.count(code => code == at) }
   claim every a, cell in @cells {
     every b, other in @cells {
       if cell == other { @codes[a] == @codes[b] }
@@ -86,9 +87,17 @@ pub fn likely_order(cells: [Text]) -> DayOrder {
   }
 }
 
-pub fn Column.repeats(self) -> Bool { @values.any(value => value.row_count > 1) }
+pub fn Column.repeats(self) -> Bool {
+  claim result == has_repeat(@codes)
 
-pub fn Column.blank_count(self) -> Size { @codes.count(code => code is none) }
+  @values.any(value => value.row_count > 1)
+}
+
+pub fn Column.blank_count(self) -> Size {
+  claim (result > 0) == @codes.has(none)
+
+  @codes.count(code => code is none)
+}
 
 // A value as the table first spells it.
 pub fn Column.label(self, value: Value) -> Text { @cells[value.first_row].trim() }

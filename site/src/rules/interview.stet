@@ -1,6 +1,6 @@
 // Works out which questions a table raises, in the order that they're asked.
 import ./answers { Answers }
-import ./coding { tally }
+import ./coding { has_repeat, tally }
 import ./column { Column }
 import ./dataset { Dataset }
 
@@ -30,6 +30,19 @@ pub type Question =
   | share
 
 pub fn questions(dataset: Dataset, answers: Answers) -> List<Question> {
+  claim if suspects(dataset, answers) returns singly {
+    every question: Question {
+      result.has(question) == match question {
+        :purpose | :outcome | :share => true
+        :timing => answers.purpose == :forecast
+        :column(at) => singly.has(at)
+        :other_columns => any at: Size { needs_asking(at, dataset, answers) and not singly.has(at) }
+        :blanks => has_linking_blanks(dataset, answers)
+        :twins => has_repeat(dataset.twin_codes)
+      }
+    }
+  }
+
   var asked: List<Question> = [:purpose]
   if answers.purpose == :forecast { asked.push(:timing) }
   asked.push(:outcome)
@@ -54,6 +67,49 @@ pub fn is_answered(question: Question, dataset: Dataset, answers: Answers) -> Bo
   }
 }
 
+spec fn needs_asking(at: Int, dataset: Dataset, answers: Answers) -> Bool {
+  is_time = answers.purpose == :forecast and answers.timing?.column == at
+  is_outcome = answers.outcome is some(:column(outcome)) and outcome == at
+  dataset.columns.get(at) is some(column)
+    and has_repeat(column.codes)
+    and not (is_time or is_outcome)
+}
+
+spec fn has_linking_blanks(dataset: Dataset, answers: Answers) -> Bool {
+  any at, column in dataset.columns { answers.links_by(at) and column.codes.has(none) }
+}
+
+// Whether she has said all that a split depends on. A column that she hadn't been asked about would
+// link nothing, and could leak.
+spec fn is_complete(dataset: Dataset, answers: Answers) -> Bool {
+  knows_columns = every at, _ in dataset.columns {
+    if needs_asking(at, dataset, answers) { answers.novelty.has(at) }
+  }
+
+  knows_columns
+    and (answers.blanks is not none or not has_linking_blanks(dataset, answers))
+    and answers.purpose is not none
+    and (answers.timing is not none or answers.purpose != :forecast)
+    and (answers.outcome == :nothing or answers.outcome_column() is not none)
+    and (answers.links_twins is not none or not has_repeat(dataset.twin_codes))
+    and answers.share is not none
+}
+
+pub fn first_unanswered(dataset: Dataset, answers: Answers) -> Question? {
+  claim (result is none) == is_complete(dataset, answers)
+
+  asked = questions(dataset, answers)
+  prove asked.has(:purpose) and asked.has(:outcome) and asked.has(:share)
+  prove if answers.purpose == :forecast { asked.has(:timing) }
+  prove if has_linking_blanks(dataset, answers) { asked.has(:blanks) }
+  prove if has_repeat(dataset.twin_codes) { asked.has(:twins) }
+  prove every at, _ in dataset.columns {
+    if needs_asking(at, dataset, answers) { asked.has(:column(at)) or asked.has(:other_columns) }
+  }
+
+  asked.first_where(it => not is_answered(it, dataset, answers))
+}
+
 pub fn positions_where(dataset: Dataset, is_wanted: fn(Size, Column) -> Bool) -> List<Size> {
   var found = List<Size>()
   for at, column in dataset.columns {
@@ -66,11 +122,15 @@ pub fn positions_where(dataset: Dataset, is_wanted: fn(Size, Column) -> Bool) ->
 // The columns that could link rows. One that has a single value counts, since a model from one
 // site can't be tested for use at another.
 pub fn repeating_columns(dataset: Dataset, answers: Answers) -> List<Size> {
+  claim every at: Size { result.has(at) == needs_asking(at, dataset, answers) }
+
   positions_where(dataset, (at, column) => column.repeats() and not answers.is_time_or_outcome(at))
 }
 
 // The repeating columns that get a question each.
 pub fn suspects(dataset: Dataset, answers: Answers) -> List<Size> {
+  claim every at in result { needs_asking(at, dataset, answers) }
+
   var likely = repeating_columns(dataset, answers).filter(at => {
     column = dataset.columns[at]
     column.name_has(source_words) or (column.kind is not :numbers and column.values.size > 2)
@@ -89,6 +149,12 @@ pub fn question_about(column: Size?, dataset: Dataset, answers: Answers) -> Ques
 
 // The rest of the repeating columns, which are mostly measurements that match by chance.
 pub fn other_columns(dataset: Dataset, answers: Answers) -> List<Size> {
+  claim if suspects(dataset, answers) returns singly {
+    every at: Size {
+      result.has(at) == (needs_asking(at, dataset, answers) and not singly.has(at))
+    }
+  }
+
   asked = suspects(dataset, answers)
   repeating_columns(dataset, answers).filter(at => not asked.has(at))
 }
@@ -100,11 +166,22 @@ pub fn linking_columns(dataset: Dataset, answers: Answers) -> List<Size> {
 }
 
 pub fn columns_with_blanks(dataset: Dataset, answers: Answers) -> List<Size> {
+  claim every at: Size {
+    result.has(at)
+      == (dataset.columns.get(at) is some(column)
+        and answers.links_by(at)
+        and column.codes.has(none))
+  }
+
+  claim result.is_empty() == not has_linking_blanks(dataset, answers)
+
   linking_columns(dataset, answers).filter(at => dataset.columns[at].blank_count() > 0)
 }
 
 // How many rows have a twin.
 pub fn twin_count(dataset: Dataset) -> Int {
+  claim (result > 0) == has_repeat(dataset.twin_codes)
+
   tally(dataset.twin_codes).sum(value => if value.row_count > 1 { value.row_count } else { 0 })
 }
 
