@@ -16,6 +16,51 @@ test "a row of the wrong length is kept and marked, and loses no cell" {
   expect dataset.columns[1].cells == ["2", "", "5,6", "8"]
 }
 
+const awkward_cells: List<Str> = [
+  "", " ", "NA", "x", " x ", "é", "3,5", "a;b", "a\tb", "a|b", "5\" pipe", "\"", "a\nb", "a\r\nb",
+  "#", "\\",
+]
+
+type Awkward = Int where 0 <= it < 16
+type Cells = List<Awkward> where 1 <= it.size <= 5
+type Separator = Int where 0 <= it < 4
+data Line { cells: Cells, follows_empty_line: Bool }
+type Lines = List<Line> where 2 <= it.size <= 12
+
+// Quotes a cell only where a spreadsheet would.
+fn written(cell: Str, separator: Str) -> Text {
+  if [separator, "\"", "\n"].any(mark => cell.contains(mark)) {
+    "\"{cell.replace("\"", "\"\"")}\""
+  } else {
+    cell
+  }
+}
+
+// The proofs start from the table as it was read, so they'd never miss a row that was lost here.
+test "every row is read once, in its place and with its own cells" (
+  lines: Lines,
+  which: Separator,
+  is_from_windows: Bool,
+) {
+  separator = [",", "\t", ";", "|"][which]
+  line_end = if is_from_windows { "\r\n" } else { "\n" }
+  rows = lines.map(line => ["x"] + line.cells.map(cell => awkward_cells[cell]))
+  var text = ["id", "a", "b", "c"].join(separator)
+  for at, row in rows {
+    text.add(line_end.repeat(if lines[at].follows_empty_line { 2 } else { 1 }))
+    text.add(row.map(cell => written(cell, separator)).join(separator))
+  }
+
+  dataset = Dataset.read(text)
+  expect dataset.names() == ["id", "a", "b", "c"] and dataset.row_count() == rows.size
+  for at, row in rows {
+    spills = row.size > 4 and row[4..].any(cell => cell != "" and cell != " ")
+    expect dataset.is_ragged[at] == (row.size < 4 or spills)
+    last: Text = if spills { row[3..].join(separator) } else { row.get(3) else "" }
+    expect dataset.row(at) == [row[0], row[1], row.get(2) else "", last]
+  }
+}
+
 expect distinct_names(["", "x", " x", "x_2"]) == ["column_1", "x", "x_2", "x_2_2"]
 
 test "text that can't be split says why" {

@@ -6,14 +6,43 @@ import ./dataset { Dataset, distinct_names }
 import ./findings { Note, cautions, explain_reason, giant_warning, verdict_note }
 import ./layout { tray_of }
 import ./reasoning { reasoning }
-import ./split { Split }
+import ./split { Fate, Split }
 
 pub data Assignment { side: Text, group: Int, reason: Text }
 
+// Whether an assignment names a row's side, and has a reason just if the row was dropped.
+spec fn tells(assignment: Assignment, fate: Fate) -> Bool {
+  match fate {
+    :train => assignment.side == "train" and assignment.reason == ""
+    :test => assignment.side == "test" and assignment.reason == ""
+    :dropped(_) => assignment.side == "dropped" and assignment.reason != ""
+  }
+}
+
 // Groups are numbered from 1, in the order that they first appear.
 pub fn assignments(dataset: Dataset, split: Split) -> List<Assignment> {
+  claim result.size == split.fates.size
+  claim every row, it in result { tells(it, split.fates[row]) }
+  claim every a, it in result {
+    every b, other in result {
+      (it.group == other.group) == (split.facts.groups[a] == split.facts.groups[b])
+    }
+  }
+
   var numbers = Map<Size, Int>(), found = List<Assignment>()
   for row, fate in split.fates {
+    invariant found.size == row
+    invariant every done, it in found {
+      tells(it, split.fates[done]) and numbers.get(split.facts.groups[done]) == it.group
+    }
+
+    invariant every _, number in numbers { number <= numbers.size }
+    invariant every a, number in numbers {
+      every b, other in numbers {
+        if number == other { a == b }
+      }
+    }
+
     next_number = numbers.size + 1
     group = numbers.get_or_insert(split.facts.groups[row], next_number)
     reason: Text = if fate is :dropped(why) { explain_reason(why, dataset) } else { "" }
