@@ -1,4 +1,7 @@
-fn strata_of(cells: List<Text>) -> Strata { stratify(Column("y", cells), cells.map(_ => true)) }
+fn strata_of(cells: List<Text>) -> Strata {
+  column = Column("y", cells)
+  stratify(column, column.codes.map(code => code is not none))
+}
 
 test "with no outcome, the usable rows are all alike" {
   expect stratify(none, [true, false]) == Strata { labels: ["All rows"], of_row: [0, none] }

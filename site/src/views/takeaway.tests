@@ -1,5 +1,6 @@
+import csv
 import test_tabs { BrowserTab, css }
-import ../steps { split_sites, split_stations }
+import ../steps { begin, click_all, split_sites, split_stations }
 
 with test_tabs
 
@@ -20,6 +21,54 @@ test "the download is her table, unaltered, with each row's side, group and reas
   expect lines[9] == "2026-03-09,A,9,low,dropped,1,inside the gap"
   expect lines[13] == "2026-03-10,b,13,low,test,2,"
   expect lines[17] == "2026-03-10,B,,,dropped,2,wrong number of cells"
+}
+
+// One column of the downloaded split, with a space between rows.
+fn downloaded(tab: BrowserTab, name: Str) -> Text {
+  tab.click("Download the split")
+  rows = csv.rows(last_download(tab).1, ',') catch _ { panic("the download is CSV") }
+  at = rows[0].find(name) else panic("the download has that column")
+  rows[1..].map(row => row[at]).join(" ")
+}
+
+// The proofs start from her answers, so they'd never notice a button that records the wrong one.
+test "each answer about a column, its blanks and twins does what its button says" {
+  (answers, groups, dropped) = each(
+    ("Yes, a new one|Drop them|Keep them together", "1 1 2 3 4 4 5", [2, 3].list()),
+    ("Yes, a new one|Treat blank as one value|Keep them together", "1 1 2 2 3 3 4", []),
+    ("Not sure, or a mix|Keep them, unlinked|It’s a coincidence", "1 1 2 3 4 4 5", []),
+    ("No, the same ones|Keep them together", "1 2 3 4 5 5 6", []),
+    ("No, the same ones|It’s a coincidence", "1 2 3 4 5 6 7", []),
+  )
+  tab = begin("site,label\nA,ill\nA,well\n,ill\nNA,well\nB,ill\nB,ill\nC,well")
+  click_all(
+    tab,
+    ["To judge new cases", "Continue"] + answers.split('|').list() + ["Split the rows"],
+  )
+  expect downloaded(tab, "split_group") == groups
+  for row, side in downloaded(tab, "split").words().list() {
+    expect (side == "dropped") == dropped.has(row)
+  }
+}
+
+test "a forecast goes by the order of day and month, and the gap, that she chose" {
+  (order, sides) = each(("3 April", "train test dropped"), ("March 4", "train dropped test"))
+  (gap, unit) = each((59, "days"), (59 * 24, "hours"), (59 * 24 * 60, "minutes"))
+
+  // Whichever way they're read, these are 1 January, 3 January and 1 March, 59 days after the
+  // first.
+  tab = begin("seen,level\n01/01/2026,1.5\n01/03/2026,2.5\n03/01/2026,3.5")
+  tab.click("To forecast")
+  tab.type("03/04/2026 means", order)
+  tab.type("Gap", "{gap}")
+  tab.type("Unit", unit)
+  click_all(tab, ["Continue", "Continue", "Split the rows"])
+  expect downloaded(tab, "split") == sides
+
+  tab.click("Change Time")
+  tab.type("Gap", "{gap + 1}")
+  tab.click("Continue")
+  expect tab.texts(css(".verdict h2")) == ["This table can’t be split without a leak"]
 }
 
 test "the downloaded reasoning has the verdict and the warnings too" {
