@@ -36,7 +36,7 @@ pub fn questions(dataset: Dataset, answers: Answers) -> List<Question> {
         :purpose | :outcome | :share => true
         :timing => answers.purpose == :forecast
         :column(at) => singly.has(at)
-        :other_columns => any at: Size { needs_asking(at, dataset, answers) and not singly.has(at) }
+        :other_columns => leaves_some(singly, dataset, answers)
         :blanks => has_linking_blanks(dataset, answers)
         :twins => has_repeat(dataset.twin_codes)
       }
@@ -75,6 +75,11 @@ spec fn needs_asking(at: Int, dataset: Dataset, answers: Answers) -> Bool {
     and not (is_time or is_outcome)
 }
 
+// Whether a column that needs asking about isn't one of these.
+spec fn leaves_some(columns: [Size], dataset: Dataset, answers: Answers) -> Bool {
+  any at, _ in dataset.columns { needs_asking(at, dataset, answers) and not columns.has(at) }
+}
+
 spec fn has_linking_blanks(dataset: Dataset, answers: Answers) -> Bool {
   any at, column in dataset.columns { answers.links_by(at) and column.codes.has(none) }
 }
@@ -99,6 +104,8 @@ pub fn first_unanswered(dataset: Dataset, answers: Answers) -> Question? {
   claim (result is none) == is_complete(dataset, answers)
 
   asked = questions(dataset, answers)
+
+  // Each thing that's needed has its question among them.
   prove asked.has(:purpose) and asked.has(:outcome) and asked.has(:share)
   prove if answers.purpose == :forecast { asked.has(:timing) }
   prove if has_linking_blanks(dataset, answers) { asked.has(:blanks) }
@@ -153,6 +160,10 @@ pub fn other_columns(dataset: Dataset, answers: Answers) -> List<Size> {
     every at: Size {
       result.has(at) == (needs_asking(at, dataset, answers) and not singly.has(at))
     }
+  }
+
+  claim if suspects(dataset, answers) returns singly {
+    result.is_empty() == not leaves_some(singly, dataset, answers)
   }
 
   asked = suspects(dataset, answers)

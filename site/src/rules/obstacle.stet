@@ -74,6 +74,7 @@ spec fn rows_among(outcome: Size?, fate: Fate, split: Split, strata: Strata, end
     .count(row => split.fates[row] == fate and is_among(outcome, strata.of_row[row]))
 }
 
+// Counting the members whose group is tested comes to the same as counting the rows that are.
 proof fn members_match_rows(
   outcome: Size?,
   tested: [Size],
@@ -91,6 +92,7 @@ proof fn members_match_rows(
   if end > 0 { members_match_rows(outcome, tested, split, strata, end - 1) }
 }
 
+// In a balanced split, the tested groups hold their share of all the rows, and of each outcome.
 proof fn balance_gives_each_its_share(outcome: Size?, split: Split, goal: Goal) {
   require split.facts.forecast is none and goal.strata.covers(split.facts.usability())
   require is_balanced_split(split, goal) and (outcome else -1) < goal.strata.labels.size
@@ -104,6 +106,7 @@ proof fn balance_gives_each_its_share(outcome: Size?, split: Split, goal: Goal) 
     points,
   )
 
+  // With no forecast, whatever split this is comes down to a choice of groups.
   prove groups_decide(test_groups(split), split, goal.strata)
   members_match_rows(outcome, test_groups(split), split, goal.strata, split.fates.size)
   if outcome is some(at) {

@@ -63,14 +63,10 @@ proof fn counts_agree(holders: [Holder], members: [Size], tested: [Size]) {
   claim rows_in(holders, tested)
     == members.count(group => tested.has(group) and has_group(holders, group))
 
-  if holders.size > 0 {
-    counts_agree(holders[1..], members, tested)
-    prove members.count(group => tested.has(group) and has_group(holders, group))
-      == members.count(group => tested.has(group) and has_group(holders[1..], group))
-        + members.count(group => tested.has(group) and group == holders[0].group)
-  }
+  if holders.size > 0 { counts_agree(holders[1..], members, tested) }
 }
 
+// A choice of groups is one of the ways to add up their sizes.
 proof fn whole_groups_add_up(holders: [Holder], tested: [Size], low: Int, high: Int) {
   require low <= rows_in(holders, tested) <= high
   claim some_add_up(holders.map(holder => holder.rows), low, high)

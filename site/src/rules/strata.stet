@@ -57,8 +57,6 @@ fn bands(column: Column, is_usable: [Bool]) -> Strata {
 
   var rows = List<(F64, Size)>(), labels = List<Text?>()
   for row, cell in column.cells {
-    invariant labels.size == row
-    invariant every done, label in labels { (label is not none) == is_usable[done] }
     invariant every measured in rows { measured.1 < row and is_usable[measured.1] }
 
     labels.push(if is_usable[row] { "not a number" } else { none })
@@ -68,7 +66,6 @@ fn bands(column: Column, is_usable: [Bool]) -> Strata {
   rows.sort_with((a, b) => a.0 < b.0)
   var start: Size = 0, order = List<Text>()
   for quarter in 1..5 {
-    invariant labels.size == is_usable.size
     invariant every row, label in labels { (label is not none) == is_usable[row] }
 
     var end = Size(rows.size * quarter / 4)
@@ -105,11 +102,10 @@ fn in_order(row_labels: [Text?], first: [Text] = []) -> Strata {
   labels = counts.keys()
     .sorted_by(label => (first.find(label) else first.size, -(counts.get(label) else 0)))
   of_row: List<Size?> = row_labels.map(label => labels.find(try label))
+
+  // No label is listed twice, and each is some row's.
   prove every at, label in labels { labels.find(label) == at }
   prove every label in labels { row_labels.has(some(label)) }
-  prove every at, label in labels {
-    row_labels.find(some(label)) is some(row) and of_row[row] == at
-  }
 
   Strata { of_row, labels }
 }
