@@ -22,28 +22,36 @@ It runs wholly in the browser, and sends and stores nothing, so a reload starts 
 2. Every row is assigned once, or listed as dropped with a reason.
 3. In a forecast, every training row precedes every test row by at least the stated gap.
 
-A search proposes the test groups and the cutoff, and isn't trusted. Only `Split`, in site/src/rules/split.stet, gives rows their sides, and it keeps the rules whatever is proposed.
+A search proposes the test groups and the cutoff, and isn't trusted. Only `Split`, in site/src/rules/split.stet, gives rows their sides, and it keeps the rules whatever is proposed. Nor does the verdict take the search's word that something is impossible.
 
 ### What's proved
 
-These hold for every table as it was read, and every set of answers.
+These hold for every table as it was read, and every set of answers. They start from the table's values, blanks, twins and times, since reading those is only tested. They're about the advice that's given, and don't say that working it out never panics.
 
+- There's an open question until you've answered about every column in which a value repeats, apart from the time and the outcome, and about blanks, twins and a forecast's gap wherever they arise. After that there's none.
 - Two rows with the same value in a column that will be new, or may be, are never on opposite sides. Nor are two that are blank there, if you treat blank as one value, or twins, if you keep them together, or any two rows that a chain of links joins, even by way of dropped rows. Identical cells always count as the same value.
 - Nothing else links rows, and no group is larger than those links force it to be.
-- Every row has exactly one fate. A row that's ragged, has no outcome, or has a blank that you said to drop is always dropped, and so is an undated one in a forecast. A row is dropped as ragged, blank, undated or inside the gap only if it is, and as early or late only if it's in the other period from its group's side. Outside a forecast, only ragged and blank rows are dropped.
-- In a forecast, every training row's time is before every test row's, by at least the gap. That gap is exactly the number of minutes, hours, days, weeks or steps that it was made from, and reading a time always ends without a panic.
+- Every row has exactly one fate. A row that's ragged, has no outcome, or has a blank that you said to drop is always dropped, and so is an undated one in a forecast. Outside a forecast, no other row is.
+- A row is dropped as ragged, blank, undated or inside the gap before the test period only if it is, and as early or late only if it's in the other period from its group's side.
+- In a forecast, every training row's time is before every test row's, by at least the gap. A gap in minutes, hours, days or weeks is converted exactly, and reading a time always ends without a panic.
+- The verdict is "A balanced split is possible" exactly when the split that you're given is balanced. It's "No balanced split is possible" only if every split of the usable rows that keeps their groups whole is unbalanced. Just the usable rows count, each under one outcome, and no outcome is without a row. Which outcome a row counts under is only tested.
+- The verdict is "This table can't be split without a leak" exactly when no split could have a row on each side. With any other verdict, yours has.
 - A split comes with the warning about one group exactly when it has at least two usable rows, and one group holds 80% or more of them. The warning's figures and ways out, and that it's shown, are only tested.
-- The verdict is "A balanced split is possible" exactly when the split that you're given is balanced. It's "No balanced split is possible" only if every split of those rows that keeps the groups whole is unbalanced.
-- It's "This table can't be split without a leak" exactly when no split could have a row on each side. That the search fills both sides of any other table is checked on every call, and the page would show an error rather than a false verdict.
-- The check of whether some groups' sizes can add up to a given range is exact.
+- The assignments that the list and the download are made from have each row's own side, the same group number just for rows of one group, and a reason just if the row was dropped.
+
+### What's checked on every call
+
+- That the search put rows on both sides, if any split could. If it hadn't, the page would panic rather than call the table unsplittable. That it always does is only tested.
 
 ### What's only tested
 
-- Reading the text: its rows and cells, dates and numbers, which cells are blank, and which different spellings are one value.
+- Reading the text: its rows and cells, dates and numbers, which cells are blank, and which different spellings are one value. Generated tables have to be read row for row, and generated dates and times as Stet's own library reads their standard form.
 - Which rows are twins, which is compared with a plain model of the rule below on small tables, and that a line of empty cells never changes it for the other rows.
-- Which questions are asked, and that the controls record your answers.
-- That the search puts rows on both sides whenever it can, and finds a balanced split. It's compared with a search of every choice on small tables.
-- The rest of the verdict's words, the other warnings, the chains, the comparison with a random split, and everything that's drawn or downloaded.
+- Which columns get a question of their own, that the advice waits for the last answer, and that the controls record your answers.
+- That the search finds a balanced split, and that with up to 12 groups and no forecast the page always says whether there is one. Both are compared with a search of every choice on small tables.
+- That a row which is dropped as early or late is linked to a row that's kept.
+- The reasons and figures under the verdict, the other warnings, the chains, the comparison with a random split, and everything that's drawn or written to a download.
+- That odd tables and random clicks cause no panic.
 
 ## What it decides for you
 
@@ -64,6 +72,6 @@ These hold for every table as it was read, and every set of answers.
 
 ## The code
 
-site/src/rules has the rules and the wording, with no vars or views. The path through it is `dataset`, `interview`, `advice`, `groups`, `plan`, `split` and `verdict`. site/src/study.stet has the state, and site/src/views the views.
+site/src/rules has the rules and the wording, with no vars or views. The path through it is `dataset`, `interview`, `advice`, `groups`, `plan`, `split` and `verdict`, which asks `obstacle` and `blocker` what's impossible. site/src/study.stet has the state, and site/src/views the views.
 
 It uses Stet's look, data_table, uploads, icons, dialog, tabs and toasts. Of the parts that might have fitted, it leaves out two. code_view's `CodeField` is for editing code, where a plain textarea is enough to paste into. The dots' row numbers are SVG titles and not tooltips, since a dot can't take the focus, and picking one opens a dialog.
