@@ -104,3 +104,16 @@ test "from text to fates, the rules hold however the cells are spelled" (
     }
   }
 }
+
+test "a booking isn't tested on because its end was taken for a zone" {
+  dataset = Dataset.read("""
+    slot,label
+    2026-03-05 08:00-20:00,a
+    2026-03-05 09:00-10:00,b
+    2026-03-05 10:00-11:00,a
+    """)
+  timing = Timing { column: 0, order: :day_first, gap: 0, unit: :days }
+  fates = advise(dataset, Answers { purpose: :forecast, timing }, 30).split.fates
+  expect fates == List.filled(3, Fate.dropped(:no_time))
+  expect dataset.columns[0].codes == [0, 0, 0]
+}
