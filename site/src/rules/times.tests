@@ -128,6 +128,38 @@ test "each way of writing a time of day does too" (
   }
 }
 
+fn clock_of(time: (Hour, Sixtieth)) -> Text { "{time.0.zero_pad(2)}:{time.1.zero_pad(2)}" }
+
+test "a range keeps its day, but is never read as one moment" (
+  start: (Hour, Sixtieth),
+  end: (Hour, Sixtieth),
+) {
+  (from, to) = (clock_of(start), clock_of(end))
+  for range in [
+    "{from}-{to}",
+    "{from} - {to}",
+    "{from} -{to}",
+    "{from}:00-{to}:00",
+    "{from}-{end.0.zero_pad(2)}",
+    "{start.0}:00-{end.0}:30",
+    "{start.0 % 12 + 1}:00am-{end.0 % 12 + 1}:30",
+  ] {
+    stamp = read_stamp("5 Mar 2026 {range}", :day_first)
+    expect stamp?.time() is none and stamp?.date == Date { year: 2026, month: 3, day: 5 }
+  }
+}
+
+test "with no seconds, a minus starts a zone if it's written as one and some place has it" (
+  clock: (Hour, Sixtieth),
+  hours_behind: Hour,
+) {
+  (local, hours) = (clock_of(clock), hours_behind.zero_pad(2))
+  expected = if hours_behind <= 12 { by_std("2026-03-05T{local}:00-{hours}:00") } else { none }
+  for cell in ["2026-03-05T{local}-{hours}:00", "2026-03-05 {local} -{hours}00"] {
+    expect read_stamp(cell, :day_first)?.time() == expected
+  }
+}
+
 test "no text makes a reader panic" (before: Text, after: Text) {
   _ = read_number(before)
   _ = shown("{before}:{after}")
