@@ -8,6 +8,8 @@ pub const minute = 60 * unit
 pub const hour = 60 * minute
 pub const day = 24 * hour
 
+const farthest_behind_utc = 12 * hour
+
 const months: List<Text> = [
   "january", "february", "march", "april", "may", "june",
   "july", "august", "september", "october", "november", "december",
@@ -16,10 +18,11 @@ const months: List<Text> = [
 // How to read a date such as 03/04/2026.
 pub type DayOrder = day_first | month_first
 
-// `since_midnight` is in UTC, so a zone's offset can take it outside the date as written.
-pub data Stamp { date: Date, since_midnight: Int }
+// `since_midnight` is in UTC, so a zone's offset can take it outside the date as written. It's none
+// for what may be a range, such as 09:00-10:00.
+pub data Stamp { date: Date, since_midnight: Int? }
 
-pub fn Stamp.time(self) -> Time? { Time.of(Int(@date.day_number()) * day + @since_midnight) }
+pub fn Stamp.time(self) -> Time? { Time.of(Int(@date.day_number()) * day + try @since_midnight) }
 
 // Reads a number such as -12.5. Digits after the sixth decimal place are ignored.
 pub fn read_number(cell: Str) -> Time? {
@@ -45,7 +48,20 @@ pub fn read_stamp(cell: Str, order: DayOrder) -> Stamp? {
   colon = text.find(':') else return Stamp { date: try read_date(text, order), since_midnight: 0 }
   start = try text.bytes[..colon].find_last_where(byte => byte is ' ' | 't')
   date = try read_date(text[..start], order)
-  Stamp { date, since_midnight: try read_zoned_clock(text[start + 1..]) }
+  clock = text[start + 1..]
+  if may_be_range(clock, text[start] == 't') { return Stamp { date, since_midnight: none } }
+  Stamp { date, since_midnight: some(try read_zoned_clock(clock)) }
+}
+
+// 09:00-10:00 may be an hour in the morning, or nine o'clock in Hawaii. Either guess could put rows
+// out of order, so a minus only starts a zone in the forms that programs write.
+fn may_be_range(text: Str, follows_t: Bool) -> Bool {
+  (start, some(end)) = text.cut('-') else return false
+  if read_clock(start) is none { return false }
+  offset = read_offset(end) else return read_clock(end) is not none
+  has_seconds = start.bytes.count(byte => byte == ':') > 1
+  is_written_as_zone = follows_t or (end.size == 4 and not end.has(':'))
+  not (has_seconds or (is_written_as_zone and offset <= farthest_behind_utc))
 }
 
 fn read_date(text: Str, order: DayOrder) -> Date? {
