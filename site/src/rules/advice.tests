@@ -117,3 +117,14 @@ test "a booking isn't tested on because its end was taken for a zone" {
   expect fates == List.filled(3, Fate.dropped(:no_time))
   expect dataset.columns[0].codes == [0, 0, 0]
 }
+
+test "a row that a stray comma has shifted is dropped, even if its last cell is empty" {
+  dataset = Dataset.read("""
+    name,patient,label,note
+    Smith, J,P1,ill,
+    Smith,P1,ill,again
+    Lee,P2,well,
+    """)
+  fates = advise(dataset, answering([(1, :new)]), 30).split.fates
+  expect fates[0] == :dropped(:flawed(:ragged)) and fates.count(fate => fate is :dropped(_)) == 1
+}
