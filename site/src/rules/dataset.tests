@@ -61,6 +61,35 @@ test "every row is read once, in its place and with its own cells" (
   }
 }
 
+type Place = Int where 0 <= it < 4
+type Padding = Int where 0 <= it <= 2
+type Filled = List<[Bool; 3]> where 5 <= it.size <= 8
+
+// Some programs end every row with a separator or two, which is the `padding`.
+test "a row that has gained or lost a cell is ragged, whichever cells are empty, and no other is" (
+  filled: Filled,
+  padding: Padding,
+  damaged: Place,
+  place: Place,
+  has_gained: Bool,
+) {
+  var text = "id,a,b,c"
+  for row, is_filled in filled {
+    var cells: List<Str> = ["x"]
+    for it in is_filled {
+      cells.push(if it { "y" } else { "" })
+    }
+
+    if row == damaged {
+      if has_gained { cells.insert(place, "z") } else { _ = cells.remove(max(1, place)) }
+    }
+
+    text.add("\n{cells.join(",")}{",".repeat(padding)}")
+  }
+
+  expect Dataset.read(text).is_ragged == List.filled_by(filled.size, row => row == damaged)
+}
+
 expect distinct_names(["", "x", " x", "x_2"]) == ["column_1", "x", "x_2", "x_2_2"]
 
 test "text that can't be split says why" {
