@@ -8,6 +8,9 @@ pub const max_rows = 50_000
 // With fewer columns than this to compare, rows match by chance too often to be called twins.
 const least_twin_columns = 3
 
+// Spare empty cells only count as padding if this many of the rows have the same number of them.
+const least_percent_padded = 80
+
 pub type Problem =
   | empty
   | one_column
@@ -64,7 +67,8 @@ pub fn Dataset.read(text: Str) -> Dataset fails Problem {
   if names.size < 2 { fail Problem.one_column }
   if rows.size < 2 { fail Problem.too_few_rows }
 
-  is_ragged = rows.map(row => row.size < names.size or has_spill(row, names.size))
+  usual_size = usual_row_size(rows, names.size)
+  is_ragged = rows.map(row => not fits(row, names.size, usual_size))
   var columns = List<Column>()
   for at, name in names {
     columns.push(Column(name, rows.map(row => cell_at(row, at, names.size, separator))))
@@ -93,6 +97,29 @@ fn read_rows(text: Str, separator: csv.Separator) -> List<List<Text>> fails Prob
     if rows.size > max_rows { fail Problem.too_many_rows }
     rows.push(reader.row)
   }
+}
+
+// How many cells a row should have. That's more than `width` if the rows end in separators.
+fn usual_row_size(rows: [List<Text>], width: Size) -> Size {
+  var counts = Map<Size, Int>(), filled = 0
+  for row in rows {
+    if row.all(cell => cell.is_blank()) { continue }
+    filled += 1
+    if row.size > width and not has_spill(row, width) { counts.get_or_insert(row.size, 0) += 1 }
+  }
+
+  for size, count in counts {
+    if 100 * count >= least_percent_padded * filled { return size }
+  }
+
+  width
+}
+
+// Whether a row's cells are under the right names. An empty cell at its end is no sign of that,
+// since a stray or a missing separator may have moved it there.
+fn fits(row: [Text], width: Size, usual_size: Size) -> Bool {
+  if row.size == usual_size { return not has_spill(row, width) }
+  row.size == width and not row[width - 1].is_blank()
 }
 
 fn has_spill(row: [Text], width: Size) -> Bool {

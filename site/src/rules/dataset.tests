@@ -12,8 +12,13 @@ test "quoted cells keep their commas and line breaks" {
 
 test "a row of the wrong length is kept and marked, and loses no cell" {
   dataset = Dataset.read("a,b\n1,2\n3\n4,5,6\n7,8,")
-  expect dataset.is_ragged == [false, true, true, false]
+  expect dataset.is_ragged == [false, true, true, true]
   expect dataset.columns[1].cells == ["2", "", "5,6", "8"]
+}
+
+test "among rows that end in a separator, a full one may do without it" {
+  dataset = Dataset.read("a,b\n{"1,2,\n".repeat(4)}3,4\n,\n,")
+  expect dataset.is_ragged == [false, false, false, false, false, true, true]
 }
 
 const awkward_cells: List<Str> = [
@@ -44,10 +49,13 @@ test "every row is read once, in its place and with its own cells" (
 ) {
   separator = [",", "\t", ";", "|"][which]
   line_end = if is_from_windows { "\r\n" } else { "\n" }
-  rows = lines.map(line => ["x"] + line.cells.map(cell => awkward_cells[cell]))
+  drawn = lines.map(line => ["x"] + line.cells.map(cell => awkward_cells[cell]))
+
+  // With these among them, no spare cells are common enough to be padding.
+  rows = drawn + List.filled(4, ["x", "1", "2", "3"].list())
   var text = ["id", "a", "b", "c"].join(separator)
   for at, row in rows {
-    text.add(line_end.repeat(if lines[at].follows_empty_line { 2 } else { 1 }))
+    text.add(line_end.repeat(if lines.get(at)?.follows_empty_line == true { 2 } else { 1 }))
     text.add(row.map(cell => written(cell, separator)).join(separator))
   }
 
@@ -55,7 +63,7 @@ test "every row is read once, in its place and with its own cells" (
   expect dataset.names() == ["id", "a", "b", "c"] and dataset.row_count() == rows.size
   for at, row in rows {
     spills = row.size > 4 and row[4..].any(cell => cell != "" and cell != " ")
-    expect dataset.is_ragged[at] == (row.size < 4 or spills)
+    expect dataset.is_ragged[at] == (row.size != 4)
     last: Text = if spills { row[3..].join(separator) } else { row.get(3) else "" }
     expect dataset.row(at) == [row[0], row[1], row.get(2) else "", last]
   }
