@@ -128,3 +128,13 @@ test "a row that a stray comma has shifted is dropped, even if its last cell is 
   fates = advise(dataset, answering([(1, :new)]), 30).split.fates
   expect fates[0] == :dropped(:flawed(:ragged)) and fates.count(fate => fate is :dropped(_)) == 1
 }
+
+test "a doubled or unbreakable space doesn't part a site from itself" {
+  dataset = Dataset.read("site,y\nSt Mary,1\nSt  Mary,0\nSt\u{a0}Mary,1\nYork,0")
+  expect advise(dataset, answering([(0, :new)]), 30).split.facts.groups == [0, 0, 0, 3]
+}
+
+test "nor does the narrow space that browsers put before PM part a day from itself" {
+  dataset = Dataset.read("seen,y\n3/5/2026 1:15\u{202f}PM,1\n3/5/2026 2:15\u{202f}PM,0")
+  expect advise(dataset, answering([(0, :new)]), 30).split.facts.groups == [0, 0]
+}
