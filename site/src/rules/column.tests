@@ -1,8 +1,32 @@
+import ./times { read_number }
+
 fn column(cells: List<Text>, name: Str = "x") -> Column { Column(name, cells) }
 
 test "case, spaces and a trailing .0 don't make a new value" {
   expect column(["Leeds", " leeds ", "LEEDS", "York"]).codes == [0, 0, 0, 1]
   expect column(["7", "7.0", "70", "7.05"]).codes == [0, 0, 1, 2]
+}
+
+const spaces: List<Str> = [" ", "  ", "\t", "\n", "\u{a0}", "\u{202f}", "\u{3000}", " \u{a0}"]
+
+type Space = Int where 0 <= it < 8
+
+test "however a cell is spaced, it has the same value, time and amount" (
+  before: Space?,
+  between: Space,
+  after: Space?,
+) {
+  (start, end) = (before.map(at => spaces[at]) else "", after.map(at => spaces[at]) else "")
+  for tidy in ["St Mary", "Île de Ré", "NA", "7.0", "-12.5", "5 Mar 2026", "3/5/2026 1:15 PM"] {
+    cell = "{start}{tidy.replace(" ", spaces[between])}{end}"
+    found = column([tidy, cell])
+    expect found.codes[0] == found.codes[1] and found.kind == column([tidy]).kind
+    expect read_stamp(cell, :day_first) == read_stamp(tidy, :day_first)
+    expect read_number(cell) == read_number(tidy) and read_amount(cell) == read_amount(tidy)
+  }
+
+  expect is_identifier(["1", "{start}2{end}", "3"])
+  expect column(["a{spaces[between]}b", "ab"]).codes == [0, 1]
 }
 
 test "the usual ways to write a missing value are blank" {
