@@ -55,7 +55,7 @@ These hold for every table as it was read, and every set of answers. They start 
 
 ## What it decides for you
 
-- **Same values.** Case, stray spaces and a trailing `.0` don't make a new value. In a column of dates, the same day is the same value. Values are only matched within a column, so a person who's a `sender` in one row and a `receiver` in another isn't linked.
+- **Same values.** Case, a trailing `.0`, spaces at either end, and the number or kind of spaces between words don't make a new value. In a column of dates, the same day is the same value. Values are only matched within a column, so a person who's a `sender` in one row and a `receiver` in another isn't linked.
 - **Twins** match in every column, apart from those that only name or number the rows, which are set aside. Rows that are merely similar are linked only by what they share. A row with nothing but a name is the twin only of its own copies, and a row of blanks is no row's twin. The reasoning names the columns that were set aside, or says that every column was compared.
 - **Whether a column only names or numbers the rows** is a guess, by one rule. Leave out its blank cells, and count rows that match in every column as one row. Some cells must be left, and they must all differ. Then:
   - A column of words qualifies if more than half of those cells have no space inside.

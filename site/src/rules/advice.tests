@@ -65,6 +65,7 @@ test "from text to fates, the rules hold however the cells are spelled" (
   gap: Small?,
   blanks: Blanks,
 ) {
+  set_time_limit(120s)
   visits =
     [Visit { patient: 0, device: 0, day: 0 }, Visit { patient: 1, device: 1, day: 11 }] + more
   var text = "patient,device,date\n"

@@ -2,6 +2,7 @@
 import unicode
 import ./coding { Value, encode, has_repeat, tally }
 import ./sampling { sample_positions }
+import ./spacing { tidy }
 import ./times { DayOrder, read_stamp }
 
 const blank_words: List<Text> = ["", "na", "n/a", "#n/a", "nan", "null", "?"]
@@ -44,7 +45,7 @@ pub fn Column.new(take name: Text, take cells: List<Text>) -> Column {
 // What a cell is compared by, or none if it's blank. Case and stray spaces don't count, and nor
 // does the ".0" that some tools put after a whole number.
 pub fn key_of(cell: Str) -> Text? {
-  key = unicode.name_key(cell)
+  key = unicode.name_key(tidy(cell))
   if blank_words.has(key) { return none }
   if key.strip_suffix(".0") is some(whole) and whole.to_int() is not none { return whole }
   key
@@ -57,7 +58,7 @@ fn day_key(cell: Str, order: DayOrder) -> Text? {
 
 // Reads a measurement, in which a comma may mark either thousands or decimals.
 pub fn read_amount(cell: Str) -> F64? {
-  text = cell.trim()
+  text = tidy(cell)
   marks_thousands = text.has('.') or text.cut_last(',').1?.size == 3
   amount = try text.replace(",", if marks_thousands { "" } else { "." }).to_float()
   if amount.is_finite() { amount } else { none }
@@ -115,14 +116,14 @@ pub fn Column.is_identifier(self, distinct_rows: [Size]) -> Bool {
   filled = distinct_rows.filter(row => @codes[row] is not none)
   if filled.is_empty() or @values.size < filled.size { return false }
   match @kind {
-    :words => 2 * filled.count(row => not @cells[row].trim().has(' ')) > filled.size
+    :words => 2 * filled.count(row => not tidy(@cells[row]).has(' ')) > filled.size
     :numbers => @name_has(["id", "index", "row", "no", "number"]) or @counts_up(filled)
     :dates => false
   }
 }
 
 fn Column.counts_up(self, rows: [Size]) -> Bool {
-  numbers = rows.filter_map(row => @cells[row].trim().parse_digits(10))
+  numbers = rows.filter_map(row => tidy(@cells[row]).parse_digits(10))
   numbers.size == rows.size and (numbers.max() else 0) - (numbers.min() else 0) < numbers.size
 }
 

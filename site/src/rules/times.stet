@@ -1,6 +1,7 @@
 // Reads dates, times of day and plain numbers, so that a forecast can put rows in order.
 import time { Date }
 import ./facts { Time }
+import ./spacing { tidy }
 
 // How many steps of a Time make a second, or make one of a plain number.
 pub const unit = 1_000_000
@@ -26,7 +27,7 @@ pub fn Stamp.time(self) -> Time? { Time.of(Int(@date.day_number()) * day + try @
 
 // Reads a number such as -12.5. Digits after the sixth decimal place are ignored.
 pub fn read_number(cell: Str) -> Time? {
-  text = cell.trim()
+  text = tidy(cell)
   if text.strip_prefix("-") is some(size) {
     Time.of(-(try millionths(size)))
   } else {
@@ -44,7 +45,7 @@ fn millionths(text: Str) -> Int? {
 
 // Reads a date, which may be followed by a time of day and a zone's offset.
 pub fn read_stamp(cell: Str, order: DayOrder) -> Stamp? {
-  text = cell.trim().lower_ascii()
+  text = tidy(cell).lower_ascii()
   colon = text.find(':') else return Stamp { date: try read_date(text, order), since_midnight: 0 }
   start = try text.bytes[..colon].find_last_where(byte => byte is ' ' | 't')
   date = try read_date(text[..start], order)
