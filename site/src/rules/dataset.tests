@@ -124,6 +124,11 @@ test "twins match in everything but their identifiers" {
   expect dataset.twin_codes == [0, 1, 0, none, none]
 }
 
+test "a copy is still a twin when a spreadsheet has rewritten its date" {
+  dataset = Dataset.read("day,size,label\n2026-03-25,4.5,ill\n3/25/2026,4.5,ill\n3/26/2026,4.5,ill")
+  expect dataset.twin_codes == [0, 0, 1]
+}
+
 test "an identifier and a label aren't enough to make twins" {
   expect Dataset.read("file,label\na.jpg,cat\nb.jpg,cat").twin_codes == [0, 1]
 }
