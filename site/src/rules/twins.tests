@@ -137,3 +137,30 @@ test "no number of blank lines changes the twins of a long table" {
   blank_lines = "\n{each(",,,", " , , , ", "NA,NA,NA,NA")}".repeat(each(1, 300))
   expect Dataset.read(text + blank_lines).twin_codes[..1000] == expected
 }
+
+data Sighting { day: Few, hour: Few, spelling: Spelling }
+type Spelling = standard | in_words | american | zoned | shortest
+type Sightings = List<Sighting> where 2 <= it.size <= 8
+
+fn written(sighting: Sighting) -> Text {
+  (date, hour) = (20 + sighting.day, sighting.hour)
+  match sighting.spelling {
+    :standard => "2026-03-{date}T0{hour}:00:00Z"
+    :in_words => "{date} March 2026 {hour}:00"
+    :american => "3/{date}/26 {if hour == 0 { 12 } else { hour }}:00 AM"
+    :zoned => "2026-03-{date} 0{hour + 2}:00:00+02:00"
+    :shortest => if hour == 0 { "202603{date}" } else { "2026/3/{date} {hour}:00" }
+  }
+}
+
+test "rows that match in the rest are twins just if their times do, however those are written" (
+  sightings: Sightings,
+) {
+  lines = sightings.map(it => "{written(it)},4.5,wren")
+  codes = Dataset.read("seen,pitch,species\n{lines.join("\n")}").twin_codes
+  for a, first in sightings {
+    for b, second in sightings {
+      expect (codes[a] == codes[b]) == (first.day == second.day and first.hour == second.hour)
+    }
+  }
+}
