@@ -56,6 +56,15 @@ fn day_key(cell: Str, order: DayOrder) -> Text? {
   "{stamp.date}"
 }
 
+// What tells a cell from others of the same day, however its date is written.
+pub fn time_of_day_key(cell: Str) -> Text? {
+  for order in DayOrder.all {
+    if read_stamp(cell, order)?.since_midnight is some(time) { return "{time}" }
+  }
+
+  key_of(cell)
+}
+
 // Reads a measurement, in which a comma may mark either thousands or decimals.
 pub fn read_amount(cell: Str) -> F64? {
   text = tidy(cell)

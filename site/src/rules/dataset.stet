@@ -1,7 +1,7 @@
 // Reads pasted text into columns, and finds the rows that are copies of each other.
 import csv
 import ./coding { encode, tally }
-import ./column { Column, key_of }
+import ./column { Column, time_of_day_key }
 
 pub const max_rows = 50_000
 
@@ -190,7 +190,7 @@ fn twin_key(columns: [Column], row: Size) -> Text? {
     key.add("{column.codes[row] else -1},")
 
     // A date's code stands for its whole day, but twins have to match in their time of day too.
-    if column.kind is :dates { key.add("{key_of(column.cells[row]) else ""},") }
+    if column.kind is :dates { key.add("{time_of_day_key(column.cells[row]) else ""},") }
   }
 
   key
