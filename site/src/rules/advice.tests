@@ -139,3 +139,12 @@ test "nor does the narrow space that browsers put before PM part a day from itse
   dataset = Dataset.read("seen,y\n3/5/2026 1:15\u{202f}PM,1\n3/5/2026 2:15\u{202f}PM,0")
   expect advise(dataset, answering([(0, :new)]), 30).split.facts.groups == [0, 0]
 }
+
+test "ragged rows don't stop a rare outcome from being balanced" {
+  // Each ragged row has left some other number in the outcome's column.
+  usable = List.filled_by(100, row => "S{row / 10},{if row < 10 { 0 } else { 1 }},x")
+  ragged = List.filled_by(11, row => "S9,{20 + row},1,x")
+  dataset = Dataset.read("site,y,note\n{(usable + ragged).join("\n")}")
+  advice = advise(dataset, Answers { ..answering([(0, :new)]), outcome: :column(1) }, 20)
+  expect advice.verdict == :unbalanced(:outcome("0", 10, 1))
+}
