@@ -27,3 +27,19 @@ test "the rarest of many outcomes are pooled" {
   found = strata_of(List.filled_by(14, at => "kind {at}") + ["kind 13"])
   expect found.labels.size == 12 and found.labels[..2] == ["everything else", "kind 13"]
 }
+
+type Kinds = Int where 1 <= it <= 16
+type Junk = List<(u8, Bool)> where it.size <= 40
+
+test "what's in the dropped rows never changes the outcomes of the others" (
+  kinds: Kinds,
+  are_words: Bool,
+  junk: Junk,
+) {
+  usable = List.filled_by(30, row => "{if are_words { "k" } else { "" }}{row * row % 31 % kinds}")
+  dropped = junk.map(((number, is_word)) => "{if is_word { "K" } else { "" }}{number}")
+  is_usable = dropped.map(_ => false) + usable.map(_ => true)
+  (found, alone) = (stratify(Column("y", dropped + usable), is_usable), strata_of(usable))
+  expect found.labels == alone.labels and found.are_bands == alone.are_bands
+  expect found.of_row[dropped.size..] == alone.of_row
+}
