@@ -32,7 +32,12 @@ pub fn stratify(outcome: Column?, is_usable: [Bool]) -> Strata {
 
   claim result.covers(is_usable)
 
-  column = outcome else return in_order(is_usable.map(it => if it { "All rows" } else { none }))
+  whole = outcome else return in_order(is_usable.map(it => if it { "All rows" } else { none }))
+
+  // A dropped row may have anything here, so the column is read again without those.
+  cells: List<Text> =
+    List.filled_by(is_usable.size, row => if is_usable[row] { whole.cells[row] } else { "" })
+  column = Column(whole.name, cells)
   are_bands = column.kind is :numbers and column.values.size > most_strata
   if are_bands { return bands(column, is_usable) }
 
@@ -44,7 +49,14 @@ pub fn stratify(outcome: Column?, is_usable: [Bool]) -> Strata {
 
   var row_labels = List<Text?>()
   for row, code in column.codes {
-    row_labels.push(if is_usable[row] and code is some(at) { labels[at] } else { none })
+    invariant row_labels.size == row
+    invariant every done, label in row_labels { (label is not none) == is_usable[done] }
+
+    if is_usable[row] {
+      row_labels.push(labels[code else panic("a usable row has an outcome")])
+    } else {
+      row_labels.push(none)
+    }
   }
 
   in_order(row_labels)
