@@ -18,6 +18,11 @@ test "a number with many values is cut at its quartiles" {
   expect found.of_row[0] == 3 and found.of_row[12] == 0 and found.of_row[11] == 1
 }
 
+test "a decimal comma with three digits after it doesn't make a number a thousand times as large" {
+  found = strata_of(List.filled_by(8, at => ["0,1{at}5", "0,1{at + 1}"]).flat_map(it => it.list()))
+  expect found.labels == ["0,105 to 0,12", "0,125 to 0,14", "0,145 to 0,16", "0,165 to 0,18"]
+}
+
 test "equal numbers share a band, and a word has one of its own" {
   found = strata_of(List.filled(20, "0") + List.filled_by(12, at => "{at + 1}") + ["lots"])
   expect found.labels == ["0", "1 to 4", "5 to 12", "not a number"]
