@@ -38,3 +38,26 @@ test "it isn't shown a column of names that has a blank" {
 }
 
 expect scaled([1.0, 3.0, none]) == [-0.25, 0.25, missing]
+
+type Thousandths = Int where -9_999_999_999 <= it <= 9_999_999_999
+
+// Writes a number as a spreadsheet would, with no zeros at the end of its decimals.
+fn written(amount: Int, decimal: Str, thousands: Str) -> Text {
+  var decimals = "{decimal}{(amount.abs() % 1000).zero_pad(3)}"
+  while decimals.ends_with("0") { decimals.truncate(decimals.size - 1) }
+  whole = (amount.abs() / 1000).with_commas().replace(",", thousands)
+  "{if amount < 0 { "-" } else { "" }}{whole}{if decimals == decimal { "" } else { decimals }}"
+}
+
+test "a column's numbers mean the same, whichever country's marks they're written with" (
+  more: List<Thousandths>,
+) {
+  amounts = List.filled_by(16, at => at * 125) + more
+  plain = Column("y", amounts.map(it => written(it, ".", "")))
+  is_usable = amounts.map(_ => true)
+  for (decimal, thousands) in [(".", ","), (",", ""), (",", ".")] {
+    marked = Column("y", amounts.map(it => written(it, decimal, thousands)))
+    expect stratify(marked, is_usable).of_row == stratify(plain, is_usable).of_row
+    expect feature_of(marked) == feature_of(plain)
+  }
+}
