@@ -1,5 +1,6 @@
 // One column of the table: what kind of thing it holds, and which of its cells are the same.
 import unicode
+import ./amounts { read_amounts }
 import ./coding { Value, encode, has_repeat, tally }
 import ./sampling { sample_positions }
 import ./spacing { tidy }
@@ -65,21 +66,13 @@ pub fn time_of_day_key(cell: Str) -> Text? {
   key_of(cell)
 }
 
-// Reads a measurement, in which a comma may mark either thousands or decimals.
-pub fn read_amount(cell: Str) -> F64? {
-  text = tidy(cell)
-  marks_thousands = text.has('.') or text.cut_last(',').1?.size == 3
-  amount = try text.replace(",", if marks_thousands { "" } else { "." }).to_float()
-  if amount.is_finite() { amount } else { none }
-}
-
 // Blanks are left out before the sample is taken, so that they have no say in it.
 fn kind_of(cells: [Text], keys: [Text?]) -> Kind {
   rows = List.filled_by(cells.size, row => Size(row)).filter(row => keys[row] is not none)
   filled = sample_positions(rows.size, cells_to_judge_by).map(at => cells[rows[at]])
   needed = max(1, (filled.size * least_percent_readable).ceil_div(100))
   if DayOrder.all.any(order => readable_count(filled, order) >= needed) { return :dates }
-  if filled.count(cell => read_amount(cell) is not none) >= needed { :numbers } else { :words }
+  if read_amounts(filled).count(it => it is not none) >= needed { :numbers } else { :words }
 }
 
 fn readable_count(cells: [Text], order: DayOrder) -> Size {

@@ -22,7 +22,7 @@ test "however a cell is spaced, it has the same value, time and amount" (
     found = column([tidy, cell])
     expect found.codes[0] == found.codes[1] and found.kind == column([tidy]).kind
     expect read_stamp(cell, :day_first) == read_stamp(tidy, :day_first)
-    expect read_number(cell) == read_number(tidy) and read_amount(cell) == read_amount(tidy)
+    expect read_number(cell) == read_number(tidy) and read_amounts([cell]) == read_amounts([tidy])
   }
 
   expect is_identifier(["1", "{start}2{end}", "3"])
@@ -44,9 +44,6 @@ test "a column's kind survives a few odd cells" {
   expect column(["1", "two", "three"]).kind is :words
   expect column(["", ""]).kind is :words
 }
-
-expect read_amount("1,200") == 1200.0 and read_amount("3,5") == 3.5
-expect read_amount("1,200.5") == 1200.5 and read_amount("inf") is none
 
 expect likely_order(["03/04/2026", "03/25/2026"]) is :month_first
 expect likely_order(["03/04/2026", "25/03/2026"]) is :day_first

@@ -1,7 +1,8 @@
 // A model that learns nothing. It copies the outcome of the most similar training row, so it shows
 // how far near twins alone can lift a score.
+import ./amounts { read_amounts }
 import ./answers { Answers }
-import ./column { Column, likely_order, read_amount }
+import ./column { Column, likely_order }
 import ./dataset { Dataset }
 import ./interview { positions_where }
 import ./sampling { sample_positions }
@@ -42,7 +43,7 @@ const missing = -1000.0
 fn feature_of(column: Column) -> List<F64> {
   match column.kind {
     :words => column.codes.map(code => if code is some(known) { F64(known) } else { missing })
-    :numbers => scaled(column.cells.map(cell => read_amount(cell)))
+    :numbers => scaled(read_amounts(column.cells))
     :dates => {
       order = likely_order(column.cells)
       scaled(column.cells.map(cell => F64(try (try read_stamp(cell, order)).time())))

@@ -1,5 +1,6 @@
 // Sorts the usable rows by their outcome, so that each side can get its share of every one.
-import ./column { Column, key_of, read_amount }
+import ./amounts { read_amounts }
+import ./column { Column, key_of }
 
 const most_strata = 12
 
@@ -67,12 +68,13 @@ fn bands(column: Column, is_usable: [Bool]) -> Strata {
   proved require column.cells.size == is_usable.size
   claim result.covers(is_usable)
 
+  amounts = read_amounts(column.cells)
   var rows = List<(F64, Size)>(), labels = List<Text?>()
-  for row, cell in column.cells {
+  for row, maybe_amount in amounts {
     invariant every measured in rows { measured.1 < row and is_usable[measured.1] }
 
     labels.push(if is_usable[row] { "not a number" } else { none })
-    if is_usable[row] and read_amount(cell) is some(amount) { rows.push((amount, row)) }
+    if is_usable[row] and maybe_amount is some(amount) { rows.push((amount, row)) }
   }
 
   rows.sort_with((a, b) => a.0 < b.0)
