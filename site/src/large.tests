@@ -83,3 +83,8 @@ test "a table of a thousand columns takes no more questions than a narrow one" {
     "A match in 1,000 other repeating columns doesn’t link rows",
   )
 }
+
+test "a wide table of bits that was pasted without its names is read at once" {
+  tab = open_file(List.filled(3, List.filled(8192, "0").join(",")).join("\n"))
+  expect tab.has_text(css(".alert"), "but it looks like data")
+}
