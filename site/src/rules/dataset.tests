@@ -100,6 +100,17 @@ test "a row that has gained or lost a cell is ragged, whichever cells are empty,
 
 expect distinct_names(["", "x", " x", "x_2"]) == ["column_1", "x", "x_2", "x_2_2"]
 
+test "the names of a table as wide as a genome are made distinct in time, whatever they are" {
+  kind = each(0..5)
+  header: List<Text> = List.filled_by(60_000, at => {
+    ["gene{at}", "", "0", "{at % 2}", if at < 30_000 { "x_{at}" } else { "x" }][kind]
+  })
+
+  names = distinct_names(header)
+  expect Set.of(names).size == header.size
+  for at, name in names { expect name.starts_with(header[at]) }
+}
+
 test "text that can't be split says why" {
   expect Dataset.read(" \n") fails Problem.empty
   expect Dataset.read("a\n1\n2") fails Problem.one_column
