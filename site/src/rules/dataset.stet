@@ -134,19 +134,21 @@ fn cell_at(row: [Text], at: Size, width: Size, separator: csv.Separator) -> Text
 
 // Gives every column a name, and no two the same one.
 pub fn distinct_names(header: [Text]) -> List<Text> {
-  var names = List<Text>()
+  // Each name so far, with the last number that was given to a copy of it.
+  var names = Map<Text, Int>()
   for at, cell in header {
     wanted: Text = if cell.is_blank() { "column_{at + 1}" } else { cell.trim() }
-    var name = copy wanted, copies = 1
+    var name = copy wanted, copies = names.get(wanted) else 1
     while names.has(name) {
       copies += 1
       name = "{wanted}_{copies}"
     }
 
-    names.push(name)
+    names[name] = 1
+    names[wanted] = copies
   }
 
-  names
+  names.keys()
 }
 
 fn find_identifiers(columns: [Column], copy_codes: [Size?]) -> List<Size> {
