@@ -48,6 +48,12 @@ test "a first row that looks like data is pointed out" {
   expect begin("site,age\nYork,45\nHull,52").count(css(".alert")) == 0
 }
 
+test "rows that ditto marks have run together are pointed out" {
+  tab = begin("site\tage\tlabel\nLeeds\t31\till\n\"\t45\twell\n\"\t52\till\nYork\t60\twell")
+  expect tab.has_text(css(".source"), "3 rows")
+  expect tab.texts(css(".alert")).any(text => text.starts_with("Row 2 looks like several rows"))
+}
+
 test "an example starts afresh each time that it's chosen" {
   tab = open_tab("/")
   click_all(tab, ["Skin photos", "To judge new cases", "Change table", "Skin photos"])
