@@ -54,6 +54,27 @@ test "rows that ditto marks have run together are pointed out" {
   expect tab.texts(css(".alert")).any(text => text.starts_with("Row 2 looks like several rows"))
 }
 
+type Place = Int where 0 <= it < 3
+type Later = Int where 1 <= it < 4
+
+test "wherever two stray quotes join rows, she's told which row they're in" (
+  opened: (Place, Place),
+  closed: (Later, Place),
+  has_tabs: Bool,
+) {
+  var rows = List.filled_by(7, row => ["S{row}", "{row}.5", "ill"].list())
+  rows[opened.0][opened.1] = "\"Well"
+  rows[opened.0 + closed.0][closed.1] = "said\""
+  text = "site,size,label\n{rows.map(row => row.join(",")).join("\n")}"
+  tab = begin(if has_tabs { text.replace(",", "\t") } else { text })
+  expect tab.has_text(css(".alert"), "Row {opened.0 + 1} looks like several rows")
+}
+
+test "a note of several lines isn't taken for several rows" {
+  tab = begin("site,note,label\nLeeds,\"Came late, left early.\nWell.\",ill\nYork,,well")
+  expect tab.has_text(css(".source"), "2 rows") and tab.count(css(".alert")) == 0
+}
+
 test "an example starts afresh each time that it's chosen" {
   tab = open_tab("/")
   click_all(tab, ["Skin photos", "To judge new cases", "Change table", "Skin photos"])
