@@ -69,4 +69,15 @@ view Preface(source: study.Source) {
       "The first row was taken for the column names, but it looks like data. If it is, change the table and put a row of names above it."
     </p>
   }
+  if source.dataset.run_together.first() is some(row) {
+    others = source.dataset.run_together.size - 1
+
+    <p class="alert warning" role="note">
+      "Row {row + 1} looks like several rows that quotation marks have run together. "
+      if others > 0 {
+        "So {if others == 1 { "does" } else { "do" }} {others.with_noun("other", "others")}. "
+      }
+      "All that’s between two such marks is read as one cell. If they’re ditto marks or strays, change the table and take them out."
+    </p>
+  }
 }

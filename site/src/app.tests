@@ -54,6 +54,11 @@ test "rows that ditto marks have run together are pointed out" {
   expect tab.texts(css(".alert")).any(text => text.starts_with("Row 2 looks like several rows"))
 }
 
+test "it says how many more rows are like that" {
+  (pairs, more) = each((2, "So does 1 other."), (3, "So do 2 others."))
+  expect begin("site,label\n{"\",ill\n".repeat(2 * pairs)}").has_text(css(".alert"), more)
+}
+
 type Place = Int where 0 <= it < 3
 type Later = Int where 1 <= it < 4
 

@@ -34,6 +34,8 @@ pub type Dataset {
   pub readonly columns: List<Column>,
   // Whether each row has too few or too many cells, so that they may be under the wrong names.
   pub readonly is_ragged: List<Bool>,
+  // The rows that look like several, which a pair of stray quotes may have made into one.
+  pub readonly run_together: List<Size>,
   // The columns that only name or number the rows.
   pub readonly identifiers: List<Size>,
   // Rows with the same code match in every column but those that are set aside.
@@ -69,6 +71,9 @@ pub fn Dataset.read(text: Str) -> Dataset fails Problem {
 
   usual_size = usual_row_size(rows, names.size)
   is_ragged = rows.map(row => not fits(row, names.size, usual_size))
+  run_together = List
+    .filled_by(rows.size, row => Size(row))
+    .filter(row => looks_like_several(rows[row], usual_size, separator))
   var columns = List<Column>()
   for at, name in names {
     columns.push(Column(name, rows.map(row => cell_at(row, at, names.size, separator))))
@@ -78,7 +83,7 @@ pub fn Dataset.read(text: Str) -> Dataset fails Problem {
   copy_codes = encode(List.filled_by(rows.size, row => twin_key(columns, Size(row))))
   identifiers = find_identifiers(columns, copy_codes)
   twin_codes = find_twins(columns, columns_to_set_aside(columns, identifiers), copy_codes)
-  Dataset { columns, is_ragged, identifiers, twin_codes }
+  Dataset { columns, is_ragged, run_together, identifiers, twin_codes }
 }
 
 fn read_rows(text: Str, separator: csv.Separator) -> List<List<Text>> fails Problem {
@@ -124,6 +129,15 @@ fn fits(row: [Text], width: Size, usual_size: Size) -> Bool {
 
 fn has_spill(row: [Text], width: Size) -> Bool {
   row.size > width and row[width..].any(cell => not cell.is_blank())
+}
+
+// Whether a row spans lines, most of which would be whole rows but for its quotes.
+fn looks_like_several(row: [Text], usual_size: Size, separator: csv.Separator) -> Bool {
+  if not row.any(cell => cell.has('\n')) { return false }
+  joined = row.join("{Char(separator)}")
+  lines = joined.lines().filter(line => not line.is_empty())
+  whole = lines.count(line => line.bytes.count(byte => byte == separator) + 1 == usual_size)
+  whole >= 2 and 2 * whole > lines.size
 }
 
 // A short row is filled out with blanks. A long one keeps its extra cells in its last column.
