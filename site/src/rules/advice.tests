@@ -148,3 +148,10 @@ test "ragged rows don't stop a rare outcome from being balanced" {
   advice = advise(dataset, Answers { ..answering([(0, :new)]), outcome: :column(1) }, 20)
   expect advice.verdict == :unbalanced(:outcome("0", 10, 1))
 }
+
+test "scores below a ceiling that most rows reach have to be on both sides" {
+  rows = List.filled_by(100, row => "S{row / 14},{if row < 14 { row } else { 100 }}")
+  answers = Answers { ..answering([(0, :new)]), outcome: :column(1) }
+  advice = advise(Dataset.read("site,score\n{rows.join("\n")}"), answers, 20)
+  expect advice.verdict == :unbalanced(:outcome("0 to 13", 14, 1))
+}
