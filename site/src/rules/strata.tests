@@ -28,6 +28,21 @@ test "equal numbers share a band, and a word has one of its own" {
   expect found.labels == ["0", "1 to 4", "5 to 12", "not a number"]
 }
 
+type Level = Int where 0 <= it <= 12
+
+test "however many rows tie, and wherever, the bands are in order and part the two extremes" (
+  tied: Level,
+  copies: u8,
+  more: List<Level>,
+) {
+  levels = List.filled_by(13, at => at) + List.filled(copies, Int(tied)) + more.map(it => Int(it))
+  found = strata_of(levels.map(level => "{level}"))
+  bands = found.of_row.map(band => band else panic("every row is usable"))
+  expect bands[0] < bands[12] and found.labels.size <= 4
+  expect bands[..13] == bands[..13].sorted()
+  for row, level in levels { expect bands[row] == bands[level] }
+}
+
 test "the rarest of many outcomes are pooled" {
   found = strata_of(List.filled_by(14, at => "kind {at}") + ["kind 13"])
   expect found.labels.size == 12 and found.labels[..2] == ["everything else", "kind 13"]
