@@ -85,6 +85,12 @@ fn bands(column: Column, is_usable: [Bool]) -> Strata {
     var end = Size(rows.size * quarter / 4)
     if end <= start { continue }
     while end < rows.size and rows[end].0 == rows[end - 1].0 { end += 1 }
+
+    // One band would balance nothing, so a ceiling that most rows reach is left for the next.
+    if start == 0 and end == rows.size and rows[0].0 < rows[end - 1].0 {
+      end = rows.partition_point(it => it.0 < rows[rows.size - 1].0)
+    }
+
     label = range_label(column.cells[rows[start].1].trim(), column.cells[rows[end - 1].1].trim())
     for (_, row) in rows[start..end] { labels[row] = label }
     order.push(label)
