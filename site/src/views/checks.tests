@@ -1,4 +1,4 @@
-import test_tabs { css }
+import test_tabs { css, role, wait }
 import ../steps { begin, click_all, sites_table, split_sites, split_stations }
 
 with test_tabs
@@ -10,6 +10,19 @@ test "the leaks of a random split are set beside this one's" {
     == ["Test rows that share their site with a training row", "100%", "0%"]
   expect tab.attribute(css(".leaks td:nth-child(2) .meter"), "title") == "8 of 8"
   expect tab.attribute(css(".leaks td:nth-child(3) .meter"), "title") == "0 of 10"
+}
+
+test "the keyboard can find the count behind a percentage" {
+  tab = split_sites(List.filled(4, (5, 5)))
+  tab.focus(role(:tab, "Evidence"))
+  var tips = List<Text>()
+  for _ in 0..12 {
+    tab.press("tab")
+    wait(1s)
+    tips.append(tab.texts(role(:tooltip)))
+  }
+
+  expect tips.has("8 of 8") and tips.has("0 of 10")
 }
 
 test "a column that will be familiar is counted, but not as a leak" {
