@@ -113,6 +113,17 @@ test "each example, answered as its story says, shows what its card promises" {
   expect scores[0] >= scores[1] + 15
 }
 
+test "no screen keeps anything in a tip that needs a pointer" {
+  tab = open_tab("/")
+  steps = "River levels|To forecast|Continue|Continue|Yes, a new one|None of these|Split the rows|Reasoning|Row assignments|Open row 1|Close"
+  for step in steps.split('|') {
+    expect tab.count(css("[title]")) == 0
+    expect tab.count(css("[data-tip]"))
+      == tab.count(css(`[data-tip][tabindex="0"], button[data-tip]`))
+    tab.click(step)
+  }
+}
+
 test "each screen fits a phone" {
   tab = open_tab("/")
   tab.resize(360, 740)
