@@ -77,4 +77,4 @@ These hold for every table as it was read, and every set of answers. They start 
 
 site/src/rules has the rules and the wording, with no vars or views. The path through it is `dataset`, `interview`, `advice`, `groups`, `plan`, `split` and `verdict`, which asks `obstacle` and `blocker` what's impossible. site/src/study.stet has the state, and site/src/views the views.
 
-It uses Stet's look, data_table, uploads, icons, dialog, tabs and toasts. Of the parts that might have fitted, it leaves out two. code_view's `CodeField` is for editing code, where a plain textarea is enough to paste into. The dots' row numbers are SVG titles and not tooltips, since a dot can't take the focus, and picking one opens a dialog.
+It uses Stet's look, data_table, uploads, icons, dialog, tabs, toasts and tooltips. Of the parts that might have fitted, it leaves out two. code_view's `CodeField` is for editing code, where a plain textarea is enough to paste into. The dots' row numbers are SVG titles and not tooltips, since a dot can't take the focus, and picking one opens a dialog.

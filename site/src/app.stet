@@ -1,6 +1,7 @@
 // An interview about how a model will be used, which ends in a split of its data without leaks.
 import icons { Icon }
 import widgets/toasts
+import widgets/tooltips
 import ./study
 import ./views/details { Details }
 import ./views/interview { Interview }
@@ -24,6 +25,7 @@ view Page() {
     <Start/>
   }
   <toasts.ToastList/>
+  <tooltips.Tooltips/>
 }
 
 view Findings(source: study.Source) {

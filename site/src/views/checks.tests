@@ -8,8 +8,8 @@ test "the leaks of a random split are set beside this one's" {
   tab = split_sites(List.filled(4, (5, 5)))
   expect tab.texts(css(".leaks td"))
     == ["Test rows that share their site with a training row", "100%", "0%"]
-  expect tab.attribute(css(".leaks td:nth-child(2) .meter"), "title") == "8 of 8"
-  expect tab.attribute(css(".leaks td:nth-child(3) .meter"), "title") == "0 of 10"
+  expect tab.attribute(css(".leaks td:nth-child(2) .meter"), "data-tip") == "8 of 8"
+  expect tab.attribute(css(".leaks td:nth-child(3) .meter"), "data-tip") == "0 of 10"
 }
 
 test "the keyboard can find the count behind a percentage" {

@@ -9,7 +9,7 @@ pub type Tone = plain | leak | train | test
 
 // `target` marks a percentage that the bar should be near.
 pub view Meter(ratio: Ratio, tone: Tone, target: Int? = none) {
-  <span class="meter tone-{tone.name}" title="{ratio.part} of {ratio.whole}">
+  <span class="meter tone-{tone.name}" tabindex="0" data-tip="{ratio.part} of {ratio.whole}">
     <span class="track" aria-hidden="true">
       <span class="fill" style.width="{100.0 * F64(ratio.part) / F64(max(1, ratio.whole))}%"></span>
       if target is some(mark) { <span class="target" style.left="{mark}%"></span> }
