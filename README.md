@@ -16,6 +16,20 @@ It runs wholly in the browser, and sends and stores nothing, so a reload starts 
     stet test           # runs the tests, some of which need Chromium
     stet release        # writes the site to site/dist
 
+## Open questions for the owner
+
+The spec doesn't settle these, and each could hurt someone. The first five can put related rows on both sides with no warning.
+
+1. **Should the download's `split` always be ours?** If the table already has a `split` column, that keeps its name and ours becomes `split_2`, which the page doesn't mention. A program that reads `split` gets the old sides. The old column could be renamed instead.
+2. **Should more columns be set aside in looking for twins?** A nameless index with gaps, as pandas writes after a filter, hides every twin, and so does a name that two different rows share. Rows that differ only in their outcome aren't twins either. The page could ask which columns name the rows.
+3. **Should values match across columns?** Ann writing to Bob can be trained on while Bob writing to Cy is tested, though both columns will be new. The page could ask whether two columns name the same things.
+4. **Are `007`, `7.00` and `7` one value?** They're three, so a spreadsheet that strips zeros from half of a merged table parts a patient from herself. Comparing them as numbers would also join codes such as `1.1` and `1.10`.
+5. **Should a column in which only blanks repeat be asked about?** It isn't, so rows whose `site` is `NA` go unlinked if every other site has one row. Nor can `NA` be a real value, such as North America.
+6. **Should a forecast give up any number of rows for balance?** It passes over a balanced split that drops many more rows, and may then say that none was found. It could offer both.
+7. **Is 10 points too loose for a small test?** With a test of 10%, an outcome with 1 of its 1,000 rows tested has its "fair share". The limit could shrink with the test.
+8. **Should the page ask before work is lost?** A reload or an example discards the table and the answers, and adding or renaming a column clears the answers.
+9. **Should the download be safe for spreadsheets?** One would run a cell that starts with `=`. Marking such cells would change them for programs.
+
 ## The rules that it keeps
 
 1. Rows that are linked, directly or through a chain, never land on opposite sides.
@@ -26,7 +40,7 @@ A search proposes the test groups and the cutoff, and isn't trusted. Only `Split
 
 ### What's proved
 
-These hold for every table as it was read, and every set of answers. They start from the table's values, blanks, twins and times, since reading those is only tested. They're about the advice that's given, and don't say that working it out never panics.
+These hold for every table as it was read, and every set of answers. They start from the table's rows, values, blanks, twins and times, and from which rows are ragged, since reading those is only tested. They're about the advice that's given, and don't say that working it out never panics.
 
 - There's an open question until you've answered about every column in which a value repeats, apart from the time and the outcome, and about blanks, twins and a forecast's gap wherever they arise. After that there's none.
 - Two rows with the same value in a column that will be new, or may be, are never on opposite sides. Nor are two that are blank there, if you treat blank as one value, or twins, if you keep them together, or any two rows that a chain of links joins, even by way of dropped rows. Identical cells always count as the same value.
@@ -46,16 +60,18 @@ These hold for every table as it was read, and every set of answers. They start 
 ### What's only tested
 
 - Reading the text: its rows and cells, dates and numbers, which cells are blank, and which different spellings are one value. Generated tables have to be read row for row, and generated dates and times as Stet's own library reads their standard form.
+- That a row which has gained or lost a cell is ragged, and that rows joined by stray quotes are pointed out.
+- That dropped rows have no say in the other rows' outcomes, and that a number's bands are in order.
 - Which rows are twins, which is compared with a plain model of the rule below on small tables, and that a line of empty cells never changes it for the other rows.
 - Which columns get a question of their own, that the advice waits for the last answer, and that the controls record your answers.
-- That the search finds a balanced split, and that with up to 12 groups and no forecast the page always says whether there is one. Both are compared with a search of every choice on small tables.
+- That outside a forecast the search finds a balanced split, and that with up to 12 groups the page always says whether there is one. Both are compared with a search of every choice on small tables.
 - That a row which is dropped as early or late is linked to a row that's kept.
 - The reasons and figures under the verdict, the other warnings, the chains, the comparison with a random split, and everything that's drawn or written to a download.
 - That odd tables and random clicks cause no panic.
 
 ## What it decides for you
 
-- **Same values.** Case, a trailing `.0`, spaces at either end, and the number or kind of spaces between words don't make a new value. In a column of dates, the same day is the same value. Values are only matched within a column, so a person who's a `sender` in one row and a `receiver` in another isn't linked.
+- **Same values.** Case, a trailing `.0`, spaces at either end, and the number or kind of spaces between words don't make a new value. In a column of dates, the same day is the same value. Whether the day or the month comes first is a guess, which you can only correct for a forecast's times. Values are only matched within a column, so a person who's a `sender` in one row and a `receiver` in another isn't linked.
 - **Twins** match in every column, apart from those that only name or number the rows, which are set aside. Rows that are merely similar are linked only by what they share. A row with nothing but a name is the twin only of its own copies, and a row of blanks is no row's twin. The reasoning names the columns that were set aside, or says that every column was compared.
 - **Whether a column only names or numbers the rows** is a guess, by one rule. Leave out its blank cells, and count rows that match in every column as one row. Some cells must be left, and they must all differ. Then:
   - A column of words qualifies if more than half of those cells have no space inside.
@@ -65,13 +81,13 @@ These hold for every table as it was read, and every set of answers. They start 
   The rule has limits, and each can hide twins. A name that two different rows share makes its column an ordinary one. So does a gap in a run of numbers, unless the column has one of those names. And a narrow table, in which fewer than three columns would be left, has every column compared. The model that only copies is never shown a column that qualifies.
 - **Blanks** are empty cells, `NA`, `N/A`, `#N/A`, `NaN`, `null` and `?`. A row with no outcome or the wrong number of cells is always dropped. Spare empty cells at its end count too, unless 80% or more of the rows have the same number of them. An empty line isn't a row, and nor is a line of empty cells above the column names.
 - **Quotes** around a cell may hold line breaks, as in any CSV file, so two ditto marks or stray quotes can make several rows into one. The page warns of a row most of whose lines would be whole rows, but still reads it as one.
-- **Balanced** means that the test's share is within 5 points of the one you asked for, and within 10 for each outcome, rounded outward to whole rows, with some of each on both sides. A number with more than 12 values in the usable rows is balanced by quartile, or in as few as two bands if many rows tie, and the rarest of more than 12 labels are pooled. "No balanced split is possible" is only said when it's certain. Otherwise the page says that none was found.
+- **Balanced** means that the test's share of the rows that are kept is within 5 points of the one you asked for, and within 10 for each outcome, rounded outward to whole rows, with some of each on both sides. A number with more than 12 values in the usable rows is balanced by quartile, or in as few as two bands if many rows tie, and the rarest of more than 12 labels are pooled. "No balanced split is possible" is only said when it's certain. Otherwise the page says that none was found.
 - **Numbers** may have a decimal point or a decimal comma. One such as `1,200` is read as its column's other cells suggest, or else with a point for decimals. A time column of numbers can only have digits, a minus and a decimal point.
 - **Nearly everything** is 80% or more of the usable rows, when there are at least two. A row is usable unless it's dropped for the wrong number of cells, no outcome, a blank or no readable time, so one that a forecast drops for the gap or for its period still counts. The warning and each way out that it offers count those same rows, and only the groups that have one. Dropped rows still link others together. During the interview, the picture's caption warns by the same rule, going by the answers so far. Its own figures, like those of the groups in the reasoning, are for the whole table.
-- **Time.** The gap runs from the last training row to the first test row, which is strictly later even if the gap is 0. A time with no zone is taken as UTC, one whose offset is past 23:59 can't be read, and times are read to a millionth. A group with rows in both periods keeps only those of its own side.
+- **Time.** The gap runs from the last training row to the first test row, which is strictly later even if the gap is 0. A time with no zone is taken as UTC, one whose offset is past 23:59 can't be read, and times are read to a millionth. A year of two digits is from 1969 to 2068. A group with rows in both periods keeps only those of its own side.
 - **A range** such as `2026-03-05 09:00-10:00` has a day, but no readable time, since its end looks like a zone. A minus only starts a zone after seconds, or if it's at most 12 hours and is written as in `T09:00-05:00` or `09:00 -0500`.
 - **The download** leaves your cells as they are, for a program to read. So a spreadsheet would run a cell that starts with `=`.
-- **Limits.** A table can have 50,000 rows, and a file 30 MB. The picture draws up to 600 rows, and the lists show up to 40 columns.
+- **Limits.** A table can have 50,000 rows, and a file 30 MB. The picture draws up to 600 rows, the lists show up to 40 columns, and the model that only copies looks at up to 16.
 
 ## The code
 
