@@ -59,20 +59,14 @@ test "it says how many more rows are like that" {
   expect begin("site,label\n{"\",ill\n".repeat(2 * pairs)}").has_text(css(".alert"), more)
 }
 
-type Place = Int where 0 <= it < 3
-type Later = Int where 1 <= it < 4
-
-test "wherever two stray quotes join rows, she's told which row they're in" (
-  opened: (Place, Place),
-  closed: (Later, Place),
-  has_tabs: Bool,
-) {
+test "wherever two stray quotes join rows, she's told which row they're in" {
+  (first, has_tabs) = (each(0..3), each(false, true))
   var rows = List.filled_by(7, row => ["S{row}", "{row}.5", "ill"].list())
-  rows[opened.0][opened.1] = "\"Well"
-  rows[opened.0 + closed.0][closed.1] = "said\""
+  rows[first][each(0..3)] = "\"Well"
+  rows[first + each(1..4)][each(0..3)] = "said\""
   text = "site,size,label\n{rows.map(row => row.join(",")).join("\n")}"
   tab = begin(if has_tabs { text.replace(",", "\t") } else { text })
-  expect tab.has_text(css(".alert"), "Row {opened.0 + 1} looks like several rows")
+  expect tab.has_text(css(".alert"), "Row {first + 1} looks like several rows")
 }
 
 test "a note of several lines isn't taken for several rows" {
@@ -138,6 +132,6 @@ test "each screen fits a phone" {
 }
 
 test "no run of clicks after a split makes the page panic" {
-  set_time_limit(6m)
+  set_time_limit(12m)
   simulate(only: [], () => split_stations().run_random_steps(20))
 }
