@@ -31,6 +31,32 @@ fn downloaded(tab: BrowserTab, name: Str) -> Text {
   rows[1..].map(row => row[at]).join(" ")
 }
 
+const split_before = """
+  patient,label,split,old_split,drop_reason
+  P1,ill,train,a,late
+  P1,well,test,b,lost
+  P2,ill,test,c,moved
+  P2,well,train,d,refused
+  """
+
+fn split_again() -> BrowserTab {
+  tab = begin(split_before)
+  click_all(tab, ["To judge new cases", "Continue", "Yes, a new one", "None of these"])
+  tab.click("Split the rows")
+  tab
+}
+
+test "the download's split is this one, even if her table had a split already" {
+  tab = split_again()
+  expect ["train train test test", "test test train train"].has(downloaded(tab, "split"))
+  lines = last_download(tab).1.lines().map(line => copy line)
+  expect lines[0]
+    == "patient,label,old_old_split,old_split,old_drop_reason,split,split_group,drop_reason"
+  for row in 1..5 {
+    expect lines[row].starts_with("{split_before.lines()[row]},")
+  }
+}
+
 // The proofs start from her answers, so they'd never notice a button that records the wrong one.
 test "each answer about a column, its blanks and twins does what its button says" {
   (answers, groups, dropped) = each(
