@@ -82,3 +82,29 @@ test "however odd the table, it's explained, no check finds a leak, and the down
     expect model.score(random_fates(advice), advice.goal.strata).tried > 0
   }
 }
+
+type Stem = split | split_group | drop_reason | split_2
+type Olds = Int where 0 <= it <= 2
+data Heading { stem: Stem, olds: Olds, is_capital: Bool }
+type Header = List<Heading> where 2 <= it.size <= 10
+
+fn spelled(heading: Heading) -> Text {
+  name = "{"old_".repeat(heading.olds)}{heading.stem.name}"
+  if heading.is_capital { name.upper_ascii() } else { name }
+}
+
+test "whatever her columns are named, the last three are the page's, and no name is used twice" (
+  header: Header,
+) {
+  cells = header.map(_ => "x").join(",")
+  dataset = Dataset.read("{header.map(spelled).join(",")}\n{cells}\n{cells}")
+  found = csv.rows(split_csv(dataset, advise(dataset, Answers {}, 50).split), ',')[0]
+  ours: List<Text> = ["split", "split_group", "drop_reason"]
+  expect found[header.size..] == ours and Set.of(found).size == found.size
+
+  hers = dataset.names()
+  for at, name in hers {
+    tries = List.filled_by(5, olds => "{"old_".repeat(olds + 1)}{name}")
+    expect found[at] == if ours.has(name) { tries.filter(it => not hers.has(it))[0] } else { name }
+  }
+}
