@@ -20,7 +20,6 @@ It runs wholly in the browser, and sends and stores nothing, so a reload starts 
 
 The spec doesn't settle these, and each could hurt someone. The first five can put related rows on both sides with no warning.
 
-1. **Should the download's `split` always be ours?** If the table already has a `split` column, that keeps its name and ours becomes `split_2`, which the page doesn't mention. A program that reads `split` gets the old sides. The old column could be renamed instead.
 2. **Should more columns be set aside in looking for twins?** A nameless index with gaps, as pandas writes after a filter, hides every twin, and so does a name that two different rows share. Rows that differ only in their outcome aren't twins either. The page could ask which columns name the rows.
 3. **Should values match across columns?** Ann writing to Bob can be trained on while Bob writing to Cy is tested, though both columns will be new. The page could ask whether two columns name the same things.
 4. **Are `007`, `7.00` and `7` one value?** They're three, so a spreadsheet that strips zeros from half of a merged table parts a patient from herself. Comparing them as numbers would also join codes such as `1.1` and `1.10`.
@@ -86,7 +85,7 @@ These hold for every table as it was read, and every set of answers. They start 
 - **Nearly everything** is 80% or more of the usable rows, when there are at least two. A row is usable unless it's dropped for the wrong number of cells, no outcome, a blank or no readable time, so one that a forecast drops for the gap or for its period still counts. The warning and each way out that it offers count those same rows, and only the groups that have one. Dropped rows still link others together. During the interview, the picture's caption warns by the same rule, going by the answers so far. Its own figures, like those of the groups in the reasoning, are for the whole table.
 - **Time.** The gap runs from the last training row to the first test row, which is strictly later even if the gap is 0. A time with no zone is taken as UTC, one whose offset is past 23:59 can't be read, and times are read to a millionth. A year of two digits is from 1969 to 2068. A group with rows in both periods keeps only those of its own side.
 - **A range** such as `2026-03-05 09:00-10:00` has a day, but no readable time, since its end looks like a zone. A minus only starts a zone after seconds, or if it's at most 12 hours and is written as in `T09:00-05:00` or `09:00 -0500`.
-- **The download** leaves your cells as they are, for a program to read. So a spreadsheet would run a cell that starts with `=`.
+- **The download** always ends in the page's own `split`, `split_group` and `drop_reason`. A column of yours with exactly such a name gets `old_` in front, as often as it takes to be free, and the page and the reasoning say so. Your cells are left as they are, for a program to read. So a spreadsheet would run a cell that starts with `=`.
 - **Limits.** A table can have 50,000 rows, and a file 30 MB. The picture draws up to 600 rows, the lists show up to 40 columns, and the model that only copies looks at up to 16.
 
 ## The code

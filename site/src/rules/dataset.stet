@@ -147,7 +147,7 @@ fn cell_at(row: [Text], at: Size, width: Size, separator: csv.Separator) -> Text
 }
 
 // Gives every column a name, and no two the same one.
-pub fn distinct_names(header: [Text]) -> List<Text> {
+fn distinct_names(header: [Text]) -> List<Text> {
   // Each name so far, with the last number that was given to a copy of it.
   var names = Map<Text, Int>()
   for at, cell in header {

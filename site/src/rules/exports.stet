@@ -2,8 +2,9 @@
 import csv
 import ./advice { Advice }
 import ./answers { Answers }
-import ./dataset { Dataset, distinct_names }
+import ./dataset { Dataset }
 import ./findings { Note, cautions, explain_reason, giant_warning, verdict_note }
+import ./header { download_header }
 import ./layout { tray_of }
 import ./reasoning { reasoning }
 import ./split { Fate, Split }
@@ -55,7 +56,7 @@ pub fn assignments(dataset: Dataset, split: Split) -> List<Assignment> {
 // Her table with three more columns. It's for a program to read, so no cell is altered.
 pub fn split_csv(dataset: Dataset, split: Split) -> Text {
   var writer = csv.Writer.for_programs(',')
-  writer.write_row(distinct_names(dataset.names() + ["split", "split_group", "drop_reason"]))
+  writer.write_row(download_header(dataset))
   for row, it in assignments(dataset, split) {
     writer.write_row(dataset.row(row) + [it.side, "{it.group}", it.reason])
   }

@@ -5,6 +5,7 @@ import ./audit { times_of }
 import ./census { take_census }
 import ./dataset { Dataset }
 import ./findings { Note, describe_drops, explain_balance }
+import ./header { describe_renames }
 import ./interview { columns_with_blanks, repeating_columns, twin_count }
 import ./split { Split }
 import ./wording { name, names, percent, rows }
@@ -25,6 +26,7 @@ pub fn reasoning(dataset: Dataset, answers: Answers, advice: Advice) -> List<Not
 
   notes.push(Note { title: "The choice of sides", text: describe_sides(advice) })
   notes.push(Note { title: "What’s left out", text: describe_drops(dataset, advice.split) })
+  if describe_renames(dataset) is some(text) { notes.push(Note { title: "What’s renamed", text }) }
   notes.push(Note { title: "What a split can’t do", text: limits })
   notes
 }

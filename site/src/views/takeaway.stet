@@ -4,7 +4,9 @@ import icons { Icon }
 import widgets/toasts
 import ../rules/advice { Advice }
 import ../rules/exports { file_stem, reasoning_markdown, split_csv }
+import ../rules/header { describe_renames }
 import ../study { Source }
+import ./prose { Prose }
 
 pub view Takeaway(source: Source, advice: Advice) {
   fn download_rows() {
@@ -35,4 +37,7 @@ pub view Takeaway(source: Source, advice: Advice) {
     </button>
     <button class="ghost" on.click={draw_again()}><Icon name={icons.dices}/>"Draw again"</button>
   </div>
+  if describe_renames(source.dataset) is some(text) {
+    <p class="renames muted" role="note"><Prose text={text}/></p>
+  }
 }

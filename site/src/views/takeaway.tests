@@ -15,7 +15,7 @@ test "the download is her table, unaltered, with each row's side, group and reas
   (name, text) = last_download(tab)
   lines = text.lines()
   expect name == "pasted-table-split.csv" and lines.size == 18
-  expect lines[0] == "day,station,split,level,split_2,split_group,drop_reason"
+  expect lines[0] == "day,station,old_split,level,split,split_group,drop_reason"
   expect lines[1] == `2026-03-01,A,"x, y",low,train,1,`
     and lines[2] == "2026-03-02,A,=1+1,high,train,1,"
   expect lines[9] == "2026-03-09,A,9,low,dropped,1,inside the gap"
@@ -55,6 +55,21 @@ test "the download's split is this one, even if her table had a split already" {
   for row in 1..5 {
     expect lines[row].starts_with("{split_before.lines()[row]},")
   }
+}
+
+test "the page and the reasoning name each column that's renamed" {
+  tab = split_again()
+  said = "To make way for this split’s columns in the download, your `split` is renamed `old_old_split` and your `drop_reason` is renamed `old_drop_reason`."
+  expect tab.texts(css(".verdict .renames")) == [said.replace("`", "")]
+  click_all(tab, ["Reasoning", "Download the reasoning"])
+  expect tab.has_text(css(".reasoning"), said.replace("`", ""))
+  expect last_download(tab).1.contains(said)
+}
+
+test "a table with none of the download's names gets no such note" {
+  tab = split_sites([(8, 8), (2, 2)])
+  click_all(tab, ["Reasoning", "Download the reasoning"])
+  expect not tab.screen().contains("renamed") and not last_download(tab).1.contains("renamed")
 }
 
 // The proofs start from her answers, so they'd never notice a button that records the wrong one.
