@@ -1,6 +1,6 @@
 import csv
 import test_tabs { BrowserTab, css }
-import ../steps { begin, click_all, split_sites, split_stations }
+import ../steps { begin, click_all, question, split_sites, split_stations }
 
 with test_tabs
 
@@ -90,6 +90,17 @@ test "each answer about a column, its blanks and twins does what its button says
   for row, side in downloaded(tab, "split").words().list() {
     expect (side == "dropped") == dropped.has(row)
   }
+}
+
+test "a patient who has lost her leading zeros is the same patient, and the download keeps them" {
+  tab = begin(
+    "patient,label\n007,ill\n7.0,well\n0,ill\n000,well\n1.1,ill\n1.10,well\nA07,ill\nA7,well"
+  )
+  click_all(tab, ["To judge new cases", "Continue"])
+  expect question(tab) == "In real use, will the patient be one that the model has never met?"
+  click_all(tab, ["Yes, a new one", "Split the rows"])
+  expect downloaded(tab, "split_group") == "1 1 2 2 3 4 5 6"
+  expect downloaded(tab, "patient") == "007 7.0 0 000 1.1 1.10 A07 A7"
 }
 
 test "a forecast goes by the order of day and month, and the gap, that she chose" {
