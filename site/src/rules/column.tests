@@ -7,6 +7,49 @@ test "case, spaces and a trailing .0 don't make a new value" {
   expect column(["7", "7.0", "70", "7.05"]).codes == [0, 0, 1, 2]
 }
 
+// Eight digits may be read as a date, and the last two numbers are too long for an Int.
+const serials: List<Str> = [
+  "0", "7", "70", "700", "20010203", "20010204", "123456789012345678901", "123456789012345678902",
+]
+
+type Serial = Int where 0 <= it < 8
+type Zeros = Int where 0 <= it <= 3
+data Numeral { serial: Serial, zeros: Zeros, has_point: Bool }
+type Numerals = List<Numeral> where 2 <= it.size <= 6
+
+test "two cells of digits are one value just if they're one number, in a column of any kind" (
+  numerals: Numerals,
+) {
+  cells = numerals.map(it => {
+    "{"0".repeat(it.zeros)}{serials[it.serial]}{if it.has_point { ".0" } else { "" }}"
+  })
+
+  for filler in ["word", "1.5", "19990101"] {
+    found = column(cells + List<Text>.filled(30, filler))
+    for a, first in numerals {
+      for b, second in numerals {
+        expect (found.codes[a] == found.codes[b]) == (first.serial == second.serial)
+        if first.serial == second.serial {
+          expect time_of_day_key(cells[a]) == time_of_day_key(cells[b])
+        }
+      }
+    }
+  }
+}
+
+test "zeros still count in a cell that has more than digits" {
+  (a, b) = each(
+    ("1.1", "1.10"),
+    ("01.5", "1.5"),
+    ("A07", "A7"),
+    ("07A", "7A"),
+    ("-07", "-7"),
+    ("7.00", "7"),
+    (".0", "0"),
+  )
+  expect column([a, b]).codes == [0, 1]
+}
+
 const spaces: List<Str> = [" ", "  ", "\t", "\n", "\u{a0}", "\u{202f}", "\u{3000}", " \u{a0}"]
 
 type Space = Int where 0 <= it < 8
