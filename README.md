@@ -22,7 +22,6 @@ The spec doesn't settle these, and each could hurt someone. The first five can p
 
 2. **Should more columns be set aside in looking for twins?** A nameless index with gaps, as pandas writes after a filter, hides every twin, and so does a name that two different rows share. Rows that differ only in their outcome aren't twins either. The page could ask which columns name the rows.
 3. **Should values match across columns?** Ann writing to Bob can be trained on while Bob writing to Cy is tested, though both columns will be new. The page could ask whether two columns name the same things.
-4. **Are `007`, `7.00` and `7` one value?** They're three, so a spreadsheet that strips zeros from half of a merged table parts a patient from herself. Comparing them as numbers would also join codes such as `1.1` and `1.10`.
 5. **Should a column in which only blanks repeat be asked about?** It isn't, so rows whose `site` is `NA` go unlinked if every other site has one row. Nor can `NA` be a real value, such as North America.
 6. **Should a forecast give up any number of rows for balance?** It passes over a balanced split that drops many more rows, and may then say that none was found. It could offer both.
 7. **Is 10 points too loose for a small test?** With a test of 10%, an outcome with 1 of its 1,000 rows tested has its "fair share". The limit could shrink with the test.
@@ -70,7 +69,7 @@ These hold for every table as it was read, and every set of answers. They start 
 
 ## What it decides for you
 
-- **Same values.** Case, a trailing `.0`, spaces at either end, and the number or kind of spaces between words don't make a new value. In a column of dates, the same day is the same value. Whether the day or the month comes first is a guess, which you can only correct for a forecast's times. Values are only matched within a column, so a person who's a `sender` in one row and a `receiver` in another isn't linked.
+- **Same values.** Case, a trailing `.0`, spaces at either end, and the number or kind of spaces between words don't make a new value. Nor do leading zeros in a cell of digits alone, with or without that `.0`, so `007` is `7`. But `1.1` and `1.10` differ, as do `7.00` and `7`, and `A07` and `A7`. In a column of dates, the same day is the same value. Whether the day or the month comes first is a guess, which you can only correct for a forecast's times. Values are only matched within a column, so a person who's a `sender` in one row and a `receiver` in another isn't linked.
 - **Twins** match in every column, apart from those that only name or number the rows, which are set aside. Rows that are merely similar are linked only by what they share. A row with nothing but a name is the twin only of its own copies, and a row of blanks is no row's twin. The reasoning names the columns that were set aside, or says that every column was compared.
 - **Whether a column only names or numbers the rows** is a guess, by one rule. Leave out its blank cells, and count rows that match in every column as one row. Some cells must be left, and they must all differ. Then:
   - A column of words qualifies if more than half of those cells have no space inside.

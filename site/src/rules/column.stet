@@ -39,31 +39,36 @@ pub fn Column.new(take name: Text, take cells: List<Text>) -> Column {
   keys = cells.map(cell => key_of(cell))
   kind = kind_of(cells, keys)
   order = if kind is :dates { likely_order(cells) } else { :day_first }
-  codes = encode(if kind is :dates { cells.map(cell => day_key(cell, order)) } else { keys })
+  codes = encode(if kind is :dates { keys.map(key => day_key(try key, order)) } else { keys })
   Column { name, kind, values: tally(codes), codes, cells }
 }
 
 // What a cell is compared by, or none if it's blank. Case and stray spaces don't count, and nor
-// does the ".0" that some tools put after a whole number.
+// do the ".0" that some tools put after a whole number, or the zeros that others strip from it.
 pub fn key_of(cell: Str) -> Text? {
   key = unicode.name_key(tidy(cell))
   if blank_words.has(key) { return none }
-  if key.strip_suffix(".0") is some(whole) and whole.to_int() is not none { return whole }
-  key
+  whole = key.strip_suffix(".0") else key
+  if not whole.is_empty() and whole.bytes.all(byte => byte.is_digit()) {
+    return whole[(whole.bytes.find_where(byte => byte != '0') else whole.size - 1)..]
+  }
+
+  if whole.size < key.size and whole.to_int() is not none { whole } else { key }
 }
 
-fn day_key(cell: Str, order: DayOrder) -> Text? {
-  stamp = read_stamp(cell, order) else return key_of(cell)
+fn day_key(key: Str, order: DayOrder) -> Text {
+  stamp = read_stamp(key, order) else return key
   "{stamp.date}"
 }
 
 // What tells a cell from others of the same day, however its date is written.
 pub fn time_of_day_key(cell: Str) -> Text? {
+  key = try key_of(cell)
   for order in DayOrder.all {
-    if read_stamp(cell, order)?.since_midnight is some(time) { return "{time}" }
+    if read_stamp(key, order)?.since_midnight is some(time) { return "{time}" }
   }
 
-  key_of(cell)
+  key
 }
 
 // Blanks are left out before the sample is taken, so that they have no say in it.
