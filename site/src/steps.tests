@@ -32,9 +32,11 @@ pub fn sites_table(counts: [(Int, Int)]) -> Text {
 }
 
 // Goes through the whole interview for such a table, saying that its sites will be new.
-pub fn split_sites(counts: [(Int, Int)]) -> BrowserTab {
+pub fn split_sites(counts: [(Int, Int)], share: Int = 20) -> BrowserTab {
   tab = begin(sites_table(counts))
-  click_all(tab, ["To judge new cases", "Continue", "Yes, a new one", "Split the rows"])
+  click_all(tab, ["To judge new cases", "Continue", "Yes, a new one"])
+  tab.type("Test share", "{share}")
+  tab.click("Split the rows")
   tab
 }
 

@@ -31,6 +31,15 @@ test "an outcome that's all in one group is named as the obstacle" {
   expect verdict(tab)[1].starts_with("All 6 rows with the outcome “ill” are in one group")
 }
 
+test "an outcome needs half of the asked share in the test, rounded down" {
+  (share, least) = each((10, 5), (15, 7), (20, 10))
+  (at_b, title) =
+    each((least - 1, "No balanced split is possible"), (least, "A balanced split is possible"))
+  tab = split_sites([(0, 100 - at_b), (0, at_b)] + List.filled(90, (10, 0)), share: share)
+  expect verdict(tab)[0] == title
+  expect tab.texts(css(".balance td")).has("ill unbalanced") == (at_b < least)
+}
+
 test "one site can't be split for use at another" {
   tab = split_sites([(5, 5)])
   expect verdict(tab)[0] == "This table can’t be split without a leak"
