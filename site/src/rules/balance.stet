@@ -7,12 +7,13 @@ pub type Share = Int where 10 <= it <= 50
 pub const size_tolerance = 5
 pub const outcome_tolerance = 10
 
-// Whether a test is within some points of the share, once that's rounded outward to whole rows, and
-// leaves rows on both sides.
+// Whether a test is within some points of the share and has at least half of it, once those are
+// rounded outward to whole rows, and leaves rows on both sides.
 pub spec fn is_near_share(tested: Int, total: Int, share: Int, points: Int) -> Bool {
   0 < tested < total
     and 100 * (tested + 1) > total * (share - points)
     and 100 * (tested - 1) < total * (share + points)
+    and 200 * (tested + 1) > total * share
 }
 
 // The fewest and the most test rows that count as balanced.
@@ -62,6 +63,11 @@ pub fn is_balanced(outcomes: [Sides], share: Share) -> Bool {
       and every sides in outcomes {
         is_near_share(sides.test, sides.train + sides.test, share, 10)
       })
+
+  // However small the test, no outcome is all but missing from it.
+  claim if result {
+    every sides in outcomes { sides.test >= (sides.train + sides.test) * share / 200 }
+  }
 
   add_up(outcomes).is_within(share, size_tolerance)
     and outcomes.all(sides => sides.is_within(share, outcome_tolerance))

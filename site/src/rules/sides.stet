@@ -11,7 +11,7 @@ pub spec fn rows_with(fate: Fate, outcome: Int, split: Split, strata: Strata) ->
 }
 
 // What "balanced" means, in terms of the rows: the test is within 5 points of her share, and within
-// 10 for each outcome.
+// 10 for each outcome, of which it also has at least half of her share.
 pub spec fn is_balanced_split(split: Split, goal: Goal) -> Bool {
   tested = split.fates.count(fate => fate is :test)
   trained = split.fates.count(fate => fate is :train)

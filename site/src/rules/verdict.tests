@@ -53,13 +53,17 @@ fn could_balance(counts: [(Int, Int)], share: Int) -> Bool {
 
     (all_well, all_ill) = (counts.sum(count => count.0), counts.sum(count => count.1))
     if is_near(well + ill, all_well + all_ill, share, 5)
-        and (all_well == 0 or is_near(well, all_well, share, 10))
-        and (all_ill == 0 or is_near(ill, all_ill, share, 10)) {
+        and (all_well == 0 or is_fair(well, all_well, share))
+        and (all_ill == 0 or is_fair(ill, all_ill, share)) {
       return true
     }
   }
 
   false
+}
+
+fn is_fair(tested: Int, total: Int, share: Int) -> Bool {
+  is_near(tested, total, share, 10) and tested >= total * share / 100 / 2
 }
 
 fn is_near(tested: Int, total: Int, share: Int, points: Int) -> Bool {
