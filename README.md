@@ -24,7 +24,6 @@ The spec doesn't settle these, and each could hurt someone. The first five can p
 3. **Should values match across columns?** Ann writing to Bob can be trained on while Bob writing to Cy is tested, though both columns will be new. The page could ask whether two columns name the same things.
 5. **Should a column in which only blanks repeat be asked about?** It isn't, so rows whose `site` is `NA` go unlinked if every other site has one row. Nor can `NA` be a real value, such as North America.
 6. **Should a forecast give up any number of rows for balance?** It passes over a balanced split that drops many more rows, and may then say that none was found. It could offer both.
-7. **Is 10 points too loose for a small test?** With a test of 10%, an outcome with 1 of its 1,000 rows tested has its "fair share". The limit could shrink with the test.
 8. **Should the page ask before work is lost?** A reload or an example discards the table and the answers, and adding or renaming a column clears the answers.
 9. **Should the download be safe for spreadsheets?** One would run a cell that starts with `=`. Marking such cells would change them for programs.
 
@@ -79,7 +78,7 @@ These hold for every table as it was read, and every set of answers. They start 
   The rule has limits, and each can hide twins. A name that two different rows share makes its column an ordinary one. So does a gap in a run of numbers, unless the column has one of those names. And a narrow table, in which fewer than three columns would be left, has every column compared. The model that only copies is never shown a column that qualifies.
 - **Blanks** are empty cells, `NA`, `N/A`, `#N/A`, `NaN`, `null` and `?`. A row with no outcome or the wrong number of cells is always dropped. Spare empty cells at its end count too, unless 80% or more of the rows have the same number of them. An empty line isn't a row, and nor is a line of empty cells above the column names.
 - **Quotes** around a cell may hold line breaks, as in any CSV file, so two ditto marks or stray quotes can make several rows into one. The page warns of a row most of whose lines would be whole rows, but still reads it as one.
-- **Balanced** means that the test's share of the rows that are kept is within 5 points of the one you asked for, and within 10 for each outcome, rounded outward to whole rows, with some of each on both sides. A number with more than 12 values in the usable rows is balanced by quartile, or in as few as two bands if many rows tie, and the rarest of more than 12 labels are pooled. "No balanced split is possible" is only said when it's certain. Otherwise the page says that none was found.
+- **Balanced** means that the test's share of the rows that are kept is within 5 points of the one you asked for, and within 10 for each outcome, rounded outward to whole rows, with some of each on both sides. Each outcome must also have at least half of the asked share in the test, rounded down to whole rows, which only matters to a test of under 20%. A number with more than 12 values in the usable rows is balanced by quartile, or in as few as two bands if many rows tie, and the rarest of more than 12 labels are pooled. "No balanced split is possible" is only said when it's certain. Otherwise the page says that none was found.
 - **Numbers** may have a decimal point or a decimal comma. One such as `1,200` is read as its column's other cells suggest, or else with a point for decimals. A time column of numbers can only have digits, a minus and a decimal point.
 - **Nearly everything** is 80% or more of the usable rows, when there are at least two. A row is usable unless it's dropped for the wrong number of cells, no outcome, a blank or no readable time, so one that a forecast drops for the gap or for its period still counts. The warning and each way out that it offers count those same rows, and only the groups that have one. Dropped rows still link others together. During the interview, the picture's caption warns by the same rule, going by the answers so far. Its own figures, like those of the groups in the reasoning, are for the whole table.
 - **Time.** The gap runs from the last training row to the first test row, which is strictly later even if the gap is 0. A time with no zone is taken as UTC, one whose offset is past 23:59 can't be read, and times are read to a millionth. A year of two digits is from 1969 to 2068. A group with rows in both periods keeps only those of its own side.

@@ -4,7 +4,7 @@ import test_tabs { BrowserTab, css, open_tab }
 // Pastes a table, and starts its interview.
 pub fn begin(text: Str) -> BrowserTab {
   tab = open_tab("/")
-  tab.type(css("textarea"), text)
+  tab.paste(css("textarea"), text)
   tab.click("Start the interview")
   tab
 }

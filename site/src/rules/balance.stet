@@ -20,14 +20,14 @@ pub spec fn is_near_share(tested: Int, total: Int, share: Int, points: Int) -> B
 pub data Window { low: Int, high: Int }
 
 // Rounds outward to whole rows, so that small tables aren't held to fractions of a row. Neither
-// side may be empty.
+// side may be empty, and a small test may not fall below half of its share.
 pub fn window(total: Int, share: Share, tolerance: Int) -> Window {
   claim every tested: Int {
     result.has(tested) == is_near_share(tested, total, share, tolerance)
   }
 
   Window {
-    low: max(1, total * (share - tolerance) / 100),
+    low: max(1, max(total * (share - tolerance) / 100, total * share / 200)),
     high: min(total - 1, (total * (share + tolerance)).ceil_div(100)),
   }
 }

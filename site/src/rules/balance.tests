@@ -3,8 +3,13 @@ test "a window is the share, give or take the tolerance" {
   expect window(10, 20, 5) == Window { low: 1, high: 3 }
 }
 
+test "a window starts at no less than half of the share" {
+  expect window(200, 10, 10) == Window { low: 10, high: 40 }
+  expect window(100, 15, 10) == Window { low: 7, high: 25 }
+}
+
 test "a window never leaves a side empty" {
-  expect window(200, 10, 10) == Window { low: 1, high: 40 }
+  expect window(15, 10, 10) == Window { low: 1, high: 3 }
   expect window(2, 50, 10) == Window { low: 1, high: 1 }
   expect not window(1, 20, 10).has(each(0, 1))
 }

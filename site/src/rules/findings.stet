@@ -86,7 +86,14 @@ pub fn explain_balance(share: Int, has_outcome: Bool) -> Text {
     ""
   }
 
-  "A split counts as balanced if the test’s share of the rows is within {size_tolerance} points of {share}%{outcomes}. Those limits are rounded outward to whole rows, and neither side may be left with none."
+  // In a larger test, the points are the stricter limit.
+  least: Text = if has_outcome and share < 2 * outcome_tolerance {
+    " Each outcome also needs at least {F64(share) / 2.0}% of its rows in the test, which is half of that share."
+  } else {
+    ""
+  }
+
+  "A split counts as balanced if the test’s share of the rows is within {size_tolerance} points of {share}%{outcomes}.{least} Those limits are rounded outward to whole rows, and neither side may be left with none."
 }
 
 pub fn explain_reason(reason: Reason, dataset: Dataset) -> Text {

@@ -96,7 +96,9 @@ test "with more groups than are tried in full, the search still finds balance wh
   var rng = random.new(each(0..12))
   counts =
     List.filled_by(13, _ => (1 << rng.below(7), if rng.chance(0.3) { rng.below(12) } else { 0 }))
-  expect (verdict_on(sites(counts)) is :balanced) == could_balance(counts, 20)
+  share: Share = each(10, 20)
+  (split, goal) = advise(sites(counts), share: share)
+  expect (judge(split, goal) is :balanced) == could_balance(counts, share)
 }
 
 test "a forecast has rows on both sides whenever it could" (found: List<(Few, Few)>, gap: Few) {

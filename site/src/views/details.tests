@@ -45,6 +45,26 @@ test "the reasoning gives the figures of the split that was made" {
   expect said[5].starts_with("Dropped: 1 row (inside the gap); 1 row (too late")
 }
 
+test "the reasoning states the limits of balance that applied" {
+  (share, least) = each(
+    (
+      10,
+      " Each outcome also needs at least 5% of its rows in the test, which is half of that share.",
+    ),
+    (
+      15,
+      " Each outcome also needs at least 7.5% of its rows in the test, which is half of that share.",
+    ),
+    (20, ""),
+  )
+  tab = split_sites(List.filled(10, (1, 1)), share: share)
+  tab.click("Reasoning")
+  expect tab.has_text(
+    css(".reasoning"),
+    "within 5 points of {share}%, and of each outcome within 10 points.{least} Those limits are rounded outward",
+  )
+}
+
 test "the tab that's open follows a change of answer" {
   tab = split_sites(List.filled(10, (1, 1)))
   tab.click("Row assignments")
