@@ -47,6 +47,13 @@ test "one site can't be split for use at another" {
   expect tab.count(css(".totals")) == 0 and tab.count(css(".dot.unsplit")) == 10
 }
 
+test "the warning about one group says how many rows are outside it, even under a balanced verdict" {
+  tab = split_sites([(4, 4), (1, 1)])
+  expect verdict(tab)[0] == "A balanced split is possible"
+  expect tab.texts(css(".giant p"))[0]
+    == "8 rows, or 80% of the usable rows, are tied together by their site. They can’t be parted, and 2 usable rows are outside that group."
+}
+
 test "a giant group gets a warning, which says what would break it up and leads back there" {
   tab = begin("site,device,y\na,1,0\na,2,1\nb,2,0\nb,3,1\nc,3,0\nc,4,1\nd,4,0\nd,4,1\nd,5,1\ne,6,0")
   click_all(tab, [
