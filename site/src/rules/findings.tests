@@ -82,6 +82,14 @@ test "the warning and its ways out count the usable rows, however the others are
   expect giant.note.text.starts_with(
     "{largest} rows, or {percent(largest, total)} of the usable rows,"
   )
+  outside = if total - largest == 1 {
+    "1 usable row is"
+  } else {
+    "{total - largest} usable rows are"
+  }
+
+  expect giant.note.text.ends_with(". They can’t be parted, and {outside} outside that group.")
+
   var expected = List<Text>()
   without_site = usable_sizes(visits, is_usable, shares_device)
   without_device = usable_sizes(visits, is_usable, shares_site)
