@@ -5,7 +5,7 @@ A model can look excellent simply because its test rows are near twins of its tr
 Paste a table, open a CSV file, or pick one of three made-up studies. The page asks what the model is for, and whether each column that repeats, such as site, device or date, will be new in real use. The rows gather into groups as you answer. You then get:
 
 - a verdict on whether a balanced split is possible, and what's in the way if it isn't
-- a warning if one group swallows nearly everything, with the links that cause it, and the chain between any two rows
+- a warning if one group swallows nearly everything, with how many usable rows are outside it, the links that cause it, and the chain between any two rows
 - what a random split would have leaked, and how it would have flattered a model that only copies
 - each row's assignment and the reasoning, to read or download
 

@@ -92,3 +92,21 @@ test "the columns that were set aside are named even if no twins were found" {
     "No column was found that could link rows. In looking for twins, `photo` and `n` were set aside",
   )
 }
+
+// The photos as they're saved after a filter, with a nameless index that has gaps.
+fn filtered() -> Text {
+  numbers = ["", "0", "1", "3", "4", "6", "7", "9", "10", "12", "13"]
+  lines = photos.lines()
+  List.filled_by(lines.size, at => "{numbers[at]},{lines[at].cut(',').1 else ""}").join("\n")
+}
+
+test "she can set aside an index with gaps, which would hide every twin" {
+  tab = begin(filtered())
+  click_all(tab, ["To judge new cases", "Continue", "None of these"])
+  expect question(tab) == "Which columns only name or number the rows?"
+  click_all(tab, ["column_1", "Look for twins"])
+  expect question(tab) == "10 rows have a twin. Are they copies?"
+  split_with_twins_together(tab)
+  expect groups(tab) == five_pairs and sides(tab)[..5] == sides(tab)[5..]
+  expect reasons_that(tab, "In looking for twins, `column_1` was set aside")
+}

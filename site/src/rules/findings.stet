@@ -164,10 +164,11 @@ pub fn giant_warning(dataset: Dataset, answers: Answers, split: Split) -> Giant?
   }
 
   share = percent(counted.largest, counted.row_count)
+  outside = (counted.row_count - counted.largest).with_noun("usable row is", "usable rows are")
   Giant {
     note: Note {
       title: "One group swallows nearly everything",
-      text: "{rows(counted.largest)}, or {share} of the usable rows, {cause}. They can’t be parted, so little or nothing is left for the other side.",
+      text: "{rows(counted.largest)}, or {share} of the usable rows, {cause}. They can’t be parted, and {outside} outside that group.",
     },
     first_row: counted.largest_group,
     ways_out: ways_out(split.facts),
