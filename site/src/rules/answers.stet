@@ -76,6 +76,8 @@ pub data Answers {
   outcome: Outcome? = none,
   novelty: Map<Size, Novelty> = Map(),
   blanks: Blanks? = none,
+  // The columns that only name or number the rows.
+  set_aside: List<Size>? = none,
   links_twins: Bool? = none,
   share: Share? = none,
   draw: Int = 1,

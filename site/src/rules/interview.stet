@@ -85,7 +85,7 @@ spec fn has_linking_blanks(dataset: Dataset, answers: Answers) -> Bool {
 }
 
 // Whether she has said all that a split depends on. A column that she hadn't been asked about would
-// link nothing, and could leak.
+// link nothing, and could leak. So could twins that were sought by a guess of the page's own.
 spec fn is_complete(dataset: Dataset, answers: Answers) -> Bool {
   knows_columns = every at, _ in dataset.columns {
     if needs_asking(at, dataset, answers) { answers.novelty.has(at) }
@@ -96,6 +96,7 @@ spec fn is_complete(dataset: Dataset, answers: Answers) -> Bool {
     and answers.purpose is not none
     and (answers.timing is not none or answers.purpose != :forecast)
     and (answers.outcome == :nothing or answers.outcome_column() is not none)
+    and answers.set_aside == dataset.set_aside()
     and (answers.links_twins is not none or not has_repeat(dataset.twin_codes))
     and answers.share is not none
 }
