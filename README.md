@@ -2,7 +2,7 @@
 
 A model can look excellent simply because its test rows are near twins of its training rows. This page interviews you about how your model will be used, and advises a training and test split that keeps related rows on one side.
 
-Paste a table, open a CSV file, or pick one of three made-up studies. The page asks what the model is for, and whether each column that repeats, such as site, device or date, will be new in real use. The rows gather into groups as you answer. You then get:
+Paste a table, open a CSV file, or pick one of three made-up studies. The page asks what the model is for, and whether each column that repeats, such as site, device or date, will be new in real use. It also asks which columns only name or number the rows, so that they don't hide twins. The rows gather into groups as you answer. You then get:
 
 - a verdict on whether a balanced split is possible, and what's in the way if it isn't
 - a warning if one group swallows nearly everything, with how many usable rows are outside it, the links that cause it, and the chain between any two rows
@@ -20,7 +20,6 @@ It runs wholly in the browser, and sends and stores nothing, so a reload starts 
 
 The spec doesn't settle these, and each could hurt someone. The first five can put related rows on both sides with no warning.
 
-2. **Should more columns be set aside in looking for twins?** A nameless index with gaps, as pandas writes after a filter, hides every twin, and so does a name that two different rows share. Rows that differ only in their outcome aren't twins either. The page could ask which columns name the rows.
 3. **Should values match across columns?** Ann writing to Bob can be trained on while Bob writing to Cy is tested, though both columns will be new. The page could ask whether two columns name the same things.
 5. **Should a column in which only blanks repeat be asked about?** It isn't, so rows whose `site` is `NA` go unlinked if every other site has one row. Nor can `NA` be a real value, such as North America.
 6. **Should a forecast give up any number of rows for balance?** It passes over a balanced split that drops many more rows, and may then say that none was found. It could offer both.
@@ -39,7 +38,7 @@ A search proposes the test groups and the cutoff, and isn't trusted. Only `Split
 
 These hold for every table as it was read, and every set of answers. They start from the table's rows, values, blanks, twins and times, and from which rows are ragged, since reading those is only tested. They're about the advice that's given, and don't say that working it out never panics.
 
-- There's an open question until you've answered about every column in which a value repeats, apart from the time and the outcome, and about blanks, twins and a forecast's gap wherever they arise. After that there's none.
+- There's an open question until you've answered about every column in which a value repeats, apart from the time and the outcome, about which columns only name or number the rows, and about blanks, twins and a forecast's gap wherever they arise. After that there's none.
 - Two rows with the same value in a column that will be new, or may be, are never on opposite sides. Nor are two that are blank there, if you treat blank as one value, or twins, if you keep them together, or any two rows that a chain of links joins, even by way of dropped rows. Identical cells always count as the same value.
 - Nothing else links rows, and no group is larger than those links force it to be.
 - Every row has exactly one fate. A row that's ragged, has no outcome, or has a blank that you said to drop is always dropped, and so is an undated one in a forecast. Outside a forecast, no other row is.
@@ -59,7 +58,7 @@ These hold for every table as it was read, and every set of answers. They start 
 - Reading the text: its rows and cells, dates and numbers, which cells are blank, and which different spellings are one value. Generated tables have to be read row for row, and generated dates and times as Stet's own library reads their standard form.
 - That a row which has gained or lost a cell is ragged, and that rows joined by stray quotes are pointed out.
 - That dropped rows have no say in the other rows' outcomes, and that a number's bands are in order.
-- Which rows are twins, which is compared with a plain model of the rule below on small tables, and that a line of empty cells never changes it for the other rows.
+- Which rows are twins, which is compared with a plain model of the rule below on small tables, with the first ticks and with any others, and that a line of empty cells never changes it for the other rows.
 - Which columns get a question of their own, that the advice waits for the last answer, and that the controls record your answers.
 - That outside a forecast the search finds a balanced split, and that with up to 12 groups the page always says whether there is one. Both are compared with a search of every choice on small tables.
 - That a row which is dropped as early or late is linked to a row that's kept.
@@ -69,13 +68,13 @@ These hold for every table as it was read, and every set of answers. They start 
 ## What it decides for you
 
 - **Same values.** Case, a trailing `.0`, spaces at either end, and the number or kind of spaces between words don't make a new value. Nor do leading zeros in a cell of digits alone, with or without that `.0`, so `007` is `7`. But `1.1` and `1.10` differ, as do `7.00` and `7`, and `A07` and `A7`. In a column of dates, the same day is the same value. Whether the day or the month comes first is a guess, which you can only correct for a forecast's times. Values are only matched within a column, so a person who's a `sender` in one row and a `receiver` in another isn't linked.
-- **Twins** match in every column, apart from those that only name or number the rows, which are set aside. Rows that are merely similar are linked only by what they share. A row with nothing but a name is the twin only of its own copies, and a row of blanks is no row's twin. The reasoning names the columns that were set aside, or says that every column was compared.
-- **Whether a column only names or numbers the rows** is a guess, by one rule. Leave out its blank cells, and count rows that match in every column as one row. Some cells must be left, and they must all differ. Then:
+- **Twins** match in every column, apart from those that you tick as only naming or numbering the rows, which are set aside however few are left. Rows that are merely similar, or differ only in their outcome, are linked only by what they share. A row with nothing but a name is the twin only of its own copies, and a row of blanks is no row's twin. The reasoning names the columns that were set aside, or says that every column was compared. If you change the ticks, you're asked about the twins again. An edit of the rows keeps your ticks.
+- **Which columns are ticked at first** is a guess, by one rule. Leave out its blank cells, and count rows that match in every column as one row. Some cells must be left, and they must all differ. Then:
   - A column of words qualifies if more than half of those cells have no space inside.
   - A column of numbers qualifies if its name has the word `id`, `index`, `row`, `no` or `number`, or if those cells are whole numbers, in digits alone, that run in any order without a gap.
   - A column of dates never does.
 
-  The rule has limits, and each can hide twins. A name that two different rows share makes its column an ordinary one. So does a gap in a run of numbers, unless the column has one of those names. And a narrow table, in which fewer than three columns would be left, has every column compared. The model that only copies is never shown a column that qualifies.
+  The rule has limits, and each hides twins unless you correct the ticks. A name that two different rows share makes its column an ordinary one. So does a gap in a run of numbers, unless the column has one of those names. And a narrow table, in which fewer than three columns would be left, starts with no ticks. The model that only copies is never shown a ticked column, nor one that qualifies in a narrow table.
 - **Blanks** are empty cells, `NA`, `N/A`, `#N/A`, `NaN`, `null` and `?`. A row with no outcome or the wrong number of cells is always dropped. Spare empty cells at its end count too, unless 80% or more of the rows have the same number of them. An empty line isn't a row, and nor is a line of empty cells above the column names.
 - **Quotes** around a cell may hold line breaks, as in any CSV file, so two ditto marks or stray quotes can make several rows into one. The page warns of a row most of whose lines would be whole rows, but still reads it as one.
 - **Balanced** means that the test's share of the rows that are kept is within 5 points of the one you asked for, and within 10 for each outcome, rounded outward to whole rows, with some of each on both sides. Each outcome must also have at least half of the asked share in the test, rounded down to whole rows, which only matters to a test of under 20%. A number with more than 12 values in the usable rows is balanced by quartile, or in as few as two bands if many rows tie, and the rarest of more than 12 labels are pooled. "No balanced split is possible" is only said when it's certain. Otherwise the page says that none was found.

@@ -87,15 +87,15 @@ fn percents(tab: test_tabs.BrowserTab, selector: Str) -> List<Int> {
 test "each example, answered as its story says, shows what its card promises" {
   (steps, verdict) = each(
     (
-      "Skin photos|To judge new cases|Continue|Yes, a new one|No, the same ones|None of these|Drop them|Keep them together",
+      "Skin photos|To judge new cases|Continue|Yes, a new one|No, the same ones|None of these|Drop them|Look for twins|Keep them together",
       "A balanced split is possible",
     ),
     (
-      "River levels|To forecast|Continue|Continue|No, the same ones|None of these",
+      "River levels|To forecast|Continue|Continue|No, the same ones|None of these|Look for twins",
       "The split is the right size, but its outcomes shift",
     ),
     (
-      "Bird songs|To judge new cases|Continue|Yes, a new one|Yes, a new one|None of these",
+      "Bird songs|To judge new cases|Continue|Yes, a new one|Yes, a new one|None of these|Look for twins",
       "No balanced split is possible",
     ),
   )
@@ -109,7 +109,7 @@ test "each example, answered as its story says, shows what its card promises" {
 
 test "no screen keeps anything in a tip that needs a pointer" {
   tab = open_tab("/")
-  steps = "River levels|To forecast|Continue|Continue|Yes, a new one|None of these|Split the rows|Reasoning|Row assignments|Open row 1|Close"
+  steps = "River levels|To forecast|Continue|Continue|Yes, a new one|None of these|Look for twins|Split the rows|Reasoning|Row assignments|Open row 1|Close"
   for step in steps.split('|') {
     expect tab.count(css("[title]")) == 0
     expect tab.count(css("[data-tip]"))
@@ -121,7 +121,7 @@ test "no screen keeps anything in a tip that needs a pointer" {
 test "each screen fits a phone" {
   tab = open_tab("/")
   tab.resize(360, 740)
-  steps = "River levels|To forecast|Continue|Continue|Yes, a new one|None of these|Split the rows|Reasoning|Row assignments"
+  steps = "River levels|To forecast|Continue|Continue|Yes, a new one|None of these|Look for twins|Split the rows|Reasoning|Row assignments"
   for step in steps.split('|') {
     expect not tab.overflows_horizontally(css("html"))
     tab.click(step)

@@ -24,7 +24,7 @@ test "the longest table is split as a forecast for new patients" {
 
   tab = open_file(text)
   click_all(tab, ["To forecast", "Continue", "Continue", "Yes, a new one", "None of these"])
-  click_all(tab, ["Split the rows", "Download the split"])
+  click_all(tab, ["Look for twins", "Split the rows", "Download the split"])
   expect tab.texts(css(".verdict h2")) == ["A balanced split is possible"]
   expect tab.count(css(".dot")) == 600
 
@@ -59,7 +59,7 @@ test "the longest table has its twins and its giant found, in spite of untidy ro
 
   tab = open_file("{text}\np0.jpg,S1,0.5,ill\n,,,")
   click_all(tab, ["To judge new cases", "Continue", "No, the same ones", "Yes, a new one"])
-  click_all(tab, ["None of these", "Drop them"])
+  click_all(tab, ["None of these", "Drop them", "Look for twins"])
   expect question(tab) == "49,999 rows have a twin. Are they copies?"
   click_all(tab, ["Keep them together", "Split the rows"])
   expect tab.has_text(css(".giant"), "22,500 rows, or 90% of the usable rows,")
@@ -77,7 +77,7 @@ test "a table of a thousand columns takes no more questions than a narrow one" {
   tab = open_file(text)
   click_all(tab, ["To judge new cases", "Continue", "Yes, a new one", "None of these"])
   expect tab.count(css("thead th")) == 41
-  click_all(tab, ["Split the rows", "Reasoning"])
+  click_all(tab, ["Look for twins", "Split the rows", "Reasoning"])
   expect tab.has_text(
     css(".reasoning"),
     "A match in 1,000 other repeating columns doesn’t link rows",

@@ -34,7 +34,7 @@ pub fn sites_table(counts: [(Int, Int)]) -> Text {
 // Goes through the whole interview for such a table, saying that its sites will be new.
 pub fn split_sites(counts: [(Int, Int)], share: Int = 20) -> BrowserTab {
   tab = begin(sites_table(counts))
-  click_all(tab, ["To judge new cases", "Continue", "Yes, a new one"])
+  click_all(tab, ["To judge new cases", "Continue", "Yes, a new one", "Look for twins"])
   tab.type("Test share", "{share}")
   tab.click("Split the rows")
   tab
@@ -65,6 +65,7 @@ pub fn split_stations() -> BrowserTab {
     """)
   tab.click("To forecast")
   tab.type("Gap", "2")
-  click_all(tab, ["Continue", "Continue", "Yes, a new one", "Drop them", "Split the rows"])
+  click_all(tab, ["Continue", "Continue", "Yes, a new one", "Drop them", "Look for twins"])
+  tab.click("Split the rows")
   tab
 }

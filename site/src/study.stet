@@ -46,8 +46,9 @@ pub live usable_advice: Advice? = if @advice?.verdict is some(:no_split(_)) {
 
 // Fails, and changes nothing, if the text isn't a table.
 pub fn open(name: Str, text: Str) {
-  dataset = Dataset.read(text)
+  var dataset = Dataset.read(text)
   if @source is some(before) { @answers = carry_over(@answers, before.dataset, dataset) }
+  if @answers.set_aside is some(columns) { dataset.set_columns_aside(columns) }
   show(Source { name, text, dataset, story: none })
 }
 
@@ -71,6 +72,17 @@ pub fn set_editing(is_wanted: Bool) { @is_editing = is_wanted }
 pub fn answer(change: fn(edit Answers)) {
   change(edit @answers)
   @reopened = none
+}
+
+// Records which columns only name or number the rows. Other columns may give other twins, which her
+// answer about the last ones can't speak for.
+pub fn set_aside(columns: [Size]) {
+  if @source?.dataset.set_aside != columns and edit @source is some(source) {
+    source.dataset.set_columns_aside(columns)
+    @answers.links_twins = none
+  }
+
+  answer(it => it.set_aside = columns.list())
 }
 
 pub fn draw_again() { @answers.draw += 1 }

@@ -1,6 +1,6 @@
 // Finding twins in a table whose names are untidy.
 import test_tabs { BrowserTab, css }
-import ./steps { begin, click_all, question }
+import ./steps { answers_shown, begin, click_all, question }
 
 with test_tabs
 
@@ -20,13 +20,24 @@ const photos = """
 
 const five_pairs = "1 2 3 4 5 1 2 3 4 5"
 
-// Says that no column will be new, which leaves the question about twins open if there is one.
-fn reach_twins(text: Str) -> BrowserTab {
+// Says that no column will be new, which leaves the question about row names open.
+fn reach_names(text: Str) -> BrowserTab {
   tab = begin(text)
   click_all(tab, ["To judge new cases", "Continue"])
   if tab.is_visible("No, the same ones") { tab.click("No, the same ones") }
   tab.click("None of these")
   tab
+}
+
+// Goes on with the first ticks, which leaves the question about twins open if there is one.
+fn reach_twins(text: Str) -> BrowserTab {
+  tab = reach_names(text)
+  tab.click("Look for twins")
+  tab
+}
+
+fn ticks(tab: BrowserTab) -> List<Text> {
+  tab.texts(css(".ticks code")).filter(name => tab.is_checked(name))
 }
 
 fn split_with_twins_together(tab: BrowserTab) {
@@ -86,7 +97,7 @@ test "every column is compared if different rows share a name, or the table is n
 
 test "the columns that were set aside are named even if no twins were found" {
   tab = begin("photo,n,width,depth,label\na.jpg,1,4.5,1.5,ill\nb.jpg,2,5.5,2.5,ill")
-  click_all(tab, ["To judge new cases", "Continue", "Split the rows"])
+  click_all(tab, ["To judge new cases", "Continue", "Look for twins", "Split the rows"])
   expect reasons_that(
     tab,
     "No column was found that could link rows. In looking for twins, `photo` and `n` were set aside",
@@ -101,12 +112,73 @@ fn filtered() -> Text {
 }
 
 test "she can set aside an index with gaps, which would hide every twin" {
-  tab = begin(filtered())
-  click_all(tab, ["To judge new cases", "Continue", "None of these"])
+  tab = reach_names(filtered())
   expect question(tab) == "Which columns only name or number the rows?"
   click_all(tab, ["column_1", "Look for twins"])
   expect question(tab) == "10 rows have a twin. Are they copies?"
   split_with_twins_together(tab)
   expect groups(tab) == five_pairs and sides(tab)[..5] == sides(tab)[5..]
   expect reasons_that(tab, "In looking for twins, `column_1` was set aside")
+}
+
+test "every column is shown with a few cells, and if she ticks none, the index is compared" {
+  tab = reach_names(filtered())
+  expect tab.texts(css(".ticks code")) == ["column_1", "width", "depth", "mass", "label"]
+  expect tab.texts(css(".ticks small"))
+    == ["0 · 1 · 3", "4 · 5 · 6", "11 · 12 · 13", "31 · 32 · 33", "ill · well · ill"]
+  expect ticks(tab).is_empty()
+  click_all(tab, ["Look for twins", "Split the rows", "Row assignments"])
+  expect groups(tab) == "1 2 3 4 5 6 7 8 9 10" and answers_shown(tab)[3..] == ["None", "20%"]
+}
+
+test "a column's blank cells aren't among those that are shown" {
+  tab = reach_names("a,b,label\nNA,,ill\n1.5,,well\n1.5,,ill")
+  expect tab.texts(css(".ticks small"))[..2] == ["1.5 · 1.5", "all blank"]
+}
+
+test "the guess is ticked at first, and unticking it leaves no twins" {
+  tab = reach_names(photos)
+  expect ticks(tab) == ["photo"]
+  click_all(tab, ["photo", "Look for twins", "Split the rows"])
+  expect reasons_that(tab, "In looking for twins, every column was compared.")
+  tab.click("Change Row names")
+  expect ticks(tab).is_empty()
+
+  // That raises a question, which the advice has to wait for.
+  click_all(tab, ["photo", "Look for twins"])
+  expect question(tab) == "10 rows have a twin. Are they copies?"
+    and tab.count(css(".verdict")) == 0
+}
+
+test "a name that two rows share isn't ticked at first, but can be" {
+  tab = reach_names(photos.replace("p10.jpg", "p1.jpg"))
+  expect ticks(tab).is_empty()
+  click_all(tab, ["photo", "Look for twins"])
+  expect question(tab) == "10 rows have a twin. Are they copies?"
+}
+
+test "a narrow table has no ticks at first, and hers count however few columns are left" {
+  tab = reach_names("photo,width,label\na.jpg,4,ill\nb.jpg,4,ill\nc.jpg,5,ill")
+  expect ticks(tab).is_empty()
+  click_all(tab, ["photo", "width", "Look for twins"])
+  expect question(tab) == "3 rows have a twin. Are they copies?"
+}
+
+test "she's asked about twins again if she changes the ticks, and only then" {
+  tab = reach_twins("{filtered()}\n13,8,15,35,well")
+  expect question(tab) == "2 rows have a twin. Are they copies?"
+  click_all(tab, ["It’s a coincidence", "Split the rows", "Change Row names", "Look for twins"])
+  expect tab.count(css(".verdict")) == 1
+  click_all(tab, ["Change Row names", "column_1", "Look for twins"])
+  expect question(tab) == "11 rows have a twin. Are they copies?"
+    and tab.count(css(".verdict")) == 0
+}
+
+test "her ticks outlast an edit of the rows" {
+  tab = reach_names(filtered())
+  click_all(tab, ["column_1", "Look for twins", "Keep them together", "Split the rows"])
+  tab.click("Change table")
+  tab.type(css("textarea"), "{filtered()}\n20,4,11,31,ill")
+  click_all(tab, ["Start the interview", "Row assignments"])
+  expect groups(tab) == "{five_pairs} 1"
 }

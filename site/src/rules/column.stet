@@ -110,6 +110,17 @@ pub fn Column.blank_count(self) -> Size {
 // A value as the table first spells it.
 pub fn Column.label(self, value: Value) -> Text { @cells[value.first_row].trim() }
 
+// The first cells that aren't blank.
+pub fn Column.first_cells(self, count: Size) -> List<Text> {
+  var found = List<Text>()
+  for row, code in @codes {
+    if found.size == count { break }
+    if code is not none { found.push(@cells[row].trim()) }
+  }
+
+  found
+}
+
 // The most common values first.
 pub fn Column.commonest(self, count: Size) -> List<Value> {
   var values = @values.sorted_by(value => -Int(value.row_count))

@@ -24,7 +24,7 @@ pub data Score { right: Int, tried: Int }
 pub fn Copycat.of(dataset: Dataset, answers: Answers) -> Copycat? {
   outcome = try answers.outcome_column()
   var shown = positions_where(dataset, (at, _) => {
-    at != outcome and not answers.links_by(at) and not dataset.identifiers.has(at)
+    at != outcome and not answers.links_by(at) and not dataset.only_names_rows(at)
   })
 
   shown.truncate(most_features)

@@ -37,6 +37,16 @@ test "it isn't shown a column of names that has a blank" {
   expect Copycat.of(dataset, Answers { outcome: :column(1) }) is none
 }
 
+test "it isn't shown a column that she ticks, and is shown one that she unticks" {
+  var dataset = Dataset.read("n,a,b,y\n1,1.5,2.5,0.5\n2,3.5,4.5,1.5")
+  answers = Answers { outcome: :column(3) }
+  expect dataset.set_aside == [0] and Copycat.of(dataset, answers)?.width == 2
+  dataset.set_columns_aside([])
+  expect Copycat.of(dataset, answers)?.width == 3
+  dataset.set_columns_aside([0, 1, 2])
+  expect Copycat.of(dataset, answers) is none
+}
+
 expect scaled([1.0, 3.0, none]) == [-0.25, 0.25, missing]
 
 type Thousandths = Int where -9_999_999_999 <= it <= 9_999_999_999

@@ -5,7 +5,8 @@ import ./column { Column, time_of_day_key }
 
 pub const max_rows = 50_000
 
-// With fewer columns than this to compare, rows match by chance too often to be called twins.
+// With fewer columns than this to compare, rows often match by chance, so the guess sets none
+// aside.
 const least_twin_columns = 3
 
 // Spare empty cells only count as padding if this many of the rows have the same number of them.
@@ -36,12 +37,16 @@ pub type Dataset {
   pub readonly is_ragged: List<Bool>,
   // The rows that look like several, which a pair of stray quotes may have made into one.
   pub readonly run_together: List<Size>,
-  // The columns that only name or number the rows.
-  pub readonly identifiers: List<Size>,
+  // The columns that look as if they only name or number the rows.
+  identifiers: List<Size>,
+  // The columns that aren't compared in looking for twins. They're a guess until she has chosen.
+  pub readonly set_aside: List<Size>,
+  // Rows with the same code match in every column.
+  copy_codes: List<Size?>,
   // Rows with the same code match in every column but those that are set aside.
   pub readonly twin_codes: List<Size?>,
 }
-  claim @twin_codes.size == @is_ragged.size
+  claim @copy_codes.size == @is_ragged.size and @twin_codes.size == @is_ragged.size
   claim every column in @columns { column.cells.size == @is_ragged.size }
 
 pub fn Dataset.row_count(self) -> Size { @is_ragged.size }
@@ -50,8 +55,17 @@ pub fn Dataset.names(self) -> List<Text> { @columns.map(column => column.name) }
 
 pub fn Dataset.row(self, row: Size) -> List<Text> { @columns.map(column => column.cells[row]) }
 
-// The columns that weren't compared in looking for twins.
-pub fn Dataset.set_aside(self) -> List<Size> { columns_to_set_aside(@columns, @identifiers) }
+// Looks for twins again, with just these columns set aside.
+pub fn Dataset.set_columns_aside(edit self, columns: [Size]) {
+  if @set_aside == columns { return }
+  @twin_codes = find_twins(@columns, columns, @copy_codes)
+  @set_aside = columns
+}
+
+// A narrow table's identifiers aren't set aside at first, so it's no correction if she leaves them.
+pub fn Dataset.only_names_rows(self, column: Size) -> Bool {
+  @set_aside.has(column) or (@identifiers.has(column) and is_narrow(@columns, @identifiers))
+}
 
 // Whether a column of numbers or dates has one for its name, as if the names had been left off.
 pub fn Dataset.may_lack_header(self) -> Bool {
@@ -79,11 +93,11 @@ pub fn Dataset.read(text: Str) -> Dataset fails Problem {
     columns.push(Column(name, rows.map(row => cell_at(row, at, names.size, separator))))
   }
 
-  // Rows have the same one of these if they match in every column.
   copy_codes = encode(List.filled_by(rows.size, row => twin_key(columns, Size(row))))
   identifiers = find_identifiers(columns, copy_codes)
-  twin_codes = find_twins(columns, columns_to_set_aside(columns, identifiers), copy_codes)
-  Dataset { columns, is_ragged, run_together, identifiers, twin_codes }
+  set_aside: List<Size> = if is_narrow(columns, identifiers) { [] } else { identifiers }
+  twin_codes = find_twins(columns, set_aside, copy_codes)
+  Dataset { columns, is_ragged, run_together, identifiers, set_aside, copy_codes, twin_codes }
 }
 
 fn read_rows(text: Str, separator: csv.Separator) -> List<List<Text>> fails Problem {
@@ -172,8 +186,8 @@ fn find_identifiers(columns: [Column], copy_codes: [Size?]) -> List<Size> {
     .filter(at => columns[at].is_identifier(distinct_rows))
 }
 
-fn columns_to_set_aside(columns: [Column], identifiers: [Size]) -> List<Size> {
-  if columns.size - identifiers.size >= least_twin_columns { identifiers } else { [] }
+fn is_narrow(columns: [Column], identifiers: [Size]) -> Bool {
+  columns.size - identifiers.size < least_twin_columns
 }
 
 fn find_twins(columns: [Column], set_aside: [Size], copy_codes: [Size?]) -> List<Size?> {

@@ -27,6 +27,7 @@ fn answers_for(dataset: Dataset, choices: Choices) -> Answers {
   var answers = Answers {
     purpose: :new_cases,
     blanks: choices.blanks,
+    set_aside: dataset.set_aside,
     links_twins: choices.twins,
     share: choices.share,
   }

@@ -26,6 +26,7 @@ pub type Question =
   | column(Size)
   | other_columns
   | blanks
+  | set_aside
   | twins
   | share
 
@@ -33,7 +34,7 @@ pub fn questions(dataset: Dataset, answers: Answers) -> List<Question> {
   claim if suspects(dataset, answers) returns singly {
     every question: Question {
       result.has(question) == match question {
-        :purpose | :outcome | :share => true
+        :purpose | :outcome | :set_aside | :share => true
         :timing => answers.purpose == :forecast
         :column(at) => singly.has(at)
         :other_columns => leaves_some(singly, dataset, answers)
@@ -49,6 +50,7 @@ pub fn questions(dataset: Dataset, answers: Answers) -> List<Question> {
   for column in suspects(dataset, answers) { asked.push(:column(column)) }
   if not other_columns(dataset, answers).is_empty() { asked.push(:other_columns) }
   if not columns_with_blanks(dataset, answers).is_empty() { asked.push(:blanks) }
+  asked.push(:set_aside)
   if twin_count(dataset) > 0 { asked.push(:twins) }
   asked.push(:share)
   asked
@@ -62,6 +64,7 @@ pub fn is_answered(question: Question, dataset: Dataset, answers: Answers) -> Bo
     :column(column) => answers.novelty.has(column)
     :other_columns => other_columns(dataset, answers).all(column => answers.novelty.has(column))
     :blanks => answers.blanks is not none
+    :set_aside => answers.set_aside == dataset.set_aside
     :twins => answers.links_twins is not none
     :share => answers.share is not none
   }
@@ -96,7 +99,7 @@ spec fn is_complete(dataset: Dataset, answers: Answers) -> Bool {
     and answers.purpose is not none
     and (answers.timing is not none or answers.purpose != :forecast)
     and (answers.outcome == :nothing or answers.outcome_column() is not none)
-    and answers.set_aside == dataset.set_aside()
+    and answers.set_aside == dataset.set_aside
     and (answers.links_twins is not none or not has_repeat(dataset.twin_codes))
     and answers.share is not none
 }
@@ -107,7 +110,7 @@ pub fn first_unanswered(dataset: Dataset, answers: Answers) -> Question? {
   asked = questions(dataset, answers)
 
   // Each thing that's needed has its question among them.
-  prove asked.has(:purpose) and asked.has(:outcome) and asked.has(:share)
+  prove asked.has(:purpose) and asked.has(:outcome) and asked.has(:set_aside) and asked.has(:share)
   prove if answers.purpose == :forecast { asked.has(:timing) }
   prove if has_linking_blanks(dataset, answers) { asked.has(:blanks) }
   prove if has_repeat(dataset.twin_codes) { asked.has(:twins) }

@@ -14,14 +14,14 @@ test "sources and dates get a question each, and other repeating columns share o
   dataset = Dataset.read(visits)
   answers = Answers { outcome: :column(5) }
   expect questions(dataset, answers)
-    == [:purpose, :outcome, :column(1), :column(2), :other_columns, :share]
+    == [:purpose, :outcome, :column(1), :column(2), :other_columns, :set_aside, :share]
   expect other_columns(dataset, answers) == [3, 4]
 }
 
 test "a forecast asks about time, and not whether its dates are new" {
   answers = Answers { purpose: :forecast, timing: daily, outcome: :column(5) }
   expect questions(Dataset.read(visits), answers)
-    == [:purpose, :timing, :outcome, :column(1), :other_columns, :share]
+    == [:purpose, :timing, :outcome, :column(1), :other_columns, :set_aside, :share]
 }
 
 test "blanks are only asked about in a column that links rows" {

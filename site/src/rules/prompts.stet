@@ -31,6 +31,11 @@ pub fn prompt(question: Question, dataset: Dataset, answers: Answers) -> Prompt 
       detail: "They repeat too, perhaps only by chance. Tick one if it names a source of rows, such as a batch, that the model won’t have met.",
     }
     :blanks => blanks_prompt(dataset, answers)
+    :set_aside => Prompt {
+      topic: "Row names",
+      title: "Which columns only name or number the rows?",
+      detail: "A file name or an index makes two copies of a row look different. The ticked columns are set aside in looking for twins. The first ticks are a guess, so check them.",
+    }
     :twins => Prompt {
       topic: "Twins",
       title: "{rows(twin_count(dataset))} have a twin. Are they copies?",
@@ -118,6 +123,10 @@ pub fn summary(question: Question, dataset: Dataset, answers: Answers) -> Text? 
       if new.is_empty() { "Nothing new" } else { "New: {names(dataset, new)}" }
     }
     :blanks => blanks_option(try answers.blanks).label
+    :set_aside => {
+      columns = try answers.set_aside
+      if columns.is_empty() { "None" } else { names(dataset, columns) }
+    }
     :twins => if try answers.links_twins { "Kept together" } else { "A coincidence" }
     :share => "{try answers.share}%"
   }

@@ -85,7 +85,7 @@ fn describe_links(dataset: Dataset, answers: Answers) -> Text {
 }
 
 fn describe_set_aside(dataset: Dataset) -> Text {
-  columns = dataset.set_aside()
+  columns = dataset.set_aside
   match columns.size {
     0 => "every column was compared"
     1 => "{names(dataset, columns)} was set aside, since it only names or numbers the rows"

@@ -96,7 +96,24 @@ test "rows are twins exactly when the rule says so, and a copy is always a twin"
   headers = headers_of(is_shown)
   rows = rows_of(photos, headers)
   codes = Dataset.read(lines_of(rows, headers, ",").join("\n")).twin_codes
-  compared = compared_cells(rows, headers)
+  expect_twins(codes, rows, compared_cells(rows, headers))
+}
+
+test "whichever columns she ticks, just those are set aside" (
+  photos: Photos,
+  is_shown: [Bool; 5],
+  is_ticked: [Bool; 7],
+) {
+  headers = headers_of(is_shown)
+  rows = rows_of(photos, headers)
+  all = List.filled_by(headers.size, at => Size(at))
+  var dataset = Dataset.read(lines_of(rows, headers, ",").join("\n"))
+  dataset.set_columns_aside(all.filter(at => is_ticked[at]))
+  left = all.filter(at => not is_ticked[at])
+  expect_twins(dataset.twin_codes, rows, rows.map(row => left.map(at => copy row[at])))
+}
+
+fn expect_twins(codes: [Size?], rows: [List<Text>], compared: [List<Text>]) {
   for a in 0..rows.size {
     for b in 0..a {
       are_copies = rows[a] == rows[b] and has_content(rows[a])

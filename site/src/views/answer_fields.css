@@ -6,6 +6,9 @@ select, input[type="range"] { width: 100% }
 .values .more { background: none }
 
 .ticks { display: grid; gap: 0.45rem; max-height: 16rem; padding: 3px; overflow: auto }
+.sampled { display: flex; align-items: baseline; gap: 0.5rem; min-width: 0 }
+.sampled code { flex: none; max-width: 60% }
+.sampled small { overflow: hidden; text-overflow: ellipsis; white-space: nowrap }
 
 .share { color: var(--muted-foreground) }
 .share strong { color: var(--foreground); font-family: var(--font-heading); font-size: 1.8rem }

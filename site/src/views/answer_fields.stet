@@ -3,7 +3,7 @@ import ../rules/answers { Blanks, Novelty, Outcome }
 import ../rules/balance { Share }
 import ../rules/column { Column }
 import ../rules/dataset { Dataset }
-import ../rules/interview { Question, likely_outcome, other_columns, time_columns }
+import ../rules/interview { Question, likely_outcome, other_columns, positions_where, time_columns }
 import ../rules/prompts { Option, blanks_option, novelty_option }
 import ../rules/wording
 import ../study
@@ -18,6 +18,7 @@ pub view AnswerFields(question: Question, dataset: Dataset) {
     :column(at) => <NoveltyChoices at={at} column={dataset.columns[at]}/>
     :other_columns => <OtherColumnsForm dataset={dataset}/>
     :blanks => <BlanksChoices/>
+    :set_aside => <SetAsideForm dataset={dataset}/>
     :twins => <TwinsChoices/>
     :share => <ShareForm row_count={dataset.row_count()}/>
   }
@@ -149,6 +150,29 @@ view BlanksChoices() {
       on.choose={study.answer(it => it.blanks = blanks)}
     />
   }
+}
+
+view SetAsideForm(dataset: Dataset) {
+  var is_ticked = List.filled_by(dataset.columns.size, at => dataset.set_aside.has(Size(at)))
+
+  <form on.submit={study.set_aside(positions_where(dataset, (at, _) => @is_ticked[at]))}>
+    <div class="ticks">
+      for at, column in dataset.columns key at {
+        cells = column.first_cells(3).join(" · ")
+
+        <label>
+          <input type="checkbox" aria-label={column.name} checked={edit @is_ticked[at]}/>
+          <span class="sampled">
+            <code>{column.name}</code>
+            <small class="muted">
+              if cells.is_empty() { "all blank" } else { {cells} }
+            </small>
+          </span>
+        </label>
+      }
+    </div>
+    <Submit>"Look for twins"</Submit>
+  </form>
 }
 
 view TwinsChoices() {

@@ -27,7 +27,8 @@ test "the keyboard can find the count behind a percentage" {
 
 test "a column that will be familiar is counted, but not as a leak" {
   tab = begin(sites_table(List.filled(4, (5, 5))))
-  click_all(tab, ["To judge new cases", "Continue", "No, the same ones", "Split the rows"])
+  click_all(tab, ["To judge new cases", "Continue", "No, the same ones", "Look for twins"])
+  tab.click("Split the rows")
   expect tab.texts(css(".leaks td"))
     == ["Test rows that share their site with a training row (as in real use)", "100%", "100%"]
   expect tab.count(css(".tone-leak")) == 0
@@ -50,7 +51,8 @@ test "a copycat is flattered by a random split of near twins" {
   }
 
   tab = begin(text)
-  click_all(tab, ["To judge new cases", "Continue", "Yes, a new one", "Split the rows"])
+  click_all(tab, ["To judge new cases", "Continue", "Yes, a new one", "Look for twins"])
+  tab.click("Split the rows")
   expect tab.texts(css(".copycat dd")) == ["100%", "0%", "0%"]
   expect tab.has_text(css(".copycat small"), "from 12 rows of one test and 20 rows of the other")
 }
@@ -70,7 +72,7 @@ test "twins are kept together or not, as she says, and the check counts them" {
   // Every row has nine twins, so any test that's drawn row by row has twins in training.
   tab = begin("size,label\n" + List.filled_by(50, row => "{row % 5}.5,well").join("\n"))
   click_all(tab, ["To judge new cases", "Continue", "None of these"])
-  click_all(tab, ["Keep them together", "Split the rows"])
+  click_all(tab, ["Look for twins", "Keep them together", "Split the rows"])
   expect tab.texts(css(".leaks td")) == ["Test rows that have a twin in training", "100%", "0%"]
   click_all(tab, ["Change Twins", "It’s a coincidence"])
   expect tab.texts(css(".leaks td"))[1..] == ["100%", "100%"]

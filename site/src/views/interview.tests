@@ -24,6 +24,7 @@ test "the interview asks about each repeating column, and sums up her answers" {
   tab.click("None of these")
   expect question(tab) == "1 row has no site. What should be done?"
   tab.click("Drop them")
+  tab.click("Look for twins")
   tab.type("Test share", "40")
   tab.click("Split the rows")
   expect answers_shown(tab) == [
@@ -32,6 +33,7 @@ test "the interview asks about each repeating column, and sums up her answers" {
     "Not sure, so taken as new",
     "Nothing new",
     "Drop them",
+    "None",
     "40%",
   ]
 }
@@ -89,7 +91,7 @@ test "a ticked column is remembered, and a question that no longer applies goes 
   expect answers_shown(tab)[3] == "New: dose" and question(tab).contains("has no site")
   tab.click("Change site")
   tab.click("No, the same ones")
-  expect question(tab) == "How much should be held back for the test?"
+  expect question(tab) == "Which columns only name or number the rows?"
   tab.click("Change Other columns")
   expect tab.is_checked("dose")
 }

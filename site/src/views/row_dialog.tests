@@ -6,7 +6,8 @@ with test_tabs
 fn split_chain() -> BrowserTab {
   tab = begin("site,device,y\ne,6,0\na,1,0\na,2,1\nb,2,0\nb,3,1")
   click_all(tab, [
-    "To judge new cases", "Continue", "Yes, a new one", "Yes, a new one", "Split the rows",
+    "To judge new cases", "Continue", "Yes, a new one", "Yes, a new one", "Look for twins",
+    "Split the rows",
   ])
   tab
 }

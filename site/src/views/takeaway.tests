@@ -42,7 +42,7 @@ const split_before = """
 fn split_again() -> BrowserTab {
   tab = begin(split_before)
   click_all(tab, ["To judge new cases", "Continue", "Yes, a new one", "None of these"])
-  tab.click("Split the rows")
+  click_all(tab, ["Look for twins", "Split the rows"])
   tab
 }
 
@@ -75,11 +75,19 @@ test "a table with none of the download's names gets no such note" {
 // The proofs start from her answers, so they'd never notice a button that records the wrong one.
 test "each answer about a column, its blanks and twins does what its button says" {
   (answers, groups, dropped) = each(
-    ("Yes, a new one|Drop them|Keep them together", "1 1 2 3 4 4 5", [2, 3].list()),
-    ("Yes, a new one|Treat blank as one value|Keep them together", "1 1 2 2 3 3 4", []),
-    ("Not sure, or a mix|Keep them, unlinked|It’s a coincidence", "1 1 2 3 4 4 5", []),
-    ("No, the same ones|Keep them together", "1 2 3 4 5 5 6", []),
-    ("No, the same ones|It’s a coincidence", "1 2 3 4 5 6 7", []),
+    ("Yes, a new one|Drop them|Look for twins|Keep them together", "1 1 2 3 4 4 5", [2, 3].list()),
+    (
+      "Yes, a new one|Treat blank as one value|Look for twins|Keep them together",
+      "1 1 2 2 3 3 4",
+      [],
+    ),
+    (
+      "Not sure, or a mix|Keep them, unlinked|Look for twins|It’s a coincidence",
+      "1 1 2 3 4 4 5",
+      [],
+    ),
+    ("No, the same ones|Look for twins|Keep them together", "1 2 3 4 5 5 6", []),
+    ("No, the same ones|Look for twins|It’s a coincidence", "1 2 3 4 5 6 7", []),
   )
   tab = begin("site,label\nA,ill\nA,well\n,ill\nNA,well\nB,ill\nB,ill\nC,well")
   click_all(
@@ -98,7 +106,7 @@ test "a patient who has lost her leading zeros is the same patient, and the down
   )
   click_all(tab, ["To judge new cases", "Continue"])
   expect question(tab) == "In real use, will the patient be one that the model has never met?"
-  click_all(tab, ["Yes, a new one", "Split the rows"])
+  click_all(tab, ["Yes, a new one", "Look for twins", "Split the rows"])
   expect downloaded(tab, "split_group") == "1 1 2 2 3 4 5 6"
   expect downloaded(tab, "patient") == "007 7.0 0 000 1.1 1.10 A07 A7"
 }
@@ -114,7 +122,7 @@ test "a forecast goes by the order of day and month, and the gap, that she chose
   tab.type("03/04/2026 means", order)
   tab.type("Gap", "{gap}")
   tab.type("Unit", unit)
-  click_all(tab, ["Continue", "Continue", "Split the rows"])
+  click_all(tab, ["Continue", "Continue", "Look for twins", "Split the rows"])
   expect downloaded(tab, "split") == sides
 
   tab.click("Change Time")

@@ -57,7 +57,8 @@ test "the warning about one group says how many rows are outside it, even under 
 test "a giant group gets a warning, which says what would break it up and leads back there" {
   tab = begin("site,device,y\na,1,0\na,2,1\nb,2,0\nb,3,1\nc,3,0\nc,4,1\nd,4,0\nd,4,1\nd,5,1\ne,6,0")
   click_all(tab, [
-    "To judge new cases", "Continue", "Yes, a new one", "Yes, a new one", "Split the rows",
+    "To judge new cases", "Continue", "Yes, a new one", "Yes, a new one", "Look for twins",
+    "Split the rows",
   ])
   expect tab.has_text(
     css(".giant"),
@@ -83,7 +84,7 @@ fn partly_labeled(labeled: [Text], unlabeled: [Text]) -> BrowserTab {
   }
 
   tab = begin(text)
-  click_all(tab, ["To judge new cases", "Continue", "Yes, a new one"])
+  click_all(tab, ["To judge new cases", "Continue", "Yes, a new one", "Look for twins"])
   tab
 }
 
@@ -131,7 +132,7 @@ test "with fewer than two usable rows, there's no warning about their group" {
 
 test "a gap that's longer than the record leaves no split, until it's shortened" {
   tab = begin("date,y\n2026-01-01,1\n2026-01-02,2\n2026-01-04,3\n2026-01-05,4")
-  click_all(tab, ["To forecast", "Continue", "Continue", "Split the rows"])
+  click_all(tab, ["To forecast", "Continue", "Continue", "Look for twins", "Split the rows"])
   expect verdict(tab)[1].starts_with("No row comes a whole gap after")
   tab.click("Change Time")
   tab.type("Gap", "4")
