@@ -174,7 +174,10 @@ fn links_of(dataset: Dataset, answers: Answers) -> List<Link> {
     if answers.links_by(at) { links.push(link_for(at, column, answers.blanks)) }
   }
 
-  if answers.links_twins == true { links.push(Link { column: none, codes: dataset.twin_codes }) }
+  if answers.links_twins == true {
+    links.push(Link { cause: :twins, codes: dataset.twin_codes })
+  }
+
   links
 }
 
@@ -186,7 +189,7 @@ fn link_for(at: Size, column: Column, blanks: Blanks?) -> Link {
 
   code_for_blanks: Size? = if blanks == :alike { column.values.size } else { none }
   Link {
-    column: at,
+    cause: :column(at),
     codes: column.codes.map(code => if code is none { code_for_blanks } else { code }),
   }
 }

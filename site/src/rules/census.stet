@@ -1,6 +1,6 @@
 // Counts the groups, and notices when one of them swallows nearly everything.
 import ./facts { Facts }
-import ./groups { Link, find_groups }
+import ./groups { Cause, Link, find_groups }
 
 // The share of the usable rows, in percent, at which the largest group gets a warning.
 pub const giant_percent = 80
@@ -50,15 +50,15 @@ pub fn find_giant(facts: Facts) -> Census? {
 }
 
 // What the groups of those same rows would be without one of the links.
-pub data Alternative { column: Size?, census: Census }
+pub data Alternative { cause: Cause, census: Census }
 
 // The links whose removal would break up a giant group, with the most helpful first.
 pub fn ways_out(facts: Facts) -> List<Alternative> {
   is_usable = facts.usability()
   alternatives = facts.links.map(left_out => {
-    others = facts.links.filter(link => link.column != left_out.column)
+    others = facts.links.filter(link => link.cause != left_out.cause)
     groups = find_groups(facts.row_count(), others)
-    Alternative { column: left_out.column, census: count_usable(groups, is_usable) }
+    Alternative { cause: left_out.cause, census: count_usable(groups, is_usable) }
   })
 
   alternatives.filter(it => not it.census.has_giant()).sorted_by(it => it.census.largest)
@@ -70,9 +70,9 @@ expect take_census([0, 1, 1, 3, 1])
 expect take_census([0, 0, 0, 0, 4]).has_giant() and not take_census([0, 0, 0, 3]).has_giant()
 
 test "only a link that holds the giant together is a way out" {
-  sites = Link { column: 0, codes: [1, 1, 1, 2, 2, 2] }
-  devices = Link { column: 1, codes: [1, 2, 3, 3, 4, 5] }
-  twins = Link { column: none, codes: [1, 1, 2, 3, 4, 5] }
+  sites = Link { cause: :column(0), codes: [1, 1, 1, 2, 2, 2] }
+  devices = Link { cause: :column(1), codes: [1, 2, 3, 3, 4, 5] }
+  twins = Link { cause: :twins, codes: [1, 1, 2, 3, 4, 5] }
   found = ways_out(Facts(List.filled(6, none), [devices, sites, twins], none))
-  expect found.map(it => (it.column, it.census.largest)) == [(0, 2), (1, 3)]
+  expect found.map(it => (it.cause, it.census.largest)) == [(:column(0), 2), (:column(1), 3)]
 }

@@ -1,8 +1,8 @@
 // Finds the shortest chain of links from one row to another, to show why they're in one group.
-import ./groups { Link }
+import ./groups { Cause, Link }
 
 // A step to `row` from the row `before`, with which it shares a column or is a twin.
-pub data Hop { key row: Size, before: Size, column: Size? }
+pub data Hop { key row: Size, before: Size, cause: Cause }
 
 // How each row of a group is reached from one of them. The nearest rows come first.
 pub type Trails { start: Size, hops: Map<Size, Hop> }
@@ -15,7 +15,7 @@ pub fn Trails.new(start: Size, links: [Link]) -> Trails {
       code = link.codes[before] else continue
       for row in unvisited[at].swap_remove(code) else [] {
         if row == start or hops.has(row) { continue }
-        hops[row] = Hop { row, before, column: link.column }
+        hops[row] = Hop { row, before, cause: link.cause }
         queue.push(row)
       }
     }

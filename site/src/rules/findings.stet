@@ -122,7 +122,7 @@ pub fn describe_drops(dataset: Dataset, split: Split) -> Text {
 
 // Says what a row in a chain has in common with the one before it.
 pub fn describe_hop(hop: Hop, dataset: Dataset) -> Text {
-  at = hop.column else return "is its twin"
+  :column(at) = hop.cause else return "is its twin"
   column = dataset.columns[at]
   code = column.codes[hop.row] else return "also has no {name(dataset, at)}"
   if column.kind is :dates { return "has its {name(dataset, at)} on the same day" }
@@ -176,7 +176,7 @@ pub fn giant_warning(dataset: Dataset, answers: Answers, split: Split) -> Giant?
 }
 
 pub fn describe_way_out(way: Alternative, dataset: Dataset) -> Text {
-  link = if way.column is some(column) { name(dataset, column) } else { "twins" }
+  link = if way.cause is :column(column) { name(dataset, column) } else { "twins" }
   Census { row_count, group_count, largest, .. } = way.census
   "Without linking by {link}, the usable rows would form {wording.groups(group_count)}, the largest with {percent(largest, row_count)} of them."
 }

@@ -1,13 +1,12 @@
 // Links rows that share a value, and follows those links into groups.
 import ./forest { Forest }
 
+// The answer that a link comes from.
+pub type Cause = column(Size) | twins
+
 // One way in which rows can be related, such as by their patient. Each row has a code, and rows
 // with the same code are linked. A row whose code is none is linked to nothing in this way.
-pub data Link {
-  // The column that the codes are from, or none if they mark twins.
-  column: Size?,
-  codes: List<Size?>,
-}
+pub data Link { cause: Cause, codes: List<Size?> }
 
 pub spec fn shares_code(link: Link, a: Int, b: Int) -> Bool {
   link.codes.get(a) is some(some(code)) and link.codes.get(b) == some(some(code))

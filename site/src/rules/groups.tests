@@ -1,4 +1,4 @@
-fn link(codes: List<Size?>) -> Link { Link { column: 0, codes } }
+fn link(codes: List<Size?>) -> Link { Link { cause: :column(0), codes } }
 
 test "with no links, each row is a group of its own" { expect find_groups(3, []) == [0, 1, 2] }
 

@@ -3,6 +3,7 @@ import ./answers { Answers }
 import ./coding { has_repeat, tally }
 import ./column { Column }
 import ./dataset { Dataset }
+import ./groups { Cause }
 
 // Any more columns than this share one question, so that a wide table isn't a chore.
 const most_asked_singly = 6
@@ -152,9 +153,9 @@ pub fn suspects(dataset: Dataset, answers: Answers) -> List<Size> {
   likely.sorted()
 }
 
-// The question that decides whether a column links rows, or whether twins do if it's none.
-pub fn question_about(column: Size?, dataset: Dataset, answers: Answers) -> Question {
-  at = column else return :twins
+// The question that decides whether there's such a link.
+pub fn question_about(cause: Cause, dataset: Dataset, answers: Answers) -> Question {
+  :column(at) = cause else return :twins
   if suspects(dataset, answers).has(at) { :column(at) } else { :other_columns }
 }
 

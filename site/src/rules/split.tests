@@ -1,7 +1,7 @@
 import ./facts { Forecast }
 
 fn facts_of(codes: List<Size?>, forecast: Forecast? = none) -> Facts {
-  Facts(codes.map(_ => none), [Link { column: 0, codes }], forecast)
+  Facts(codes.map(_ => none), [Link { cause: :column(0), codes }], forecast)
 }
 
 test "a group goes to one side, whole" {
@@ -10,8 +10,8 @@ test "a group goes to one side, whole" {
 }
 
 test "a dropped row still links the rows on either side of it" {
-  patients = Link { column: 0, codes: [1, 1, 2, 3] }
-  devices = Link { column: 1, codes: [7, 8, 8, 9] }
+  patients = Link { cause: :column(0), codes: [1, 1, 2, 3] }
+  devices = Link { cause: :column(1), codes: [7, 8, 8, 9] }
   facts = Facts([none, :no_outcome, none, none], [patients, devices], none)
   split = Split(facts, Proposal { test_groups: Set.of([0]) })
   expect split.fates == [:test, :dropped(:flawed(:no_outcome)), :test, :train]

@@ -11,7 +11,7 @@ type Few = Int where 0 <= it <= 7
 data Row { site: Size, is_ill: Bool = false, time: Int = 0 }
 
 fn advise(rows: [Row], share: Share = 20, gap: Gap? = none) -> (Split, Goal) {
-  link = Link { column: 0, codes: rows.map(row => row.site) }
+  link = Link { cause: :column(0), codes: rows.map(row => row.site) }
   forecast = gap.map(it => Forecast { times: rows.map(row => row.time), gap: it })
   facts = Facts(rows.map(_ => none), [link], forecast)
   outcome = Column("y", rows.map(row => if row.is_ill { "ill" } else { "well" }))

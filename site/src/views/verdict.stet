@@ -47,15 +47,15 @@ view GiantWarning(giant: Giant, dataset: Dataset) {
         "Trace a chain through it"
       </button>
     </p>
-    for way in giant.ways_out key way.column {
-      topic: Text = if way.column is some(at) { dataset.columns[at].name } else { "twins" }
+    for way in giant.ways_out key way.cause {
+      topic: Text = if way.cause is :column(at) { dataset.columns[at].name } else { "twins" }
 
       <p class="way-out">
         <Prose text={describe_way_out(way, dataset)}/>
         " "
         <button
           class="link"
-          on.click={study.reopen(question_about(way.column, dataset, study.answers))}
+          on.click={study.reopen(question_about(way.cause, dataset, study.answers))}
         >
           "Revisit {topic}"
         </button>
