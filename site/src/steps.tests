@@ -17,6 +17,18 @@ pub fn click_all(tab: BrowserTab, targets: [Str]) {
   for target in targets { tab.click(target) }
 }
 
+// Each row's side and group, when the row assignments are showing.
+pub fn sides(tab: BrowserTab) -> List<Text> { tab.texts(css("tbody td:nth-child(2)")) }
+
+pub fn groups(tab: BrowserTab) -> Text { tab.texts(css("tbody td:nth-child(3)")).join(" ") }
+
+// Whether the reasoning has this sentence, both on the page and in the download.
+pub fn reasons_that(tab: BrowserTab, sentence: Str) -> Bool {
+  click_all(tab, ["Reasoning", "Download the reasoning"])
+  tab.has_text(css(".reasoning"), sentence.replace("`", ""))
+    and tab.downloads()[0].text().contains(sentence)
+}
+
 // A table of `site` and `label`, in which each site is given as its numbers of well and ill rows.
 // The `size` is different in every row, so that none are twins.
 pub fn sites_table(counts: [(Int, Int)]) -> Text {

@@ -1,6 +1,6 @@
 // Finding twins in a table whose names are untidy.
 import test_tabs { BrowserTab, css }
-import ./steps { answers_shown, begin, click_all, question }
+import ./steps { answers_shown, begin, click_all, groups, question, reasons_that, sides }
 
 with test_tabs
 
@@ -44,17 +44,6 @@ fn split_with_twins_together(tab: BrowserTab) {
   tab.click("Keep them together")
   tab.type("Test share", "40")
   click_all(tab, ["Split the rows", "Row assignments"])
-}
-
-fn sides(tab: BrowserTab) -> List<Text> { tab.texts(css("tbody td:nth-child(2)")) }
-
-fn groups(tab: BrowserTab) -> Text { tab.texts(css("tbody td:nth-child(3)")).join(" ") }
-
-// Whether the reasoning has this sentence, both on the page and in the download.
-fn reasons_that(tab: BrowserTab, sentence: Str) -> Bool {
-  click_all(tab, ["Reasoning", "Download the reasoning"])
-  tab.has_text(css(".reasoning"), sentence.replace("`", ""))
-    and tab.downloads()[0].text().contains(sentence)
 }
 
 test "a line of empty cells at the end hides no twins, whether the rows are named or numbered" {
