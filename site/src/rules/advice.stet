@@ -8,6 +8,7 @@ import ./facts { Facts, Flaw, Forecast }
 import ./groups { Link, shares_code }
 import ./interview { columns_with_blanks }
 import ./obstacle { none_is_balanced }
+import ./pairs { Pair, is_in_question, is_same_value }
 import ./plan { Goal, propose }
 import ./sides { is_balanced_split }
 import ./split { Fate, Split }
@@ -44,14 +45,29 @@ spec fn match_in(column: Column, a: Int, b: Int, blanks: Blanks?) -> Bool {
   column.codes[a] == column.codes[b] and (column.codes[a] is not none or blanks == :alike)
 }
 
+// Whether one of two rows has in `first` what the other has in `second`.
+spec fn match_across(first: Column, second: Column, a: Int, b: Int, blanks: Blanks?) -> Bool {
+  has_blanks = (first.codes[a] is none and second.codes[b] is none)
+    or (first.codes[b] is none and second.codes[a] is none)
+  is_same_value(first, a, second, b)
+    or is_same_value(first, b, second, a)
+    or (has_blanks and blanks == :alike)
+}
+
 // Whether her answers link two rows directly.
 spec fn are_linked(a: Int, b: Int, dataset: Dataset, answers: Answers) -> Bool {
   share_a_value = any at, column in dataset.columns {
     answers.links_by(at) and match_in(column, a, b, answers.blanks)
   }
 
+  share_across = any pair: Pair {
+    is_in_question(pair, dataset, answers)
+      and answers.name_the_same.get(pair) == true
+      and match_across(dataset.columns[pair.first], dataset.columns[pair.second], a, b, answers.blanks)
+  }
+
   are_twins = dataset.twin_codes[a] is not none and dataset.twin_codes[a] == dataset.twin_codes[b]
-  share_a_value or (are_twins and answers.links_twins == true)
+  share_a_value or share_across or (are_twins and answers.links_twins == true)
 }
 
 // Whether these links join all the rows that her answers do, and no others.

@@ -1,6 +1,7 @@
 // What she has said about how the model will be used. Each answer is none until she gives it.
 import ./balance { Share }
 import ./facts { Gap, Time, max_time }
+import ./pairs { Pair }
 import ./times {
   DayOrder, day, hour, minute, read_number, read_stamp, show_number, show_stamp, unit,
 }
@@ -75,6 +76,8 @@ pub data Answers {
   timing: Timing? = none,
   outcome: Outcome? = none,
   novelty: Map<Size, Novelty> = Map(),
+  // Whether two columns name the same things. It only counts while they're in question.
+  name_the_same: Map<Pair, Bool> = Map(),
   blanks: Blanks? = none,
   // The columns that only name or number the rows.
   set_aside: List<Size>? = none,

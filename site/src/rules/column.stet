@@ -18,11 +18,25 @@ pub type Column {
   pub readonly name: Text,
   pub readonly cells: List<Text>,
   pub readonly kind: Kind,
+  // Each cell's `key_of`.
+  pub readonly spellings: List<Text?>,
+  // The same, but with its day in place of each date, if this is a column of dates.
+  pub readonly keys: List<Text?>,
   // Rows with the same code hold the same value. In a column of dates, that's the same day.
   pub readonly codes: List<Size?>,
   pub readonly values: List<Value>,
 }
-  claim @codes.size == @cells.size
+  claim @codes.size == @cells.size and @keys.size == @cells.size and @spellings.size == @cells.size
+  claim every row, cell in @cells { @spellings[row] == key_of(cell) }
+  claim every row, code in @codes {
+    (code is none) == (@keys[row] is none) and (code is none) == (@spellings[row] is none)
+  }
+  claim every a, code in @codes {
+    every b, other in @codes {
+      (code == other) == (@keys[a] == @keys[b])
+        and if @spellings[a] == @spellings[b] { code == other }
+    }
+  }
   claim every code in @codes {
     if code is some(at) { at < @values.size }
   }
@@ -36,11 +50,12 @@ pub type Column {
 pub fn Column.new(take name: Text, take cells: List<Text>) -> Column {
   claim result.cells == cells
 
-  keys = cells.map(cell => key_of(cell))
-  kind = kind_of(cells, keys)
+  spellings = cells.map(cell => key_of(cell))
+  kind = kind_of(cells, spellings)
   order = if kind is :dates { likely_order(cells) } else { :day_first }
-  codes = encode(if kind is :dates { keys.map(key => day_key(try key, order)) } else { keys })
-  Column { name, kind, values: tally(codes), codes, cells }
+  keys: List<Text?> = if kind is :dates { spellings.map(it => day_key(try it, order)) } else { spellings }
+  codes = encode(keys)
+  Column { name, kind, values: tally(codes), spellings, keys, codes, cells }
 }
 
 // What a cell is compared by, or none if it's blank. Case and stray spaces don't count, and nor

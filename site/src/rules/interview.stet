@@ -4,6 +4,7 @@ import ./coding { has_repeat, tally }
 import ./column { Column }
 import ./dataset { Dataset }
 import ./groups { Cause }
+import ./pairs { Pair, is_in_question }
 
 // Any more columns than this share one question, so that a wide table isn't a chore.
 const most_asked_singly = 6
@@ -95,7 +96,12 @@ spec fn is_complete(dataset: Dataset, answers: Answers) -> Bool {
     if needs_asking(at, dataset, answers) { answers.novelty.has(at) }
   }
 
+  knows_pairs = every pair: Pair {
+    if is_in_question(pair, dataset, answers) { answers.name_the_same.has(pair) }
+  }
+
   knows_columns
+    and knows_pairs
     and (answers.blanks is not none or not has_linking_blanks(dataset, answers))
     and answers.purpose is not none
     and (answers.timing is not none or answers.purpose != :forecast)
