@@ -2,13 +2,14 @@
 import ./answers { Answers, Blanks }
 import ./balance { Share }
 import ./blocker { cannot_be_split }
+import ./coding { encode }
 import ./column { Column }
 import ./dataset { Dataset }
 import ./facts { Facts, Flaw, Forecast }
 import ./groups { Link, shares_code }
 import ./interview { columns_with_blanks }
 import ./obstacle { none_is_balanced }
-import ./pairs { Pair, is_in_question, is_same_value }
+import ./pairs { Pair, has_dates, is_in_question, is_same_value, linking_pairs }
 import ./plan { Goal, propose }
 import ./sides { is_balanced_split }
 import ./split { Fate, Split }
@@ -63,7 +64,13 @@ spec fn are_linked(a: Int, b: Int, dataset: Dataset, answers: Answers) -> Bool {
   share_across = any pair: Pair {
     is_in_question(pair, dataset, answers)
       and answers.name_the_same.get(pair) == true
-      and match_across(dataset.columns[pair.first], dataset.columns[pair.second], a, b, answers.blanks)
+      and match_across(
+        dataset.columns[pair.first],
+        dataset.columns[pair.second],
+        a,
+        b,
+        answers.blanks,
+      )
   }
 
   are_twins = dataset.twin_codes[a] is not none and dataset.twin_codes[a] == dataset.twin_codes[b]
@@ -190,6 +197,14 @@ fn links_of(dataset: Dataset, answers: Answers) -> List<Link> {
     if answers.links_by(at) { links.push(link_for(at, column, answers.blanks)) }
   }
 
+  for pair in linking_pairs(dataset, answers) {
+    (first, second) = (dataset.columns[pair.first], dataset.columns[pair.second])
+    links.push(link_across(pair, first.keys, second.keys, answers.blanks))
+    if has_dates(first, second) {
+      links.push(link_across(pair, first.spellings, second.spellings, answers.blanks))
+    }
+  }
+
   if answers.links_twins == true {
     links.push(Link { cause: :twins, codes: dataset.twin_codes })
   }
@@ -208,6 +223,14 @@ fn link_for(at: Size, column: Column, blanks: Blanks?) -> Link {
     cause: :column(at),
     codes: column.codes.map(code => if code is none { code_for_blanks } else { code }),
   }
+}
+
+// Numbers two columns' keys together, so that a value has the same code in both.
+fn link_across(pair: Pair, first: [Text?], second: [Text?], blanks: Blanks?) -> Link {
+  code_for_blanks: Size? = if blanks == :alike { 0 } else { none }
+  codes: List<Size?> = encode(first + second)
+    .map(code => if code is some(known) { known + 1 } else { code_for_blanks })
+  Link { cause: :pair(pair), codes: codes[..first.size], second_codes: codes[first.size..] }
 }
 
 fn flaws_of(dataset: Dataset, answers: Answers) -> List<Flaw?> {

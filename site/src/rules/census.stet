@@ -49,17 +49,18 @@ pub fn find_giant(facts: Facts) -> Census? {
   if counted.has_giant() { counted } else { none }
 }
 
-// What the groups of those same rows would be without one of the links.
+// What the groups of those same rows would be if she took back one answer.
 pub data Alternative { cause: Cause, census: Census }
 
 // The links whose removal would break up a giant group, with the most helpful first.
 pub fn ways_out(facts: Facts) -> List<Alternative> {
   is_usable = facts.usability()
-  alternatives = facts.links.map(left_out => {
-    others = facts.links.filter(link => link.cause != left_out.cause)
+  var alternatives = List<Alternative>()
+  for cause in Set.of(facts.links.map(link => link.cause)) {
+    others = facts.links.filter(link => not link.cause.rests_on(cause))
     groups = find_groups(facts.row_count(), others)
-    Alternative { cause: left_out.cause, census: count_usable(groups, is_usable) }
-  })
+    alternatives.push(Alternative { cause, census: count_usable(groups, is_usable) })
+  }
 
   alternatives.filter(it => not it.census.has_giant()).sorted_by(it => it.census.largest)
 }

@@ -1,7 +1,7 @@
 // Finds the shortest chain of links from one row to another, to show why they're in one group.
 import ./groups { Cause, Link }
 
-// A step to `row` from the row `before`, with which it shares a column or is a twin.
+// A step to `row` from the row `before`, with which it shares a value or is a twin.
 pub data Hop { key row: Size, before: Size, cause: Cause }
 
 // How each row of a group is reached from one of them. The nearest rows come first.
@@ -12,11 +12,12 @@ pub fn Trails.new(start: Size, links: [Link]) -> Trails {
   var hops = Map<Size, Hop>(), queue: List<Size> = [start], done = 0
   while queue.get(done) is some(before) {
     for at, link in links {
-      code = link.codes[before] else continue
-      for row in unvisited[at].swap_remove(code) else [] {
-        if row == start or hops.has(row) { continue }
-        hops[row] = Hop { row, before, cause: link.cause }
-        queue.push(row)
+      for code in codes_of(before, link) {
+        for row in unvisited[at].swap_remove(code) else [] {
+          if row == start or hops.has(row) { continue }
+          hops[row] = Hop { row, before, cause: link.cause }
+          queue.push(row)
+        }
       }
     }
 
@@ -28,11 +29,15 @@ pub fn Trails.new(start: Size, links: [Link]) -> Trails {
 
 fn rows_by_code(link: Link) -> Map<Size, List<Size>> {
   var rows = Map<Size, List<Size>>()
-  for row, maybe_code in link.codes {
-    if maybe_code is some(code) { rows.get_or_insert(code, []).push(row) }
+  for row in 0..link.codes.size {
+    for code in codes_of(row, link) { rows.get_or_insert(code, []).push(row) }
   }
 
   rows
+}
+
+fn codes_of(row: Size, link: Link) -> List<Size> {
+  [link.codes[row], link.second_codes.get(row) else none].filter_map(code => code)
 }
 
 // How many other rows are in the group.

@@ -28,6 +28,7 @@ pub type Column {
 }
   claim @codes.size == @cells.size and @keys.size == @cells.size and @spellings.size == @cells.size
   claim every row, cell in @cells { @spellings[row] == key_of(cell) }
+  claim @kind is :dates or @keys == @spellings
   claim every row, code in @codes {
     (code is none) == (@keys[row] is none) and (code is none) == (@spellings[row] is none)
   }
@@ -53,7 +54,12 @@ pub fn Column.new(take name: Text, take cells: List<Text>) -> Column {
   spellings = cells.map(cell => key_of(cell))
   kind = kind_of(cells, spellings)
   order = if kind is :dates { likely_order(cells) } else { :day_first }
-  keys: List<Text?> = if kind is :dates { spellings.map(it => day_key(try it, order)) } else { spellings }
+  keys: List<Text?> = if kind is :dates {
+    spellings.map(it => day_key(try it, order))
+  } else {
+    spellings
+  }
+
   codes = encode(keys)
   Column { name, kind, values: tally(codes), spellings, keys, codes, cells }
 }

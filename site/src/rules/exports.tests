@@ -4,6 +4,7 @@ import ./audit { checks, random_fates }
 import ./balance { Share }
 import ./copycat { Copycat }
 import ./interview { is_answered, questions, repeating_columns, time_columns }
+import ./pairs { pairs_in_question }
 import ./prompts { prompt, summary }
 import ./timeline { Timeline }
 
@@ -18,6 +19,7 @@ data Choices {
   is_forecast: Bool,
   gap: u32,
   novelty: [Novelty; 3],
+  name_the_same: Bool,
   blanks: Blanks,
   twins: Bool,
   share: Share,
@@ -41,6 +43,10 @@ fn answers_for(dataset: Dataset, choices: Choices) -> Answers {
   answers.outcome = if answers.is_time_column(2) { :nothing } else { :column(2) }
   for column in repeating_columns(dataset, answers) {
     answers.novelty[column] = choices.novelty[column]
+  }
+
+  for pair in pairs_in_question(dataset, answers) {
+    answers.name_the_same[pair] = choices.name_the_same
   }
 
   answers

@@ -6,11 +6,13 @@ import ./blocker { Blocker, cannot_be_split }
 import ./census { Alternative, Census, find_giant, ways_out }
 import ./chain { Hop }
 import ./dataset { Dataset }
+import ./groups { Cause }
 import ./interview { linking_columns }
 import ./obstacle { Obstacle, none_is_balanced }
+import ./pairs { Pair, is_same_value }
 import ./sides { is_balanced_split }
 import ./split { Reason, Split }
-import ./wording { name, names, percent, quoted, rows }
+import ./wording { name, names, pair_names, percent, quoted, rows }
 
 // A score from fewer groups than this says as much about those groups as about the model.
 const enough_test_groups = 5
@@ -122,11 +124,36 @@ pub fn describe_drops(dataset: Dataset, split: Split) -> Text {
 
 // Says what a row in a chain has in common with the one before it.
 pub fn describe_hop(hop: Hop, dataset: Dataset) -> Text {
-  :column(at) = hop.cause else return "is its twin"
+  match hop.cause {
+    :column(at) => describe_hop_within(at, hop, dataset)
+    :pair(pair) => describe_hop_across(pair, hop, dataset)
+    :twins => "is its twin"
+  }
+}
+
+fn describe_hop_within(at: Size, hop: Hop, dataset: Dataset) -> Text {
   column = dataset.columns[at]
   code = column.codes[hop.row] else return "also has no {name(dataset, at)}"
   if column.kind is :dates { return "has its {name(dataset, at)} on the same day" }
   "has the same {name(dataset, at)}, {quoted(column.label(column.values[code]))}"
+}
+
+// Each column's own link is followed first, so this hop goes from one column to the other.
+fn describe_hop_across(pair: Pair, hop: Hop, dataset: Dataset) -> Text {
+  ways = [(pair.first, pair.second), (pair.second, pair.first)]
+  for (to, from) in ways {
+    (column, other) = (dataset.columns[to], dataset.columns[from])
+    if not is_same_value(column, hop.row, other, hop.before) { continue }
+    source = "row {hop.before + 1}’s {name(dataset, from)}"
+    if column.kind is :dates {
+      return "has its {name(dataset, to)} on the same day as {source}"
+    }
+
+    return "has {source}, {quoted(other.cells[hop.before].trim())}, as its {name(dataset, to)}"
+  }
+
+  (to, from) = if dataset.columns[pair.first].codes[hop.row] is none { ways[0] } else { ways[1] }
+  "has no {name(dataset, to)}, as row {hop.before + 1} has no {name(dataset, from)}"
 }
 
 // The warning that one group swallows nearly everything, and what would break that group up.
@@ -175,10 +202,18 @@ pub fn giant_warning(dataset: Dataset, answers: Answers, split: Split) -> Giant?
   }
 }
 
+pub fn name_cause(cause: Cause, dataset: Dataset) -> Text {
+  match cause {
+    :column(at) => name(dataset, at)
+    :pair(pair) => pair_names(dataset, pair)
+    :twins => "twins"
+  }
+}
+
 pub fn describe_way_out(way: Alternative, dataset: Dataset) -> Text {
-  link = if way.cause is :column(column) { name(dataset, column) } else { "twins" }
+  link = "{if way.cause is :pair(_) { "across" } else { "by" }} {name_cause(way.cause, dataset)}"
   Census { row_count, group_count, largest, .. } = way.census
-  "Without linking by {link}, the usable rows would form {wording.groups(group_count)}, the largest with {percent(largest, row_count)} of them."
+  "Without linking {link}, the usable rows would form {wording.groups(group_count)}, the largest with {percent(largest, row_count)} of them."
 }
 
 // Warnings that don't stop the split from being used.

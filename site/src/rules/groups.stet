@@ -1,15 +1,32 @@
 // Links rows that share a value, and follows those links into groups.
 import ./forest { Forest }
+import ./pairs { Pair }
 
 // The answer that a link comes from.
-pub type Cause = column(Size) | twins
+pub type Cause = column(Size) | pair(Pair) | twins
+
+// Whether a link would go if she took back that answer. A pair needs both its columns to be new.
+pub fn Cause.rests_on(self, other: Cause) -> Bool {
+  if self is :pair(pair) and other is :column(at) { return at == pair.first or at == pair.second }
+  self == other
+}
 
 // One way in which rows can be related, such as by their patient. Each row has a code, and rows
 // with the same code are linked. A row whose code is none is linked to nothing in this way.
-pub data Link { cause: Cause, codes: List<Size?> }
+pub data Link {
+  cause: Cause,
+  codes: List<Size?>,
+  // A pair of columns gives each row a second code, which links it just as the first does.
+  second_codes: List<Size?> = [],
+}
+
+spec fn has_code(link: Link, row: Int, code: Size) -> Bool {
+  link.codes.get(row) == some(some(code)) or link.second_codes.get(row) == some(some(code))
+}
 
 pub spec fn shares_code(link: Link, a: Int, b: Int) -> Bool {
-  link.codes.get(a) is some(some(code)) and link.codes.get(b) == some(some(code))
+  (link.codes.get(a) is some(some(code)) and has_code(link, b, code))
+    or (link.second_codes.get(a) is some(some(second)) and has_code(link, b, second))
 }
 
 // Whether rows that a link joins always have the same label.
@@ -51,16 +68,24 @@ pub fn find_groups(row_count: Size, links: [Link]) -> List<Size> {
       invariant respects_all(forest.firsts, links[..at])
       invariant is_forced(forest.firsts, links)
 
-      // Each row so far has been joined to the first row that has its code.
-      invariant every code, first in first_with { first < row and link.codes[first] == code }
+      // Each row so far has been joined to the first row that has each of its codes.
+      invariant every code, first in first_with { first < row and has_code(link, first, code) }
       invariant every done in 0..row {
         if link.codes[done] is some(code) {
           first_with.get(code) is some(first) and forest.firsts[first] == forest.firsts[done]
         }
       }
 
-      code = maybe_code else continue
-      forest.join(first_with.get_or_insert(code, row), row)
+      invariant every done in 0..row {
+        if link.second_codes.get(done) is some(some(code)) {
+          first_with.get(code) is some(first) and forest.firsts[first] == forest.firsts[done]
+        }
+      }
+
+      if maybe_code is some(code) { forest.join(first_with.get_or_insert(code, row), row) }
+      if link.second_codes.get(row) is some(some(code)) {
+        forest.join(first_with.get_or_insert(code, row), row)
+      }
     }
   }
 

@@ -4,7 +4,7 @@ import ./coding { has_repeat, tally }
 import ./column { Column }
 import ./dataset { Dataset }
 import ./groups { Cause }
-import ./pairs { Pair, is_in_question }
+import ./pairs { Pair, is_in_question, pairs_in_question }
 
 // Any more columns than this share one question, so that a wide table isn't a chore.
 const most_asked_singly = 6
@@ -27,6 +27,7 @@ pub type Question =
   | outcome
   | column(Size)
   | other_columns
+  | pair(Pair)
   | blanks
   | set_aside
   | twins
@@ -40,6 +41,7 @@ pub fn questions(dataset: Dataset, answers: Answers) -> List<Question> {
         :timing => answers.purpose == :forecast
         :column(at) => singly.has(at)
         :other_columns => leaves_some(singly, dataset, answers)
+        :pair(pair) => is_in_question(pair, dataset, answers)
         :blanks => has_linking_blanks(dataset, answers)
         :twins => has_repeat(dataset.twin_codes)
       }
@@ -51,6 +53,7 @@ pub fn questions(dataset: Dataset, answers: Answers) -> List<Question> {
   asked.push(:outcome)
   for column in suspects(dataset, answers) { asked.push(:column(column)) }
   if not other_columns(dataset, answers).is_empty() { asked.push(:other_columns) }
+  for pair in pairs_in_question(dataset, answers) { asked.push(:pair(pair)) }
   if not columns_with_blanks(dataset, answers).is_empty() { asked.push(:blanks) }
   asked.push(:set_aside)
   if twin_count(dataset) > 0 { asked.push(:twins) }
@@ -65,6 +68,7 @@ pub fn is_answered(question: Question, dataset: Dataset, answers: Answers) -> Bo
     :outcome => answers.outcome == :nothing or answers.outcome_column() is not none
     :column(column) => answers.novelty.has(column)
     :other_columns => other_columns(dataset, answers).all(column => answers.novelty.has(column))
+    :pair(pair) => answers.name_the_same.has(pair)
     :blanks => answers.blanks is not none
     :set_aside => answers.set_aside == dataset.set_aside
     :twins => answers.links_twins is not none
@@ -161,8 +165,11 @@ pub fn suspects(dataset: Dataset, answers: Answers) -> List<Size> {
 
 // The question that decides whether there's such a link.
 pub fn question_about(cause: Cause, dataset: Dataset, answers: Answers) -> Question {
-  :column(at) = cause else return :twins
-  if suspects(dataset, answers).has(at) { :column(at) } else { :other_columns }
+  match cause {
+    :column(at) => if suspects(dataset, answers).has(at) { :column(at) } else { :other_columns }
+    :pair(pair) => :pair(pair)
+    :twins => :twins
+  }
 }
 
 // The rest of the repeating columns, which are mostly measurements that match by chance.

@@ -2,6 +2,7 @@
 import ./answers { Answers }
 import ./column { Column }
 import ./dataset { Dataset }
+import ./interview { linking_columns }
 
 // `first` is the one on the left.
 pub data Pair { first: Size, second: Size }
@@ -32,4 +33,55 @@ pub spec fn is_in_question(pair: Pair, dataset: Dataset, answers: Answers) -> Bo
     and answers.links_by(pair.first)
     and answers.links_by(pair.second)
     and share_a_value(dataset.columns[pair.first], dataset.columns[pair.second])
+}
+
+// The first row whose key is among `others`, and the first row that has it there.
+fn first_match(keys: [Text?], others: [Text?]) -> (Size, Size)? {
+  claim if result is some((a, b)) {
+    a < keys.size and b < others.size and keys[a] is not none and keys[a] == others[b]
+  } else {
+    every key in keys { key is none or not others.has(key) }
+  }
+
+  known = Set.of(others)
+  row = try keys.find_where(key => key is not none and known.has(key))
+  (row, try others.find(keys[row]))
+}
+
+// A value that both columns have, as the earlier of two rows spells it.
+pub fn shared_value(column: Column, other: Column) -> Text? {
+  claim (result is not none) == share_a_value(column, other)
+
+  var found = first_match(column.keys, other.keys)
+  if found is none and has_dates(column, other) {
+    found = first_match(column.spellings, other.spellings)
+  }
+
+  (a, b) = try found
+  if a <= b { column.cells[a].trim() } else { other.cells[b].trim() }
+}
+
+// Only then can their keys differ from their spellings.
+pub fn has_dates(column: Column, other: Column) -> Bool {
+  column.kind is :dates or other.kind is :dates
+}
+
+pub fn pairs_in_question(dataset: Dataset, answers: Answers) -> List<Pair> {
+  claim every pair: Pair { result.has(pair) == is_in_question(pair, dataset, answers) }
+
+  columns = linking_columns(dataset, answers)
+  columns.flat_map(first => columns.map(second => Pair { first, second })).filter(pair => {
+    pair.first < pair.second
+      and shared_value(dataset.columns[pair.first], dataset.columns[pair.second]) is not none
+  })
+}
+
+// The pairs that she has said name the same things.
+pub fn linking_pairs(dataset: Dataset, answers: Answers) -> List<Pair> {
+  claim every pair: Pair {
+    result.has(pair)
+      == (is_in_question(pair, dataset, answers) and answers.name_the_same.get(pair) == true)
+  }
+
+  pairs_in_question(dataset, answers).filter(pair => answers.name_the_same.get(pair) == true)
 }

@@ -1,5 +1,7 @@
 import ./advice { advise }
 import ./answers { Blanks, Novelty }
+import ./chain { Trails }
+import ./interview { questions }
 
 type Drug = Int where 0 <= it <= 5
 type Doses = List<[Drug?; 3]> where 2 <= it.size <= 7
@@ -64,4 +66,48 @@ test "the groups are just those that her answers make, within columns and across
 ) {
   split = advise(Dataset.read(table_of(doses)), answers_of(said), 30).split
   expect split.facts.groups == plain_groups(doses, said)
+}
+
+test "she's asked about just the pairs of new columns that share a value" (
+  doses: Doses,
+  said: Said,
+) {
+  asked = questions(Dataset.read(table_of(doses)), answers_of(said))
+  for (first, second) in [(0, 1), (0, 2), (1, 2)] {
+    expect asked.has(:pair(Pair { first: Size(first), second: Size(second) }))
+      == is_bridged(first, second, doses, Said { ..said, yeses: [true; 3] })
+  }
+}
+
+test "a chain leads to just the rows of the group, and a hop across columns is one" (
+  doses: Doses,
+  said: Said,
+) {
+  facts = advise(Dataset.read(table_of(doses)), answers_of(said), 30).split.facts
+  trails = Trails(0, facts.links)
+  for row, group in facts.groups {
+    expect (trails.to(row) is not none) == (group == 0)
+    for hop in trails.to(row) else [] {
+      :pair(pair) = hop.cause else continue
+      (a, b) = (doses[hop.before], doses[hop.row])
+      expect a[pair.first] == b[pair.second] or a[pair.second] == b[pair.first]
+    }
+  }
+}
+
+fn groups_if_same(first: [Str], second: [Str]) -> List<Size> {
+  rows = List.filled_by(first.size, row => "{first[row]},{second[row]}")
+  dataset = Dataset.read("a,b\n{rows.join("\n")}") catch _ { panic("that's a table") }
+  answers = answers_of(Said { novelty: [:new, :new, :familiar], yeses: [true; 3], blanks: :drop })
+  advise(dataset, answers, 30).split.facts.groups
+}
+
+test "identical cells match, even if their columns are read in different ways" {
+  // The first column has its months first, and the second is taken to have its days first.
+  expect groups_if_same(["03/04/2026", "03/25/2026"], ["01/02/2026", "03/04/2026"]) == [0, 0]
+  expect groups_if_same(["20010203", "20010204"], ["12", "020010203"]) == [0, 0]
+}
+
+test "so does one day, in columns that put its month in different places" {
+  expect groups_if_same(["03/04/2026", "03/25/2026"], ["26/03/2026", "04/03/2026"]) == [0, 0]
 }

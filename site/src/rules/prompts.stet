@@ -2,7 +2,8 @@
 import ./answers { Answers, Blanks, Novelty, Timing }
 import ./dataset { Dataset }
 import ./interview { Question, columns_with_blanks, other_columns, twin_count }
-import ./wording { name, names, rows }
+import ./pairs { Pair, shared_value }
+import ./wording { name, names, pair_names, quoted, rows }
 
 // `topic` is a word or two for the list of questions.
 pub data Prompt { topic: Text, title: Text, detail: Text }
@@ -30,6 +31,7 @@ pub fn prompt(question: Question, dataset: Dataset, answers: Answers) -> Prompt 
       title: "Does any of these name something that will be new?",
       detail: "They repeat too, perhaps only by chance. Tick one if it names a source of rows, such as a batch, that the model won’t have met.",
     }
+    :pair(pair) => pair_prompt(dataset, pair)
     :blanks => blanks_prompt(dataset, answers)
     :set_aside => Prompt {
       topic: "Row names",
@@ -56,6 +58,17 @@ fn column_prompt(dataset: Dataset, at: Size) -> Prompt {
   Prompt {
     title: "In real use, will the {topic} be one that the model has never met?",
     detail: "It has {column.values.size.with_noun(noun, "{noun}s")}, and {rows(shared)} share theirs with another row.",
+    topic,
+  }
+}
+
+fn pair_prompt(dataset: Dataset, pair: Pair) -> Prompt {
+  topic = pair_names(dataset, pair)
+  value = shared_value(dataset.columns[pair.first], dataset.columns[pair.second])
+    else panic("a pair is only asked about if it shares a value")
+  Prompt {
+    title: "Do {topic} name the same things?",
+    detail: "Both have {quoted(value)}. A drug is the same drug in either of two columns, but site 3 needn’t be device 3.",
     topic,
   }
 }
@@ -121,6 +134,11 @@ pub fn summary(question: Question, dataset: Dataset, answers: Answers) -> Text? 
       if not columns.all(column => answers.novelty.has(column)) { return none }
       new = columns.filter(column => answers.links_by(column))
       if new.is_empty() { "Nothing new" } else { "New: {names(dataset, new)}" }
+    }
+    :pair(pair) => if try answers.name_the_same.get(pair) {
+      "The same things"
+    } else {
+      "Different things"
     }
     :blanks => blanks_option(try answers.blanks).label
     :set_aside => {

@@ -1,5 +1,6 @@
 // Small pieces of English. In all of the page's sentences, a column's name is between backticks.
 import ./dataset { Dataset }
+import ./pairs { Pair }
 
 pub fn rows(count: Int) -> Text { count.with_noun("row", "rows") }
 
@@ -23,6 +24,10 @@ pub fn name(dataset: Dataset, column: Size) -> Text {
 
 pub fn names(dataset: Dataset, columns: [Size], last_word: Str = "and") -> Text {
   list(columns.map(column => name(dataset, column)), last_word: last_word)
+}
+
+pub fn pair_names(dataset: Dataset, pair: Pair, last_word: Str = "and") -> Text {
+  names(dataset, [pair.first, pair.second], last_word: last_word)
 }
 
 // One of her values, in quotes.

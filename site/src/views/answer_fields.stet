@@ -4,6 +4,7 @@ import ../rules/balance { Share }
 import ../rules/column { Column }
 import ../rules/dataset { Dataset }
 import ../rules/interview { Question, likely_outcome, other_columns, positions_where, time_columns }
+import ../rules/pairs { Pair }
 import ../rules/prompts { Option, blanks_option, novelty_option }
 import ../rules/wording
 import ../study
@@ -17,6 +18,7 @@ pub view AnswerFields(question: Question, dataset: Dataset) {
     :outcome => <OutcomeForm dataset={dataset}/>
     :column(at) => <NoveltyChoices at={at} column={dataset.columns[at]}/>
     :other_columns => <OtherColumnsForm dataset={dataset}/>
+    :pair(pair) => <PairChoices pair={pair}/>
     :blanks => <BlanksChoices/>
     :set_aside => <SetAsideForm dataset={dataset}/>
     :twins => <TwinsChoices/>
@@ -140,6 +142,25 @@ view OtherColumnsForm(dataset: Dataset) {
       if @columns.any(at => @is_new[at]) { "Continue" } else { "None of these" }
     </Submit>
   </form>
+}
+
+view PairChoices(pair: Pair) {
+  <Choice
+    option={Option {
+      label: "Yes, the same things",
+      meaning: "A row with a value in one stays with every row that has it in the other.",
+    }}
+    is_chosen={study.answers.name_the_same.get(pair) == true}
+    on.choose={study.answer(it => it.name_the_same[pair] = true)}
+  />
+  <Choice
+    option={Option {
+      label: "No, different things",
+      meaning: "They only happen to be written the same way.",
+    }}
+    is_chosen={study.answers.name_the_same.get(pair) == false}
+    on.choose={study.answer(it => it.name_the_same[pair] = false)}
+  />
 }
 
 view BlanksChoices() {

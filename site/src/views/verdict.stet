@@ -2,7 +2,9 @@
 import icons { Icon }
 import ../rules/advice { Advice }
 import ../rules/dataset { Dataset }
-import ../rules/findings { Giant, Note, cautions, describe_way_out, giant_warning, verdict_note }
+import ../rules/findings {
+  Giant, Note, cautions, describe_way_out, giant_warning, name_cause, verdict_note,
+}
 import ../rules/interview { question_about }
 import ../study { Source }
 import ./prose { Prose }
@@ -48,8 +50,6 @@ view GiantWarning(giant: Giant, dataset: Dataset) {
       </button>
     </p>
     for way in giant.ways_out key way.cause {
-      topic: Text = if way.cause is :column(at) { dataset.columns[at].name } else { "twins" }
-
       <p class="way-out">
         <Prose text={describe_way_out(way, dataset)}/>
         " "
@@ -57,7 +57,7 @@ view GiantWarning(giant: Giant, dataset: Dataset) {
           class="link"
           on.click={study.reopen(question_about(way.cause, dataset, study.answers))}
         >
-          "Revisit {topic}"
+          "Revisit {name_cause(way.cause, dataset).replace("`", "")}"
         </button>
       </p>
     }
