@@ -1,6 +1,6 @@
 // Two columns that name the same things.
 import test_tabs { BrowserTab, css }
-import ./steps { answers_shown, begin, click_all, groups, question, sides }
+import ./steps { answers_shown, begin, click_all, groups, question, reasons_that, sides }
 
 with test_tabs
 
@@ -94,6 +94,7 @@ test "blanks match across them only if blank is one value" {
 test "a giant's ways out include that answer, and a column takes its links across with it" {
   tab = reach_pair("{letters}\nEd,Ann,")
   split_after(tab, ["Yes, the same things"])
+  expect tab.has_text(css(".giant"), "are chained together within and across sender and receiver.")
   expect tab.texts(css(".way-out")) == [
     "Without linking by sender, the usable rows would form 3 groups, the largest with 33% of them. Revisit sender",
     "Without linking by receiver, the usable rows would form 3 groups, the largest with 33% of them. Revisit receiver",
@@ -115,4 +116,37 @@ test "two columns of dates match by the day" {
   tab.click("Row assignments")
   expect groups(tab) == "1 1 1 2"
   expect chain(tab, 1, 3) == ["Row 1", "Row 3 has its came on the same day as row 1’s left"]
+}
+
+test "the reasoning gives her answer" {
+  linked = "Since `sender` and `receiver` name the same things, a row with a value in one is linked to every row with that value in the other"
+  (answers, said) = each(
+    ("Yes, the same things|Drop them", "{linked}."),
+    ("Yes, the same things|Treat blank as one value", "{linked}, and blank counts as a value."),
+    (
+      "No, different things|Treat blank as one value",
+      "A match across `sender` and `receiver` doesn’t link rows, since they name different things.",
+    ),
+  )
+  tab = reach_pair("{letters}\n,Flo,spam\nGus,,ham")
+  split_after(tab, answers.split('|').list())
+  expect reasons_that(tab, said)
+}
+
+test "a random split's leaks across the columns are counted" {
+  // Each drug is in five rows, and a random test has four, so one of those is always trained on.
+  var text = "drug_a,drug_b,label"
+  for row in 0..20 {
+    (drug, other) = ("D{row / 5}", "E{row}")
+    text.add(if row % 5 < 3 { "\n{drug},{other},ill" } else { "\n{other},{drug},ill" })
+  }
+
+  tab = reach_pair(text)
+  split_after(tab, ["Yes, the same things"])
+  expect tab.texts(css(".leaks td"))[6..]
+    == ["Test rows whose drug_a or drug_b is in a training row, in either column", "100%", "0%"]
+  tab.click("A random split")
+  expect tab.texts(css(".tears h2")) == ["4 of 4 test rows would have a relative in training"]
+  click_all(tab, ["Change drug_a and drug_b", "No, different things"])
+  expect tab.count(css(".leaks td")) == 6
 }

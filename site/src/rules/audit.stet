@@ -2,9 +2,11 @@
 import random
 import ./advice { Advice }
 import ./answers { Answers }
+import ./column { Column }
 import ./dataset { Dataset }
 import ./facts { Forecast }
 import ./interview { linking_columns, suspects, twin_count }
+import ./pairs { Pair, linking_pairs }
 import ./split { Fate }
 
 // What she'd get by shuffling the usable rows and ignoring every link.
@@ -38,6 +40,29 @@ pub fn overlap(fates: [Fate], codes: [Size?]) -> Int {
   count
 }
 
+// How many test rows have a value in one of these columns that some training row has in any of
+// them.
+fn overlap_across(fates: [Fate], columns: [Column]) -> Int {
+  var keys = Set<Text>(), spellings = Set<Text>(), leaked = Set<Size>()
+  for column in columns {
+    for row, fate in fates {
+      if fate is not :train { continue }
+      if column.keys[row] is some(key) { keys.add(key) }
+      if column.spellings[row] is some(spelling) { spellings.add(spelling) }
+    }
+  }
+
+  for column in columns {
+    for row, fate in fates {
+      (:test, some(key), some(spelling)) =
+        (fate, column.keys[row], column.spellings[row]) else continue
+      if keys.has(key) or spellings.has(spelling) { leaked.add(row) }
+    }
+  }
+
+  leaked.size
+}
+
 // How many test rows don't come a whole gap after the last training row.
 pub fn too_early(fates: [Fate], forecast: Forecast) -> Int {
   last_trained = times_of(:train, fates, forecast).max() else return 0
@@ -53,7 +78,7 @@ pub fn times_of(wanted: Fate, fates: [Fate], forecast: Forecast) -> List<Int> {
   times
 }
 
-pub type Subject = time | column(Size) | twins
+pub type Subject = time | column(Size) | pair(Pair) | twins
 
 // A way in which a test row can resemble training. It's only a leak if real use won't be so kind.
 pub data Check { subject: Subject, is_leak: Bool }
@@ -63,6 +88,10 @@ pub fn checks(dataset: Dataset, answers: Answers) -> List<Check> {
   if answers.forecast_timing() is not none { found.push(Check { subject: :time, is_leak: true }) }
   for column in Set.of(linking_columns(dataset, answers) + suspects(dataset, answers)) {
     found.push(Check { subject: :column(column), is_leak: answers.links_by(column) })
+  }
+
+  for pair in linking_pairs(dataset, answers) {
+    found.push(Check { subject: :pair(pair), is_leak: true })
   }
 
   if twin_count(dataset) > 0 {
@@ -77,6 +106,8 @@ pub fn Check.count(self, fates: [Fate], dataset: Dataset, advice: Advice) -> Int
   match @subject {
     :time => too_early(fates, advice.split.facts.forecast else panic("only a forecast checks time"))
     :column(column) => overlap(fates, dataset.columns[column].codes)
+    :pair(pair) =>
+      overlap_across(fates, [dataset.columns[pair.first], dataset.columns[pair.second]])
     :twins => overlap(fates, dataset.twin_codes)
   }
 }
@@ -85,3 +116,12 @@ expect overlap([:train, :test, :test, :test, :train], [1, 1, 1, 2, 3]) == 2
 expect overlap([:train, :test, :dropped(:in_gap), :test], [none, none, 1, 1]) == 0
 expect too_early([:train, :test, :test, :test], Forecast { times: [5, 4, 7, 8], gap: 3 }) == 2
 expect too_early([:train, :test, :test], Forecast { times: [5, 5, 6], gap: 0 }) == 1
+
+test "a test row counts once if either of its values was trained on, in either column" {
+  first = Column("a", ["x", "Y", "p", "x", "q", "", "q"])
+  second = Column("b", ["y", "r", "x", "y", "r", "", "s"])
+  expect overlap_across(
+    [:train, :test, :test, :test, :test, :test, :dropped(:in_gap)],
+    [first, second],
+  ) == 3
+}

@@ -184,9 +184,11 @@ pub fn giant_warning(dataset: Dataset, answers: Answers, split: Split) -> Giant?
 
   counted = try find_giant(split.facts)
   columns = linking_columns(dataset, answers)
+  is_across = split.facts.links.any(link => link.cause is :pair(_))
   cause = match columns.size {
     0 => "are twins"
     1 => "are tied together by their {names(dataset, columns)}"
+    _ if is_across => "are chained together within and across {names(dataset, columns)}"
     else => "are chained together by {names(dataset, columns)}"
   }
 

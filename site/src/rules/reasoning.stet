@@ -7,8 +7,9 @@ import ./dataset { Dataset }
 import ./findings { Note, describe_drops, explain_balance }
 import ./header { describe_renames }
 import ./interview { columns_with_blanks, repeating_columns, twin_count }
+import ./pairs { Pair, pairs_in_question }
 import ./split { Split }
-import ./wording { name, names, percent, rows }
+import ./wording { name, names, pair_names, percent, rows }
 
 const most_named = 8
 
@@ -68,6 +69,10 @@ fn describe_links(dataset: Dataset, answers: Answers) -> Text {
     })
   }
 
+  for pair in pairs_in_question(dataset, answers) {
+    sentences.push(describe_pair(pair, dataset, answers))
+  }
+
   if describe_blanks(dataset, answers) is some(sentence) { sentences.push(sentence) }
   if twin_count(dataset) > 0 {
     fate = if answers.links_twins == true {
@@ -82,6 +87,17 @@ fn describe_links(dataset: Dataset, answers: Answers) -> Text {
   if sentences.is_empty() { sentences.push("No column was found that could link rows.") }
   sentences.push("In looking for twins, {describe_set_aside(dataset)}.")
   sentences.join(" ")
+}
+
+fn describe_pair(pair: Pair, dataset: Dataset, answers: Answers) -> Text {
+  both = pair_names(dataset, pair)
+  if answers.name_the_same.get(pair) != true {
+    return "A match across {both} doesn’t link rows, since they name different things."
+  }
+
+  links_blanks = answers.blanks == :alike
+    and [pair.first, pair.second].all(at => dataset.columns[at].blank_count() > 0)
+  "Since {both} name the same things, a row with a value in one is linked to every row with that value in the other{if links_blanks { ", and blank counts as a value" } else { "" }}."
 }
 
 fn describe_set_aside(dataset: Dataset) -> Text {

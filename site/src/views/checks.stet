@@ -9,7 +9,7 @@ import ../rules/dataset { Dataset }
 import ../rules/findings { explain_balance }
 import ../rules/sides { outcome_sides }
 import ../rules/split { Fate }
-import ../rules/wording { name }
+import ../rules/wording { name, pair_names }
 import ../study
 import ./copycat_scores { CopycatScores }
 import ./meter { Meter, Ratio }
@@ -35,6 +35,7 @@ fn leak_line(found: Check, dataset: Dataset, advice: Advice, shuffled: [Fate]) -
   subject: Text = match found.subject {
     :time => "Test rows that don’t follow all training by the gap"
     :column(column) => "Test rows that share their {name(dataset, column)} with a training row"
+    :pair(pair) => "Test rows whose {pair_names(dataset, pair, last_word: "or")} is in a training row, in either column"
     :twins => "Test rows that have a twin in training"
   }
 
