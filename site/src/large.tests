@@ -65,6 +65,25 @@ test "the longest table has its twins and its giant found, in spite of untidy ro
   expect tab.has_text(css(".giant"), "22,500 rows, or 90% of the usable rows,")
 }
 
+test "the longest table is chained across two columns" {
+  set_time_limit(120s)
+
+  // Each of 25,000 people writes twice to the next, apart from the last 5,000, who write to others.
+  var text = "sender,receiver,label"
+  for row in 0..max_rows {
+    person = row / 2
+    text.add("\nP{person},{if person < 20_000 { "P" } else { "Q" }}{person + 1},{row % 2}")
+  }
+
+  tab = open_file(text)
+  click_all(tab, ["To judge new cases", "Continue", "Yes, a new one", "Yes, a new one"])
+  click_all(tab, ["Yes, the same things", "Look for twins", "Split the rows"])
+  expect tab.texts(css(".verdict h2")) == ["A balanced split is possible"]
+  expect tab.has_text(css(".giant"), "40,002 rows, or 80% of the usable rows,")
+  expect tab.has_text(css(".giant"), "9,998 usable rows are outside that group")
+  expect tab.count(css(".way-out")) == 3
+}
+
 test "a table of a thousand columns takes no more questions than a narrow one" {
   set_time_limit(120s)
   var text = "site,{List.filled_by(1000, at => "gene{at}").join(",")},label"

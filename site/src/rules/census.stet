@@ -55,14 +55,29 @@ pub data Alternative { cause: Cause, census: Census }
 // The links whose removal would break up a giant group, with the most helpful first.
 pub fn ways_out(facts: Facts) -> List<Alternative> {
   is_usable = facts.usability()
+  enough = enough_for_giant(facts, is_usable)
   var alternatives = List<Alternative>()
   for cause in Set.of(facts.links.map(link => link.cause)) {
+    if not facts.links[..enough].any(link => link.cause.rests_on(cause)) { continue }
     others = facts.links.filter(link => not link.cause.rests_on(cause))
     groups = find_groups(facts.row_count(), others)
     alternatives.push(Alternative { cause, census: count_usable(groups, is_usable) })
   }
 
   alternatives.filter(it => not it.census.has_giant()).sorted_by(it => it.census.largest)
+}
+
+// A number of the first links that make a giant by themselves, so that it would outlast any of the
+// rest. Ten columns have 45 pairs, which would be slow to try without one by one.
+fn enough_for_giant(facts: Facts, is_usable: [Bool]) -> Size {
+  var count: Size = 3
+  while count < facts.links.size {
+    groups = find_groups(facts.row_count(), facts.links[..count])
+    if count_usable(groups, is_usable).has_giant() { return count }
+    count *= 2
+  }
+
+  facts.links.size
 }
 
 expect take_census([0, 1, 1, 3, 1])

@@ -1,6 +1,8 @@
 import ./advice { advise }
 import ./answers { Blanks, Novelty }
+import ./census { find_giant, ways_out }
 import ./chain { Trails }
+import ./groups { Cause }
 import ./interview { questions }
 
 type Drug = Int where 0 <= it <= 5
@@ -92,6 +94,33 @@ test "a chain leads to just the rows of the group, and a hop across columns is o
       (a, b) = (doses[hop.before], doses[hop.row])
       expect a[pair.first] == b[pair.second] or a[pair.second] == b[pair.first]
     }
+  }
+}
+
+test "a giant's ways out are just the answers that, taken back, would break it up" (
+  doses: Doses,
+  yeses: [Bool; 3],
+) {
+  said = Said { novelty: [:new; 3], yeses, blanks: :alike }
+  facts = advise(Dataset.read(table_of(doses)), answers_of(said), 30).split.facts
+  if find_giant(facts) is none { return }
+  var changes = List<(Cause, Said)>()
+  for second in 0..3 {
+    var familiar = copy said
+    familiar.novelty[second] = :familiar
+    changes.push((:column(Size(second)), familiar))
+    for first in 0..second {
+      var different = copy said
+      different.yeses[3 - first - second] = false
+      changes.push((:pair(Pair { first: Size(first), second: Size(second) }), different))
+    }
+  }
+
+  found = Map.of(ways_out(facts), way => (way.cause, way.census.largest))
+  for (cause, changed) in changes {
+    groups = plain_groups(doses, changed)
+    largest = groups.map(group => groups.count(it => it == group)).max() else 0
+    expect found.get(cause) == if 5 * largest < 4 * doses.size { some(largest) } else { none }
   }
 }
 
