@@ -1,15 +1,13 @@
 // Goes from a table and her answers to a split, and claims the rules in terms of those two.
-import ./answers { Answers, Blanks }
+import ./answers { Answers }
 import ./balance { Share }
 import ./blocker { cannot_be_split }
-import ./coding { encode }
 import ./column { Column }
 import ./dataset { Dataset }
 import ./facts { Facts, Flaw, Forecast }
-import ./groups { Link, shares_code }
 import ./interview { columns_with_blanks }
+import ./links { are_her_links, are_linked, links_of }
 import ./obstacle { none_is_balanced }
-import ./pairs { Pair, has_dates, is_in_question, is_same_value, linking_pairs }
 import ./plan { Goal, propose }
 import ./sides { is_balanced_split }
 import ./split { Fate, Split }
@@ -41,47 +39,24 @@ spec fn keeps_together(fates: [Fate], codes: [Size?]) -> Bool {
   }
 }
 
-// Whether two rows match in a column. Two blanks only do if she treats blank as one value.
-spec fn match_in(column: Column, a: Int, b: Int, blanks: Blanks?) -> Bool {
-  column.codes[a] == column.codes[b] and (column.codes[a] is not none or blanks == :alike)
-}
-
-// Whether one of two rows has in `first` what the other has in `second`.
-spec fn match_across(first: Column, second: Column, a: Int, b: Int, blanks: Blanks?) -> Bool {
-  has_blanks = (first.codes[a] is none and second.codes[b] is none)
-    or (first.codes[b] is none and second.codes[a] is none)
-  is_same_value(first, a, second, b)
-    or is_same_value(first, b, second, a)
-    or (has_blanks and blanks == :alike)
-}
-
-// Whether her answers link two rows directly.
-spec fn are_linked(a: Int, b: Int, dataset: Dataset, answers: Answers) -> Bool {
-  share_a_value = any at, column in dataset.columns {
-    answers.links_by(at) and match_in(column, a, b, answers.blanks)
+// Whether no test row has a filled cell in `tested` that a training row has in `trained`.
+spec fn is_new_in(tested: Column, trained: Column, fates: [Fate]) -> Bool {
+  every a, fate in fates {
+    every b, other in fates {
+      if fate is :train and other is :test and tested.codes[b] is not none {
+        trained.cells[a] != tested.cells[b]
+      }
+    }
   }
-
-  share_across = any pair: Pair {
-    is_in_question(pair, dataset, answers)
-      and answers.name_the_same.get(pair) == true
-      and match_across(
-        dataset.columns[pair.first],
-        dataset.columns[pair.second],
-        a,
-        b,
-        answers.blanks,
-      )
-  }
-
-  are_twins = dataset.twin_codes[a] is not none and dataset.twin_codes[a] == dataset.twin_codes[b]
-  share_a_value or share_across or (are_twins and answers.links_twins == true)
 }
 
-// Whether these links join all the rows that her answers do, and no others.
-spec fn are_her_links(links: [Link], dataset: Dataset, answers: Answers) -> Bool {
-  every a in 0..dataset.row_count() {
-    every b in 0..dataset.row_count() {
-      (any link in links { shares_code(link, a, b) }) == are_linked(a, b, dataset, answers)
+// Whether that holds both ways round, for each two new columns that she said name the same things.
+spec fn keeps_pairs_new(fates: [Fate], dataset: Dataset, answers: Answers) -> Bool {
+  every pair, is_same in answers.name_the_same {
+    are_new = answers.links_by(pair.first) and answers.links_by(pair.second)
+    if is_same and are_new and pair.first < pair.second < dataset.columns.size {
+      (first, second) = (dataset.columns[pair.first], dataset.columns[pair.second])
+      is_new_in(first, second, fates) and is_new_in(second, first, fates)
     }
   }
 }
@@ -100,8 +75,10 @@ spec fn has_flaw(row: Int, flaw: Flaw, dataset: Dataset, answers: Answers) -> Bo
   match flaw {
     :ragged => dataset.is_ragged[row]
     :no_outcome => answers.outcome is some(:column(at)) and dataset.columns[at].codes[row] is none
-    :blank(at) =>
-      answers.blanks == :drop and answers.links_by(at) and dataset.columns[at].codes[row] is none
+    :blank(at) => answers.blanks == :drop
+      and answers.links_by(at)
+      and dataset.columns.get(at) is some(column)
+      and column.codes[row] is none
   }
 }
 
@@ -115,6 +92,31 @@ spec fn is_flawed(row: Int, dataset: Dataset, answers: Answers) -> Bool {
   }
 
   dataset.is_ragged[row] or lacks_a_cell
+}
+
+// The groups of links that are hers cut none of her links, and are no larger than those force.
+proof fn groups_are_hers(facts: Facts, dataset: Dataset, answers: Answers) {
+  require facts.row_count() == dataset.row_count() and are_her_links(facts.links, dataset, answers)
+  claim cuts_no_link(facts.groups, dataset, answers)
+  claim every labels: List<Size> {
+    if cuts_no_link(labels, dataset, answers) {
+      every row, first in facts.groups { labels[row] == labels[first] }
+    }
+  }
+}
+
+proof fn sides_keep_her_links(split: Split, dataset: Dataset, answers: Answers) {
+  require cuts_no_link(split.facts.groups, dataset, answers)
+  claim every at, column in dataset.columns {
+    if answers.links_by(at) { keeps_together(split.fates, column.codes) }
+  }
+
+  claim keeps_pairs_new(split.fates, dataset, answers)
+  claim every a, fate in split.fates {
+    every b, other in split.fates {
+      if fate is :train and other is :test { not are_linked(a, b, dataset, answers) }
+    }
+  }
 }
 
 pub fn advise(dataset: Dataset, answers: Answers, share: Share) -> Advice {
@@ -136,8 +138,9 @@ pub fn advise(dataset: Dataset, answers: Answers, share: Share) -> Advice {
   }
 
   claim if answers.links_twins == true { keeps_together(result.split.fates, dataset.twin_codes) }
+  claim keeps_pairs_new(result.split.fates, dataset, answers)
 
-  // That goes for every link, so for blanks too if she treats them as one value.
+  // That goes for every link, so across columns too, and for blanks if they're one value.
   claim every a, fate in result.split.fates {
     every b, other in result.split.fates {
       if fate is :train and other is :test { not are_linked(a, b, dataset, answers) }
@@ -180,57 +183,14 @@ pub fn advise(dataset: Dataset, answers: Answers, share: Share) -> Advice {
   goal = Goal { strata: stratify(outcome, facts.usability()), share, draw: answers.draw }
   proposal = propose(facts, goal)
   split = Split(facts, proposal)
+  proof groups_are_hers(split.facts, dataset, answers)
+  proof sides_keep_her_links(split, dataset, answers)
   Advice { verdict: judge(split, goal), split, goal }
 }
 
 // The interview needn't be over, so the groups can be drawn before there's a split.
 pub fn facts_of(dataset: Dataset, answers: Answers) -> Facts {
   Facts(flaws_of(dataset, answers), links_of(dataset, answers), forecast_of(dataset, answers))
-}
-
-fn links_of(dataset: Dataset, answers: Answers) -> List<Link> {
-  claim every link in result { link.codes.size == dataset.row_count() }
-  claim are_her_links(result, dataset, answers)
-
-  var links = List<Link>()
-  for at, column in dataset.columns {
-    if answers.links_by(at) { links.push(link_for(at, column, answers.blanks)) }
-  }
-
-  for pair in linking_pairs(dataset, answers) {
-    (first, second) = (dataset.columns[pair.first], dataset.columns[pair.second])
-    links.push(link_across(pair, first.keys, second.keys, answers.blanks))
-    if has_dates(first, second) {
-      links.push(link_across(pair, first.spellings, second.spellings, answers.blanks))
-    }
-  }
-
-  if answers.links_twins == true {
-    links.push(Link { cause: :twins, codes: dataset.twin_codes })
-  }
-
-  links
-}
-
-fn link_for(at: Size, column: Column, blanks: Blanks?) -> Link {
-  claim result.codes.size == column.codes.size
-  claim every a in 0..column.codes.size {
-    every b in 0..column.codes.size { shares_code(result, a, b) == match_in(column, a, b, blanks) }
-  }
-
-  code_for_blanks: Size? = if blanks == :alike { column.values.size } else { none }
-  Link {
-    cause: :column(at),
-    codes: column.codes.map(code => if code is none { code_for_blanks } else { code }),
-  }
-}
-
-// Numbers two columns' keys together, so that a value has the same code in both.
-fn link_across(pair: Pair, first: [Text?], second: [Text?], blanks: Blanks?) -> Link {
-  code_for_blanks: Size? = if blanks == :alike { 0 } else { none }
-  codes: List<Size?> = encode(first + second)
-    .map(code => if code is some(known) { known + 1 } else { code_for_blanks })
-  Link { cause: :pair(pair), codes: codes[..first.size], second_codes: codes[first.size..] }
 }
 
 fn flaws_of(dataset: Dataset, answers: Answers) -> List<Flaw?> {

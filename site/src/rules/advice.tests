@@ -1,4 +1,4 @@
-import ./answers { Novelty, Timing, gap_of }
+import ./answers { Blanks, Novelty, Timing, gap_of }
 
 fn answering(novelty: [(Size, Novelty)], blanks: Blanks? = none) -> Answers {
   Answers { purpose: :new_cases, novelty: Map.of(novelty, pair => pair), blanks }

@@ -51,14 +51,30 @@ pub fn questions(dataset: Dataset, answers: Answers) -> List<Question> {
   var asked: List<Question> = [:purpose]
   if answers.purpose == :forecast { asked.push(:timing) }
   asked.push(:outcome)
-  for column in suspects(dataset, answers) { asked.push(:column(column)) }
+  asked.append(column_questions(suspects(dataset, answers)))
   if not other_columns(dataset, answers).is_empty() { asked.push(:other_columns) }
-  for pair in pairs_in_question(dataset, answers) { asked.push(:pair(pair)) }
+  asked.append(pair_questions(dataset, answers))
   if not columns_with_blanks(dataset, answers).is_empty() { asked.push(:blanks) }
   asked.push(:set_aside)
   if twin_count(dataset) > 0 { asked.push(:twins) }
   asked.push(:share)
   asked
+}
+
+fn column_questions(columns: [Size]) -> List<Question> {
+  claim every question: Question {
+    result.has(question) == (question is :column(at) and columns.has(at))
+  }
+
+  columns.map(at => :column(at))
+}
+
+fn pair_questions(dataset: Dataset, answers: Answers) -> List<Question> {
+  claim every question: Question {
+    result.has(question) == (question is :pair(pair) and is_in_question(pair, dataset, answers))
+  }
+
+  pairs_in_question(dataset, answers).map(pair => :pair(pair))
 }
 
 pub fn is_answered(question: Question, dataset: Dataset, answers: Answers) -> Bool {
@@ -125,6 +141,10 @@ pub fn first_unanswered(dataset: Dataset, answers: Answers) -> Question? {
   prove if answers.purpose == :forecast { asked.has(:timing) }
   prove if has_linking_blanks(dataset, answers) { asked.has(:blanks) }
   prove if has_repeat(dataset.twin_codes) { asked.has(:twins) }
+  prove every pair: Pair {
+    if is_in_question(pair, dataset, answers) { asked.has(:pair(pair)) }
+  }
+
   prove every at, _ in dataset.columns {
     if needs_asking(at, dataset, answers) { asked.has(:column(at)) or asked.has(:other_columns) }
   }
@@ -189,9 +209,11 @@ pub fn other_columns(dataset: Dataset, answers: Answers) -> List<Size> {
 }
 
 pub fn linking_columns(dataset: Dataset, answers: Answers) -> List<Size> {
-  claim every at in result { answers.links_by(at) }
+  claim every at: Size {
+    result.has(at) == (at < dataset.columns.size and answers.links_by(at))
+  }
 
-  List.filled_by(dataset.columns.size, at => Size(at)).filter(at => answers.links_by(at))
+  positions_where(dataset, (at, _) => answers.links_by(at))
 }
 
 pub fn columns_with_blanks(dataset: Dataset, answers: Answers) -> List<Size> {

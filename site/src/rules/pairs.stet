@@ -70,10 +70,33 @@ pub fn pairs_in_question(dataset: Dataset, answers: Answers) -> List<Pair> {
   claim every pair: Pair { result.has(pair) == is_in_question(pair, dataset, answers) }
 
   columns = linking_columns(dataset, answers)
-  columns.flat_map(first => columns.map(second => Pair { first, second })).filter(pair => {
-    pair.first < pair.second
-      and shared_value(dataset.columns[pair.first], dataset.columns[pair.second]) is not none
-  })
+  var found = List<Pair>()
+  for at, first in columns {
+    invariant every pair: Pair {
+      found.has(pair) == (columns[..at].has(pair.first) and is_in_question(pair, dataset, answers))
+    }
+
+    found.append(pairs_from(first, columns, dataset))
+  }
+
+  found
+}
+
+// Pairs `first` with each later one of `columns` that shares a value with it.
+fn pairs_from(first: Size, columns: [Size], dataset: Dataset) -> List<Pair> {
+  claim every pair: Pair {
+    result.has(pair)
+      == (pair.first == first
+        and columns.has(pair.second)
+        and first < pair.second
+        and share_a_value(dataset.columns[first], dataset.columns[pair.second]))
+  }
+
+  columns
+    .filter(
+      at => first < at and shared_value(dataset.columns[first], dataset.columns[at]) is not none
+    )
+    .map(second => Pair { first, second })
 }
 
 // The pairs that she has said name the same things.
