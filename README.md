@@ -2,7 +2,7 @@
 
 A model can look excellent simply because its test rows are near twins of its training rows. This page interviews you about how your model will be used, and advises a training and test split that keeps related rows on one side.
 
-Paste a table, open a CSV file, or pick one of three made-up studies. The page asks what the model is for, and whether each column that repeats, such as site, device or date, will be new in real use. It also asks which columns only name or number the rows, so that they don't hide twins. The rows gather into groups as you answer. You then get:
+Paste a table, open a CSV file, or pick one of three made-up studies. The page asks what the model is for, and whether each column that repeats, such as site, device or date, will be new in real use. It also asks whether two such columns name the same things, and which columns only name or number the rows, so that they don't hide twins. The rows gather into groups as you answer. You then get:
 
 - a verdict on whether a balanced split is possible, and what's in the way if it isn't
 - a warning if one group swallows nearly everything, with how many usable rows are outside it, the links that cause it, and the chain between any two rows
@@ -16,21 +16,13 @@ It runs wholly in the browser, and sends and stores nothing, so a reload starts 
     stet test           # runs the tests, some of which need Chromium
     stet release        # writes the site to site/dist
 
-## Open questions for the owner
-
-The spec doesn't settle these, and each could hurt someone. The first five can put related rows on both sides with no warning.
-
-3. **Should values match across columns?** Ann writing to Bob can be trained on while Bob writing to Cy is tested, though both columns will be new. The page could ask whether two columns name the same things.
-5. **Should a column in which only blanks repeat be asked about?** It isn't, so rows whose `site` is `NA` go unlinked if every other site has one row. Nor can `NA` be a real value, such as North America.
-6. **Should a forecast give up any number of rows for balance?** It passes over a balanced split that drops many more rows, and may then say that none was found. It could offer both.
-8. **Should the page ask before work is lost?** A reload or an example discards the table and the answers, and adding or renaming a column clears the answers.
-9. **Should the download be safe for spreadsheets?** One would run a cell that starts with `=`. Marking such cells would change them for programs.
-
 ## The rules that it keeps
 
-1. Rows that are linked, directly or through a chain, never land on opposite sides.
+1. Rows that are linked, directly or through a chain, within a column or across two that name the same things, never land on opposite sides.
 2. Every row is assigned once, or listed as dropped with a reason.
 3. In a forecast, every training row precedes every test row by at least the stated gap.
+4. Only your answers link rows, and no advice comes while one is missing.
+5. The download's `split` is always this page's split.
 
 A search proposes the test groups and the cutoff, and isn't trusted. Only `Split`, in site/src/rules/split.stet, gives rows their sides, and it keeps the rules whatever is proposed. Nor does the verdict take the search's word that something is impossible.
 
@@ -38,8 +30,8 @@ A search proposes the test groups and the cutoff, and isn't trusted. Only `Split
 
 These hold for every table as it was read, and every set of answers. They start from the table's rows, values, blanks, twins and times, and from which rows are ragged, since reading those is only tested. They're about the advice that's given, and don't say that working it out never panics.
 
-- There's an open question until you've answered about every column in which a value repeats, apart from the time and the outcome, about which columns only name or number the rows, and about blanks, twins and a forecast's gap wherever they arise. After that there's none.
-- Two rows with the same value in a column that will be new, or may be, are never on opposite sides. Nor are two that are blank there, if you treat blank as one value, or twins, if you keep them together, or any two rows that a chain of links joins, even by way of dropped rows. Identical cells always count as the same value.
+- There's an open question until you've answered about every column in which a value repeats, apart from the time and the outcome, about each two columns that will be new, or may be, and share a value that isn't blank, about which columns only name or number the rows, and about blanks, twins and a forecast's gap wherever they arise. After that there's none.
+- Two rows with the same value in a column that will be new, or may be, are never on opposite sides. Nor are two that have it in two such columns, one in each, if you said that those name the same things. Nor are two that are blank in either of those ways, if you treat blank as one value, or twins, if you keep them together, or any two rows that a chain of links joins, even by way of dropped rows. Identical cells always count as the same value, within a column or across two.
 - Nothing else links rows, and no group is larger than those links force it to be.
 - Every row has exactly one fate. A row that's ragged, has no outcome, or has a blank that you said to drop is always dropped, and so is an undated one in a forecast. Outside a forecast, no other row is.
 - A row is dropped as ragged, blank, undated or inside the gap before the test period only if it is, and as early or late only if it's in the other period from its group's side.
@@ -61,13 +53,15 @@ These hold for every table as it was read, and every set of answers. They start 
 - Which rows are twins, which is compared with a plain model of the rule below on small tables, with the first ticks and with any others, and that a line of empty cells never changes it for the other rows.
 - Which columns get a question of their own, that the advice waits for the last answer, and that the controls record your answers.
 - That outside a forecast the search finds a balanced split, and that with up to 12 groups the page always says whether there is one. Both are compared with a search of every choice on small tables.
+- That the download ends in the page's three columns, and how yours are renamed.
 - That a row which is dropped as early or late is linked to a row that's kept.
 - The reasons and figures under the verdict, the other warnings, the chains, the comparison with a random split, and everything that's drawn or written to a download.
 - That odd tables and random clicks cause no panic.
 
 ## What it decides for you
 
-- **Same values.** Case, a trailing `.0`, spaces at either end, and the number or kind of spaces between words don't make a new value. Nor do leading zeros in a cell of digits alone, with or without that `.0`, so `007` is `7`. But `1.1` and `1.10` differ, as do `7.00` and `7`, and `A07` and `A7`. In a column of dates, the same day is the same value. Whether the day or the month comes first is a guess, which you can only correct for a forecast's times. Values are only matched within a column, so a person who's a `sender` in one row and a `receiver` in another isn't linked.
+- **Same values.** Case, a trailing `.0`, spaces at either end, and the number or kind of spaces between words don't make a new value. Nor do leading zeros in a cell of digits alone, with or without that `.0`, so `007` is `7`. But `1.1` and `1.10` differ, as do `7.00` and `7`, and `A07` and `A7`. In a column of dates, the same day is the same value. Whether the day or the month comes first is a guess, which you can only correct for a forecast's times.
+- **Two columns that name the same things**, such as `sender` and `receiver`, link a row with a value in one to every row with that value in the other. Blanks match across them only if you treat blank as one value. Each pair goes by its own answer, which only counts while both columns will be new, or may be, and share a value that isn't blank. Across two columns of dates, cells match if they're the same day or are written the same, since each column has its own guess at the order of day and month.
 - **Twins** match in every column, apart from those that you tick as only naming or numbering the rows, which are set aside however few are left. Rows that are merely similar, or differ only in their outcome, are linked only by what they share. A row with nothing but a name is the twin only of its own copies, and a row of blanks is no row's twin. The reasoning names the columns that were set aside, or says that every column was compared. If you change the ticks, you're asked about the twins again. An edit of the rows keeps your ticks.
 - **Which columns are ticked at first** is a guess, by one rule. Leave out its blank cells, and count rows that match in every column as one row. Some cells must be left, and they must all differ. Then:
   - A column of words qualifies if more than half of those cells have no space inside.
@@ -81,12 +75,20 @@ These hold for every table as it was read, and every set of answers. They start 
 - **Numbers** may have a decimal point or a decimal comma. One such as `1,200` is read as its column's other cells suggest, or else with a point for decimals. A time column of numbers can only have digits, a minus and a decimal point.
 - **Nearly everything** is 80% or more of the usable rows, when there are at least two. A row is usable unless it's dropped for the wrong number of cells, no outcome, a blank or no readable time, so one that a forecast drops for the gap or for its period still counts. The warning and each way out that it offers count those same rows, and only the groups that have one. Dropped rows still link others together. During the interview, the picture's caption warns by the same rule, going by the answers so far. Its own figures, like those of the groups in the reasoning, are for the whole table.
 - **Time.** The gap runs from the last training row to the first test row, which is strictly later even if the gap is 0. A time with no zone is taken as UTC, one whose offset is past 23:59 can't be read, and times are read to a millionth. A year of two digits is from 1969 to 2068. A group with rows in both periods keeps only those of its own side.
-- **A range** such as `2026-03-05 09:00-10:00` has a day, but no readable time, since its end looks like a zone. A minus only starts a zone after seconds, or if it's at most 12 hours and is written as in `T09:00-05:00` or `09:00 -0500`.
-- **The download** always ends in the page's own `split`, `split_group` and `drop_reason`. A column of yours with exactly such a name gets `old_` in front, as often as it takes to be free, and the page and the reasoning say so. Your cells are left as they are, for a program to read. So a spreadsheet would run a cell that starts with `=`.
-- **Limits.** A table can have 50,000 rows, and a file 30 MB. The picture draws up to 600 rows, the lists show up to 40 columns, and the model that only copies looks at up to 16.
+- **The download** always ends in the page's own `split`, `split_group` and `drop_reason`. A column of yours with exactly such a name gets `old_` in front, as often as it takes to be free, and the page and the reasoning say so. Your cells are left as they are, for a program to read.
+
+## Its limits
+
+- **A column in which nothing repeats** isn't asked about, so it links no rows, even if another column has its values. If each `receiver` appears once, Ann writing to Bob can be trained on while Bob writing to Cy is tested.
+- **Nor is one in which only blanks repeat,** so rows whose `site` is `NA` go unlinked if every other site has one row. `NA` can't be a real value, such as North America.
+- **A forecast** passes over a balanced split that would drop many more rows, and may then say that none was found.
+- **A range** such as `2026-03-05 09:00-10:00` has a day, but no readable time, since its end looks like a zone. A minus only starts a zone after seconds, or if it's at most 12 hours and is written as in `T09:00-05:00` or `09:00 -0500`. So a real zone that's written like a range, as in `2026-03-05 09:00-05:00`, can't be read.
+- **Work can be lost without a question.** A reload or an example discards the table and the answers, and adding or renaming a column clears the answers.
+- **The download isn't made safe for spreadsheets,** which would run a cell that starts with `=`. Marking such cells would change them for programs.
+- **Size.** A table can have 50,000 rows, and a file 30 MB. The picture draws up to 600 rows, the lists show up to 40 columns, and the model that only copies looks at up to 16.
 
 ## The code
 
-site/src/rules has the rules and the wording, with no vars or views. The path through it is `dataset`, `interview`, `advice`, `groups`, `plan`, `split` and `verdict`, which asks `obstacle` and `blocker` what's impossible. site/src/study.stet has the state, and site/src/views the views.
+site/src/rules has the rules and the wording, with no vars or views. The path through it is `dataset`, `interview`, `advice`, `links`, `groups`, `plan`, `split` and `verdict`, which asks `obstacle` and `blocker` what's impossible. site/src/study.stet has the state, and site/src/views the views.
 
 It uses Stet's look, data_table, uploads, icons, dialog, tabs, toasts and tooltips. Of the parts that might have fitted, it leaves out two. code_view's `CodeField` is for editing code, where a plain textarea is enough to paste into. The dots' row numbers are SVG titles and not tooltips, since a dot can't take the focus, and picking one opens a dialog.
