@@ -104,6 +104,17 @@ test "a giant's ways out include that answer, and a column takes its links acros
   expect tab.count(css(".giant")) == 0
 }
 
+test "two long names fit a phone" {
+  tab = reach_pair("{letters}\nEd,Ann,".replace("er,", "er_of_the_first_message_in_a_thread,"))
+  tab.resize(360, 740)
+  for step in ["Yes, the same things", "Look for twins", "Split the rows"] {
+    expect not tab.overflows_horizontally(css("html"))
+    tab.click(step)
+  }
+
+  expect tab.count(css(".way-out")) == 3 and not tab.overflows_horizontally(css("html"))
+}
+
 test "two columns of dates match by the day" {
   tab = reach_pair("""
     came,left,label
