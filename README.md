@@ -7,6 +7,7 @@ Paste a table, open a CSV file, or pick one of three made-up studies. The page a
 - a verdict on whether a balanced split is possible, and what's in the way if it isn't
 - a warning if one group swallows nearly everything, with how many usable rows are outside it, the links that cause it, and the chain between any two rows
 - what a random split would have leaked, and how it would have flattered a model that only copies
+- from 2 to 10 folds to tune with, if you ask for them, as free of leaks as the test
 - each row's assignment and the reasoning, to read or download
 
 It runs wholly in the browser, and sends and stores nothing, so a reload starts over. It's written in Stet, whose pages are experimental. It has only been tried in Chromium.
@@ -23,6 +24,9 @@ It runs wholly in the browser, and sends and stores nothing, so a reload starts 
 3. In a forecast, every training row precedes every test row by at least the stated gap.
 4. Only your answers link rows, and no advice comes while one is missing.
 5. The download's `split` is always this page's split.
+6. In every fold, linked rows are never on opposite sides, and in a forecast every fitted row precedes every validated row by the gap.
+7. No test or dropped row takes part in a fold, and asking for folds never changes the split.
+8. For new cases, every training row is validated exactly once.
 
 A search proposes the test groups and the cutoff, and isn't trusted. Only `Split`, in site/src/rules/split.stet, gives rows their sides, and it keeps the rules whatever is proposed. Nor does the verdict take the search's word that something is impossible.
 
@@ -76,6 +80,20 @@ These hold for every table as it was read, and every set of answers. They start 
 - **Nearly everything** is 80% or more of the usable rows, when there are at least two. A row is usable unless it's dropped for the wrong number of cells, no outcome, a blank or no readable time, so one that a forecast drops for the gap or for its period still counts. The warning and each way out that it offers count those same rows, and only the groups that have one. Dropped rows still link others together. During the interview, the picture's caption warns by the same rule, going by the answers so far. Its own figures, like those of the groups in the reasoning, are for the whole table.
 - **Time.** The gap runs from the last training row to the first test row, which is strictly later even if the gap is 0. A time with no zone is taken as UTC, one whose offset is past 23:59 can't be read, and times are read to a millionth. A year of two digits is from 1969 to 2068. A group with rows in both periods keeps only those of its own side.
 - **The download** always ends in the page's own `split`, `split_group` and `drop_reason`. A column of yours with exactly such a name gets `old_` in front, as often as it takes to be free, and the page and the reasoning say so. Your cells are left as they are, for a program to read.
+
+## Folds
+
+Beside any split you can choose no folds, or N from 2 to 10. It starts at none. The choice survives a change of answers or an edit of the rows, and is cleared along with the answers by an example or a change of columns. The same table, answers and draw always give the same folds, and another draw may give others even if the split stays.
+
+Folds are made of the training rows alone, in the split's own groups. In each fold, each of those rows is `fit`, `validate` or `unused`, and at least one is fitted and one validated.
+
+- **For new cases,** each group is validated in exactly one fold, and fitted in the rest. A fold is balanced by the test's rule, with exactly one in N as the share, counting only the training rows and the outcomes that they have. A number's bands and the pool of rare labels are the split's own. With up to 10 training groups every choice is tried, so all the folds are balanced whenever they can be. With more, a search may miss that. You're warned of each fold that isn't balanced.
+- **As even as the groups allow** means the least squared distance of the folds' shares from one in N, where the share of all rows weighs three times as much as the outcomes' shares do on average. Having every fold balanced comes before that. If that can't be had, no fold is made lopsided to balance the others.
+- **In a forecast,** the folds roll forward. With the n training rows in order of time, numbered from 0, fold k's period starts at the time of row k × n ÷ (N + 1), rounded down. It ends just before the next one starts, and the last runs to the end of training. A fold validates the rows of its period, and fits those that are before its start by at least the gap, and strictly before it if the gap is 0. The rest are unused. These folds aren't judged for balance.
+- **A group with rows of both kinds** goes to one side of that fold, and its rows of the other kind are unused. One in N of such groups, rounded up, is validated, unless that leaves nothing to fit. Those that were validated in the fewest earlier folds go first, and the draw breaks ties.
+- **An outcome that training has,** and that either side of a fold lacks, gets a warning.
+- **If N folds can't be made,** because new cases have fewer than N training groups or a forecast's fold would have an empty side, there are none. The page and the reasoning say why, and offer the largest smaller number that works, if any does. The split can still be downloaded.
+- **The download** gains `fold_1` to `fold_N`, just before the page's three columns. They're empty for a test or dropped row. When it has folds, any column of yours named `fold_1` to `fold_10` gets `old_` as your `split` would, whatever N is.
 
 ## Its limits
 
