@@ -3,6 +3,9 @@
 // The share of the rows that she wants to test on.
 pub type Share = Int where 10 <= it <= 50
 
+// How many folds she wants to tune with.
+pub type FoldCount = Int where 2 <= it <= 10
+
 // How many percentage points the test share may be off by, for all rows and for each outcome.
 pub const size_tolerance = 5
 pub const outcome_tolerance = 10
@@ -26,9 +29,20 @@ pub fn window(total: Int, share: Share, tolerance: Int) -> Window {
     result.has(tested) == is_near_share(tested, total, share, tolerance)
   }
 
+  window_around(total, share, 1, tolerance)
+}
+
+// The same rule for one of `count` folds, whose share needn't be a whole percentage.
+pub fn fold_window(total: Int, count: FoldCount, tolerance: Int) -> Window {
+  window_around(total, 100, count, tolerance)
+}
+
+// The share is `percent` divided by `divisor`.
+fn window_around(total: Int, percent: Int, divisor: Int, tolerance: Int) -> Window {
+  (slack, whole) = (tolerance * divisor, 100 * divisor)
   Window {
-    low: max(1, max(total * (share - tolerance) / 100, total * share / 200)),
-    high: min(total - 1, (total * (share + tolerance)).ceil_div(100)),
+    low: max(1, max(total * (percent - slack) / whole, total * percent / (2 * whole))),
+    high: min(total - 1, (total * (percent + slack)).ceil_div(whole)),
   }
 }
 

@@ -32,3 +32,15 @@ test "whole groups can step over a window" {
 test "a giant among thousands of single rows is decided at once" {
   expect not can_fill([45_000] + List.filled(5_000, Size(1)), 7_500, 12_500)
 }
+
+test "a fold's limits are those of a test with the same share" {
+  (count, share) = each((2, 50), (4, 25), (5, 20), (10, 10))
+  for total in 0..300 {
+    expect [5, 10].all(points => fold_window(total, count, points) == window(total, share, points))
+  }
+}
+
+test "a fold's share isn't rounded to a whole percentage" {
+  expect fold_window(3000, 3, 5) == Window { low: 850, high: 1150 }
+  expect fold_window(8000, 8, 10) == Window { low: 500, high: 1800 }
+}

@@ -3,8 +3,6 @@
 import ./facts { Time }
 import ./split { Split }
 
-pub type FoldCount = Int where 2 <= it <= 10
-
 pub type Role = fit | validate | unused
 
 // The times that a forecast's fold validates. It stops just before `end`, if it has one.
