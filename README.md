@@ -83,7 +83,7 @@ These hold for every table as it was read, and every set of answers. They start 
 
 ## Folds
 
-Beside any split you can choose no folds, or N from 2 to 10. It starts at none. The choice survives a change of answers or an edit of the rows, and is cleared along with the answers by an example or a change of columns. The same table, answers and draw always give the same folds, and another draw may give others even if the split stays.
+Beside any split you can choose no folds, or N from 2 to 10. It starts at none. The choice survives a change of answers or of your table, and only an example or a reload clears it. The same table, answers and draw always give the same folds, and another draw may give others even if the split stays.
 
 Folds are made of the training rows alone, in the split's own groups. In each fold, each of those rows is `fit`, `validate` or `unused`, and at least one is fitted and one validated.
 

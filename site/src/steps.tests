@@ -26,7 +26,7 @@ pub fn groups(tab: BrowserTab) -> Text { tab.texts(css("tbody td:nth-child(3)"))
 pub fn reasons_that(tab: BrowserTab, sentence: Str) -> Bool {
   click_all(tab, ["Reasoning", "Download the reasoning"])
   tab.has_text(css(".reasoning"), sentence.replace("`", ""))
-    and tab.downloads()[0].text().contains(sentence)
+    and tab.downloads().last()?.text().contains(sentence) == true
 }
 
 // A table of `site` and `label`, in which each site is given as its numbers of well and ill rows.

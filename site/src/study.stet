@@ -1,8 +1,10 @@
 // The page's state: the table that she's working on, and how far the interview has got.
 import ./rules/advice { Advice, advise }
 import ./rules/answers { Answers }
+import ./rules/balance { FoldCount }
 import ./rules/dataset { Dataset }
 import ./rules/examples { Example }
+import ./rules/folding { Folding, make_folds }
 import ./rules/interview { Question, carry_over }
 
 // Only an example has a `story`, which says how its model is meant to be used.
@@ -10,6 +12,9 @@ pub data Source { name: Text, text: Text, dataset: Dataset, story: Text? }
 
 pub var source: Source? = none
 pub var answers = Answers {}
+
+// This isn't among the answers, so the split can't depend on it.
+pub var fold_count: FoldCount? = none
 
 // Whether she has gone back to the first screen, to change the table or choose another.
 pub var is_editing = false
@@ -44,6 +49,12 @@ pub live usable_advice: Advice? = if @advice?.verdict is some(:no_split(_)) {
   @advice
 }
 
+pub live folding: Folding = if @usable_advice is some(given) and @fold_count is some(count) {
+  make_folds(given.split, given.goal, count)
+} else {
+  :unasked
+}
+
 // Fails, and changes nothing, if the text isn't a table.
 pub fn open(name: Str, text: Str) {
   var dataset = Dataset.read(text)
@@ -57,6 +68,7 @@ pub fn open_example(example: Example) {
   text = example.text()
   dataset = Dataset.read(text) catch _ { panic("every example is a table") }
   @answers = Answers {}
+  @fold_count = none
   show(Source { name: example.title, text, dataset, story: example.story() })
 }
 
@@ -84,6 +96,8 @@ pub fn set_aside(columns: [Size]) {
 
   answer(it => it.set_aside = columns.list())
 }
+
+pub fn choose_folds(count: FoldCount?) { @fold_count = count }
 
 pub fn draw_again() { @answers.draw += 1 }
 

@@ -3,8 +3,10 @@
 // The share of the rows that she wants to test on.
 pub type Share = Int where 10 <= it <= 50
 
+pub const most_folds = 10
+
 // How many folds she wants to tune with.
-pub type FoldCount = Int where 2 <= it <= 10
+pub type FoldCount = Int where 2 <= it <= most_folds
 
 // How many percentage points the test share may be off by, for all rows and for each outcome.
 pub const size_tolerance = 5

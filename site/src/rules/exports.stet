@@ -4,6 +4,8 @@ import ./advice { Advice }
 import ./answers { Answers }
 import ./dataset { Dataset }
 import ./findings { Note, cautions, explain_reason, giant_warning, verdict_note }
+import ./fold { Fold }
+import ./folding { Folding }
 import ./header { download_header }
 import ./layout { tray_of }
 import ./reasoning { reasoning }
@@ -53,22 +55,34 @@ pub fn assignments(dataset: Dataset, split: Split) -> List<Assignment> {
   found
 }
 
-// Her table with three more columns. It's for a program to read, so no cell is altered.
-pub fn split_csv(dataset: Dataset, split: Split) -> Text {
+// A row's role in each fold, which is empty for a test or dropped row.
+pub fn fold_cells(folds: [Fold], row: Size) -> List<Text> {
+  folds.map(fold => fold.roles[row]?.name else "")
+}
+
+// Her table with a column for each fold, and three more. It's for a program to read, so no cell is
+// altered.
+pub fn split_csv(dataset: Dataset, split: Split, folds: [Fold]) -> Text {
   var writer = csv.Writer.for_programs(',')
-  writer.write_row(download_header(dataset))
+  writer.write_row(download_header(dataset, folds.size))
   for row, it in assignments(dataset, split) {
-    writer.write_row(dataset.row(row) + [it.side, "{it.group}", it.reason])
+    writer.write_row(dataset.row(row) + fold_cells(folds, row) + [it.side, "{it.group}", it.reason])
   }
 
   writer.take_text()
 }
 
-pub fn reasoning_markdown(title: Str, dataset: Dataset, answers: Answers, advice: Advice) -> Text {
+pub fn reasoning_markdown(
+  title: Str,
+  dataset: Dataset,
+  answers: Answers,
+  advice: Advice,
+  folding: Folding,
+) -> Text {
   var notes: List<Note> = [verdict_note(dataset, answers, advice)]
   if giant_warning(dataset, answers, advice.split) is some(giant) { notes.push(giant.note) }
   notes.append(cautions(advice.split))
-  notes.append(reasoning(dataset, answers, advice))
+  notes.append(reasoning(dataset, answers, advice, folding))
   "# Training and test split: {title}\n{notes.map(note => "\n## {note.title}\n\n{note.text}\n").join("")}"
 }
 

@@ -1,8 +1,9 @@
 import ./advice { advise }
 import ./answers { Blanks, GapUnit, Novelty, Timing }
 import ./audit { checks, random_fates }
-import ./balance { Share }
+import ./balance { FoldCount, Share }
 import ./copycat { Copycat }
+import ./folding { make_folds }
 import ./interview { is_answered, questions, repeating_columns, time_columns }
 import ./pairs { pairs_in_question }
 import ./prompts { prompt, summary }
@@ -66,12 +67,12 @@ test "however odd the table, it's explained, no check finds a leak, and the down
 
   advice = advise(dataset, given, choices.share)
   fates = advice.split.fates
-  expect reasoning_markdown("odd", dataset, given, advice).contains("## The groups")
+  expect reasoning_markdown("odd", dataset, given, advice, :unasked).contains("## The groups")
   for check in checks(dataset, given) {
     if check.is_leak { expect check.count(fates, dataset, advice) == 0 }
   }
 
-  read_back = csv.rows(split_csv(dataset, advice.split), ',')
+  read_back = csv.rows(split_csv(dataset, advice.split, []), ',')
   expect read_back.size == more.size + 3
   for row, fate in fates {
     line = read_back[row + 1]
@@ -105,9 +106,33 @@ test "whatever her columns are named, the last three are the page's, and no name
 ) {
   cells = header.map(_ => "x").join(",")
   dataset = Dataset.read("{header.map(spelled).join(",")}\n{cells}\n{cells}")
-  found = csv.rows(split_csv(dataset, advise(dataset, Answers {}, 50).split), ',')[0]
+  found = csv.rows(split_csv(dataset, advise(dataset, Answers {}, 50).split, []), ',')[0]
   ours: List<Text> = ["split", "split_group", "drop_reason"]
   expect found[header.size..] == ours and Set.of(found).size == found.size
+
+  hers = dataset.names()
+  for at, name in hers {
+    tries = List.filled_by(5, olds => "{"old_".repeat(olds + 1)}{name}")
+    expect found[at] == if ours.has(name) { tries.filter(it => not hers.has(it))[0] } else { name }
+  }
+}
+
+type FoldStem = fold | fold_0 | fold_1 | fold_2 | fold_01 | fold_10 | fold_11 | split
+type FoldHeader = List<(FoldStem, Olds)> where 2 <= it.size <= 10
+
+test "with folds, the only columns named for one are the page's, and no name is used twice" (
+  header: FoldHeader,
+  count: FoldCount,
+) {
+  cells = header.map(_ => "x").join(",")
+  names = header.map(((stem, olds)) => "{"old_".repeat(olds)}{stem.name}")
+  dataset = Dataset.read("{names.join(",")}{"\n{cells}".repeat(20)}")
+  advice = advise(dataset, Answers {}, 20)
+  folding = make_folds(advice.split, advice.goal, count)
+  found = csv.rows(split_csv(dataset, advice.split, folding.folds()), ',')[0]
+  ours = List.filled_by(10, at => "fold_{at + 1}") + ["split", "split_group", "drop_reason"]
+  expect found[header.size..] == ours[..count].list() + ours[10..]
+  expect Set.of(found).size == found.size
 
   hers = dataset.names()
   for at, name in hers {

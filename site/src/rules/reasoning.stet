@@ -5,6 +5,8 @@ import ./audit { times_of }
 import ./census { take_census }
 import ./dataset { Dataset }
 import ./findings { Note, describe_drops, explain_balance }
+import ./fold_findings { refusal_note }
+import ./folding { Folding }
 import ./header { describe_renames }
 import ./interview { columns_with_blanks, repeating_columns, twin_count }
 import ./pairs { Pair, pairs_in_question }
@@ -13,7 +15,12 @@ import ./wording { name, names, pair_names, percent, rows }
 
 const most_named = 8
 
-pub fn reasoning(dataset: Dataset, answers: Answers, advice: Advice) -> List<Note> {
+pub fn reasoning(
+  dataset: Dataset,
+  answers: Answers,
+  advice: Advice,
+  folding: Folding,
+) -> List<Note> {
   var notes: List<Note> = [
     Note { title: "What the test stands in for", text: describe_use(dataset, answers) },
     Note { title: "Which rows are linked", text: describe_links(dataset, answers) },
@@ -27,7 +34,11 @@ pub fn reasoning(dataset: Dataset, answers: Answers, advice: Advice) -> List<Not
 
   notes.push(Note { title: "The choice of sides", text: describe_sides(advice) })
   notes.push(Note { title: "What’s left out", text: describe_drops(dataset, advice.split) })
-  if describe_renames(dataset) is some(text) { notes.push(Note { title: "What’s renamed", text }) }
+  if folding is :refused(refusal) { notes.push(refusal_note(refusal, answers)) }
+  if describe_renames(dataset, folding.folds().size) is some(text) {
+    notes.push(Note { title: "What’s renamed", text })
+  }
+
   notes.push(Note { title: "What a split can’t do", text: limits })
   notes
 }

@@ -39,7 +39,7 @@ pub view Details(dataset: Dataset, advice: Advice) {
 
 view Reasoning(dataset: Dataset, advice: Advice) {
   <ol class="reasoning">
-    for note in reasoning(dataset, study.answers, advice) {
+    for note in reasoning(dataset, study.answers, advice, study.folding) {
       <li><h3>{note.title}</h3><p><Prose text={note.text}/></p></li>
     }
   </ol>

@@ -10,13 +10,12 @@ import ./prose { Prose }
 
 pub view Takeaway(source: Source, advice: Advice) {
   fn download_rows() {
-    Files.download(
-      File([split_csv(source.dataset, advice.split)], "{file_stem(source.name)}-split.csv")
-    )
+    text = split_csv(source.dataset, advice.split, study.folding.folds())
+    Files.download(File([text], "{file_stem(source.name)}-split.csv"))
   }
 
   fn download_reasoning() {
-    text = reasoning_markdown(source.name, source.dataset, study.answers, advice)
+    text = reasoning_markdown(source.name, source.dataset, study.answers, advice, study.folding)
     Files.download(File([text], "{file_stem(source.name)}-reasoning.md"))
   }
 
@@ -37,7 +36,7 @@ pub view Takeaway(source: Source, advice: Advice) {
     </button>
     <button class="ghost" on.click={draw_again()}><Icon name={icons.dices}/>"Draw again"</button>
   </div>
-  if describe_renames(source.dataset) is some(text) {
+  if describe_renames(source.dataset, study.folding.folds().size) is some(text) {
     <p class="renames muted" role="note"><Prose text={text}/></p>
   }
 }

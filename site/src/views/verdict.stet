@@ -3,12 +3,14 @@ import icons { Icon }
 import ../rules/advice { Advice }
 import ../rules/dataset { Dataset }
 import ../rules/findings {
-  Giant, Note, cautions, describe_way_out, giant_warning, name_cause, verdict_note,
+  Giant, cautions, describe_way_out, giant_warning, name_cause, verdict_note,
 }
 import ../rules/interview { question_about }
 import ../study { Source }
+import ./fold_choice { FoldChoice }
 import ./prose { Prose }
 import ./takeaway { Takeaway }
+import ./warning { Warning }
 
 pub view Verdict(source: Source, advice: Advice) {
   live note = verdict_note(source.dataset, study.answers, advice)
@@ -26,20 +28,10 @@ pub view Verdict(source: Source, advice: Advice) {
     if @giant is some(found) { <GiantWarning giant={found} dataset={source.dataset}/> }
     if advice.verdict is not :no_split(_) {
       for caution in cautions(advice.split) { <Warning note={caution}/> }
+      <FoldChoice/>
       <Takeaway source={source} advice={advice}/>
     }
   </section>
-}
-
-view Warning(note: Note, children: view(), ...div) {
-  <div class="caution" role="note" ...>
-    <Icon name={icons.triangle_alert}/>
-    <div>
-      <h3>{note.title}</h3>
-      <p><Prose text={note.text}/></p>
-      children()
-    </div>
-  </div>
 }
 
 view GiantWarning(giant: Giant, dataset: Dataset) {

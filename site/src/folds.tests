@@ -1,0 +1,229 @@
+// Folds, from the choice to the download. The numbered cases are the ones that were asked for.
+import csv
+import test_tabs { BrowserTab, css }
+import ./steps { begin, click_all, reasons_that, split_sites, split_stations }
+
+with test_tabs
+
+// Adds `x` and `label` to some rows. The labels alternate, unless the ill rows are given.
+fn table_of(header: Str, rows: [Text], ill_rows: List<Int>? = none) -> Text {
+  var text = "{header},x,label"
+  for at, row in rows {
+    is_ill = ill_rows?.has(at) else (at % 2 == 0)
+    text.add("\n{row},{at + 1}.5,{if is_ill { "ill" } else { "well" }}")
+  }
+
+  text
+}
+
+fn patients(count: Int) -> List<Text> { List.filled_by(2 * count, row => "P{row / 2 + 1}") }
+
+// `answers` are for the questions between the outcome and the twins.
+fn split_new(text: Str, answers: [Str] = ["Yes, a new one"], share: Int = 20) -> BrowserTab {
+  tab = begin(text)
+  click_all(tab, ["To judge new cases", "Continue"])
+  click_all(tab, answers)
+  tab.click("Look for twins")
+  tab.type("Test share", "{share}")
+  tab.click("Split the rows")
+  tab
+}
+
+fn split_forecast(text: Str, gap: Int, answers: [Str] = []) -> BrowserTab {
+  tab = begin(text)
+  tab.click("To forecast")
+  tab.type("Gap", "{gap}")
+  click_all(tab, ["Continue", "Continue"])
+  click_all(tab, answers)
+  click_all(tab, ["Look for twins", "Split the rows"])
+  tab
+}
+
+fn ten_patients() -> BrowserTab { split_new(table_of("patient", patients(10))) }
+
+fn three_linked_patients() -> BrowserTab {
+  rows = List.filled_by(20, row => "P{row / 2 + 1},D{row / 2 + 1}")
+  split_new("{table_of("patient,device", rows)}\nP1,D2,21.5,\nP2,D3,22.5,", answers: [
+    "Yes, a new one", "Yes, a new one",
+  ])
+}
+
+fn six_sites() -> BrowserTab {
+  sizes = [("A", 30), ("B", 30), ("C", 20), ("D", 20), ("E", 20), ("F", 6)]
+  rows = sizes.flat_map(((site, size)) => List<Text>.filled(size, site))
+  split_new(table_of("site", rows), share: 10)
+}
+
+fn few_ill() -> BrowserTab {
+  split_new(table_of("patient", patients(15), ill_rows: [0, 2, 4]))
+}
+
+fn seventeen_days() -> BrowserTab {
+  split_forecast(table_of("day", List.filled_by(17, at => "{at + 1}")), 3)
+}
+
+fn five_stations() -> BrowserTab {
+  rows =
+    List.filled_by(30, at => "{at % 6 + if at < 24 { 1 } else { 7 }},{"ABCDE"[at / 6..at / 6 + 1]}")
+  split_forecast(table_of("day,station", rows), 1, answers: ["Yes, a new one"])
+}
+
+fn choose(tab: BrowserTab, count: Int) { tab.type("Folds to tune with", "{count} folds") }
+
+fn download(tab: BrowserTab) -> List<List<Text>> {
+  tab.click("Download the split")
+  file = tab.downloads().last() else panic("nothing was downloaded")
+  csv.rows(file.text(), ',') catch _ { panic("the download is CSV") }
+}
+
+fn header(tab: BrowserTab) -> Text { download(tab)[0].join(",") }
+
+// For each fold, the values that one column has in the rows with this role.
+fn having(role: Str, tab: BrowserTab, column: Int = 0) -> List<Text> {
+  rows = download(tab)
+  List.filled_by(10, at => rows[0].find("fold_{at + 1}")).filter_map(at => at).map(at => {
+    var values = List<Text>()
+    for row in rows[1..] {
+      if row[at] == role and not values.has(row[column]) { values.push(row[column]) }
+    }
+
+    values.join(" ")
+  })
+}
+
+fn counts(lists: [Text]) -> List<Int> { lists.map(values => Int(values.words().list().size)) }
+
+fn refusal(tab: BrowserTab) -> Text { tab.texts(css(".refusal p")).join(" ") }
+
+test "case 1: eight training patients make up to eight folds, and the split stays as it was" {
+  tab = ten_patients()
+  unfolded = download(tab)
+  expect unfolded[0].join(",") == "patient,x,label,split,split_group,drop_reason"
+
+  choose(tab, 4)
+  expect header(tab) == "patient,x,label,fold_1,fold_2,fold_3,fold_4,split,split_group,drop_reason"
+  expect counts(having("validate", tab)) == [2, 2, 2, 2]
+    and counts(having("fit", tab)) == [6, 6, 6, 6]
+  rows = download(tab)
+  expect rows.filter(row => row[7] == "test").map(row => row[3..7].join("")) == ["", "", "", ""]
+  expect rows.map(row => row[..3].list() + row[7..]) == unfolded
+
+  choose(tab, 8)
+  expect counts(having("validate", tab)) == List.filled(8, 1) and refusal(tab) == ""
+  expect download(tab).map(row => row[..3].list() + row[11..]) == unfolded
+
+  choose(tab, 9)
+  said = "Training has only 8 groups, and each fold needs one of its own to validate. The largest smaller number that works is 8. The split can still be downloaded, with no folds."
+  expect refusal(tab) == "{said} Use 8 folds" and download(tab) == unfolded
+  tab.click("Use 8 folds")
+  expect having("validate", tab).size == 8 and tab.value("Folds to tune with") == "8"
+
+  tab.type("Folds to tune with", "No folds")
+  expect download(tab) == unfolded
+}
+
+test "case 2: patients that dropped rows link are validated together" {
+  tab = three_linked_patients()
+  choose(tab, 2)
+  expect counts(having("validate", tab)) == [4, 4]
+  expect having("validate", tab).any(fold => fold.starts_with("P1 P2 P3 "))
+  expect download(tab)[21..].map(row => row[4..7].join(",")) == [",,dropped", ",,dropped"]
+  choose(tab, 4)
+  expect having("validate", tab).has("P1 P2 P3")
+  choose(tab, 7)
+  expect having("validate", tab).is_empty() and tab.is_visible("Use 6 folds")
+}
+
+test "case 3: the two large sites are validated together, which balances both folds" {
+  tab = six_sites()
+  choose(tab, 2)
+  expect having("validate", tab).sorted() == ["A B", "C D E"]
+}
+
+test "case 4: two ill rows go to a fold each" {
+  tab = few_ill()
+  choose(tab, 2)
+  ill = download(tab).filter(row => row[2] == "ill").map(row => row[3..5].join(","))
+  expect ill.sorted() == [",", "fit,validate", "validate,fit"]
+}
+
+test "case 5: a forecast's folds roll forward, a gap after what they fit" {
+  tab = seventeen_days()
+  choose(tab, 2)
+  expect having("fit", tab) == ["1 2", "1 2 3 4 5 6"]
+  expect having("validate", tab) == ["5 6 7 8", "9 10 11 12"]
+  expect having("unused", tab) == ["3 4 9 10 11 12", "7 8"]
+  choose(tab, 3)
+  expect having("fit", tab) == ["1", "1 2 3 4", "1 2 3 4 5 6 7"]
+  expect having("validate", tab) == ["4 5 6", "7 8 9", "10 11 12"]
+  choose(tab, 4)
+  said = "Fold 1 would have nothing to fit, since its period would start at 3, and no training row comes a whole gap before that. The largest smaller number that works is 3."
+  expect refusal(tab).starts_with(said) and tab.is_visible("Use 3 folds")
+  expect having("fit", tab).is_empty()
+}
+
+test "case 6: no day is parted" {
+  tab = split_forecast(table_of("day", List.filled_by(15, at => "{at / 3 + 1}")), 0)
+  choose(tab, 2)
+  expect having("fit", tab) == ["1", "1 2"] and having("validate", tab) == ["2", "3 4"]
+  expect having("unused", tab) == ["3 4", ""]
+  choose(tab, 4)
+  expect refusal(tab).contains("no training row comes before that")
+    and tab.is_visible("Use 3 folds")
+}
+
+test "case 7: stations take turns to be validated" {
+  tab = five_stations()
+  choose(tab, 2)
+  (fitted, validated) = (having("fit", tab, column: 1), having("validate", tab, column: 1))
+  expect counts(validated) == [2, 2] and fitted == validated.reversed()
+  expect validated.join(" ").words().list().sorted() == ["A", "B", "C", "D"]
+  expect having("fit", tab) == ["1 2", "1 2 3 4"] and having("validate", tab) == ["3 4", "5 6"]
+}
+
+test "case 8: her own fold columns make way, but only when the download has folds" {
+  rows = List.filled_by(20, row => "P{row / 2 + 1},a{row},b{row},c{row}")
+  tab = split_new(table_of("patient,fold,fold_1,fold_7", rows))
+  for choice in ["No folds", "9 folds"] {
+    tab.type("Folds to tune with", choice)
+    expect header(tab) == "patient,fold,fold_1,fold_7,x,label,split,split_group,drop_reason"
+    tab.click("Reasoning")
+    expect not tab.screen().contains("renamed")
+  }
+
+  choose(tab, 2)
+  expect header(tab)
+    == "patient,fold,old_fold_1,old_fold_7,x,label,fold_1,fold_2,split,split_group,drop_reason"
+  said = "To make way for this split’s columns in the download, your `fold_1` is renamed `old_fold_1` and your `fold_7` is renamed `old_fold_7`."
+  expect tab.texts(css(".renames")) == [said.replace("`", "")] and reasons_that(tab, said)
+}
+
+test "where no number works there's no offer, and the reasoning says why there are no folds" {
+  tab = split_stations()
+  choose(tab, 3)
+  said = "Fold 1 would have an empty side, since all the rows that it could fit or validate are in one group. No smaller number works. The split can still be downloaded, with no folds."
+  expect refusal(tab) == said and reasons_that(tab, said)
+}
+
+test "the choice survives a change of answers, which gives the same folds when it's undone" {
+  tab = ten_patients()
+  choose(tab, 3)
+  before = download(tab)
+  click_all(tab, ["Change patient", "No, the same ones"])
+  expect tab.value("Folds to tune with") == "3" and download(tab) != before
+  click_all(tab, ["Change patient", "Yes, a new one"])
+  expect download(tab) == before
+}
+
+test "an example starts with no folds" {
+  tab = ten_patients()
+  choose(tab, 3)
+  click_all(tab, ["Change table", "Bird songs", "To judge new cases", "Continue", "Yes, a new one"])
+  click_all(tab, ["Yes, a new one", "None of these", "Look for twins", "Split the rows"])
+  expect tab.value("Folds to tune with") == ""
+}
+
+test "there are no folds to choose when there's no split" {
+  expect not split_sites([(5, 5)]).is_visible("Folds to tune with")
+  expect split_sites([(5, 5), (1, 1)]).is_visible("Folds to tune with")
+}

@@ -1,0 +1,2 @@
+.fold-choice { display: flex; flex-wrap: wrap; align-items: center; gap: 0.4rem 0.75rem }
+.fold-choice select { width: auto }
