@@ -4,6 +4,7 @@ import widgets/toasts
 import widgets/tooltips
 import ./study
 import ./views/details { Details }
+import ./views/folds { Folds }
 import ./views/interview { Interview }
 import ./views/overview { Overview }
 import ./views/row_dialog { RowDialog }
@@ -31,6 +32,9 @@ view Page() {
 view Findings(source: study.Source) {
   <div class="findings">
     if study.advice is some(advice) { <Verdict source={source} advice={advice}/> }
+    if study.usable_advice is some(advice) and study.folding is :made(folds) {
+      <Folds folds={folds} advice={advice}/>
+    }
     <Overview dataset={source.dataset} advice={study.usable_advice}/>
     if study.usable_advice is some(advice) {
       <Details dataset={source.dataset} advice={advice}/>

@@ -93,6 +93,10 @@ fn having(role: Str, tab: BrowserTab, column: Int = 0) -> List<Text> {
 
 fn counts(lists: [Text]) -> List<Int> { lists.map(values => Int(values.words().list().size)) }
 
+fn figures(tab: BrowserTab, side: Literal) -> List<Text> { tab.texts(css(".folds td .{side}")) }
+
+fn warnings(tab: BrowserTab) -> List<Text> { tab.texts(css(".folds .caution h3")) }
+
 fn refusal(tab: BrowserTab) -> Text { tab.texts(css(".refusal p")).join(" ") }
 
 test "case 1: eight training patients make up to eight folds, and the split stays as it was" {
@@ -107,6 +111,9 @@ test "case 1: eight training patients make up to eight folds, and the split stay
   rows = download(tab)
   expect rows.filter(row => row[7] == "test").map(row => row[3..7].join("")) == ["", "", "", ""]
   expect rows.map(row => row[..3].list() + row[7..]) == unfolded
+  expect figures(tab, "fitted") == List.filled(4, "12 rows in 6 groups")
+  expect figures(tab, "validated") == List.filled(4, "4 rows in 2 groups")
+  expect warnings(tab).is_empty()
 
   choose(tab, 8)
   expect counts(having("validate", tab)) == List.filled(8, 1) and refusal(tab) == ""
@@ -129,7 +136,9 @@ test "case 2: patients that dropped rows link are validated together" {
   expect having("validate", tab).any(fold => fold.starts_with("P1 P2 P3 "))
   expect download(tab)[21..].map(row => row[4..7].join(",")) == [",,dropped", ",,dropped"]
   choose(tab, 4)
-  expect having("validate", tab).has("P1 P2 P3")
+  number = (having("validate", tab).find("P1 P2 P3") else panic("they're together")) + 1
+  said = "Fold {number} validates 6 of the 16 training rows, where 3 to 5 would be balanced."
+  expect tab.has_text(css(".folds .caution"), said) and reasons_that(tab, said)
   choose(tab, 7)
   expect having("validate", tab).is_empty() and tab.is_visible("Use 6 folds")
 }
@@ -137,14 +146,29 @@ test "case 2: patients that dropped rows link are validated together" {
 test "case 3: the two large sites are validated together, which balances both folds" {
   tab = six_sites()
   choose(tab, 2)
-  expect having("validate", tab).sorted() == ["A B", "C D E"]
+  expect having("validate", tab).sorted() == ["A B", "C D E"] and warnings(tab).is_empty()
+
+  // The windows are from 34 to 46 rows, so only the fold of 40 is balanced.
+  choose(tab, 3)
+  sizes = figures(tab, "validated")
+  expect sizes.sorted() == ["30 rows in 1 group", "40 rows in 2 groups", "50 rows in 2 groups"]
+  off = [1, 2, 3].filter(number => not sizes[number - 1].starts_with("40"))
+  expect warnings(tab) == ["Folds {off[0]} and {off[1]} aren’t balanced"]
 }
 
 test "case 4: two ill rows go to a fold each" {
   tab = few_ill()
   choose(tab, 2)
   ill = download(tab).filter(row => row[2] == "ill").map(row => row[3..5].join(","))
-  expect ill.sorted() == [",", "fit,validate", "validate,fit"]
+  expect ill.sorted() == [",", "fit,validate", "validate,fit"] and warnings(tab).is_empty()
+  expect tab.texts(css(".folds .outcomes li")) == ["well ×11", "ill ×1", "well ×11", "ill ×1"]
+
+  choose(tab, 3)
+  number = (having("validate", tab, column: 2).find("well") else panic("one has no ill row")) + 1
+  expect warnings(tab)
+    == ["Fold {number} isn’t balanced", "Fold {number} lacks an outcome that training has"]
+  said = "Fold {number} validates no row with the outcome “ill”."
+  expect tab.texts(css(".folds .caution p"))[1] == said and reasons_that(tab, said)
 }
 
 test "case 5: a forecast's folds roll forward, a gap after what they fit" {
@@ -153,9 +177,20 @@ test "case 5: a forecast's folds roll forward, a gap after what they fit" {
   expect having("fit", tab) == ["1 2", "1 2 3 4 5 6"]
   expect having("validate", tab) == ["5 6 7 8", "9 10 11 12"]
   expect having("unused", tab) == ["3 4 9 10 11 12", "7 8"]
+  expect figures(tab, "fitted")
+    == ["2 rows in 2 groups from 1 to 2", "6 rows in 6 groups from 1 to 6"]
+  expect figures(tab, "unused") == ["6 rows", "2 rows"] and warnings(tab).is_empty()
+  expect reasons_that(tab, "and fits the rows that come at least 3 steps before its start.")
+  expect reasons_that(
+    tab,
+    "Fold 2 fits 6 rows in 6 groups (from 1 to 6), and validates 4 rows in 4 groups (from 9 to 12): 2 “ill” and 2 “well”.",
+  )
+
   choose(tab, 3)
   expect having("fit", tab) == ["1", "1 2 3 4", "1 2 3 4 5 6 7"]
   expect having("validate", tab) == ["4 5 6", "7 8 9", "10 11 12"]
+  expect tab.texts(css(".folds .caution p")) == ["Fold 1 fits no row with the outcome “well”."]
+
   choose(tab, 4)
   said = "Fold 1 would have nothing to fit, since its period would start at 3, and no training row comes a whole gap before that. The largest smaller number that works is 3."
   expect refusal(tab).starts_with(said) and tab.is_visible("Use 3 folds")
@@ -179,6 +214,8 @@ test "case 7: stations take turns to be validated" {
   expect counts(validated) == [2, 2] and fitted == validated.reversed()
   expect validated.join(" ").words().list().sorted() == ["A", "B", "C", "D"]
   expect having("fit", tab) == ["1 2", "1 2 3 4"] and having("validate", tab) == ["3 4", "5 6"]
+  expect figures(tab, "validated")
+    == ["4 rows in 2 groups from 3 to 4", "4 rows in 2 groups from 5 to 6"]
 }
 
 test "case 8: her own fold columns make way, but only when the download has folds" {
@@ -203,6 +240,22 @@ test "where no number works there's no offer, and the reasoning says why there a
   choose(tab, 3)
   said = "Fold 1 would have an empty side, since all the rows that it could fit or validate are in one group. No smaller number works. The split can still be downloaded, with no folds."
   expect refusal(tab) == said and reasons_that(tab, said)
+}
+
+test "an outcome that only the test has is no fault of a fold's, but one with a single row is" {
+  (ill_rows, titles) = each(
+    ([0, 1].list(), List<Text>()),
+    ([0, 2], ["Folds 1 and 2 aren’t balanced", "Folds 1 and 2 lack an outcome that training has"]),
+  )
+
+  // Only the first site is small enough to be tested.
+  rows: List<Text> =
+    List.filled_by(20, at => if at < 2 { "A" } else if at < 11 { "B" } else { "C" })
+  tab = split_new(table_of("site", rows, ill_rows: ill_rows), share: 10)
+  choose(tab, 2)
+  expect having("validate", tab).sorted() == ["B", "C"] and warnings(tab) == titles
+  expect tab.screen().contains("can’t have the only training row with the outcome “ill” on both")
+    == not titles.is_empty()
 }
 
 test "the choice survives a change of answers, which gives the same folds when it's undone" {

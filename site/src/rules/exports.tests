@@ -24,6 +24,7 @@ data Choices {
   blanks: Blanks,
   twins: Bool,
   share: Share,
+  folds: FoldCount,
 }
 
 fn answers_for(dataset: Dataset, choices: Choices) -> Answers {
@@ -81,6 +82,9 @@ test "however odd the table, it's explained, no check finds a leak, and the down
   }
 
   if advice.verdict is :no_split(_) { return }
+  folding = make_folds(advice.split, advice.goal, choices.folds)
+  heading = if folding is :made(_) { "The folds" } else { "{choices.folds} folds can’t be made" }
+  expect reasoning_markdown("odd", dataset, given, advice, folding).contains("## {heading}")
   if advice.split.facts.forecast is some(forecast) {
     expect Timeline.of(fates, forecast) is not none
   }

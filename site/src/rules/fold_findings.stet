@@ -1,9 +1,157 @@
 // Puts the folds, their warnings and a refusal into words.
+import ./advice { Advice }
 import ./answers { Answers, Timing }
+import ./balance { FoldCount, Sides, outcome_tolerance, size_tolerance }
 import ./findings { Note }
-import ./folding { Refusal }
+import ./fold_tally { Miss, Part, Tally, tally_folds }
+import ./folding { Folding, Refusal }
 import ./rolling { EmptySide }
-import ./wording
+import ./sides { outcome_sides }
+import ./wording { list, quoted, rows }
+
+// What the reasoning says of the folds, with their warnings.
+pub fn fold_reasoning(answers: Answers, advice: Advice, folding: Folding) -> List<Note> {
+  match folding {
+    :unasked => []
+    :refused(refusal) => [refusal_note(refusal, answers)]
+    :made(folds) => {
+      tallies = tally_folds(folds, advice.split, advice.goal.strata)
+      figures = tallies.map(tally => describe_tally(tally, answers, advice))
+      [
+        Note { title: "The folds", text: explain_folds(folds.size, answers) },
+        Note { title: "What each fold holds", text: figures.join(" ") },
+      ] + fold_warnings(tallies, advice)
+    }
+  }
+}
+
+fn explain_folds(count: Size, answers: Answers) -> Text {
+  source =
+    "The {count} folds are made of the training rows alone, and no group is on both sides of one."
+  rule = if answers.forecast_timing() is some(timing) {
+    explain_rolling(count, timing)
+  } else {
+    explain_dealing(count, answers.outcome_column() is not none)
+  }
+
+  "{source} {rule} In the download, `fold_1` to `fold_{count}` say whether each training row is `fit`, `validate` or `unused`."
+}
+
+fn explain_dealing(count: Size, has_outcome: Bool) -> Text {
+  outcomes: Text = if has_outcome {
+    ", and of each outcome that training has within {outcome_tolerance} points and at least half of that share"
+  } else {
+    ""
+  }
+
+  "Each group is validated in exactly one fold, and fitted in the rest. A fold counts as balanced if its share of the training rows is within {size_tolerance} points of one in {count}{outcomes}. As for the test, those limits are rounded outward to whole rows, and neither side may be left with none."
+}
+
+fn explain_rolling(count: Size, timing: Timing) -> Text {
+  lead: Text = if timing.gap > 0 { "at least {timing.show_span(timing.gap)} " } else { "" }
+  "They roll forward. In order of time, the training rows are cut into {count + 1} periods, as equal as they can be without parting rows that have the same time. Each fold validates one period, from the second on, and fits the rows that come {lead}before its start. A group with rows of both kinds goes to one side, and its others are unused. One in {count} of such groups is validated, rounded up, unless that leaves nothing to fit, and those that earlier folds validated least often go first."
+}
+
+fn describe_tally(tally: Tally, answers: Answers, advice: Advice) -> Text {
+  (fitted, validated) =
+    (describe_part(tally.fitted, answers), describe_part(tally.validated, answers))
+  outcomes: Text = if answers.outcome_column() is none {
+    ""
+  } else {
+    ": {list(validated_outcomes(tally, advice).map(((label, count)) => "{count.with_commas()} {quoted(label)}"))}"
+  }
+
+  "Fold {tally.number} fits {fitted}, and validates {validated}{outcomes}."
+}
+
+fn describe_part(part: Part, answers: Answers) -> Text {
+  size = "{rows(part.rows)} in {wording.groups(part.groups)}"
+  "{size} ({describe_times(part, answers) else return size})"
+}
+
+pub fn describe_times(part: Part, answers: Answers) -> Text? {
+  (timing, (first, last)) = (try answers.forecast_timing(), try part.times)
+  if first == last {
+    "at {timing.show(first)}"
+  } else {
+    "from {timing.show(first)} to {timing.show(last)}"
+  }
+}
+
+// Each outcome that a fold validates, with its number of rows.
+pub fn validated_outcomes(tally: Tally, advice: Advice) -> List<(Text, Int)> {
+  labels = advice.goal.strata.labels
+  List
+    .filled_by(labels.size, at => (labels[at], tally.validated.outcomes[at]))
+    .filter(it => it.1 > 0)
+}
+
+// `tallies` has all of the folds.
+pub fn fold_warnings(tallies: [Tally], advice: Advice) -> List<Note> {
+  [imbalance_warning(tallies, advice), lack_warning(tallies, advice)].filter_map(note => note)
+}
+
+fn imbalance_warning(tallies: [Tally], advice: Advice) -> Note? {
+  if advice.split.facts.forecast is not none { return none }
+  misses = tallies.filter_map(tally => (tally.number, try tally.miss(FoldCount(tallies.size))))
+  if misses.is_empty() { return none }
+  Note {
+    title: "{name_folds(misses.map(it => it.0), "isn’t", "aren’t")} balanced",
+    text: misses.map(((number, miss)) => explain_miss(number, miss, advice)).join(" "),
+  }
+}
+
+fn explain_miss(number: Int, miss: Miss, advice: Advice) -> Text {
+  kind: Text = if miss.outcome is some(at) {
+    " with the outcome {quoted(advice.goal.strata.labels[at])}"
+  } else {
+    ""
+  }
+
+  if miss.total == 1 {
+    return "Fold {number} can’t have the only training row{kind} on both sides."
+  }
+
+  (low, high) = (miss.window.low.with_commas(), miss.window.high.with_commas())
+  wanted = if low == high { low } else { "{low} to {high}" }
+  "Fold {number} validates {miss.validated.with_commas()} of the {miss.total.with_commas()} training rows{kind}, where {wanted} would be balanced."
+}
+
+fn lack_warning(tallies: [Tally], advice: Advice) -> Note? {
+  outcomes = outcome_sides(advice.split, advice.goal.strata)
+  var numbers = List<Int>(), sentences = List<Text>()
+  for tally in tallies {
+    lacks = [
+      describe_lack("fits", tally.fitted, outcomes, advice),
+      describe_lack("validates", tally.validated, outcomes, advice),
+    ].filter_map(lack => lack)
+    if lacks.is_empty() { continue }
+    numbers.push(tally.number)
+    sentences.push("Fold {tally.number} {lacks.join(", and ")}.")
+  }
+
+  if numbers.is_empty() { return none }
+  Note {
+    title: "{name_folds(numbers, "lacks", "lack")} an outcome that training has",
+    text: sentences.join(" "),
+  }
+}
+
+// `outcomes` has the split's rows of each.
+fn describe_lack(verb: Str, part: Part, outcomes: [Sides], advice: Advice) -> Text? {
+  var lacking = List<Text>()
+  for at, label in advice.goal.strata.labels {
+    if outcomes[at].train > 0 and part.outcomes[at] == 0 { lacking.push(quoted(label)) }
+  }
+
+  if lacking.is_empty() { return none }
+  "{verb} no row with the outcome {list(lacking, last_word: "or")}"
+}
+
+fn name_folds(numbers: [Int], singular_verb: Str, plural_verb: Str) -> Text {
+  listed = list(numbers.map(number => "{number}"))
+  if numbers.size == 1 { "Fold {listed} {singular_verb}" } else { "Folds {listed} {plural_verb}" }
+}
 
 pub fn refusal_note(refusal: Refusal, answers: Answers) -> Note {
   why = match refusal.hitch {

@@ -5,7 +5,7 @@ import ./audit { times_of }
 import ./census { take_census }
 import ./dataset { Dataset }
 import ./findings { Note, describe_drops, explain_balance }
-import ./fold_findings { refusal_note }
+import ./fold_findings { fold_reasoning }
 import ./folding { Folding }
 import ./header { describe_renames }
 import ./interview { columns_with_blanks, repeating_columns, twin_count }
@@ -34,7 +34,7 @@ pub fn reasoning(
 
   notes.push(Note { title: "The choice of sides", text: describe_sides(advice) })
   notes.push(Note { title: "What’s left out", text: describe_drops(dataset, advice.split) })
-  if folding is :refused(refusal) { notes.push(refusal_note(refusal, answers)) }
+  notes.append(fold_reasoning(answers, advice, folding))
   if describe_renames(dataset, folding.folds().size) is some(text) {
     notes.push(Note { title: "What’s renamed", text })
   }

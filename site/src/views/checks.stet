@@ -51,7 +51,7 @@ fn among_test_rows(count: Int, fates: [Fate]) -> Ratio {
   Ratio { part: count, whole: fates.count(fate => fate is :test) }
 }
 
-fn drawn_column(field: Str, label: Str, numeric: Bool = false) -> data_table.Column {
+pub fn drawn_column(field: Str, label: Str, numeric: Bool = false) -> data_table.Column {
   data_table.column(field, label, numeric: numeric, cell_class: "wrap", has_data: false)
 }
 
