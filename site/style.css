@@ -12,6 +12,8 @@
   --train: light-dark(#17808c, #46b8c4);
   --test: light-dark(#e08a1e, #f5a742);
   --dropped: light-dark(#b9b4aa, #66625b);
+  --validate: light-dark(#4b2a8a, #e2ccff);
+  --unused: light-dark(#e2ded5, #3d3a36);
   --leak: light-dark(#cf3340, #ff7079);
 }
 
@@ -40,9 +42,11 @@ code {
 }
 
 .unsplit { --side: light-dark(#5d6b75, #9aa8b2) }
-.train { --side: var(--train) }
+.train, .role-fit { --side: var(--train) }
 .test { --side: var(--test) }
 .dropped { --side: var(--dropped) }
+.role-validate { --side: var(--validate) }
+.role-unused { --side: var(--unused) }
 
 .swatch { display: inline-block; width: 0.7em; height: 0.7em; margin-inline-end: 0.45em; border-radius: 50%; background: var(--side) }
 

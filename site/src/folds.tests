@@ -1,6 +1,7 @@
 // Folds, from the choice to the download. The numbered cases are the ones that were asked for.
 import csv
 import test_tabs { BrowserTab, css }
+import ./rules/fold { Role }
 import ./steps { begin, click_all, reasons_that, split_sites, split_stations }
 
 with test_tabs
@@ -279,4 +280,43 @@ test "an example starts with no folds" {
 test "there are no folds to choose when there's no split" {
   expect not split_sites([(5, 5)]).is_visible("Folds to tune with")
   expect split_sites([(5, 5), (1, 1)]).is_visible("Folds to tune with")
+}
+
+// The roles that are drawn in one fold's strip, from the left.
+fn drawn(tab: BrowserTab, number: Int) -> Text {
+  strip = ".strip:nth-of-type({number})"
+  List
+    .filled_by(tab.count(css("{strip} rect")), at => {
+      class = tab.attribute(css("{strip} rect:nth-child({at + 1})"), "class") else ""
+      Role.all
+        .filter(role => class.contains("role-{role.name}"))
+        .map(role => role.name[..1])
+        .join("")
+    })
+    .join("")
+}
+
+test "a forecast's folds are drawn along time, and follow a change in their number" {
+  tab = seventeen_days()
+  choose(tab, 3)
+  expect [1, 2, 3].map(number => drawn(tab, number))
+    == ["fuuvvvuuuuuu", "ffffuuvvvuuu", "fffffffuuvvv"]
+  choose(tab, 2)
+  expect [1, 2, 3].map(number => drawn(tab, number)) == ["ffuuvvvvuuuu", "ffffffuuvvvv", ""]
+  expect tab.texts(css(".fold-chart .axis span")) == ["1", "12"]
+}
+
+test "the folds are drawn one above another, and fit a phone" {
+  tab = test_tabs.open_tab("/")
+  tab.resize(360, 740)
+  steps = each(
+    "River levels|To forecast|Continue|Continue|Yes, a new one|None of these|Look for twins",
+    "Skin photos|To judge new cases|Continue|Yes, a new one|No, the same ones|None of these|Drop them|Look for twins|Keep them together",
+  )
+  click_all(tab, steps.split('|').list() + ["Split the rows"])
+  choose(tab, 5)
+  expect tab.count(css(".strip")) == 5 and not tab.overflows_horizontally(css("html"))
+  (upper, lower) =
+    (tab.bounding_box(css(".strip:nth-of-type(1)")), tab.bounding_box(css(".strip:nth-of-type(2)")))
+  expect upper.width > 200.0 and upper.x == lower.x and upper.y + upper.height <= lower.y
 }

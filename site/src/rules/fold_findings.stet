@@ -65,17 +65,16 @@ fn describe_tally(tally: Tally, answers: Answers, advice: Advice) -> Text {
 }
 
 fn describe_part(part: Part, answers: Answers) -> Text {
-  size = "{rows(part.rows)} in {wording.groups(part.groups)}"
-  "{size} ({describe_times(part, answers) else return size})"
+  (size, times) =
+    ("{rows(part.rows)} in {wording.groups(part.groups)}", time_phrases(part, answers))
+  if times.is_empty() { size } else { "{size} ({times.join(" ")})" }
 }
 
-pub fn describe_times(part: Part, answers: Answers) -> Text? {
-  (timing, (first, last)) = (try answers.forecast_timing(), try part.times)
-  if first == last {
-    "at {timing.show(first)}"
-  } else {
-    "from {timing.show(first)} to {timing.show(last)}"
-  }
+// When one side of a forecast's fold starts and ends.
+pub fn time_phrases(part: Part, answers: Answers) -> List<Text> {
+  (some(timing), some((first, last))) = (answers.forecast_timing(), part.times) else return []
+  if first == last { return ["at {timing.show(first)}"] }
+  ["from {timing.show(first)}", "to {timing.show(last)}"]
 }
 
 // Each outcome that a fold validates, with its number of rows.

@@ -1,13 +1,14 @@
-// The folds that she asked for: what each one holds, and their warnings.
+// The folds that she asked for: their picture, their warnings and what each one holds.
 import fields
 import extra/data_table
 import ../rules/advice { Advice }
 import ../rules/fold { Fold }
-import ../rules/fold_findings { describe_times, fold_warnings, validated_outcomes }
+import ../rules/fold_findings { fold_warnings, time_phrases, validated_outcomes }
 import ../rules/fold_tally { Part, Tally, tally_folds }
 import ../rules/wording { rows }
 import ../study
 import ./checks { drawn_column }
+import ./fold_chart { FoldChart }
 import ./warning { Warning }
 
 pub view Folds(folds: [Fold], advice: Advice) {
@@ -16,6 +17,7 @@ pub view Folds(folds: [Fold], advice: Advice) {
 
   <section class="folds sheet">
     <h2>"{folds.size} folds of the training rows"</h2>
+    <FoldChart folds={folds} split={advice.split}/>
     for note in @warnings { <Warning note={note}/> }
     <Figures tallies={@tallies} advice={advice}/>
   </section>
@@ -67,8 +69,8 @@ view Figures(tallies: [Tally], advice: Advice) {
 view PartFigures(part: Part, ...span) {
   <span ...>
     "{rows(part.rows)} in {wording.groups(part.groups)}"
-    if describe_times(part, study.answers) is some(times) {
-      " " <small class="times muted">{times}</small>
-    }
+    <small class="times muted">
+      for phrase in time_phrases(part, study.answers) { " " <span>{phrase}</span> }
+    </small>
   </span>
 }
