@@ -320,3 +320,43 @@ test "the folds are drawn one above another, and fit a phone" {
     (tab.bounding_box(css(".strip:nth-of-type(1)")), tab.bounding_box(css(".strip:nth-of-type(2)")))
   expect upper.width > 200.0 and upper.x == lower.x and upper.y + upper.height <= lower.y
 }
+
+test "the row assignments show the folds, and follow a change in their number" {
+  tab = seventeen_days()
+  tab.click("Row assignments")
+  choose(tab, 3)
+  choose(tab, 2)
+  expect tab.texts(css(".rows thead th")).join(",") == "Row,Side,Group,Fold 1,Fold 2,day,x,label"
+  rows = download(tab)[1..].list()
+  expect tab.texts(css(".rows tbody td:nth-child(4)")) == rows.map(row => row[3])
+  expect tab.texts(css(".rows tbody td:nth-child(5)")) == rows.map(row => row[4])
+  choose(tab, 4)
+  expect tab.texts(css(".rows thead th")).join(",") == "Row,Side,Group,day,x,label"
+}
+
+test "the advice to cross-validate points to the folds, or to where they're chosen" {
+  chooser = "the folds that the page makes if you choose a number under “Folds to tune with”"
+  (choice, folds) =
+    each(("No folds", chooser), ("9 folds", chooser), ("4 folds", "the 4 folds in the download"))
+  tab = ten_patients()
+  tab.type("Folds to tune with", choice)
+  expect tab.has_text(css(".verdict"), "Also cross-validate, with {folds}.")
+  expect reasons_that(tab, "on the training rows alone, and tune with {folds}.")
+}
+
+test "there's no such advice once no number of folds works" {
+  tab = split_sites([(8, 8), (2, 2)])
+  expect tab.screen().contains("cross-validate")
+  choose(tab, 2)
+  expect not tab.screen().contains("cross-validate")
+  expect reasons_that(tab, "on the training rows alone. Settle on")
+}
+
+test "a draw that changes only the folds says so" {
+  tab = split_sites([(5, 5)] + List.filled(3, (7, 7)), share: 20)
+  choose(tab, 3)
+  before = download(tab)
+  tab.click("Draw again")
+  expect download(tab) != before
+  expect tab.has_text(css(".toast"), "That draw gave the same split, but the folds have changed.")
+}

@@ -6,6 +6,7 @@ import ./blocker { Blocker, cannot_be_split }
 import ./census { Alternative, Census, find_giant, ways_out }
 import ./chain { Hop }
 import ./dataset { Dataset }
+import ./folding { Folding }
 import ./groups { Cause }
 import ./interview { linking_columns }
 import ./obstacle { Obstacle, none_is_balanced }
@@ -218,14 +219,24 @@ pub fn describe_way_out(way: Alternative, dataset: Dataset) -> Text {
   "Without linking {link}, the usable rows would form {wording.groups(group_count)}, the largest with {percent(largest, row_count)} of them."
 }
 
+// Where she'll find folds, unless no number of them was found to work.
+pub fn point_to_folds(folding: Folding) -> Text? {
+  match folding {
+    :made(folds) => "the {folds.size} folds in the download"
+    :refused(refusal) if refusal.offer is none => none
+    else => "the folds that the page makes if you choose a number under “Folds to tune with”"
+  }
+}
+
 // Warnings that don't stop the split from being used.
-pub fn cautions(split: Split) -> List<Note> {
+pub fn cautions(split: Split, folding: Folding) -> List<Note> {
   var notes = List<Note>()
   test_groups = split.group_count(:test)
   if 0 < test_groups < enough_test_groups {
+    remedy = point_to_folds(folding).map(folds => " Also cross-validate, with {folds}.") else ""
     notes.push(Note {
       title: "The test rests on just {wording.groups(test_groups)}",
-      text: "Expect the score to swing with which are tested. If you can, also cross-validate by group.",
+      text: "Expect the score to swing with which are tested.{remedy}",
     })
   }
 

@@ -4,7 +4,7 @@ import ./answers { Answers, Novelty, Timing }
 import ./audit { times_of }
 import ./census { take_census }
 import ./dataset { Dataset }
-import ./findings { Note, describe_drops, explain_balance }
+import ./findings { Note, describe_drops, explain_balance, point_to_folds }
 import ./fold_findings { fold_reasoning }
 import ./folding { Folding }
 import ./header { describe_renames }
@@ -39,11 +39,14 @@ pub fn reasoning(
     notes.push(Note { title: "What’s renamed", text })
   }
 
-  notes.push(Note { title: "What a split can’t do", text: limits })
+  notes.push(Note { title: "What a split can’t do", text: describe_limits(folding) })
   notes
 }
 
-const limits = "It only knows the links that are in the table. Fit scaling, imputation and feature selection on the training rows alone, and tune with folds made of whole groups. Settle on the split before you look at a score."
+fn describe_limits(folding: Folding) -> Text {
+  tuning = point_to_folds(folding).map(folds => ", and tune with {folds}") else ""
+  "It only knows the links that are in the table. Fit scaling, imputation and feature selection on the training rows alone{tuning}. Settle on the split before you look at a score."
+}
 
 fn describe_use(dataset: Dataset, answers: Answers) -> Text {
   outcome: Text = if answers.outcome_column() is some(at) {

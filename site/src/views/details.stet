@@ -31,7 +31,7 @@ pub view Details(dataset: Dataset, advice: Advice) {
       match @shown {
         :evidence => <Checks dataset={dataset} advice={advice}/>
         :reasoning => <Reasoning dataset={dataset} advice={advice}/>
-        :rows => <Assignments dataset={dataset} split={advice.split}/>
+        :rows => <Assignments dataset={dataset} split={advice.split} folds={study.folding.folds()}/>
       }
     </tabs.Panel>
   </div>

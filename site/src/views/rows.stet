@@ -3,8 +3,10 @@ import fields
 import extra/data_table { DataTable }
 import ../rules/dataset { Dataset }
 import ../rules/exports { assignments }
+import ../rules/fold { Fold }
 import ../rules/split { Split }
 import ../study
+import ./fold_chart { FoldRole }
 import ./side { Side }
 
 const most_columns = 40
@@ -39,13 +41,15 @@ pub view Preview(dataset: Dataset) {
   </section>
 }
 
-pub view Assignments(dataset: Dataset, split: Split) {
+pub view Assignments(dataset: Dataset, split: Split, folds: [Fold]) {
   live lines = assigned_lines(dataset, split)
   live columns = [
     data_table.column("number", "Row", also_shows: ["text"]),
     data_table.column("side", "Side", filter: true, also_shows: ["reason"]),
     data_table.column("group", "Group", searchable: false),
-  ] + cell_columns(dataset)
+  ]
+    + fold_columns(folds.size)
+    + cell_columns(dataset)
   live table = data_table.table(@lines, line => "{line.number}", @columns)
 
   <div class="rows">
@@ -66,6 +70,9 @@ pub view Assignments(dataset: Dataset, split: Split) {
             "{line.number}"
           </button>
           "side" => <Side fate={split.fates[line.number - 1]} dataset={dataset}/>
+          _ if fold_at(field) is some(at) => {
+            if folds.get(at)?.roles[line.number - 1] is some(role) { <FoldRole role={role}/> }
+          }
           else => "{cell_text(line, field) else "{line.group}"}"
         }
       }
@@ -98,6 +105,12 @@ fn assigned_lines(dataset: Dataset, split: Split) -> List<Line> {
 
   lines
 }
+
+fn fold_columns(count: Size) -> List<data_table.Column> {
+  List.filled_by(count, at => data_table.column("fold {at}", "Fold {at + 1}", has_data: false))
+}
+
+fn fold_at(field: Str) -> Int? { (try field.strip_prefix("fold ")).to_int() }
 
 // Her own columns aren't fields of a Line, so each goes by its position.
 fn cell_columns(dataset: Dataset) -> List<data_table.Column> {

@@ -20,10 +20,13 @@ pub view Takeaway(source: Source, advice: Advice) {
   }
 
   fn draw_again() {
-    before = copy advice.split.fates
+    (before, roles_before) = (copy advice.split.fates, study.folding.folds().map(it => it.roles))
     study.draw_again()
-    if study.advice?.split.fates == before {
+    if study.advice?.split.fates != before { return }
+    if study.folding.folds().map(it => it.roles) == roles_before {
       toasts.show("That draw gave the same split. There may be no other as good.")
+    } else {
+      toasts.show("That draw gave the same split, but the folds have changed.")
     }
   }
 

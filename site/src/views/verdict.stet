@@ -27,7 +27,7 @@ pub view Verdict(source: Source, advice: Advice) {
     </header>
     if @giant is some(found) { <GiantWarning giant={found} dataset={source.dataset}/> }
     if advice.verdict is not :no_split(_) {
-      for caution in cautions(advice.split) { <Warning note={caution}/> }
+      for caution in cautions(advice.split, study.folding) { <Warning note={caution}/> }
       <FoldChoice/>
       <Takeaway source={source} advice={advice}/>
     }
