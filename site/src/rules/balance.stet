@@ -21,6 +21,14 @@ pub spec fn is_near_share(tested: Int, total: Int, share: Int, points: Int) -> B
     and 200 * (tested + 1) > total * share
 }
 
+// The same, for a share of exactly one in `count`.
+pub spec fn is_near_one_in(validated: Int, total: Int, count: Int, points: Int) -> Bool {
+  0 < validated < total
+    and 100 * count * (validated + 1) > total * (100 - points * count)
+    and 100 * count * (validated - 1) < total * (100 + points * count)
+    and 2 * count * (validated + 1) > total
+}
+
 // The fewest and the most test rows that count as balanced.
 pub data Window { low: Int, high: Int }
 
@@ -36,6 +44,10 @@ pub fn window(total: Int, share: Share, tolerance: Int) -> Window {
 
 // The same rule for one of `count` folds, whose share needn't be a whole percentage.
 pub fn fold_window(total: Int, count: FoldCount, tolerance: Int) -> Window {
+  claim every validated: Int {
+    result.has(validated) == is_near_one_in(validated, total, count, tolerance)
+  }
+
   window_around(total, 100, count, tolerance)
 }
 

@@ -28,6 +28,7 @@ data Deal { hands: List<Hand>, is_balanced: Bool, unevenness: F64 }
 // and leaves no fold without one.
 pub fn deal(groups: [List<Int>], count: FoldCount, edit rng: Rng) -> List<Size> {
   require groups.size >= count
+  claim result.size == groups.size
 
   deck = Deck.of(groups, count)
   var order = List.filled_by(groups.size, at => Size(at))

@@ -19,7 +19,7 @@ fn loads(groups: [(Int, Int)], fold_of: [Size], count: Int) -> List<(Int, Int)> 
 fn sizes(folds: [(Int, Int)]) -> List<Int> { folds.map(((well, ill)) => well + ill).sorted() }
 
 // The test's rule for a share of one in `count`. It shares no arithmetic with the code.
-pub fn is_near_one_in(count: Int, validated: Int, total: Int, points: Int) -> Bool {
+fn is_fair(count: Int, validated: Int, total: Int, points: Int) -> Bool {
   0 < validated < total
     and (validated + 1) * 100 * count > total * (100 - points * count)
     and (validated - 1) * 100 * count < total * (100 + points * count)
@@ -29,9 +29,9 @@ pub fn is_near_one_in(count: Int, validated: Int, total: Int, points: Int) -> Bo
 fn are_balanced(folds: [(Int, Int)]) -> Bool {
   (all_well, all_ill) = (folds.sum(fold => fold.0), folds.sum(fold => fold.1))
   folds.all(((well, ill)) => {
-    is_near_one_in(folds.size, well + ill, all_well + all_ill, 5)
-      and (all_well == 0 or is_near_one_in(folds.size, well, all_well, 10))
-      and (all_ill == 0 or is_near_one_in(folds.size, ill, all_ill, 10))
+    is_fair(folds.size, well + ill, all_well + all_ill, 5)
+      and (all_well == 0 or is_fair(folds.size, well, all_well, 10))
+      and (all_ill == 0 or is_fair(folds.size, ill, all_ill, 10))
   })
 }
 

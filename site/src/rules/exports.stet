@@ -57,6 +57,16 @@ pub fn assignments(dataset: Dataset, split: Split) -> List<Assignment> {
 
 // A row's role in each fold, which is empty for a test or dropped row.
 pub fn fold_cells(folds: [Fold], row: Size) -> List<Text> {
+  claim result.size == folds.size
+  claim every at, cell in result {
+    match folds[at].roles[row] {
+      none => cell == ""
+      some(:fit) => cell == "fit"
+      some(:validate) => cell == "validate"
+      some(:unused) => cell == "unused"
+    }
+  }
+
   folds.map(fold => fold.roles[row]?.name else "")
 }
 

@@ -1,7 +1,7 @@
 // Gives each training row its role in one fold. As with a Split, any groups and any period may be
 // proposed, since none can make a Fold that leaks.
 import ./facts { Time }
-import ./split { Split }
+import ./split { Split, is_chain, chain_stays_in_group }
 
 pub type Role = fit | validate | unused
 
@@ -43,6 +43,15 @@ pub type Fold { pub readonly split: ProofOnly<Split>, pub readonly roles: List<R
 
 // Returns none if a side would be empty. The period only counts in a forecast.
 pub fn Fold.of(split: Split, validated_groups: Set<Size>, period: Period = Period {}) -> Fold? {
+  claim if result is some(fold) { identical(fold.split, split) }
+  claim if result is some(fold) and split.facts.forecast is none {
+    every row, role in fold.roles {
+      if role is some(side) {
+        side == if validated_groups.has(split.facts.groups[row]) { Role.validate } else { Role.fit }
+      }
+    }
+  }
+
   roles = List.filled_by(split.fates.size, row => {
     side: Role = if validated_groups.has(split.facts.groups[row]) { :validate } else { :fit }
     role_of(Size(row), side, split, period)
@@ -68,4 +77,17 @@ pub fn role_by_time(row: Size, split: Split, period: Period) -> Role {
   time = forecast.times[row] else panic("a training row has a time")
   if period.has(time) { return :validate }
   if time <= period.start - forecast.least_lead() { :fit } else { :unused }
+}
+
+// No chain of links leads from a fitted row to a validated one, even by way of rows that take no
+// part.
+pub proof fn no_chain_crosses(fold: Fold, rows: [Size]) {
+  require is_chain(rows, fold.split.facts)
+  claim every a in rows {
+    every b in rows {
+      not (fold.roles[a] is some(:fit) and fold.roles[b] is some(:validate))
+    }
+  }
+
+  chain_stays_in_group(rows, fold.split.facts)
 }

@@ -1,5 +1,7 @@
 // Counts what's on each side of a fold, and says whether that's balanced.
-import ./balance { FoldCount, Window, fold_window, outcome_tolerance, size_tolerance }
+import ./balance {
+  FoldCount, Window, fold_window, is_near_one_in, outcome_tolerance, size_tolerance,
+}
 import ./facts { Time }
 import ./fold { Fold, Role }
 import ./split { Split }
@@ -11,7 +13,24 @@ pub data Part { rows: Int, groups: Size, outcomes: List<Int>, times: (Time, Time
 // `number` counts from 1.
 pub data Tally { key number: Int, fitted: Part, validated: Part, unused: Size }
 
+// Whether a side's figures are those of the rows that have its role.
+spec fn counts_rows(part: Part, wanted: Role, fold: Fold, strata: Strata) -> Bool {
+  part.rows == fold.roles.count(role => role == some(wanted))
+    and part.outcomes.size == strata.labels.size
+    and every outcome, found in part.outcomes {
+      found == range_list(0, fold.roles.size).count(
+        row => fold.roles[row] == some(wanted) and strata.of_row.get(row) == some(some(outcome))
+      )
+    }
+}
+
 pub fn tally_folds(folds: [Fold], split: Split, strata: Strata) -> List<Tally> {
+  claim result.size == folds.size
+  claim every at, tally in result {
+    counts_rows(tally.fitted, :fit, folds[at], strata)
+      and counts_rows(tally.validated, :validate, folds[at], strata)
+  }
+
   List.filled_by(folds.size, at => Tally {
     number: at + 1,
     fitted: part_of(:fit, folds[at], split, strata),
@@ -21,6 +40,8 @@ pub fn tally_folds(folds: [Fold], split: Split, strata: Strata) -> List<Tally> {
 }
 
 fn part_of(wanted: Role, fold: Fold, split: Split, strata: Strata) -> Part {
+  claim counts_rows(result, wanted, fold, strata)
+
   var outcomes = List.filled(strata.labels.size, 0), groups = Set<Size>(), times = List<Time>()
   for row, role in fold.roles {
     if role != wanted { continue }
@@ -39,6 +60,14 @@ pub data Miss { outcome: Size?, validated: Int, total: Int, window: Window }
 
 // The first thing that keeps a fold for new cases from being balanced, as one of `count`.
 pub fn Tally.miss(self, count: FoldCount) -> Miss? {
+  require @fitted.outcomes.size == @validated.outcomes.size
+  claim (result is none)
+    == (is_near_one_in(@validated.rows, @fitted.rows + @validated.rows, count, 5)
+      and every outcome, validated in @validated.outcomes {
+        total = @fitted.outcomes[outcome] + validated
+        total == 0 or is_near_one_in(validated, total, count, 10)
+      })
+
   all = miss_of(none, @fitted.rows, @validated.rows, count)
   if all is not none { return all }
   for outcome, validated in @validated.outcomes {

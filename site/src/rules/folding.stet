@@ -1,8 +1,12 @@
 // Goes from a split to the folds that she asked for, or to why there are none.
 import random { Rng }
-import ./balance { FoldCount }
+import ./advice { advise }
+import ./answers { Answers }
+import ./balance { FoldCount, Share }
+import ./dataset { Dataset }
 import ./dealing { deal }
-import ./fold { Fold }
+import ./fold { Fold, Role }
+import ./links { are_linked }
 import ./plan { Goal }
 import ./rolling { EmptySide, roll }
 import ./split { Split }
@@ -20,8 +24,34 @@ pub fn Folding.folds(self) -> [Fold] {
   if self is :made(folds) { folds } else { [] }
 }
 
+// Whether each training row is validated in exactly one of the folds, and fitted in the rest.
+spec fn validates_each_once(folds: [Fold], split: Split) -> Bool {
+  every row, fate in split.fates {
+    if fate is :train {
+      any turn in 0..folds.size { has_turn(row, turn, folds) }
+    }
+  }
+}
+
+spec fn has_turn(row: Int, turn: Int, folds: [Fold]) -> Bool {
+  every at, fold in folds {
+    fold.roles.get(row) == some(some(if at == turn { Role.validate } else { Role.fit }))
+  }
+}
+
 // The split has to have training rows.
 pub fn make_folds(split: Split, goal: Goal, count: FoldCount) -> Folding {
+  claim result is not :unasked
+
+  // They're folds of this very split, so all that a Fold claims is true of it.
+  claim if result is :made(folds) {
+    folds.size == count and every fold in folds { identical(fold.split, split) }
+  }
+
+  claim if result is :made(folds) and split.facts.forecast is none {
+    validates_each_once(folds, split)
+  }
+
   :made(try_folds(split, goal, count) catch hitch {
     return :refused(Refusal { count, hitch, offer: largest_below(count, split, goal) })
   })
@@ -44,16 +74,57 @@ fn try_folds(split: Split, goal: Goal, count: FoldCount) -> List<Fold> fails Hit
 
 fn deal_folds(split: Split, strata: Strata, count: FoldCount, edit rng: Rng) -> List<Fold>
     fails Hitch {
+  claim if succeeds and split.facts.forecast is none { validates_each_once(result, split) }
+  claim if succeeds {
+    result.size == count and every fold in result { identical(fold.split, split) }
+  }
+
   groups = training_groups(split, strata)
   if groups.size < count { fail Hitch.too_few_groups(groups.size) }
+  (names, fold_of) = (groups.keys(), deal(groups.values(), count, edit rng))
+  hands = hands_of(names, fold_of, count)
+  folds = hands.map(hand => Fold.of(split, hand) else panic("the deal gives every fold a group"))
+
+  // A training row's turn is its group's.
+  prove every row, fate in split.fates {
+    if fate is :train and split.facts.forecast is none {
+      names.find(split.facts.groups[row]) is some(at)
+        and fold_of[at] < count
+        and has_turn(row, fold_of[at], folds)
+    }
+  }
+
+  folds
+}
+
+// The groups that each fold validates, given the fold of each group.
+fn hands_of(groups: [Size], fold_of: [Size], count: FoldCount) -> List<Set<Size>> {
+  proved require groups.all_distinct(group => group) and fold_of.size == groups.size
+  claim result.size == count
+  claim every at, group in groups {
+    fold_of[at] < count and every fold, hand in result { hand.has(group) == (fold == fold_of[at]) }
+  }
+
   var hands = List.filled(count, Set<Size>())
-  names = groups.keys()
-  for at, fold in deal(groups.values(), count, edit rng) { hands[fold].add(names[at]) }
-  hands.map(hand => Fold.of(split, hand) else panic("the deal gives every fold a group"))
+  for at, group in groups {
+    invariant hands.size == count
+    invariant every done in 0..at { fold_of[done] < count }
+    invariant every other, known in groups {
+      every fold, hand in hands { hand.has(known) == (other < at and fold == fold_of[other]) }
+    }
+
+    hands[fold_of[at]].add(group)
+  }
+
+  hands
 }
 
 // Each training group's rows of each outcome.
 fn training_groups(split: Split, strata: Strata) -> Map<Size, List<Int>> {
+  claim every row, fate in split.fates {
+    if fate is :train { result.has(split.facts.groups[row]) }
+  }
+
   no_rows = List.filled(strata.labels.size, 0)
   var groups = Map<Size, List<Int>>()
   for row, fate in split.fates {
@@ -63,4 +134,27 @@ fn training_groups(split: Split, strata: Strata) -> Map<Size, List<Int>> {
   }
 
   groups
+}
+
+// The rules for folds, in terms of her table and her answers.
+pub proof fn folds_do_not_leak(dataset: Dataset, answers: Answers, share: Share, count: FoldCount) {
+  advice = advise(dataset, answers, share)
+  claim if make_folds(advice.split, advice.goal, count) is :made(folds) {
+    every fold in folds {
+      every a, role in fold.roles {
+        every b, other in fold.roles {
+          if role is some(:fit) and other is some(:validate) {
+            not are_linked(a, b, dataset, answers)
+              and if answers.forecast_timing() is some(timing) {
+                cells = dataset.columns[timing.column].cells
+                timing.read(cells[a]) is some(fitted)
+                  and timing.read(cells[b]) is some(validated)
+                  and fitted < validated
+                  and validated - fitted >= timing.gap
+              }
+          }
+        }
+      }
+    }
+  }
 }

@@ -19,6 +19,10 @@ pub data EmptySide { number: Int, start: Time, lack: Lack }
 
 // Fails at the first fold that would have an empty side.
 pub fn roll(split: Split, count: FoldCount, edit rng: Rng) -> List<Fold> fails EmptySide {
+  claim if succeeds {
+    result.size == count and every fold in result { identical(fold.split, split) }
+  }
+
   var folds = List<Fold>(), times_validated = List.filled(split.fates.size, 0)
   for at, period in periods(training_times(split).sorted(), count) {
     (early, late) = (groups_for(:fit, split, period), groups_for(:validate, split, period))

@@ -122,14 +122,14 @@ pub fn Split.group_count(self, wanted: Fate) -> Size {
 }
 
 // Whether each of these rows is linked directly to the next.
-spec fn is_chain(rows: [Size], facts: Facts) -> Bool {
+pub spec fn is_chain(rows: [Size], facts: Facts) -> Bool {
   (every row in rows { row < facts.row_count() })
     and (every at in 1..rows.size {
       any link in facts.links { shares_code(link, rows[at - 1], rows[at]) }
     })
 }
 
-proof fn chain_stays_in_group(rows: [Size], facts: Facts) {
+pub proof fn chain_stays_in_group(rows: [Size], facts: Facts) {
   require is_chain(rows, facts)
   claim every at in 0..rows.size { facts.groups[rows[at]] == facts.groups[rows[0]] }
 }
