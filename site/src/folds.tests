@@ -360,3 +360,24 @@ test "a draw that changes only the folds says so" {
   expect download(tab) != before
   expect tab.has_text(css(".toast"), "That draw gave the same split, but the folds have changed.")
 }
+
+test "the folds, or their refusal, follow a change of use and of outcome" {
+  tab = seventeen_days()
+  tab.click("Row assignments")
+  choose(tab, each(3, 4))
+  click_all(tab, ["Change Use", "To judge new cases"])
+  expect refusal(tab) == "" and tab.count(css(".strip")) == having("fit", tab).size
+  expect tab.texts(css(".folds th")) == ["Fold", "Fits", "Validates", "Outcomes validated"]
+
+  tab.click("Change Outcome")
+  tab.type("Outcome", "It isn’t in this table")
+  click_all(tab, ["Continue", "None of these"])
+  expect tab.texts(css(".folds th")) == ["Fold", "Fits", "Validates"] and warnings(tab).is_empty()
+}
+
+test "no run of clicks among the folds makes the page panic" {
+  set_time_limit(120s)
+  tab = five_stations()
+  choose(tab, each(2, 5, 10))
+  tab.run_random_steps(30)
+}

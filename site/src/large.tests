@@ -107,3 +107,51 @@ test "a wide table of bits that was pasted without its names is read at once" {
   tab = open_file(List.filled(3, List.filled(8192, "0").join(",")).join("\n"))
   expect tab.has_text(css(".alert"), "but it looks like data")
 }
+
+test "the longest table gets ten folds that keep its patients apart" {
+  set_time_limit(120s)
+  is_forecast = each(false, true)
+  var text = "patient,day,outcome"
+  for row in 0..max_rows {
+    text.add("\nP{row * 7919 % 5000},{row / 100},L{row * row % 23}")
+  }
+
+  tab = open_file(text)
+  click_all(
+    tab,
+    if is_forecast { ["To forecast", "Continue"].list() } else { ["To judge new cases"] },
+  )
+  click_all(tab, ["Continue", "Yes, a new one"])
+  if not is_forecast { tab.click("None of these") }
+  click_all(tab, ["Look for twins", "Split the rows"])
+  tab.type("Folds to tune with", "10 folds")
+  tab.click("Download the split")
+  expect tab.count(css(".strip")) == 10 and tab.count(css(".folds .caution")) == 0
+
+  var role_of = Map<(Int, Text), Text>(), turns = 0
+  var last_fitted = [0; 10], first_validated = [500; 10]
+  lines = tab.downloads()[0].text().lines().map(line => copy line)
+  for line in lines[1..] {
+    cells = line.split(',').list()
+    day = cells[1].to_int() else panic("a day is a number")
+    for fold, role in cells[3..13] {
+      expect role.is_empty() == (cells[13] != "train")
+      if role is "" | "unused" { continue }
+      expect role_of.get_or_insert((fold, cells[0]), role) == role
+      if role == "fit" {
+        last_fitted[fold] = max(last_fitted[fold], day)
+      } else {
+        first_validated[fold] = min(first_validated[fold], day)
+        turns += 1
+      }
+    }
+  }
+
+  if not is_forecast {
+    expect turns == 40_000
+    return
+  }
+
+  // A lead is longer than the gap if the patients who open a period have had their turn already.
+  expect List.filled_by(10, fold => first_validated[fold] - last_fitted[fold]).min() == 7
+}
