@@ -13,7 +13,7 @@
   --test: light-dark(#e08a1e, #f5a742);
   --dropped: light-dark(#b9b4aa, #66625b);
   --validate: light-dark(#4b2a8a, #e2ccff);
-  --unused: light-dark(#e2ded5, #3d3a36);
+  --unused: light-dark(#4a3a1a26, #fff4e026);
   --leak: light-dark(#cf3340, #ff7079);
 }
 

@@ -124,6 +124,7 @@ test "case 1: eight training patients make up to eight folds, and the split stay
   said = "Training has only 8 groups, and each fold needs one of its own to validate. The largest smaller number that works is 8. The split can still be downloaded, with no folds."
   expect refusal(tab) == "{said} Use 8 folds" and download(tab) == unfolded
   tab.click("Use 8 folds")
+  expect tab.is_focused("Folds to tune with")
   expect having("validate", tab).size == 8 and tab.value("Folds to tune with") == "8"
 
   tab.type("Folds to tune with", "No folds")
