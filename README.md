@@ -28,7 +28,7 @@ It runs wholly in the browser, and sends and stores nothing, so a reload starts 
 7. No test or dropped row takes part in a fold, and asking for folds never changes the split.
 8. For new cases, every training row is validated exactly once.
 
-A search proposes the test groups and the cutoff, and isn't trusted. Only `Split`, in site/src/rules/split.stet, gives rows their sides, and it keeps the rules whatever is proposed. Nor does the verdict take the search's word that something is impossible.
+A search proposes the test groups and the cutoff, and isn't trusted. Only `Split`, in site/src/rules/split.stet, gives rows their sides, and it keeps the rules whatever is proposed. `Fold`, in fold.stet, does the same for each fold. Nor does the verdict take the search's word that something is impossible.
 
 ### What's proved
 
@@ -44,10 +44,18 @@ These hold for every table as it was read, and every set of answers. They start 
 - The verdict is "This table can't be split without a leak" exactly when no split could have a row on each side. With any other verdict, yours has.
 - A split comes with the warning about one group exactly when it has at least two usable rows, and one group holds 80% or more of them. The warning's figures and ways out, and that it's shown, are only tested.
 - The assignments that the list and the download are made from have each row's own side, the same group number just for rows of one group, and a reason just if the row was dropped.
+- Any folds that you're given are as many as you asked for, and are folds of the split that you're given. In each, every training row has one role, no test or dropped row has any, and at least one row is fitted and one validated. That folds are given whenever they can be is only tested.
+- No fold fits one row and validates another that any of those links or chains joins to it. In a forecast, every fitted row's time is before every validated row's, by at least the gap.
+- For new cases, every training row is validated in exactly one fold, and fitted in all the others.
+- A fold's counts of rows and of each outcome, on either side, are those of its rows, and a fault is found with its balance exactly when those counts break the rule. That the warning is then shown is only tested.
+- The cells that the download's fold columns are made from name each row's own role, and are empty if it has none.
+
+Asking for folds can't change the split, since the number of folds isn't among the things that the split is made from.
 
 ### What's checked on every call
 
 - That the search put rows on both sides, if any split could. If it hadn't, the page would panic rather than call the table unsplittable. That it always does is only tested.
+- That each fold has a row on both sides. A forecast's folds are refused if one hasn't. For new cases the page would panic, and that it never has to is only tested.
 
 ### What's only tested
 
@@ -57,7 +65,10 @@ These hold for every table as it was read, and every set of answers. They start 
 - Which rows are twins, which is compared with a plain model of the rule below on small tables, with the first ticks and with any others, and that a line of empty cells never changes it for the other rows.
 - Which columns get a question of their own, that the advice waits for the last answer, and that the controls record your answers.
 - That outside a forecast the search finds a balanced split, and that with up to 12 groups the page always says whether there is one. Both are compared with a search of every choice on small tables.
-- That the download ends in the page's three columns, and how yours are renamed.
+- That new cases get folds whenever there are enough groups, and that with up to 10 groups the folds are balanced whenever they can be, and then as even as can be. That's compared with a search of every choice, on small tables.
+- A forecast's periods, which rows and groups each fold uses, when the folds are refused, and the number that's offered. All are compared with a plain model of the rules below.
+- That the same draw gives the same folds, and their groups, times, warnings and picture.
+- That the download ends in any folds and then the page's three columns, and how yours are renamed.
 - That a row which is dropped as early or late is linked to a row that's kept.
 - The reasons and figures under the verdict, the other warnings, the chains, the comparison with a random split, and everything that's drawn or written to a download.
 - That odd tables and random clicks cause no panic.
@@ -91,7 +102,7 @@ Folds are made of the training rows alone, in the split's own groups. In each fo
 - **As even as the groups allow** means the least squared distance of the folds' shares from one in N, where the share of all rows weighs three times as much as the outcomes' shares do on average. Having every fold balanced comes before that. If that can't be had, no fold is made lopsided to balance the others.
 - **In a forecast,** the folds roll forward. With the n training rows in order of time, numbered from 0, fold k's period starts at the time of row k × n ÷ (N + 1), rounded down. It ends just before the next one starts, and the last runs to the end of training. A fold validates the rows of its period, and fits those that are before its start by at least the gap, and strictly before it if the gap is 0. The rest are unused. These folds aren't judged for balance.
 - **A group with rows of both kinds** goes to one side of that fold, and its rows of the other kind are unused. One in N of such groups, rounded up, is validated, unless that leaves nothing to fit. Those that were validated in the fewest earlier folds go first, and the draw breaks ties.
-- **An outcome that training has,** and that either side of a fold lacks, gets a warning.
+- **On the page,** the folds are drawn one above another, with each one's rows, groups, outcomes and times, and they're in the row assignments and the reasoning. You're warned if either side of a fold lacks an outcome that training has.
 - **If N folds can't be made,** because new cases have fewer than N training groups or a forecast's fold would have an empty side, there are none. The page and the reasoning say why, and offer the largest smaller number that works, if any does. The split can still be downloaded.
 - **The download** gains `fold_1` to `fold_N`, just before the page's three columns. They're empty for a test or dropped row. When it has folds, any column of yours named `fold_1` to `fold_10` gets `old_` as your `split` would, whatever N is.
 
@@ -103,10 +114,10 @@ Folds are made of the training rows alone, in the split's own groups. In each fo
 - **A range** such as `2026-03-05 09:00-10:00` has a day, but no readable time, since its end looks like a zone. A minus only starts a zone after seconds, or if it's at most 12 hours and is written as in `T09:00-05:00` or `09:00 -0500`. So a real zone that's written like a range, as in `2026-03-05 09:00-05:00`, can't be read.
 - **Work can be lost without a question.** A reload or an example discards the table and the answers, and adding or renaming a column clears the answers.
 - **The download isn't made safe for spreadsheets,** which would run a cell that starts with `=`. Marking such cells would change them for programs.
-- **Size.** A table can have 50,000 rows, and a file 30 MB. The picture draws up to 600 rows, the lists show up to 40 columns, and the model that only copies looks at up to 16.
+- **Size.** A table can have 50,000 rows, and a file 30 MB. The picture draws up to 600 rows, a fold's strip has up to 60 steps of time, the lists show up to 40 columns, and the model that only copies looks at up to 16.
 
 ## The code
 
-site/src/rules has the rules and the wording, with no vars or views. The path through it is `dataset`, `interview`, `advice`, `links`, `groups`, `plan`, `split` and `verdict`, which asks `obstacle` and `blocker` what's impossible. site/src/study.stet has the state, and site/src/views the views.
+site/src/rules has the rules and the wording, with no vars or views. The path through it is `dataset`, `interview`, `advice`, `links`, `groups`, `plan`, `split` and `verdict`, which asks `obstacle` and `blocker` what's impossible. Folds go from `folding`, by `dealing` for new cases or `rolling` for a forecast, to `fold`. site/src/study.stet has the state, and site/src/views the views.
 
 It uses Stet's look, data_table, uploads, icons, dialog, tabs, toasts and tooltips. Of the parts that might have fitted, it leaves out two. code_view's `CodeField` is for editing code, where a plain textarea is enough to paste into. The dots' row numbers are SVG titles and not tooltips, since a dot can't take the focus, and picking one opens a dialog.
