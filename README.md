@@ -50,7 +50,7 @@ These hold for every table as it was read, and every set of answers. They start 
 - A fold's counts of rows and of each outcome, on either side, are those of its rows, and a fault is found with its balance exactly when those counts break the rule. That the warning is then shown is only tested.
 - The cells that the download's fold columns are made from name each row's own role, and are empty if it has none.
 
-Asking for folds can't change the split, since the number of folds isn't among the things that the split is made from.
+That asking for folds never changes the split has no claim, since the split is made without being told their number. A test checks it on the page.
 
 ### What's checked on every call
 

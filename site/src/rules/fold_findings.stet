@@ -49,7 +49,7 @@ fn explain_dealing(count: Size, has_outcome: Bool) -> Text {
 
 fn explain_rolling(count: Size, timing: Timing) -> Text {
   lead: Text = if timing.gap > 0 { "at least {timing.show_span(timing.gap)} " } else { "" }
-  "They roll forward. In order of time, the training rows are cut into {count + 1} periods, as equal as they can be without parting rows that have the same time. Each fold validates one period, from the second on, and fits the rows that come {lead}before its start. A group with rows of both kinds goes to one side, and its others are unused. One in {count} of such groups is validated, rounded up, unless that leaves nothing to fit, and those that earlier folds validated least often go first."
+  "They roll forward. In order of time, the training rows are cut into {count + 1} periods with about as many rows in each, though rows with the same time are never parted. Each fold validates one period, from the second on, and fits the rows that come {lead}before its start. A group with rows of both kinds goes to one side, and its others are unused. One in {count} of such groups is validated, rounded up, unless that leaves nothing to fit, and those that earlier folds validated least often go first."
 }
 
 fn describe_tally(tally: Tally, answers: Answers, advice: Advice) -> Text {
