@@ -95,7 +95,7 @@ spec fn is_flawed(row: Int, dataset: Dataset, answers: Answers) -> Bool {
 }
 
 // The groups of links that are hers cut none of her links, and are no larger than those force.
-proof fn groups_are_hers(facts: Facts, dataset: Dataset, answers: Answers) {
+pub proof fn groups_are_hers(facts: Facts, dataset: Dataset, answers: Answers) {
   require facts.row_count() == dataset.row_count() and are_her_links(facts.links, dataset, answers)
   claim cuts_no_link(facts.groups, dataset, answers)
   claim every labels: List<Size> {

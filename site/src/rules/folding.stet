@@ -1,7 +1,7 @@
 // Goes from a split to the folds that she asked for, or to why there are none.
 import random { Rng }
-import ./advice { advise }
-import ./answers { Answers }
+import ./advice { advise, groups_are_hers }
+import ./answers { Answers, Timing }
 import ./balance { FoldCount, Share }
 import ./dataset { Dataset }
 import ./dealing { deal }
@@ -107,8 +107,6 @@ fn hands_of(groups: [Size], fold_of: [Size], count: FoldCount) -> List<Set<Size>
 
   var hands = List.filled(count, Set<Size>())
   for at, group in groups {
-    invariant hands.size == count
-    invariant every done in 0..at { fold_of[done] < count }
     invariant every other, known in groups {
       every fold, hand in hands { hand.has(known) == (other < at and fold == fold_of[other]) }
     }
@@ -136,25 +134,42 @@ fn training_groups(split: Split, strata: Strata) -> Map<Size, List<Int>> {
   groups
 }
 
-// The rules for folds, in terms of her table and her answers.
-pub proof fn folds_do_not_leak(dataset: Dataset, answers: Answers, share: Share, count: FoldCount) {
-  advice = advise(dataset, answers, share)
-  claim if make_folds(advice.split, advice.goal, count) is :made(folds) {
-    every fold in folds {
-      every a, role in fold.roles {
-        every b, other in fold.roles {
-          if role is some(:fit) and other is some(:validate) {
-            not are_linked(a, b, dataset, answers)
-              and if answers.forecast_timing() is some(timing) {
-                cells = dataset.columns[timing.column].cells
-                timing.read(cells[a]) is some(fitted)
-                  and timing.read(cells[b]) is some(validated)
-                  and fitted < validated
-                  and validated - fitted >= timing.gap
-              }
-          }
-        }
+// Whether no link of hers joins a fitted row to a validated one.
+spec fn keeps_her_links(fold: Fold, dataset: Dataset, answers: Answers) -> Bool {
+  every a, role in fold.roles {
+    every b, other in fold.roles {
+      if role is some(:fit) and other is some(:validate) { not are_linked(a, b, dataset, answers) }
+    }
+  }
+}
+
+// Whether, going by her own cells, every fitted row precedes every validated row by her gap.
+spec fn keeps_her_gap(fold: Fold, cells: [Text], timing: Timing) -> Bool {
+  every a, role in fold.roles {
+    every b, other in fold.roles {
+      if role is some(:fit) and other is some(:validate) {
+        timing.read(cells[a]) is some(fitted)
+          and timing.read(cells[b]) is some(validated)
+          and fitted < validated
+          and validated - fitted >= timing.gap
       }
     }
   }
+}
+
+// The rules for folds, in terms of her table and her answers.
+pub proof fn folds_do_not_leak(dataset: Dataset, answers: Answers, share: Share, count: FoldCount) {
+  advice = advise(dataset, answers, share)
+  folding = make_folds(advice.split, advice.goal, count)
+  claim if folding is :made(folds) {
+    every fold in folds { keeps_her_links(fold, dataset, answers) }
+  }
+
+  claim if folding is :made(folds) and answers.forecast_timing() is some(timing) {
+    every fold in folds {
+      keeps_her_gap(fold, dataset.columns[timing.column].cells, timing)
+    }
+  }
+
+  groups_are_hers(advice.split.facts, dataset, answers)
 }
