@@ -7,6 +7,7 @@ Paste a table, open a CSV file, or pick one of three made-up studies. The page a
 - a verdict on whether a balanced split is possible, and what's in the way if it isn't
 - a warning if one group swallows nearly everything, with how many usable rows are outside it, the links that cause it, and the chain between any two rows
 - what a random split would have leaked, and how it would have flattered a model that only copies
+- a test that has the hospital, or any other value, that you name for it
 - from 2 to 10 folds to tune with, if you ask for them, as free of leaks as the test
 - each row's assignment and the reasoning, to read or download
 
@@ -27,6 +28,8 @@ It runs wholly in the browser, and sends and stores nothing, so a reload starts 
 6. In every fold, linked rows are never on opposite sides, and in a forecast every fitted row precedes every validated row by the gap.
 7. No test or dropped row takes part in a fold, and asking for folds never changes the split.
 8. For new cases, every training row is validated exactly once.
+9. No row with the value that you name for the test is ever trained on.
+10. With nothing named, every split, fold and download is what it would be if nothing could be named.
 
 A search proposes the test groups and the cutoff, and isn't trusted. Only `Split`, in site/src/rules/split.stet, gives rows their sides, and it keeps the rules whatever is proposed. `Fold`, in fold.stet, does the same for each fold. Nor does the verdict take the search's word that something is impossible.
 
@@ -91,6 +94,18 @@ That asking for folds never changes the split has no claim, since the split is m
 - **Nearly everything** is 80% or more of the usable rows, when there are at least two. A row is usable unless it's dropped for the wrong number of cells, no outcome, a blank or no readable time, so one that a forecast drops for the gap or for its period still counts. The warning and each way out that it offers count those same rows, and only the groups that have one. Dropped rows still link others together. During the interview, the picture's caption warns by the same rule, going by the answers so far. Its own figures, like those of the groups in the reasoning, are for the whole table.
 - **Time.** The gap runs from the last training row to the first test row, which is strictly later even if the gap is 0. A time with no zone is taken as UTC, one whose offset is past 23:59 can't be read, and times are read to a millionth. A year of two digits is from 1969 to 2068. A group with rows in both periods keeps only those of its own side.
 - **The download** always ends in the page's own `split`, `split_group` and `drop_reason`. A column of yours with exactly such a name gets `old_` in front, as often as it takes to be free, and the page and the reasoning say so. Your cells are left as they are, for a program to read.
+
+## Naming what's tested
+
+Beside the split, you can choose any one column and type one of its values, such as the hospital that your protocol tests on. It starts with nothing named, and you can clear it.
+
+- **The value** matches as values within a column do, so ` c ` is `C`, and in a column of dates it stands for its whole day. A blank, or a value that no row has, is refused beside the field, and changes nothing.
+- **Its rows** go to the test, with the rest of their groups, and never to training or a fold. One may still be dropped, with its reason. A dropped row doesn't take its group to the test. The rest of the test is filled as usual, aiming at your share and at balance.
+- **In a forecast,** the test period starts early enough to have at least one of its rows, and all that are in that period are tested. It also reaches back for any more that it can take in without losing a row that could be trained on, even if that makes the test too large. Earlier ones are dropped, as inside the gap or as too early to test.
+- **The verdict** speaks of the splits that keep to your choice. If yours isn't balanced, it's the closest that was found, and the verdict names your value.
+- **There's no split** if your choice leaves nothing to train on, or none of its rows can be tested. The page says why, and lets you clear it or name another. If the table couldn't be split anyway, it says that instead.
+- **With a split,** the page and the reasoning name the column and the value, and say how many of its rows are tested. The download has the same columns. The random split that's shown for comparison ignores your choice, as it does your links.
+- **The choice survives** another draw and a change of answers. It survives a change of table if a column of exactly that name still has the value. Otherwise it's cleared, and the page tells you. An example or a reload clears it without a word.
 
 ## Folds
 
