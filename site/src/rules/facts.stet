@@ -20,10 +20,13 @@ pub type Facts {
   pub readonly flaws: List<Flaw?>,
   pub readonly links: List<Link>,
   pub readonly forecast: Forecast?,
+  // Whether each row has the value that she named for the test. It's empty if she named none.
+  pub readonly named: List<Bool>,
   // Each row's group, which is known by its first row. Flawed rows still link others together.
   pub readonly groups: List<Size>,
 }
   claim @groups.size == @flaws.size
+  claim @named.is_empty() or @named.size == @flaws.size
   claim every row, first in @groups { first <= row }
   claim every link in @links { link.codes.size == @flaws.size }
   claim respects_all(@groups, @links)
@@ -34,13 +37,16 @@ pub fn Facts.new(
   take flaws: List<Flaw?>,
   take links: List<Link>,
   take forecast: Forecast?,
+  take named: List<Bool> = [],
 ) -> Facts {
   require links.all(link => link.codes.size == flaws.size)
   require forecast is none or forecast?.times.size == flaws.size
+  require named.is_empty() or named.size == flaws.size
   claim result.flaws == flaws and result.links == links and result.forecast == forecast
+  claim result.named == named
 
   groups = find_groups(flaws.size, links)
-  Facts { flaws, links, forecast, groups }
+  Facts { flaws, links, forecast, named, groups }
 }
 
 pub fn Facts.row_count(self) -> Size { @flaws.size }
@@ -59,4 +65,25 @@ pub fn Facts.is_usable(self, row: Size) -> Bool {
 // Whether each row is usable.
 pub fn Facts.usability(self) -> List<Bool> {
   List.filled_by(@row_count(), row => @is_usable(Size(row)))
+}
+
+pub fn Facts.is_named(self, row: Size) -> Bool { @named.get(row) == true }
+
+// Whether a row has to be tested: it's named, usable, and in a forecast not before the cutoff.
+pub fn Facts.is_due(self, row: Size, cutoff: Time) -> Bool {
+  @is_named(row) and @is_usable(row) and (@time_of(row) else cutoff) >= cutoff
+}
+
+// The groups that her choice holds in the test. A named row that's dropped holds none.
+pub fn Facts.held_groups(self, cutoff: Time = 0) -> Set<Size> {
+  claim every group: Size {
+    result.has(group) == any row, its in @groups { its == group and @is_due(row, cutoff) }
+  }
+
+  var held = Set<Size>()
+  for row, _ in @named {
+    if @is_due(row, cutoff) { held.add(@groups[row]) }
+  }
+
+  held
 }

@@ -108,6 +108,7 @@ pub fn explain_reason(reason: Reason, dataset: Dataset) -> Text {
     :in_gap => "inside the gap"
     :early_in_test_group => "too early to test, but linked to test rows"
     :late_in_training_group => "too late to train on, but linked to training rows"
+    :early_and_named => "too early to test, but has the value named for the test"
   }
 }
 

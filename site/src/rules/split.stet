@@ -11,6 +11,8 @@ pub type Reason =
   | early_in_test_group
   // The row is from the test period, but its group is trained on.
   | late_in_training_group
+  // The row is from the training period, but has the value that she named for the test.
+  | early_and_named
 
 pub type Fate = train | test | dropped(Reason)
 
@@ -52,6 +54,13 @@ pub type Split {
       }
     }
   }
+  // No named row is trained on, and each is tested unless it's unusable or before the test period.
+  claim every row, fate in @fates {
+    if @facts.is_named(row) { fate is not :train }
+  }
+  claim every row, fate in @fates {
+    if @facts.is_due(row, @cutoff) { fate is :test }
+  }
   // A flawed row is dropped, and no row is dropped for a reason that isn't true of it.
   claim every row, flaw in @facts.flaws {
     if flaw is some(found) { @fates[row] == :dropped(:flawed(found)) }
@@ -74,6 +83,7 @@ spec fn is_true_of(reason: Reason, row: Size, facts: Facts, cutoff: Int) -> Bool
     :in_gap => cutoff - forecast.gap < time < cutoff
     :early_in_test_group => time < cutoff and time <= cutoff - forecast.gap
     :late_in_training_group => time >= cutoff
+    :early_and_named => facts.is_named(row) and time < cutoff and time <= cutoff - forecast.gap
     else => false
   }
 }
@@ -82,6 +92,7 @@ pub fn Split.new(take facts: Facts, proposal: Proposal) -> Split {
   claim result.facts == facts and result.cutoff == proposal.cutoff
   claim every row, fate in result.fates {
     is_tested = proposal.test_groups.has(facts.groups[row])
+      or facts.held_groups(cutoff: proposal.cutoff).has(facts.groups[row])
     match fate {
       :test | :dropped(:early_in_test_group) => is_tested
       :train | :dropped(:late_in_training_group) => not is_tested
@@ -89,18 +100,20 @@ pub fn Split.new(take facts: Facts, proposal: Proposal) -> Split {
     }
   }
 
-  fates = List.filled_by(facts.row_count(), row => fate_of(Size(row), facts, proposal))
+  held = facts.held_groups(cutoff: proposal.cutoff)
+  fates = List.filled_by(facts.row_count(), row => fate_of(Size(row), facts, proposal, held))
   Split { facts, cutoff: proposal.cutoff, fates }
 }
 
-fn fate_of(row: Size, facts: Facts, proposal: Proposal) -> Fate {
+fn fate_of(row: Size, facts: Facts, proposal: Proposal, held: Set<Size>) -> Fate {
   if facts.flaws[row] is some(flaw) { return :dropped(:flawed(flaw)) }
-  is_tested = proposal.test_groups.has(facts.groups[row])
+  is_tested = proposal.test_groups.has(facts.groups[row]) or held.has(facts.groups[row])
   forecast = facts.forecast else return if is_tested { :test } else { :train }
   time = forecast.times[row] else return :dropped(:no_time)
   if time >= proposal.cutoff {
     if is_tested { :test } else { :dropped(:late_in_training_group) }
   } else if time <= proposal.cutoff - forecast.least_lead() {
+    if facts.is_named(row) { return :dropped(:early_and_named) }
     if is_tested { :dropped(:early_in_test_group) } else { :train }
   } else {
     :dropped(:in_gap)

@@ -29,3 +29,27 @@ test "a group that spans the cutoff loses the rows from the other period" {
   expect split.fates
     == [:dropped(:early_in_test_group), :test, :train, :dropped(:late_in_training_group)]
 }
+
+fn naming(rows: [Int], facts: Facts) -> Facts {
+  named = List.filled_by(facts.row_count(), row => rows.has(row))
+  Facts(facts.flaws, facts.links, facts.forecast, named: named)
+}
+
+test "a named row is tested with its group, though it wasn't proposed" {
+  split = Split(naming([2], facts_of([1, 2, 1, 3])), Proposal { test_groups: Set.of([3]) })
+  expect split.fates == [:test, :train, :test, :test]
+}
+
+test "a named row that's dropped leaves its group free to be trained on" {
+  facts = Facts([:no_outcome, none, none], [Link { cause: :column(0), codes: [1, 1, 2] }], none)
+  split = Split(naming([0, 2], facts), Proposal { test_groups: Set() })
+  expect split.fates == [:dropped(:flawed(:no_outcome)), :train, :test]
+}
+
+test "a forecast tests the named rows of its test period, and drops the earlier ones" {
+  facts = facts_of([1, 1, 2, 3, 3], Forecast { times: [1, 2, 8, 9, 2], gap: 2 })
+  split = Split(naming([0, 2, 3], facts), Proposal { test_groups: Set(), cutoff: 9 })
+  expect split.fates == [
+    :dropped(:early_and_named), :train, :dropped(:in_gap), :test, :dropped(:early_in_test_group),
+  ]
+}
