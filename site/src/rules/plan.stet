@@ -14,9 +14,15 @@ data Scored { proposal: Proposal, cost: F64 }
 pub fn propose(facts: Facts, goal: Goal) -> Proposal {
   var rng = random.new(goal.draw)
   if facts.forecast is some(forecast) { return propose_forecast(facts, forecast, goal, edit rng) }
-  puzzle = puzzle_for(facts, goal, usual_weights, _ => Sides { train: 1, test: 1 })
+  held = facts.held_groups()
+  var puzzle = puzzle_for(facts, goal, usual_weights, row => Sides {
+    train: if held.has(facts.groups[row]) { 0 } else { 1 },
+    test: 1,
+  })
+
+  settled = settle(edit puzzle)
   starts = (4000 / max(1, puzzle.pieces.size)).clamp(1, 24)
-  Proposal { test_groups: Set.of(solve(puzzle, starts, edit rng).test_groups) }
+  Proposal { test_groups: Set.of(settled + solve(puzzle, starts, edit rng).test_groups) }
 }
 
 // Tries cutoffs all through the rows, fewer for a large table, and then looks closely near the
@@ -26,24 +32,24 @@ fn propose_forecast(facts: Facts, forecast: Forecast, goal: Goal, edit rng: Rng)
   if rows.is_empty() { return Proposal { test_groups: Set() } }
   steps = (200_000 / rows.size).clamp(15, 60)
   coarse = List.filled_by(steps, at => rows[rows.size * at / steps].time) + last_resorts(rows)
-  rough = best_of(coarse, facts, forecast, goal, edit rng)
+  rough = best_of(fit_to_named(coarse, rows, forecast), facts, forecast, goal, edit rng)
   near = rows.partition_point(row => row.time < rough.proposal.cutoff)
   fine = List.filled_by(9, at => {
     rows[(near + rows.size * (at - 4) / (5 * steps)).clamp(0, rows.size - 1)].time
   })
 
-  refined = best_of(fine, facts, forecast, goal, edit rng)
+  refined = best_of(fit_to_named(fine, rows, forecast), facts, forecast, goal, edit rng)
   if refined.cost < rough.cost { refined.proposal } else { rough.proposal }
 }
 
-pub data DatedRow { time: Time, group: Size }
+pub data DatedRow { time: Time, group: Size, is_named: Bool }
 
 // The usable rows of a forecast, from the earliest.
 pub fn dated_rows(facts: Facts) -> List<DatedRow> {
   var rows = List<DatedRow>()
   for row, group in facts.groups {
     if facts.is_usable(row) and facts.time_of(row) is some(time) {
-      rows.push(DatedRow { time, group })
+      rows.push(DatedRow { time, group, is_named: facts.is_named(row) })
     }
   }
 
@@ -56,6 +62,27 @@ fn last_resorts(rows: [DatedRow]) -> List<Time> {
   [rows.last(), rows.last_where(row => row.group != rows[0].group)].filter_map(row => row?.time)
 }
 
+// Moves each cutoff back until the test has a named row, and then to take in any more of them that
+// cost training nothing. So the latest time of all becomes the latest that a named row has, which
+// leaves rows to train on if any cutoff does.
+fn fit_to_named(cutoffs: [Time], rows: [DatedRow], forecast: Forecast) -> List<Time> {
+  named = rows.filter(row => row.is_named)
+  latest = named.last() else return cutoffs
+  var held_until = Map<Size, Time>()
+  for row in named { held_until[row.group] = row.time }
+
+  // For each other row, the earliest cutoff that would let it be trained on.
+  needs = rows.filter(row => not row.is_named).map(row => {
+    max(row.time + forecast.least_lead(), (held_until.get(row.group) else row.time) + 1)
+  })
+
+  cutoffs.map(wanted => {
+    cutoff = min(wanted, latest.time)
+    needed = needs.filter(need => need <= cutoff).max() else cutoff
+    min(cutoff, named[named.partition_point(row => row.time < needed)].time)
+  })
+}
+
 fn best_of(cutoffs: [Time], facts: Facts, forecast: Forecast, goal: Goal, edit rng: Rng) -> Scored {
   var tried = List<Scored>()
   for cutoff in Set.of(cutoffs) { tried.push(cut_at(cutoff, facts, forecast, goal, edit rng)) }
@@ -65,10 +92,12 @@ fn best_of(cutoffs: [Time], facts: Facts, forecast: Forecast, goal: Goal, edit r
 
 fn cut_at(cutoff: Time, facts: Facts, forecast: Forecast, goal: Goal, edit rng: Rng) -> Scored {
   last_training_time = cutoff - forecast.least_lead()
+  held = facts.held_groups(cutoff: cutoff)
   var puzzle = puzzle_for(facts, goal, forecast_weights, row => {
     time = forecast.times[row] else panic("a usable row has a time")
+    may_train = not facts.is_named(row) and not held.has(facts.groups[row])
     Sides {
-      train: if time <= last_training_time { 1 } else { 0 },
+      train: if may_train and time <= last_training_time { 1 } else { 0 },
       test: if time >= cutoff { 1 } else { 0 },
     }
   })
@@ -98,8 +127,8 @@ fn puzzle_for(facts: Facts, goal: Goal, weights: Weights, sides_of: fn(Size) -> 
   Puzzle { pieces, settled: no_rows, share: goal.share, usable_rows, weights }
 }
 
-// A group that lies in just one period has only one side worth going to. This takes those out of
-// the puzzle, and returns the ones that go to the test.
+// A group that lies in just one period, or that her choice holds, has only one side worth going to.
+// This takes those out of the puzzle, and returns the ones that go to the test.
 fn settle(edit puzzle: Puzzle) -> List<Size> {
   var test_groups = List<Size>()
   for piece in take replace(edit puzzle.pieces, []) {

@@ -8,12 +8,12 @@ import ./split { Fate, Proposal }
 import ./strata { stratify }
 
 type Few = Int where 0 <= it <= 7
-data Row { site: Size, is_ill: Bool = false, time: Int = 0 }
+data Row { site: Size, is_ill: Bool = false, time: Int = 0, is_named: Bool = false }
 
 fn advise(rows: [Row], share: Share = 20, gap: Gap? = none) -> (Split, Goal) {
   link = Link { cause: :column(0), codes: rows.map(row => row.site) }
   forecast = gap.map(it => Forecast { times: rows.map(row => row.time), gap: it })
-  facts = Facts(rows.map(_ => none), [link], forecast)
+  facts = Facts(rows.map(_ => none), [link], forecast, named: rows.map(row => row.is_named))
   outcome = Column("y", rows.map(row => if row.is_ill { "ill" } else { "well" }))
   goal = Goal { strata: stratify(outcome, rows.map(_ => true)), share, draw: 1 }
   (Split(facts, propose(facts, goal)), goal)
@@ -148,4 +148,41 @@ test "a forecast tells an outcome that changes over time from a test of the wron
   expect verdict_on(rising, gap: 0) is :shifted
   two_days = List.filled_by(100, at => Row { site: Size(at), time: at / 50 })
   expect verdict_on(two_days, gap: 0) is :not_found
+}
+
+fn naming(rows: [Row], is_wanted: fn(Row) -> Bool) -> List<Row> {
+  rows.map(row => Row { ..row, is_named: is_wanted(row) })
+}
+
+test "the rest of the test is filled around the named rows, to her share" {
+  count = each(10, 200)
+  rows = sites(List.filled(count, (1, 1)))
+  (split, goal) = advise(naming(rows, row => row.site % 10 == 3))
+  expect judge(split, goal) is :balanced and split.count(:test) == 2 * count / 5
+}
+
+// The fates of twenty unrelated days, of which these are named. A dot is a dropped row.
+fn days_naming(days: [Int], gap: Gap = 1) -> Text {
+  rows = List.filled_by(20, at => Row { site: Size(at), time: at + 1 })
+  (split, _) = advise(naming(rows, row => days.has(row.time)), gap: gap)
+  split.fates
+    .map(fate => match fate {
+      :train => "-"
+      :test => "T"
+      :dropped(_) => "."
+    })
+    .join("")
+}
+
+test "a forecast's test period starts early enough to have a named row" {
+  expect days_naming([19, 20]) == "----------------TTTT"
+  expect days_naming([3, 20]) == "--.-------------TTTT"
+  expect days_naming([3, 12]) == "--.--------TTTTTTTTT"
+  expect days_naming([4], gap: 3) == "-..TTTTTTTTTTTTTTTTT"
+}
+
+test "no named row is dropped just to make a forecast's test smaller" {
+  expect days_naming([5, 6, 7, 8]) == "----TTTTTTTTTTTTTTTT"
+  expect days_naming([13, 14, 15, 16, 17, 18, 19, 20]) == "------------TTTTTTTT"
+  expect days_naming([13, 14, 15, 16, 17, 18, 19, 20], gap: 3) == "------------..TTTTTT"
 }
