@@ -1,6 +1,6 @@
 // Finds what rules out every balanced split, if anything can be shown to. It doesn't take the
 // search's word for it.
-import ./balance { Window, is_near_share, outcome_tolerance, size_tolerance }
+import ./balance { Window, is_near_share, outcome_tolerance, size_tolerance, window }
 import ./facts { Facts }
 import ./plan { Goal }
 import ./quota { Quota, can_meet_all }
@@ -16,7 +16,7 @@ pub type Obstacle =
   // The size and each outcome can be balanced alone, but no choice of groups does them all.
   | combination
 
-// Whether every split that keeps the page's rules is unbalanced.
+// Whether every split that keeps the page's rules, and tests the rows that she named, is unbalanced.
 pub spec fn none_is_balanced(facts: Facts, goal: Goal) -> Bool {
   every split: Split {
     if split.facts == facts { not is_balanced_split(split, goal) }
@@ -131,14 +131,19 @@ spec fn is_needed(quota: Quota, facts: Facts, goal: Goal) -> Bool {
   }
 }
 
-fn quota_for(outcome: Size?, facts: Facts, goal: Goal) -> Quota {
+// It's a quota of the groups that are free to go on either side.
+fn quota_for(outcome: Size?, held: Set<Size>, facts: Facts, goal: Goal) -> Quota {
+  proved require every group in held { facts.held_groups().has(group) }
   proved require facts.forecast is none and goal.strata.covers(facts.usability())
   proved require if outcome is some(at) { at < goal.strata.labels.size }
-  claim result.members == members(outcome, facts, goal.strata, facts.row_count())
+  claim result.members
+    == members(outcome, facts, goal.strata, facts.row_count()).filter(group => not held.has(group))
   claim is_needed(result, facts, goal)
 
   tolerance = if outcome is none { size_tolerance } else { outcome_tolerance }
-  quota = Quota(members_of(outcome, facts, goal.strata), goal.share, tolerance)
+  found = members_of(outcome, facts, goal.strata)
+  free = found.filter(group => not held.has(group))
+  quota = Quota(free, goal.share, tolerance, held: found.size - free.size)
   prove every split: Split {
     if split.facts == facts and is_balanced_split(split, goal) {
       quota.is_met_by(test_groups(split))
@@ -154,8 +159,12 @@ pub fn find_obstacle(facts: Facts, goal: Goal) -> Obstacle? {
   proved require facts.forecast is none and goal.strata.covers(facts.usability())
   claim if result is not none { none_is_balanced(facts, goal) }
 
-  all = quota_for(none, facts, goal)
-  if not all.can_be_met() { return :sizes(all.window) }
+  held = facts.held_groups()
+  all = quota_for(none, held, facts, goal)
+  if not all.can_be_met() {
+    return :sizes(window(goal.strata.usable_count(), goal.share, size_tolerance))
+  }
+
   groups = all.holders.map(holder => holder.group)
   var quotas: List<Quota> = [all]
   for outcome, label in goal.strata.labels {
@@ -164,8 +173,12 @@ pub fn find_obstacle(facts: Facts, goal: Goal) -> Obstacle? {
       every group in quota.members { groups.has(group) }
     }
 
-    quota = quota_for(outcome, facts, goal)
-    if not quota.can_be_met() { return :outcome(label, quota.row_count, quota.holders.size) }
+    quota = quota_for(outcome, held, facts, goal)
+    if not quota.can_be_met() {
+      found = members_of(outcome, facts, goal.strata)
+      return :outcome(label, found.size, Set.of(found).size)
+    }
+
     quotas.push(quota)
   }
 

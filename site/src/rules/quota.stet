@@ -13,19 +13,18 @@ pub type Quota {
   pub readonly members: ProofOnly<List<Size>>,
   // From the largest.
   pub readonly holders: List<Holder>,
-  pub readonly row_count: Size,
   pub readonly window: Window,
 }
-  claim @row_count == @members.size
   claim @holders.all_distinct(holder => holder.group)
   claim every holder in @holders { holder.rows == @members.count(it => it == holder.group) }
   claim every holder in @holders { @members.has(holder.group) }
   claim every group in @members { has_group(@holders, group) }
 
-pub fn Quota.new(members: [Size], share: Share, tolerance: Int) -> Quota {
+// `held` more rows are in the test already, so the window is for what the members have to add.
+pub fn Quota.new(members: [Size], share: Share, tolerance: Int, held: Size = 0) -> Quota {
   claim result.members == members
   claim every tested: Int {
-    result.window.has(tested) == is_near_share(tested, members.size, share, tolerance)
+    result.window.has(tested) == is_near_share(held + tested, held + members.size, share, tolerance)
   }
 
   var sizes = Map<Size, Size>()
@@ -39,11 +38,11 @@ pub fn Quota.new(members: [Size], share: Share, tolerance: Int) -> Quota {
     sizes.get_or_insert(group, 0) += 1
   }
 
+  whole = window(Int(held) + members.size, share, tolerance)
   Quota {
     members: proof_only(members.list()),
     holders: sizes.map((group, rows) => Holder { group, rows }).sorted_by(it => -Int(it.rows)),
-    row_count: members.size,
-    window: window(members.size, share, tolerance),
+    window: Window { low: whole.low - held, high: whole.high - held },
   }
 }
 

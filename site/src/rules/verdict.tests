@@ -44,8 +44,9 @@ test "each thing that stands in the way of balance is named" {
 }
 
 // Tries every choice of sites, and shares no arithmetic with the code that it checks.
-fn could_balance(counts: [(Int, Int)], share: Int) -> Bool {
+fn could_balance(counts: [(Int, Int)], share: Int, named: Int? = none) -> Bool {
   for choice in 0..1 << counts.size {
+    if named is some(site) and (choice >> site) & 1 == 0 { continue }
     var well = 0, ill = 0
     for site, count in counts {
       if (choice >> site) & 1 == 1 { (well, ill) = (well + count.0, ill + count.1) }
@@ -185,4 +186,33 @@ test "no named row is dropped just to make a forecast's test smaller" {
   expect days_naming([5, 6, 7, 8]) == "----TTTTTTTTTTTTTTTT"
   expect days_naming([13, 14, 15, 16, 17, 18, 19, 20]) == "------------TTTTTTTT"
   expect days_naming([13, 14, 15, 16, 17, 18, 19, 20], gap: 3) == "------------..TTTTTT"
+}
+
+test "with a site named, a split is balanced exactly when one that tests it can be" (
+  groups: [(Few, Few); 6],
+  share: Share,
+) {
+  counts = [(1, 0), (0, 1)] + groups.map(((well, ill)) => (well * well, Int(ill)))
+  named = each(1..4)
+  if counts[named] == (0, 0) { return }
+  (split, goal) = advise(naming(sites(counts), row => row.site == named), share: share)
+  is_possible = could_balance(counts, share, named: named)
+  expect (judge(split, goal) is :balanced) == is_possible and judge(split, goal) is not :not_found
+
+  // Nor does the verdict depend on the search.
+  alone = Split(split.facts, Proposal { test_groups: Set() })
+  expect (judge(alone, goal) is :unbalanced(_)) == not is_possible
+}
+
+test "an obstacle's figures count the named rows too" {
+  expect verdict_on(naming(sites([(40, 40), (10, 10)]), row => row.site == 0))
+    == :unbalanced(:sizes(Window { low: 15, high: 25 }))
+  expect verdict_on(naming(sites([(10, 10), (10, 2), (68, 0)]), row => row.site == 0))
+    == :unbalanced(:outcome("ill", 12, 2))
+}
+
+test "only the groups that are free count toward the twelve that are tried in full" {
+  rows = sites([(14, 0), (60, 2), (50, 8)] + List.filled(10, (1, 0)))
+  expect verdict_on(rows) == :not_found
+  expect verdict_on(naming(rows, row => row.site >= 3)) == :unbalanced(:combination)
 }
