@@ -1,7 +1,7 @@
 // Goes from a table and her answers to a split, and claims the rules in terms of those two.
 import ./answers { Answers }
 import ./balance { Share }
-import ./blocker { cannot_be_split }
+import ./blocker { is_blocked, is_workable }
 import ./column { Column }
 import ./dataset { Dataset }
 import ./facts { Facts, Flaw, Forecast }
@@ -20,12 +20,12 @@ pub type Advice {
   pub readonly verdict: Verdict,
 }
   claim @goal.strata.covers(@split.facts.usability())
-  claim (@verdict is :balanced) == is_balanced_split(@split, @goal)
+  claim (@verdict is :balanced) == (is_balanced_split(@split, @goal) and @split.keeps_choice())
   claim if @verdict is :unbalanced(_) { none_is_balanced(@split.facts, @goal) }
-  claim if @verdict is :no_split(_) {
-    cannot_be_split(@split.facts)
+  claim if @verdict is :no_split(blocker) {
+    is_blocked(@split.facts, blocker)
   } else {
-    @split.fates.has(:train) and @split.fates.has(:test)
+    is_workable(@split)
   }
 
 // Whether no training row has the same code as a test row.
@@ -168,6 +168,22 @@ pub fn advise(dataset: Dataset, answers: Answers, share: Share) -> Advice {
     }
   }
 
+  // No row with the value that she named is trained on, and outside a forecast only a flaw keeps
+  // one from the test.
+  claim if answers.named is some(named) {
+    every row, fate in result.split.fates {
+      if dataset.columns[named.column].codes[row] == named.code {
+        fate is not :train
+          and (answers.purpose == :forecast or fate is :test | :dropped(:flawed(_)))
+      }
+    }
+  }
+
+  claim every row, _ in result.split.fates {
+    result.split.facts.is_named(row)
+      == (answers.named is some(named) and dataset.columns[named.column].codes[row] == named.code)
+  }
+
   claim result.goal.share == share
 
   // The split was made from her links and her times, so all that a Split claims is true of those.
@@ -190,7 +206,13 @@ pub fn advise(dataset: Dataset, answers: Answers, share: Share) -> Advice {
 
 // The interview needn't be over, so the groups can be drawn before there's a split.
 pub fn facts_of(dataset: Dataset, answers: Answers) -> Facts {
-  Facts(flaws_of(dataset, answers), links_of(dataset, answers), forecast_of(dataset, answers))
+  named = if answers.named is some(it) { it.rows(dataset) } else { [] }
+  Facts(
+    flaws_of(dataset, answers),
+    links_of(dataset, answers),
+    forecast_of(dataset, answers),
+    named: named,
+  )
 }
 
 fn flaws_of(dataset: Dataset, answers: Answers) -> List<Flaw?> {

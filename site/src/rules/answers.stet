@@ -1,6 +1,7 @@
 // What she has said about how the model will be used. Each answer is none until she gives it.
 import ./balance { Share }
 import ./facts { Gap, Time, max_time }
+import ./named { Named }
 import ./pairs { Pair }
 import ./times {
   DayOrder, day, hour, minute, read_number, read_stamp, show_number, show_stamp, unit,
@@ -84,6 +85,8 @@ pub data Answers {
   links_twins: Bool? = none,
   share: Share? = none,
   draw: Int = 1,
+  // No question asks for this, so it may stay none.
+  named: Named? = none,
 }
 
 // The timing is remembered if she changes her purpose, but it only counts in a forecast.

@@ -2,22 +2,58 @@
 import ./facts { Facts }
 import ./split { Split }
 
-// Why there's no way to put even one row on each side.
-pub type Blocker = no_usable_rows | one_group | too_brief
+// Why no split can test the value that she named.
+pub type Clash = all_dropped | nothing_to_train | too_early
 
-// Whether every split that keeps the page's rules leaves a side empty.
+// Why there's no way to put even one row on each side. Only the last is down to her choice.
+pub type Blocker = no_usable_rows | one_group | too_brief | choice(Clash)
+
+// Whether every split that keeps the page's rules leaves a side empty, whatever is named.
 pub spec fn cannot_be_split(facts: Facts) -> Bool {
   every split: Split {
-    if split.facts == facts { not (split.fates.has(:train) and split.fates.has(:test)) }
+    is_same_table = split.facts.flaws == facts.flaws
+      and split.facts.groups == facts.groups
+      and split.facts.forecast == facts.forecast
+    if is_same_table { not (split.fates.has(:train) and split.fates.has(:test)) }
   }
+}
+
+// Whether a split has a row on each side, and keeps to her choice.
+pub spec fn is_workable(split: Split) -> Bool {
+  split.fates.has(:train) and split.fates.has(:test) and split.keeps_choice()
+}
+
+pub spec fn none_is_workable(facts: Facts) -> Bool {
+  every split: Split {
+    if split.facts == facts { not is_workable(split) }
+  }
+}
+
+// Whether there's really no split, and it's put down to her choice only if she made one, and to the
+// table only if no other choice would help.
+pub spec fn is_blocked(facts: Facts, blocker: Blocker) -> Bool {
+  none_is_workable(facts)
+    and if blocker is :choice(_) { facts.named.has(true) } else { cannot_be_split(facts) }
 }
 
 data Dated { time: Int, group: Size }
 
+// Her choice is only blamed if the table could be split without it.
 pub fn find_blocker(facts: Facts) -> Blocker? {
-  claim if result is not none { cannot_be_split(facts) }
+  claim if result is some(blocker) { is_blocked(facts, blocker) }
 
-  rows = List.filled_by(facts.row_count(), row => Size(row)).filter(row => facts.is_usable(row))
+  if find_table_blocker(facts) is some(blocker) { return blocker }
+  :choice(try find_clash(facts))
+}
+
+fn usable_rows(facts: Facts) -> List<Size> {
+  List.filled_by(facts.row_count(), row => Size(row)).filter(row => facts.is_usable(row))
+}
+
+fn find_table_blocker(facts: Facts) -> Blocker? {
+  claim if result is some(blocker) { blocker is not :choice(_) and cannot_be_split(facts) }
+
+  rows = usable_rows(facts)
   first = rows.first() else return :no_usable_rows
   if rows.all(row => facts.groups[row] == facts.groups[first]) { return :one_group }
   forecast = try facts.forecast
@@ -27,6 +63,26 @@ pub fn find_blocker(facts: Facts) -> Blocker? {
   })
 
   if spans(dated, forecast.least_lead()) { none } else { :too_brief }
+}
+
+fn find_clash(facts: Facts) -> Clash? {
+  claim if result is not none { facts.named.has(true) and none_is_workable(facts) }
+
+  if not facts.named.has(true) { return none }
+  rows = usable_rows(facts)
+  named = rows.filter(row => facts.is_named(row))
+  if named.is_empty() { return :all_dropped }
+  others = rows.filter(row => not facts.is_named(row))
+  if others.is_empty() { return :nothing_to_train }
+
+  // A forecast has the most to train on if its test starts with the last of the named rows.
+  cutoff = named.map(row => facts.time_of(row) else 0).max() else panic("some row is named")
+  held = facts.held_groups(cutoff: cutoff)
+  free = others.filter(row => not held.has(facts.groups[row]))
+  forecast = facts.forecast else return if free.is_empty() { :nothing_to_train } else { none }
+  last_training_time = cutoff - forecast.least_lead()
+  can_train = free.any(row => forecast.times[row] is some(time) and time <= last_training_time)
+  if can_train { none } else { :too_early }
 }
 
 fn can_precede(trained: Dated, tested: Dated, lead: Int) -> Bool {

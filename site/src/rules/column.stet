@@ -128,6 +128,24 @@ pub fn Column.blank_count(self) -> Size {
   @codes.count(code => code is none)
 }
 
+// The code of the rows that have this value, unless it's blank or no row has it.
+pub fn Column.code_of(self, text: Str) -> Size? {
+  claim if key_of(text) is none { result is none }
+  claim if result is not none { @codes.has(result) }
+  claim every row, cell in @cells {
+    if key_of(cell) == key_of(text) { @codes[row] == result }
+  }
+
+  claim if @kind is not :dates and result is not none {
+    every row, cell in @cells { (@codes[row] == result) == (key_of(cell) == key_of(text)) }
+  }
+
+  spelling = try key_of(text)
+  if @spellings.find(spelling) is some(row) { return @codes[row] }
+  if @kind is not :dates { return none }
+  @codes[try @keys.find(day_key(spelling, likely_order(@cells)))]
+}
+
 // A value as the table first spells it.
 pub fn Column.label(self, value: Value) -> Text { @cells[value.first_row].trim() }
 

@@ -2,13 +2,14 @@
 import ./advice { Advice }
 import ./answers { Answers }
 import ./balance { outcome_tolerance, size_tolerance }
-import ./blocker { Blocker, cannot_be_split }
+import ./blocker { Blocker, Clash, cannot_be_split, none_is_workable }
 import ./census { Alternative, Census, find_giant, ways_out }
 import ./chain { Hop }
 import ./dataset { Dataset }
 import ./folding { Folding }
 import ./groups { Cause }
 import ./interview { linking_columns }
+import ./named { Named }
 import ./obstacle { Obstacle, none_is_balanced }
 import ./pairs { Pair, is_same_value }
 import ./sides { is_balanced_split }
@@ -23,37 +24,48 @@ pub data Note { key title: Text, text: Text }
 
 pub fn verdict_note(dataset: Dataset, answers: Answers, advice: Advice) -> Note {
   claim (result.title == "A balanced split is possible")
-    == is_balanced_split(advice.split, advice.goal)
-  claim if result.title == "No balanced split is possible" {
+    == (is_balanced_split(advice.split, advice.goal) and advice.split.keeps_choice())
+  claim if result.title.starts_with("No balanced split is possible") {
     none_is_balanced(advice.split.facts, advice.goal)
   }
 
-  claim (result.title == "This table can’t be split without a leak")
-    == cannot_be_split(advice.split.facts)
+  spec blames_table = result.title == "This table can’t be split without a leak"
+  spec blames_choice = result.title.starts_with("No split is possible")
+  claim (blames_table or blames_choice) == none_is_workable(advice.split.facts)
+  claim if blames_table { cannot_be_split(advice.split.facts) }
+  claim if not advice.split.facts.named.has(true) {
+    blames_table == cannot_be_split(advice.split.facts)
+  }
 
   (trained, tested) = (advice.split.count(:train), advice.split.count(:test))
   achieved = "{percent(tested, trained + tested)} of the rows that it keeps"
   closest = "The closest one found still keeps linked rows together, and tests on {achieved}."
+  value = answers.named?.label(dataset)
+  in_test = value.map(it => " with {it} in the test") else ""
   match advice.verdict {
     :balanced => Note {
       title: "A balanced split is possible",
       text: "It tests on {achieved}{balanced_outcomes(dataset, answers)}.",
     }
     :unbalanced(obstacle) => Note {
-      title: "No balanced split is possible",
-      text: "{explain_obstacle(obstacle, advice.goal.share)} {closest}",
+      title: "No balanced split is possible{in_test}",
+      text: "{explain_obstacle(obstacle, advice.goal.share, value)} {closest}",
     }
     :shifted => Note {
-      title: "The split is the right size, but its outcomes shift",
+      title: "The split is the right size{in_test}, but its outcomes shift",
       text: "It tests on {achieved}, and those have another mix of outcomes than training has. If that’s a change over time, real use will meet it too, so it’s no reason to shuffle.",
     }
     :not_found => Note {
-      title: "No balanced split was found",
+      title: "No balanced split was found{in_test}",
       text: "Not every choice could be tried, so one may exist. {closest}",
     }
     :no_split(blocker) => Note {
-      title: "This table can’t be split without a leak",
-      text: explain_blocker(blocker, dataset, advice.split),
+      title: if blocker is :choice(_) {
+        "No split is possible{in_test}"
+      } else {
+        "This table can’t be split without a leak"
+      },
+      text: explain_blocker(blocker, dataset, answers, advice.split),
     }
   }
 }
@@ -63,22 +75,34 @@ fn balanced_outcomes(dataset: Dataset, answers: Answers) -> Text {
   ", and on a fair share of each {name(dataset, column)}"
 }
 
-fn explain_obstacle(obstacle: Obstacle, share: Int) -> Text {
+fn explain_obstacle(obstacle: Obstacle, share: Int, named_value: Text?) -> Text {
+  proviso = named_value.map(it => " once {it} is tested") else ""
   match obstacle {
-    :sizes(wanted) => "A test of about {share}% needs from {wanted.low.with_commas()} to {rows(wanted.high)}, and no set of whole groups adds up to that."
+    :sizes(wanted) => "A test of about {share}% needs from {wanted.low.with_commas()} to {rows(wanted.high)}, and no set of whole groups adds up to that{proviso}."
     :outcome(label, 1, _) =>
       "Only one row has the outcome {quoted(label)}, so it can’t be on both sides."
     :outcome(label, count, 1) => "All {rows(count)} with the outcome {quoted(label)} are in one group, so they can’t be on both sides."
-    :outcome(label, count, holders) => "The {rows(count)} with the outcome {quoted(label)} are in {wording.groups(holders)}, and no set of those holds about {share}% of them."
-    :combination => "Every set of whole groups was tried, and none has both the right size and a fair share of each outcome."
+    :outcome(label, count, holders) => "The {rows(count)} with the outcome {quoted(label)} are in {wording.groups(holders)}, and no set of those holds about {share}% of them{proviso}."
+    :combination => "Every set of whole groups was tried, and none has both the right size and a fair share of each outcome{proviso}."
   }
 }
 
-fn explain_blocker(blocker: Blocker, dataset: Dataset, split: Split) -> Text {
+fn explain_blocker(blocker: Blocker, dataset: Dataset, answers: Answers, split: Split) -> Text {
   match blocker {
     :no_usable_rows => "Every row had to be dropped. {describe_drops(dataset, split)}"
     :one_group => "All the usable rows are in one group, so nothing is left to test on. It needs rows from a separate source."
     :too_brief => "No row comes a whole gap after one that it isn’t linked to. It needs a shorter gap, or a longer record."
+    :choice(clash) =>
+      explain_clash(clash, answers.named else panic("a clash is with a choice"), dataset, split)
+  }
+}
+
+fn explain_clash(clash: Clash, named: Named, dataset: Dataset, split: Split) -> Text {
+  value = named.phrase(dataset)
+  match clash {
+    :all_dropped => "No row with {value} can be tested, since every one had to be dropped. {describe_drops(dataset, split, only_named: true)}"
+    :nothing_to_train => "Every usable row has {value}, or is linked to one that has, so this leaves nothing to train on."
+    :too_early => "No row with {value} can be tested, since even the latest leaves nothing to train on. That needs a row a whole gap earlier, which hasn’t that value and isn’t linked to those tested."
   }
 }
 
@@ -112,10 +136,10 @@ pub fn explain_reason(reason: Reason, dataset: Dataset) -> Text {
   }
 }
 
-pub fn describe_drops(dataset: Dataset, split: Split) -> Text {
+pub fn describe_drops(dataset: Dataset, split: Split, only_named: Bool = false) -> Text {
   var counts = Map<Text, Int>()
-  for fate in split.fates {
-    if fate is :dropped(reason) {
+  for row, fate in split.fates {
+    if fate is :dropped(reason) and (not only_named or split.facts.is_named(row)) {
       counts.get_or_insert(explain_reason(reason, dataset), 0) += 1
     }
   }

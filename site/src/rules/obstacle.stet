@@ -16,7 +16,8 @@ pub type Obstacle =
   // The size and each outcome can be balanced alone, but no choice of groups does them all.
   | combination
 
-// Whether every split that keeps the page's rules, and tests the rows that she named, is unbalanced.
+// Whether every split that keeps the page's rules, and tests the rows that she named, is
+// unbalanced.
 pub spec fn none_is_balanced(facts: Facts, goal: Goal) -> Bool {
   every split: Split {
     if split.facts == facts { not is_balanced_split(split, goal) }

@@ -124,6 +124,28 @@ pub fn Split.count(self, wanted: Fate) -> Size { @fates.count(fate => fate == wa
 
 pub fn Split.dropped_count(self) -> Size { @fates.count(fate => fate is :dropped(_)) }
 
+// How many rows with the value that she named are tested.
+pub fn Split.named_tested(self) -> Size {
+  claim result
+    == range_list(0, @fates.size).count(row => @facts.is_named(row) and @fates[row] is :test)
+
+  var count: Size = 0
+  for row, fate in @fates {
+    if @facts.is_named(row) and fate is :test { count += 1 }
+  }
+
+  count
+}
+
+// Whether the test has a row with the value that she named, if she named one.
+pub fn Split.keeps_choice(self) -> Bool {
+  claim result
+    == (not @facts.named.has(true)
+      or any row, fate in @fates { @facts.is_named(row) and fate is :test })
+
+  not @facts.named.has(true) or @named_tested() > 0
+}
+
 // How many groups have a row with this fate.
 pub fn Split.group_count(self, wanted: Fate) -> Size {
   var found = Set<Size>()

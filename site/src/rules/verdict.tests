@@ -216,3 +216,12 @@ test "only the groups that are free count toward the twelve that are tried in fu
   expect verdict_on(rows) == :not_found
   expect verdict_on(naming(rows, row => row.site >= 3)) == :unbalanced(:combination)
 }
+
+test "a long forecast tests its one named row, though the search tries few cutoffs" {
+  rows = List.filled_by(2001, time => Row { site: Size(time), time })
+  (day, gap) = each((7, 7), (1001, 1001), (1999, 0))
+  (split, goal) = advise(naming(rows, row => row.time == day), gap: gap)
+  expect split.fates[day] is :test and judge(split, goal) is not :no_split(_)
+  expect verdict_on(naming(rows, row => row.time == day), gap: day + 1)
+    == :no_split(:choice(:too_early))
+}

@@ -1,0 +1,32 @@
+// The value that she names for the test, such as the hospital in her protocol.
+import ./dataset { Dataset }
+import ./wording { name, quoted }
+
+// `code` is the value's in that column, and `typed` finds it again if the table changes.
+pub type Named { pub readonly column: Size, pub readonly code: Size, typed: Text }
+
+// Returns none if the value is blank, or no row has it.
+pub fn Named.find(dataset: Dataset, column: Size, typed: Str) -> Named? {
+  claim result?.code == dataset.columns[column].code_of(typed)
+  claim if result is some(named) { named.column == column }
+
+  Named { column, code: try dataset.columns[column].code_of(typed), typed }
+}
+
+// Whether each row has the value.
+pub fn Named.rows(self, dataset: Dataset) -> List<Bool> {
+  dataset.columns[@column].codes.map(code => code == @code)
+}
+
+// The value in quotes, as the table first spells it. A date is given as its day.
+pub fn Named.label(self, dataset: Dataset) -> Text {
+  column = dataset.columns[@column]
+  value = column.values[@code]
+  key = column.keys[value.first_row] else panic("a value isn't blank")
+  quoted(if column.spellings[value.first_row] == key { column.label(value) } else { key })
+}
+
+// The value and its column, to follow "a row with".
+pub fn Named.phrase(self, dataset: Dataset) -> Text {
+  "{@label(dataset)} in {name(dataset, @column)}"
+}

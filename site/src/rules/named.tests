@@ -1,0 +1,100 @@
+import random
+import ./advice { advise }
+import ./answers { Answers, Timing, gap_of }
+import ./balance { Share }
+import ./findings { verdict_note }
+
+test "a value is found however it's spelled, and is shown as the table has it" {
+  dataset = Dataset.read("site,ward\nSt Mary,007\nNA,8\nst  mary,7.0\n,7.00")
+  site = Named.find(dataset, 0, " ST\u{a0}MARY ")
+  expect site?.rows(dataset) == [true, false, true, false]
+  expect site?.phrase(dataset) == "“St Mary” in `site`"
+  expect Named.find(dataset, 1, "7")?.rows(dataset) == [true, false, true, false]
+  expect Named.find(dataset, 0, each("", " ", "NA", "?", "St", "8")) is none
+}
+
+test "a date stands for its whole day, and is read in its column's order" {
+  dataset = Dataset.read("seen,y\n3/5/2026 09:00,a\n3/5/2026 14:00,b\n5/3/2026,a\n3/20/2026,b")
+  named = Named.find(dataset, 0, each("2026-03-05", "03/05/2026", "5 Mar 2026", "3/5/2026 14:00"))
+  expect named?.rows(dataset) == [true, true, false, false]
+  expect named?.label(dataset) == "“2026-03-05”"
+  expect Named.find(dataset, 0, "2026-03-06") is none
+}
+
+type Few = Int where 0 <= it <= 3
+type Day = Int where 0 <= it <= 6
+data Visit { patient: Few, is_named: Bool, day: Day, has_label: Bool }
+
+// Whether any choice of patients and of a first day to test has rows on both sides. With `is_kept`,
+// it has to test some named row, and every one from that day on, and may train on none.
+fn could_split(visits: [Visit], gap: Few?, is_kept: Bool) -> Bool {
+  usable = visits.filter(visit => visit.has_label)
+  for choice in 0..16 {
+    for start in 0..=6 {
+      late = usable.filter(it => gap is none or it.day >= start)
+      early = usable.filter(it => gap is none or start - it.day >= max(1, gap else 0))
+      tested = late.filter(it => (choice >> it.patient) & 1 == 1)
+      trained =
+        early.filter(it => (choice >> it.patient) & 1 == 0 and not (is_kept and it.is_named))
+      keeps = 0 < tested.count(it => it.is_named) == late.count(it => it.is_named)
+      if not tested.is_empty() and not trained.is_empty() and (keeps or not is_kept) { return true }
+    }
+  }
+
+  false
+}
+
+test "a named value is tested whenever it can be, and is only blamed when it's at fault" (
+  seed: Int,
+  share: Share,
+) {
+  set_time_limit(120s)
+  gap: Few? = each(none, 0, 2)
+  var rng = random.new(seed)
+  visits = List.filled_by(each(3, 6, 16), row => Visit {
+    patient: rng.below(4),
+    is_named: row == 0 or rng.chance(0.2),
+    day: rng.below(7),
+    has_label: rng.chance(0.85),
+  })
+
+  var text = "patient,site,day,label"
+  for row, it in visits {
+    site = if not it.is_named { "A" } else if row % 2 == 0 { "Z" } else { " z" }
+    text.add("\nP{it.patient},{site},{it.day},{if it.has_label { "ill" } else { "" }}")
+  }
+
+  dataset = Dataset.read(text)
+  var answers = Answers {
+    purpose: :new_cases,
+    outcome: :column(3),
+    named: Named.find(dataset, 1, "z"),
+  }
+
+  answers.novelty[0] = :new
+  if gap is some(days) and gap_of(days, :steps) is some(length) {
+    answers.purpose = :forecast
+    answers.timing = Timing { column: 2, order: :day_first, gap: length, unit: :steps }
+  }
+
+  advice = advise(dataset, answers, share)
+  title = verdict_note(dataset, answers, advice).title
+  expect (advice.verdict is not :no_split(_)) == could_split(visits, gap, true)
+  expect (title == "This table can’t be split without a leak")
+    == not could_split(visits, gap, false)
+  expect title.contains("with “Z” in the test")
+    == (advice.verdict is not :balanced and could_split(visits, gap, false))
+  if advice.verdict is :no_split(_) { return }
+
+  fates = List.filled_by(visits.size, row => (visits[row], advice.split.fates[row]))
+  expect fates.any(((visit, fate)) => visit.is_named and fate is :test)
+  for (visit, fate) in fates {
+    kin = fates.filter(it => it.0.patient == visit.patient).map(it => it.1)
+    if visit.is_named {
+      expect fate is not :train | :dropped(:late_in_training_group)
+    }
+
+    if fate is :dropped(:early_in_test_group) { expect kin.has(:test) }
+    if fate is :dropped(:late_in_training_group) { expect kin.has(:train) }
+  }
+}
