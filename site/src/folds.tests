@@ -1,44 +1,14 @@
 // Folds, from the choice to the download. The numbered cases are the ones that were asked for.
-import csv
 import test_tabs { BrowserTab, css }
 import ./rules/fold { Role }
-import ./steps { begin, click_all, reasons_that, split_sites, split_stations }
+import ./steps {
+  begin, click_all, download, reasons_that, split_forecast, split_new, split_sites, split_stations,
+  table_of,
+}
 
 with test_tabs
 
-// Adds `x` and `label` to some rows. The labels alternate, unless the ill rows are given.
-fn table_of(header: Str, rows: [Text], ill_rows: List<Int>? = none) -> Text {
-  var text = "{header},x,label"
-  for at, row in rows {
-    is_ill = ill_rows?.has(at) else (at % 2 == 0)
-    text.add("\n{row},{at + 1}.5,{if is_ill { "ill" } else { "well" }}")
-  }
-
-  text
-}
-
 fn patients(count: Int) -> List<Text> { List.filled_by(2 * count, row => "P{row / 2 + 1}") }
-
-// `answers` are for the questions between the outcome and the twins.
-fn split_new(text: Str, answers: [Str] = ["Yes, a new one"], share: Int = 20) -> BrowserTab {
-  tab = begin(text)
-  click_all(tab, ["To judge new cases", "Continue"])
-  click_all(tab, answers)
-  tab.click("Look for twins")
-  tab.type("Test share", "{share}")
-  tab.click("Split the rows")
-  tab
-}
-
-fn split_forecast(text: Str, gap: Int, answers: [Str] = []) -> BrowserTab {
-  tab = begin(text)
-  tab.click("To forecast")
-  tab.type("Gap", "{gap}")
-  click_all(tab, ["Continue", "Continue"])
-  click_all(tab, answers)
-  click_all(tab, ["Look for twins", "Split the rows"])
-  tab
-}
 
 fn ten_patients() -> BrowserTab { split_new(table_of("patient", patients(10))) }
 
@@ -70,12 +40,6 @@ fn five_stations() -> BrowserTab {
 }
 
 fn choose(tab: BrowserTab, count: Int) { tab.type("Folds to tune with", "{count} folds") }
-
-fn download(tab: BrowserTab) -> List<List<Text>> {
-  tab.click("Download the split")
-  file = tab.downloads().last() else panic("nothing was downloaded")
-  csv.rows(file.text(), ',') catch _ { panic("the download is CSV") }
-}
 
 fn header(tab: BrowserTab) -> Text { download(tab)[0].join(",") }
 

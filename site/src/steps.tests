@@ -1,5 +1,6 @@
 // Steps that the page's tests share.
-import test_tabs { BrowserTab, css, open_tab }
+import csv
+import test_tabs { BrowserTab, becomes_true, css, open_tab }
 
 // Pastes a table, and starts its interview.
 pub fn begin(text: Str) -> BrowserTab {
@@ -22,11 +23,19 @@ pub fn sides(tab: BrowserTab) -> List<Text> { tab.texts(css("tbody td:nth-child(
 
 pub fn groups(tab: BrowserTab) -> Text { tab.texts(css("tbody td:nth-child(3)")).join(" ") }
 
+// Browsers only begin so many downloads at once, so this waits for its own.
+fn fetch(tab: BrowserTab, button: Str) -> Text {
+  count = tab.downloads().size
+  tab.click(button)
+  expect becomes_true(5s, () => tab.downloads().size > count)
+  tab.downloads()[count].text()
+}
+
 // Whether the reasoning has this sentence, both on the page and in the download.
 pub fn reasons_that(tab: BrowserTab, sentence: Str) -> Bool {
-  click_all(tab, ["Reasoning", "Download the reasoning"])
+  tab.click("Reasoning")
   tab.has_text(css(".reasoning"), sentence.replace("`", ""))
-    and tab.downloads().last()?.text().contains(sentence) == true
+    and fetch(tab, "Download the reasoning").contains(sentence)
 }
 
 // A table of `site` and `label`, in which each site is given as its numbers of well and ill rows.
@@ -80,4 +89,40 @@ pub fn split_stations() -> BrowserTab {
   click_all(tab, ["Continue", "Continue", "Yes, a new one", "Drop them", "Look for twins"])
   tab.click("Split the rows")
   tab
+}
+
+// Adds `x` and `label` to some rows. The labels alternate, unless the ill rows are given.
+pub fn table_of(header: Str, rows: [Text], ill_rows: List<Int>? = none) -> Text {
+  var text = "{header},x,label"
+  for at, row in rows {
+    is_ill = ill_rows?.has(at) else (at % 2 == 0)
+    text.add("\n{row},{at + 1}.5,{if is_ill { "ill" } else { "well" }}")
+  }
+
+  text
+}
+
+// `answers` are for the questions between the outcome and the twins.
+pub fn split_new(text: Str, answers: [Str] = ["Yes, a new one"], share: Int = 20) -> BrowserTab {
+  tab = begin(text)
+  click_all(tab, ["To judge new cases", "Continue"])
+  click_all(tab, answers)
+  tab.click("Look for twins")
+  tab.type("Test share", "{share}")
+  tab.click("Split the rows")
+  tab
+}
+
+pub fn split_forecast(text: Str, gap: Int, answers: [Str] = []) -> BrowserTab {
+  tab = begin(text)
+  tab.click("To forecast")
+  tab.type("Gap", "{gap}")
+  click_all(tab, ["Continue", "Continue"])
+  click_all(tab, answers)
+  click_all(tab, ["Look for twins", "Split the rows"])
+  tab
+}
+
+pub fn download(tab: BrowserTab) -> List<List<Text>> {
+  csv.rows(fetch(tab, "Download the split"), ',') catch _ { panic("the download is CSV") }
 }

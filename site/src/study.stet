@@ -6,6 +6,7 @@ import ./rules/dataset { Dataset }
 import ./rules/examples { Example }
 import ./rules/folding { Folding, make_folds }
 import ./rules/interview { Question, carry_over }
+import ./rules/named { Named }
 
 // Only an example has a `story`, which says how its model is meant to be used.
 pub data Source { name: Text, text: Text, dataset: Dataset, story: Text? }
@@ -98,6 +99,8 @@ pub fn set_aside(columns: [Size]) {
 }
 
 pub fn choose_folds(count: FoldCount?) { @fold_count = count }
+
+pub fn name_for_test(named: Named?) { @answers.named = named }
 
 pub fn draw_again() { @answers.draw += 1 }
 

@@ -106,6 +106,19 @@ fn explain_clash(clash: Clash, named: Named, dataset: Dataset, split: Split) -> 
   }
 }
 
+// Says what she named, and what became of its rows.
+pub fn describe_named(named: Named, dataset: Dataset, split: Split) -> Text {
+  tested = split.named_tested()
+  dropped = split.facts.named.count(it => it) - tested
+  rest: Text = if dropped == 0 {
+    ""
+  } else {
+    " {dropped.with_noun("more is", "more are")} dropped."
+  }
+
+  "{named.phrase(dataset)} is named for the test. {rows(tested)} of {named.label(dataset)} {if tested == 1 { "is" } else { "are" }} tested, and none is trained on.{rest}"
+}
+
 pub fn explain_balance(share: Int, has_outcome: Bool) -> Text {
   outcomes = if has_outcome {
     ", and of each outcome within {outcome_tolerance} points"

@@ -252,6 +252,7 @@ pub fn likely_outcome(dataset: Dataset, answers: Answers) -> Size? {
 pub fn carry_over(answers: Answers, before: Dataset, after: Dataset) -> Answers {
   if before.names() != after.names() { return Answers {} }
   var kept = copy answers
+  kept.named = none
   kept.novelty.retain((at, _) => after.columns[at].repeats())
 
   // New times may be written another way, so she has to see how they're read.

@@ -1,9 +1,10 @@
 // The value that she names for the test, such as the hospital in her protocol.
+import ./column { key_of }
 import ./dataset { Dataset }
 import ./wording { name, quoted }
 
 // `code` is the value's in that column, and `typed` finds it again if the table changes.
-pub type Named { pub readonly column: Size, pub readonly code: Size, typed: Text }
+pub type Named { pub readonly column: Size, pub readonly code: Size, pub readonly typed: Text }
 
 // Returns none if the value is blank, or no row has it.
 pub fn Named.find(dataset: Dataset, column: Size, typed: Str) -> Named? {
@@ -11,6 +12,16 @@ pub fn Named.find(dataset: Dataset, column: Size, typed: Str) -> Named? {
   claim if result is some(named) { named.column == column }
 
   Named { column, code: try dataset.columns[column].code_of(typed), typed }
+}
+
+// Why such a value wasn't found.
+pub fn explain_refusal(dataset: Dataset, column: Size, typed: Str) -> Text {
+  if typed.is_blank() { return "Type one of the values in {name(dataset, column)}." }
+  if key_of(typed) is none {
+    return "{quoted(typed.trim())} counts as a blank, which can’t be named."
+  }
+
+  "No row has {quoted(typed.trim())} in {name(dataset, column)}."
 }
 
 // Whether each row has the value.

@@ -4,7 +4,7 @@ import ./answers { Answers, Novelty, Timing }
 import ./audit { times_of }
 import ./census { take_census }
 import ./dataset { Dataset }
-import ./findings { Note, describe_drops, explain_balance, point_to_folds }
+import ./findings { Note, describe_drops, describe_named, explain_balance, point_to_folds }
 import ./fold_findings { fold_reasoning }
 import ./folding { Folding }
 import ./header { describe_renames }
@@ -30,6 +30,11 @@ pub fn reasoning(
   if answers.forecast_timing() is some(timing)
       and describe_time(dataset, timing, advice.split) is some(text) {
     notes.push(Note { title: "The order of time", text })
+  }
+
+  if answers.named is some(named) {
+    text = describe_named(named, dataset, advice.split)
+    notes.push(Note { title: "What’s named for the test", text })
   }
 
   notes.push(Note { title: "The choice of sides", text: describe_sides(advice) })

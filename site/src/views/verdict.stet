@@ -8,6 +8,7 @@ import ../rules/findings {
 import ../rules/interview { question_about }
 import ../study { Source }
 import ./fold_choice { FoldChoice }
+import ./named_choice { NamedChoice }
 import ./prose { Prose }
 import ./takeaway { Takeaway }
 import ./warning { Warning }
@@ -16,6 +17,7 @@ pub view Verdict(source: Source, advice: Advice) {
   live note = verdict_note(source.dataset, study.answers, advice)
   live giant = giant_warning(source.dataset, study.answers, advice.split)
   live is_balanced = advice.verdict is :balanced
+  live has_split = advice.verdict is not :no_split(_)
 
   <section class="verdict sheet" class.balanced={@is_balanced}>
     <header>
@@ -26,8 +28,11 @@ pub view Verdict(source: Source, advice: Advice) {
       </hgroup>
     </header>
     if @giant is some(found) { <GiantWarning giant={found} dataset={source.dataset}/> }
-    if advice.verdict is not :no_split(_) {
+    if @has_split {
       for caution in cautions(advice.split, study.folding) { <Warning note={caution}/> }
+    }
+    if @has_split or study.answers.named is not none { <NamedChoice dataset={source.dataset}/> }
+    if @has_split {
       <FoldChoice/>
       <Takeaway source={source} advice={advice}/>
     }

@@ -1,0 +1,165 @@
+// Naming what's tested, from the choice to the download. The numbered cases were asked for.
+import test_tabs { BrowserTab, css }
+import ./steps { download, reasons_that, split_forecast, split_new, table_of }
+
+with test_tabs
+
+// `count` rows of each site, whose names are single letters.
+fn sites(letters: Str, count: Int = 10) -> List<Text> {
+  List.filled_by(letters.size * count, row => letters[row / count..row / count + 1])
+}
+
+fn ten_sites(answer: Str = "Yes, a new one") -> BrowserTab {
+  split_new(table_of("site", sites("ABCDEFGHIJ")), answers: [answer])
+}
+
+fn name(tab: BrowserTab, value: Str, column: Str = "site") {
+  tab.type("Column to test by", column)
+  tab.type("Value to test", value)
+  tab.click("Put it in the test")
+}
+
+// The first cell of each row that the download has on this side.
+fn on_side(side: Str, tab: BrowserTab) -> List<Text> {
+  download(tab).filter(row => row[row.size - 3] == side).map(row => row[0])
+}
+
+fn tested(tab: BrowserTab) -> Text { Set.of(on_side("test", tab)).keys().join("") }
+
+fn verdict(tab: BrowserTab) -> List<Text> { tab.texts(css(".verdict hgroup > *")) }
+
+fn choice(tab: BrowserTab) -> Text { tab.texts(css(".named")).join("") }
+
+const balanced = "A balanced split is possible"
+
+const ten_of_c =
+  "“C” in site is named for the test. 10 rows of “C” are tested, and none is trained on."
+
+test "case 1: the named site is tested in every draw, and clearing it gives the old split" {
+  tab = ten_sites()
+  before = download(tab)
+  expect tested(tab) == "BJ" and choice(tab) == "" and not tab.is_visible("Clear the choice")
+
+  name(tab, "C")
+  expect tested(tab).has('C') and tested(tab).size == 2 and verdict(tab)[0] == balanced
+  expect choice(tab) == ten_of_c and reasons_that(tab, ten_of_c.replace("site", "`site`"))
+  expect download(tab)[0] == before[0]
+
+  tab.click("Clear the choice")
+  expect tab.is_focused("Column to test by") and tab.value("Value to test") == ""
+  expect download(tab) == before and choice(tab) == "" and not reasons_that(tab, "is named")
+
+  name(tab, "C")
+  var seen = Set<Text>()
+  for _ in 0..10 {
+    tab.click("Draw again")
+    expect tested(tab).has('C') and tested(tab).size == 2
+    seen.add(tested(tab))
+  }
+
+  expect seen.size > 1
+}
+
+fn change_share(tab: BrowserTab, share: Int) {
+  tab.click("Change Test size")
+  tab.type("Test share", "{share}")
+  tab.click("Split the rows")
+}
+
+test "case 2: the choice survives another share, and its rows are in no fold" {
+  tab = ten_sites()
+  name(tab, "C")
+  change_share(tab, 30)
+  expect tested(tab).has('C') and tested(tab).size == 3
+
+  change_share(tab, 20)
+  tab.type("Folds to tune with", "4 folds")
+  rows = download(tab)
+  for fold in 3..7 {
+    expect Set.of(rows.filter(row => row[fold] == "validate").map(row => row[0])).size == 2
+    expect rows.count(row => row[0] == "C" and row[fold] == "") == 10
+  }
+}
+
+test "case 3: a site that isn't new can be named, and a value that's refused changes nothing" {
+  (typed, refusal) = each(
+    ("K", "No row has “K” in site."),
+    ("NA", "“NA” counts as a blank, which can’t be named."),
+    (" ", "Type one of the values in site."),
+  )
+  tab = ten_sites(answer: "No, the same ones")
+  name(tab, " c ")
+  rows = on_side("test", tab)
+  expect verdict(tab)[0] == balanced and rows.count(site => site == "C") == 10 and rows.size == 20
+
+  before = download(tab)
+  name(tab, typed)
+  expect tab.texts(css(".named-choice [role=alert]")) == [refusal]
+  expect choice(tab) == ten_of_c and download(tab) == before
+  tab.type("Value to test", "D")
+  expect tab.count(css(".named-choice [role=alert]")) == 0 and choice(tab) == ten_of_c
+}
+
+test "case 4: a site that's too large is tested alone, and the verdict names it" {
+  tab = split_new(table_of("site", sites("AAAAABCDEF")))
+  name(tab, "B")
+  expect tested(tab) is "BC" | "BD" | "BE" | "BF" and verdict(tab)[0] == balanced
+
+  name(tab, "A")
+  expect tested(tab) == "A"
+    and verdict(tab) == [
+      "No balanced split is possible with “A” in the test",
+      "A test of about 20% needs from 15 to 25 rows, and no set of whole groups adds up to that once “A” is tested. The closest one found still keeps linked rows together, and tests on 50% of the rows that it keeps.",
+    ]
+}
+
+test "case 5: a value that every row has leaves no split, until it's cleared" {
+  rows = sites("ABCDEFGHIJ").map(site => "{site},UK")
+  tab = split_new(table_of("site,country", rows), answers: ["Yes, a new one", "None of these"])
+  name(tab, "UK", column: "country")
+  expect not tab.is_visible("Download the split")
+    and verdict(tab) == [
+      "No split is possible with “UK” in the test",
+      "Every usable row has “UK” in country, or is linked to one that has, so this leaves nothing to train on.",
+    ]
+
+  tab.click("Clear the choice")
+  expect tested(tab) == "BJ"
+}
+
+fn twenty_days(z_days: [Int]) -> BrowserTab {
+  rows = List.filled_by(20, at => "{at + 1},{if z_days.has(at + 1) { "Z" } else { "A" }}")
+  tab = split_forecast(table_of("day,site", rows), 1, answers: ["No, the same ones"])
+  name(tab, "Z")
+  tab
+}
+
+test "case 6: a forecast fills its test period around the named rows" {
+  tab = twenty_days([19, 20])
+  expect on_side("train", tab) == List.filled_by(16, at => "{at + 1}")
+  expect on_side("test", tab) == ["17", "18", "19", "20"]
+  expect choice(tab).contains("2 rows of “Z” are tested")
+}
+
+test "a named row that's too early for a forecast's test is dropped, and isn't counted as tested" {
+  tab = twenty_days([3, 20])
+  expect download(tab)[3][4..]
+    == ["dropped", "3", "too early to test, but has the value named for the test"]
+  expect choice(tab).ends_with("1 row of “Z” is tested, and none is trained on. 1 more is dropped.")
+}
+
+test "a forecast has no split if the named rows come first" {
+  tab = twenty_days([1, 2])
+  expect verdict(tab)[1].starts_with("No row with “Z” in site can be tested, since even the latest")
+  expect not tab.is_visible("Download the split") and tab.is_visible("Clear the choice")
+}
+
+test "there's no split if every named row is dropped, and another value can be named instead" {
+  tab = split_new("{table_of("site", sites("ABCDE"))}\nK,51.5,\nK,52.5,\nA,53.5,")
+  name(tab, "K")
+  expect not tab.is_visible("Download the split")
+    and verdict(tab)[1]
+      == "No row with “K” in site can be tested, since every one had to be dropped. Dropped: 2 rows (no outcome)."
+  name(tab, "C")
+  expect tested(tab) == "C"
+}

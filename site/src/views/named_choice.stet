@@ -1,0 +1,69 @@
+// Lets her name a value whose rows go to the test, and says what became of them.
+import ../rules/dataset { Dataset }
+import ../rules/findings { describe_named }
+import ../rules/interview { linking_columns, suspects }
+import ../rules/named { Named, explain_refusal }
+import ../study
+import ./prose { Prose }
+
+pub view NamedChoice(dataset: Dataset) {
+  var column: Size = study.answers.named?.column
+    else (linking_columns(dataset, study.answers) + suspects(dataset, study.answers)).first()
+    else 0
+  var typed: Text = study.answers.named?.typed else ""
+  var refusal: Text? = none
+
+  fn submit() {
+    found = Named.find(dataset, @column, @typed)
+    @refusal = if found is none { explain_refusal(dataset, @column, @typed) } else { none }
+    if found is not none { study.name_for_test(found) }
+  }
+
+  // The button goes with the choice, so it can't keep the focus.
+  fn clear() {
+    study.name_for_test(none)
+    @typed = ""
+    @refusal = none
+    Window.focus("named-column")
+  }
+
+  <form class="named-choice" aria-label="Name a value for the test" on.submit={submit()}>
+    <div class="fields">
+      <label>
+        "Column to test by"
+        <select
+          id="named-column"
+          aria-label="Column to test by"
+          value={edit @column}
+          on.change={@refusal = none}
+        >
+          for at, it in dataset.columns key at { <option value="{at}">{it.name}</option> }
+        </select>
+      </label>
+      <label>
+        "Value to test"
+        <input
+          autocomplete="off"
+          aria-invalid={@refusal is not none}
+          value={edit @typed}
+          on.input={@refusal = none}
+        />
+      </label>
+      <button>"Put it in the test"</button>
+    </div>
+    if @refusal is some(text) { <p class="danger" role="alert"><Prose text={text}/></p> }
+    if study.answers.named is some(named) {
+      <p>
+        <span class="named" role="status">
+          if study.usable_advice is some(advice) {
+            <Prose text={describe_named(named, dataset, advice.split)}/>
+          } else {
+            <Prose text="{named.phrase(dataset)} is named for the test."/>
+          }
+        </span>
+        " "
+        <button type="button" class="link" on.click={clear()}>"Clear the choice"</button>
+      </p>
+    }
+  </form>
+}
