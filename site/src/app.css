@@ -14,6 +14,7 @@
 
 .asking, .findings { display: grid; grid-template-columns: minmax(0, 1fr); gap: 1rem }
 .asking { gap: 0.6rem }
+.lost-choice { overflow-wrap: anywhere }
 .story { padding: 0.7rem 0.9rem; border-radius: var(--radius); background: var(--selected) }
 
 /* Her answers stay in view beside the advice, where there's room. */

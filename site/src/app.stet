@@ -7,6 +7,7 @@ import ./views/details { Details }
 import ./views/folds { Folds }
 import ./views/interview { Interview }
 import ./views/overview { Overview }
+import ./views/prose { Prose }
 import ./views/row_dialog { RowDialog }
 import ./views/rows { Preview }
 import ./views/start { Start }
@@ -31,6 +32,13 @@ view Page() {
 
 view Findings(source: study.Source) {
   <div class="findings">
+    if study.lost_choice is some(value) {
+      <p class="alert warning lost-choice" role="alert">
+        <span>
+          <Prose text="Nothing is named for the test any more, since this table has no row with {value}."/>
+        </span>
+      </p>
+    }
     if study.advice is some(advice) { <Verdict source={source} advice={advice}/> }
     if study.usable_advice is some(advice) and study.folding is :made(folds) {
       <Folds folds={folds} advice={advice}/>

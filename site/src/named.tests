@@ -1,6 +1,6 @@
 // Naming what's tested, from the choice to the download. The numbered cases were asked for.
-import test_tabs { BrowserTab, css }
-import ./steps { download, reasons_that, split_forecast, split_new, table_of }
+import test_tabs { BrowserTab, css, open_tab }
+import ./steps { click_all, download, reasons_that, split_forecast, split_new, table_of }
 
 with test_tabs
 
@@ -162,4 +162,68 @@ test "there's no split if every named row is dropped, and another value can be n
       == "No row with “K” in site can be tested, since every one had to be dropped. Dropped: 2 rows (no outcome)."
   name(tab, "C")
   expect tested(tab) == "C"
+}
+
+fn change_table(tab: BrowserTab, text: Str) {
+  tab.click("Change table")
+  tab.type(css("textarea"), text)
+  tab.click("Start the interview")
+}
+
+fn notice(tab: BrowserTab) -> Text { tab.texts(css(".lost-choice")).join("") }
+
+const lost_c =
+  "Nothing is named for the test any more, since this table has no row with “C” in site."
+
+test "case 7: the choice survives a change of rows, until its own are gone" {
+  tab = ten_sites()
+  name(tab, "C")
+  change_table(tab, table_of("site", sites("KABCDEFGHIJ")))
+  expect choice(tab) == ten_of_c and tested(tab).has('C') and notice(tab) == ""
+
+  change_table(tab, table_of("site", sites("KABDEFGHIJ")))
+  expect choice(tab) == "" and tab.value("Value to test") == "" and notice(tab) == lost_c
+  name(tab, "D")
+  expect notice(tab) == ""
+}
+
+test "the choice follows its column's name and its value, though the other answers are cleared" {
+  tab = ten_sites()
+  name(tab, "C")
+  change_table(tab, table_of("country,site", sites("cABDE").map(site => "UK,{site}")))
+  click_all(tab, ["To judge new cases", "Continue", "Yes, a new one", "None of these"])
+  click_all(tab, ["Look for twins", "Split the rows"])
+  expect choice(tab) == ten_of_c.replace("“C”", "“c”") and tab.value("Column to test by") == "1"
+  expect download(tab).filter(row => row[4] == "test").map(row => row[1]) == sites("c")
+}
+
+test "she's told at once if its column is gone, and a table that can't be read clears nothing" {
+  tab = ten_sites()
+  name(tab, "C")
+  change_table(tab, "oops")
+  tab.click("Cancel")
+  expect choice(tab) == ten_of_c
+  change_table(tab, table_of("hospital", sites("ABCDE")))
+  expect notice(tab) == lost_c and verdict(tab).is_empty()
+  click_all(tab, ["Change table", "Skin photos"])
+  expect notice(tab) == ""
+}
+
+test "an example clears the choice without a word, even if it has the value" {
+  tab = open_tab("/")
+  steps = "River levels|To forecast|Continue|Continue|No, the same ones|None of these|Look for twins|Split the rows"
+  click_all(tab, steps.split('|').list())
+  name(tab, "2026-03-01", column: "date")
+  expect choice(tab) == "“2026-03-01” in date is named for the test."
+  tab.click("Change table")
+  click_all(tab, steps.split('|').list())
+  expect choice(tab) == "" and notice(tab) == "" and tab.is_visible("Download the split")
+}
+
+test "the choice survives a change of use, and of whether its column is new" {
+  tab = twenty_days([3, 20])
+  click_all(tab, ["Change Use", "To judge new cases"])
+  expect choice(tab).ends_with("2 rows of “Z” are tested, and none is trained on.")
+  click_all(tab, ["Change site", "Yes, a new one"])
+  expect on_side("test", tab) == ["3", "20"]
 }

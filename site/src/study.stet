@@ -17,6 +17,9 @@ pub var answers = Answers {}
 // This isn't among the answers, so the split can't depend on it.
 pub var fold_count: FoldCount? = none
 
+// The value that she had named, and its column, if the last change of table cleared it.
+pub var lost_choice: Text? = none
+
 // Whether she has gone back to the first screen, to change the table or choose another.
 pub var is_editing = false
 
@@ -59,7 +62,12 @@ pub live folding: Folding = if @usable_advice is some(given) and @fold_count is 
 // Fails, and changes nothing, if the text isn't a table.
 pub fn open(name: Str, text: Str) {
   var dataset = Dataset.read(text)
-  if @source is some(before) { @answers = carry_over(@answers, before.dataset, dataset) }
+  if @source is some(before) {
+    kept = carry_over(@answers, before.dataset, dataset)
+    @lost_choice = if kept.named is none { @answers.named?.phrase(before.dataset) } else { none }
+    @answers = kept
+  }
+
   if @answers.set_aside is some(columns) { dataset.set_columns_aside(columns) }
   show(Source { name, text, dataset, story: none })
 }
@@ -70,6 +78,7 @@ pub fn open_example(example: Example) {
   dataset = Dataset.read(text) catch _ { panic("every example is a table") }
   @answers = Answers {}
   @fold_count = none
+  @lost_choice = none
   show(Source { name: example.title, text, dataset, story: example.story() })
 }
 
@@ -100,7 +109,10 @@ pub fn set_aside(columns: [Size]) {
 
 pub fn choose_folds(count: FoldCount?) { @fold_count = count }
 
-pub fn name_for_test(named: Named?) { @answers.named = named }
+pub fn name_for_test(named: Named?) {
+  @answers.named = named
+  @lost_choice = none
+}
 
 pub fn draw_again() { @answers.draw += 1 }
 

@@ -248,11 +248,13 @@ pub fn likely_outcome(dataset: Dataset, answers: Answers) -> Size? {
   possible.first_where(at => dataset.columns[at].name_has(outcome_words)) else possible.last()
 }
 
-// The answers that still apply after she has changed the table. None do if its columns are others.
+// The answers that still apply after she has changed the table. If its columns are others, only the
+// value that she named can.
 pub fn carry_over(answers: Answers, before: Dataset, after: Dataset) -> Answers {
-  if before.names() != after.names() { return Answers {} }
+  named = answers.named?.carried_over(before, after)
+  if before.names() != after.names() { return Answers { named } }
   var kept = copy answers
-  kept.named = none
+  kept.named = named
   kept.novelty.retain((at, _) => after.columns[at].repeats())
 
   // New times may be written another way, so she has to see how they're read.

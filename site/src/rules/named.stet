@@ -14,6 +14,11 @@ pub fn Named.find(dataset: Dataset, column: Size, typed: Str) -> Named? {
   Named { column, code: try dataset.columns[column].code_of(typed), typed }
 }
 
+// The same choice in a changed table, if a column of that name still has the value.
+pub fn Named.carried_over(self, before: Dataset, after: Dataset) -> Named? {
+  Named.find(after, try after.names().find(before.columns[@column].name), @typed)
+}
+
 // Why such a value wasn't found.
 pub fn explain_refusal(dataset: Dataset, column: Size, typed: Str) -> Text {
   if typed.is_blank() { return "Type one of the values in {name(dataset, column)}." }
