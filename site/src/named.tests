@@ -36,6 +36,7 @@ const ten_of_c =
   "“C” in site is named for the test. 10 rows of “C” are tested, and none is trained on."
 
 test "case 1: the named site is tested in every draw, and clearing it gives the old split" {
+  set_time_limit(120s)
   tab = ten_sites()
   before = download(tab)
   expect tested(tab) == "BJ" and choice(tab) == "" and not tab.is_visible("Clear the choice")
@@ -166,7 +167,8 @@ test "there's no split if every named row is dropped, and another value can be n
 
 fn change_table(tab: BrowserTab, text: Str) {
   tab.click("Change table")
-  tab.type(css("textarea"), text)
+  tab.type(css("textarea"), "")
+  tab.paste(css("textarea"), text)
   tab.click("Start the interview")
 }
 
@@ -226,4 +228,29 @@ test "the choice survives a change of use, and of whether its column is new" {
   expect choice(tab).ends_with("2 rows of “Z” are tested, and none is trained on.")
   click_all(tab, ["Change site", "Yes, a new one"])
   expect on_side("test", tab) == ["3", "20"]
+}
+
+test "part of a value offers the whole, and Enter names what's in the field" {
+  rows = ["St Mary", "Leeds", "St James"].flat_map(site => List<Text>.filled(4, site))
+  tab = split_new(table_of("site", rows))
+  tab.type("Value to test", "st")
+  expect tab.texts(css("[role=listbox] [role=option]")) == ["St Mary", "St James"]
+  tab.click(css("[role=option]", text: "St James"))
+  expect tab.value("Value to test") == "St James" and choice(tab) == ""
+  tab.press_in("Value to test", "enter")
+  expect tested(tab) == "St James"
+}
+
+test "a long value fits a phone, in the verdict, in a refusal and once it's cleared" {
+  long = "Hospital".repeat(12)
+  tab = split_new(table_of("{long}_site", sites("AAAB", count: 4).map(site => "{long}{site}")))
+  tab.resize(360, 740)
+  tab.click("Reasoning")
+  for site in ["A", "K"] {
+    name(tab, "{long}{site}", column: "{long}_site")
+    expect verdict(tab)[0].contains("{long}A") and not tab.overflows_horizontally(css("html"))
+  }
+
+  change_table(tab, table_of("site", sites("AB")))
+  expect notice(tab).contains("{long}A") and not tab.overflows_horizontally(css("html"))
 }

@@ -1,7 +1,10 @@
 // The value that she names for the test, such as the hospital in her protocol.
-import ./column { key_of }
+import ./coding { Value }
+import ./column { Column, key_of }
 import ./dataset { Dataset }
 import ./wording { name, quoted }
+
+const most_suggested = 6
 
 // `code` is the value's in that column, and `typed` finds it again if the table changes.
 pub type Named { pub readonly column: Size, pub readonly code: Size, pub readonly typed: Text }
@@ -34,12 +37,25 @@ pub fn Named.rows(self, dataset: Dataset) -> List<Bool> {
   dataset.columns[@column].codes.map(code => code == @code)
 }
 
-// The value in quotes, as the table first spells it. A date is given as its day.
+// A value as the table first spells it. A date is given as its day.
+fn spell(value: Value, column: Column) -> Text {
+  key = column.keys[value.first_row] else panic("a value isn't blank")
+  if column.spellings[value.first_row] == key { column.label(value) } else { key }
+}
+
+// The first few values that have what she has typed so far, unless it's a whole value already.
+pub fn suggestions(column: Column, typed: Str) -> List<Text> {
+  part = key_of(typed) else return []
+  if column.spellings.has(part) { return [] }
+  var found = column.values.filter(value => column.keys[value.first_row]?.contains(part) == true)
+  found.truncate(most_suggested)
+  found.map(value => spell(value, column))
+}
+
+// The value, in quotes.
 pub fn Named.label(self, dataset: Dataset) -> Text {
   column = dataset.columns[@column]
-  value = column.values[@code]
-  key = column.keys[value.first_row] else panic("a value isn't blank")
-  quoted(if column.spellings[value.first_row] == key { column.label(value) } else { key })
+  quoted(spell(column.values[@code], column))
 }
 
 // The value and its column, to follow "a row with".

@@ -2,4 +2,4 @@
 
 .fields { display: flex; flex-wrap: wrap; align-items: end; gap: 0.4rem 0.75rem }
 .fields label { flex: 1 1 8rem; min-width: 0; max-width: 14rem }
-.fields select, .fields input { width: 100%; min-width: 0 }
+.fields select, .fields :global(input) { width: 100%; min-width: 0 }

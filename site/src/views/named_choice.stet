@@ -1,8 +1,9 @@
 // Lets her name a value whose rows go to the test, and says what became of them.
+import widgets/combobox
 import ../rules/dataset { Dataset }
 import ../rules/findings { describe_named }
 import ../rules/interview { linking_columns, suspects }
-import ../rules/named { Named, explain_refusal }
+import ../rules/named { Named, explain_refusal, suggestions }
 import ../study
 import ./prose { Prose }
 
@@ -13,6 +14,13 @@ pub view NamedChoice(dataset: Dataset) {
   var typed: Text = study.answers.named?.typed else ""
   var refusal: Text? = none
 
+  live offered = suggestions(dataset.columns[@column], @typed)
+
+  fn enter(text: Str) {
+    @typed = text
+    @refusal = none
+  }
+
   fn submit() {
     found = Named.find(dataset, @column, @typed)
     @refusal = if found is none { explain_refusal(dataset, @column, @typed) } else { none }
@@ -22,8 +30,7 @@ pub view NamedChoice(dataset: Dataset) {
   // The button goes with the choice, so it can't keep the focus.
   fn clear() {
     study.name_for_test(none)
-    @typed = ""
-    @refusal = none
+    enter("")
     Window.focus("named-column")
   }
 
@@ -42,12 +49,18 @@ pub view NamedChoice(dataset: Dataset) {
       </label>
       <label>
         "Value to test"
-        <input
-          autocomplete="off"
-          aria-invalid={@refusal is not none}
-          value={edit @typed}
-          on.input={@refusal = none}
-        />
+        <span>
+          <combobox.Combobox
+            aria-label="Value to test"
+            aria-invalid={@refusal is not none}
+            text={@typed}
+            options={@offered}
+            on.input={enter(value)}
+            on.pick={enter(value)}
+          >
+            view row(option) { {option} }
+          </combobox.Combobox>
+        </span>
       </label>
       <button>"Put it in the test"</button>
     </div>
