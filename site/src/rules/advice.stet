@@ -179,6 +179,14 @@ pub fn advise(dataset: Dataset, answers: Answers, share: Share) -> Advice {
     }
   }
 
+  // If there's a split, it tests one of them.
+  claim if answers.named is some(named) and result.verdict is not :no_split(_) {
+    codes = dataset.columns[named.column].codes
+    if codes.has(named.code) {
+      any row, fate in result.split.fates { codes[row] == named.code and fate is :test }
+    }
+  }
+
   claim every row, _ in result.split.fates {
     result.split.facts.is_named(row)
       == (answers.named is some(named) and dataset.columns[named.column].codes[row] == named.code)

@@ -1,5 +1,5 @@
 // Finds what stops even one row from going on each side, if anything does.
-import ./facts { Facts }
+import ./facts { Facts, Time }
 import ./split { Split }
 
 // Why no split can test the value that she named.
@@ -78,11 +78,53 @@ fn find_clash(facts: Facts) -> Clash? {
   // A forecast has the most to train on if its test starts with the last of the named rows.
   cutoff = named.map(row => facts.time_of(row) else 0).max() else panic("some row is named")
   held = facts.held_groups(cutoff: cutoff)
-  free = others.filter(row => not held.has(facts.groups[row]))
-  forecast = facts.forecast else return if free.is_empty() { :nothing_to_train } else { none }
-  last_training_time = cutoff - forecast.least_lead()
-  can_train = free.any(row => forecast.times[row] is some(time) and time <= last_training_time)
-  if can_train { none } else { :too_early }
+  if others.any(row => not held.has(facts.groups[row]) and is_early(row, cutoff, facts)) {
+    return none
+  }
+
+  prove every row, _ in facts.groups {
+    if facts.is_usable(row) {
+      if facts.is_named(row) { named.has(row) } else { others.has(row) }
+    }
+  }
+
+  prove none_is_named_after(cutoff, facts)
+  prove every split: Split {
+    if split.facts == facts { not is_workable(split) }
+  } by {
+    if is_workable(split) { trains_only_on_free_rows(split, cutoff) }
+  }
+
+  if facts.forecast is none { :nothing_to_train } else { :too_early }
+}
+
+// Whether a row comes a whole gap before the cutoff, if this is a forecast.
+fn is_early(row: Size, cutoff: Time, facts: Facts) -> Bool {
+  forecast = facts.forecast else return true
+  forecast.times[row] is some(time) and time <= cutoff - forecast.least_lead()
+}
+
+spec fn none_is_named_after(last: Time, facts: Facts) -> Bool {
+  every row, _ in facts.groups {
+    if facts.is_named(row) and facts.is_usable(row) { (facts.time_of(row) else last) <= last }
+  }
+}
+
+// A split that tests a named row can't start its test after the last of them.
+proof fn trains_only_on_free_rows(split: Split, last: Time) {
+  spec facts = split.facts
+
+  require facts.named.has(true) and is_workable(split)
+  require none_is_named_after(last, facts)
+
+  claim every row, fate in split.fates {
+    if fate is :train {
+      facts.is_usable(row)
+        and not facts.is_named(row)
+        and is_early(row, last, facts)
+        and not facts.holds(facts.groups[row], last)
+    }
+  }
 }
 
 fn can_precede(trained: Dated, tested: Dated, lead: Int) -> Bool {

@@ -74,11 +74,13 @@ pub fn Facts.is_due(self, row: Size, cutoff: Time) -> Bool {
   @is_named(row) and @is_usable(row) and (@time_of(row) else cutoff) >= cutoff
 }
 
-// The groups that her choice holds in the test. A named row that's dropped holds none.
+// Whether her choice holds a group in the test. A named row that's dropped holds none.
+pub spec fn Facts.holds(self, group: Size, cutoff: Time) -> Bool {
+  any row, its in @groups { its == group and @is_due(row, cutoff) }
+}
+
 pub fn Facts.held_groups(self, cutoff: Time = 0) -> Set<Size> {
-  claim every group: Size {
-    result.has(group) == any row, its in @groups { its == group and @is_due(row, cutoff) }
-  }
+  claim every group: Size { result.has(group) == @holds(group, cutoff) }
 
   var held = Set<Size>()
   for row, _ in @named {

@@ -39,6 +39,13 @@ spec fn members(outcome: Size?, facts: Facts, strata: Strata, end: Int) -> [Size
     .map(row => facts.groups[row])
 }
 
+proof fn members_are_among_all(outcome: Size, facts: Facts, strata: Strata) {
+  require strata.of_row.size == facts.row_count()
+  claim every group in members(outcome, facts, strata, facts.row_count()) {
+    members(none, facts, strata, facts.row_count()).has(group)
+  }
+}
+
 fn members_of(outcome: Size?, facts: Facts, strata: Strata) -> List<Size> {
   proved require strata.covers(facts.usability())
   claim result == members(outcome, facts, strata, facts.row_count())
@@ -123,6 +130,25 @@ proof fn balance_gives_each_its_share(outcome: Size?, split: Split, goal: Goal) 
   }
 }
 
+// Whatever the split, it tests the groups that her choice holds.
+proof fn held_groups_are_tested(split: Split) {
+  require split.facts.forecast is none
+  claim every group: Size {
+    if split.facts.holds(group, 0) { test_groups(split).has(group) }
+  }
+}
+
+// So the members that are free make up the rest of those that are tested.
+proof fn held_members_count(found: [Size], held: Set<Size>, tested: [Size]) {
+  require every group in held { tested.has(group) }
+
+  spec free = found.filter(group => not held.has(group))
+  claim found.count(group => tested.has(group))
+    == found.size - free.size + free.count(group => tested.has(group))
+
+  if found.size > 0 { held_members_count(found[1..], held, tested) }
+}
+
 // Whether every balanced split meets this quota.
 spec fn is_needed(quota: Quota, facts: Facts, goal: Goal) -> Bool {
   every split: Split {
@@ -134,7 +160,7 @@ spec fn is_needed(quota: Quota, facts: Facts, goal: Goal) -> Bool {
 
 // It's a quota of the groups that are free to go on either side.
 fn quota_for(outcome: Size?, held: Set<Size>, facts: Facts, goal: Goal) -> Quota {
-  proved require every group in held { facts.held_groups().has(group) }
+  proved require every group in held { facts.holds(group, 0) }
   proved require facts.forecast is none and goal.strata.covers(facts.usability())
   proved require if outcome is some(at) { at < goal.strata.labels.size }
   claim result.members
@@ -151,6 +177,12 @@ fn quota_for(outcome: Size?, held: Set<Size>, facts: Facts, goal: Goal) -> Quota
     }
   } by {
     balance_gives_each_its_share(outcome, split, goal)
+    held_groups_are_tested(split)
+    held_members_count(found, held, test_groups(split))
+    spec added = free.count(group => test_groups(split).has(group))
+    prove found.count(group => test_groups(split).has(group)) == found.size - free.size + added
+    prove is_near_share(found.size - free.size + added, found.size, goal.share, tolerance)
+    prove quota.window.has(added)
   }
 
   quota
@@ -167,6 +199,8 @@ pub fn find_obstacle(facts: Facts, goal: Goal) -> Obstacle? {
   }
 
   groups = all.holders.map(holder => holder.group)
+  spec free = all.members
+  prove every group in free { groups.has(group) }
   var quotas: List<Quota> = [all]
   for outcome, label in goal.strata.labels {
     invariant every quota in quotas { is_needed(quota, facts, goal) }
@@ -175,6 +209,8 @@ pub fn find_obstacle(facts: Facts, goal: Goal) -> Obstacle? {
     }
 
     quota = quota_for(outcome, held, facts, goal)
+    proof members_are_among_all(outcome, facts, goal.strata)
+    prove every group in quota.members { free.has(group) }
     if not quota.can_be_met() {
       found = members_of(outcome, facts, goal.strata)
       return :outcome(label, found.size, Set.of(found).size)

@@ -61,6 +61,12 @@ pub type Split {
   claim every row, fate in @fates {
     if @facts.is_due(row, @cutoff) { fate is :test }
   }
+  // In a forecast, no row before the cutoff is tested.
+  claim if @facts.forecast is some(forecast) {
+    every row, fate in @fates {
+      if fate is :test { forecast.times[row] is some(time) and time >= @cutoff }
+    }
+  }
   // A flawed row is dropped, and no row is dropped for a reason that isn't true of it.
   claim every row, flaw in @facts.flaws {
     if flaw is some(found) { @fates[row] == :dropped(:flawed(found)) }
@@ -91,8 +97,8 @@ spec fn is_true_of(reason: Reason, row: Size, facts: Facts, cutoff: Int) -> Bool
 pub fn Split.new(take facts: Facts, proposal: Proposal) -> Split {
   claim result.facts == facts and result.cutoff == proposal.cutoff
   claim every row, fate in result.fates {
-    is_tested = proposal.test_groups.has(facts.groups[row])
-      or facts.held_groups(cutoff: proposal.cutoff).has(facts.groups[row])
+    is_tested =
+      proposal.test_groups.has(facts.groups[row]) or facts.holds(facts.groups[row], proposal.cutoff)
     match fate {
       :test | :dropped(:early_in_test_group) => is_tested
       :train | :dropped(:late_in_training_group) => not is_tested
