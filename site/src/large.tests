@@ -155,3 +155,36 @@ test "the longest table gets ten folds that keep its patients apart" {
   // A lead is longer than the gap if the patients who open a period have had their turn already.
   expect List.filled_by(10, fold => first_validated[fold] - last_fitted[fold]).min() == 7
 }
+
+test "the longest table tests a named site, whose patients have also been to others" {
+  set_time_limit(120s)
+  is_forecast = each(false, true)
+
+  // One patient in ten goes to S0, and to another site every third day.
+  var text = "patient,site,day,outcome"
+  for row in 0..max_rows {
+    (patient, day) = (row * 7919 % 5000, row / 100)
+    text.add(
+      "\nP{patient},S{(patient + if day % 3 == 0 and patient % 10 == 0 { 1 } else { 0 }) % 10},{day},{row % 3}"
+    )
+  }
+
+  tab = open_file(text)
+  click_all(
+    tab,
+    if is_forecast { ["To forecast", "Continue"].list() } else { ["To judge new cases"] },
+  )
+  click_all(tab, ["Continue", "Yes, a new one", "No, the same ones"])
+  if not is_forecast { tab.click("None of these") }
+  click_all(tab, ["Look for twins", "Split the rows"])
+  tab.type("Column to test by", "site")
+  tab.type("Value to test", "s0")
+  click_all(tab, ["Put it in the test", "Download the split"])
+  expect tab.texts(css(".verdict h2")) == ["A balanced split is possible"]
+
+  lines =
+    tab.downloads()[0].text().lines().map(line => copy line).filter(line => line.contains(",S0,"))
+  tested = lines.count(line => line.contains(",test,"))
+  expect not lines.any(line => line.contains(",train,")) and (tested == lines.size) != is_forecast
+  expect tab.has_text(css(".named"), "{tested.with_commas()} rows of “S0” are tested")
+}

@@ -254,3 +254,8 @@ test "a long value fits a phone, in the verdict, in a refusal and once it's clea
   change_table(tab, table_of("site", sites("AB")))
   expect notice(tab).contains("{long}A") and not tab.overflows_horizontally(css("html"))
 }
+
+test "no run of clicks after naming a value makes the page panic" {
+  set_time_limit(120s)
+  twenty_days(each([3, 20], [1, 2])).run_random_steps(30)
+}

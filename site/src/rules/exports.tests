@@ -5,6 +5,7 @@ import ./balance { FoldCount, Share }
 import ./copycat { Copycat }
 import ./folding { make_folds }
 import ./interview { is_answered, questions, repeating_columns, time_columns }
+import ./named { Named }
 import ./pairs { pairs_in_question }
 import ./prompts { prompt, summary }
 import ./timeline { Timeline }
@@ -15,6 +16,7 @@ const odd_cells: List<Str> = [
 ]
 
 type Cell = Int where 0 <= it < 18
+type Place = Int where 0 <= it < 3
 
 data Choices {
   is_forecast: Bool,
@@ -25,6 +27,7 @@ data Choices {
   twins: Bool,
   share: Share,
   folds: FoldCount,
+  named: (Place, Cell)?,
 }
 
 fn answers_for(dataset: Dataset, choices: Choices) -> Answers {
@@ -49,6 +52,10 @@ fn answers_for(dataset: Dataset, choices: Choices) -> Answers {
 
   for pair in pairs_in_question(dataset, answers) {
     answers.name_the_same[pair] = choices.name_the_same
+  }
+
+  if choices.named is some((column, cell)) {
+    answers.named = Named.find(dataset, column, odd_cells[cell])
   }
 
   answers
