@@ -241,6 +241,14 @@ test "part of a value offers the whole, and Enter names what's in the field" {
   expect tested(tab) == "St James"
 }
 
+test "the column and the value are side by side, each under its words" {
+  tab = ten_sites()
+  tab.resize(each(390, 1280), 800)
+  (column, value) = (tab.bounding_box("Column to test by"), tab.bounding_box("Value to test"))
+  expect (column.width, column.height) == (value.width, value.height) and column.y == value.y
+  expect tab.bounding_box(css(".named-choice")).height < 110.0
+}
+
 test "a long value fits a phone, in the verdict, in a refusal and once it's cleared" {
   long = "Hospital".repeat(12)
   tab = split_new(table_of("{long}_site", sites("AAAB", count: 4).map(site => "{long}{site}")))

@@ -102,7 +102,7 @@ fn explain_clash(clash: Clash, named: Named, dataset: Dataset, split: Split) -> 
   match clash {
     :all_dropped => "No row with {value} can be tested, since every one had to be dropped. {describe_drops(dataset, split, only_named: true)}"
     :nothing_to_train => "Every usable row has {value}, or is linked to one that has, so this leaves nothing to train on."
-    :too_early => "No row with {value} can be tested, since even the latest leaves nothing to train on. That needs a row a whole gap earlier, which hasn’t that value and isn’t linked to those tested."
+    :too_early => "No row with {value} can be tested, since even the latest leaves nothing to train on. Training needs a row without that value, which comes a whole gap earlier and isn’t linked to those that are tested."
   }
 }
 
