@@ -29,7 +29,7 @@ It runs wholly in the browser, and sends and stores nothing, so a reload starts 
 7. No test or dropped row takes part in a fold, and asking for folds never changes the split.
 8. For new cases, every training row is validated exactly once.
 9. No row with the value that you name for the test is ever trained on.
-10. With nothing named, every split, fold and download is what it would be if nothing could be named.
+10. With nothing named, being able to name a value changes no split, fold or download.
 
 A search proposes the test groups and the cutoff, and isn't trusted. Only `Split`, in site/src/rules/split.stet, gives rows their sides, and it keeps the rules whatever is proposed. `Fold`, in fold.stet, does the same for each fold. Nor does the verdict take the search's word that something is impossible.
 
@@ -41,10 +41,12 @@ These hold for every table as it was read, and every set of answers. They start 
 - Two rows with the same value in a column that will be new, or may be, are never on opposite sides. Nor are two that have it in two such columns, one in each, if you said that those name the same things. Nor are two that are blank in either of those ways, if you treat blank as one value, or twins, if you keep them together, or any two rows that a chain of links joins, even by way of dropped rows. Identical cells always count as the same value, within a column or across two.
 - Nothing else links rows, and no group is larger than those links force it to be.
 - Every row has exactly one fate. A row that's ragged, has no outcome, or has a blank that you said to drop is always dropped, and so is an undated one in a forecast. Outside a forecast, no other row is.
-- A row is dropped as ragged, blank, undated or inside the gap before the test period only if it is, and as early or late only if it's in the other period from its group's side.
+- A row is dropped as ragged, blank, undated or inside the gap before the test period only if it is, and as early or late only if it's in the other period from its group's side, or is before the test period and has the value that you named.
 - In a forecast, every training row's time is before every test row's, by at least the gap. A gap in minutes, hours, days or weeks is converted exactly, and reading a time always ends without a panic.
-- The verdict is "A balanced split is possible" exactly when the split that you're given is balanced. It's "No balanced split is possible" only if every split of the usable rows that keeps their groups whole is unbalanced. Just the usable rows count, each under one outcome, and no outcome is without a row. Which outcome a row counts under is only tested.
-- The verdict is "This table can't be split without a leak" exactly when no split could have a row on each side. With any other verdict, yours has.
+- The verdict is "A balanced split is possible" exactly when the split that you're given is balanced. It's "No balanced split is possible" only if every split of the usable rows that keeps their groups whole, and tests those with any value that you named, is unbalanced. Just the usable rows count, each under one outcome, and no outcome is without a row. Which outcome a row counts under is only tested.
+- With nothing named, the verdict is "This table can't be split without a leak" exactly when no split could have a row on each side. With a value named, it's that or "No split is possible" exactly when no such split keeps to your choice, and the table is only blamed if no other choice would help. With any other verdict, your split has a row on each side.
+- No row with the value that you name is trained on, so none is in a fold. Each usable one is tested, unless it's before a forecast's test period, and any split that you're given tests at least one. The count of those that are tested is exact.
+- A blank can't be named, nor a value that no row has. Any cell that's the same value as what you typed has it, and outside a column of dates no other does. Matching a date that's written another way is only tested.
 - A split comes with the warning about one group exactly when it has at least two usable rows, and one group holds 80% or more of them. The warning's figures and ways out, and that it's shown, are only tested.
 - The assignments that the list and the download are made from have each row's own side, the same group number just for rows of one group, and a reason just if the row was dropped.
 - Any folds that you're given are as many as you asked for, and are folds of the split that you're given. In each, every training row has one role, no test or dropped row has any, and at least one row is fitted and one validated. That folds are given whenever they can be is only tested.
@@ -53,11 +55,11 @@ These hold for every table as it was read, and every set of answers. They start 
 - A fold's counts of rows and of each outcome, on either side, are those of its rows, and a fault is found with its balance exactly when those counts break the rule. That the warning is then shown is only tested.
 - The cells that the download's fold columns are made from name each row's own role, and are empty if it has none.
 
-That asking for folds never changes the split has no claim, since the split is made without being told their number. A test checks it on the page.
+That asking for folds never changes the split has no claim, since the split is made without being told their number. A test checks it on the page. Nor has rule 10, which is about the page as it was before. Tests pin its splits, and check that clearing your choice gives the same download back.
 
 ### What's checked on every call
 
-- That the search put rows on both sides, if any split could. If it hadn't, the page would panic rather than call the table unsplittable. That it always does is only tested.
+- That the search put rows on both sides, with a named row in the test, if any split could. If it hadn't, the page would panic rather than call the table unsplittable. That it always does is only tested.
 - That each fold has a row on both sides. A forecast's folds are refused if one hasn't. For new cases the page would panic, and that it never has to is only tested.
 
 ### What's only tested
@@ -70,6 +72,8 @@ That asking for folds never changes the split has no claim, since the split is m
 - That outside a forecast the search finds a balanced split, and that with up to 12 groups the page always says whether there is one. Both are compared with a search of every choice on small tables.
 - That new cases get folds whenever there are enough groups, and that with up to 10 groups the folds are balanced whenever they can be, and then as even as can be. That's compared with a search of every choice, on small tables.
 - A forecast's periods, which rows and groups each fold uses, when the folds are refused, and the number that's offered. All are compared with a plain model of the rules below.
+- That outside a forecast the search finds a balanced split that keeps to your choice, that with up to 12 other groups the page always says whether there is one, and that your choice is only blamed for there being no split if the table had one without it. All are compared with a search of every choice on small tables.
+- How far back a forecast's test reaches for named rows, that the verdict and the reasoning name your value, the refusals and suggestions, and when your choice survives or is cleared.
 - That the same draw gives the same folds, and their groups, times, warnings and picture.
 - That the download ends in any folds and then the page's three columns, and how yours are renamed.
 - That a row which is dropped as early or late is linked to a row that's kept.
@@ -99,7 +103,7 @@ That asking for folds never changes the split has no claim, since the split is m
 
 Beside the split, you can choose any one column and type one of its values, such as the hospital that your protocol tests on. It starts with nothing named, and you can clear it.
 
-- **The value** matches as values within a column do, so ` c ` is `C`, and in a column of dates it stands for its whole day. A blank, or a value that no row has, is refused beside the field, and changes nothing.
+- **The value** matches as values within a column do, so ` c ` is `C`, and in a column of dates it stands for its whole day. The field suggests the column's values as you type. A blank, or a value that no row has, is refused beside the field, and changes nothing.
 - **Its rows** go to the test, with the rest of their groups, and never to training or a fold. One may still be dropped, with its reason. A dropped row doesn't take its group to the test. The rest of the test is filled as usual, aiming at your share and at balance.
 - **In a forecast,** the test period starts early enough to have at least one of its rows, and all that are in that period are tested. It also reaches back for any more that it can take in without losing a row that could be trained on, even if that makes the test too large. Earlier ones are dropped, as inside the gap or as too early to test.
 - **The verdict** speaks of the splits that keep to your choice. If yours isn't balanced, it's the closest that was found, and the verdict names your value.
@@ -125,7 +129,7 @@ Folds are made of the training rows alone, in the split's own groups. In each fo
 
 - **A column in which nothing repeats** isn't asked about, so it links no rows, even if another column has its values. If each `receiver` appears once, Ann writing to Bob can be trained on while Bob writing to Cy is tested.
 - **Nor is one in which only blanks repeat,** so rows whose `site` is `NA` go unlinked if every other site has one row. `NA` can't be a real value, such as North America.
-- **A forecast** passes over a balanced split that would drop many more rows, and may then say that none was found.
+- **A forecast** passes over a balanced split that would drop many more rows, or would drop named rows just to be smaller, and may then say that none was found.
 - **A range** such as `2026-03-05 09:00-10:00` has a day, but no readable time, since its end looks like a zone. A minus only starts a zone after seconds, or if it's at most 12 hours and is written as in `T09:00-05:00` or `09:00 -0500`. So a real zone that's written like a range, as in `2026-03-05 09:00-05:00`, can't be read.
 - **Work can be lost without a question.** A reload or an example discards the table and the answers, and adding or renaming a column clears the answers.
 - **The download isn't made safe for spreadsheets,** which would run a cell that starts with `=`. Marking such cells would change them for programs.
@@ -133,6 +137,6 @@ Folds are made of the training rows alone, in the split's own groups. In each fo
 
 ## The code
 
-site/src/rules has the rules and the wording, with no vars or views. The path through it is `dataset`, `interview`, `advice`, `links`, `groups`, `plan`, `split` and `verdict`, which asks `obstacle` and `blocker` what's impossible. Folds go from `folding`, by `dealing` for new cases or `rolling` for a forecast, to `fold`. site/src/study.stet has the state, and site/src/views the views.
+site/src/rules has the rules and the wording, with no vars or views. The path through it is `dataset`, `interview`, `advice`, `links`, `groups`, `plan`, `split` and `verdict`, which asks `obstacle` and `blocker` what's impossible. `named` finds the value that you name. Folds go from `folding`, by `dealing` for new cases or `rolling` for a forecast, to `fold`. site/src/study.stet has the state, and site/src/views the views.
 
-It uses Stet's look, data_table, uploads, icons, dialog, tabs, toasts and tooltips. Of the parts that might have fitted, it leaves out two. code_view's `CodeField` is for editing code, where a plain textarea is enough to paste into. The dots' row numbers are SVG titles and not tooltips, since a dot can't take the focus, and picking one opens a dialog.
+It uses Stet's look, data_table, uploads, icons, combobox, dialog, tabs, toasts and tooltips. Of the parts that might have fitted, it leaves out two. code_view's `CodeField` is for editing code, where a plain textarea is enough to paste into. The dots' row numbers are SVG titles and not tooltips, since a dot can't take the focus, and picking one opens a dialog.
