@@ -35,27 +35,52 @@ A search proposes the test groups and the cutoff, and isn't trusted. Only `Split
 
 ### What's proved
 
-These hold for every table as it was read, and every set of answers. They start from the table's rows, values, blanks, twins and times, and from which rows are ragged, since reading those is only tested. They're about the advice that's given, and don't say that working it out never panics.
+These hold for every table as the page reads it, and every set of answers. The reading is only tested: its rows and cells, which are blank or ragged, which spellings are one value, which rows are twins, and what time a cell stands for. So a date that's misread can still leak. The proofs are about the advice that's given, and don't say that working it out never panics.
 
-- There's an open question until you've answered about every column in which a value repeats, apart from the time and the outcome, about each two columns that will be new, or may be, and share a value that isn't blank, about which columns only name or number the rows, and about blanks, twins and a forecast's gap wherever they arise. After that there's none.
-- Two rows with the same value in a column that will be new, or may be, are never on opposite sides. Nor are two that have it in two such columns, one in each, if you said that those name the same things. Nor are two that are blank in either of those ways, if you treat blank as one value, or twins, if you keep them together, or any two rows that a chain of links joins, even by way of dropped rows. Identical cells always count as the same value, within a column or across two.
+A *group* is a set of rows that links join, directly or through a chain. A row is *usable* unless it has the wrong number of cells, no outcome, a blank that you said to drop, or no readable time in a forecast.
+
+**The questions**
+
+- The interview ends exactly when you've answered all that the split depends on. That includes every column in which a value repeats, apart from the time and the outcome, and each two such columns that will be new, or may be, and share a value. It also includes which columns only name or number the rows, and any blanks, twins or gap.
+- Blanks don't count as a repeated or shared value. A column that isn't asked about links no rows.
+
+**The split**
+
+- Linked rows are never on opposite sides, even if the chain between them runs through dropped rows.
+- Two rows are linked if they have the same value in a column that will be new, or may be, or across two such columns that you said name the same things. Identical cells always count as the same value. Blanks link rows if you treat blank as one value, and twins are linked if you keep them together.
 - Nothing else links rows, and no group is larger than those links force it to be.
-- Every row has exactly one fate. A row that's ragged, has no outcome, or has a blank that you said to drop is always dropped, and so is an undated one in a forecast. Outside a forecast, no other row is.
-- A row is dropped as ragged, blank, undated or inside the gap before the test period only if it is, and as early or late only if it's in the other period from its group's side, or is before the test period and has the value that you named.
+- Every row is trained on, tested or dropped, and only one of those. A row that isn't usable is always dropped. Outside a forecast, no other row is.
+- A row is dropped as ragged, blank, undated or inside the gap only if it is. It's dropped as too early only if it's before the test period, and either its group is on the test's side or it has the value that you named. It's dropped as too late only if it's in that period, and its group is on training's side.
 - In a forecast, every training row's time is before every test row's, by at least the gap. A gap in minutes, hours, days or weeks is converted exactly, and reading a time always ends without a panic.
-- The verdict is "A balanced split is possible" exactly when the split that you're given is balanced. It's "No balanced split is possible" only if every split of the usable rows that keeps their groups whole, and tests those with any value that you named, is unbalanced. Just the usable rows count, each under one outcome, and no outcome is without a row. Which outcome a row counts under is only tested.
-- With nothing named, the verdict is "This table can't be split without a leak" exactly when no split could have a row on each side. With a value named, it's that or "No split is possible" exactly when no such split keeps to your choice, and the table is only blamed if no other choice would help. With any other verdict, your split has a row on each side.
-- No row with the value that you name is trained on, so none is in a fold. Each usable one is tested, unless it's before a forecast's test period, and any split that you're given tests at least one. The count of those that are tested is exact.
-- A blank can't be named, nor a value that no row has. Any cell that's the same value as what you typed has it, and outside a column of dates no other does. Matching a date that's written another way is only tested.
-- A split comes with the warning about one group exactly when it has at least two usable rows, and one group holds 80% or more of them. The warning's figures and ways out, and that it's shown, are only tested.
-- The assignments that the list and the download are made from have each row's own side, the same group number just for rows of one group, and a reason just if the row was dropped.
-- Any folds that you're given are as many as you asked for, and are folds of the split that you're given. In each, every training row has one role, no test or dropped row has any, and at least one row is fitted and one validated. That folds are given whenever they can be is only tested.
-- No fold fits one row and validates another that any of those links or chains joins to it. In a forecast, every fitted row's time is before every validated row's, by at least the gap.
-- For new cases, every training row is validated in exactly one fold, and fitted in all the others.
-- A fold's counts of rows and of each outcome, on either side, are those of its rows, and a fault is found with its balance exactly when those counts break the rule. That the warning is then shown is only tested.
-- The cells that the download's fold columns are made from name each row's own role, and are empty if it has none.
+- The assignments behind the list and the download give each row its own side. Every dropped row has a reason, and no other has. Two rows have the same group number exactly when they're in one group.
 
-That asking for folds never changes the split has no claim, since the split is made without being told their number. A test checks it on the page. Nor has rule 10, which is about the page as it was before. Tests pin its splits, and check that clearing your choice gives the same download back.
+**The verdict**
+
+If you name a value, "split" here means one that keeps to your choice.
+
+- It's "A balanced split is possible" exactly when the split that you're given is balanced. Each usable row counts under one outcome, but which one is only tested.
+- It's "No balanced split is possible" only if no split that keeps the groups whole is balanced. Any other verdict on an unbalanced split leaves that open, and in a forecast the search can miss a balanced one.
+- It's "This table can't be split without a leak" or "No split is possible" exactly when no split could have a row on each side. With any other verdict, yours has a row on each side.
+- The table is only blamed if clearing or changing your choice wouldn't help.
+- The warning about one group comes exactly when there are at least two usable rows, and one group holds 80% or more of them. Its figures and ways out, and that it's shown, are only tested.
+
+**The value that you name**
+
+- None of the rows that were found for it is trained on, or is in a fold. Each usable one is tested, unless it's before a forecast's test period. Any split that you're given tests at least one, and the count of those that are tested is exact.
+- A blank can't be named. Outside a column of dates, the rows that are found are just those with the value that you typed, and a value that no row has is refused.
+- In a column that the page takes for dates, it's only proved that cells written the way you typed the value are found. Matching any other way of writing it is only tested, and goes by the page's guess at the order of day and month, even if you corrected that for a forecast. So rule 9 can fail there. To be safe, type a date just as your table has it.
+- Finding the value again after a change of table is only tested. So is how the page writes it, which can be wrong for dates and for codes that look like them, such as `1002-03`. REVIEWS.md has examples.
+
+**The folds**
+
+- Any folds that you're given are as many as you asked for, and are made from the split that you're given. That they're given whenever they can be is only tested.
+- In each fold, every training row has one role, and no test or dropped row has any. At least one row is fitted, and one validated.
+- No fold fits one row and validates another of the same group. In a forecast, every fitted row's time is before every validated row's, by at least the gap.
+- For new cases, every training row is validated in exactly one fold, and fitted in all the others.
+- A fold's counts of rows and of each outcome are exact. For new cases, it's judged unbalanced exactly when those counts break the rule. That the warning is then shown is only tested.
+- The cells behind the download's fold columns name each row's own role, and are empty if it has none.
+
+Two promises are only tested: that asking for folds never changes the split (rule 7), and that with nothing named, all is as it was before you could name a value (rule 10).
 
 ### What's checked on every call
 
