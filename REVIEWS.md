@@ -62,3 +62,65 @@ Surprises:
 - **Outcomes that differ only in case are one outcome.** With `AA`, `Aa` and `aa`, a test with no `aa` was called balanced.
 - **Adding a row to a forecast forgets its gap.** She's asked again, but the field has 7, and not her 30.
 - **A cell such as `=1+1` is downloaded as it is,** for a spreadsheet to run.
+
+## 2027-01-09, second review, at d0b8f1c
+
+This looked where the first review didn't, so its findings aren't repeated. All of it was seen on the built page, in Chromium.
+
+### What was tried
+
+- 296 random forecasts, with written dates and times in 11 forms, mixed zones, each unit of gap, paired columns and folds. The gaps, the reasoning's times, the count of shared sites, the chains and the list of rows were checked against a separate model. Each table's answers were also changed and changed back, which gave the same downloads. The model's only complaint was bug 1's reasons.
+- 516 random tables of 13 to 3,000 uneven groups, with up to 10 outcomes. Every split that was called balanced was. Three had none found at first, and one at a later draw.
+- One large group among thousands of small ones, outcomes with many values, odd column names, quotes in tab-separated text, other encodings, a file cut short, and a phone in dark mode.
+- 14 million cells in 28 MB, ten paired columns of 50,000 rows, a chain of 21,000 rows, and typing in a table of 30 MB. Nothing panicked, and no click or key took over 6 s. Inserting text into that table, as a paste does, took up to 20 s on a busy machine.
+
+### Bugs, worst first
+
+Each table ends in `x` and `label`, as above, and the test is 20%.
+
+**1. A forecast throws away nearly all of its training rows, and gives a false reason.**
+
+- *Input:* the columns are `day` and `site`. Site A has a row for each day from 1 to 1,000, and site B for each from 991 to 1,000. `site` will be new. Forecast with a gap of 7.
+- *Right:* train on A's days 1 to 984 and test B, which drops 16 rows, and say that it isn't balanced. README.md says that a forecast "passes over a balanced split that would drop many more rows". It also calls it proved that a row is dropped as too late only if it's in the test period.
+- *Seen:* "A balanced split is possible", with training on days 1 to 41, and 959 rows dropped. Days 42 to 47 are "inside the gap", and days 48 to 1,000 are "too late to train on", though the page says that the test starts 950 steps after day 41. It warns that 95% are dropped, but never says that they went to meet her share. Five more draws gave the same. Even if the owner wants this split, the reasons are wrong.
+
+**2. With one large group among many small ones, it misses an easy balanced split.**
+
+- *Input:* `author` is `anon` in the first 12,000 rows, and then `A0` to `A27999`, one row each. It will be new, and the model judges new cases.
+- *Right:* test 8,000 of the single rows, half of them ill, which is exactly balanced. Checking that is the page's job in SPEC.md, and README.md says that outside a forecast the search finds a balanced split.
+- *Seen:* "No balanced split was found", on the first draw and the second. The first tests `anon` alone, which is 30% of the rows and one group.
+- *Also:* with 30,000 rows of `anon` and 20,000 single ones, the first draw tests 10%. With 900 and 2,100, draws 21 and 35 test 30%.
+
+**3. Times of 14 digits can't be read, and the table is blamed.**
+
+- *Input:* `when` is `20260301090000`, `20260302090000`, and so on for 30 days. Forecast with a gap of 1.
+- *Right:* a split in order of time. README.md allows a time column of digits, and gives no limit on their size.
+- *Seen:* "None of its cells can be read", with no hint why, and then "This table can’t be split without a leak". Unix times in microseconds, such as `1751328000000000`, go the same way. Milliseconds work, and so does `202603010900`.
+
+**4. The download gives one column's name to another, without a word.**
+
+- *Input:* the columns are `dose`, `dose` and `dose_2`, with 20 rows such as `a1,b1,c1`.
+- *Right:* `dose_2` still has `c1`, since a program finds it by name, or else she's told. The only renaming in README.md is `old_`, which the page and the reasoning announce.
+- *Seen:* the download begins `dose,dose_2,dose_2_2`, so `dose_2` has `b1`. Neither the page nor the reasoning says that anything was renamed.
+
+**5. The evidence leaves out blanks that she said are one value.**
+
+- *Input:* `site` is blank in 20 rows, and then `S10` to `S49`, two rows each. It will be new. Choose "Treat blank as one value".
+- *Right:* the two counts of what a random split would leak agree, since `site` is the only link.
+- *Seen:* the picture says that 20 of 20 test rows would have a relative in training, and the table under it says 85%.
+
+### For the owner to decide
+
+README.md names or implies most of these, but each could hurt a user.
+
+Balance:
+
+- **With more than 12 outcomes, "a fair share of each" can be untrue.** With classes numbered 0 to 19, and five sites that each have four classes of their own, the split was called balanced, though no tested class was trained on. With 20 lettered classes, one was wholly in the test, and seven wholly in training. The verdict and the reasoning say "each outcome", and never mention quartiles or pooling. Only the Evidence tab shows those.
+- **One odd cell rules out balance.** A single `<5` among 100 measurements gives "No balanced split is possible", since only one row is “not a number”. Prices such as `$137` and figures such as `45%` are taken for labels, so 100 different ones give that verdict too.
+
+Leaks with no warning:
+
+- **An answer about blanks outlives its column.** After "Keep them, unlinked" for one row with no `device`, making `patient` new brought no question about its 34 blanks. Of those, 27 were trained on and 7 tested.
+- **Her own `split` column hides twins.** With the same 50 rows under both `train` and `test`, no twins were found, and 18 of the 20 test rows had a copy in training. She'd have to tick `split` as only naming the rows.
+- **Months such as `03.2026` are read as decimals.** Over 2025 and 2026, November 2025 was tested and September 2026 trained on, under the plausible span "from 1.2025 to 12.2026". Days such as `01072025` are put out of order too.
+- **Months such as `03/2026` or `Mar-26` aren't offered as the time,** and the page doesn't say so. It picked the measurement `x`, and with the newest rows first, the oldest five months were tested.
