@@ -1,6 +1,9 @@
 // Naming what's tested, from the choice to the download. The numbered cases were asked for.
 import test_tabs { BrowserTab, css, open_tab }
-import ./steps { click_all, download, reasons_that, split_forecast, split_new, table_of }
+import ./steps {
+  change_table, choice, click_all, download, name, on_side, reasons_that, split_forecast, split_new,
+  table_of, verdict,
+}
 
 with test_tabs
 
@@ -13,22 +16,7 @@ fn ten_sites(answer: Str = "Yes, a new one") -> BrowserTab {
   split_new(table_of("site", sites("ABCDEFGHIJ")), answers: [answer])
 }
 
-fn name(tab: BrowserTab, value: Str, column: Str = "site") {
-  tab.type("Column to test by", column)
-  tab.type("Value to test", value)
-  tab.click("Put it in the test")
-}
-
-// The first cell of each row that the download has on this side.
-fn on_side(side: Str, tab: BrowserTab) -> List<Text> {
-  download(tab).filter(row => row[row.size - 3] == side).map(row => row[0])
-}
-
 fn tested(tab: BrowserTab) -> Text { Set.of(on_side("test", tab)).keys().join("") }
-
-fn verdict(tab: BrowserTab) -> List<Text> { tab.texts(css(".verdict hgroup > *")) }
-
-fn choice(tab: BrowserTab) -> Text { tab.texts(css(".named")).join("") }
 
 const balanced = "A balanced split is possible"
 
@@ -163,13 +151,6 @@ test "there's no split if every named row is dropped, and another value can be n
       == "No row with “K” in site can be tested, since every one had to be dropped. Dropped: 2 rows (no outcome)."
   name(tab, "C")
   expect tested(tab) == "C"
-}
-
-fn change_table(tab: BrowserTab, text: Str) {
-  tab.click("Change table")
-  tab.type(css("textarea"), "")
-  tab.paste(css("textarea"), text)
-  tab.click("Start the interview")
 }
 
 fn notice(tab: BrowserTab) -> Text { tab.texts(css(".lost-choice")).join("") }

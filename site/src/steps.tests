@@ -126,3 +126,25 @@ pub fn split_forecast(text: Str, gap: Int, answers: [Str] = []) -> BrowserTab {
 pub fn download(tab: BrowserTab) -> List<List<Text>> {
   csv.rows(fetch(tab, "Download the split"), ',') catch _ { panic("the download is CSV") }
 }
+
+pub fn name(tab: BrowserTab, value: Str, column: Str = "site") {
+  tab.type("Column to test by", column)
+  tab.type("Value to test", value)
+  tab.click("Put it in the test")
+}
+
+// The first cell of each row that the download has on this side.
+pub fn on_side(side: Str, tab: BrowserTab) -> List<Text> {
+  download(tab).filter(row => row[row.size - 3] == side).map(row => row[0])
+}
+
+pub fn verdict(tab: BrowserTab) -> List<Text> { tab.texts(css(".verdict hgroup > *")) }
+
+pub fn choice(tab: BrowserTab) -> Text { tab.texts(css(".named")).join("") }
+
+pub fn change_table(tab: BrowserTab, text: Str) {
+  tab.click("Change table")
+  tab.type(css("textarea"), "")
+  tab.paste(css("textarea"), text)
+  tab.click("Start the interview")
+}

@@ -1,9 +1,7 @@
 import test_tabs { BrowserTab, css }
-import ../steps { begin, click_all, question, split_sites }
+import ../steps { begin, click_all, question, split_sites, verdict }
 
 with test_tabs
-
-fn verdict(tab: BrowserTab) -> List<Text> { tab.texts(css(".verdict hgroup > *")) }
 
 fn warnings(tab: BrowserTab) -> List<Text> { tab.texts(css(".caution h3")) }
 
