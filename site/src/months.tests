@@ -1,6 +1,7 @@
 // Forecasts whose months or days are written in digits. The numbered cases were asked for.
+import random
 import test_tabs { BrowserTab, css }
-import ./steps { begin, download, on_side, split_forecast, table_of }
+import ./steps { begin, click_all, download, on_side, split_forecast, table_of }
 
 with test_tabs
 
@@ -52,4 +53,43 @@ test "case 2: other numbers have a gap in steps, and she's told that they aren't
   tab.click("To forecast")
   expect tab.has_text(css(".open"), plain_numbers) == is_plain
   expect tab.has_text(css(".gap"), "steps of 1") == is_plain
+}
+
+// What the page makes of a forecast by these times, apart from its copies of the cells. The table
+// is wide enough for a column to be ticked as only naming the rows.
+fn advice_on(times: [Text], gap: Int) -> List<Text> {
+  tab = begin(table_of("when,dose", List.filled_by(times.size, at => "{times[at]},{at * at}.25")))
+  tab.click("To forecast")
+  tab.type("Gap", "{gap}")
+  reading = tab.texts(css(".reading"))
+  click_all(tab, ["Continue", "Continue", "Look for twins", "Split the rows"])
+  reading
+    + tab.texts(css(".answer, .verdict hgroup, .checks"))
+    + download(tab).map(row => row[1..].join(","))
+}
+
+type Year = Int where 1900 <= it <= 2098
+type Days = Int where 0 <= it <= 100
+
+test "however its months are written, a forecast is the one that their standard form gives" (
+  year: Year,
+  forms: (Form, Form),
+  gap: Days,
+  seed: Int,
+) {
+  set_time_limit(120s)
+  var rng = random.new(seed), counts = List.filled_by(36, at => year * 12 + at)
+  rng.shuffle(edit counts)
+  counts.truncate(14)
+  hers = counts.map(count => written(count, if rng.chance(0.5) { forms.0 } else { forms.1 }))
+  standard = counts.map(count => "{count / 12}-{(count % 12 + 1).zero_pad(2)}")
+  undated: List<Text> = ["soon", ""]
+  expect advice_on(hers + undated, gap) == advice_on(standard + undated, gap)
+}
+
+test "one cell with a digit that isn't such a month means that none is read as one" {
+  odd = each("202513", "202500", "189912", "01.2101", "3.2025", "202503.0", "003/2025", "Q1 2025")
+  tab = begin(table_of("month", months_from_2025(12, 1, :run_together) + [odd]))
+  tab.click("To forecast")
+  expect tab.value("Time column") == "0" and tab.has_text(css(".open"), plain_numbers)
 }

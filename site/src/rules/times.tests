@@ -91,6 +91,7 @@ test "each way of writing a date gives the time that std reads from its standard
       for cell in [
         "{year}-{mm}-{dd}",
         "{year}{mm}{dd}",
+        "{year}{mm}{dd}.0",
         "{date} {name} {year}",
         "{name} {date}, {year}",
         "{dd}-{name}-{yy}",
