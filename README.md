@@ -89,7 +89,7 @@ Two promises are only tested: that asking for folds never changes the split (rul
 
 ### What's only tested
 
-- Reading the text: its rows and cells, dates and numbers, which cells are blank, and which different spellings are one value. Generated tables have to be read row for row, and generated dates and times as Stet's own library reads their standard form.
+- Reading the text: its rows and cells, dates and numbers, which cells are blank, and which different spellings are one value. Generated tables have to be read row for row, and generated dates and times as Stet's own library reads their standard form. Generated months in digits have to give the same forecast as their standard form.
 - That a row which has gained or lost a cell is ragged, and that rows joined by stray quotes are pointed out.
 - That dropped rows have no say in the other rows' outcomes, and that a number's bands are in order.
 - Which rows are twins, which is compared with a plain model of the rule below on small tables, with the first ticks and with any others, and that a line of empty cells never changes it for the other rows.
@@ -113,7 +113,7 @@ Two promises are only tested: that asking for folds never changes the split (rul
 - **Which columns are ticked at first** is a guess, by one rule. Leave out its blank cells, and count rows that match in every column as one row. Some cells must be left, and they must all differ. Then:
   - A column of words qualifies if more than half of those cells have no space inside.
   - A column of numbers qualifies if its name has the word `id`, `index`, `row`, `no` or `number`, or if those cells are whole numbers, in digits alone, that run in any order without a gap.
-  - A column of dates never does.
+  - A column of dates never does, nor do the months that you forecast by.
 
   The rule has limits, and each hides twins unless you correct the ticks. A name that two different rows share makes its column an ordinary one. So does a gap in a run of numbers, unless the column has one of those names. And a narrow table, in which fewer than three columns would be left, starts with no ticks. The model that only copies is never shown a ticked column, nor one that qualifies in a narrow table.
 - **Blanks** are empty cells, `NA`, `N/A`, `#N/A`, `NaN`, `null` and `?`. A row with no outcome or the wrong number of cells is always dropped. Spare empty cells at its end count too, unless 80% or more of the rows have the same number of them. An empty line isn't a row, and nor is a line of empty cells above the column names.
@@ -122,6 +122,7 @@ Two promises are only tested: that asking for folds never changes the split (rul
 - **Numbers** may have a decimal point or a decimal comma. One such as `1,200` is read as its column's other cells suggest, or else with a point for decimals. A time column of numbers can only have digits, a minus and a decimal point.
 - **Nearly everything** is 80% or more of the usable rows, when there are at least two. A row is usable unless it's dropped for the wrong number of cells, no outcome, a blank or no readable time, so one that a forecast drops for the gap or for its period still counts. The warning and each way out that it offers count those same rows, and only the groups that have one. Dropped rows still link others together. During the interview, the picture's caption warns by the same rule, going by the answers so far. Its own figures, like those of the groups in the reasoning, are for the whole table.
 - **Time.** The gap runs from the last training row to the first test row, which is strictly later even if the gap is 0. A time with no zone is taken as UTC, one whose offset is past 23:59 can't be read, and times are read to a millionth. A year of two digits is from 1969 to 2068. A group with rows in both periods keeps only those of its own side.
+- **Months in digits.** A time column holds months if every cell with a digit in it is written like `202603`, `03.2026`, `03/2026` or `3/2026`, with a year from 1900 to 2100. Each is read as `2026-03` is, as the first of that month. In any other column, such digits are just numbers or codes. Eight digits, such as `20260428`, are a date with or without a trailing `.0`. For plain numbers the gap is in steps, and its question says that they aren't read as dates.
 - **The download** always ends in the page's own `split`, `split_group` and `drop_reason`. A column of yours with exactly such a name gets `old_` in front, as often as it takes to be free, and the page and the reasoning say so. Your cells are left as they are, for a program to read.
 
 ## Naming what's tested
@@ -156,6 +157,7 @@ Folds are made of the training rows alone, in the split's own groups. In each fo
 - **Nor is one in which only blanks repeat,** so rows whose `site` is `NA` go unlinked if every other site has one row. `NA` can't be a real value, such as North America.
 - **A forecast** passes over a balanced split that would drop many more rows, or would drop named rows just to be smaller, and may then say that none was found.
 - **A range** such as `2026-03-05 09:00-10:00` has a day, but no readable time, since its end looks like a zone. A minus only starts a zone after seconds, or if it's at most 12 hours and is written as in `T09:00-05:00` or `09:00 -0500`. So a real zone that's written like a range, as in `2026-03-05 09:00-05:00`, can't be read.
+- **Some dates are still misread.** `01072025` is taken for a plain number, and `26/05/22` for a date with its year last, so either can put a forecast's rows out of order. Months such as `3.2026` or `202603.0` are plain numbers too. Check the span that the question about the gap shows.
 - **Work can be lost without a question.** A reload or an example discards the table and the answers, and adding or renaming a column clears the answers.
 - **The download isn't made safe for spreadsheets,** which would run a cell that starts with `=`. Marking such cells would change them for programs.
 - **Size.** A table can have 50,000 rows, and a file 30 MB. The picture draws up to 600 rows, a fold's strip has up to 60 steps of time, the lists show up to 40 columns, and the model that only copies looks at up to 16.

@@ -93,3 +93,12 @@ test "one cell with a digit that isn't such a month means that none is read as o
   tab.click("To forecast")
   expect tab.value("Time column") == "0" and tab.has_text(css(".open"), plain_numbers)
 }
+
+test "digits that aren't the time are codes as before, and real dates are offered first" {
+  rows = List.filled_by(12, at => "{202501 + at},2026-03-{10 + at}")
+  tab = begin(table_of("id,date", rows))
+  tab.click("To forecast")
+  expect tab.value("Time column") == "1"
+  click_all(tab, ["Continue", "Continue"])
+  expect tab.is_checked("id")
+}

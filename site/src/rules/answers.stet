@@ -32,7 +32,7 @@ fn GapUnit.phrase(self, amount: Str) -> Text {
   "{amount} {if amount == "1" { @singular } else { @name }}"
 }
 
-pub data Timing { column: Size, order: DayOrder, gap: Gap, unit: GapUnit }
+pub data Timing { column: Size, order: DayOrder, has_months: Bool = false, gap: Gap, unit: GapUnit }
 
 // Returns none if the amount is negative, or too large to reckon with.
 pub fn gap_of(amount: Int, gap_unit: GapUnit) -> Gap? {
@@ -55,7 +55,11 @@ pub fn Timing.read(self, cell: Str) -> Time? {
   claim never panics
   claim terminates
 
-  if @unit is :steps { read_number(cell) } else { (try read_stamp(cell, @order)).time() }
+  if @unit is :steps {
+    read_number(cell)
+  } else {
+    (try read_stamp(cell, @order, has_months: @has_months)).time()
+  }
 }
 
 pub fn Timing.show(self, time: Int) -> Text {
@@ -95,6 +99,12 @@ pub fn Answers.forecast_timing(self) -> Timing? {
 }
 
 pub fn Answers.is_time_column(self, column: Size) -> Bool { @forecast_timing()?.column == column }
+
+// How she said that a column's dates are read, if it's a forecast's time and has dates.
+pub fn Answers.dating_of(self, column: Size) -> Timing? {
+  timing = try @forecast_timing()
+  if timing.column == column and timing.unit is not :steps { timing } else { none }
+}
 
 pub fn Answers.outcome_column(self) -> Size? {
   if @outcome is some(:column(column)) and not @is_time_column(column) { column } else { none }

@@ -4,7 +4,7 @@ import ./amounts { read_amounts }
 import ./coding { Value, encode, has_repeat, tally }
 import ./sampling { sample_positions }
 import ./spacing { tidy }
-import ./times { DayOrder, read_stamp }
+import ./times { DayOrder, are_months, read_stamp }
 
 const blank_words: List<Text> = ["", "na", "n/a", "#n/a", "nan", "null", "?"]
 
@@ -18,6 +18,8 @@ pub type Column {
   pub readonly name: Text,
   pub readonly cells: List<Text>,
   pub readonly kind: Kind,
+  // Whether it holds months in digits, which only count as dates if she forecasts by it.
+  pub readonly has_months: Bool,
   // Each cell's `key_of`.
   pub readonly spellings: List<Text?>,
   // The same, but with its day in place of each date, if this is a column of dates.
@@ -61,7 +63,16 @@ pub fn Column.new(take name: Text, take cells: List<Text>) -> Column {
   }
 
   codes = encode(keys)
-  Column { name, kind, values: tally(codes), spellings, keys, codes, cells }
+  Column {
+    name,
+    kind,
+    has_months: are_months(cells),
+    values: tally(codes),
+    spellings,
+    keys,
+    codes,
+    cells,
+  }
 }
 
 // What a cell is compared by, or none if it's blank. Case and stray spaces don't count, and nor

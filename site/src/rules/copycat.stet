@@ -1,7 +1,7 @@
 // A model that learns nothing. It copies the outcome of the most similar training row, so it shows
 // how far near twins alone can lift a score.
 import ./amounts { read_amounts }
-import ./answers { Answers }
+import ./answers { Answers, Timing }
 import ./column { Column, likely_order }
 import ./dataset { Dataset }
 import ./interview { positions_where }
@@ -29,7 +29,7 @@ pub fn Copycat.of(dataset: Dataset, answers: Answers) -> Copycat? {
 
   shown.truncate(most_features)
   if shown.is_empty() { return none }
-  columns = shown.map(at => feature_of(dataset.columns[at]))
+  columns = shown.map(at => feature_of(dataset.columns[at], answers.dating_of(at)))
   var features = List<F64>()
   for row in 0..dataset.row_count() {
     for column in columns { features.push(column[row]) }
@@ -40,7 +40,11 @@ pub fn Copycat.of(dataset: Dataset, answers: Answers) -> Copycat? {
 
 const missing = -1000.0
 
-fn feature_of(column: Column) -> List<F64> {
+fn feature_of(column: Column, dating: Timing?) -> List<F64> {
+  if dating is some(timing) {
+    return scaled(column.cells.map(cell => F64(try timing.read(cell))))
+  }
+
   match column.kind {
     :words => column.codes.map(code => if code is some(known) { F64(known) } else { missing })
     :numbers => scaled(read_amounts(column.cells))

@@ -68,6 +68,6 @@ test "a column's numbers mean the same, whichever country's marks they're writte
   for (decimal, thousands) in [(".", ","), (",", ""), (",", ".")] {
     marked = Column("y", amounts.map(it => written(it, decimal, thousands)))
     expect stratify(marked, is_usable).of_row == stratify(plain, is_usable).of_row
-    expect feature_of(marked) == feature_of(plain)
+    expect feature_of(marked, none) == feature_of(plain, none)
   }
 }

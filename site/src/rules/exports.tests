@@ -40,9 +40,15 @@ fn answers_for(dataset: Dataset, choices: Choices) -> Answers {
   }
 
   if choices.is_forecast and time_columns(dataset).first() is some(column) {
-    unit: GapUnit = if dataset.columns[column].kind is :dates { :days } else { :steps }
+    has_months = dataset.columns[column].has_months
+    unit: GapUnit = if dataset.columns[column].kind is :dates or has_months {
+      :days
+    } else {
+      :steps
+    }
+
     answers.purpose = :forecast
-    answers.timing = Timing { column, order: :day_first, gap: choices.gap, unit }
+    answers.timing = Timing { column, order: :day_first, has_months, gap: choices.gap, unit }
   }
 
   answers.outcome = if answers.is_time_column(2) { :nothing } else { :column(2) }

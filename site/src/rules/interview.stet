@@ -236,10 +236,16 @@ pub fn twin_count(dataset: Dataset) -> Int {
   tally(dataset.twin_codes).sum(value => if value.row_count > 1 { value.row_count } else { 0 })
 }
 
-// The columns that could put rows in order, with dates first.
+// The columns that could put rows in order, with dates first and then months.
 pub fn time_columns(dataset: Dataset) -> List<Size> {
-  positions_where(dataset, (_, column) => column.kind is not :words)
-    .sorted_by(at => dataset.columns[at].kind is not :dates)
+  positions_where(dataset, (_, column) => column.kind is not :words or column.has_months)
+    .sorted_by(at => (dataset.columns[at].kind is not :dates, not dataset.columns[at].has_months))
+}
+
+// The columns to tick as only naming or numbering the rows. The table's own guess can't know that
+// she forecasts by some digits, which makes them dates.
+pub fn likely_names(dataset: Dataset, answers: Answers) -> List<Size> {
+  answers.set_aside else dataset.set_aside.filter(at => answers.dating_of(at) is none)
 }
 
 // A column that's named like an outcome, or else the last.

@@ -43,8 +43,33 @@ fn millionths(text: Str) -> Int? {
   "{whole}{fraction.first_bytes(6).pad_end(6, fill: '0')}".parse_digits(10)
 }
 
-// Reads a date, which may be followed by a time of day and a zone's offset.
-pub fn read_stamp(cell: Str, order: DayOrder) -> Stamp? {
+// Digits can mean anything, so they're only months if every cell with a digit looks like one.
+pub fn are_months(cells: [Text]) -> Bool {
+  cells.any(cell => has_digit(cell))
+    and cells.all(cell => not has_digit(cell) or read_month(cell) is not none)
+}
+
+fn has_digit(text: Str) -> Bool { text.bytes.any(byte => byte.is_digit()) }
+
+// Reads 202603, 03.2026, 03/2026 or 3/2026 as the first day of that month.
+fn read_month(cell: Str) -> Date? {
+  text = tidy(cell)
+  if text.cut('/') is (month, some(year)) and month.size <= 2 { return month_of(year, month) }
+  if text.cut('.') is (month, some(year)) and month.size == 2 { return month_of(year, month) }
+  if text.size != 6 or text.parse_digits(10) is none { return none }
+  month_of(text[..4], text[4..])
+}
+
+fn month_of(year: Str, month: Str) -> Date? {
+  number = try year.parse_digits(10)
+  if year.size != 4 or number is not 1900..=2100 { return none }
+  Date.of(number, try month.parse_digits(10), 1)
+}
+
+// Reads a date, which may be followed by a time of day and a zone's offset. `has_months` is for a
+// time column whose cells `are_months`.
+pub fn read_stamp(cell: Str, order: DayOrder, has_months: Bool = false) -> Stamp? {
+  if has_months and read_month(cell) is some(date) { return Stamp { date, since_midnight: 0 } }
   text = tidy(cell).lower_ascii()
   colon = text.find(':') else return Stamp { date: try read_date(text, order), since_midnight: 0 }
   start = try text.bytes[..colon].find_last_where(byte => byte is ' ' | 't')
@@ -66,8 +91,16 @@ fn may_be_range(text: Str, follows_t: Bool) -> Bool {
 }
 
 fn read_date(text: Str, order: DayOrder) -> Date? {
-  if not text.bytes.any(byte => byte.is_digit()) or text.size > 24 { return none }
-  spaced = text.replace("-", " ").replace("/", " ").replace(".", " ").replace(",", " ")
+  if not has_digit(text) or text.size > 24 { return none }
+
+  // Some tools take eight digits for a number, and put ".0" after it.
+  bare = if text.strip_suffix(".0") is some(whole) and whole.parse_digits(10) is not none {
+    whole
+  } else {
+    text
+  }
+
+  spaced = bare.replace("-", " ").replace("/", " ").replace(".", " ").replace(",", " ")
   match spaced.words().list() {
     [digits] if digits.size == 8 and digits.parse_digits(10) is some(19_000_000..=21_000_000) =>
       date_of(digits[..4], digits[4..6], digits[6..])

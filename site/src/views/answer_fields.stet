@@ -3,7 +3,9 @@ import ../rules/answers { Blanks, Novelty, Outcome }
 import ../rules/balance { Share }
 import ../rules/column { Column }
 import ../rules/dataset { Dataset }
-import ../rules/interview { Question, likely_outcome, other_columns, positions_where, time_columns }
+import ../rules/interview {
+  Question, likely_names, likely_outcome, other_columns, positions_where, time_columns,
+}
 import ../rules/pairs { Pair }
 import ../rules/prompts { Option, blanks_option, novelty_option }
 import ../rules/wording
@@ -174,7 +176,8 @@ view BlanksChoices() {
 }
 
 view SetAsideForm(dataset: Dataset) {
-  var is_ticked = List.filled_by(dataset.columns.size, at => dataset.set_aside.has(Size(at)))
+  live at_first = likely_names(dataset, study.answers)
+  var is_ticked = List.filled_by(dataset.columns.size, at => @at_first.has(Size(at)))
 
   <form on.submit={study.set_aside(positions_where(dataset, (at, _) => @is_ticked[at]))}>
     <div class="ticks">

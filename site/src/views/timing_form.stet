@@ -19,16 +19,17 @@ pub view TimingForm(dataset: Dataset) {
   }
 
   live cells = dataset.columns[@at].cells
-  live has_dates = dataset.columns[@at].kind is :dates
+  live has_months = dataset.columns[@at].has_months
+  live has_dates = dataset.columns[@at].kind is :dates or @has_months
   live unit: GapUnit = if @has_dates { @date_unit } else { :steps }
   live order_matters = @has_dates
     and @cells.any(cell => read_stamp(cell, :day_first) != read_stamp(cell, :month_first))
-  live reading =
-    describe_reading(@cells, Timing { column: @at, order: @order, gap: 0, unit: @unit })
+  live gapless = Timing { column: @at, order: @order, has_months: @has_months, gap: 0, unit: @unit }
+  live reading = describe_reading(@cells, @gapless)
   live gap = if @amount is some(typed) { gap_of(typed, @unit) } else { none }
 
   fn submit() {
-    timing = Timing { column: @at, order: @order, gap: @gap else return, unit: @unit }
+    timing = Timing { ..@gapless, gap: @gap else return }
     study.answer(it => it.timing = timing)
   }
 
@@ -61,6 +62,9 @@ pub view TimingForm(dataset: Dataset) {
         <p class="muted">"steps of 1 in that column"</p>
       }
     </div>
+    if not @has_dates {
+      <small class="muted">"These are plain numbers, so they aren’t read as dates."</small>
+    }
     if @gap is none {
       <p class="danger" role="alert">
         "The gap has to be a whole number, from 0 up to a sensible size."
