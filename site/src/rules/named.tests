@@ -3,6 +3,8 @@ import ./advice { advise }
 import ./answers { Answers, Timing, gap_of }
 import ./balance { Share }
 import ./findings { verdict_note }
+import ./interview { carry_over }
+import ./times { DayOrder }
 
 test "a value is found however it's spelled, and is shown as the table has it" {
   dataset = Dataset.read("site,ward\nSt Mary,007\nNA,8\nst  mary,7.0\n,7.00")
@@ -19,6 +21,75 @@ test "a date stands for its whole day, and is read in its column's order" {
   expect named?.rows(dataset) == [true, true, false, false]
   expect named?.label(dataset) == "“2026-03-05”"
   expect Named.find(dataset, 0, "2026-03-06") is none
+}
+
+type Style = slashed | padded | dotted | standard | worded
+type Clock = absent | spaced | after_comma | zoned
+type Turn = Int where 1 <= it <= 3
+data Seen { month: Turn, day: Turn, clock: Clock }
+type Sightings = List<Seen> where 2 <= it.size <= 10
+
+fn day_in(style: Style, order: DayOrder, seen: Seen) -> Text {
+  (a, b) = if order is :day_first { (seen.day, seen.month) } else { (seen.month, seen.day) }
+  match style {
+    :slashed => "{a}/{b}/2026"
+    :padded => "0{a}/0{b}/26"
+    :dotted => "0{a}.0{b}.2026"
+    :standard => "2026-0{seen.month}-0{seen.day}"
+    :worded => "{seen.day} {["Jan", "Feb", "Mar"][seen.month - 1]} 2026"
+  }
+}
+
+table clock_text(clock: Clock) -> Str {
+  :absent      => ""
+  :spaced      => " 09:30"
+  :after_comma => ", 1:15 PM"
+  :zoned       => "T23:00:00-05:00"
+}
+
+fn dated(cells: [Text]) -> Dataset {
+  Dataset.read("y,seen\n{cells.map(cell => "a,\"{cell}\"").join("\n")}")
+}
+
+fn forecast_in(order: DayOrder) -> Answers {
+  Answers { purpose: :forecast, timing: Timing { column: 1, order, gap: 0, unit: :days } }
+}
+
+// Whether just these rows are named, under these words, and none of them is trained on.
+fn names_just(rows: [Bool], written: Str, dataset: Dataset, answers: Answers) -> Bool {
+  split = advise(dataset, answers, 20).split
+  split.facts.named == rows
+    and answers.named?.label(dataset) == "“{written}”"
+    and List
+      .filled_by(rows.size, row => (rows[row], split.fates[row]))
+      .all(it => it != (true, :train))
+}
+
+test "however she types a day, it names that day's rows by her order, and then stays with them" (
+  sightings: Sightings,
+  styles: (Style, Style),
+  orders: (DayOrder, DayOrder),
+) {
+  ((style, typed_style), (order, later_order)) = (styles, orders)
+  cells = sightings.map(seen => "{day_in(style, order, seen)}{clock_text(seen.clock)}")
+  (dataset, wanted) = (dated(cells), sightings[sightings.size - 1])
+  rows = sightings.map(seen => seen.month == wanted.month and seen.day == wanted.day)
+  written = day_in(style, order, wanted)
+  named = Named.find(dataset, 1, day_in(typed_style, order, wanted))
+  answers = Answers { ..forecast_in(order), named }
+  expect names_just(rows, written, dataset, answers)
+  expect names_just(rows, written, dataset, Answers { ..forecast_in(later_order), named })
+  expect names_just(rows, written, dataset, Answers { ..answers, purpose: :new_cases })
+
+  // The new first row settles the page's guess at the order.
+  telling: Text = if later_order is :day_first { "25/12/2026" } else { "12/25/2026" }
+  longer = dated([telling] + cells)
+  kept = carry_over(answers, dataset, longer)
+  expect names_just([false] + rows, written, longer, kept)
+
+  // Once its rows are gone, it doesn't move to those with the day and month the other way round.
+  others = cells.filter(cell => not cell.starts_with(written))
+  expect carry_over(answers, dataset, dated([telling, telling] + others)).named is none
 }
 
 type Few = Int where 0 <= it <= 3
