@@ -28,7 +28,7 @@ It runs wholly in the browser, and sends and stores nothing, so a reload starts 
 6. In every fold, linked rows are never on opposite sides, and in a forecast every fitted row precedes every validated row by the gap.
 7. No test or dropped row takes part in a fold, and asking for folds never changes the split.
 8. For new cases, every training row is validated exactly once.
-9. No row with the value that you name for the test is ever trained on.
+9. No row with the value that you name for the test is ever trained on, going by your order of day and month.
 10. With nothing named, being able to name a value changes no split, fold or download.
 
 A search proposes the test groups and the cutoff, and isn't trusted. Only `Split`, in site/src/rules/split.stet, gives rows their sides, and it keeps the rules whatever is proposed. `Fold`, in fold.stet, does the same for each fold. Nor does the verdict take the search's word that something is impossible.
@@ -67,9 +67,9 @@ If you name a value, "split" here means one that keeps to your choice.
 **The value that you name**
 
 - None of the rows that were found for it is trained on, or is in a fold. Each usable one is tested, unless it's before a forecast's test period. Any split that you're given tests at least one, and the count of those that are tested is exact.
-- A blank can't be named. Outside a column of dates, the rows that are found are just those with the value that you typed, and a value that no row has is refused.
-- In a column that the page takes for dates, it's only proved that cells written the way you typed the value are found. Matching any other way of writing it is only tested, and goes by the page's guess at the order of day and month, even if you corrected that for a forecast. So rule 9 can fail there. To be safe, type a date just as your table has it.
-- Finding the value again after a change of table is only tested. So is how the page writes it, which can be wrong for dates and for codes that look like them, such as `1002-03`. REVIEWS.md has examples.
+- A blank can't be named. Outside a column of dates, or of months that you forecast by, the rows that are found are just those with the value that you typed, and a value that no row has is refused.
+- In a column of dates, the cells that are written the way you typed the value are found. In a forecast's time column, so is every cell of that day, going by your order of day and month. That no others are found there is only tested, and so is matching another way of writing a day in any other column.
+- Finding the value again after a change of table is only tested. So is how the page writes it.
 
 **The folds**
 
@@ -129,13 +129,13 @@ Two promises are only tested: that asking for folds never changes the split (rul
 
 Beside the split, you can choose any one column and type one of its values, such as the hospital that your protocol tests on. It starts with nothing named, and you can clear it.
 
-- **The value** matches as values within a column do, so ` c ` is `C`, and in a column of dates it stands for its whole day. The field suggests the column's values as you type. A blank, or a value that no row has, is refused beside the field, and changes nothing.
+- **The value** matches as values within a column do, so ` c ` is `C`, and in a column of dates it stands for its whole day. In a forecast's time column, a date goes by the order of day and month that you gave. The field suggests the column's values as you type. The page, its suggestions and the reasoning write a value as your table does, less any time of day. A blank, or a value that no row has, is refused beside the field, and changes nothing.
 - **Its rows** go to the test, with the rest of their groups, and never to training or a fold. One may still be dropped, with its reason. A dropped row doesn't take its group to the test. The rest of the test is filled as usual, aiming at your share and at balance.
 - **In a forecast,** the test period starts early enough to have at least one of its rows, and all that are in that period are tested. It also reaches back for any more that it can take in without losing a row that could be trained on, even if that makes the test too large. Earlier ones are dropped, as inside the gap or as too early to test.
 - **The verdict** speaks of the splits that keep to your choice. If yours isn't balanced, it's the closest that was found, and the verdict names your value.
 - **There's no split** if your choice leaves nothing to train on, or none of its rows can be tested. The page says why, and lets you clear it or name another. If the table couldn't be split anyway, it says that instead.
 - **With a split,** the page and the reasoning name the column and the value, and say how many of its rows are tested. The download has the same columns. The random split that's shown for comparison ignores your choice, as it does your links.
-- **The choice survives** another draw and a change of answers. It survives a change of table if a column of exactly that name still has the value. Otherwise it's cleared, and the page tells you. An example or a reload clears it without a word.
+- **The choice survives** another draw and a change of answers. It survives a change of table if a column of exactly that name still has the value. A date stays with the rows that are written that way, even if the order of day and month changes. If none is left, it only moves to a cell that can be no other day, so from `03/04/2026` to `2026-03-04` but not back. Otherwise it's cleared, and the page tells you. An example or a reload clears it without a word.
 
 ## Folds
 

@@ -172,7 +172,7 @@ pub fn advise(dataset: Dataset, answers: Answers, share: Share) -> Advice {
   // one from the test.
   claim if answers.named is some(named) {
     every row, fate in result.split.fates {
-      if dataset.columns[named.column].codes[row] == named.code {
+      if named.is_in(row, dataset, answers) {
         fate is not :train
           and (answers.purpose == :forecast or fate is :test | :dropped(:flawed(_)))
       }
@@ -181,15 +181,12 @@ pub fn advise(dataset: Dataset, answers: Answers, share: Share) -> Advice {
 
   // If there's a split, it tests one of them.
   claim if answers.named is some(named) and result.verdict is not :no_split(_) {
-    codes = dataset.columns[named.column].codes
-    if codes.has(named.code) {
-      any row, fate in result.split.fates { codes[row] == named.code and fate is :test }
-    }
+    any row, fate in result.split.fates { named.is_in(row, dataset, answers) and fate is :test }
   }
 
   claim every row, _ in result.split.fates {
     result.split.facts.is_named(row)
-      == (answers.named is some(named) and dataset.columns[named.column].codes[row] == named.code)
+      == (answers.named is some(named) and named.is_in(row, dataset, answers))
   }
 
   claim result.goal.share == share
@@ -214,7 +211,7 @@ pub fn advise(dataset: Dataset, answers: Answers, share: Share) -> Advice {
 
 // The interview needn't be over, so the groups can be drawn before there's a split.
 pub fn facts_of(dataset: Dataset, answers: Answers) -> Facts {
-  named = if answers.named is some(it) { it.rows(dataset) } else { [] }
+  named = if answers.named is some(it) { it.rows(dataset, answers) } else { [] }
   Facts(
     flaws_of(dataset, answers),
     links_of(dataset, answers),

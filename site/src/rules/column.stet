@@ -18,6 +18,8 @@ pub type Column {
   pub readonly name: Text,
   pub readonly cells: List<Text>,
   pub readonly kind: Kind,
+  // The page's guess, if this is a column of dates.
+  pub readonly order: DayOrder,
   // Whether it holds months in digits, which only count as dates if she forecasts by it.
   pub readonly has_months: Bool,
   // Each cell's `key_of`.
@@ -66,6 +68,7 @@ pub fn Column.new(take name: Text, take cells: List<Text>) -> Column {
   Column {
     name,
     kind,
+    order,
     has_months: are_months(cells),
     values: tally(codes),
     spellings,
@@ -117,7 +120,7 @@ fn readable_count(cells: [Text], order: DayOrder) -> Size {
 }
 
 // The order of day and month in which more of these dates make sense.
-pub fn likely_order(cells: [Text]) -> DayOrder {
+fn likely_order(cells: [Text]) -> DayOrder {
   unread = cells.filter(cell => read_stamp(cell, :day_first) is none)
   if unread.is_empty() { return :day_first }
   if readable_count(cells, :month_first) > cells.size - unread.size {
@@ -137,24 +140,6 @@ pub fn Column.blank_count(self) -> Size {
   claim (result > 0) == @codes.has(none)
 
   @codes.count(code => code is none)
-}
-
-// The code of the rows that have this value, unless it's blank or no row has it.
-pub fn Column.code_of(self, text: Str) -> Size? {
-  claim if key_of(text) is none { result is none }
-  claim if result is not none { @codes.has(result) }
-  claim every row, cell in @cells {
-    if key_of(cell) == key_of(text) { @codes[row] == result }
-  }
-
-  claim if @kind is not :dates and result is not none {
-    every row, cell in @cells { (@codes[row] == result) == (key_of(cell) == key_of(text)) }
-  }
-
-  spelling = try key_of(text)
-  if @spellings.find(spelling) is some(row) { return @codes[row] }
-  if @kind is not :dates { return none }
-  @codes[try @keys.find(day_key(spelling, likely_order(@cells)))]
 }
 
 // A value as the table first spells it.

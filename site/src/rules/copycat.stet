@@ -2,7 +2,7 @@
 // how far near twins alone can lift a score.
 import ./amounts { read_amounts }
 import ./answers { Answers, Timing }
-import ./column { Column, likely_order }
+import ./column { Column }
 import ./dataset { Dataset }
 import ./interview { positions_where }
 import ./sampling { sample_positions }
@@ -48,10 +48,7 @@ fn feature_of(column: Column, dating: Timing?) -> List<F64> {
   match column.kind {
     :words => column.codes.map(code => if code is some(known) { F64(known) } else { missing })
     :numbers => scaled(read_amounts(column.cells))
-    :dates => {
-      order = likely_order(column.cells)
-      scaled(column.cells.map(cell => F64(try (try read_stamp(cell, order)).time())))
-    }
+    :dates => scaled(column.cells.map(cell => F64(try (try read_stamp(cell, column.order)).time())))
   }
 }
 

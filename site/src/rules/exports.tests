@@ -61,7 +61,7 @@ fn answers_for(dataset: Dataset, choices: Choices) -> Answers {
   }
 
   if choices.named is some((column, cell)) {
-    answers.named = Named.find(dataset, column, odd_cells[cell])
+    answers.named = Named.find(dataset, answers, column, odd_cells[cell])
   }
 
   answers

@@ -257,7 +257,7 @@ pub fn likely_outcome(dataset: Dataset, answers: Answers) -> Size? {
 // The answers that still apply after she has changed the table. If its columns are others, only the
 // value that she named can.
 pub fn carry_over(answers: Answers, before: Dataset, after: Dataset) -> Answers {
-  named = answers.named?.carried_over(before, after)
+  named = answers.named?.carried_over(before, answers, after)
   if before.names() != after.names() { return Answers { named } }
   var kept = copy answers
   kept.named = named

@@ -1,25 +1,124 @@
 // The value that she names for the test, such as the hospital in her protocol.
-import ./coding { Value }
+import time { Date }
+import ./answers { Answers, Timing }
 import ./column { Column, key_of }
 import ./dataset { Dataset }
+import ./times { DayOrder, read_stamp, without_clock }
 import ./wording { name, quoted }
 
 const most_suggested = 6
 
-// `code` is the value's in that column, and `typed` finds it again if the table changes.
-pub type Named { pub readonly column: Size, pub readonly code: Size, pub readonly typed: Text }
+// The value is the one in this cell. So it stays with the rows that are written that way, whichever
+// day they come to stand for.
+pub type Named { pub readonly column: Size, pub readonly row: Size }
 
-// Returns none if the value is blank, or no row has it.
-pub fn Named.find(dataset: Dataset, column: Size, typed: Str) -> Named? {
-  claim result?.code == dataset.columns[column].code_of(typed)
-  claim if result is some(named) { named.column == column }
+// How a column's cells are compared.
+type Reading = plain | dated(order: DayOrder, has_months: Bool)
 
-  Named { column, code: try dataset.columns[column].code_of(typed), typed }
+// Two cells have the same value if they have the same meaning.
+type Meaning = day(Date) | text(Text)
+
+// A forecast's time column goes by what she said of it, and any other by the page's guess.
+fn reading_of(at: Size, dataset: Dataset, answers: Answers) -> Reading {
+  if answers.dating_of(at) is some(timing) { return :dated(timing.order, timing.has_months) }
+  guessed_reading(dataset.columns[at])
 }
 
-// The same choice in a changed table, if a column of that name still has the value.
-pub fn Named.carried_over(self, before: Dataset, after: Dataset) -> Named? {
-  Named.find(after, try after.names().find(before.columns[@column].name), @typed)
+fn guessed_reading(column: Column) -> Reading {
+  if column.kind is :dates { :dated(column.order, false) } else { :plain }
+}
+
+fn Reading.meaning(self, key: Str) -> Meaning {
+  :dated(order, has_months) = self else return :text(key)
+  stamp = read_stamp(key, order, has_months: has_months) else return :text(without_clock(key))
+  :day(stamp.date)
+}
+
+// What a cell would mean with the day first, and with the month first.
+fn Reading.meanings(self, key: Str) -> (Meaning, Meaning) {
+  :dated(_, has_months) = self else return (:text(key), :text(key))
+  (
+    Reading.dated(:day_first, has_months).meaning(key),
+    Reading.dated(:month_first, has_months).meaning(key),
+  )
+}
+
+// The first row that has this value, whichever of the day and the month comes first.
+fn Reading.find_either_way(self, key: Str, column: Column) -> Size? {
+  wanted = @meanings(key)
+  first_row(column, other => @meanings(other) == wanted)
+}
+
+fn first_row(column: Column, is_wanted: fn(Str) -> Bool) -> Size? {
+  column.spellings.find_where(spelling => spelling is some(key) and is_wanted(key))
+}
+
+// Whether a row has the value.
+pub spec fn Named.is_in(self, row: Int, dataset: Dataset, answers: Answers) -> Bool {
+  (spellings, reading) = (dataset.columns[@column].spellings, reading_of(@column, dataset, answers))
+  spellings[row] is some(key)
+    and spellings[@row] is some(own)
+    and reading.meaning(key) == reading.meaning(own)
+}
+
+// Returns none if the value is blank, or no row has it.
+pub fn Named.find(dataset: Dataset, answers: Answers, at: Size, typed: Str) -> Named? {
+  spec cells = dataset.columns[at].cells
+  claim if key_of(typed) is none { result is none }
+  claim if result is some(named) {
+    named.column == at and named.row < cells.size and named.is_in(named.row, dataset, answers)
+  }
+
+  // The rows that are written as she typed it are found, and outside a column of dates no others.
+  claim every row, cell in cells {
+    if key_of(typed) is not none and key_of(cell) == key_of(typed) {
+      result is some(named) and named.is_in(row, dataset, answers)
+    }
+  }
+
+  spec has_dates = dataset.columns[at].kind is :dates or answers.dating_of(at) is not none
+  claim if not has_dates and result is some(named) {
+    every row, cell in cells {
+      named.is_in(row, dataset, answers) == (key_of(cell) == key_of(typed))
+    }
+  }
+
+  // In a forecast's time column, the rows of that day are found, going by her order.
+  claim if answers.dating_of(at) is some(timing) and day_by(timing, typed) is some(day) {
+    every row, cell in cells {
+      if day_by(timing, cell) == day {
+        result is some(named) and named.is_in(row, dataset, answers)
+      }
+    }
+  }
+
+  (column, reading) = (dataset.columns[at], reading_of(at, dataset, answers))
+  key = try key_of(typed)
+  wanted = reading.meaning(key)
+  row = reading.find_either_way(key, column)
+    else try first_row(column, other => reading.meaning(other) == wanted)
+  Named { column: at, row }
+}
+
+spec fn day_by(timing: Timing, text: Str) -> Date? {
+  read_stamp(try key_of(text), timing.order, has_months: timing.has_months)?.date
+}
+
+// The same choice in a changed table, if a column of that name still has the value. The order of
+// day and month may be another there, so a date only moves to cells that can be no other day.
+pub fn Named.carried_over(self, before: Dataset, answers: Answers, after: Dataset) -> Named? {
+  at = try after.names().find(before.columns[@column].name)
+  key = key_of(@written(before)) else panic("a value isn't blank")
+  (column, meant) = (after.columns[at], reading_of(@column, before, answers).meaning(key))
+  reading = guessed_reading(column)
+  row = reading.find_either_way(key, column)
+    else try first_row(column, other => reading.can_only_mean(meant, other))
+  Named { column: at, row }
+}
+
+fn Reading.can_only_mean(self, meant: Meaning, key: Str) -> Bool {
+  (one, other) = @meanings(key)
+  (one == meant or other == meant) and (one == other or one is :text(_) or other is :text(_))
 }
 
 // Why such a value wasn't found.
@@ -33,30 +132,45 @@ pub fn explain_refusal(dataset: Dataset, column: Size, typed: Str) -> Text {
 }
 
 // Whether each row has the value.
-pub fn Named.rows(self, dataset: Dataset) -> List<Bool> {
-  dataset.columns[@column].codes.map(code => code == @code)
+pub fn Named.rows(self, dataset: Dataset, answers: Answers) -> List<Bool> {
+  claim result.size == dataset.row_count()
+  claim every row, has_it in result { has_it == @is_in(row, dataset, answers) }
+
+  (spellings, reading) = (dataset.columns[@column].spellings, reading_of(@column, dataset, answers))
+  wanted = reading.meaning(spellings[@row] else panic("a value isn't blank"))
+  spellings.map(it => it is some(key) and reading.meaning(key) == wanted)
 }
 
-// A value as the table first spells it. A date is given as its day.
-fn spell(value: Value, column: Column) -> Text {
-  key = column.keys[value.first_row] else panic("a value isn't blank")
-  if column.spellings[value.first_row] == key { column.label(value) } else { key }
+// A row's value as the table writes it, less any time of day.
+fn spell(row: Size, column: Column) -> Text {
+  cell = column.cells[row].trim()
+  if column.kind is :dates { without_clock(cell) } else { cell }
 }
 
-// The first few values that have what she has typed so far, unless it's a whole value already.
-pub fn suggestions(column: Column, typed: Str) -> List<Text> {
+// The first few values that have what she has typed so far, unless it's a whole value already. A
+// date is also found by the start of its standard form.
+pub fn suggestions(dataset: Dataset, answers: Answers, at: Size, typed: Str) -> List<Text> {
+  (column, reading) = (dataset.columns[at], reading_of(at, dataset, answers))
   part = key_of(typed) else return []
   if column.spellings.has(part) { return [] }
-  var found = column.values.filter(value => column.keys[value.first_row]?.contains(part) == true)
-  found.truncate(most_suggested)
-  found.map(value => spell(value, column))
+  var found = Map<Meaning, Text>()
+  for value in column.values {
+    if found.size == most_suggested { break }
+    key = column.spellings[value.first_row] else panic("a value isn't blank")
+    meaning = reading.meaning(key)
+    is_written = key.contains(part) and (reading is :plain or without_clock(key).contains(part))
+    if is_written or (meaning is :day(date) and "{date}".starts_with(part)) {
+      _ = found.get_or_insert(meaning, spell(value.first_row, column))
+    }
+  }
+
+  found.values()
 }
 
+pub fn Named.written(self, dataset: Dataset) -> Text { spell(@row, dataset.columns[@column]) }
+
 // The value, in quotes.
-pub fn Named.label(self, dataset: Dataset) -> Text {
-  column = dataset.columns[@column]
-  quoted(spell(column.values[@code], column))
-}
+pub fn Named.label(self, dataset: Dataset) -> Text { quoted(@written(dataset)) }
 
 // The value and its column, to follow "a row with".
 pub fn Named.phrase(self, dataset: Dataset) -> Text {

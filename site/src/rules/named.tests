@@ -8,19 +8,25 @@ import ./times { DayOrder }
 
 test "a value is found however it's spelled, and is shown as the table has it" {
   dataset = Dataset.read("site,ward\nSt Mary,007\nNA,8\nst  mary,7.0\n,7.00")
-  site = Named.find(dataset, 0, " ST\u{a0}MARY ")
-  expect site?.rows(dataset) == [true, false, true, false]
+  site = Named.find(dataset, Answers {}, 0, " ST\u{a0}MARY ")
+  expect site?.rows(dataset, Answers {}) == [true, false, true, false]
   expect site?.phrase(dataset) == "“St Mary” in `site`"
-  expect Named.find(dataset, 1, "7")?.rows(dataset) == [true, false, true, false]
-  expect Named.find(dataset, 0, each("", " ", "NA", "?", "St", "8")) is none
+  expect Named.find(dataset, Answers {}, 1, "7")?.rows(dataset, Answers {})
+    == [true, false, true, false]
+  expect Named.find(dataset, Answers {}, 0, each("", " ", "NA", "?", "St", "8")) is none
 }
 
 test "a date stands for its whole day, and is read in its column's order" {
   dataset = Dataset.read("seen,y\n3/5/2026 09:00,a\n3/5/2026 14:00,b\n5/3/2026,a\n3/20/2026,b")
-  named = Named.find(dataset, 0, each("2026-03-05", "03/05/2026", "5 Mar 2026", "3/5/2026 14:00"))
-  expect named?.rows(dataset) == [true, true, false, false]
-  expect named?.label(dataset) == "“2026-03-05”"
-  expect Named.find(dataset, 0, "2026-03-06") is none
+  named = Named.find(
+    dataset,
+    Answers {},
+    0,
+    each("2026-03-05", "03/05/2026", "5 Mar 2026", "3/5/2026 14:00"),
+  )
+  expect named?.rows(dataset, Answers {}) == [true, true, false, false]
+  expect named?.label(dataset) == "“3/5/2026”"
+  expect Named.find(dataset, Answers {}, 0, "2026-03-06") is none
 }
 
 type Style = slashed | padded | dotted | standard | worded
@@ -75,7 +81,7 @@ test "however she types a day, it names that day's rows by her order, and then s
   (dataset, wanted) = (dated(cells), sightings[sightings.size - 1])
   rows = sightings.map(seen => seen.month == wanted.month and seen.day == wanted.day)
   written = day_in(style, order, wanted)
-  named = Named.find(dataset, 1, day_in(typed_style, order, wanted))
+  named = Named.find(dataset, forecast_in(order), 1, day_in(typed_style, order, wanted))
   answers = Answers { ..forecast_in(order), named }
   expect names_just(rows, written, dataset, answers)
   expect names_just(rows, written, dataset, Answers { ..forecast_in(later_order), named })
@@ -90,6 +96,26 @@ test "however she types a day, it names that day's rows by her order, and then s
   // Once its rows are gone, it doesn't move to those with the day and month the other way round.
   others = cells.filter(cell => not cell.starts_with(written))
   expect carry_over(answers, dataset, dated([telling, telling] + others)).named is none
+}
+
+test "a date follows a table that's rewritten, unless its new cell could be another day" {
+  (was, now, found) = each(
+    ("03/04/2026", "3/4/2026 10:00", some("3/4/2026")),
+    ("03/04/2026", "2026-03-04", some("2026-03-04")),
+    ("2026-03-25", "25/03/2026", some("25/03/2026")),
+    ("03/04/2026", "2026-04-03", none),
+    ("2026-03-04", "04/03/2026", none),
+  )
+  (before, after) = (dated(["1 Jan 2026", was]), dated([now, "1 Jan 2026"]))
+  named = Named.find(before, forecast_in(:month_first), 1, was)
+  kept = carry_over(Answers { ..forecast_in(:month_first), named }, before, after)
+  expect kept.named?.written(after) == found
+}
+
+test "a time of day is left out of the suggestions, and isn't searched" {
+  dataset = dated(["5 Oct 2026, 09:00", "2026-10-05T11:00", "2026-10-09T11:00"])
+  expect suggestions(dataset, Answers {}, 1, "2026") == ["5 Oct 2026", "2026-10-09"]
+  expect suggestions(dataset, Answers {}, 1, "09") == ["2026-10-09"]
 }
 
 type Few = Int where 0 <= it <= 3
@@ -139,7 +165,7 @@ test "a named value is tested whenever it can be, and is only blamed when it's a
   var answers = Answers {
     purpose: :new_cases,
     outcome: :column(3),
-    named: Named.find(dataset, 1, "z"),
+    named: Named.find(dataset, Answers {}, 1, "z"),
   }
 
   answers.novelty[0] = :new

@@ -71,12 +71,29 @@ fn month_of(year: Str, month: Str) -> Date? {
 pub fn read_stamp(cell: Str, order: DayOrder, has_months: Bool = false) -> Stamp? {
   if has_months and read_month(cell) is some(date) { return Stamp { date, since_midnight: 0 } }
   text = tidy(cell).lower_ascii()
-  colon = text.find(':') else return Stamp { date: try read_date(text, order), since_midnight: 0 }
-  start = try text.bytes[..colon].find_last_where(byte => byte is ' ' | 't')
+  if not text.has(':') {
+    return Stamp { date: try read_date(text, order), since_midnight: 0 }
+  }
+
+  start = try before_clock(text)
   date = try read_date(text[..start], order)
   clock = text[start + 1..]
   if may_be_range(clock, text[start] == 't') { return Stamp { date, since_midnight: none } }
   Stamp { date, since_midnight: some(try read_zoned_clock(clock)) }
+}
+
+// Where the space or the T is that comes before a time of day.
+fn before_clock(text: Str) -> Size? {
+  text.bytes[..try text.find(':')].find_last_where(byte => byte is ' ' | 't' | 'T')
+}
+
+// A date as it's written, less any time of day. Other text is left as it is.
+pub fn without_clock(cell: Str) -> Text {
+  text = tidy(cell)
+  start = before_clock(text) else return cell
+  if DayOrder.all.all(order => read_stamp(text, order) is none) { return cell }
+  date = text[..start].trim()
+  (date.strip_suffix(",") else date.strip_suffix("-") else date).trim()
 }
 
 // 09:00-10:00 may be an hour in the morning, or nine o'clock in Hawaii. Either guess could put rows

@@ -11,10 +11,10 @@ pub view NamedChoice(dataset: Dataset) {
   var column: Size = study.answers.named?.column
     else (linking_columns(dataset, study.answers) + suspects(dataset, study.answers)).first()
     else 0
-  var typed: Text = study.answers.named?.typed else ""
+  var typed: Text = study.answers.named?.written(dataset) else ""
   var refusal: Text? = none
 
-  live offered = suggestions(dataset.columns[@column], @typed)
+  live offered = suggestions(dataset, study.answers, @column, @typed)
 
   fn enter(text: Str) {
     @typed = text
@@ -22,7 +22,7 @@ pub view NamedChoice(dataset: Dataset) {
   }
 
   fn submit() {
-    found = Named.find(dataset, @column, @typed)
+    found = Named.find(dataset, study.answers, @column, @typed)
     @refusal = if found is none { explain_refusal(dataset, @column, @typed) } else { none }
     if found is not none { study.name_for_test(found) }
   }

@@ -1,6 +1,5 @@
 // Asks which column puts a forecast's rows in order, and how long the gap is.
 import ../rules/answers { GapUnit, Timing, date_units, gap_of }
-import ../rules/column { likely_order }
 import ../rules/dataset { Dataset }
 import ../rules/interview { time_columns }
 import ../rules/prompts { describe_reading }
@@ -10,7 +9,7 @@ import ./submit { Submit }
 
 pub view TimingForm(dataset: Dataset) {
   var at: Size = study.answers.timing?.column else time_columns(dataset)[0]
-  var order: DayOrder = study.answers.timing?.order else likely_order(dataset.columns[@at].cells)
+  var order: DayOrder = study.answers.timing?.order else dataset.columns[@at].order
   var amount: Int? = if study.answers.timing is some(it) { it.gap / it.unit.length } else { 7 }
   var date_unit: GapUnit = if study.answers.timing is some(it) and it.unit is not :steps {
     it.unit
@@ -36,7 +35,11 @@ pub view TimingForm(dataset: Dataset) {
   <form on.submit={submit()}>
     <label>
       "Time column"
-      <select aria-label="Time column" value={edit @at} on.change={@order = likely_order(@cells)}>
+      <select
+        aria-label="Time column"
+        value={edit @at}
+        on.change={@order = dataset.columns[@at].order}
+      >
         for choice in time_columns(dataset) {
           <option value="{choice}">{dataset.columns[choice].name}</option>
         }
