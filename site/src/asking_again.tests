@@ -58,3 +58,89 @@ test "other ticks keep her answer if they bring no other twins" {
   tab.click("Look for twins")
   expect has_advice(tab) and answers_shown(tab).has("Kept together")
 }
+
+// Rows with different numbers differ in two cells, so that neither is a correction of the other.
+data Visit { number: Int, lacks_device: Bool = false, lacks_patient: Bool = false }
+
+type Change = add(lacks_device: Bool, lacks_patient: Bool) | duplicate(u8) | delete(u8) | reverse
+type Step = rewrite(Change, Change) | toggle_patient
+type Steps = List<Step> where it.size <= 6
+
+const lasting_visits = 4
+
+fn text_of(visits: [Visit]) -> Text {
+  lines = visits.map(it => {
+    device: Text = if it.lacks_device { "" } else { "D{it.number % 2}" }
+    patient: Text = if it.lacks_patient { "NA" } else { "P{it.number % 3}" }
+    "{device},{patient},{it.number}.5,{it.number}.25,ill"
+  })
+
+  "device,patient,size,dose,label\n{lines.join("\n")}"
+}
+
+fn apply(change: Change, edit visits: List<Visit>, fresh_number: Int) {
+  match change {
+    :add(lacks_device, lacks_patient) =>
+      visits.insert(0, Visit { number: fresh_number, lacks_device, lacks_patient })
+    :duplicate(at) => visits.push(copy visits[at % visits.size])
+    :delete(at) => {
+      number = visits[at % visits.size].number
+      if number >= lasting_visits { visits.retain(it => it.number != number) }
+    }
+    :reverse => visits.reverse()
+  }
+}
+
+// The number of each row that has a twin.
+fn twins_in(visits: [Visit]) -> List<Int> {
+  visits.filter(it => visits.count(other => other == it) > 1).map(it => it.number)
+}
+
+// The number of each row that has no device, and its negative for each that has no patient.
+fn blanks_in(visits: [Visit], is_patient_new: Bool) -> List<Int> {
+  visits.filter(it => it.lacks_device).map(it => it.number)
+    + visits.filter(it => is_patient_new and it.lacks_patient).map(it => -it.number)
+}
+
+fn has_more(found: [Int], asked: [Int]) -> Bool {
+  found.any(number => found.count(it => it == number) > asked.count(it => it == number))
+}
+
+test "after any edits and answers, she's asked just when there are twins or blanks that are new" (
+  steps: Steps,
+) {
+  set_time_limit(120s)
+  var visits = [0, 0, 1, 2].map(number => Visit { number }).list(), is_patient_new = false
+  visits.push(Visit { number: 3, lacks_device: true })
+  tab = begin(text_of(visits))
+  click_all(tab, ["To judge new cases", "Continue", "Yes, a new one", "No, the same ones"])
+  click_all(tab, ["None of these", "Keep them, unlinked", "Look for twins", "It’s a coincidence"])
+  tab.click("Split the rows")
+
+  var asked_twins = twins_in(visits), asked_blanks = blanks_in(visits, false)
+  for at, step in steps {
+    if step is :rewrite(first, second) {
+      apply(first, edit visits, lasting_visits + 2 * at)
+      apply(second, edit visits, lasting_visits + 2 * at + 1)
+      change_table(tab, text_of(visits))
+    } else {
+      is_patient_new = not is_patient_new
+      tab.click("Change patient")
+      tab.click(if is_patient_new { "Yes, a new one" } else { "No, the same ones" })
+    }
+
+    if has_more(blanks_in(visits, is_patient_new), asked_blanks) {
+      expect question(tab).ends_with("What should be done?") and verdict(tab).is_empty()
+      tab.click("Keep them, unlinked")
+      asked_blanks = blanks_in(visits, is_patient_new)
+    }
+
+    if has_more(twins_in(visits), asked_twins) {
+      expect question(tab).ends_with("Are they copies?") and verdict(tab).is_empty()
+      tab.click("It’s a coincidence")
+      asked_twins = twins_in(visits)
+    }
+
+    expect has_advice(tab)
+  }
+}
