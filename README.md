@@ -23,7 +23,7 @@ It runs wholly in the browser, and sends and stores nothing, so a reload starts 
 1. Rows that are linked, directly or through a chain, within a column or across two that name the same things, never land on opposite sides.
 2. Every row is assigned once, or listed as dropped with a reason.
 3. In a forecast, every training row precedes every test row by at least the stated gap.
-4. Only your answers link rows, and no advice comes while one is missing.
+4. Only your answers link rows, and no advice comes while one is missing. An answer about twins or blanks is never used for others than you were asked about.
 5. The download's `split` is always this page's split.
 6. In every fold, linked rows are never on opposite sides, and in a forecast every fitted row precedes every validated row by the gap.
 7. No test or dropped row takes part in a fold, and asking for folds never changes the split.
@@ -42,6 +42,7 @@ A *group* is a set of rows that links join, directly or through a chain. A row i
 **The questions**
 
 - The interview ends exactly when you've answered all that the split depends on. That includes every column in which a value repeats, apart from the time and the outcome, and each two such columns that will be new, or may be, and share a value. It also includes which columns only name or number the rows, and any blanks, twins or gap.
+- It doesn't end while a column that links rows has a blank, or two rows are twins, that aren't among those recorded with your answer. Recording them, and following them through an edit, is only tested.
 - Blanks don't count as a repeated or shared value. A column that isn't asked about links no rows.
 
 **The split**
@@ -94,6 +95,7 @@ Two promises are only tested: that asking for folds never changes the split (rul
 - That dropped rows have no say in the other rows' outcomes, and that a number's bands are in order.
 - Which rows are twins, which is compared with a plain model of the rule below on small tables, with the first ticks and with any others, and that a line of empty cells never changes it for the other rows.
 - Which columns get a question of their own, that the advice waits for the last answer, and that the controls record your answers.
+- That you're asked again about twins or blanks just when there are new ones, which is compared with a plain model over generated edits and answers.
 - That outside a forecast the search finds a balanced split, and that with up to 12 groups the page always says whether there is one. Both are compared with a search of every choice on small tables.
 - That new cases get folds whenever there are enough groups, and that with up to 10 groups the folds are balanced whenever they can be, and then as even as can be. That's compared with a search of every choice, on small tables.
 - A forecast's periods, which rows and groups each fold uses, when the folds are refused, and the number that's offered. All are compared with a plain model of the rules below.
@@ -109,7 +111,7 @@ Two promises are only tested: that asking for folds never changes the split (rul
 
 - **Same values.** Case, a trailing `.0`, spaces at either end, and the number or kind of spaces between words don't make a new value. Nor do leading zeros in a cell of digits alone, with or without that `.0`, so `007` is `7`. But `1.1` and `1.10` differ, as do `7.00` and `7`, and `A07` and `A7`. In a column of dates, the same day is the same value. Whether the day or the month comes first is a guess, which you can only correct for a forecast's times.
 - **Two columns that name the same things**, such as `sender` and `receiver`, link a row with a value in one to every row with that value in the other. Blanks match across them only if you treat blank as one value. Each pair goes by its own answer, which only counts while both columns will be new, or may be, and share a value that isn't blank. Across two columns of dates, cells match if they're the same day or are written the same, since each column has its own guess at the order of day and month.
-- **Twins** match in every column, apart from those that you tick as only naming or numbering the rows, which are set aside however few are left. Rows that are merely similar, or differ only in their outcome, are linked only by what they share. A row with nothing but a name is the twin only of its own copies, and a row of blanks is no row's twin. The reasoning names the columns that were set aside, or says that every column was compared. If you change the ticks, you're asked about the twins again. An edit of the rows keeps your ticks.
+- **Twins** match in every column, apart from those that you tick as only naming or numbering the rows, which are set aside however few are left. Rows that are merely similar, or differ only in their outcome, are linked only by what they share. A row with nothing but a name is the twin only of its own copies, and a row of blanks is no row's twin. The reasoning names the columns that were set aside, or says that every column was compared. An edit of the rows keeps your ticks.
 - **Which columns are ticked at first** is a guess, by one rule. Leave out its blank cells, and count rows that match in every column as one row. Some cells must be left, and they must all differ. Then:
   - A column of words qualifies if more than half of those cells have no space inside.
   - A column of numbers qualifies if its name has the word `id`, `index`, `row`, `no` or `number`, or if those cells are whole numbers, in digits alone, that run in any order without a gap.
@@ -117,6 +119,7 @@ Two promises are only tested: that asking for folds never changes the split (rul
 
   The rule has limits, and each hides twins unless you correct the ticks. A name that two different rows share makes its column an ordinary one. So does a gap in a run of numbers, unless the column has one of those names. And a narrow table, in which fewer than three columns would be left, starts with no ticks. The model that only copies is never shown a ticked column, nor one that qualifies in a narrow table.
 - **Blanks** are empty cells, `NA`, `N/A`, `#N/A`, `NaN`, `null` and `?`. A row with no outcome or the wrong number of cells is always dropped. Spare empty cells at its end count too, unless 80% or more of the rows have the same number of them. An empty line isn't a row, and nor is a line of empty cells above the column names.
+- **Asking again.** If an edit, other ticks or another answer brings twins or blanks that your last answer wasn't about, you're asked that question again before any advice. If it brings none, your answer is kept. Through an edit, a row is known by its cells, wherever it has moved to, or else by being in the same place with just one cell changed. Any other row counts as new.
 - **Quotes** around a cell may hold line breaks, as in any CSV file, so two ditto marks or stray quotes can make several rows into one. The page warns of a row most of whose lines would be whole rows, but still reads it as one.
 - **Balanced** means that the test's share of the rows that are kept is within 5 points of the one you asked for, and within 10 for each outcome, rounded outward to whole rows, with some of each on both sides. Each outcome must also have at least half of the asked share in the test, rounded down to whole rows, which only matters to a test of under 20%. A number with more than 12 values in the usable rows is balanced by quartile, or in as few as two bands if many rows tie, and the rarest of more than 12 labels are pooled. "No balanced split is possible" is only said when it's certain. Otherwise the page says that none was found.
 - **Numbers** may have a decimal point or a decimal comma. One such as `1,200` is read as its column's other cells suggest, or else with a point for decimals. A time column of numbers can only have digits, a minus and a decimal point.

@@ -59,6 +59,15 @@ test "other ticks keep her answer if they bring no other twins" {
   expect has_advice(tab) and answers_shown(tab).has("Kept together")
 }
 
+test "a blank that moves is asked about, but not one whose row is corrected" {
+  text = table_of("site", ["", "A", "A", "B", "B", "C", "C"])
+  tab = split_new(text, answers: ["Yes, a new one", "Drop them"])
+  change_table(tab, text.replace("ill", "sick"))
+  expect has_advice(tab)
+  change_table(tab, table_of("site", ["A", "A", "", "B", "B", "C", "C"]))
+  expect is_asking(tab, "1 row has no site. What should be done?")
+}
+
 // Rows with different numbers differ in two cells, so that neither is a correction of the other.
 data Visit { number: Int, lacks_device: Bool = false, lacks_patient: Bool = false }
 

@@ -5,14 +5,18 @@ import ./rules/balance { FoldCount }
 import ./rules/dataset { Dataset }
 import ./rules/examples { Example }
 import ./rules/folding { Folding, make_folds }
-import ./rules/interview { Question, carry_over }
+import ./rules/interview { Question, carry_over, in_force }
 import ./rules/named { Named }
 
 // Only an example has a `story`, which says how its model is meant to be used.
 pub data Source { name: Text, text: Text, dataset: Dataset, story: Text? }
 
 pub var source: Source? = none
-pub var answers = Answers {}
+
+// All that she has said, even an answer that's out of force, since she may undo what made it so.
+var said = Answers {}
+
+pub live answers = if @source is some(source) { in_force(@said, source.dataset) } else { @said }
 
 // This isn't among the answers, so the split can't depend on it.
 pub var fold_count: FoldCount? = none
@@ -63,12 +67,12 @@ pub live folding: Folding = if @usable_advice is some(given) and @fold_count is 
 pub fn open(name: Str, text: Str) {
   var dataset = Dataset.read(text)
   if @source is some(before) {
-    kept = carry_over(@answers, before.dataset, dataset)
-    @lost_choice = if kept.named is none { @answers.named?.phrase(before.dataset) } else { none }
-    @answers = kept
+    kept = carry_over(@said, before.dataset, dataset)
+    @lost_choice = if kept.named is none { @said.named?.phrase(before.dataset) } else { none }
+    @said = kept
   }
 
-  if @answers.set_aside is some(columns) { dataset.set_columns_aside(columns) }
+  if @said.set_aside is some(columns) { dataset.set_columns_aside(columns) }
   show(Source { name, text, dataset, story: none })
 }
 
@@ -76,7 +80,7 @@ pub fn open(name: Str, text: Str) {
 pub fn open_example(example: Example) {
   text = example.text()
   dataset = Dataset.read(text) catch _ { panic("every example is a table") }
-  @answers = Answers {}
+  @said = Answers {}
   @fold_count = none
   @lost_choice = none
   show(Source { name: example.title, text, dataset, story: example.story() })
@@ -92,16 +96,14 @@ pub fn set_editing(is_wanted: Bool) { @is_editing = is_wanted }
 
 // Records an answer to the open question, and moves on.
 pub fn answer(change: fn(edit Answers)) {
-  change(edit @answers)
+  change(edit @said)
   @reopened = none
 }
 
-// Records which columns only name or number the rows. Other columns may give other twins, which her
-// answer about the last ones can't speak for.
+// Records which columns only name or number the rows.
 pub fn set_aside(columns: [Size]) {
   if @source?.dataset.set_aside != columns and edit @source is some(source) {
     source.dataset.set_columns_aside(columns)
-    @answers.links_twins = none
   }
 
   answer(it => it.set_aside = columns.list())
@@ -110,11 +112,11 @@ pub fn set_aside(columns: [Size]) {
 pub fn choose_folds(count: FoldCount?) { @fold_count = count }
 
 pub fn name_for_test(named: Named?) {
-  @answers.named = named
+  @said.named = named
   @lost_choice = none
 }
 
-pub fn draw_again() { @answers.draw += 1 }
+pub fn draw_again() { @said.draw += 1 }
 
 pub fn inspect(row: Size?) { @inspected_row = row }
 

@@ -153,7 +153,7 @@ test "a narrow table has no ticks at first, and hers count however few columns a
   expect question(tab) == "3 rows have a twin. Are they copies?"
 }
 
-test "she's asked about twins again if she changes the ticks, and only then" {
+test "she's asked about twins again if other ticks bring more, but not if she leaves them" {
   tab = reach_twins("{filtered()}\n13,8,15,35,well")
   expect question(tab) == "2 rows have a twin. Are they copies?"
   click_all(tab, ["It’s a coincidence", "Split the rows", "Change Row names", "Look for twins"])
@@ -168,6 +168,6 @@ test "her ticks outlast an edit of the rows" {
   click_all(tab, ["column_1", "Look for twins", "Keep them together", "Split the rows"])
   tab.click("Change table")
   tab.type(css("textarea"), "{filtered()}\n20,4,11,31,ill")
-  click_all(tab, ["Start the interview", "Row assignments"])
+  click_all(tab, ["Start the interview", "Keep them together", "Row assignments"])
   expect groups(tab) == "{five_pairs} 1"
 }

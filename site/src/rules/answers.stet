@@ -1,4 +1,5 @@
 // What she has said about how the model will be used. Each answer is none until she gives it.
+import ./asked { Asked }
 import ./balance { Share }
 import ./facts { Gap, Time, max_time }
 import ./named { Named }
@@ -87,6 +88,8 @@ pub data Answers {
   // The columns that only name or number the rows.
   set_aside: List<Size>? = none,
   links_twins: Bool? = none,
+  // What `blanks` and `links_twins` were answers about.
+  asked: Asked = Asked(),
   share: Share? = none,
   draw: Int = 1,
   // No question asks for this, so it may stay none.

@@ -4,7 +4,9 @@ import ./audit { checks, random_fates }
 import ./balance { FoldCount, Share }
 import ./copycat { Copycat }
 import ./folding { make_folds }
-import ./interview { is_answered, questions, repeating_columns, time_columns }
+import ./interview {
+  answer_blanks, answer_twins, is_answered, questions, repeating_columns, time_columns,
+}
 import ./named { Named }
 import ./pairs { pairs_in_question }
 import ./prompts { prompt, summary }
@@ -31,13 +33,7 @@ data Choices {
 }
 
 fn answers_for(dataset: Dataset, choices: Choices) -> Answers {
-  var answers = Answers {
-    purpose: :new_cases,
-    blanks: choices.blanks,
-    set_aside: dataset.set_aside,
-    links_twins: choices.twins,
-    share: choices.share,
-  }
+  var answers = Answers { purpose: :new_cases, set_aside: dataset.set_aside, share: choices.share }
 
   if choices.is_forecast and time_columns(dataset).first() is some(column) {
     has_months = dataset.columns[column].has_months
@@ -60,6 +56,8 @@ fn answers_for(dataset: Dataset, choices: Choices) -> Answers {
     answers.name_the_same[pair] = choices.name_the_same
   }
 
+  answer_blanks(edit answers, choices.blanks, dataset)
+  answer_twins(edit answers, choices.twins, dataset)
   if choices.named is some((column, cell)) {
     answers.named = Named.find(dataset, answers, column, odd_cells[cell])
   }

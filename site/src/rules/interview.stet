@@ -1,5 +1,5 @@
 // Works out which questions a table raises, in the order that they're asked.
-import ./answers { Answers }
+import ./answers { Answers, Blanks }
 import ./coding { has_repeat, tally }
 import ./column { Column }
 import ./dataset { Dataset }
@@ -85,11 +85,45 @@ pub fn is_answered(question: Question, dataset: Dataset, answers: Answers) -> Bo
     :column(column) => answers.novelty.has(column)
     :other_columns => other_columns(dataset, answers).all(column => answers.novelty.has(column))
     :pair(pair) => answers.name_the_same.has(pair)
-    :blanks => answers.blanks is not none
+    :blanks => answers.blanks is not none and was_asked_about_blanks(dataset, answers)
     :set_aside => answers.set_aside == dataset.set_aside
-    :twins => answers.links_twins is not none
+    :twins => answers.links_twins is not none and answers.asked.has_all_twins(dataset.twin_codes)
     :share => answers.share is not none
   }
+}
+
+// Whether she was asked about every blank in a column that links rows.
+spec fn knows_blanks(dataset: Dataset, answers: Answers) -> Bool {
+  every at, column in dataset.columns {
+    every row, code in column.codes {
+      if answers.links_by(at) and code is none { answers.asked.has_blank(at, row) }
+    }
+  }
+}
+
+fn was_asked_about_blanks(dataset: Dataset, answers: Answers) -> Bool {
+  claim result == knows_blanks(dataset, answers)
+
+  linking_columns(dataset, answers)
+    .all(at => answers.asked.has_all_blanks(at, dataset.columns[at].codes))
+}
+
+pub fn answer_blanks(edit answers: Answers, blanks: Blanks, dataset: Dataset) {
+  columns = columns_with_blanks(dataset, answers)
+  answers.blanks = blanks
+  answers.asked.note_blanks(columns, dataset)
+}
+
+pub fn answer_twins(edit answers: Answers, are_linked: Bool, dataset: Dataset) {
+  answers.links_twins = are_linked
+  answers.asked.note_twins(dataset)
+}
+
+// Her answers, less any that would speak for blanks or twins that she wasn't asked about.
+pub fn in_force(take answers: Answers, dataset: Dataset) -> Answers {
+  if not is_answered(:blanks, dataset, answers) { answers.blanks = none }
+  if not is_answered(:twins, dataset, answers) { answers.links_twins = none }
+  answers
 }
 
 spec fn needs_asking(at: Int, dataset: Dataset, answers: Answers) -> Bool {
@@ -122,12 +156,14 @@ spec fn is_complete(dataset: Dataset, answers: Answers) -> Bool {
 
   knows_columns
     and knows_pairs
-    and (answers.blanks is not none or not has_linking_blanks(dataset, answers))
+    and (not has_linking_blanks(dataset, answers)
+      or (answers.blanks is not none and knows_blanks(dataset, answers)))
     and answers.purpose is not none
     and (answers.timing is not none or answers.purpose != :forecast)
     and (answers.outcome == :nothing or answers.outcome_column() is not none)
     and answers.set_aside == dataset.set_aside
-    and (answers.links_twins is not none or not has_repeat(dataset.twin_codes))
+    and (not has_repeat(dataset.twin_codes)
+      or (answers.links_twins is not none and answers.asked.knows_twins(dataset.twin_codes)))
     and answers.share is not none
 }
 
@@ -261,6 +297,7 @@ pub fn carry_over(answers: Answers, before: Dataset, after: Dataset) -> Answers 
   if before.names() != after.names() { return Answers { named } }
   var kept = copy answers
   kept.named = named
+  kept.asked = answers.asked.carried_over(before, after)
   kept.novelty.retain((at, _) => after.columns[at].repeats())
 
   // New times may be written another way, so she has to see how they're read.

@@ -4,7 +4,8 @@ import ../rules/balance { Share }
 import ../rules/column { Column }
 import ../rules/dataset { Dataset }
 import ../rules/interview {
-  Question, likely_names, likely_outcome, other_columns, positions_where, time_columns,
+  Question, answer_blanks, answer_twins, likely_names, likely_outcome, other_columns,
+  positions_where, time_columns,
 }
 import ../rules/pairs { Pair }
 import ../rules/prompts { Option, blanks_option, novelty_option }
@@ -21,9 +22,9 @@ pub view AnswerFields(question: Question, dataset: Dataset) {
     :column(at) => <NoveltyChoices at={at} column={dataset.columns[at]}/>
     :other_columns => <OtherColumnsForm dataset={dataset}/>
     :pair(pair) => <PairChoices pair={pair}/>
-    :blanks => <BlanksChoices/>
+    :blanks => <BlanksChoices dataset={dataset}/>
     :set_aside => <SetAsideForm dataset={dataset}/>
-    :twins => <TwinsChoices/>
+    :twins => <TwinsChoices dataset={dataset}/>
     :share => <ShareForm row_count={dataset.row_count()}/>
   }
 }
@@ -165,12 +166,12 @@ view PairChoices(pair: Pair) {
   />
 }
 
-view BlanksChoices() {
+view BlanksChoices(dataset: Dataset) {
   for blanks in Blanks.all {
     <Choice
       option={blanks_option(blanks)}
       is_chosen={study.answers.blanks == blanks}
-      on.choose={study.answer(it => it.blanks = blanks)}
+      on.choose={study.answer(it => answer_blanks(edit it, blanks, dataset))}
     />
   }
 }
@@ -199,14 +200,14 @@ view SetAsideForm(dataset: Dataset) {
   </form>
 }
 
-view TwinsChoices() {
+view TwinsChoices(dataset: Dataset) {
   <Choice
     option={Option {
       label: "Keep them together",
       meaning: "They could be the same thing, entered twice.",
     }}
     is_chosen={study.answers.links_twins == true}
-    on.choose={study.answer(it => it.links_twins = true)}
+    on.choose={study.answer(it => answer_twins(edit it, true, dataset))}
   />
   <Choice
     option={Option {
@@ -214,7 +215,7 @@ view TwinsChoices() {
       meaning: "They’re separate cases that happen to match.",
     }}
     is_chosen={study.answers.links_twins == false}
-    on.choose={study.answer(it => it.links_twins = false)}
+    on.choose={study.answer(it => answer_twins(edit it, false, dataset))}
   />
 }
 
