@@ -1,6 +1,6 @@
 // Gives each row its fate. A search may propose whatever it likes, since no proposal can make a
 // Split that breaks the page's rules.
-import ./facts { Facts, Flaw, Time }
+import ./facts { Facts, Flaw, Forecast, Time }
 import ./groups { Link, shares_code }
 
 pub type Reason =
@@ -66,6 +66,10 @@ pub type Split {
     every row, fate in @fates {
       if fate is :test { forecast.times[row] is some(time) and time >= @cutoff }
     }
+  }
+  // The cutoff, which each reason for a drop is counted from, is the time of the first tested row.
+  claim if @facts.forecast is some(forecast) and @fates.has(:test) {
+    any row, fate in @fates { fate is :test and forecast.times[row] == @cutoff }
   }
   // A flawed row is dropped, and no row is dropped for a reason that isn't true of it.
   claim every row, flaw in @facts.flaws {
@@ -173,6 +177,28 @@ pub spec fn is_chain(rows: [Size], facts: Facts) -> Bool {
 pub proof fn chain_stays_in_group(rows: [Size], facts: Facts) {
   require is_chain(rows, facts)
   claim every at in 0..rows.size { facts.groups[rows[at]] == facts.groups[rows[0]] }
+}
+
+// Whether a row comes before each tested row by the gap, and isn't linked to it.
+spec fn is_clear_of_test(row: Size, split: Split, forecast: Forecast) -> Bool {
+  every other, fate in split.fates {
+    if fate is :test {
+      forecast.times[row] is some(time)
+        and forecast.times[other] is some(tested)
+        and time < tested
+        and tested - time >= forecast.gap
+        and split.facts.groups[row] != split.facts.groups[other]
+    }
+  }
+}
+
+// A forecast throws away no row that it could train on, unless it has the value that she named.
+pub proof fn no_row_is_wasted(split: Split, row: Size) {
+  require row < split.fates.size and split.fates.has(:test)
+  require split.facts.is_usable(row) and not split.facts.is_named(row)
+  claim if split.facts.forecast is some(forecast) and is_clear_of_test(row, split, forecast) {
+    split.fates[row] is :train
+  }
 }
 
 // No chain of links leads from a training row to a test row, even by way of rows that were dropped.
