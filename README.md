@@ -30,6 +30,7 @@ It runs wholly in the browser, and sends and stores nothing, so a reload starts 
 8. For new cases, every training row is validated exactly once.
 9. No row with the value that you name for the test is ever trained on, going by your order of day and month.
 10. With nothing named, being able to name a value changes no split, fold or download.
+11. In a forecast, a usable row that precedes the first tested row by the gap is trained on, unless it's linked to a tested row or has the named value.
 
 A search proposes the test groups and the cutoff, and isn't trusted. Only `Split`, in site/src/rules/split.stet, gives rows their sides, and it keeps the rules whatever is proposed. `Fold`, in fold.stet, does the same for each fold. Nor does the verdict take the search's word that something is impossible.
 
@@ -51,7 +52,8 @@ A *group* is a set of rows that links join, directly or through a chain. A row i
 - Two rows are linked if they have the same value in a column that will be new, or may be, or across two such columns that you said name the same things. Identical cells always count as the same value. Blanks link rows if you treat blank as one value, and twins are linked if you keep them together.
 - Nothing else links rows, and no group is larger than those links force it to be.
 - Every row is trained on, tested or dropped, and only one of those. A row that isn't usable is always dropped. Outside a forecast, no other row is.
-- A row is dropped as ragged, blank, undated or inside the gap only if it is. It's dropped as too early only if it's before the test period, and either its group is on the test's side or it has the value that you named. It's dropped as too late only if it's in that period, and its group is on training's side.
+- A forecast's test period starts at the first row that's tested, and the gap is counted from there. A usable row that precedes it by the gap is trained on, unless its group has a tested row or it has the value that you named.
+- A row is dropped as ragged, blank, undated or inside the gap only if it is. It's dropped as too early only if it's before the test period, and either its group has a tested row or it has the value that you named. It's dropped as too late only if it's in that period, and its group has no tested row.
 - In a forecast, every training row's time is before every test row's, by at least the gap. A gap in minutes, hours, days or weeks is converted exactly, and reading a time always ends without a panic.
 - The assignments behind the list and the download give each row its own side. Every dropped row has a reason, and no other has. Two rows have the same group number exactly when they're in one group.
 
@@ -103,7 +105,7 @@ Two promises are only tested: that asking for folds never changes the split (rul
 - How far back a forecast's test reaches for named rows, that the verdict and the reasoning name your value, the refusals and suggestions, and when your choice survives or is cleared.
 - That the same draw gives the same folds, and their groups, times, warnings and picture.
 - That the download ends in any folds and then the page's three columns, and how yours are renamed.
-- That a row which is dropped as early or late is linked to a row that's kept.
+- That a row which is dropped as too late is linked to a row that's trained on.
 - The reasons and figures under the verdict, the other warnings, the chains, the comparison with a random split, and everything that's drawn or written to a download.
 - That odd tables and random clicks cause no panic.
 
@@ -124,7 +126,7 @@ Two promises are only tested: that asking for folds never changes the split (rul
 - **Balanced** means that the test's share of the rows that are kept is within 5 points of the one you asked for, and within 10 for each outcome, rounded outward to whole rows, with some of each on both sides. Each outcome must also have at least half of the asked share in the test, rounded down to whole rows, which only matters to a test of under 20%. A number with more than 12 values in the usable rows is balanced by quartile, or in as few as two bands if many rows tie, and the rarest of more than 12 labels are pooled. "No balanced split is possible" is only said when it's certain. Otherwise the page says that none was found.
 - **Numbers** may have a decimal point or a decimal comma. One such as `1,200` is read as its column's other cells suggest, or else with a point for decimals. A time column of numbers can only have digits, a minus and a decimal point.
 - **Nearly everything** is 80% or more of the usable rows, when there are at least two. A row is usable unless it's dropped for the wrong number of cells, no outcome, a blank or no readable time, so one that a forecast drops for the gap or for its period still counts. The warning and each way out that it offers count those same rows, and only the groups that have one. Dropped rows still link others together. During the interview, the picture's caption warns by the same rule, going by the answers so far. Its own figures, like those of the groups in the reasoning, are for the whole table.
-- **Time.** The gap runs from the last training row to the first test row, which is strictly later even if the gap is 0. A time with no zone is taken as UTC, one whose offset is past 23:59 can't be read, and times are read to a millionth. A year of two digits is from 1969 to 2068. A group with rows in both periods keeps only those of its own side.
+- **Time.** The gap runs from the last training row to the first test row, which is strictly later even if the gap is 0. A time with no zone is taken as UTC, one whose offset is past 23:59 can't be read, and times are read to a millionth. A year of two digits is from 1969 to 2068. The test period starts at the first row that's tested. A group with rows in both periods keeps only those of its own side, and which side that is goes by your share and balance, as well as by the rows that are lost.
 - **Months in digits.** A time column holds months if every cell with a digit in it is written like `202603`, `03.2026`, `03/2026` or `3/2026`, with a year from 1900 to 2100. Each is read as `2026-03` is, as the first of that month. In any other column, such digits are just numbers or codes. Eight digits, such as `20260428`, are a date with or without a trailing `.0`. For plain numbers the gap is in steps, and its question says that they aren't read as dates.
 - **The download** always ends in the page's own `split`, `split_group` and `drop_reason`. A column of yours with exactly such a name gets `old_` in front, as often as it takes to be free, and the page and the reasoning say so. Your cells are left as they are, for a program to read.
 

@@ -91,21 +91,39 @@ fn best_of(cutoffs: [Time], facts: Facts, forecast: Forecast, goal: Goal, edit r
 }
 
 fn cut_at(cutoff: Time, facts: Facts, forecast: Forecast, goal: Goal, edit rng: Rng) -> Scored {
-  last_training_time = cutoff - forecast.least_lead()
   held = facts.held_groups(cutoff: cutoff)
   var puzzle = puzzle_for(facts, goal, forecast_weights, row => {
-    time = forecast.times[row] else panic("a usable row has a time")
-    may_train = not facts.is_named(row) and not held.has(facts.groups[row])
-    Sides {
-      train: if may_train and time <= last_training_time { 1 } else { 0 },
-      test: if time >= cutoff { 1 } else { 0 },
-    }
+    sides = sides_by_time(row, cutoff, facts, forecast)
+    if held.has(facts.groups[row]) { Sides { test: sides.test } } else { sides }
   })
 
   var test_groups = settle(edit puzzle)
   solution = solve(puzzle, 2, edit rng)
   test_groups.extend(solution.test_groups)
-  Scored { proposal: Proposal { test_groups: Set.of(test_groups), cutoff }, cost: solution.cost }
+  proposal = Proposal { test_groups: Set.of(test_groups), cutoff }.tightened(facts)
+  if proposal.cutoff == cutoff { return Scored { proposal, cost: solution.cost } }
+
+  // The test starts later than was tried, so training has more rows than the search counted.
+  var actual = puzzle_for(facts, goal, forecast_weights, row => {
+    sides = sides_by_time(row, proposal.cutoff, facts, forecast)
+    if proposal.test_groups.has(facts.groups[row]) {
+      Sides { test: sides.test }
+    } else {
+      Sides { train: sides.train }
+    }
+  })
+
+  _ = settle(edit actual)
+  Scored { proposal, cost: solve(actual, 1, edit rng).cost }
+}
+
+// The side that a usable row would count on, if its group went there.
+fn sides_by_time(row: Size, cutoff: Time, facts: Facts, forecast: Forecast) -> Sides {
+  time = forecast.times[row] else panic("a usable row has a time")
+  Sides {
+    train: if not facts.is_named(row) and time <= cutoff - forecast.least_lead() { 1 } else { 0 },
+    test: if time >= cutoff { 1 } else { 0 },
+  }
 }
 
 // `sides_of` says which sides a usable row could count on.

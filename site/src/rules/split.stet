@@ -16,7 +16,7 @@ pub type Reason =
 
 pub type Fate = train | test | dropped(Reason)
 
-// The groups to test on. In a forecast, `cutoff` is when the test period starts.
+// The groups to test on. In a forecast, only their rows from `cutoff` on are tested.
 pub data Proposal { test_groups: Set<Size>, cutoff: Time = 0 }
 
 pub type Split {
@@ -39,6 +39,12 @@ pub type Split {
           and other is :test | :dropped(:early_in_test_group) {
         @facts.groups[a] != @facts.groups[b]
       }
+    }
+  }
+  // One that's too early to test really is linked to a tested row.
+  claim every a, fate in @fates {
+    if fate is :dropped(:early_in_test_group) {
+      any b, other in @fates { other is :test and @facts.groups[a] == @facts.groups[b] }
     }
   }
   // In a forecast, every training row precedes every test row, by at least the gap.
@@ -98,26 +104,68 @@ spec fn is_true_of(reason: Reason, row: Size, facts: Facts, cutoff: Int) -> Bool
   }
 }
 
-pub fn Split.new(take facts: Facts, proposal: Proposal) -> Split {
-  claim result.facts == facts and result.cutoff == proposal.cutoff
-  claim every row, fate in result.fates {
-    is_tested =
-      proposal.test_groups.has(facts.groups[row]) or facts.holds(facts.groups[row], proposal.cutoff)
-    match fate {
-      :test | :dropped(:early_in_test_group) => is_tested
-      :train | :dropped(:late_in_training_group) => not is_tested
-      else => true
+// Whether a proposal, or else her choice, puts a row in the test.
+spec fn Proposal.tests(self, row: Size, facts: Facts) -> Bool {
+  group = facts.groups[row]
+  facts.is_usable(row)
+    and (facts.time_of(row) else @cutoff) >= @cutoff
+    and (@test_groups.has(group) or facts.holds(group, @cutoff))
+}
+
+// The proposal that tests the same rows at the least cost to training. It starts at the first of
+// them, and has just their groups.
+pub fn Proposal.tightened(self, facts: Facts) -> Proposal {
+  claim every group: Size {
+    result.test_groups.has(group)
+      == any row, its in facts.groups { its == group and @tests(row, facts) }
+  }
+
+  claim result.cutoff >= @cutoff
+  claim every row, _ in facts.groups {
+    if @tests(row, facts) and facts.time_of(row) is some(time) { time >= result.cutoff }
+  }
+
+  claim if facts.forecast is not none and result.test_groups.size > 0 {
+    any row, _ in facts.groups { @tests(row, facts) and facts.time_of(row) == result.cutoff }
+  }
+
+  held = facts.held_groups(cutoff: @cutoff)
+  var test_groups = Set<Size>(), start: Time? = none
+  for row, group in facts.groups {
+    invariant every done in 0..row {
+      if @tests(Size(done), facts) {
+        start is some(first) and first <= (facts.time_of(Size(done)) else @cutoff)
+      }
+    }
+
+    invariant if start is some(first) {
+      any done in 0..row {
+        @tests(Size(done), facts) and first == (facts.time_of(Size(done)) else @cutoff)
+      }
+    }
+
+    time = facts.time_of(row) else @cutoff
+    if facts.is_usable(row) and time >= @cutoff and (@test_groups.has(group) or held.has(group)) {
+      test_groups.add(group)
+      start = min(time, start else time)
     }
   }
 
-  held = facts.held_groups(cutoff: proposal.cutoff)
-  fates = List.filled_by(facts.row_count(), row => fate_of(Size(row), facts, proposal, held))
-  Split { facts, cutoff: proposal.cutoff, fates }
+  Proposal { test_groups, cutoff: start else @cutoff }
 }
 
-fn fate_of(row: Size, facts: Facts, proposal: Proposal, held: Set<Size>) -> Fate {
+pub fn Split.new(take facts: Facts, proposal: Proposal) -> Split {
+  claim result.facts == facts
+  claim every row, fate in result.fates { (fate is :test) == proposal.tests(row, facts) }
+
+  tight = proposal.tightened(facts)
+  fates = List.filled_by(facts.row_count(), row => fate_of(Size(row), facts, tight))
+  Split { facts, cutoff: tight.cutoff, fates }
+}
+
+fn fate_of(row: Size, facts: Facts, proposal: Proposal) -> Fate {
   if facts.flaws[row] is some(flaw) { return :dropped(:flawed(flaw)) }
-  is_tested = proposal.test_groups.has(facts.groups[row]) or held.has(facts.groups[row])
+  is_tested = proposal.test_groups.has(facts.groups[row])
   forecast = facts.forecast else return if is_tested { :test } else { :train }
   time = forecast.times[row] else return :dropped(:no_time)
   if time >= proposal.cutoff {

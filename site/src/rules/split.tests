@@ -53,3 +53,10 @@ test "a forecast tests the named rows of its test period, and drops the earlier 
     :dropped(:early_and_named), :train, :dropped(:in_gap), :test, :dropped(:early_in_test_group),
   ]
 }
+
+test "a forecast's test starts at its first row, and a group with no tested row is trained on" {
+  facts = facts_of([1, 2, 2, 2, 3], Forecast { times: [1, 5, 8, 9, 9], gap: 2 })
+  split = Split(facts, Proposal { test_groups: Set.of([0, 4]), cutoff: 3 })
+  expect split.fates
+    == [:train, :train, :dropped(:in_gap), :dropped(:late_in_training_group), :test]
+}
