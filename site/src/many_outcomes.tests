@@ -1,0 +1,60 @@
+// What's said of balance when there are more than 12 outcomes. The numbered case was asked for.
+import test_tabs { BrowserTab, css }
+import ./steps { download, reasons_that, split_new, verdict }
+
+with test_tabs
+
+// Ten sites of twelve rows, with these labels.
+fn ten_sites(labels: [Text]) -> Text {
+  rows = List.filled_by(120, row => "S{row / 12 + 1},{row + 1}.5,{labels[row]}")
+  "site,x,label\n{rows.join("\n")}"
+}
+
+fn says_each(tab: BrowserTab) -> Bool {
+  var text = tab.screen()
+  tab.click("Reasoning")
+  text.add(tab.screen())
+  ["each outcome", "each label"].any(words => text.lower_ascii().contains(words))
+}
+
+const letters = "ABCDEFGHIJKLMNOPQRSTU"
+
+test "case 8: it says that labels were pooled, and warns of those that are on one side" {
+  labels: List<Text> = List.filled_by(120, row => {
+    at = if row % 12 < 11 { row % 12 } else { 11 + row / 12 }
+    letters[at..at + 1]
+  })
+
+  tab = split_new(ten_sites(labels))
+  tab.type("Folds to tune with", "2 folds")
+  pooled = "The rarest of the 21 labels in `label` were pooled, so what counts for balance is that pool as a whole, and the labels outside it."
+  expect verdict(tab) == [
+    "A balanced split is possible",
+    "It tests on 20% of the rows that it keeps. {pooled.replace("`", "")}",
+  ]
+  expect not says_each(tab) and reasons_that(tab, pooled)
+
+  tested = download(tab).filter(row => row[5] == "test")
+  expect Set.of(tested.map(row => row[0])).keys() == ["S2", "S10"]
+  warning = "2 labels are only in the test: “M” and “U”. 8 labels are only in training: “L”, “N”, “O”, “P”, “Q”, “R”, “S” and “T”."
+  expect tab.texts(css(".verdict .caution p")).has(warning) and reasons_that(tab, warning)
+}
+
+test "case 8: it says that a number was put in bands, and gives no such warning" {
+  tab = split_new(ten_sites(List.filled_by(120, row => "{row + 1}")), answers: [
+    "No, the same ones",
+  ])
+  tab.type("Folds to tune with", "2 folds")
+  banded = "The numbers in `label` were put in 4 bands, so what counts for balance is those bands, and not single values."
+  expect verdict(tab) == [
+    "A balanced split is possible",
+    "It tests on 20% of the rows that it keeps. {banded.replace("`", "")}",
+  ]
+  expect not says_each(tab) and reasons_that(tab, banded)
+  expect tab.count(css(".verdict .caution")) == 0 and not reasons_that(tab, "only in")
+}
+
+test "twelve labels are still balanced one by one" {
+  tab = split_new(ten_sites(List.filled_by(120, row => "k{row % 12}")))
+  expect verdict(tab)[1].ends_with("and on a fair share of each label.") and says_each(tab)
+}
