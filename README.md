@@ -61,7 +61,7 @@ A *group* is a set of rows that links join, directly or through a chain. A row i
 
 If you name a value, "split" here means one that keeps to your choice.
 
-- It's "A balanced split is possible" exactly when the split that you're given is balanced. Each usable row counts under one outcome, but which one is only tested.
+- It's "A balanced split is possible" exactly when the split that you're given is balanced. Each usable row counts under one outcome, band or pool, but which one is only tested.
 - It's "No balanced split is possible" only if no split that keeps the groups whole is balanced. Any other verdict on an unbalanced split leaves that open, and in a forecast the search can miss a balanced one.
 - It's "This table can't be split without a leak" or "No split is possible" exactly when no split could have a row on each side. With any other verdict, yours has a row on each side.
 - The table is only blamed if clearing or changing your choice wouldn't help.
@@ -106,6 +106,7 @@ Two promises are only tested: that asking for folds never changes the split (rul
 - That the same draw gives the same folds, and their groups, times, warnings and picture.
 - That the download ends in any folds and then the page's three columns, and how yours are renamed.
 - That a row which is dropped as too late is linked to a row that's trained on.
+- That the verdict and the reasoning say when labels are pooled or numbers put in bands, and which labels are on just one side.
 - The reasons and figures under the verdict, the other warnings, the chains, the comparison with a random split, and everything that's drawn or written to a download.
 - That odd tables and random clicks cause no panic.
 
@@ -123,7 +124,7 @@ Two promises are only tested: that asking for folds never changes the split (rul
 - **Blanks** are empty cells, `NA`, `N/A`, `#N/A`, `NaN`, `null` and `?`. A row with no outcome or the wrong number of cells is always dropped. Spare empty cells at its end count too, unless 80% or more of the rows have the same number of them. An empty line isn't a row, and nor is a line of empty cells above the column names.
 - **Asking again.** If an edit, other ticks or another answer brings twins or blanks that your last answer wasn't about, you're asked that question again before any advice. If it brings none, your answer is kept. Through an edit, a row is known by its cells, wherever it has moved to, or else by being in the same place with just one cell changed. Any other row counts as new.
 - **Quotes** around a cell may hold line breaks, as in any CSV file, so two ditto marks or stray quotes can make several rows into one. The page warns of a row most of whose lines would be whole rows, but still reads it as one.
-- **Balanced** means that the test's share of the rows that are kept is within 5 points of the one you asked for, and within 10 for each outcome, rounded outward to whole rows, with some of each on both sides. Each outcome must also have at least half of the asked share in the test, rounded down to whole rows, which only matters to a test of under 20%. A number with more than 12 values in the usable rows is balanced by quartile, or in as few as two bands if many rows tie, and the rarest of more than 12 labels are pooled. "No balanced split is possible" is only said when it's certain. Otherwise the page says that none was found.
+- **Balanced** means that the test's share of the rows that are kept is within 5 points of the one you asked for, and within 10 for each outcome, rounded outward to whole rows, with some of each on both sides. Each outcome must also have at least half of the asked share in the test, rounded down to whole rows, which only matters to a test of under 20%. A number with more than 12 values in the usable rows is balanced by quartile, or in as few as two bands if many rows tie, and the rarest of more than 12 labels are pooled. It's then the bands, or the pool and the 11 commonest labels, that are balanced, and the verdict and the reasoning say so. With pooled labels, both also count those that are only in the test and those that are only in training, and name up to ten of each. "No balanced split is possible" is only said when it's certain. Otherwise the page says that none was found.
 - **Numbers** may have a decimal point or a decimal comma. One such as `1,200` is read as its column's other cells suggest, or else with a point for decimals. A time column of numbers can only have digits, a minus and a decimal point.
 - **Nearly everything** is 80% or more of the usable rows, when there are at least two. A row is usable unless it's dropped for the wrong number of cells, no outcome, a blank or no readable time, so one that a forecast drops for the gap or for its period still counts. The warning and each way out that it offers count those same rows, and only the groups that have one. Dropped rows still link others together. During the interview, the picture's caption warns by the same rule, going by the answers so far. Its own figures, like those of the groups in the reasoning, are for the whole table.
 - **Time.** The gap runs from the last training row to the first test row, which is strictly later even if the gap is 0. A time with no zone is taken as UTC, one whose offset is past 23:59 can't be read, and times are read to a millionth. A year of two digits is from 1969 to 2068. The test period starts at the first row that's tested. A group with rows in both periods keeps only those of its own side, and which side that is goes by your share and balance, as well as by the rows that are lost.
@@ -169,6 +170,6 @@ Folds are made of the training rows alone, in the split's own groups. In each fo
 
 ## The code
 
-site/src/rules has the rules and the wording, with no vars or views. The path through it is `dataset`, `interview`, `advice`, `links`, `groups`, `plan`, `split` and `verdict`, which asks `obstacle` and `blocker` what's impossible. `named` finds the value that you name. Folds go from `folding`, by `dealing` for new cases or `rolling` for a forecast, to `fold`. site/src/study.stet has the state, and site/src/views the views.
+site/src/rules has the rules and the wording, with no vars or views. The path through it is `dataset`, `interview`, `advice`, `links`, `groups`, `plan`, `split` and `verdict`, which asks `obstacle` and `blocker` what's impossible. `named` finds the value that you name, and `asked` keeps track of the twins and blanks that you were asked about. Folds go from `folding`, by `dealing` for new cases or `rolling` for a forecast, to `fold`. site/src/study.stet has the state, and site/src/views the views.
 
 It uses Stet's look, data_table, uploads, icons, combobox, dialog, tabs, toasts and tooltips. Of the parts that might have fitted, it leaves out two. code_view's `CodeField` is for editing code, where a plain textarea is enough to paste into. The dots' row numbers are SVG titles and not tooltips, since a dot can't take the focus, and picking one opens a dialog.

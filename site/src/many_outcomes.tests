@@ -27,7 +27,7 @@ test "case 8: it says that labels were pooled, and warns of those that are on on
 
   tab = split_new(ten_sites(labels))
   tab.type("Folds to tune with", "2 folds")
-  pooled = "The rarest of the 21 labels in `label` were pooled, so what counts for balance is that pool as a whole, and the labels outside it."
+  pooled = "The rarest of the 21 labels in `label` were pooled as “everything else”, so what counts for balance is that pool as a whole, and the labels outside it."
   expect verdict(tab) == [
     "A balanced split is possible",
     "It tests on 20% of the rows that it keeps. {pooled.replace("`", "")}",
@@ -45,7 +45,7 @@ test "case 8: it says that a number was put in bands, and gives no such warning"
     "No, the same ones",
   ])
   tab.type("Folds to tune with", "2 folds")
-  banded = "The numbers in `label` were put in 4 bands, so what counts for balance is those bands, and not single values."
+  banded = "The numbers in `label` were put in bands, so what counts for balance is those bands, and not single values."
   expect verdict(tab) == [
     "A balanced split is possible",
     "It tests on 20% of the rows that it keeps. {banded.replace("`", "")}",
@@ -57,4 +57,16 @@ test "case 8: it says that a number was put in bands, and gives no such warning"
 test "twelve labels are still balanced one by one" {
   tab = split_new(ten_sites(List.filled_by(120, row => "k{row % 12}")))
   expect verdict(tab)[1].ends_with("and on a fair share of each label.") and says_each(tab)
+}
+
+test "it names ten of the labels on a side, and long ones fit a phone" {
+  long = "Diagnosis".repeat(8)
+  tab = split_new(ten_sites(List.filled_by(120, row => "{long}{row}")))
+  tab.resize(360, 740)
+  tab.click("Reasoning")
+  warning = tab.texts(css(".verdict .caution p"))[0]
+  expect warning.starts_with("24 labels are only in the test: “{long}")
+    and warning.ends_with("” and 86 more.")
+  expect warning.contains("” and 14 more. 96 labels are only in training: “")
+  expect not tab.overflows_horizontally(css("html"))
 }

@@ -91,7 +91,7 @@ pub fn reasoning_markdown(
 ) -> Text {
   var notes: List<Note> = [verdict_note(dataset, answers, advice)]
   if giant_warning(dataset, answers, advice.split) is some(giant) { notes.push(giant.note) }
-  notes.append(cautions(advice.split, folding))
+  notes.append(cautions(advice, folding))
   notes.append(reasoning(dataset, answers, advice, folding))
   "# Training and test split: {title}\n{notes.map(note => "\n## {note.title}\n\n{note.text}\n").join("")}"
 }

@@ -11,9 +11,12 @@ import ./groups { Cause }
 import ./interview { linking_columns }
 import ./named { Named }
 import ./obstacle { Obstacle, none_is_balanced }
+import ./outcome_findings { balanced_parts, describe_merging, one_sided_warning }
 import ./pairs { Pair, is_same_value }
+import ./plan { Goal }
 import ./sides { is_balanced_split }
 import ./split { Reason, Split }
+import ./strata { Strata }
 import ./wording { name, names, pair_names, percent, quoted, rows }
 
 // A score from fewer groups than this says as much about those groups as about the model.
@@ -42,22 +45,23 @@ pub fn verdict_note(dataset: Dataset, answers: Answers, advice: Advice) -> Note 
   closest = "The closest one found still keeps linked rows together, and tests on {achieved}."
   value = answers.named?.label(dataset)
   in_test = value.map(it => " with {it} in the test") else ""
+  merging = describe_merging(dataset, answers, advice.goal.strata).map(it => " {it}") else ""
   match advice.verdict {
     :balanced => Note {
       title: "A balanced split is possible",
-      text: "It tests on {achieved}{balanced_outcomes(dataset, answers)}.",
+      text: "It tests on {achieved}{balanced_outcomes(dataset, answers, advice.goal.strata)}.{merging}",
     }
     :unbalanced(obstacle) => Note {
       title: "No balanced split is possible{in_test}",
-      text: "{explain_obstacle(obstacle, advice.goal.share, value)} {closest}",
+      text: "{explain_obstacle(obstacle, advice.goal, value)} {closest}{merging}",
     }
     :shifted => Note {
       title: "The split is the right size{in_test}, but its outcomes shift",
-      text: "It tests on {achieved}, and those have another mix of outcomes than training has. If that’s a change over time, real use will meet it too, so it’s no reason to shuffle.",
+      text: "It tests on {achieved}, and those have another mix of outcomes than training has. If that’s a change over time, real use will meet it too, so it’s no reason to shuffle.{merging}",
     }
     :not_found => Note {
       title: "No balanced split was found{in_test}",
-      text: "Not every choice could be tried, so one may exist. {closest}",
+      text: "Not every choice could be tried, so one may exist. {closest}{merging}",
     }
     :no_split(blocker) => Note {
       title: if blocker is :choice(_) {
@@ -70,12 +74,14 @@ pub fn verdict_note(dataset: Dataset, answers: Answers, advice: Advice) -> Note 
   }
 }
 
-fn balanced_outcomes(dataset: Dataset, answers: Answers) -> Text {
+fn balanced_outcomes(dataset: Dataset, answers: Answers, strata: Strata) -> Text {
+  if strata.are_merged() { return "" }
   column = answers.outcome_column() else return ""
   ", and on a fair share of each {name(dataset, column)}"
 }
 
-fn explain_obstacle(obstacle: Obstacle, share: Int, named_value: Text?) -> Text {
+fn explain_obstacle(obstacle: Obstacle, goal: Goal, named_value: Text?) -> Text {
+  share = goal.share
   proviso = named_value.map(it => " once {it} is tested") else ""
   match obstacle {
     :sizes(wanted) => "A test of about {share}% needs from {wanted.low.with_commas()} to {rows(wanted.high)}, and no set of whole groups adds up to that{proviso}."
@@ -83,7 +89,7 @@ fn explain_obstacle(obstacle: Obstacle, share: Int, named_value: Text?) -> Text 
       "Only one row has the outcome {quoted(label)}, so it can’t be on both sides."
     :outcome(label, count, 1) => "All {rows(count)} with the outcome {quoted(label)} are in one group, so they can’t be on both sides."
     :outcome(label, count, holders) => "The {rows(count)} with the outcome {quoted(label)} are in {wording.groups(holders)}, and no set of those holds about {share}% of them{proviso}."
-    :combination => "Every set of whole groups was tried, and none has both the right size and a fair share of each outcome{proviso}."
+    :combination => "Every set of whole groups was tried, and none has both the right size and a fair share of {balanced_parts(goal.strata)}{proviso}."
   }
 }
 
@@ -119,16 +125,17 @@ pub fn describe_named(named: Named, dataset: Dataset, split: Split) -> Text {
   "{named.phrase(dataset)} is named for the test. {rows(tested)} of {named.label(dataset)} {if tested == 1 { "is" } else { "are" }} tested, and none is trained on.{rest}"
 }
 
-pub fn explain_balance(share: Int, has_outcome: Bool) -> Text {
-  outcomes = if has_outcome {
-    ", and of each outcome within {outcome_tolerance} points"
+pub fn explain_balance(goal: Goal) -> Text {
+  (share, has_outcome) = (goal.share, goal.strata.labels.size > 1)
+  outcomes: Text = if has_outcome {
+    ", and of {balanced_parts(goal.strata)} within {outcome_tolerance} points"
   } else {
     ""
   }
 
   // In a larger test, the points are the stricter limit.
   least: Text = if has_outcome and share < 2 * outcome_tolerance {
-    " Each outcome also needs at least {F64(share) / 2.0}% of its rows in the test, which is half of that share."
+    " {if goal.strata.are_merged() { "Any one of those" } else { "Each outcome" }} also needs at least {F64(share) / 2.0}% of its rows in the test, which is half of that share."
   } else {
     ""
   }
@@ -267,8 +274,10 @@ pub fn point_to_folds(folding: Folding) -> Text? {
 }
 
 // Warnings that don't stop the split from being used.
-pub fn cautions(split: Split, folding: Folding) -> List<Note> {
+pub fn cautions(advice: Advice, folding: Folding) -> List<Note> {
+  split = advice.split
   var notes = List<Note>()
+  if one_sided_warning(split, advice.goal.strata) is some(note) { notes.push(note) }
   test_groups = split.group_count(:test)
   if 0 < test_groups < enough_test_groups {
     remedy = point_to_folds(folding).map(folds => " Also cross-validate, with {folds}.") else ""

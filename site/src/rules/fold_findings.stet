@@ -5,8 +5,10 @@ import ./balance { FoldCount, Sides, outcome_tolerance, size_tolerance }
 import ./findings { Note }
 import ./fold_tally { Miss, Part, Tally, tally_folds }
 import ./folding { Folding, Refusal }
+import ./outcome_findings { balanced_parts }
 import ./rolling { EmptySide }
 import ./sides { outcome_sides }
+import ./strata { Strata }
 import ./wording { list, quoted, rows }
 
 // What the reasoning says of the folds, with their warnings.
@@ -18,28 +20,28 @@ pub fn fold_reasoning(answers: Answers, advice: Advice, folding: Folding) -> Lis
       tallies = tally_folds(folds, advice.split, advice.goal.strata)
       figures = tallies.map(tally => describe_tally(tally, answers, advice))
       [
-        Note { title: "The folds", text: explain_folds(folds.size, answers) },
+        Note { title: "The folds", text: explain_folds(folds.size, answers, advice.goal.strata) },
         Note { title: "What each fold holds", text: figures.join(" ") },
       ] + fold_warnings(tallies, advice)
     }
   }
 }
 
-fn explain_folds(count: Size, answers: Answers) -> Text {
+fn explain_folds(count: Size, answers: Answers, strata: Strata) -> Text {
   source =
     "The {count} folds are made of the training rows alone, and no group is on both sides of one."
   rule = if answers.forecast_timing() is some(timing) {
     explain_rolling(count, timing)
   } else {
-    explain_dealing(count, answers.outcome_column() is not none)
+    explain_dealing(count, answers.outcome_column() is not none, strata)
   }
 
   "{source} {rule} In the download, `fold_1` to `fold_{count}` say whether each training row is `fit`, `validate` or `unused`."
 }
 
-fn explain_dealing(count: Size, has_outcome: Bool) -> Text {
+fn explain_dealing(count: Size, has_outcome: Bool, strata: Strata) -> Text {
   outcomes: Text = if has_outcome {
-    ", and of each outcome that training has within {outcome_tolerance} points and at least half of that share"
+    ", and of {balanced_parts(strata)} that training has within {outcome_tolerance} points and at least half of that share"
   } else {
     ""
   }

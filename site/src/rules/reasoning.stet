@@ -9,6 +9,7 @@ import ./fold_findings { fold_reasoning }
 import ./folding { Folding }
 import ./header { describe_renames }
 import ./interview { columns_with_blanks, repeating_columns, twin_count }
+import ./outcome_findings { describe_merging, one_sided_warning }
 import ./pairs { Pair, pairs_in_question }
 import ./split { Split }
 import ./wording { name, names, pair_names, percent, rows }
@@ -35,6 +36,11 @@ pub fn reasoning(
   if answers.named is some(named) {
     text = describe_named(named, dataset, advice.split)
     notes.push(Note { title: "What’s named for the test", text })
+  }
+
+  if describe_merging(dataset, answers, advice.goal.strata) is some(text) {
+    warning = one_sided_warning(advice.split, advice.goal.strata).map(it => " {it.text}") else ""
+    notes.push(Note { title: "What’s balanced", text: "{text}{warning}" })
   }
 
   notes.push(Note { title: "The choice of sides", text: describe_sides(advice) })
@@ -164,5 +170,5 @@ fn describe_time(dataset: Dataset, timing: Timing, split: Split) -> Text? {
 fn describe_sides(advice: Advice) -> Text {
   (split, goal) = (advice.split, advice.goal)
   totals = "Training has {rows(split.count(:train))} in {wording.groups(split.group_count(:train))}, and the test has {rows(split.count(:test))} in {wording.groups(split.group_count(:test))}."
-  "{totals} {explain_balance(goal.share, goal.strata.labels.size > 1)} This is draw {goal.draw}, which the same table and answers will always give."
+  "{totals} {explain_balance(goal)} This is draw {goal.draw}, which the same table and answers will always give."
 }

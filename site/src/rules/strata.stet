@@ -4,12 +4,16 @@ import ./column { Column, key_of }
 
 const most_strata = 12
 
+pub const pool_label = "everything else"
+
 pub type Strata {
   pub readonly labels: List<Text>,
   // Each row's place in `labels`, or none if the row can't be used.
   pub readonly of_row: List<Size?>,
   // Whether the labels are ranges of a number.
   pub readonly are_bands: Bool = false,
+  // The usable rows' own outcomes, if the rarest of those are pooled under one label.
+  pub readonly pooled: Column? = none,
 }
   claim every stratum in @of_row {
     if stratum is some(at) { at < @labels.size }
@@ -24,6 +28,9 @@ pub spec fn Strata.covers(self, is_usable: [Bool]) -> Bool {
 }
 
 pub fn Strata.usable_count(self) -> Size { @of_row.count(stratum => stratum is not none) }
+
+// Whether a label can stand for several outcomes.
+pub fn Strata.are_merged(self) -> Bool { @are_bands or @pooled is not none }
 
 pub fn stratify(outcome: Column?, is_usable: [Bool]) -> Strata {
   proved require if outcome is some(column) {
@@ -42,8 +49,9 @@ pub fn stratify(outcome: Column?, is_usable: [Bool]) -> Strata {
   are_bands = column.kind is :numbers and column.values.size > most_strata
   if are_bands { return bands(column, is_usable) }
 
-  var labels: List<Text> = List.filled(column.values.size, "everything else")
-  named_count = if labels.size > most_strata { most_strata - 1 } else { most_strata }
+  var labels: List<Text> = List.filled(column.values.size, pool_label)
+  is_pooled = labels.size > most_strata
+  named_count = if is_pooled { most_strata - 1 } else { most_strata }
   for value in column.commonest(named_count) {
     if column.codes[value.first_row] is some(code) { labels[code] = column.label(value) }
   }
@@ -60,7 +68,7 @@ pub fn stratify(outcome: Column?, is_usable: [Bool]) -> Strata {
     }
   }
 
-  in_order(row_labels)
+  Strata { ..in_order(row_labels), pooled: if is_pooled { column } else { none } }
 }
 
 // Splits a number at its quartiles. Equal numbers stay together, so there may be fewer than four.

@@ -138,6 +138,6 @@ view Balance(advice: Advice) {
         }
       }
     </data_table.Table>
-    <small class="muted">{explain_balance(advice.goal.share, @lines.size > 1)}</small>
+    <small class="muted">{explain_balance(advice.goal)}</small>
   </section>
 }

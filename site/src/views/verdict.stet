@@ -29,7 +29,7 @@ pub view Verdict(source: Source, advice: Advice) {
     </header>
     if @giant is some(found) { <GiantWarning giant={found} dataset={source.dataset}/> }
     if @has_split {
-      for caution in cautions(advice.split, study.folding) { <Warning note={caution}/> }
+      for caution in cautions(advice, study.folding) { <Warning note={caution}/> }
     }
     if @has_split or study.answers.named is not none { <NamedChoice dataset={source.dataset}/> }
     if @has_split {

@@ -8,7 +8,7 @@
 }
 
 .caution > :global(svg) { margin-top: 0.15rem; color: var(--warning) }
-.caution > div { display: grid; gap: 0.25rem }
+.caution > div { display: grid; gap: 0.25rem; overflow-wrap: anywhere }
 .caution h3 { font-family: inherit; font-size: inherit; font-weight: 600 }
 
 .caution.giant { background: var(--destructive-soft) }

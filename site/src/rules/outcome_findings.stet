@@ -1,0 +1,65 @@
+// Puts into words what was balanced, which isn't each outcome when there are many.
+import ./answers { Answers }
+import ./column { Column }
+import ./dataset { Dataset }
+import ./findings { Note }
+import ./split { Fate, Split }
+import ./strata { Strata, pool_label }
+import ./wording { list, name, quoted }
+
+const most_named = 10
+
+// What has to get its share of a test or a fold.
+pub fn balanced_parts(strata: Strata) -> Str {
+  if strata.are_bands {
+    "every band"
+  } else if strata.pooled is not none {
+    "the pool and the labels outside it"
+  } else {
+    "each outcome"
+  }
+}
+
+// Returns none if the outcomes are balanced one by one.
+pub fn describe_merging(dataset: Dataset, answers: Answers, strata: Strata) -> Text? {
+  outcome = name(dataset, try answers.outcome_column())
+  if strata.are_bands {
+    return "The numbers in {outcome} were put in bands, so what counts for balance is those bands, and not single values."
+  }
+
+  count = (try strata.pooled).values.size
+  "The rarest of the {count.with_commas()} labels in {outcome} were pooled as {quoted(pool_label)}, so what counts for balance is that pool as a whole, and the labels outside it."
+}
+
+// A pool can be balanced though its labels aren't, so she's told of any that a side lacks.
+pub fn one_sided_warning(split: Split, strata: Strata) -> Note? {
+  column = try strata.pooled
+  (tested, trained) = (codes_with(:test, split, column), codes_with(:train, split, column))
+  var only_tested = List<Text>(), only_trained = List<Text>()
+  for code, value in column.values {
+    if tested.has(code) and not trained.has(code) { only_tested.push(column.label(value)) }
+    if trained.has(code) and not tested.has(code) { only_trained.push(column.label(value)) }
+  }
+
+  if only_tested.is_empty() and only_trained.is_empty() { return none }
+  Note {
+    title: "Some labels are on just one side",
+    text: "{describe_only(only_tested, "the test")} {describe_only(only_trained, "training")}",
+  }
+}
+
+fn codes_with(wanted: Fate, split: Split, column: Column) -> Set<Size> {
+  var found = Set<Size>()
+  for row, fate in split.fates {
+    if fate == wanted and column.codes[row] is some(code) { found.add(code) }
+  }
+
+  found
+}
+
+fn describe_only(labels: [Text], side: Str) -> Text {
+  if labels.is_empty() { return "No label is only in {side}." }
+  var named = labels[..min(most_named, labels.size)].map(label => quoted(label))
+  if labels.size > most_named { named.push("{(labels.size - most_named).with_commas()} more") }
+  "{labels.size.with_noun("label is", "labels are")} only in {side}: {list(named)}."
+}
