@@ -1,7 +1,7 @@
 // The page at the edges of what it takes.
 import test_tabs { BrowserTab, css, open_tab }
 import ./rules/dataset { max_rows }
-import ./steps { click_all, question }
+import ./steps { choice, click_all, name, question, verdict }
 
 with test_tabs
 
@@ -187,4 +187,31 @@ test "the longest table tests a named site, whose patients have also been to oth
   tested = lines.count(line => line.contains(",test,"))
   expect not lines.any(line => line.contains(",train,")) and (tested == lines.size) != is_forecast
   expect tab.has_text(css(".named"), "{tested.with_commas()} rows of “S0” are tested")
+}
+
+test "the longest table keeps a named date and her answers through an edit that moves every row" {
+  set_time_limit(120s)
+
+  // Each row has one twin, one in ten has no patient, and there are 1,000 labels.
+  rows = List.filled_by(max_rows - 1, row => {
+    (pair, day) = (row / 2, row / 350)
+    patient: Text = if pair % 10 == 0 { "" } else { "P{pair / 3}" }
+    "{day / 12 + 1}/{day % 12 + 1}/2026 {pair % 24}:{(pair % 59).zero_pad(2)},{patient},L{pair % 1000}"
+  })
+
+  tab = open_file("seen,patient,label\n{rows.join("\n")}")
+  tab.click("To forecast")
+  tab.type("03/04/2026 means", "March 4")
+  click_all(tab, ["Continue", "Continue", "Yes, a new one", "Keep them, unlinked"])
+  click_all(tab, ["Look for twins", "Keep them together", "Split the rows"])
+  name(tab, "2 Nov 2026", column: "seen")
+
+  tab.click("Change table")
+  edited = "seen,patient,label\n13/1/2026,P1,L1\n{rows.reversed().join("\n")}"
+  tab.add_file("edited.csv", "text/csv", edited.bytes)
+  tab.drop_files(css(".paste"), ["edited.csv"])
+  tab.type("03/04/2026 means", "March 4")
+  tab.click("Continue")
+  expect choice(tab).ends_with("350 rows of “11/2/2026” are tested, and none is trained on.")
+  expect verdict(tab)[1].contains("The rarest of the 1,000 labels")
 }
