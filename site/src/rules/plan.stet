@@ -104,17 +104,24 @@ fn cut_at(cutoff: Time, facts: Facts, forecast: Forecast, goal: Goal, edit rng: 
   if proposal.cutoff == cutoff { return Scored { proposal, cost: solution.cost } }
 
   // The test starts later than was tried, so training has more rows than the search counted.
-  var actual = puzzle_for(facts, goal, forecast_weights, row => {
-    sides = sides_by_time(row, proposal.cutoff, facts, forecast)
-    if proposal.test_groups.has(facts.groups[row]) {
-      Sides { test: sides.test }
-    } else {
-      Sides { train: sides.train }
-    }
-  })
-
-  _ = settle(edit actual)
+  actual = Puzzle { ..puzzle, pieces: [], settled: sides_under(proposal, facts, forecast, goal) }
   Scored { proposal, cost: solve(actual, 1, edit rng).cost }
+}
+
+// How many rows of each outcome a tightened proposal puts on each side.
+fn sides_under(proposal: Proposal, facts: Facts, forecast: Forecast, goal: Goal) -> List<Sides> {
+  var outcomes = List.filled(goal.strata.labels.size, Sides {})
+  for row, group in facts.groups {
+    outcome = goal.strata.of_row[row] else continue
+    sides = sides_by_time(row, proposal.cutoff, facts, forecast)
+    if proposal.test_groups.has(group) {
+      outcomes[outcome].test += sides.test
+    } else {
+      outcomes[outcome].train += sides.train
+    }
+  }
+
+  outcomes
 }
 
 // The side that a usable row would count on, if its group went there.
