@@ -225,3 +225,19 @@ test "a long forecast tests its one named row, though the search tries few cutof
   expect verdict_on(naming(rows, row => row.time == day), gap: day + 1)
     == :no_split(:choice(:too_early))
 }
+
+type EarlyDays = Int where 0 <= it <= 150
+type LateDays = Int where 1 <= it <= 30
+
+test "a forecast doesn't give up its one large site just to fill a test that a late site starts" (
+  early: EarlyDays,
+  late: LateDays,
+  gap: Few,
+) {
+  set_time_limit(120s)
+  rows = List.filled_by(1000, time => Row { site: 0, time })
+    + List.filled_by(late, at => Row { site: 1, time: 999 - at })
+    + List.filled_by(early, time => Row { site: 2, time })
+  (split, _) = advise(rows, gap: gap)
+  expect split.count(:test) == late and split.dropped_count() == late + max(gap, 1) - 1
+}
