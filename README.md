@@ -161,7 +161,7 @@ Folds are made of the training rows alone, in the split's own groups. In each fo
 
 - **A column in which nothing repeats** isn't asked about, so it links no rows, even if another column has its values. If each `receiver` appears once, Ann writing to Bob can be trained on while Bob writing to Cy is tested.
 - **Nor is one in which only blanks repeat,** so rows whose `site` is `NA` go unlinked if every other site has one row. `NA` can't be a real value, such as North America.
-- **A forecast** passes over a balanced split that would drop many more rows, or would drop named rows just to be smaller, and may then say that none was found.
+- **A forecast** passes over a balanced split that would drop many more rows, or would drop named rows just to be smaller, and may then say that none was found. But testing a group costs its earlier rows, so a forecast for new sites can drop up to about two thirds of the rows, where a far smaller test would have dropped few.
 - **A range** such as `2026-03-05 09:00-10:00` has a day, but no readable time, since its end looks like a zone. A minus only starts a zone after seconds, or if it's at most 12 hours and is written as in `T09:00-05:00` or `09:00 -0500`. So a real zone that's written like a range, as in `2026-03-05 09:00-05:00`, can't be read.
 - **Some dates are still misread.** `01072025` is taken for a plain number, and `26/05/22` for a date with its year last, so either can put a forecast's rows out of order. Months such as `3.2026` or `202603.0` are plain numbers too. Check the span that the question about the gap shows.
 - **Work can be lost without a question.** A reload or an example discards the table and the answers, and adding or renaming a column clears the answers.

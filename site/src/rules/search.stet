@@ -8,6 +8,11 @@ pub const most_tried_in_full = 12
 
 const swaps_per_start = 1500
 
+// A forecast for groups that last the whole record has to lose about half of its rows. Well beyond
+// that, lost rows soon cost more than the smallest of tests does.
+const ruinous_loss = 2.0 / 3.0
+const ruin_weight = 20.0
+
 // A group that could go on either side. For each outcome, it has the rows that it would bring to
 // training and those that it would bring to the test. The two differ only in a forecast.
 pub data Piece { group: Size, rows: List<Sides> }
@@ -125,7 +130,8 @@ fn Puzzle.cost(self, trial: Trial) -> F64 {
   wrong_size = if all.is_within(@share, size_tolerance) { 0.0 } else { @weights.imbalance }
   outcome_miss = trial.outcomes.sum(sides => @miss(sides)) / F64(trial.outcomes.size)
   lost = F64(@usable_rows - all.total()) / F64(@usable_rows)
-  imbalance + wrong_size + 3.0 * @miss(all) + @weights.outcome_miss * outcome_miss + lost
+  ruin = ruin_weight * max(0.0, lost - ruinous_loss)
+  imbalance + wrong_size + 3.0 * @miss(all) + @weights.outcome_miss * outcome_miss + lost + ruin
 }
 
 // How far these rows' test share is from the one that she wants. It grows faster as it gets
