@@ -2,7 +2,8 @@
 // cases were asked for.
 import test_tabs { BrowserTab, css }
 import ./steps {
-  answers_shown, begin, change_table, click_all, download, question, split_new, table_of, verdict,
+  answers_shown, begin, change_table, click_all, download, question, reasons_that, split_new,
+  table_of, verdict,
 }
 
 with test_tabs
@@ -152,4 +153,17 @@ test "after any edits and answers, she's asked just when there are twins or blan
 
     expect has_advice(tab)
   }
+}
+
+test "twins keep her answer if one of their cells is corrected, but not if two are" {
+  fifty = table_of("site", List.filled_by(50, row => "S{row / 10}"))
+  text = "{fifty}\nS0,1.5,ill"
+  tab = begin(text)
+  click_all(tab, ["To judge new cases", "Continue", "No, the same ones", "None of these"])
+  click_all(tab, ["Look for twins", "It’s a coincidence", "Split the rows"])
+  change_table(tab, text.replace("S0,1.5,ill", "S0,0.5,ill"))
+  expect has_advice(tab)
+  expect reasons_that(tab, "The 2 rows that have a twin were taken to match by chance.")
+  change_table(tab, text.replace("S0,1.5,ill", "S0,0.25,well"))
+  expect is_asking(tab, "2 rows have a twin. Are they copies?")
 }

@@ -70,3 +70,20 @@ test "it names ten of the labels on a side, and long ones fit a phone" {
   expect warning.contains("” and 14 more. 96 labels are only in training: “")
   expect not tab.overflows_horizontally(css("html"))
 }
+
+test "the table of balance lists the bands, and the rule under it speaks of them" {
+  rows = List.filled_by(120, row => "{row + 1}.5,{row + 1}")
+  tab = split_new("x,label\n{rows.join("\n")}", answers: [], share: 10)
+  expect tab.texts(css(".balance th"))[0] == "Outcome, by quartile"
+  expect tab.texts(css(".balance td")) == [
+    "1 to 30", "27", "3", "10%",
+    "31 to 60", "27", "3", "10%",
+    "61 to 90", "27", "3", "10%",
+    "91 to 120", "27", "3", "10%",
+    "All rows kept", "108", "12", "10%",
+  ]
+  expect tab.has_text(
+    css(".balance > small"),
+    "and of every band within 10 points. Any one of those also needs at least 5% of its rows in the test",
+  )
+}

@@ -1,7 +1,8 @@
 // Naming a date, or a code that looks like one. The numbered cases were asked for.
 import test_tabs { BrowserTab, css }
 import ./steps {
-  change_table, choice, click_all, name, on_side, reasons_that, split_forecast, split_new, table_of,
+  change_table, choice, click_all, download, name, on_side, reasons_that, split_forecast, split_new,
+  table_of,
 }
 
 with test_tabs
@@ -76,4 +77,28 @@ test "a month in digits can be named in any form, once she forecasts by it" {
   expect choice(tab).contains("2 rows of “202607” are tested")
   click_all(tab, ["Change Use", "To judge new cases", "None of these"])
   expect choice(tab).contains("2 rows of “202607” are tested")
+}
+
+test "a month that's written two ways is one value only while she forecasts by it" {
+  months =
+    List.filled_by(48, row => "{(row / 4 + 1).zero_pad(if row % 4 < 2 { 2 } else { 1 })}/2026")
+  tab = split_forecast(table_of("month", months), 0)
+  name(tab, "2026-09", column: "month")
+  expect on_side("test", tab) == months[32..]
+  expect choice(tab).contains("4 rows of “09/2026” are tested")
+  click_all(tab, ["Change Use", "To judge new cases", "No, the same ones"])
+  expect choice(tab).contains("2 rows of “09/2026” are tested")
+}
+
+test "the test can start partway through a named day, whose earlier row is then inside the gap" {
+  times =
+    List.filled_by(24, row => "03/{(row / 2 + 1).zero_pad(2)}/2026 {["09", "15"][row % 2]}:00")
+  tab = split_forecast(table_of("when", times), 1)
+  tab.click("Change Time")
+  answer_order(tab, "March 4")
+  name(tab, "2026-03-09", column: "when")
+  expect on_side("train", tab) == times[..16] and on_side("test", tab) == times[17..]
+  expect download(tab)[17] == ["03/09/2026 09:00", "17.5", "ill", "dropped", "17", "inside the gap"]
+  expect choice(tab)
+    .ends_with("1 row of “03/09/2026” is tested, and none is trained on. 1 more is dropped.")
 }

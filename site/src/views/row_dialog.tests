@@ -1,5 +1,5 @@
 import test_tabs { BrowserTab, css, role }
-import ../steps { begin, click_all, split_stations }
+import ../steps { begin, click_all, groups, reasons_that, split_new, split_stations, table_of }
 
 with test_tabs
 
@@ -38,6 +38,19 @@ test "a chain can be asked for to any row, or to one that isn't there" {
   )
   tab.type("Trace its chain to row", typed)
   expect tab.texts(css(".trace")) == [said]
+}
+
+test "blanks that are one value make a group, which the reasoning and its chain explain" {
+  text = table_of("site", ["", "NA", "A", "A", "B", "B", "C", "C", "D", "D"])
+  tab = split_new(text, answers: ["Not sure, or a mix", "Treat blank as one value"])
+  expect reasons_that(
+    tab,
+    "Rows that share their `site` are linked, since that may be new in real use. Rows with no `site` are linked to the others that lack it.",
+  )
+  tab.click("Row assignments")
+  expect groups(tab) == "1 1 2 2 3 3 4 4 5 5"
+  tab.click("Open row 1")
+  expect tab.texts(css(".chain li")) == ["Row 1", "Row 2 also has no site"]
 }
 
 test "a row opens from the list, with its cells and its fate" {

@@ -29,6 +29,14 @@ test "an outcome that's all in one group is named as the obstacle" {
   expect verdict(tab)[1].starts_with("All 6 rows with the outcome “ill” are in one group")
 }
 
+test "it says so if the size and each outcome could be balanced alone, but not together" {
+  tab = split_sites([(24, 0), (60, 2), (50, 8)])
+  expect verdict(tab)[0] == "No balanced split is possible"
+  expect verdict(tab)[1].starts_with(
+    "Every set of whole groups was tried, and none has both the right size and a fair share of each outcome."
+  )
+}
+
 test "an outcome needs half of the asked share in the test, rounded down" {
   (share, least) = each((10, 5), (15, 7), (20, 10))
   (at_b, title) =
@@ -69,6 +77,22 @@ test "a giant group gets a warning, which says what would break it up and leads 
   tab.click("Revisit device")
   expect question(tab).contains("the device")
   tab.click("No, the same ones")
+  expect tab.count(css(".giant")) == 0 and verdict(tab)[0] == "A balanced split is possible"
+}
+
+test "a giant group of twins gets the same warning, which leads back to their question" {
+  tab = begin("x,label\n{"1.5,ill\n".repeat(8)}2.5,well\n3.5,well")
+  click_all(tab, ["To judge new cases", "Continue", "None of these", "Look for twins"])
+  click_all(tab, ["Keep them together", "Split the rows"])
+  expect tab.has_text(css(".giant"), "8 rows, or 80% of the usable rows, are twins.")
+  expect tab.texts(css(".way-out")) == [
+    "Without linking by twins, the usable rows would form 10 groups, the largest with 10% of them. Revisit twins",
+  ]
+  tab.click("Trace a chain through it")
+  expect tab.texts(css(".chain li")) == ["Row 1", "Row 8 is its twin"]
+  click_all(tab, ["Close", "Revisit twins"])
+  expect question(tab) == "8 rows have a twin. Are they copies?"
+  tab.click("It’s a coincidence")
   expect tab.count(css(".giant")) == 0 and verdict(tab)[0] == "A balanced split is possible"
 }
 
