@@ -1,4 +1,5 @@
 import ./answers { Blanks, Novelty, Timing, gap_of }
+import ./times { Dating }
 
 fn answering(novelty: [(Size, Novelty)], blanks: Blanks? = none) -> Answers {
   Answers { purpose: :new_cases, novelty: Map.of(novelty, pair => pair), blanks }
@@ -33,7 +34,7 @@ test "twins are linked only if she says so" {
 }
 
 test "a table with no usable rows has no split" {
-  timing = Timing { column: 0, order: :day_first, gap: 0, unit: :days }
+  timing = Timing { column: 0, dating: Dating { order: :day_first }, gap: 0, unit: :days }
   advice = advise(Dataset.read("a,b\nx,1\ny,2"), Answers { purpose: :forecast, timing }, 20)
   expect advice.verdict == :no_split(:no_usable_rows)
     and advice.split.count(:dropped(:no_time)) == 2
@@ -82,7 +83,12 @@ test "from text to fates, the rules hold however the cells are spelled" (
   var answers = answering([(0, :new), (1, :unsure)], blanks: blanks)
   if gap is some(days) and gap_of(days, :days) is some(length) {
     answers.purpose = :forecast
-    answers.timing = Timing { column: 2, order: :day_first, gap: length, unit: :days }
+    answers.timing = Timing {
+      column: 2,
+      dating: Dating { order: :day_first },
+      gap: length,
+      unit: :days,
+    }
   }
 
   fates = advise(Dataset.read(text), answers, 30).split.fates
@@ -113,7 +119,7 @@ test "a booking isn't tested on because its end was taken for a zone" {
     2026-03-05 09:00-10:00,b
     2026-03-05 10:00-11:00,a
     """)
-  timing = Timing { column: 0, order: :day_first, gap: 0, unit: :days }
+  timing = Timing { column: 0, dating: Dating { order: :day_first }, gap: 0, unit: :days }
   fates = advise(dataset, Answers { purpose: :forecast, timing }, 30).split.fates
   expect fates == List.filled(3, Fate.dropped(:no_time))
   expect dataset.columns[0].codes == [0, 0, 0]

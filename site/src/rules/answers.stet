@@ -1,12 +1,11 @@
 // What she has said about how the model will be used. Each answer is none until she gives it.
 import ./asked { Asked }
 import ./balance { Share }
+import ./dataset { Dataset }
 import ./facts { Gap, Time, max_time }
 import ./named { Named }
 import ./pairs { Pair }
-import ./times {
-  DayOrder, day, hour, minute, read_number, read_stamp, show_number, show_stamp, unit,
-}
+import ./times { Dating, day, hour, minute, read_number, show_number, show_stamp, unit }
 
 pub type Purpose = new_cases | forecast
 
@@ -33,7 +32,9 @@ fn GapUnit.phrase(self, amount: Str) -> Text {
   "{amount} {if amount == "1" { @singular } else { @name }}"
 }
 
-pub data Timing { column: Size, order: DayOrder, has_months: Bool = false, gap: Gap, unit: GapUnit }
+// `dating` is none for a time column of plain numbers.
+pub data Timing { column: Size, dating: Dating?, gap: Gap, unit: GapUnit }
+  where (@dating is none) == (@unit is :steps)
 
 // Returns none if the amount is negative, or too large to reckon with.
 pub fn gap_of(amount: Int, gap_unit: GapUnit) -> Gap? {
@@ -56,15 +57,11 @@ pub fn Timing.read(self, cell: Str) -> Time? {
   claim never panics
   claim terminates
 
-  if @unit is :steps {
-    read_number(cell)
-  } else {
-    (try read_stamp(cell, @order, has_months: @has_months)).time()
-  }
+  if @dating is some(dating) { dating.time_of(cell) } else { read_number(cell) }
 }
 
 pub fn Timing.show(self, time: Int) -> Text {
-  if @unit is :steps { show_number(time) } else { show_stamp(time) }
+  if @dating is none { show_number(time) } else { show_stamp(time) }
 }
 
 // Writes a length of time, rounded down to a tenth of the gap's unit, or of a smaller one if it's
@@ -103,10 +100,11 @@ pub fn Answers.forecast_timing(self) -> Timing? {
 
 pub fn Answers.is_time_column(self, column: Size) -> Bool { @forecast_timing()?.column == column }
 
-// How she said that a column's dates are read, if it's a forecast's time and has dates.
-pub fn Answers.dating_of(self, column: Size) -> Timing? {
-  timing = try @forecast_timing()
-  if timing.column == column and timing.unit is not :steps { timing } else { none }
+// How a column's dates are read, if it has any. A forecast's time goes by what she said of it, and
+// any other column by the page's guess.
+pub fn Answers.dating_of(self, column: Size, dataset: Dataset) -> Dating? {
+  if @is_time_column(column) and @timing?.dating is some(dating) { return dating }
+  dataset.columns[column].dating()
 }
 
 pub fn Answers.outcome_column(self) -> Size? {

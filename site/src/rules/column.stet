@@ -4,7 +4,7 @@ import ./amounts { read_amounts }
 import ./coding { Value, encode, has_repeat, tally }
 import ./sampling { sample_positions }
 import ./spacing { tidy }
-import ./times { DayOrder, are_months, read_stamp }
+import ./times { Dating, DayOrder, are_months, read_stamp }
 
 const blank_words: List<Text> = ["", "na", "n/a", "#n/a", "nan", "null", "?"]
 
@@ -18,10 +18,8 @@ pub type Column {
   pub readonly name: Text,
   pub readonly cells: List<Text>,
   pub readonly kind: Kind,
-  // The page's guess, if this is a column of dates.
-  pub readonly order: DayOrder,
-  // Whether it holds months in digits, which only count as dates if she forecasts by it.
-  pub readonly has_months: Bool,
+  // The page's guess at how to read it as a forecast's time, if it has dates or months in digits.
+  pub readonly dating_as_time: Dating?,
   // Each cell's `key_of`.
   pub readonly spellings: List<Text?>,
   // The same, but with its day in place of each date, if this is a column of dates.
@@ -32,7 +30,7 @@ pub type Column {
 }
   claim @codes.size == @cells.size and @keys.size == @cells.size and @spellings.size == @cells.size
   claim every row, cell in @cells { @spellings[row] == key_of(cell) }
-  claim @kind is :dates or @keys == @spellings
+  claim if @kind is :dates { @dating_as_time is not none } else { @keys == @spellings }
   claim every row, code in @codes {
     (code is none) == (@keys[row] is none) and (code is none) == (@spellings[row] is none)
   }
@@ -57,25 +55,20 @@ pub fn Column.new(take name: Text, take cells: List<Text>) -> Column {
 
   spellings = cells.map(cell => key_of(cell))
   kind = kind_of(cells, spellings)
-  order = if kind is :dates { likely_order(cells) } else { :day_first }
-  keys: List<Text?> = if kind is :dates {
-    spellings.map(it => day_key(try it, order))
+  dating_as_time = likely_dating(kind, cells)
+  keys: List<Text?> = if kind is :dates and dating_as_time is some(dating) {
+    spellings.map(it => day_key(try it, dating))
   } else {
     spellings
   }
 
   codes = encode(keys)
-  Column {
-    name,
-    kind,
-    order,
-    has_months: are_months(cells),
-    values: tally(codes),
-    spellings,
-    keys,
-    codes,
-    cells,
-  }
+  Column { name, kind, dating_as_time, values: tally(codes), spellings, keys, codes, cells }
+}
+
+// The page's guess at how its dates are read. Months in digits are only dates as a forecast's time.
+pub fn Column.dating(self) -> Dating? {
+  if @kind is :dates { @dating_as_time } else { none }
 }
 
 // What a cell is compared by, or none if it's blank. Case and stray spaces don't count, and nor
@@ -91,8 +84,8 @@ pub fn key_of(cell: Str) -> Text? {
   if whole.size < key.size and whole.to_int() is not none { whole } else { key }
 }
 
-fn day_key(key: Str, order: DayOrder) -> Text {
-  stamp = read_stamp(key, order) else return key
+fn day_key(key: Str, dating: Dating) -> Text {
+  stamp = dating.read(key) else return key
   "{stamp.date}"
 }
 
@@ -117,6 +110,11 @@ fn kind_of(cells: [Text], keys: [Text?]) -> Kind {
 
 fn readable_count(cells: [Text], order: DayOrder) -> Size {
   cells.count(cell => read_stamp(cell, order) is not none)
+}
+
+fn likely_dating(kind: Kind, cells: [Text]) -> Dating? {
+  if kind is :dates { return Dating { order: likely_order(cells) } }
+  if are_months(cells) { Dating { order: :day_first, has_months: true } } else { none }
 }
 
 // The order of day and month in which more of these dates make sense.

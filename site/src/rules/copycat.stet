@@ -1,14 +1,14 @@
 // A model that learns nothing. It copies the outcome of the most similar training row, so it shows
 // how far near twins alone can lift a score.
 import ./amounts { read_amounts }
-import ./answers { Answers, Timing }
+import ./answers { Answers }
 import ./column { Column }
 import ./dataset { Dataset }
 import ./interview { positions_where }
 import ./sampling { sample_positions }
 import ./split { Fate }
 import ./strata { Strata }
-import ./times { read_stamp }
+import ./times { Dating }
 
 // These keep it quick on a large table.
 const most_features = 16
@@ -29,7 +29,7 @@ pub fn Copycat.of(dataset: Dataset, answers: Answers) -> Copycat? {
 
   shown.truncate(most_features)
   if shown.is_empty() { return none }
-  columns = shown.map(at => feature_of(dataset.columns[at], answers.dating_of(at)))
+  columns = shown.map(at => feature_of(dataset.columns[at], answers.dating_of(at, dataset)))
   var features = List<F64>()
   for row in 0..dataset.row_count() {
     for column in columns { features.push(column[row]) }
@@ -40,16 +40,13 @@ pub fn Copycat.of(dataset: Dataset, answers: Answers) -> Copycat? {
 
 const missing = -1000.0
 
-fn feature_of(column: Column, dating: Timing?) -> List<F64> {
-  if dating is some(timing) {
-    return scaled(column.cells.map(cell => F64(try timing.read(cell))))
+fn feature_of(column: Column, dating: Dating?) -> List<F64> {
+  if dating is some(it) {
+    return scaled(column.cells.map(cell => F64(try it.time_of(cell))))
   }
 
-  match column.kind {
-    :words => column.codes.map(code => if code is some(known) { F64(known) } else { missing })
-    :numbers => scaled(read_amounts(column.cells))
-    :dates => scaled(column.cells.map(cell => F64(try (try read_stamp(cell, column.order)).time())))
-  }
+  if column.kind is :numbers { return scaled(read_amounts(column.cells)) }
+  column.codes.map(code => if code is some(known) { F64(known) } else { missing })
 }
 
 // Scales numbers so that four standard deviations make 1.

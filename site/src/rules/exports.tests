@@ -11,6 +11,7 @@ import ./named { Named }
 import ./pairs { pairs_in_question }
 import ./prompts { prompt, summary }
 import ./timeline { Timeline }
+import ./times { Dating }
 
 const odd_cells: List<Str> = [
   "", "NA", "a", "A ", "b`", "0", "1", "1.0", "-3999999999999", "3999999999999", "1e308", "-1e308",
@@ -36,15 +37,10 @@ fn answers_for(dataset: Dataset, choices: Choices) -> Answers {
   var answers = Answers { purpose: :new_cases, set_aside: dataset.set_aside, share: choices.share }
 
   if choices.is_forecast and time_columns(dataset).first() is some(column) {
-    has_months = dataset.columns[column].has_months
-    unit: GapUnit = if dataset.columns[column].kind is :dates or has_months {
-      :days
-    } else {
-      :steps
-    }
-
+    dating = dataset.columns[column].dating_as_time.map(it => Dating { ..it, order: :day_first })
+    unit: GapUnit = if dating is none { :steps } else { :days }
     answers.purpose = :forecast
-    answers.timing = Timing { column, order: :day_first, has_months, gap: choices.gap, unit }
+    answers.timing = Timing { column, dating, gap: choices.gap, unit }
   }
 
   answers.outcome = if answers.is_time_column(2) { :nothing } else { :column(2) }

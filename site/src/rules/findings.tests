@@ -5,6 +5,7 @@ import ./balance { Share }
 import ./exports { reasoning_markdown }
 import ./folding { make_folds }
 import ./reasoning { reasoning }
+import ./times { Dating }
 
 type Few = Int where 0 <= it <= 3
 type Trouble = fine | ragged | no_outcome | no_device | no_day
@@ -66,7 +67,12 @@ test "the warning and its ways out count the usable rows, however the others are
   for column in [0, 1] { answers.novelty[column] = :new }
   if gap is some(days) and gap_of(days, :days) is some(length) {
     answers.purpose = :forecast
-    answers.timing = Timing { column: 2, order: :day_first, gap: length, unit: :days }
+    answers.timing = Timing {
+      column: 2,
+      dating: Dating { order: :day_first },
+      gap: length,
+      unit: :days,
+    }
   }
 
   is_usable = visits.map(visit => match visit.trouble {
@@ -139,7 +145,7 @@ test "whatever the verdict, it says what was balanced, and which pooled labels a
   answers.novelty[0] = :new
   if is_forecast {
     answers.purpose = :forecast
-    answers.timing = Timing { column: 1, order: :day_first, gap: 0, unit: :steps }
+    answers.timing = Timing { column: 1, dating: none, gap: 0, unit: :steps }
   }
 
   advice = advise(dataset, answers, share)

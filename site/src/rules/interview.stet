@@ -274,14 +274,15 @@ pub fn twin_count(dataset: Dataset) -> Int {
 
 // The columns that could put rows in order, with dates first and then months.
 pub fn time_columns(dataset: Dataset) -> List<Size> {
-  positions_where(dataset, (_, column) => column.kind is not :words or column.has_months)
-    .sorted_by(at => (dataset.columns[at].kind is not :dates, not dataset.columns[at].has_months))
+  dated = positions_where(dataset, (_, it) => it.dating_as_time is not none)
+  plain = positions_where(dataset, (_, it) => it.dating_as_time is none and it.kind is :numbers)
+  dated.sorted_by(at => dataset.columns[at].dating() is none) + plain
 }
 
 // The columns to tick as only naming or numbering the rows. The table's own guess can't know that
 // she forecasts by some digits, which makes them dates.
 pub fn likely_names(dataset: Dataset, answers: Answers) -> List<Size> {
-  answers.set_aside else dataset.set_aside.filter(at => answers.dating_of(at) is none)
+  answers.set_aside else dataset.set_aside.filter(at => answers.dating_of(at, dataset) is none)
 }
 
 // A column that's named like an outcome, or else the last.

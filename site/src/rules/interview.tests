@@ -1,4 +1,5 @@
 import ./answers { Timing, gap_of }
+import ./times { Dating }
 
 const visits = """
   photo,siteID,date,sex,age,label
@@ -8,7 +9,7 @@ const visits = """
   d.jpg,2,2026-01-03,f,52,well
   """
 
-const daily = Timing { column: 2, order: :day_first, gap: 0, unit: :days }
+const daily = Timing { column: 2, dating: Dating { order: :day_first }, gap: 0, unit: :days }
 
 test "sources and dates get a question each, and other repeating columns share one" {
   dataset = Dataset.read(visits)

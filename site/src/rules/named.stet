@@ -1,9 +1,9 @@
 // The value that she names for the test, such as the hospital in her protocol.
 import time { Date }
-import ./answers { Answers, Timing }
+import ./answers { Answers }
 import ./column { Column, key_of }
 import ./dataset { Dataset }
-import ./times { DayOrder, read_stamp, without_clock }
+import ./times { Dating, without_clock }
 import ./wording { name, quoted }
 
 const most_suggested = 6
@@ -12,41 +12,28 @@ const most_suggested = 6
 // day they come to stand for.
 pub type Named { pub readonly column: Size, pub readonly row: Size }
 
-// How a column's cells are compared.
-type Reading = plain | dated(order: DayOrder, has_months: Bool)
-
 // Two cells have the same value if they have the same meaning.
 type Meaning = day(Date) | text(Text)
 
-// A forecast's time column goes by what she said of it, and any other by the page's guess.
-fn reading_of(at: Size, dataset: Dataset, answers: Answers) -> Reading {
-  if answers.dating_of(at) is some(timing) { return :dated(timing.order, timing.has_months) }
-  guessed_reading(dataset.columns[at])
-}
-
-fn guessed_reading(column: Column) -> Reading {
-  if column.kind is :dates { :dated(column.order, false) } else { :plain }
-}
-
-fn Reading.meaning(self, key: Str) -> Meaning {
-  :dated(order, has_months) = self else return :text(key)
-  stamp = read_stamp(key, order, has_months: has_months) else return :text(without_clock(key))
+// `dating` is none for a column that has no dates.
+fn meaning_of(key: Str, dating: Dating?) -> Meaning {
+  dates = dating else return :text(key)
+  stamp = dates.read(key) else return :text(without_clock(key))
   :day(stamp.date)
 }
 
 // What a cell would mean with the day first, and with the month first.
-fn Reading.meanings(self, key: Str) -> (Meaning, Meaning) {
-  :dated(_, has_months) = self else return (:text(key), :text(key))
+fn meanings_of(key: Str, dating: Dating?) -> (Meaning, Meaning) {
   (
-    Reading.dated(:day_first, has_months).meaning(key),
-    Reading.dated(:month_first, has_months).meaning(key),
+    meaning_of(key, dating.map(it => Dating { ..it, order: :day_first })),
+    meaning_of(key, dating.map(it => Dating { ..it, order: :month_first })),
   )
 }
 
 // The first row that has this value, whichever of the day and the month comes first.
-fn Reading.find_either_way(self, key: Str, column: Column) -> Size? {
-  wanted = @meanings(key)
-  first_row(column, other => @meanings(other) == wanted)
+fn find_either_way(key: Str, column: Column, dating: Dating?) -> Size? {
+  wanted = meanings_of(key, dating)
+  first_row(column, other => meanings_of(other, dating) == wanted)
 }
 
 fn first_row(column: Column, is_wanted: fn(Str) -> Bool) -> Size? {
@@ -55,10 +42,10 @@ fn first_row(column: Column, is_wanted: fn(Str) -> Bool) -> Size? {
 
 // Whether a row has the value.
 pub spec fn Named.is_in(self, row: Int, dataset: Dataset, answers: Answers) -> Bool {
-  (spellings, reading) = (dataset.columns[@column].spellings, reading_of(@column, dataset, answers))
+  (spellings, dating) = (dataset.columns[@column].spellings, answers.dating_of(@column, dataset))
   spellings[row] is some(key)
     and spellings[@row] is some(own)
-    and reading.meaning(key) == reading.meaning(own)
+    and meaning_of(key, dating) == meaning_of(own, dating)
 }
 
 // Returns none if the value is blank, or no row has it.
@@ -76,7 +63,8 @@ pub fn Named.find(dataset: Dataset, answers: Answers, at: Size, typed: Str) -> N
     }
   }
 
-  spec has_dates = dataset.columns[at].kind is :dates or answers.dating_of(at) is not none
+  spec her_dating = if answers.is_time_column(at) { answers.timing?.dating } else { none }
+  spec has_dates = dataset.columns[at].kind is :dates or her_dating is not none
   claim if not has_dates and result is some(named) {
     every row, cell in cells {
       named.is_in(row, dataset, answers) == (key_of(cell) == key_of(typed))
@@ -84,40 +72,36 @@ pub fn Named.find(dataset: Dataset, answers: Answers, at: Size, typed: Str) -> N
   }
 
   // In a forecast's time column, the rows of that day are found, going by her order.
-  claim if answers.dating_of(at) is some(timing) and day_by(timing, typed) is some(day) {
+  claim if her_dating is some(hers) and day_by(hers, typed) is some(day) {
     every row, cell in cells {
-      if day_by(timing, cell) == day {
-        result is some(named) and named.is_in(row, dataset, answers)
-      }
+      if day_by(hers, cell) == day { result is some(named) and named.is_in(row, dataset, answers) }
     }
   }
 
-  (column, reading) = (dataset.columns[at], reading_of(at, dataset, answers))
+  (column, dating) = (dataset.columns[at], answers.dating_of(at, dataset))
   key = try key_of(typed)
-  wanted = reading.meaning(key)
-  row = reading.find_either_way(key, column)
-    else try first_row(column, other => reading.meaning(other) == wanted)
+  wanted = meaning_of(key, dating)
+  row = find_either_way(key, column, dating)
+    else try first_row(column, other => meaning_of(other, dating) == wanted)
   Named { column: at, row }
 }
 
-spec fn day_by(timing: Timing, text: Str) -> Date? {
-  read_stamp(try key_of(text), timing.order, has_months: timing.has_months)?.date
-}
+spec fn day_by(dating: Dating, text: Str) -> Date? { dating.read(try key_of(text))?.date }
 
 // The same choice in a changed table, if a column of that name still has the value. The order of
 // day and month may be another there, so a date only moves to cells that can be no other day.
 pub fn Named.carried_over(self, before: Dataset, answers: Answers, after: Dataset) -> Named? {
   at = try after.names().find(before.columns[@column].name)
   key = key_of(@written(before)) else panic("a value isn't blank")
-  (column, meant) = (after.columns[at], reading_of(@column, before, answers).meaning(key))
-  reading = guessed_reading(column)
-  row = reading.find_either_way(key, column)
-    else try first_row(column, other => reading.can_only_mean(meant, other))
+  (column, meant) = (after.columns[at], meaning_of(key, answers.dating_of(@column, before)))
+  dating = column.dating()
+  row = find_either_way(key, column, dating)
+    else try first_row(column, other => can_only_mean(meant, other, dating))
   Named { column: at, row }
 }
 
-fn Reading.can_only_mean(self, meant: Meaning, key: Str) -> Bool {
-  (one, other) = @meanings(key)
+fn can_only_mean(meant: Meaning, key: Str, dating: Dating?) -> Bool {
+  (one, other) = meanings_of(key, dating)
   (one == meant or other == meant) and (one == other or one is :text(_) or other is :text(_))
 }
 
@@ -136,9 +120,9 @@ pub fn Named.rows(self, dataset: Dataset, answers: Answers) -> List<Bool> {
   claim result.size == dataset.row_count()
   claim every row, has_it in result { has_it == @is_in(row, dataset, answers) }
 
-  (spellings, reading) = (dataset.columns[@column].spellings, reading_of(@column, dataset, answers))
-  wanted = reading.meaning(spellings[@row] else panic("a value isn't blank"))
-  spellings.map(it => it is some(key) and reading.meaning(key) == wanted)
+  (spellings, dating) = (dataset.columns[@column].spellings, answers.dating_of(@column, dataset))
+  wanted = meaning_of(spellings[@row] else panic("a value isn't blank"), dating)
+  spellings.map(it => it is some(key) and meaning_of(key, dating) == wanted)
 }
 
 // A row's value as the table writes it, less any time of day.
@@ -150,15 +134,15 @@ fn spell(row: Size, column: Column) -> Text {
 // The first few values that have what she has typed so far, unless it's a whole value already. A
 // date is also found by the start of its standard form.
 pub fn suggestions(dataset: Dataset, answers: Answers, at: Size, typed: Str) -> List<Text> {
-  (column, reading) = (dataset.columns[at], reading_of(at, dataset, answers))
+  (column, dating) = (dataset.columns[at], answers.dating_of(at, dataset))
   part = key_of(typed) else return []
   if column.spellings.has(part) { return [] }
   var found = Map<Meaning, Text>()
   for value in column.values {
     if found.size == most_suggested { break }
     key = column.spellings[value.first_row] else panic("a value isn't blank")
-    meaning = reading.meaning(key)
-    is_written = key.contains(part) and (reading is :plain or without_clock(key).contains(part))
+    meaning = meaning_of(key, dating)
+    is_written = key.contains(part) and (dating is none or without_clock(key).contains(part))
     if is_written or (meaning is :day(date) and "{date}".starts_with(part)) {
       _ = found.get_or_insert(meaning, spell(value.first_row, column))
     }

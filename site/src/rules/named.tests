@@ -58,7 +58,10 @@ fn dated(cells: [Text]) -> Dataset {
 }
 
 fn forecast_in(order: DayOrder) -> Answers {
-  Answers { purpose: :forecast, timing: Timing { column: 1, order, gap: 0, unit: :days } }
+  Answers {
+    purpose: :forecast,
+    timing: Timing { column: 1, dating: Dating { order }, gap: 0, unit: :days },
+  }
 }
 
 // Whether just these rows are named, under these words, and none of them is trained on.
@@ -171,7 +174,7 @@ test "a named value is tested whenever it can be, and is only blamed when it's a
   answers.novelty[0] = :new
   if gap is some(days) and gap_of(days, :steps) is some(length) {
     answers.purpose = :forecast
-    answers.timing = Timing { column: 2, order: :day_first, gap: length, unit: :steps }
+    answers.timing = Timing { column: 2, dating: none, gap: length, unit: :steps }
   }
 
   advice = advise(dataset, answers, share)

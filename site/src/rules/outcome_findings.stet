@@ -60,6 +60,9 @@ fn codes_with(wanted: Fate, split: Split, column: Column) -> Set<Size> {
 fn describe_only(labels: [Text], side: Str) -> Text {
   if labels.is_empty() { return "No label is only in {side}." }
   var named = labels[..min(most_named, labels.size)].map(label => quoted(label))
-  if labels.size > most_named { named.push("{(labels.size - most_named).with_commas()} more") }
+  if labels.size > most_named {
+    named.push("{(labels.size - most_named).with_commas()} more")
+  }
+
   "{labels.size.with_noun("label is", "labels are")} only in {side}: {list(named)}."
 }

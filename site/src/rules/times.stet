@@ -19,6 +19,16 @@ const months: List<Text> = [
 // How to read a date such as 03/04/2026.
 pub type DayOrder = day_first | month_first
 
+// How a column's dates are read. `has_months` is for a time column whose cells `are_months`.
+pub data Dating { order: DayOrder, has_months: Bool = false }
+
+pub fn Dating.read(self, cell: Str) -> Stamp? {
+  if @has_months and read_month(cell) is some(date) { return Stamp { date, since_midnight: 0 } }
+  read_stamp(cell, @order)
+}
+
+pub fn Dating.time_of(self, cell: Str) -> Time? { (try @read(cell)).time() }
+
 // `since_midnight` is in UTC, so a zone's offset can take it outside the date as written. It's none
 // for what may be a range, such as 09:00-10:00.
 pub data Stamp { date: Date, since_midnight: Int? }
@@ -66,10 +76,8 @@ fn month_of(year: Str, month: Str) -> Date? {
   Date.of(number, try month.parse_digits(10), 1)
 }
 
-// Reads a date, which may be followed by a time of day and a zone's offset. `has_months` is for a
-// time column whose cells `are_months`.
-pub fn read_stamp(cell: Str, order: DayOrder, has_months: Bool = false) -> Stamp? {
-  if has_months and read_month(cell) is some(date) { return Stamp { date, since_midnight: 0 } }
+// Reads a date, which may be followed by a time of day and a zone's offset.
+pub fn read_stamp(cell: Str, order: DayOrder) -> Stamp? {
   text = tidy(cell).lower_ascii()
   if not text.has(':') {
     return Stamp { date: try read_date(text, order), since_midnight: 0 }

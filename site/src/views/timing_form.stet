@@ -1,15 +1,19 @@
 // Asks which column puts a forecast's rows in order, and how long the gap is.
 import ../rules/answers { GapUnit, Timing, date_units, gap_of }
+import ../rules/column { Column }
 import ../rules/dataset { Dataset }
 import ../rules/interview { time_columns }
 import ../rules/prompts { describe_reading }
-import ../rules/times { DayOrder, read_stamp }
+import ../rules/times { Dating, DayOrder, read_stamp }
 import ../study
 import ./submit { Submit }
 
+// A column of plain numbers has no order of its own, and its form doesn't ask for one.
+fn first_order(column: Column) -> DayOrder { column.dating_as_time?.order else :day_first }
+
 pub view TimingForm(dataset: Dataset) {
   var at: Size = study.answers.timing?.column else time_columns(dataset)[0]
-  var order: DayOrder = study.answers.timing?.order else dataset.columns[@at].order
+  var order: DayOrder = study.answers.timing?.dating?.order else first_order(dataset.columns[@at])
   var amount: Int? = if study.answers.timing is some(it) { it.gap / it.unit.length } else { 7 }
   var date_unit: GapUnit = if study.answers.timing is some(it) and it.unit is not :steps {
     it.unit
@@ -18,12 +22,12 @@ pub view TimingForm(dataset: Dataset) {
   }
 
   live cells = dataset.columns[@at].cells
-  live has_months = dataset.columns[@at].has_months
-  live has_dates = dataset.columns[@at].kind is :dates or @has_months
+  live dating = dataset.columns[@at].dating_as_time.map(it => Dating { ..it, order: @order })
+  live has_dates = @dating is not none
   live unit: GapUnit = if @has_dates { @date_unit } else { :steps }
   live order_matters = @has_dates
     and @cells.any(cell => read_stamp(cell, :day_first) != read_stamp(cell, :month_first))
-  live gapless = Timing { column: @at, order: @order, has_months: @has_months, gap: 0, unit: @unit }
+  live gapless = Timing { column: @at, dating: @dating, gap: 0, unit: @unit }
   live reading = describe_reading(@cells, @gapless)
   live gap = if @amount is some(typed) { gap_of(typed, @unit) } else { none }
 
@@ -38,7 +42,7 @@ pub view TimingForm(dataset: Dataset) {
       <select
         aria-label="Time column"
         value={edit @at}
-        on.change={@order = dataset.columns[@at].order}
+        on.change={@order = first_order(dataset.columns[@at])}
       >
         for choice in time_columns(dataset) {
           <option value="{choice}">{dataset.columns[choice].name}</option>
