@@ -20,16 +20,16 @@ pub type Column {
   pub readonly kind: Kind,
   // The page's guess at how to read it as a forecast's time, if it has dates or months in digits.
   pub readonly dating_as_time: Dating?,
-  // Each cell's `key_of`.
+  // Each cell's `spelling_of`.
   pub readonly spellings: List<Text?>,
-  // The same, but with its day in place of each date, if this is a column of dates.
+  // What each cell's value is known by: its spelling, or in a column of dates, its day.
   pub readonly keys: List<Text?>,
   // Rows with the same code hold the same value. In a column of dates, that's the same day.
   pub readonly codes: List<Size?>,
   pub readonly values: List<Value>,
 }
   claim @codes.size == @cells.size and @keys.size == @cells.size and @spellings.size == @cells.size
-  claim every row, cell in @cells { @spellings[row] == key_of(cell) }
+  claim every row, cell in @cells { @spellings[row] == spelling_of(cell) }
   claim if @kind is :dates { @dating_as_time is not none } else { @keys == @spellings }
   claim every row, code in @codes {
     (code is none) == (@keys[row] is none) and (code is none) == (@spellings[row] is none)
@@ -53,7 +53,7 @@ pub type Column {
 pub fn Column.new(take name: Text, take cells: List<Text>) -> Column {
   claim result.cells == cells
 
-  spellings = cells.map(cell => key_of(cell))
+  spellings = cells.map(cell => spelling_of(cell))
   kind = kind_of(cells, spellings)
   dating_as_time = likely_dating(kind, cells)
   keys: List<Text?> = if kind is :dates and dating_as_time is some(dating) {
@@ -71,37 +71,37 @@ pub fn Column.dating(self) -> Dating? {
   if @kind is :dates { @dating_as_time } else { none }
 }
 
-// What a cell is compared by, or none if it's blank. Case and stray spaces don't count, and nor
-// do the ".0" that some tools put after a whole number, or the zeros that others strip from it.
-pub fn key_of(cell: Str) -> Text? {
-  key = unicode.name_key(tidy(cell))
-  if blank_words.has(key) { return none }
-  whole = key.strip_suffix(".0") else key
+// How a cell is spelled, or none if it's blank. Case and stray spaces don't count, and nor do
+// the ".0" that some tools put after a whole number, or the zeros that others strip from it.
+pub fn spelling_of(cell: Str) -> Text? {
+  spelling = unicode.name_key(tidy(cell))
+  if blank_words.has(spelling) { return none }
+  whole = spelling.strip_suffix(".0") else spelling
   if not whole.is_empty() and whole.bytes.all(byte => byte.is_digit()) {
     return whole[(whole.bytes.find_where(byte => byte != '0') else whole.size - 1)..]
   }
 
-  if whole.size < key.size and whole.to_int() is not none { whole } else { key }
+  if whole.size < spelling.size and whole.to_int() is not none { whole } else { spelling }
 }
 
-fn day_key(key: Str, dating: Dating) -> Text {
-  stamp = dating.read(key) else return key
+fn day_key(spelling: Str, dating: Dating) -> Text {
+  stamp = dating.read(spelling) else return spelling
   "{stamp.date}"
 }
 
 // What tells a cell from others of the same day, however its date is written.
 pub fn time_of_day_key(cell: Str) -> Text? {
-  key = try key_of(cell)
+  spelling = try spelling_of(cell)
   for order in DayOrder.all {
-    if read_stamp(key, order)?.since_midnight is some(time) { return "{time}" }
+    if read_stamp(spelling, order)?.since_midnight is some(time) { return "{time}" }
   }
 
-  key
+  spelling
 }
 
 // Blanks are left out before the sample is taken, so that they have no say in it.
-fn kind_of(cells: [Text], keys: [Text?]) -> Kind {
-  rows = List.filled_by(cells.size, row => Size(row)).filter(row => keys[row] is not none)
+fn kind_of(cells: [Text], spellings: [Text?]) -> Kind {
+  rows = List.filled_by(cells.size, row => Size(row)).filter(row => spellings[row] is not none)
   filled = sample_positions(rows.size, cells_to_judge_by).map(at => cells[rows[at]])
   needed = max(1, (filled.size * least_percent_readable).ceil_div(100))
   if DayOrder.all.any(order => readable_count(filled, order) >= needed) { return :dates }

@@ -1,7 +1,7 @@
 // The value that she names for the test, such as the hospital in her protocol.
 import time { Date }
 import ./answers { Answers }
-import ./column { Column, key_of }
+import ./column { Column, spelling_of }
 import ./dataset { Dataset }
 import ./times { Dating, without_clock }
 import ./wording { name, quoted }
@@ -16,49 +16,49 @@ pub type Named { pub readonly column: Size, pub readonly row: Size }
 type Meaning = day(Date) | text(Text)
 
 // `dating` is none for a column that has no dates.
-fn meaning_of(key: Str, dating: Dating?) -> Meaning {
-  dates = dating else return :text(key)
-  stamp = dates.read(key) else return :text(without_clock(key))
+fn meaning_of(spelling: Str, dating: Dating?) -> Meaning {
+  dates = dating else return :text(spelling)
+  stamp = dates.read(spelling) else return :text(without_clock(spelling))
   :day(stamp.date)
 }
 
 // What a cell would mean with the day first, and with the month first.
-fn meanings_of(key: Str, dating: Dating?) -> (Meaning, Meaning) {
+fn meanings_of(spelling: Str, dating: Dating?) -> (Meaning, Meaning) {
   (
-    meaning_of(key, dating.map(it => Dating { ..it, order: :day_first })),
-    meaning_of(key, dating.map(it => Dating { ..it, order: :month_first })),
+    meaning_of(spelling, dating.map(it => Dating { ..it, order: :day_first })),
+    meaning_of(spelling, dating.map(it => Dating { ..it, order: :month_first })),
   )
 }
 
 // The first row that has this value, whichever of the day and the month comes first.
-fn find_either_way(key: Str, column: Column, dating: Dating?) -> Size? {
-  wanted = meanings_of(key, dating)
+fn find_either_way(spelling: Str, column: Column, dating: Dating?) -> Size? {
+  wanted = meanings_of(spelling, dating)
   first_row(column, other => meanings_of(other, dating) == wanted)
 }
 
 fn first_row(column: Column, is_wanted: fn(Str) -> Bool) -> Size? {
-  column.spellings.find_where(spelling => spelling is some(key) and is_wanted(key))
+  column.spellings.find_where(it => it is some(spelling) and is_wanted(spelling))
 }
 
 // Whether a row has the value.
 pub spec fn Named.is_in(self, row: Int, dataset: Dataset, answers: Answers) -> Bool {
   (spellings, dating) = (dataset.columns[@column].spellings, answers.dating_of(@column, dataset))
-  spellings[row] is some(key)
+  spellings[row] is some(spelling)
     and spellings[@row] is some(own)
-    and meaning_of(key, dating) == meaning_of(own, dating)
+    and meaning_of(spelling, dating) == meaning_of(own, dating)
 }
 
 // Returns none if the value is blank, or no row has it.
 pub fn Named.find(dataset: Dataset, answers: Answers, at: Size, typed: Str) -> Named? {
   spec cells = dataset.columns[at].cells
-  claim if key_of(typed) is none { result is none }
+  claim if spelling_of(typed) is none { result is none }
   claim if result is some(named) {
     named.column == at and named.row < cells.size and named.is_in(named.row, dataset, answers)
   }
 
   // The rows that are written as she typed it are found, and outside a column of dates no others.
   claim every row, cell in cells {
-    if key_of(typed) is not none and key_of(cell) == key_of(typed) {
+    if spelling_of(typed) is not none and spelling_of(cell) == spelling_of(typed) {
       result is some(named) and named.is_in(row, dataset, answers)
     }
   }
@@ -67,7 +67,7 @@ pub fn Named.find(dataset: Dataset, answers: Answers, at: Size, typed: Str) -> N
   spec has_dates = dataset.columns[at].kind is :dates or her_dating is not none
   claim if not has_dates and result is some(named) {
     every row, cell in cells {
-      named.is_in(row, dataset, answers) == (key_of(cell) == key_of(typed))
+      named.is_in(row, dataset, answers) == (spelling_of(cell) == spelling_of(typed))
     }
   }
 
@@ -79,36 +79,36 @@ pub fn Named.find(dataset: Dataset, answers: Answers, at: Size, typed: Str) -> N
   }
 
   (column, dating) = (dataset.columns[at], answers.dating_of(at, dataset))
-  key = try key_of(typed)
-  wanted = meaning_of(key, dating)
-  row = find_either_way(key, column, dating)
+  spelling = try spelling_of(typed)
+  wanted = meaning_of(spelling, dating)
+  row = find_either_way(spelling, column, dating)
     else try first_row(column, other => meaning_of(other, dating) == wanted)
   Named { column: at, row }
 }
 
-spec fn day_by(dating: Dating, text: Str) -> Date? { dating.read(try key_of(text))?.date }
+spec fn day_by(dating: Dating, text: Str) -> Date? { dating.read(try spelling_of(text))?.date }
 
 // The same choice in a changed table, if a column of that name still has the value. The order of
 // day and month may be another there, so a date only moves to cells that can be no other day.
 pub fn Named.carried_over(self, before: Dataset, answers: Answers, after: Dataset) -> Named? {
   at = try after.names().find(before.columns[@column].name)
-  key = key_of(@written(before)) else panic("a value isn't blank")
-  (column, meant) = (after.columns[at], meaning_of(key, answers.dating_of(@column, before)))
+  spelling = spelling_of(@written(before)) else panic("a value isn't blank")
+  (column, meant) = (after.columns[at], meaning_of(spelling, answers.dating_of(@column, before)))
   dating = column.dating()
-  row = find_either_way(key, column, dating)
+  row = find_either_way(spelling, column, dating)
     else try first_row(column, other => can_only_mean(meant, other, dating))
   Named { column: at, row }
 }
 
-fn can_only_mean(meant: Meaning, key: Str, dating: Dating?) -> Bool {
-  (one, other) = meanings_of(key, dating)
+fn can_only_mean(meant: Meaning, spelling: Str, dating: Dating?) -> Bool {
+  (one, other) = meanings_of(spelling, dating)
   (one == meant or other == meant) and (one == other or one is :text(_) or other is :text(_))
 }
 
 // Why such a value wasn't found.
 pub fn explain_refusal(dataset: Dataset, column: Size, typed: Str) -> Text {
   if typed.is_blank() { return "Type one of the values in {name(dataset, column)}." }
-  if key_of(typed) is none {
+  if spelling_of(typed) is none {
     return "{quoted(typed.trim())} counts as a blank, which can’t be named."
   }
 
@@ -122,7 +122,7 @@ pub fn Named.rows(self, dataset: Dataset, answers: Answers) -> List<Bool> {
 
   (spellings, dating) = (dataset.columns[@column].spellings, answers.dating_of(@column, dataset))
   wanted = meaning_of(spellings[@row] else panic("a value isn't blank"), dating)
-  spellings.map(it => it is some(key) and meaning_of(key, dating) == wanted)
+  spellings.map(it => it is some(spelling) and meaning_of(spelling, dating) == wanted)
 }
 
 // A row's value as the table writes it, less any time of day.
@@ -135,14 +135,15 @@ fn spell(row: Size, column: Column) -> Text {
 // date is also found by the start of its standard form.
 pub fn suggestions(dataset: Dataset, answers: Answers, at: Size, typed: Str) -> List<Text> {
   (column, dating) = (dataset.columns[at], answers.dating_of(at, dataset))
-  part = key_of(typed) else return []
+  part = spelling_of(typed) else return []
   if column.spellings.has(part) { return [] }
   var found = Map<Meaning, Text>()
   for value in column.values {
     if found.size == most_suggested { break }
-    key = column.spellings[value.first_row] else panic("a value isn't blank")
-    meaning = meaning_of(key, dating)
-    is_written = key.contains(part) and (dating is none or without_clock(key).contains(part))
+    spelling = column.spellings[value.first_row] else panic("a value isn't blank")
+    meaning = meaning_of(spelling, dating)
+    is_written =
+      spelling.contains(part) and (dating is none or without_clock(spelling).contains(part))
     if is_written or (meaning is :day(date) and "{date}".starts_with(part)) {
       _ = found.get_or_insert(meaning, spell(value.first_row, column))
     }

@@ -1,6 +1,6 @@
 // Sorts the usable rows by their outcome, so that each side can get its share of every one.
 import ./amounts { read_amounts }
-import ./column { Column, key_of }
+import ./column { Column, spelling_of }
 
 const most_strata = 12
 
@@ -109,7 +109,7 @@ fn bands(column: Column, is_usable: [Bool]) -> Strata {
 }
 
 fn range_label(lowest: Str, highest: Str) -> Text {
-  if key_of(lowest) == key_of(highest) { lowest } else { "{lowest} to {highest}" }
+  if spelling_of(lowest) == spelling_of(highest) { lowest } else { "{lowest} to {highest}" }
 }
 
 // Numbers the labels that are in use: those in `first`, and then the rest by how common they are.
