@@ -2,14 +2,18 @@
 import csv
 import ./advice { Advice }
 import ./answers { Answers }
+import ./cautions { cautions }
 import ./dataset { Dataset }
-import ./findings { Note, cautions, explain_reason, giant_warning, verdict_note }
+import ./drop_findings { explain_reason }
 import ./fold { Fold }
 import ./folding { Folding }
+import ./giant_findings { giant_warning }
 import ./header { download_header }
 import ./layout { tray_of }
 import ./reasoning { reasoning }
 import ./split { Fate, Split }
+import ./verdict_findings { verdict_note }
+import ./wording { Note }
 
 pub data Assignment { side: Text, group: Int, reason: Text }
 

@@ -2,14 +2,22 @@
 import ./advice { Advice }
 import ./answers { Answers, Timing }
 import ./balance { FoldCount, Sides, outcome_tolerance, size_tolerance }
-import ./findings { Note }
 import ./fold_tally { Miss, Part, Tally, tally_folds }
 import ./folding { Folding, Refusal }
 import ./outcome_findings { balanced_parts }
 import ./rolling { EmptySide }
 import ./sides { outcome_sides }
 import ./strata { Strata }
-import ./wording { list, quoted, rows }
+import ./wording { Note, list, quoted, rows }
+
+// Where she'll find folds, unless no number of them was found to work.
+pub fn point_to_folds(folding: Folding) -> Text? {
+  match folding {
+    :made(folds) => "the {folds.size} folds in the download"
+    :refused(refusal) if refusal.offer is none => none
+    else => "the folds that the page makes if you choose a number under “Folds to tune with”"
+  }
+}
 
 // What the reasoning says of the folds, with their warnings.
 pub fn fold_reasoning(answers: Answers, advice: Advice, folding: Folding) -> List<Note> {

@@ -105,16 +105,6 @@ fn can_only_mean(meant: Meaning, spelling: Str, dating: Dating?) -> Bool {
   (one == meant or other == meant) and (one == other or one is :text(_) or other is :text(_))
 }
 
-// Why such a value wasn't found.
-pub fn explain_refusal(dataset: Dataset, column: Size, typed: Str) -> Text {
-  if typed.is_blank() { return "Type one of the values in {name(dataset, column)}." }
-  if spelling_of(typed) is none {
-    return "{quoted(typed.trim())} counts as a blank, which can’t be named."
-  }
-
-  "No row has {quoted(typed.trim())} in {name(dataset, column)}."
-}
-
 // Whether each row has the value.
 pub fn Named.rows(self, dataset: Dataset, answers: Answers) -> List<Bool> {
   claim result.size == dataset.row_count()

@@ -2,9 +2,9 @@ import random
 import ./advice { advise }
 import ./answers { Answers, Timing, gap_of }
 import ./balance { Share }
-import ./findings { verdict_note }
 import ./interview { carry_over }
 import ./times { DayOrder }
+import ./verdict_findings { verdict_note }
 
 test "a value is found however it's spelled, and is shown as the table has it" {
   dataset = Dataset.read("site,ward\nSt Mary,007\nNA,8\nst  mary,7.0\n,7.00")

@@ -1,11 +1,12 @@
 // Puts into words what was balanced, which isn't each outcome when there are many.
 import ./answers { Answers }
+import ./balance { outcome_tolerance, size_tolerance }
 import ./column { Column }
 import ./dataset { Dataset }
-import ./findings { Note }
+import ./plan { Goal }
 import ./split { Fate, Split }
 import ./strata { Strata, pool_label }
-import ./wording { list, name, quoted }
+import ./wording { Note, list, name, quoted }
 
 const most_named = 10
 
@@ -18,6 +19,24 @@ pub fn balanced_parts(strata: Strata) -> Str {
   } else {
     "each outcome"
   }
+}
+
+pub fn explain_balance(goal: Goal) -> Text {
+  (share, has_outcome) = (goal.share, goal.strata.labels.size > 1)
+  outcomes: Text = if has_outcome {
+    ", and of {balanced_parts(goal.strata)} within {outcome_tolerance} points"
+  } else {
+    ""
+  }
+
+  // In a larger test, the points are the stricter limit.
+  least: Text = if has_outcome and share < 2 * outcome_tolerance {
+    " {if goal.strata.are_merged() { "Any one of those" } else { "Each outcome" }} also needs at least {F64(share) / 2.0}% of its rows in the test, which is half of that share."
+  } else {
+    ""
+  }
+
+  "A split counts as balanced if the test’s share of the rows is within {size_tolerance} points of {share}%{outcomes}.{least} Those limits are rounded outward to whole rows, and neither side may be left with none."
 }
 
 // Returns none if the outcomes are balanced one by one.

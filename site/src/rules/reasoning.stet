@@ -4,15 +4,16 @@ import ./answers { Answers, Novelty, Timing }
 import ./audit { times_of }
 import ./census { take_census }
 import ./dataset { Dataset }
-import ./findings { Note, describe_drops, describe_named, explain_balance, point_to_folds }
-import ./fold_findings { fold_reasoning }
+import ./drop_findings { describe_drops }
+import ./fold_findings { fold_reasoning, point_to_folds }
 import ./folding { Folding }
 import ./header { describe_renames }
 import ./interview { columns_with_blanks, repeating_columns, twin_count }
-import ./outcome_findings { describe_merging, one_sided_warning }
+import ./named_findings { describe_named }
+import ./outcome_findings { describe_merging, explain_balance, one_sided_warning }
 import ./pairs { Pair, pairs_in_question }
 import ./split { Split }
-import ./wording { name, names, pair_names, percent, rows }
+import ./wording { Note, name, names, pair_names, percent, rows }
 
 const most_named = 8
 

@@ -2,6 +2,9 @@
 import ./dataset { Dataset }
 import ./pairs { Pair }
 
+// A heading with a few sentences under it, as in the verdict, a warning or the reasoning.
+pub data Note { key title: Text, text: Text }
+
 pub fn rows(count: Int) -> Text { count.with_noun("row", "rows") }
 
 pub fn groups(count: Int) -> Text { count.with_noun("group", "groups") }

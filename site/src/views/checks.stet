@@ -6,7 +6,7 @@ import ../rules/audit { Check, checks, random_fates }
 import ../rules/balance { Sides, add_up, outcome_tolerance, size_tolerance }
 import ../rules/copycat { Copycat }
 import ../rules/dataset { Dataset }
-import ../rules/findings { explain_balance }
+import ../rules/outcome_findings { explain_balance }
 import ../rules/sides { outcome_sides }
 import ../rules/split { Fate }
 import ../rules/wording { name, pair_names }

@@ -1,9 +1,9 @@
 // Lets her name a value whose rows go to the test, and says what became of them.
 import widgets/combobox
 import ../rules/dataset { Dataset }
-import ../rules/findings { describe_named }
 import ../rules/interview { linking_columns, suspects }
-import ../rules/named { Named, explain_refusal, suggestions }
+import ../rules/named { Named, suggestions }
+import ../rules/named_findings { describe_named, explain_refusal }
 import ../study
 import ./prose { Prose }
 

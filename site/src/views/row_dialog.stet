@@ -2,8 +2,8 @@
 import icons { Icon }
 import widgets/dialog
 import ../rules/chain { Hop, Trails }
+import ../rules/chain_findings { describe_hop }
 import ../rules/dataset { Dataset }
-import ../rules/findings { describe_hop }
 import ../rules/split { Split }
 import ../study
 import ./prose { Prose }

@@ -1,6 +1,6 @@
 // Where a row went, with its color, and the reason if it was dropped.
 import ../rules/dataset { Dataset }
-import ../rules/findings { explain_reason }
+import ../rules/drop_findings { explain_reason }
 import ../rules/layout { tray_of }
 import ../rules/split { Fate }
 

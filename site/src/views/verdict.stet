@@ -1,11 +1,11 @@
 // The verdict on balance, and the warnings that go with it.
 import icons { Icon }
 import ../rules/advice { Advice }
+import ../rules/cautions { cautions }
 import ../rules/dataset { Dataset }
-import ../rules/findings {
-  Giant, cautions, describe_way_out, giant_warning, name_cause, verdict_note,
-}
+import ../rules/giant_findings { Giant, describe_way_out, giant_warning, name_cause }
 import ../rules/interview { question_about }
+import ../rules/verdict_findings { verdict_note }
 import ../study { Source }
 import ./fold_choice { FoldChoice }
 import ./named_choice { NamedChoice }

@@ -1,6 +1,6 @@
 // A warning about the split or its folds.
 import icons { Icon }
-import ../rules/findings { Note }
+import ../rules/wording { Note }
 import ./prose { Prose }
 
 pub view Warning(note: Note, children: view(), ...div) {
