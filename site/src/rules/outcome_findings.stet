@@ -12,12 +12,10 @@ const most_named = 10
 
 // What has to get its share of a test or a fold.
 pub fn balanced_parts(strata: Strata) -> Str {
-  if strata.are_bands {
-    "every band"
-  } else if strata.pooled is not none {
-    "the pool and the labels outside it"
-  } else {
-    "each outcome"
+  match strata.merging {
+    :unmerged => "each outcome"
+    :bands => "every band"
+    :pooled(_) => "the pool and the labels outside it"
   }
 }
 
@@ -31,7 +29,8 @@ pub fn explain_balance(goal: Goal) -> Text {
 
   // In a larger test, the points are the stricter limit.
   least: Text = if has_outcome and share < 2 * outcome_tolerance {
-    " {if goal.strata.are_merged() { "Any one of those" } else { "Each outcome" }} also needs at least {F64(share) / 2.0}% of its rows in the test, which is half of that share."
+    part = if goal.strata.merging is :unmerged { "Each outcome" } else { "Any one of those" }
+    " {part} also needs at least {F64(share) / 2.0}% of its rows in the test, which is half of that share."
   } else {
     ""
   }
@@ -42,17 +41,16 @@ pub fn explain_balance(goal: Goal) -> Text {
 // Returns none if the outcomes are balanced one by one.
 pub fn describe_merging(dataset: Dataset, answers: Answers, strata: Strata) -> Text? {
   outcome = name(dataset, try answers.outcome_column())
-  if strata.are_bands {
-    return "The numbers in {outcome} were put in bands, so what counts for balance is those bands, and not single values."
+  match strata.merging {
+    :unmerged => none
+    :bands => "The numbers in {outcome} were put in bands, so what counts for balance is those bands, and not single values."
+    :pooled(column) => "The rarest of the {column.values.size.with_commas()} labels in {outcome} were pooled as {quoted(pool_label)}, so what counts for balance is that pool as a whole, and the labels outside it."
   }
-
-  count = (try strata.pooled).values.size
-  "The rarest of the {count.with_commas()} labels in {outcome} were pooled as {quoted(pool_label)}, so what counts for balance is that pool as a whole, and the labels outside it."
 }
 
 // A pool can be balanced though its labels aren't, so she's told of any that a side lacks.
 pub fn one_sided_warning(split: Split, strata: Strata) -> Note? {
-  column = try strata.pooled
+  :pooled(column) = strata.merging else return none
   (tested, trained) = (codes_with(:test, split, column), codes_with(:train, split, column))
   var only_tested = List<Text>(), only_trained = List<Text>()
   for code, value in column.values {

@@ -6,14 +6,19 @@ const most_strata = 12
 
 pub const pool_label = "everything else"
 
+// Whether a label can stand for several outcomes, and how.
+pub type Merging =
+  | unmerged
+  // The labels are ranges of a number.
+  | bands
+  // The rarest outcomes share one label. The column has the usable rows' own outcomes.
+  | pooled(Column)
+
 pub type Strata {
   pub readonly labels: List<Text>,
   // Each row's place in `labels`, or none if the row can't be used.
   pub readonly of_row: List<Size?>,
-  // Whether the labels are ranges of a number.
-  pub readonly are_bands: Bool = false,
-  // The usable rows' own outcomes, if the rarest of those are pooled under one label.
-  pub readonly pooled: Column? = none,
+  pub readonly merging: Merging = :unmerged,
 }
   claim every stratum in @of_row {
     if stratum is some(at) { at < @labels.size }
@@ -28,9 +33,6 @@ pub spec fn Strata.covers(self, is_usable: [Bool]) -> Bool {
 }
 
 pub fn Strata.usable_count(self) -> Size { @of_row.count(stratum => stratum is not none) }
-
-// Whether a label can stand for several outcomes.
-pub fn Strata.are_merged(self) -> Bool { @are_bands or @pooled is not none }
 
 pub fn stratify(outcome: Column?, is_usable: [Bool]) -> Strata {
   proved require if outcome is some(column) {
@@ -68,7 +70,7 @@ pub fn stratify(outcome: Column?, is_usable: [Bool]) -> Strata {
     }
   }
 
-  Strata { ..in_order(row_labels), pooled: if is_pooled { column } else { none } }
+  Strata { ..in_order(row_labels), merging: if is_pooled { :pooled(column) } else { :unmerged } }
 }
 
 // Splits a number at its quartiles. Equal numbers stay together, so there may be fewer than four.
@@ -105,7 +107,7 @@ fn bands(column: Column, is_usable: [Bool]) -> Strata {
     start = end
   }
 
-  Strata { ..in_order(labels, first: order), are_bands: true }
+  Strata { ..in_order(labels, first: order), merging: :bands }
 }
 
 fn range_label(lowest: Str, highest: Str) -> Text {

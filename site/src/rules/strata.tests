@@ -14,7 +14,7 @@ test "outcomes are listed from the commonest, without those that only dropped ro
 
 test "a number with many values is cut at its quartiles" {
   found = strata_of(List.filled_by(16, at => "{16 - at}"))
-  expect found.labels == ["1 to 4", "5 to 8", "9 to 12", "13 to 16"] and found.are_bands
+  expect found.labels == ["1 to 4", "5 to 8", "9 to 12", "13 to 16"] and found.merging is :bands
   expect found.of_row[0] == 3 and found.of_row[12] == 0 and found.of_row[11] == 1
 }
 
@@ -60,6 +60,6 @@ test "what's in the dropped rows never changes the outcomes of the others" (
   dropped = junk.map(((number, is_word)) => "{if is_word { "K" } else { "" }}{number}")
   is_usable = dropped.map(_ => false) + usable.map(_ => true)
   (found, alone) = (stratify(Column("y", dropped + usable), is_usable), strata_of(usable))
-  expect found.labels == alone.labels and found.are_bands == alone.are_bands
+  expect found.labels == alone.labels and (found.merging is :bands) == (alone.merging is :bands)
   expect found.of_row[dropped.size..] == alone.of_row
 }

@@ -33,25 +33,24 @@ pub fn verdict_note(dataset: Dataset, answers: Answers, advice: Advice) -> Note 
   closest = "The closest one found still keeps linked rows together, and tests on {achieved}."
   value = answers.named?.label(dataset)
   in_test = value.map(it => " with {it} in the test") else ""
-  merging = describe_merging(dataset, answers, advice.goal.strata).map(it => " {it}") else ""
-  match advice.verdict {
+  var note = match advice.verdict {
     :balanced => Note {
       title: "A balanced split is possible",
-      text: "It tests on {achieved}{balanced_outcomes(dataset, answers, advice.goal.strata)}.{merging}",
+      text: "It tests on {achieved}{balanced_outcomes(dataset, answers, advice.goal.strata)}.",
     }
     :unbalanced(obstacle) => Note {
       title: "No balanced split is possible{in_test}",
-      text: "{explain_obstacle(obstacle, advice.goal, value)} {closest}{merging}",
+      text: "{explain_obstacle(obstacle, advice.goal, value)} {closest}",
     }
     :shifted => Note {
       title: "The split is the right size{in_test}, but its outcomes shift",
-      text: "It tests on {achieved}, and those have another mix of outcomes than training has. If that’s a change over time, real use will meet it too, so it’s no reason to shuffle.{merging}",
+      text: "It tests on {achieved}, and those have another mix of outcomes than training has. If that’s a change over time, real use will meet it too, so it’s no reason to shuffle.",
     }
     :not_found => Note {
       title: "No balanced split was found{in_test}",
-      text: "Not every choice could be tried, so one may exist. {closest}{merging}",
+      text: "Not every choice could be tried, so one may exist. {closest}",
     }
-    :no_split(blocker) => Note {
+    :no_split(blocker) => return Note {
       title: if blocker is :choice(_) {
         "No split is possible{in_test}"
       } else {
@@ -60,10 +59,13 @@ pub fn verdict_note(dataset: Dataset, answers: Answers, advice: Advice) -> Note 
       text: explain_blocker(blocker, dataset, answers, advice.split),
     }
   }
+
+  if describe_merging(dataset, answers, advice.goal.strata) is some(it) { note.text.add(" {it}") }
+  note
 }
 
 fn balanced_outcomes(dataset: Dataset, answers: Answers, strata: Strata) -> Text {
-  if strata.are_merged() { return "" }
+  if strata.merging is not :unmerged { return "" }
   column = answers.outcome_column() else return ""
   ", and on a fair share of each {name(dataset, column)}"
 }

@@ -111,7 +111,7 @@ view Balance(advice: Advice) {
   live columns = [
     drawn_column(
       "label",
-      if advice.goal.strata.are_bands { "Outcome, by quartile" } else { "Outcome" },
+      if advice.goal.strata.merging is :bands { "Outcome, by quartile" } else { "Outcome" },
     ),
     drawn_column("train", "Training", numeric: true),
     drawn_column("test", "Test", numeric: true),

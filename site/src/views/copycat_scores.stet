@@ -15,7 +15,7 @@ pub view CopycatScores(model: Copycat, advice: Advice, shuffled: [Fate]) {
   <section class="copycat">
     <h3>"How good would a copycat look?"</h3>
     <p class="muted">
-      "This model learns nothing. It copies the {if advice.goal.strata.are_bands { "outcome’s quartile" } else { "outcome" }} from the most similar training row, and never sees the columns that link rows. Here’s how often it’s right."
+      "This model learns nothing. It copies the {if advice.goal.strata.merging is :bands { "outcome’s quartile" } else { "outcome" }} from the most similar training row, and never sees the columns that link rows. Here’s how often it’s right."
     </p>
     <dl>
       <ScoreLine
