@@ -3,9 +3,10 @@ import ./rules/advice { Advice, advise }
 import ./rules/answers { Answers }
 import ./rules/balance { FoldCount }
 import ./rules/dataset { Dataset }
+import ./rules/edits { carry_over }
 import ./rules/examples { Example }
 import ./rules/folding { Folding, make_folds }
-import ./rules/interview { Question, carry_over, in_force }
+import ./rules/interview { Question, in_force }
 import ./rules/named { Named }
 
 // Only an example has a `story`, which says how its model is meant to be used.

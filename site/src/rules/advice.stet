@@ -5,7 +5,6 @@ import ./blocker { is_blocked, is_workable }
 import ./column { Column }
 import ./dataset { Dataset }
 import ./facts { Facts, Flaw, Forecast }
-import ./interview { columns_with_blanks }
 import ./links { are_her_links, are_linked, links_of }
 import ./obstacle { none_is_balanced }
 import ./plan { Goal, propose }
@@ -228,7 +227,7 @@ fn flaws_of(dataset: Dataset, answers: Answers) -> List<Flaw?> {
 
   claim every row, flaw in result { (flaw is not none) == is_flawed(row, dataset, answers) }
 
-  needed = if answers.blanks == :drop { columns_with_blanks(dataset, answers) } else { [] }
+  needed = if answers.blanks == :drop { answers.columns_with_blanks(dataset) } else { [] }
   List.filled_by(
     dataset.row_count(),
     row => flaw_of(Size(row), dataset, answers.outcome_column(), needed),

@@ -123,3 +123,27 @@ pub fn Answers.links_by(self, column: Size) -> Bool {
 
   @novelty.get(column) is some(:new | :unsure) and not @is_time_or_outcome(column)
 }
+
+pub fn Answers.linking_columns(self, dataset: Dataset) -> List<Size> {
+  claim every at: Size {
+    result.has(at) == (at < dataset.columns.size and @links_by(at))
+  }
+
+  dataset.columns_where((at, _) => @links_by(at))
+}
+
+pub spec fn Answers.has_linking_blanks(self, dataset: Dataset) -> Bool {
+  any at, column in dataset.columns { @links_by(at) and column.codes.has(none) }
+}
+
+// The linking columns that have a blank.
+pub fn Answers.columns_with_blanks(self, dataset: Dataset) -> List<Size> {
+  claim every at: Size {
+    result.has(at)
+      == (dataset.columns.get(at) is some(column) and @links_by(at) and column.codes.has(none))
+  }
+
+  claim result.is_empty() == not @has_linking_blanks(dataset)
+
+  @linking_columns(dataset).filter(at => dataset.columns[at].blank_count() > 0)
+}

@@ -5,7 +5,7 @@ import ./answers { Answers }
 import ./column { Column }
 import ./dataset { Dataset }
 import ./facts { Forecast }
-import ./interview { linking_columns, suspects, twin_count }
+import ./interview { suspects }
 import ./pairs { Pair, linking_pairs }
 import ./split { Fate }
 
@@ -86,7 +86,7 @@ pub data Check { subject: Subject, is_leak: Bool }
 pub fn checks(dataset: Dataset, answers: Answers) -> List<Check> {
   var found = List<Check>()
   if answers.forecast_timing() is not none { found.push(Check { subject: :time, is_leak: true }) }
-  for column in Set.of(linking_columns(dataset, answers) + suspects(dataset, answers)) {
+  for column in Set.of(answers.linking_columns(dataset) + suspects(dataset, answers)) {
     found.push(Check { subject: :column(column), is_leak: answers.links_by(column) })
   }
 
@@ -94,7 +94,7 @@ pub fn checks(dataset: Dataset, answers: Answers) -> List<Check> {
     found.push(Check { subject: :pair(pair), is_leak: true })
   }
 
-  if twin_count(dataset) > 0 {
+  if dataset.twin_count() > 0 {
     found.push(Check { subject: :twins, is_leak: answers.links_twins == true })
   }
 

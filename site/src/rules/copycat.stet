@@ -4,7 +4,6 @@ import ./amounts { read_amounts }
 import ./answers { Answers }
 import ./column { Column }
 import ./dataset { Dataset }
-import ./interview { positions_where }
 import ./sampling { sample_positions }
 import ./split { Fate }
 import ./strata { Strata }
@@ -23,7 +22,7 @@ pub data Score { right: Int, tried: Int }
 // Returns none if there's no outcome, or nothing to predict it from.
 pub fn Copycat.of(dataset: Dataset, answers: Answers) -> Copycat? {
   outcome = try answers.outcome_column()
-  var shown = positions_where(dataset, (at, _) => {
+  var shown = dataset.columns_where((at, _) => {
     at != outcome and not answers.links_by(at) and not dataset.only_names_rows(at)
   })
 

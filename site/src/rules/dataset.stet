@@ -1,6 +1,6 @@
 // Reads pasted text into columns, and finds the rows that are copies of each other.
 import csv
-import ./coding { encode, tally }
+import ./coding { encode, has_repeat, tally }
 import ./column { Column, time_of_day_key }
 
 pub const max_rows = 50_000
@@ -54,6 +54,23 @@ pub fn Dataset.row_count(self) -> Size { @is_ragged.size }
 pub fn Dataset.names(self) -> List<Text> { @columns.map(column => column.name) }
 
 pub fn Dataset.row(self, row: Size) -> List<Text> { @columns.map(column => column.cells[row]) }
+
+// The position of each column that's wanted.
+pub fn Dataset.columns_where(self, is_wanted: fn(Size, Column) -> Bool) -> List<Size> {
+  var found = List<Size>()
+  for at, column in @columns {
+    if is_wanted(at, column) { found.push(at) }
+  }
+
+  found
+}
+
+// How many rows have a twin.
+pub fn Dataset.twin_count(self) -> Int {
+  claim (result > 0) == has_repeat(@twin_codes)
+
+  tally(@twin_codes).sum(value => if value.row_count > 1 { value.row_count } else { 0 })
+}
 
 // Looks for twins again, with just these columns set aside.
 pub fn Dataset.set_columns_aside(edit self, columns: [Size]) {

@@ -4,9 +4,8 @@ import ./audit { checks, random_fates }
 import ./balance { FoldCount, Share }
 import ./copycat { Copycat }
 import ./folding { make_folds }
-import ./interview {
-  answer_blanks, answer_twins, is_answered, questions, repeating_columns, time_columns,
-}
+import ./guesses { time_columns }
+import ./interview { answer_blanks, answer_twins, is_answered, questions, repeating_columns }
 import ./named { Named }
 import ./pairs { pairs_in_question }
 import ./prompts { prompt, summary }

@@ -3,7 +3,6 @@ import ./answers { Answers }
 import ./census { Alternative, Census, find_giant, ways_out }
 import ./dataset { Dataset }
 import ./groups { Cause }
-import ./interview { linking_columns }
 import ./split { Split }
 import ./wording { Note, name, names, pair_names, percent, rows }
 
@@ -33,7 +32,7 @@ pub fn giant_warning(dataset: Dataset, answers: Answers, split: Split) -> Giant?
   )
 
   counted = try find_giant(split.facts)
-  columns = linking_columns(dataset, answers)
+  columns = answers.linking_columns(dataset)
   is_across = split.facts.links.any(link => link.cause is :pair(_))
   cause = match columns.size {
     0 => "are twins"

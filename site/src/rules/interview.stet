@@ -1,25 +1,13 @@
 // Works out which questions a table raises, in the order that they're asked.
 import ./answers { Answers, Blanks }
-import ./coding { has_repeat, tally }
-import ./column { Column }
+import ./coding { has_repeat }
 import ./dataset { Dataset }
 import ./groups { Cause }
+import ./guesses { likely_sources }
 import ./pairs { Pair, is_in_question, pairs_in_question }
 
 // Any more columns than this share one question, so that a wide table isn't a chore.
 const most_asked_singly = 6
-
-// A column with one of these words in its name probably says where a row came from.
-const source_words: List<Str> = [
-  "id", "site", "device", "patient", "subject", "participant", "person", "user", "customer",
-  "hospital", "clinic", "center", "centre", "school", "store", "lab", "batch", "session", "sensor",
-  "station", "scanner", "camera", "machine", "household", "family", "author", "speaker", "animal",
-  "plot", "plate", "run", "trial", "group", "cohort", "source",
-]
-
-const outcome_words: List<Str> = [
-  "label", "target", "outcome", "class", "diagnosis", "result", "y", "response",
-]
 
 pub type Question =
   | purpose
@@ -42,23 +30,23 @@ pub fn questions(dataset: Dataset, answers: Answers) -> List<Question> {
         :column(at) => singly.has(at)
         :other_columns => leaves_some(singly, dataset, answers)
         :pair(pair) => is_in_question(pair, dataset, answers)
-        :blanks => has_linking_blanks(dataset, answers)
+        :blanks => answers.has_linking_blanks(dataset)
         :twins => has_repeat(dataset.twin_codes)
       }
     }
   }
 
-  var asked: List<Question> = [:purpose]
-  if answers.purpose == :forecast { asked.push(:timing) }
-  asked.push(:outcome)
-  asked.append(column_questions(suspects(dataset, answers)))
-  if not other_columns(dataset, answers).is_empty() { asked.push(:other_columns) }
-  asked.append(pair_questions(dataset, answers))
-  if not columns_with_blanks(dataset, answers).is_empty() { asked.push(:blanks) }
-  asked.push(:set_aside)
-  if twin_count(dataset) > 0 { asked.push(:twins) }
-  asked.push(:share)
-  asked
+  var raised: List<Question> = [:purpose]
+  if answers.purpose == :forecast { raised.push(:timing) }
+  raised.push(:outcome)
+  raised.append(column_questions(suspects(dataset, answers)))
+  if not other_columns(dataset, answers).is_empty() { raised.push(:other_columns) }
+  raised.append(pair_questions(dataset, answers))
+  if not answers.columns_with_blanks(dataset).is_empty() { raised.push(:blanks) }
+  raised.push(:set_aside)
+  if dataset.twin_count() > 0 { raised.push(:twins) }
+  raised.push(:share)
+  raised
 }
 
 fn column_questions(columns: [Size]) -> List<Question> {
@@ -104,12 +92,12 @@ spec fn knows_blanks(dataset: Dataset, answers: Answers) -> Bool {
 fn was_asked_about_blanks(dataset: Dataset, answers: Answers) -> Bool {
   claim result == knows_blanks(dataset, answers)
 
-  linking_columns(dataset, answers)
+  answers.linking_columns(dataset)
     .all(at => answers.asked.has_all_blanks(at, dataset.columns[at].codes))
 }
 
 pub fn answer_blanks(edit answers: Answers, blanks: Blanks, dataset: Dataset) {
-  columns = columns_with_blanks(dataset, answers)
+  columns = answers.columns_with_blanks(dataset)
   answers.blanks = blanks
   answers.asked.note_blanks(columns, dataset)
 }
@@ -139,10 +127,6 @@ spec fn leaves_some(columns: [Size], dataset: Dataset, answers: Answers) -> Bool
   any at, _ in dataset.columns { needs_asking(at, dataset, answers) and not columns.has(at) }
 }
 
-spec fn has_linking_blanks(dataset: Dataset, answers: Answers) -> Bool {
-  any at, column in dataset.columns { answers.links_by(at) and column.codes.has(none) }
-}
-
 // Whether she has said all that a split depends on. A column that she hadn't been asked about would
 // link nothing, and could leak. So could twins that were sought by a guess of the page's own.
 spec fn is_complete(dataset: Dataset, answers: Answers) -> Bool {
@@ -156,7 +140,7 @@ spec fn is_complete(dataset: Dataset, answers: Answers) -> Bool {
 
   knows_columns
     and knows_pairs
-    and (not has_linking_blanks(dataset, answers)
+    and (not answers.has_linking_blanks(dataset)
       or (answers.blanks is not none and knows_blanks(dataset, answers)))
     and answers.purpose is not none
     and (answers.timing is not none or answers.purpose != :forecast)
@@ -170,31 +154,25 @@ spec fn is_complete(dataset: Dataset, answers: Answers) -> Bool {
 pub fn first_unanswered(dataset: Dataset, answers: Answers) -> Question? {
   claim (result is none) == is_complete(dataset, answers)
 
-  asked = questions(dataset, answers)
+  raised = questions(dataset, answers)
 
   // Each thing that's needed has its question among them.
-  prove asked.has(:purpose) and asked.has(:outcome) and asked.has(:set_aside) and asked.has(:share)
-  prove if answers.purpose == :forecast { asked.has(:timing) }
-  prove if has_linking_blanks(dataset, answers) { asked.has(:blanks) }
-  prove if has_repeat(dataset.twin_codes) { asked.has(:twins) }
+  prove raised.has(:purpose)
+    and raised.has(:outcome)
+    and raised.has(:set_aside)
+    and raised.has(:share)
+  prove if answers.purpose == :forecast { raised.has(:timing) }
+  prove if answers.has_linking_blanks(dataset) { raised.has(:blanks) }
+  prove if has_repeat(dataset.twin_codes) { raised.has(:twins) }
   prove every pair: Pair {
-    if is_in_question(pair, dataset, answers) { asked.has(:pair(pair)) }
+    if is_in_question(pair, dataset, answers) { raised.has(:pair(pair)) }
   }
 
   prove every at, _ in dataset.columns {
-    if needs_asking(at, dataset, answers) { asked.has(:column(at)) or asked.has(:other_columns) }
+    if needs_asking(at, dataset, answers) { raised.has(:column(at)) or raised.has(:other_columns) }
   }
 
-  asked.first_where(it => not is_answered(it, dataset, answers))
-}
-
-pub fn positions_where(dataset: Dataset, is_wanted: fn(Size, Column) -> Bool) -> List<Size> {
-  var found = List<Size>()
-  for at, column in dataset.columns {
-    if is_wanted(at, column) { found.push(at) }
-  }
-
-  found
+  raised.first_where(it => not is_answered(it, dataset, answers))
 }
 
 // The columns that could link rows. One that has a single value counts, since a model from one
@@ -202,19 +180,14 @@ pub fn positions_where(dataset: Dataset, is_wanted: fn(Size, Column) -> Bool) ->
 pub fn repeating_columns(dataset: Dataset, answers: Answers) -> List<Size> {
   claim every at: Size { result.has(at) == needs_asking(at, dataset, answers) }
 
-  positions_where(dataset, (at, column) => column.repeats() and not answers.is_time_or_outcome(at))
+  dataset.columns_where((at, column) => column.repeats() and not answers.is_time_or_outcome(at))
 }
 
 // The repeating columns that get a question each.
 pub fn suspects(dataset: Dataset, answers: Answers) -> List<Size> {
   claim every at in result { needs_asking(at, dataset, answers) }
 
-  var likely = repeating_columns(dataset, answers).filter(at => {
-    column = dataset.columns[at]
-    column.name_has(source_words) or (column.kind is not :numbers and column.values.size > 2)
-  })
-
-  likely.sort_by(at => not dataset.columns[at].name_has(source_words))
+  var likely = likely_sources(repeating_columns(dataset, answers), dataset)
   likely.truncate(most_asked_singly)
   likely.sorted()
 }
@@ -240,73 +213,6 @@ pub fn other_columns(dataset: Dataset, answers: Answers) -> List<Size> {
     result.is_empty() == not leaves_some(singly, dataset, answers)
   }
 
-  asked = suspects(dataset, answers)
-  repeating_columns(dataset, answers).filter(at => not asked.has(at))
-}
-
-pub fn linking_columns(dataset: Dataset, answers: Answers) -> List<Size> {
-  claim every at: Size {
-    result.has(at) == (at < dataset.columns.size and answers.links_by(at))
-  }
-
-  positions_where(dataset, (at, _) => answers.links_by(at))
-}
-
-pub fn columns_with_blanks(dataset: Dataset, answers: Answers) -> List<Size> {
-  claim every at: Size {
-    result.has(at)
-      == (dataset.columns.get(at) is some(column)
-        and answers.links_by(at)
-        and column.codes.has(none))
-  }
-
-  claim result.is_empty() == not has_linking_blanks(dataset, answers)
-
-  linking_columns(dataset, answers).filter(at => dataset.columns[at].blank_count() > 0)
-}
-
-// How many rows have a twin.
-pub fn twin_count(dataset: Dataset) -> Int {
-  claim (result > 0) == has_repeat(dataset.twin_codes)
-
-  tally(dataset.twin_codes).sum(value => if value.row_count > 1 { value.row_count } else { 0 })
-}
-
-// The columns that could put rows in order, with dates first and then months.
-pub fn time_columns(dataset: Dataset) -> List<Size> {
-  dated = positions_where(dataset, (_, it) => it.dating_as_time is not none)
-  plain = positions_where(dataset, (_, it) => it.dating_as_time is none and it.kind is :numbers)
-  dated.sorted_by(at => dataset.columns[at].dating() is none) + plain
-}
-
-// The columns to tick as only naming or numbering the rows. The table's own guess can't know that
-// she forecasts by some digits, which makes them dates.
-pub fn likely_names(dataset: Dataset, answers: Answers) -> List<Size> {
-  answers.set_aside else dataset.set_aside.filter(at => answers.dating_of(at, dataset) is none)
-}
-
-// A column that's named like an outcome, or else the last.
-pub fn likely_outcome(dataset: Dataset, answers: Answers) -> Size? {
-  possible = positions_where(dataset, (at, _) => not answers.is_time_column(at))
-  possible.first_where(at => dataset.columns[at].name_has(outcome_words)) else possible.last()
-}
-
-// The answers that still apply after she has changed the table. If its columns are others, only the
-// value that she named can.
-pub fn carry_over(answers: Answers, before: Dataset, after: Dataset) -> Answers {
-  named = answers.named?.carried_over(before, answers, after)
-  if before.names() != after.names() { return Answers { named } }
-  var kept = copy answers
-  kept.named = named
-  kept.asked = answers.asked.carried_over(before, after)
-  kept.novelty.retain((at, _) => after.columns[at].repeats())
-
-  // New times may be written another way, so she has to see how they're read.
-  if answers.timing is some(timing)
-      and before.columns[timing.column].cells != after.columns[timing.column].cells {
-    kept.timing = none
-  }
-
-  if time_columns(after).is_empty() and answers.purpose == :forecast { kept.purpose = none }
-  kept
+  singly = suspects(dataset, answers)
+  repeating_columns(dataset, answers).filter(at => not singly.has(at))
 }

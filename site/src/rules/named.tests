@@ -2,7 +2,7 @@ import random
 import ./advice { advise }
 import ./answers { Answers, Timing, gap_of }
 import ./balance { Share }
-import ./interview { carry_over }
+import ./edits { carry_over }
 import ./times { DayOrder }
 import ./verdict_findings { verdict_note }
 

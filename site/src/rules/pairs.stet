@@ -2,7 +2,6 @@
 import ./answers { Answers }
 import ./column { Column }
 import ./dataset { Dataset }
-import ./interview { linking_columns }
 
 // `first` is the one on the left.
 pub data Pair { first: Size, second: Size }
@@ -69,7 +68,7 @@ pub fn has_dates(column: Column, other: Column) -> Bool {
 pub fn pairs_in_question(dataset: Dataset, answers: Answers) -> List<Pair> {
   claim every pair: Pair { result.has(pair) == is_in_question(pair, dataset, answers) }
 
-  columns = linking_columns(dataset, answers)
+  columns = answers.linking_columns(dataset)
   var found = List<Pair>()
   for at, first in columns {
     invariant every pair: Pair {

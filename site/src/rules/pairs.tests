@@ -74,9 +74,9 @@ test "she's asked about just the pairs of new columns that share a value" (
   doses: Doses,
   said: Said,
 ) {
-  asked = questions(Dataset.read(table_of(doses)), answers_of(said))
+  raised = questions(Dataset.read(table_of(doses)), answers_of(said))
   for (first, second) in [(0, 1), (0, 2), (1, 2)] {
-    expect asked.has(:pair(Pair { first: Size(first), second: Size(second) }))
+    expect raised.has(:pair(Pair { first: Size(first), second: Size(second) }))
       == is_bridged(first, second, doses, Said { ..said, yeses: [true; 3] })
   }
 }

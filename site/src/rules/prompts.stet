@@ -1,7 +1,7 @@
 // What each question says, and how its answer is summed up afterward.
 import ./answers { Answers, Blanks, Novelty, Timing }
 import ./dataset { Dataset }
-import ./interview { Question, columns_with_blanks, other_columns, twin_count }
+import ./interview { Question, other_columns }
 import ./pairs { Pair, shared_value }
 import ./wording { name, names, pair_names, quoted, rows }
 
@@ -40,7 +40,7 @@ pub fn prompt(question: Question, dataset: Dataset, answers: Answers) -> Prompt 
     }
     :twins => Prompt {
       topic: "Twins",
-      title: "{rows(twin_count(dataset))} have a twin. Are they copies?",
+      title: "{rows(dataset.twin_count())} have a twin. Are they copies?",
       detail: "Each matches another row in every column, apart from any that only give it a name or a number.",
     }
     :share => Prompt {
@@ -74,7 +74,7 @@ fn pair_prompt(dataset: Dataset, pair: Pair) -> Prompt {
 }
 
 fn blanks_prompt(dataset: Dataset, answers: Answers) -> Prompt {
-  columns = columns_with_blanks(dataset, answers)
+  columns = answers.columns_with_blanks(dataset)
   var count = 0
   for row in 0..dataset.row_count() {
     if columns.any(at => dataset.columns[at].codes[row] is none) { count += 1 }

@@ -8,7 +8,7 @@ import ./drop_findings { describe_drops }
 import ./fold_findings { fold_reasoning, point_to_folds }
 import ./folding { Folding }
 import ./header { describe_renames }
-import ./interview { columns_with_blanks, repeating_columns, twin_count }
+import ./interview { repeating_columns }
 import ./named_findings { describe_named }
 import ./outcome_findings { describe_merging, explain_balance, one_sided_warning }
 import ./pairs { Pair, pairs_in_question }
@@ -100,14 +100,14 @@ fn describe_links(dataset: Dataset, answers: Answers) -> Text {
   }
 
   if describe_blanks(dataset, answers) is some(sentence) { sentences.push(sentence) }
-  if twin_count(dataset) > 0 {
+  if dataset.twin_count() > 0 {
     fate = if answers.links_twins == true {
       "are linked to it"
     } else {
       "were taken to match by chance"
     }
 
-    sentences.push("The {rows(twin_count(dataset))} that have a twin {fate}.")
+    sentences.push("The {rows(dataset.twin_count())} that have a twin {fate}.")
   }
 
   if sentences.is_empty() { sentences.push("No column was found that could link rows.") }
@@ -136,7 +136,7 @@ fn describe_set_aside(dataset: Dataset) -> Text {
 }
 
 fn describe_blanks(dataset: Dataset, answers: Answers) -> Text? {
-  columns = columns_with_blanks(dataset, answers)
+  columns = answers.columns_with_blanks(dataset)
   if columns.is_empty() { return none }
   treatment = match try answers.blanks {
     :drop => "are dropped"

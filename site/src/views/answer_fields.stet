@@ -3,10 +3,8 @@ import ../rules/answers { Blanks, Novelty, Outcome }
 import ../rules/balance { Share }
 import ../rules/column { Column }
 import ../rules/dataset { Dataset }
-import ../rules/interview {
-  Question, answer_blanks, answer_twins, likely_names, likely_outcome, other_columns,
-  positions_where, time_columns,
-}
+import ../rules/guesses { likely_names, likely_outcome, time_columns }
+import ../rules/interview { Question, answer_blanks, answer_twins, other_columns }
 import ../rules/pairs { Pair }
 import ../rules/prompts { Option, blanks_option, novelty_option }
 import ../rules/wording
@@ -180,7 +178,7 @@ view SetAsideForm(dataset: Dataset) {
   live at_first = likely_names(dataset, study.answers)
   var is_ticked = List.filled_by(dataset.columns.size, at => @at_first.has(Size(at)))
 
-  <form on.submit={study.set_aside(positions_where(dataset, (at, _) => @is_ticked[at]))}>
+  <form on.submit={study.set_aside(dataset.columns_where((at, _) => @is_ticked[at]))}>
     <div class="ticks">
       for at, column in dataset.columns key at {
         cells = column.first_cells(3).join(" · ")

@@ -8,16 +8,16 @@ import ./answer_fields { AnswerFields }
 import ./prose { Prose }
 
 pub view Interview(dataset: Dataset) {
-  live asked = questions(dataset, study.answers)
+  live raised = questions(dataset, study.answers)
 
   <ol class="interview" aria-label="Interview">
-    for at, question in @asked key question {
+    for at, question in @raised key question {
       words = prompt(question, dataset, study.answers)
       answer = summary(question, dataset, study.answers)
 
       if study.open_question == question {
         <li class="open sheet">
-          <p class="eyebrow">"Question {at + 1} of {@asked.size}"</p>
+          <p class="eyebrow">"Question {at + 1} of {@raised.size}"</p>
           <h2 tabindex="-1" autofocus><Prose text={words.title}/></h2>
           <p class="muted"><Prose text={words.detail}/></p>
           <AnswerFields question={question} dataset={dataset}/>

@@ -1,7 +1,7 @@
 // Lets her name a value whose rows go to the test, and says what became of them.
 import widgets/combobox
 import ../rules/dataset { Dataset }
-import ../rules/interview { linking_columns, suspects }
+import ../rules/interview { suspects }
 import ../rules/named { Named, suggestions }
 import ../rules/named_findings { describe_named, explain_refusal }
 import ../study
@@ -9,7 +9,7 @@ import ./prose { Prose }
 
 pub view NamedChoice(dataset: Dataset) {
   var column: Size = study.answers.named?.column
-    else (linking_columns(dataset, study.answers) + suspects(dataset, study.answers)).first()
+    else (study.answers.linking_columns(dataset) + suspects(dataset, study.answers)).first()
     else 0
   var typed: Text = study.answers.named?.written(dataset) else ""
   var refusal: Text? = none

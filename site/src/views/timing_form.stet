@@ -2,7 +2,7 @@
 import ../rules/answers { GapUnit, Timing, date_units, gap_of }
 import ../rules/column { Column }
 import ../rules/dataset { Dataset }
-import ../rules/interview { time_columns }
+import ../rules/guesses { time_columns }
 import ../rules/prompts { describe_reading }
 import ../rules/times { Dating, DayOrder, read_stamp }
 import ../study
