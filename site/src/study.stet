@@ -6,7 +6,7 @@ import ./rules/dataset { Dataset }
 import ./rules/edits { carry_over }
 import ./rules/examples { Example }
 import ./rules/folding { Folding, make_folds }
-import ./rules/interview { Question, in_force }
+import ./rules/interview { Question }
 import ./rules/named { Named }
 
 // Only an example has a `story`, which says how its model is meant to be used.
@@ -14,10 +14,7 @@ pub data Source { name: Text, text: Text, dataset: Dataset, story: Text? }
 
 pub var source: Source? = none
 
-// All that she has said, even an answer that's out of force, since she may undo what made it so.
-var said = Answers {}
-
-pub live answers = if @source is some(source) { in_force(@said, source.dataset) } else { @said }
+pub var answers = Answers {}
 
 // This isn't among the answers, so the split can't depend on it.
 pub var fold_count: FoldCount? = none
@@ -68,12 +65,12 @@ pub live folding: Folding = if @usable_advice is some(given) and @fold_count is 
 pub fn open(name: Str, text: Str) {
   var dataset = Dataset.read(text)
   if @source is some(before) {
-    kept = carry_over(@said, before.dataset, dataset)
-    @lost_choice = if kept.named is none { @said.named?.phrase(before.dataset) } else { none }
-    @said = kept
+    kept = carry_over(@answers, before.dataset, dataset)
+    @lost_choice = if kept.named is none { @answers.named?.phrase(before.dataset) } else { none }
+    @answers = kept
   }
 
-  if @said.set_aside is some(columns) { dataset.set_columns_aside(columns) }
+  if @answers.set_aside is some(columns) { dataset.set_columns_aside(columns) }
   show(Source { name, text, dataset, story: none })
 }
 
@@ -81,7 +78,7 @@ pub fn open(name: Str, text: Str) {
 pub fn open_example(example: Example) {
   text = example.text()
   dataset = Dataset.read(text) catch _ { panic("every example is a table") }
-  @said = Answers {}
+  @answers = Answers {}
   @fold_count = none
   @lost_choice = none
   show(Source { name: example.title, text, dataset, story: example.story() })
@@ -97,7 +94,7 @@ pub fn set_editing(is_wanted: Bool) { @is_editing = is_wanted }
 
 // Records an answer to the open question, and moves on.
 pub fn answer(change: fn(edit Answers)) {
-  change(edit @said)
+  change(edit @answers)
   @reopened = none
 }
 
@@ -113,11 +110,11 @@ pub fn set_aside(columns: [Size]) {
 pub fn choose_folds(count: FoldCount?) { @fold_count = count }
 
 pub fn name_for_test(named: Named?) {
-  @said.named = named
+  @answers.named = named
   @lost_choice = none
 }
 
-pub fn draw_again() { @said.draw += 1 }
+pub fn draw_again() { @answers.draw += 1 }
 
 pub fn inspect(row: Size?) { @inspected_row = row }
 

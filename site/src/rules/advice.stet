@@ -74,7 +74,7 @@ spec fn has_flaw(row: Int, flaw: Flaw, dataset: Dataset, answers: Answers) -> Bo
   match flaw {
     :ragged => dataset.is_ragged[row]
     :no_outcome => answers.outcome is some(:column(at)) and dataset.columns[at].codes[row] is none
-    :blank(at) => answers.blanks == :drop
+    :blank(at) => answers.blanks_in(dataset) == :drop
       and answers.links_by(at)
       and dataset.columns.get(at) is some(column)
       and column.codes[row] is none
@@ -86,7 +86,7 @@ spec fn is_flawed(row: Int, dataset: Dataset, answers: Answers) -> Bool {
   lacks_a_cell = any at, column in dataset.columns {
     is_time = answers.purpose == :forecast and answers.timing?.column == at
     is_outcome = answers.outcome == :column(at) and not is_time
-    is_needed = is_outcome or (answers.links_by(at) and answers.blanks == :drop)
+    is_needed = is_outcome or (answers.links_by(at) and answers.blanks_in(dataset) == :drop)
     is_needed and column.codes[row] is none
   }
 
@@ -136,7 +136,10 @@ pub fn advise(dataset: Dataset, answers: Answers, share: Share) -> Advice {
     if answers.links_by(at) { keeps_together(result.split.fates, column.codes) }
   }
 
-  claim if answers.links_twins == true { keeps_together(result.split.fates, dataset.twin_codes) }
+  claim if answers.links_twins_in(dataset) == true {
+    keeps_together(result.split.fates, dataset.twin_codes)
+  }
+
   claim keeps_pairs_new(result.split.fates, dataset, answers)
 
   // That goes for every link, so across columns too, and for blanks if they're one value.
@@ -227,7 +230,12 @@ fn flaws_of(dataset: Dataset, answers: Answers) -> List<Flaw?> {
 
   claim every row, flaw in result { (flaw is not none) == is_flawed(row, dataset, answers) }
 
-  needed = if answers.blanks == :drop { answers.columns_with_blanks(dataset) } else { [] }
+  needed = if answers.blanks_in(dataset) == :drop {
+    answers.columns_with_blanks(dataset)
+  } else {
+    []
+  }
+
   List.filled_by(
     dataset.row_count(),
     row => flaw_of(Size(row), dataset, answers.outcome_column(), needed),

@@ -1,36 +1,43 @@
-import ./answers { Blanks, Novelty, Timing, gap_of }
+import ./answers { Novelty, Timing, gap_of }
+import ./row_answers { Blanks }
 import ./times { Dating }
 
-fn answering(novelty: [(Size, Novelty)], blanks: Blanks? = none) -> Answers {
-  Answers { purpose: :new_cases, novelty: Map.of(novelty, pair => pair), blanks }
+fn answering(novelty: [(Size, Novelty)]) -> Answers {
+  Answers { purpose: :new_cases, novelty: Map.of(novelty, pair => pair) }
 }
 
-const gappy = "site,y\na,1\n,0\nNA,1\nb,\nb,0\nc,1,extra"
+// The split of a table with some blank sites, a blank outcome and a ragged row.
+fn split_gappy(take answers: Answers, blanks: Blanks) -> Split {
+  dataset = Dataset.read("site,y\na,1\n,0\nNA,1\nb,\nb,0\nc,1,extra")
+  answers.answer_blanks(blanks, dataset)
+  advise(dataset, answers, 50).split
+}
 
 test "each flawed row is dropped for its own reason" {
-  answers = Answers { ..answering([(0, :new)], blanks: :drop), outcome: :column(1) }
-  fates = advise(Dataset.read(gappy), answers, 50).split.fates
+  fates = split_gappy(Answers { ..answering([(0, :new)]), outcome: :column(1) }, :drop).fates
   expect fates[1] == :dropped(:flawed(:blank(0))) and fates[2] == fates[1]
   expect fates[3] == :dropped(:flawed(:no_outcome)) and fates[5] == :dropped(:flawed(:ragged))
   expect fates.count(fate => fate is :dropped(_)) == 4
 }
 
 test "blanks can be kept, either apart or as one value" {
-  apart = advise(Dataset.read(gappy), answering([(0, :new)], blanks: :unrelated), 50).split
-  alike = advise(Dataset.read(gappy), answering([(0, :new)], blanks: :alike), 50).split
+  apart = split_gappy(answering([(0, :new)]), :unrelated)
+  alike = split_gappy(answering([(0, :new)]), :alike)
   expect apart.facts.groups == [0, 1, 2, 3, 3, 5] and apart.dropped_count() == 1
   expect alike.facts.groups == [0, 1, 1, 3, 3, 5] and alike.dropped_count() == 1
 }
 
 test "a familiar column links nothing, and its blanks cost no rows" {
-  split = advise(Dataset.read(gappy), answering([(0, :familiar)], blanks: :drop), 50).split
+  split = split_gappy(answering([(0, :familiar)]), :drop)
   expect split.facts.groups == [0, 1, 2, 3, 4, 5] and split.dropped_count() == 1
 }
 
 test "twins are linked only if she says so" {
+  (are_linked, groups) = each((true, [0, 1, 0]), (false, [0, 1, 2]))
   dataset = Dataset.read("a,b\n1,2\n3,4\n1,2")
-  expect advise(dataset, Answers { links_twins: true }, 30).split.facts.groups == [0, 1, 0]
-  expect advise(dataset, Answers { links_twins: false }, 30).split.facts.groups == [0, 1, 2]
+  var answers = Answers {}
+  answers.answer_twins(are_linked, dataset)
+  expect advise(dataset, answers, 30).split.facts.groups == groups.map(group => Size(group))
 }
 
 test "a table with no usable rows has no split" {
@@ -80,7 +87,7 @@ test "from text to fates, the rules hold however the cells are spelled" (
     text.add("{letter}{visit.patient},{visit.device.map(it => "{it}") else "NA"},{date}\n")
   }
 
-  var answers = answering([(0, :new), (1, :unsure)], blanks: blanks)
+  var answers = answering([(0, :new), (1, :unsure)])
   if gap is some(days) and gap_of(days, :days) is some(length) {
     answers.purpose = :forecast
     answers.timing = Timing {
@@ -91,7 +98,9 @@ test "from text to fates, the rules hold however the cells are spelled" (
     }
   }
 
-  fates = advise(Dataset.read(text), answers, 30).split.fates
+  dataset = Dataset.read(text)
+  answers.answer_blanks(blanks, dataset)
+  fates = advise(dataset, answers, 30).split.fates
   expect fates.size == visits.size
   if fates.has(:train) and fates.has(:test) {
     for row, fate in fates {

@@ -1,19 +1,16 @@
 // What she has said about how the model will be used. Each answer is none until she gives it.
-import ./asked { Asked }
 import ./balance { Share }
 import ./dataset { Dataset }
 import ./facts { Gap, Time, max_time }
 import ./named { Named }
 import ./pairs { Pair }
+import ./row_answers { Blanks, BlanksAnswer, TwinsAnswer }
 import ./times { Dating, day, hour, minute, read_number, show_number, show_stamp, unit }
 
 pub type Purpose = new_cases | forecast
 
 // Whether a column's values will be ones that the model has met, once it's in real use.
 pub type Novelty = new | familiar | unsure
-
-// What to do with a row that's blank in a column that links rows.
-pub type Blanks = drop | unrelated | alike
 
 pub type Outcome = column(Size) | nothing
 
@@ -81,12 +78,10 @@ pub data Answers {
   novelty: Map<Size, Novelty> = Map(),
   // Whether two columns name the same things. It only counts while they're in question.
   name_the_same: Map<Pair, Bool> = Map(),
-  blanks: Blanks? = none,
+  blanks: BlanksAnswer? = none,
   // The columns that only name or number the rows.
   set_aside: List<Size>? = none,
-  links_twins: Bool? = none,
-  // What `blanks` and `links_twins` were answers about.
-  asked: Asked = Asked(),
+  twins: TwinsAnswer? = none,
   share: Share? = none,
   draw: Int = 1,
   // No question asks for this, so it may stay none.
@@ -147,3 +142,19 @@ pub fn Answers.columns_with_blanks(self, dataset: Dataset) -> List<Size> {
 
   @linking_columns(dataset).filter(at => dataset.columns[at].blank_count() > 0)
 }
+
+pub fn Answers.answer_blanks(edit self, choice: Blanks, dataset: Dataset) {
+  @blanks = BlanksAnswer(choice, @columns_with_blanks(dataset), dataset)
+}
+
+// What to do with this table's blanks, if she has been asked about all that are in linking columns.
+pub fn Answers.blanks_in(self, dataset: Dataset) -> Blanks? {
+  @blanks?.choice_for(@linking_columns(dataset), dataset)
+}
+
+pub fn Answers.answer_twins(edit self, are_linked: Bool, dataset: Dataset) {
+  @twins = TwinsAnswer(are_linked, dataset)
+}
+
+// Whether this table's twins are linked, if she has been asked about all of them.
+pub fn Answers.links_twins_in(self, dataset: Dataset) -> Bool? { @twins?.choice_for(dataset) }

@@ -95,7 +95,7 @@ pub fn checks(dataset: Dataset, answers: Answers) -> List<Check> {
   }
 
   if dataset.twin_count() > 0 {
-    found.push(Check { subject: :twins, is_leak: answers.links_twins == true })
+    found.push(Check { subject: :twins, is_leak: answers.links_twins_in(dataset) == true })
   }
 
   found.sorted_by(it => not it.is_leak)

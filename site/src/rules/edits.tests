@@ -20,3 +20,15 @@ test "a forecast is asked about again if nothing is left to order the rows by" {
   expect carry_over(answers, Dataset.read("a,b\n1,x\n2,y"), Dataset.read("a,b\np,x\nq,y")).purpose
     is none
 }
+
+test "a row is followed as it moves, is respelled or has one cell corrected" {
+  (rows, origins): (Str, List<Size?>) = each(
+    ("c,3 a,1 b,2", [2, 0, 1]),
+    ("b,2 b,2 b,2", [none, 1, none]),
+    (" A,1.0 b,9 d,4", [0, 1, none]),
+    ("a,1 c,2 b,2", [0, none, 1]),
+    ("z,9 a,1 b,9 c,3", [none, 0, none, 2]),
+  )
+  after = Dataset.read("x,y\n{rows.words().list().join("\n")}")
+  expect find_origins(Dataset.read("x,y\na,1\nb,2\nc,3"), after) == origins
+}

@@ -1,14 +1,15 @@
 import ./advice { advise }
-import ./answers { Blanks, GapUnit, Novelty, Timing }
+import ./answers { GapUnit, Novelty, Timing }
 import ./audit { checks, random_fates }
 import ./balance { FoldCount, Share }
 import ./copycat { Copycat }
 import ./folding { make_folds }
 import ./guesses { time_columns }
-import ./interview { answer_blanks, answer_twins, is_answered, questions, repeating_columns }
+import ./interview { is_answered, questions, repeating_columns }
 import ./named { Named }
 import ./pairs { pairs_in_question }
 import ./prompts { prompt, summary }
+import ./row_answers { Blanks }
 import ./timeline { Timeline }
 import ./times { Dating }
 
@@ -51,8 +52,8 @@ fn answers_for(dataset: Dataset, choices: Choices) -> Answers {
     answers.name_the_same[pair] = choices.name_the_same
   }
 
-  answer_blanks(edit answers, choices.blanks, dataset)
-  answer_twins(edit answers, choices.twins, dataset)
+  answers.answer_blanks(choices.blanks, dataset)
+  answers.answer_twins(choices.twins, dataset)
   if choices.named is some((column, cell)) {
     answers.named = Named.find(dataset, answers, column, odd_cells[cell])
   }

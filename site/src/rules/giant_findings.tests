@@ -1,5 +1,5 @@
 import ./advice { advise }
-import ./answers { Blanks, Timing, gap_of }
+import ./answers { Timing, gap_of }
 import ./times { Dating }
 
 type Few = Int where 0 <= it <= 3
@@ -57,8 +57,7 @@ test "the warning and its ways out count the usable rows, however the others are
   drops_blanks: Bool,
   gap: Few?,
 ) {
-  blanks: Blanks = if drops_blanks { :drop } else { :unrelated }
-  var answers = Answers { purpose: :new_cases, outcome: :column(3), blanks }
+  var answers = Answers { purpose: :new_cases, outcome: :column(3) }
   for column in [0, 1] { answers.novelty[column] = :new }
   if gap is some(days) and gap_of(days, :days) is some(length) {
     answers.purpose = :forecast
@@ -81,6 +80,7 @@ test "the warning and its ways out count the usable rows, however the others are
   sizes = usable_sizes(visits, is_usable, (a, b) => shares_site(a, b) or shares_device(a, b))
   largest = sizes.max() else 0
   dataset = Dataset.read(table_of(visits))
+  answers.answer_blanks(if drops_blanks { :drop } else { :unrelated }, dataset)
   warning = giant_warning(dataset, answers, advise(dataset, answers, 20).split)
   expect (warning is not none) == (total >= 2 and 5 * largest >= 4 * total)
 

@@ -1,5 +1,5 @@
 // Works out which questions a table raises, in the order that they're asked.
-import ./answers { Answers, Blanks }
+import ./answers { Answers }
 import ./coding { has_repeat }
 import ./dataset { Dataset }
 import ./groups { Cause }
@@ -73,45 +73,11 @@ pub fn is_answered(question: Question, dataset: Dataset, answers: Answers) -> Bo
     :column(column) => answers.novelty.has(column)
     :other_columns => other_columns(dataset, answers).all(column => answers.novelty.has(column))
     :pair(pair) => answers.name_the_same.has(pair)
-    :blanks => answers.blanks is not none and was_asked_about_blanks(dataset, answers)
+    :blanks => answers.blanks_in(dataset) is not none
     :set_aside => answers.set_aside == dataset.set_aside
-    :twins => answers.links_twins is not none and answers.asked.has_all_twins(dataset.twin_codes)
+    :twins => answers.links_twins_in(dataset) is not none
     :share => answers.share is not none
   }
-}
-
-// Whether she was asked about every blank in a column that links rows.
-spec fn knows_blanks(dataset: Dataset, answers: Answers) -> Bool {
-  every at, column in dataset.columns {
-    every row, code in column.codes {
-      if answers.links_by(at) and code is none { answers.asked.has_blank(at, row) }
-    }
-  }
-}
-
-fn was_asked_about_blanks(dataset: Dataset, answers: Answers) -> Bool {
-  claim result == knows_blanks(dataset, answers)
-
-  answers.linking_columns(dataset)
-    .all(at => answers.asked.has_all_blanks(at, dataset.columns[at].codes))
-}
-
-pub fn answer_blanks(edit answers: Answers, blanks: Blanks, dataset: Dataset) {
-  columns = answers.columns_with_blanks(dataset)
-  answers.blanks = blanks
-  answers.asked.note_blanks(columns, dataset)
-}
-
-pub fn answer_twins(edit answers: Answers, are_linked: Bool, dataset: Dataset) {
-  answers.links_twins = are_linked
-  answers.asked.note_twins(dataset)
-}
-
-// Her answers, less any that would speak for blanks or twins that she wasn't asked about.
-pub fn in_force(take answers: Answers, dataset: Dataset) -> Answers {
-  if not is_answered(:blanks, dataset, answers) { answers.blanks = none }
-  if not is_answered(:twins, dataset, answers) { answers.links_twins = none }
-  answers
 }
 
 spec fn needs_asking(at: Int, dataset: Dataset, answers: Answers) -> Bool {
@@ -127,6 +93,15 @@ spec fn leaves_some(columns: [Size], dataset: Dataset, answers: Answers) -> Bool
   any at, _ in dataset.columns { needs_asking(at, dataset, answers) and not columns.has(at) }
 }
 
+// Whether she has given an answer that was about every blank in a column that links rows.
+spec fn knows_blanks(dataset: Dataset, answers: Answers) -> Bool {
+  answers.blanks is some(blanks) and every at, column in dataset.columns {
+    every row, code in column.codes {
+      if answers.links_by(at) and code is none { blanks.was_about(at, row) }
+    }
+  }
+}
+
 // Whether she has said all that a split depends on. A column that she hadn't been asked about would
 // link nothing, and could leak. So could twins that were sought by a guess of the page's own.
 spec fn is_complete(dataset: Dataset, answers: Answers) -> Bool {
@@ -140,14 +115,13 @@ spec fn is_complete(dataset: Dataset, answers: Answers) -> Bool {
 
   knows_columns
     and knows_pairs
-    and (not answers.has_linking_blanks(dataset)
-      or (answers.blanks is not none and knows_blanks(dataset, answers)))
+    and (not answers.has_linking_blanks(dataset) or knows_blanks(dataset, answers))
     and answers.purpose is not none
     and (answers.timing is not none or answers.purpose != :forecast)
     and (answers.outcome == :nothing or answers.outcome_column() is not none)
     and answers.set_aside == dataset.set_aside
     and (not has_repeat(dataset.twin_codes)
-      or (answers.links_twins is not none and answers.asked.knows_twins(dataset.twin_codes)))
+      or (answers.twins is some(twins) and twins.knows_twins(dataset.twin_codes)))
     and answers.share is not none
 }
 

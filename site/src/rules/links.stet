@@ -1,10 +1,11 @@
 // Says which rows her answers link, and makes links that join just those.
-import ./answers { Answers, Blanks }
+import ./answers { Answers }
 import ./coding { encode }
 import ./column { Column }
 import ./dataset { Dataset }
 import ./groups { Link, shares_code }
 import ./pairs { Pair, has_dates, is_in_question, is_same_value, linking_pairs }
+import ./row_answers { Blanks }
 
 // Whether two rows match in a column. Two blanks only do if she treats blank as one value.
 spec fn match_in(column: Column, a: Int, b: Int, blanks: Blanks?) -> Bool {
@@ -13,7 +14,7 @@ spec fn match_in(column: Column, a: Int, b: Int, blanks: Blanks?) -> Bool {
 
 spec fn is_linked_within(a: Int, b: Int, dataset: Dataset, answers: Answers) -> Bool {
   any at, column in dataset.columns {
-    answers.links_by(at) and match_in(column, a, b, answers.blanks)
+    answers.links_by(at) and match_in(column, a, b, answers.blanks_in(dataset))
   }
 }
 
@@ -35,7 +36,7 @@ spec fn is_linked_across(a: Int, b: Int, dataset: Dataset, answers: Answers) -> 
         dataset.columns[pair.second],
         a,
         b,
-        answers.blanks,
+        answers.blanks_in(dataset),
       )
   }
 }
@@ -45,7 +46,7 @@ pub spec fn are_linked(a: Int, b: Int, dataset: Dataset, answers: Answers) -> Bo
   are_twins = dataset.twin_codes[a] is not none and dataset.twin_codes[a] == dataset.twin_codes[b]
   is_linked_within(a, b, dataset, answers)
     or is_linked_across(a, b, dataset, answers)
-    or (are_twins and answers.links_twins == true)
+    or (are_twins and answers.links_twins_in(dataset) == true)
 }
 
 spec fn joins(links: [Link], a: Int, b: Int) -> Bool {
@@ -64,7 +65,7 @@ pub fn links_of(dataset: Dataset, answers: Answers) -> List<Link> {
   claim are_her_links(result, dataset, answers)
 
   var links = column_links(dataset, answers) + pair_links(dataset, answers)
-  if answers.links_twins == true {
+  if answers.links_twins_in(dataset) == true {
     links.push(Link { cause: :twins, codes: dataset.twin_codes })
   }
 
@@ -79,17 +80,18 @@ fn column_links(dataset: Dataset, answers: Answers) -> List<Link> {
     }
   }
 
+  blanks = answers.blanks_in(dataset)
   var links = List<Link>()
   for at, column in dataset.columns {
     invariant every a in 0..dataset.row_count() {
       every b in 0..dataset.row_count() {
         joins(links, a, b) == any done in 0..at {
-          answers.links_by(Size(done)) and match_in(dataset.columns[done], a, b, answers.blanks)
+          answers.links_by(Size(done)) and match_in(dataset.columns[done], a, b, blanks)
         }
       }
     }
 
-    if answers.links_by(at) { links.push(link_for(at, column, answers.blanks)) }
+    if answers.links_by(at) { links.push(link_for(at, column, blanks)) }
   }
 
   links
@@ -125,19 +127,13 @@ fn pair_links(dataset: Dataset, answers: Answers) -> List<Link> {
     }
   }
 
-  pairs = linking_pairs(dataset, answers)
+  (pairs, blanks) = (linking_pairs(dataset, answers), answers.blanks_in(dataset))
   var links = List<Link>()
   for at, pair in pairs {
     invariant every done in pairs[..at] {
       every a in 0..dataset.row_count() {
         every b in 0..dataset.row_count() {
-          if match_across(
-            dataset.columns[done.first],
-            dataset.columns[done.second],
-            a,
-            b,
-            answers.blanks,
-          ) {
+          if match_across(dataset.columns[done.first], dataset.columns[done.second], a, b, blanks) {
             joins(links, a, b)
           }
         }
@@ -145,7 +141,7 @@ fn pair_links(dataset: Dataset, answers: Answers) -> List<Link> {
     }
 
     (first, second) = (dataset.columns[pair.first], dataset.columns[pair.second])
-    links.append(links_across(pair, first, second, answers.blanks))
+    links.append(links_across(pair, first, second, blanks))
   }
 
   links

@@ -1,9 +1,11 @@
 import ./advice { advise }
-import ./answers { Blanks, Novelty }
+import ./answers { Novelty }
 import ./census { find_giant, ways_out }
 import ./chain { Trails }
+import ./facts { Facts }
 import ./groups { Cause }
 import ./interview { questions }
+import ./row_answers { Blanks }
 
 type Drug = Int where 0 <= it <= 5
 type Doses = List<[Drug?; 3]> where 2 <= it.size <= 7
@@ -12,18 +14,18 @@ type Doses = List<[Drug?; 3]> where 2 <= it.size <= 7
 data Said { novelty: [Novelty; 3], yeses: [Bool; 3], blanks: Blanks }
 
 // Each column has a spelling of its own, and the last one keeps the rows from being twins.
-fn table_of(doses: [[Drug?; 3]]) -> Text {
+fn table_of(doses: [[Drug?; 3]]) -> Dataset {
   var text = "a,b,c,n"
   for row, dose in doses {
     cells = List.filled_by(3, at => dose[at].map(it => ["{it}", "00{it}", " {it}.0"][at]) else "NA")
     text.add("\n{cells.join(",")},{row}.5")
   }
 
-  text
+  Dataset.read(text)
 }
 
-fn answers_of(said: Said) -> Answers {
-  var answers = Answers { purpose: :new_cases, blanks: said.blanks }
+fn answers_of(said: Said, dataset: Dataset) -> Answers {
+  var answers = Answers { purpose: :new_cases }
   for second, novelty in said.novelty {
     answers.novelty[second] = novelty
     for first in 0..second {
@@ -31,10 +33,15 @@ fn answers_of(said: Said) -> Answers {
     }
   }
 
+  answers.answer_blanks(said.blanks, dataset)
   answers
 }
 
-// The ticket's rule, in the plainest way. It says whether rows can be linked from `x` to `y`.
+fn facts_for(dataset: Dataset, said: Said) -> Facts {
+  advise(dataset, answers_of(said, dataset), 30).split.facts
+}
+
+// The README's rule, in the plainest way. It says whether rows can be linked from `x` to `y`.
 fn is_bridged(x: Int, y: Int, doses: [[Drug?; 3]], said: Said) -> Bool {
   if said.novelty[x] is :familiar or said.novelty[y] is :familiar { return false }
   if x == y { return true }
@@ -66,15 +73,15 @@ test "the groups are just those that her answers make, within columns and across
   doses: Doses,
   said: Said,
 ) {
-  split = advise(Dataset.read(table_of(doses)), answers_of(said), 30).split
-  expect split.facts.groups == plain_groups(doses, said)
+  expect facts_for(table_of(doses), said).groups == plain_groups(doses, said)
 }
 
 test "she's asked about just the pairs of new columns that share a value" (
   doses: Doses,
   said: Said,
 ) {
-  raised = questions(Dataset.read(table_of(doses)), answers_of(said))
+  dataset = table_of(doses)
+  raised = questions(dataset, answers_of(said, dataset))
   for (first, second) in [(0, 1), (0, 2), (1, 2)] {
     expect raised.has(:pair(Pair { first: Size(first), second: Size(second) }))
       == is_bridged(first, second, doses, Said { ..said, yeses: [true; 3] })
@@ -85,7 +92,7 @@ test "a chain leads to just the rows of the group, and a hop across columns is o
   doses: Doses,
   said: Said,
 ) {
-  facts = advise(Dataset.read(table_of(doses)), answers_of(said), 30).split.facts
+  facts = facts_for(table_of(doses), said)
   trails = Trails(0, facts.links)
   for row, group in facts.groups {
     expect (trails.to(row) is not none) == (group == 0)
@@ -102,7 +109,7 @@ test "a giant's ways out are just the answers that, taken back, would break it u
   yeses: [Bool; 3],
 ) {
   said = Said { novelty: [:new; 3], yeses, blanks: :alike }
-  facts = advise(Dataset.read(table_of(doses)), answers_of(said), 30).split.facts
+  facts = facts_for(table_of(doses), said)
   if find_giant(facts) is none { return }
   var changes = List<(Cause, Said)>()
   for second in 0..3 {
@@ -127,8 +134,8 @@ test "a giant's ways out are just the answers that, taken back, would break it u
 fn groups_if_same(first: [Str], second: [Str]) -> List<Size> {
   rows = List.filled_by(first.size, row => "{first[row]},{second[row]}")
   dataset = Dataset.read("a,b\n{rows.join("\n")}") catch _ { panic("that's a table") }
-  answers = answers_of(Said { novelty: [:new, :new, :familiar], yeses: [true; 3], blanks: :drop })
-  advise(dataset, answers, 30).split.facts.groups
+  said = Said { novelty: [:new, :new, :familiar], yeses: [true; 3], blanks: :drop }
+  facts_for(dataset, said).groups
 }
 
 test "identical cells match, even if their columns are read in different ways" {

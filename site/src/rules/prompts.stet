@@ -1,8 +1,9 @@
 // What each question says, and how its answer is summed up afterward.
-import ./answers { Answers, Blanks, Novelty, Timing }
+import ./answers { Answers, Novelty, Timing }
 import ./dataset { Dataset }
 import ./interview { Question, other_columns }
 import ./pairs { Pair, shared_value }
+import ./row_answers { Blanks }
 import ./wording { name, names, pair_names, quoted, rows }
 
 // `topic` is a word or two for the list of questions.
@@ -140,12 +141,12 @@ pub fn summary(question: Question, dataset: Dataset, answers: Answers) -> Text? 
     } else {
       "Different things"
     }
-    :blanks => blanks_option(try answers.blanks).label
+    :blanks => blanks_option(try answers.blanks_in(dataset)).label
     :set_aside => {
       columns = try answers.set_aside
       if columns.is_empty() { "None" } else { names(dataset, columns) }
     }
-    :twins => if try answers.links_twins { "Kept together" } else { "A coincidence" }
+    :twins => if try answers.links_twins_in(dataset) { "Kept together" } else { "A coincidence" }
     :share => "{try answers.share}%"
   }
 }

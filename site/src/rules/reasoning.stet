@@ -12,6 +12,7 @@ import ./interview { repeating_columns }
 import ./named_findings { describe_named }
 import ./outcome_findings { describe_merging, explain_balance, one_sided_warning }
 import ./pairs { Pair, pairs_in_question }
+import ./row_answers { Blanks }
 import ./split { Split }
 import ./wording { Note, name, names, pair_names, percent, rows }
 
@@ -95,13 +96,14 @@ fn describe_links(dataset: Dataset, answers: Answers) -> Text {
     })
   }
 
+  blanks = answers.blanks_in(dataset)
   for pair in pairs_in_question(dataset, answers) {
-    sentences.push(describe_pair(pair, dataset, answers))
+    sentences.push(describe_pair(pair, blanks, dataset, answers))
   }
 
-  if describe_blanks(dataset, answers) is some(sentence) { sentences.push(sentence) }
+  if describe_blanks(blanks, dataset, answers) is some(sentence) { sentences.push(sentence) }
   if dataset.twin_count() > 0 {
-    fate = if answers.links_twins == true {
+    fate = if answers.links_twins_in(dataset) == true {
       "are linked to it"
     } else {
       "were taken to match by chance"
@@ -115,14 +117,14 @@ fn describe_links(dataset: Dataset, answers: Answers) -> Text {
   sentences.join(" ")
 }
 
-fn describe_pair(pair: Pair, dataset: Dataset, answers: Answers) -> Text {
+fn describe_pair(pair: Pair, blanks: Blanks?, dataset: Dataset, answers: Answers) -> Text {
   both = pair_names(dataset, pair)
   if answers.name_the_same.get(pair) != true {
     return "A match across {both} doesn’t link rows, since they name different things."
   }
 
-  links_blanks = answers.blanks == :alike
-    and [pair.first, pair.second].all(at => dataset.columns[at].blank_count() > 0)
+  links_blanks =
+    blanks == :alike and [pair.first, pair.second].all(at => dataset.columns[at].blank_count() > 0)
   "Since {both} name the same things, a row with a value in one is linked to every row with that value in the other{if links_blanks { ", and blank counts as a value" } else { "" }}."
 }
 
@@ -135,10 +137,10 @@ fn describe_set_aside(dataset: Dataset) -> Text {
   }
 }
 
-fn describe_blanks(dataset: Dataset, answers: Answers) -> Text? {
+fn describe_blanks(blanks: Blanks?, dataset: Dataset, answers: Answers) -> Text? {
   columns = answers.columns_with_blanks(dataset)
   if columns.is_empty() { return none }
-  treatment = match try answers.blanks {
+  treatment = match try blanks {
     :drop => "are dropped"
     :alike => "are linked to the others that lack it"
     :unrelated => "are kept, and aren’t linked by that blank"

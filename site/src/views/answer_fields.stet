@@ -1,12 +1,13 @@
 // The controls that answer each question.
-import ../rules/answers { Blanks, Novelty, Outcome }
+import ../rules/answers { Novelty, Outcome }
 import ../rules/balance { Share }
 import ../rules/column { Column }
 import ../rules/dataset { Dataset }
 import ../rules/guesses { likely_names, likely_outcome, time_columns }
-import ../rules/interview { Question, answer_blanks, answer_twins, other_columns }
+import ../rules/interview { Question, other_columns }
 import ../rules/pairs { Pair }
 import ../rules/prompts { Option, blanks_option, novelty_option }
+import ../rules/row_answers { Blanks }
 import ../rules/wording
 import ../study
 import ./submit { Submit }
@@ -165,11 +166,13 @@ view PairChoices(pair: Pair) {
 }
 
 view BlanksChoices(dataset: Dataset) {
+  live chosen = study.answers.blanks_in(dataset)
+
   for blanks in Blanks.all {
     <Choice
       option={blanks_option(blanks)}
-      is_chosen={study.answers.blanks == blanks}
-      on.choose={study.answer(it => answer_blanks(edit it, blanks, dataset))}
+      is_chosen={@chosen == blanks}
+      on.choose={study.answer(it => it.answer_blanks(blanks, dataset))}
     />
   }
 }
@@ -199,21 +202,23 @@ view SetAsideForm(dataset: Dataset) {
 }
 
 view TwinsChoices(dataset: Dataset) {
+  live are_linked = study.answers.links_twins_in(dataset)
+
   <Choice
     option={Option {
       label: "Keep them together",
       meaning: "They could be the same thing, entered twice.",
     }}
-    is_chosen={study.answers.links_twins == true}
-    on.choose={study.answer(it => answer_twins(edit it, true, dataset))}
+    is_chosen={@are_linked == true}
+    on.choose={study.answer(it => it.answer_twins(true, dataset))}
   />
   <Choice
     option={Option {
       label: "It’s a coincidence",
       meaning: "They’re separate cases that happen to match.",
     }}
-    is_chosen={study.answers.links_twins == false}
-    on.choose={study.answer(it => answer_twins(edit it, false, dataset))}
+    is_chosen={@are_linked == false}
+    on.choose={study.answer(it => it.answer_twins(false, dataset))}
   />
 }
 
