@@ -4,7 +4,7 @@ import ./advice { Advice }
 import ./answers { Answers }
 import ./column { Column }
 import ./dataset { Dataset }
-import ./facts { Forecast }
+import ./facts { Forecast, Time }
 import ./interview { suspects }
 import ./pairs { Pair, linking_pairs }
 import ./split { Fate }
@@ -66,11 +66,11 @@ fn overlap_across(fates: [Fate], columns: [Column]) -> Int {
 // How many test rows don't come a whole gap after the last training row.
 pub fn too_early(fates: [Fate], forecast: Forecast) -> Int {
   last_trained = times_of(:train, fates, forecast).max() else return 0
-  times_of(:test, fates, forecast).count(time => time - last_trained < forecast.least_lead())
+  times_of(:test, fates, forecast).count(time => not forecast.is_gap_before(last_trained, time))
 }
 
-pub fn times_of(wanted: Fate, fates: [Fate], forecast: Forecast) -> List<Int> {
-  var times = List<Int>()
+pub fn times_of(wanted: Fate, fates: [Fate], forecast: Forecast) -> List<Time> {
+  var times = List<Time>()
   for row, time in forecast.times {
     if fates[row] == wanted and time is some(known) { times.push(known) }
   }

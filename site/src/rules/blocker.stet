@@ -1,5 +1,5 @@
 // Finds what stops even one row from going on each side, if anything does.
-import ./facts { Facts, Time }
+import ./facts { Facts, Time, no_cutoff }
 import ./split { Split }
 
 // Why no split can test the value that she named.
@@ -76,8 +76,8 @@ fn find_clash(facts: Facts) -> Clash? {
   if others.is_empty() { return :nothing_to_train }
 
   // A forecast has the most to train on if its test starts with the last of the named rows.
-  cutoff = named.map(row => facts.time_of(row) else 0).max() else panic("some row is named")
-  held = facts.held_groups(cutoff: cutoff)
+  cutoff = named.map(row => facts.time_of(row) else no_cutoff).max() else panic("some row is named")
+  held = facts.held_groups(cutoff)
   if others.any(row => not held.has(facts.groups[row]) and is_early(row, cutoff, facts)) {
     return none
   }
@@ -101,7 +101,7 @@ fn find_clash(facts: Facts) -> Clash? {
 // Whether a row comes a whole gap before the cutoff, if this is a forecast.
 fn is_early(row: Size, cutoff: Time, facts: Facts) -> Bool {
   forecast = facts.forecast else return true
-  forecast.times[row] is some(time) and time <= cutoff - forecast.least_lead()
+  forecast.times[row] is some(time) and forecast.is_gap_before(time, cutoff)
 }
 
 spec fn none_is_named_after(last: Time, facts: Facts) -> Bool {

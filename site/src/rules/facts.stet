@@ -8,10 +8,21 @@ pub const max_time = 4_000_000_000_000_000_000
 pub type Time = Int where -max_time <= it <= max_time
 pub type Gap = Int where 0 <= it <= max_time
 
+// A forecast's cutoff is the time at which its test period starts. Any other split has no times,
+// so it takes this as its cutoff, and all of its rows count as being in that period.
+pub const no_cutoff: Time = 0
+
 pub data Forecast { times: List<Time?>, gap: Gap }
 
 // Even with no gap, a training row has to come strictly before a test row.
 pub fn Forecast.least_lead(self) -> Int { max(@gap, 1) }
+
+// Whether a row at `time` comes a whole gap before `start`, and so could be learned from.
+pub fn Forecast.is_gap_before(self, time: Time, start: Time) -> Bool {
+  claim result == (time < start and start - time >= @gap)
+
+  time <= start - @least_lead()
+}
 
 // What's wrong with a row that can't go on either side.
 pub type Flaw = ragged | no_outcome | blank(column: Size)
@@ -69,9 +80,14 @@ pub fn Facts.usability(self) -> List<Bool> {
 
 pub fn Facts.is_named(self, row: Size) -> Bool { @named.get(row) == true }
 
-// Whether a row has to be tested: it's named, usable, and in a forecast not before the cutoff.
+// Whether a row is usable, and in a forecast isn't before the cutoff.
+pub fn Facts.can_test(self, row: Size, cutoff: Time) -> Bool {
+  @is_usable(row) and (@time_of(row) else cutoff) >= cutoff
+}
+
+// Whether her choice means that a row has to be tested.
 pub fn Facts.is_due(self, row: Size, cutoff: Time) -> Bool {
-  @is_named(row) and @is_usable(row) and (@time_of(row) else cutoff) >= cutoff
+  @is_named(row) and @can_test(row, cutoff)
 }
 
 // Whether her choice holds a group in the test. A named row that's dropped holds none.
@@ -79,7 +95,7 @@ pub spec fn Facts.holds(self, group: Size, cutoff: Time) -> Bool {
   any row, its in @groups { its == group and @is_due(row, cutoff) }
 }
 
-pub fn Facts.held_groups(self, cutoff: Time = 0) -> Set<Size> {
+pub fn Facts.held_groups(self, cutoff: Time) -> Set<Size> {
   claim every group: Size { result.has(group) == @holds(group, cutoff) }
 
   var held = Set<Size>()

@@ -1,12 +1,12 @@
 // Gives each training row its role in one fold. As with a Split, any groups and any period may be
 // proposed, since none can make a Fold that leaks.
-import ./facts { Time }
+import ./facts { Time, no_cutoff }
 import ./split { Split, is_chain, chain_stays_in_group }
 
 pub type Role = fit | validate | unused
 
 // The times that a forecast's fold validates. It stops just before `end`, if it has one.
-pub data Period { start: Time = 0, end: Time? = none }
+pub data Period { start: Time = no_cutoff, end: Time? = none }
 
 pub fn Period.has(self, time: Time) -> Bool {
   @start <= time and (@end is none or (@end is some(end) and time < end))
@@ -76,7 +76,7 @@ pub fn role_by_time(row: Size, split: Split, period: Period) -> Role {
   forecast = split.facts.forecast else panic("only a forecast has periods")
   time = forecast.times[row] else panic("a training row has a time")
   if period.has(time) { return :validate }
-  if time <= period.start - forecast.least_lead() { :fit } else { :unused }
+  if forecast.is_gap_before(time, period.start) { :fit } else { :unused }
 }
 
 // No chain of links leads from a fitted row to a validated one, even by way of rows that take no

@@ -1,7 +1,7 @@
 // Finds what rules out every balanced split, if anything can be shown to. It doesn't take the
 // search's word for it.
 import ./balance { Window, is_near_share, outcome_tolerance, size_tolerance, window }
-import ./facts { Facts }
+import ./facts { Facts, no_cutoff }
 import ./plan { Goal }
 import ./quota { Quota, can_meet_all }
 import ./search { most_tried_in_full }
@@ -134,7 +134,7 @@ proof fn balance_gives_each_its_share(outcome: Size?, split: Split, goal: Goal) 
 proof fn held_groups_are_tested(split: Split) {
   require split.facts.forecast is none
   claim every group: Size {
-    if split.facts.holds(group, 0) { test_groups(split).has(group) }
+    if split.facts.holds(group, no_cutoff) { test_groups(split).has(group) }
   }
 }
 
@@ -160,7 +160,7 @@ spec fn is_needed(quota: Quota, facts: Facts, goal: Goal) -> Bool {
 
 // It's a quota of the groups that are free to go on either side.
 fn quota_for(outcome: Size?, held: Set<Size>, facts: Facts, goal: Goal) -> Quota {
-  proved require every group in held { facts.holds(group, 0) }
+  proved require every group in held { facts.holds(group, no_cutoff) }
   proved require facts.forecast is none and goal.strata.covers(facts.usability())
   proved require if outcome is some(at) { at < goal.strata.labels.size }
   claim result.members
@@ -192,7 +192,7 @@ pub fn find_obstacle(facts: Facts, goal: Goal) -> Obstacle? {
   proved require facts.forecast is none and goal.strata.covers(facts.usability())
   claim if result is not none { none_is_balanced(facts, goal) }
 
-  held = facts.held_groups()
+  held = facts.held_groups(no_cutoff)
   all = quota_for(none, held, facts, goal)
   if not all.can_be_met() {
     return :sizes(window(goal.strata.usable_count(), goal.share, size_tolerance))

@@ -1,7 +1,7 @@
 // Turns the facts into puzzles for the search, and proposes the best answer to them.
 import random { Rng }
 import ./balance { Share, Sides }
-import ./facts { Facts, Forecast, Time }
+import ./facts { Facts, Forecast, Time, no_cutoff }
 import ./search { Piece, Puzzle, Weights, forecast_weights, solve, usual_weights }
 import ./split { Proposal }
 import ./strata { Strata }
@@ -14,7 +14,7 @@ data Scored { proposal: Proposal, cost: F64 }
 pub fn propose(facts: Facts, goal: Goal) -> Proposal {
   var rng = random.new(goal.draw)
   if facts.forecast is some(forecast) { return propose_forecast(facts, forecast, goal, edit rng) }
-  held = facts.held_groups()
+  held = facts.held_groups(no_cutoff)
   var puzzle = puzzle_for(facts, goal, usual_weights, row => Sides {
     train: if held.has(facts.groups[row]) { 0 } else { 1 },
     test: 1,
@@ -91,7 +91,7 @@ fn best_of(cutoffs: [Time], facts: Facts, forecast: Forecast, goal: Goal, edit r
 }
 
 fn cut_at(cutoff: Time, facts: Facts, forecast: Forecast, goal: Goal, edit rng: Rng) -> Scored {
-  held = facts.held_groups(cutoff: cutoff)
+  held = facts.held_groups(cutoff)
   var puzzle = puzzle_for(facts, goal, forecast_weights, row => {
     sides = sides_by_time(row, cutoff, facts, forecast)
     if held.has(facts.groups[row]) { Sides { test: sides.test } } else { sides }
@@ -128,7 +128,7 @@ fn sides_under(proposal: Proposal, facts: Facts, forecast: Forecast, goal: Goal)
 fn sides_by_time(row: Size, cutoff: Time, facts: Facts, forecast: Forecast) -> Sides {
   time = forecast.times[row] else panic("a usable row has a time")
   Sides {
-    train: if not facts.is_named(row) and time <= cutoff - forecast.least_lead() { 1 } else { 0 },
+    train: if not facts.is_named(row) and forecast.is_gap_before(time, cutoff) { 1 } else { 0 },
     test: if time >= cutoff { 1 } else { 0 },
   }
 }

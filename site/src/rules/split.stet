@@ -1,6 +1,6 @@
 // Gives each row its fate. A search may propose whatever it likes, since no proposal can make a
 // Split that breaks the page's rules.
-import ./facts { Facts, Flaw, Forecast, Time }
+import ./facts { Facts, Flaw, Forecast, Time, no_cutoff }
 import ./groups { Link, shares_code }
 
 pub type Reason =
@@ -17,7 +17,7 @@ pub type Reason =
 pub type Fate = train | test | dropped(Reason)
 
 // The groups to test on. In a forecast, only their rows from `cutoff` on are tested.
-pub data Proposal { test_groups: Set<Size>, cutoff: Time = 0 }
+pub data Proposal { test_groups: Set<Size>, cutoff: Time = no_cutoff }
 
 pub type Split {
   pub readonly facts: Facts,
@@ -129,7 +129,7 @@ pub fn Proposal.tightened(self, facts: Facts) -> Proposal {
     any row, _ in facts.groups { @tests(row, facts) and facts.time_of(row) == result.cutoff }
   }
 
-  held = facts.held_groups(cutoff: @cutoff)
+  held = facts.held_groups(@cutoff)
   var test_groups = Set<Size>(), start: Time? = none
   for row, group in facts.groups {
     invariant every done in 0..row {
@@ -144,8 +144,8 @@ pub fn Proposal.tightened(self, facts: Facts) -> Proposal {
       }
     }
 
-    time = facts.time_of(row) else @cutoff
-    if facts.is_usable(row) and time >= @cutoff and (@test_groups.has(group) or held.has(group)) {
+    if facts.can_test(row, @cutoff) and (@test_groups.has(group) or held.has(group)) {
+      time = facts.time_of(row) else @cutoff
       test_groups.add(group)
       start = min(time, start else time)
     }
@@ -170,7 +170,7 @@ fn fate_of(row: Size, facts: Facts, proposal: Proposal) -> Fate {
   time = forecast.times[row] else return :dropped(:no_time)
   if time >= proposal.cutoff {
     if is_tested { :test } else { :dropped(:late_in_training_group) }
-  } else if time <= proposal.cutoff - forecast.least_lead() {
+  } else if forecast.is_gap_before(time, proposal.cutoff) {
     if facts.is_named(row) { return :dropped(:early_and_named) }
     if is_tested { :dropped(:early_in_test_group) } else { :train }
   } else {
