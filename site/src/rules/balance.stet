@@ -12,6 +12,10 @@ pub type FoldCount = Int where 2 <= it <= most_folds
 pub const size_tolerance = 5
 pub const outcome_tolerance = 10
 
+// In choosing a test or folds, the share of all rows weighs this many times as much as the
+// outcomes' shares do on average.
+pub const size_weight = 3.0
+
 // Whether a test is within some points of the share and has at least half of it, once those are
 // rounded outward to whole rows, and leaves rows on both sides.
 pub spec fn is_near_share(tested: Int, total: Int, share: Int, points: Int) -> Bool {

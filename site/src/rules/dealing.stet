@@ -1,15 +1,16 @@
 // Deals the training groups out among the folds, for new cases. Nothing here is trusted: the most
 // that a mistake can do is make the folds less even than they could have been.
 import random { Rng }
-import ./balance { FoldCount, Window, fold_window, outcome_tolerance, size_tolerance }
+import ./balance { FoldCount, Window, fold_window, outcome_tolerance, size_tolerance, size_weight }
 
 // With no more groups than this, every deal is tried.
 const most_dealt_in_full = 10
 
 const trades_per_start = 6000
 
-// As in the test's search, the share of all rows weighs three times as much as the outcomes' do.
-const size_weight = 3.0
+// With few groups the search begins again more often, until it has dealt about this many in all.
+const groups_in_all_restarts = 500
+const most_restarts = 8
 
 // Rows of which each fold should validate its share: all of them, or those with one outcome.
 data Measure { fair: F64, weight: F64, window: Window }
@@ -39,7 +40,7 @@ pub fn deal(groups: [List<Int>], count: FoldCount, edit rng: Rng) -> List<Size> 
     deck.try_every_deal(order, edit hands, edit best)
   } else {
     deck.climb(best.hands, edit best, edit rng)
-    for _ in 0..min(8, 500 / groups.size) {
+    for _ in 0..min(most_restarts, groups_in_all_restarts / groups.size) {
       rng.shuffle(edit order)
       deck.climb(deck.deal_in_order(order), edit best, edit rng)
     }

@@ -6,6 +6,21 @@ import ./search { Piece, Puzzle, Weights, forecast_weights, solve, usual_weights
 import ./split { Proposal }
 import ./strata { Strata }
 
+// With few groups the search begins again more often, until it has placed about this many in all.
+const pieces_in_all_starts = 4000
+const most_starts = 24
+
+// A forecast searches afresh at each cutoff, so it can afford few starts.
+const starts_per_cutoff = 2
+
+// Each cutoff takes a pass over the rows, so a long forecast tries fewer, to read about this many.
+const rows_in_all_passes = 200_000
+const fewest_cutoffs = 15
+const most_cutoffs = 60
+
+// How many more are tried on each side of the best cutoff, evenly spaced between it and the next.
+const near_cutoffs = 4
+
 // `draw` seeds the choice among equally good splits, so the same goal always gives the same one.
 pub data Goal { strata: Strata, share: Share, draw: Int }
 
@@ -21,7 +36,7 @@ pub fn propose(facts: Facts, goal: Goal) -> Proposal {
   })
 
   settled = settle(edit puzzle)
-  starts = (4000 / max(1, puzzle.pieces.size)).clamp(1, 24)
+  starts = (pieces_in_all_starts / max(1, puzzle.pieces.size)).clamp(1, most_starts)
   Proposal { test_groups: Set.of(settled + solve(puzzle, starts, edit rng).test_groups) }
 }
 
@@ -30,12 +45,13 @@ pub fn propose(facts: Facts, goal: Goal) -> Proposal {
 fn propose_forecast(facts: Facts, forecast: Forecast, goal: Goal, edit rng: Rng) -> Proposal {
   rows = dated_rows(facts)
   if rows.is_empty() { return Proposal { test_groups: Set() } }
-  steps = (200_000 / rows.size).clamp(15, 60)
+  steps = (rows_in_all_passes / rows.size).clamp(fewest_cutoffs, most_cutoffs)
   coarse = List.filled_by(steps, at => rows[rows.size * at / steps].time) + last_resorts(rows)
   rough = best_of(fit_to_named(coarse, rows, forecast), facts, forecast, goal, edit rng)
   near = rows.partition_point(row => row.time < rough.proposal.cutoff)
-  fine = List.filled_by(9, at => {
-    rows[(near + rows.size * (at - 4) / (5 * steps)).clamp(0, rows.size - 1)].time
+  fine = List.filled_by(2 * near_cutoffs + 1, at => {
+    offset = rows.size * (at - near_cutoffs) / ((near_cutoffs + 1) * steps)
+    rows[(near + offset).clamp(0, rows.size - 1)].time
   })
 
   refined = best_of(fit_to_named(fine, rows, forecast), facts, forecast, goal, edit rng)
@@ -98,14 +114,13 @@ fn cut_at(cutoff: Time, facts: Facts, forecast: Forecast, goal: Goal, edit rng: 
   })
 
   var test_groups = settle(edit puzzle)
-  solution = solve(puzzle, 2, edit rng)
+  solution = solve(puzzle, starts_per_cutoff, edit rng)
   test_groups.extend(solution.test_groups)
   proposal = Proposal { test_groups: Set.of(test_groups), cutoff }.tightened(facts)
   if proposal.cutoff == cutoff { return Scored { proposal, cost: solution.cost } }
 
   // The test starts later than was tried, so training has more rows than the search counted.
-  actual = Puzzle { ..puzzle, pieces: [], settled: sides_under(proposal, facts, forecast, goal) }
-  Scored { proposal, cost: solve(actual, 1, edit rng).cost }
+  Scored { proposal, cost: puzzle.cost(sides_under(proposal, facts, forecast, goal)) }
 }
 
 // How many rows of each outcome a tightened proposal puts on each side.

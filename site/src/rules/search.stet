@@ -1,12 +1,24 @@
 // Looks for the groups to test on. Nothing here is trusted: the most that a mistake can do is make
 // a split less balanced than it could have been.
 import random { Rng }
-import ./balance { Share, Sides, add_up, is_balanced, size_tolerance }
+import ./balance { Share, Sides, add_up, is_balanced, size_tolerance, size_weight }
 
 // With no more groups than this to choose among, every choice is tried.
 pub const most_tried_in_full = 12
 
 const swaps_per_start = 1500
+const most_moved_in_swap = 3
+
+// This is more than any choice with rows on both sides can cost.
+const empty_side_cost = 1000.0
+
+// What the square of a distance from her share costs, on top of the distance itself.
+const far_miss_weight = 4.0
+
+// The noise that's added to a cost. It's enough either to let a draw pick among balanced choices
+// that are nearly as good, or just to break a tie.
+const balanced_leeway = 0.04
+const tie_leeway = 0.000_001
 
 // A forecast for groups that last the whole record has to lose about half of its rows. Well beyond
 // that, lost rows soon cost more than the smallest of tests does.
@@ -56,12 +68,12 @@ pub fn solve(puzzle: Puzzle, starts: Int, edit rng: Rng) -> Solution {
 
 fn try_every_choice(puzzle: Puzzle, edit rng: Rng) -> Solution {
   var trial = puzzle.all_in_training()
-  var best = puzzle.solution(trial, puzzle.cost(trial))
+  var best = puzzle.solution(trial, puzzle.cost(trial.outcomes))
 
   // Flipping the piece at each number's lowest set bit visits every choice once.
   for step in 1..1 << puzzle.pieces.size {
     puzzle.flip(edit trial, Size(step.trailing_zeros()))
-    cost = puzzle.cost(trial) + puzzle.leeway(trial) * rng.float()
+    cost = puzzle.cost(trial.outcomes) + puzzle.leeway(trial) * rng.float()
     if cost < best.cost { best = puzzle.solution(trial, cost) }
   }
 
@@ -72,7 +84,7 @@ fn try_every_choice(puzzle: Puzzle, edit rng: Rng) -> Solution {
 // rows are at stake, it only breaks ties.
 fn Puzzle.leeway(self, trial: Trial) -> F64 {
   keeps_every_row = add_up(trial.outcomes).total() == @usable_rows
-  if keeps_every_row and is_balanced(trial.outcomes, @share) { 0.04 } else { 0.000_001 }
+  if keeps_every_row and is_balanced(trial.outcomes, @share) { balanced_leeway } else { tie_leeway }
 }
 
 // Starts at random, so that the test groups are a fair sample, and keeps each change that helps.
@@ -84,10 +96,10 @@ fn climb(puzzle: Puzzle, edit rng: Rng) -> Solution {
     if rng.below(100) < puzzle.share { puzzle.flip(edit trial, piece) }
   }
 
-  var cost = puzzle.cost(trial)
+  var cost = puzzle.cost(trial.outcomes)
   for piece in order { puzzle.keep_if_better(edit trial, edit cost, [piece]) }
   for _ in 0..swaps_per_start {
-    moved = List.filled_by(rng.below(3) + 1, _ => order[rng.below(order.size)])
+    moved = List.filled_by(rng.below(most_moved_in_swap) + 1, _ => order[rng.below(order.size)])
     puzzle.keep_if_better(edit trial, edit cost, moved)
   }
 
@@ -96,7 +108,7 @@ fn climb(puzzle: Puzzle, edit rng: Rng) -> Solution {
 
 fn Puzzle.keep_if_better(self, edit trial: Trial, edit cost: F64, moved: [Size]) {
   for piece in moved { @flip(edit trial, piece) }
-  new_cost = @cost(trial)
+  new_cost = @cost(trial.outcomes)
   if new_cost < cost {
     cost = new_cost
   } else {
@@ -122,16 +134,22 @@ fn Puzzle.flip(self, edit trial: Trial, piece: Size) {
   }
 }
 
-// An empty side is worst of all. After that come imbalance, distance from the share, and lost rows.
-fn Puzzle.cost(self, trial: Trial) -> F64 {
-  all = add_up(trial.outcomes)
-  if all.train == 0 or all.test == 0 { return 1000.0 }
-  imbalance = if is_balanced(trial.outcomes, @share) { 0.0 } else { @weights.imbalance }
+// What it costs to have these rows of each outcome on each side. An empty side is worst of all.
+// After that come imbalance, distance from the share, and lost rows.
+pub fn Puzzle.cost(self, outcomes: [Sides]) -> F64 {
+  all = add_up(outcomes)
+  if all.train == 0 or all.test == 0 { return empty_side_cost }
+  imbalance = if is_balanced(outcomes, @share) { 0.0 } else { @weights.imbalance }
   wrong_size = if all.is_within(@share, size_tolerance) { 0.0 } else { @weights.imbalance }
-  outcome_miss = trial.outcomes.sum(sides => @miss(sides)) / F64(trial.outcomes.size)
+  outcome_miss = outcomes.sum(sides => @miss(sides)) / F64(outcomes.size)
   lost = F64(@usable_rows - all.total()) / F64(@usable_rows)
   ruin = ruin_weight * max(0.0, lost - ruinous_loss)
-  imbalance + wrong_size + 3.0 * @miss(all) + @weights.outcome_miss * outcome_miss + lost + ruin
+  imbalance
+    + wrong_size
+    + size_weight * @miss(all)
+    + @weights.outcome_miss * outcome_miss
+    + lost
+    + ruin
 }
 
 // How far these rows' test share is from the one that she wants. It grows faster as it gets
@@ -139,7 +157,7 @@ fn Puzzle.cost(self, trial: Trial) -> F64 {
 fn Puzzle.miss(self, sides: Sides) -> F64 {
   if sides.total() == 0 { return 1.0 }
   distance = (F64(sides.test) / F64(sides.total()) - F64(@share) / 100.0).abs()
-  distance + 4.0 * distance * distance
+  distance + far_miss_weight * distance * distance
 }
 
 fn Puzzle.solution(self, trial: Trial, cost: F64) -> Solution {
