@@ -4,18 +4,14 @@ import ./advice { Advice }
 import ./answers { Answers }
 import ./column { Column }
 import ./dataset { Dataset }
-import ./facts { Forecast, Time }
+import ./facts { Forecast }
 import ./interview { suspects }
 import ./pairs { Pair, linking_pairs }
-import ./split { Fate }
+import ./split { Fate, rows_fated, times_of }
 
 // What she'd get by shuffling the usable rows and ignoring every link.
 pub fn random_fates(advice: Advice) -> List<Fate> {
-  var fates = copy advice.split.fates, usable = List<Size>()
-  for row in 0..fates.size {
-    if advice.split.facts.is_usable(row) { usable.push(row) }
-  }
-
+  var fates = copy advice.split.fates, usable = advice.split.facts.usable_rows()
   var rng = random.new(advice.goal.draw)
   rng.shuffle(edit usable)
   test_count = max(1, (usable.size * advice.goal.share + 50) / 100)
@@ -28,16 +24,8 @@ pub fn random_fates(advice: Advice) -> List<Fate> {
 
 // How many test rows have a code that some training row has too.
 pub fn overlap(fates: [Fate], codes: [Size?]) -> Int {
-  var trained = Set<Size>(), count = 0
-  for row, code in codes {
-    if fates[row] is :train and code is some(known) { trained.add(known) }
-  }
-
-  for row, code in codes {
-    if fates[row] is :test and code is some(known) and trained.has(known) { count += 1 }
-  }
-
-  count
+  trained = Set.of(rows_fated(:train, fates).filter_map(row => codes[row]))
+  rows_fated(:test, fates).count(row => codes[row] is some(code) and trained.has(code))
 }
 
 // How many test rows have a value in one of these columns that some training row has in any of
@@ -67,15 +55,6 @@ fn overlap_across(fates: [Fate], columns: [Column]) -> Int {
 pub fn too_early(fates: [Fate], forecast: Forecast) -> Int {
   last_trained = times_of(:train, fates, forecast).max() else return 0
   times_of(:test, fates, forecast).count(time => not forecast.is_gap_before(last_trained, time))
-}
-
-pub fn times_of(wanted: Fate, fates: [Fate], forecast: Forecast) -> List<Time> {
-  var times = List<Time>()
-  for row, time in forecast.times {
-    if fates[row] == wanted and time is some(known) { times.push(known) }
-  }
-
-  times
 }
 
 pub type Subject = time | column(Size) | pair(Pair) | twins

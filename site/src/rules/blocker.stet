@@ -46,14 +46,10 @@ pub fn find_blocker(facts: Facts) -> Blocker? {
   :choice(try find_clash(facts))
 }
 
-fn usable_rows(facts: Facts) -> List<Size> {
-  List.filled_by(facts.row_count(), row => Size(row)).filter(row => facts.is_usable(row))
-}
-
 fn find_table_blocker(facts: Facts) -> Blocker? {
   claim if result is some(blocker) { blocker is not :choice(_) and cannot_be_split(facts) }
 
-  rows = usable_rows(facts)
+  rows = facts.usable_rows()
   first = rows.first() else return :no_usable_rows
   if rows.all(row => facts.groups[row] == facts.groups[first]) { return :one_group }
   forecast = try facts.forecast
@@ -69,7 +65,7 @@ fn find_clash(facts: Facts) -> Clash? {
   claim if result is not none { facts.named.has(true) and none_is_workable(facts) }
 
   if not facts.named.has(true) { return none }
-  rows = usable_rows(facts)
+  rows = facts.usable_rows()
   named = rows.filter(row => facts.is_named(row))
   if named.is_empty() { return :all_dropped }
   others = rows.filter(row => not facts.is_named(row))

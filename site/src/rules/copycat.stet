@@ -5,7 +5,7 @@ import ./answers { Answers }
 import ./column { Column }
 import ./dataset { Dataset }
 import ./sampling { sample_positions }
-import ./split { Fate }
+import ./split { Fate, rows_fated }
 import ./strata { Strata }
 import ./times { Dating }
 
@@ -61,7 +61,7 @@ fn scaled(amounts: [F64?]) -> List<F64> {
 }
 
 pub fn Copycat.score(self, fates: [Fate], strata: Strata) -> Score {
-  trained = rows_with(:train, fates)
+  trained = rows_fated(:train, fates)
   tested = tested_rows(fates)
   right = tested.count(row => strata.of_row[@nearest(row, trained)] == strata.of_row[row])
   Score { right, tried: tested.size }
@@ -86,7 +86,7 @@ fn Copycat.nearest(self, row: Size, trained: [Size]) -> Size {
 // The score for always giving the outcome that's commonest in training.
 pub fn guessing_score(fates: [Fate], strata: Strata) -> Score {
   var counts = List.filled(strata.labels.size, 0)
-  for row in rows_with(:train, fates) {
+  for row in rows_fated(:train, fates) {
     if strata.of_row[row] is some(outcome) { counts[outcome] += 1 }
   }
 
@@ -96,15 +96,6 @@ pub fn guessing_score(fates: [Fate], strata: Strata) -> Score {
 }
 
 fn tested_rows(fates: [Fate]) -> List<Size> {
-  all = rows_with(:test, fates)
+  all = rows_fated(:test, fates)
   sample_positions(all.size, most_tested).map(at => all[at])
-}
-
-fn rows_with(wanted: Fate, fates: [Fate]) -> List<Size> {
-  var found = List<Size>()
-  for row, fate in fates {
-    if fate == wanted { found.push(row) }
-  }
-
-  found
 }

@@ -9,7 +9,6 @@ import ./fold { Fold }
 import ./folding { Folding }
 import ./giant_findings { giant_warning }
 import ./header { download_header }
-import ./layout { tray_of }
 import ./reasoning { reasoning }
 import ./split { Fate, Split }
 import ./verdict_findings { verdict_note }
@@ -53,7 +52,7 @@ pub fn assignments(dataset: Dataset, split: Split) -> List<Assignment> {
     next_number = numbers.size + 1
     group = numbers.get_or_insert(split.facts.groups[row], next_number)
     reason: Text = if fate is :dropped(why) { explain_reason(why, dataset) } else { "" }
-    found.push(Assignment { side: tray_of(fate).name, group, reason })
+    found.push(Assignment { side: fate.side(), group, reason })
   }
 
   found

@@ -84,7 +84,8 @@ test "however odd the table, it's explained, no check finds a leak, and the down
   expect read_back.size == more.size + 3
   for row, fate in fates {
     line = read_back[row + 1]
-    expect line[..3] == dataset.row(row) and line[3] == tray_of(fate).name
+    side = if fate is :train { "train" } else if fate is :test { "test" } else { "dropped" }
+    expect line[..3] == dataset.row(row) and line[3] == side
     expect line[5].is_empty() == (fate is not :dropped(_))
   }
 

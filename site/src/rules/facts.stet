@@ -73,6 +73,10 @@ pub fn Facts.is_usable(self, row: Size) -> Bool {
   @flaws[row] is none and (@forecast is none or @time_of(row) is not none)
 }
 
+pub fn Facts.usable_rows(self) -> List<Size> {
+  List.filled_by(@row_count(), row => Size(row)).filter(row => @is_usable(row))
+}
+
 // Whether each row is usable.
 pub fn Facts.usability(self) -> List<Bool> {
   List.filled_by(@row_count(), row => @is_usable(Size(row)))

@@ -68,8 +68,8 @@ fn largest_below(count: FoldCount, split: Split, goal: Goal) -> FoldCount? {
 
 fn try_folds(split: Split, goal: Goal, count: FoldCount) -> List<Fold> fails Hitch {
   var rng = random.new(goal.draw)
-  if split.facts.forecast is none { return deal_folds(split, goal.strata, count, edit rng) }
-  roll(split, count, edit rng) catch side { fail Hitch.empty_side(side) }
+  forecast = split.facts.forecast else return deal_folds(split, goal.strata, count, edit rng)
+  roll(split, forecast, count, edit rng) catch side { fail Hitch.empty_side(side) }
 }
 
 fn deal_folds(split: Split, strata: Strata, count: FoldCount, edit rng: Rng) -> List<Fold>

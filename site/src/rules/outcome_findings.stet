@@ -1,10 +1,9 @@
 // Puts into words what was balanced, which isn't each outcome when there are many.
 import ./answers { Answers }
 import ./balance { outcome_tolerance, size_tolerance }
-import ./column { Column }
 import ./dataset { Dataset }
 import ./plan { Goal }
-import ./split { Fate, Split }
+import ./split { Split, rows_fated }
 import ./strata { Strata, pool_label }
 import ./wording { Note, list, name, quoted }
 
@@ -51,7 +50,8 @@ pub fn describe_merging(dataset: Dataset, answers: Answers, strata: Strata) -> T
 // A pool can be balanced though its labels aren't, so she's told of any that a side lacks.
 pub fn one_sided_warning(split: Split, strata: Strata) -> Note? {
   :pooled(column) = strata.merging else return none
-  (tested, trained) = (codes_with(:test, split, column), codes_with(:train, split, column))
+  tested = Set.of(rows_fated(:test, split.fates).filter_map(row => column.codes[row]))
+  trained = Set.of(rows_fated(:train, split.fates).filter_map(row => column.codes[row]))
   var only_tested = List<Text>(), only_trained = List<Text>()
   for code, value in column.values {
     if tested.has(code) and not trained.has(code) { only_tested.push(column.label(value)) }
@@ -63,15 +63,6 @@ pub fn one_sided_warning(split: Split, strata: Strata) -> Note? {
     title: "Some labels are on just one side",
     text: "{describe_only(only_tested, "the test")} {describe_only(only_trained, "training")}",
   }
-}
-
-fn codes_with(wanted: Fate, split: Split, column: Column) -> Set<Size> {
-  var found = Set<Size>()
-  for row, fate in split.fates {
-    if fate == wanted and column.codes[row] is some(code) { found.add(code) }
-  }
-
-  found
 }
 
 fn describe_only(labels: [Text], side: Str) -> Text {

@@ -1,7 +1,6 @@
 // Explains the split step by step, in words that could go in a paper's methods.
 import ./advice { Advice }
 import ./answers { Answers, Novelty, Timing }
-import ./audit { times_of }
 import ./census { take_census }
 import ./dataset { Dataset }
 import ./drop_findings { describe_drops }
@@ -13,7 +12,7 @@ import ./named_findings { describe_named }
 import ./outcome_findings { describe_merging, explain_balance, one_sided_warning }
 import ./pairs { Pair, pairs_in_question }
 import ./row_answers { Blanks }
-import ./split { Split }
+import ./split { Split, times_of }
 import ./wording { Note, name, names, pair_names, percent, rows }
 
 const most_named = 8

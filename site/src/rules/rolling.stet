@@ -1,9 +1,9 @@
 // A forecast's folds, which roll forward through the training rows.
 import random { Rng }
 import ./balance { FoldCount }
-import ./facts { Time }
+import ./facts { Forecast, Time }
 import ./fold { Fold, Period, Role, role_by_time }
-import ./split { Split }
+import ./split { Split, times_of }
 
 // Why a fold would have an empty side.
 pub type Lack =
@@ -18,13 +18,14 @@ pub type Lack =
 pub data EmptySide { number: Int, start: Time, lack: Lack }
 
 // Fails at the first fold that would have an empty side.
-pub fn roll(split: Split, count: FoldCount, edit rng: Rng) -> List<Fold> fails EmptySide {
+pub fn roll(split: Split, forecast: Forecast, count: FoldCount, edit rng: Rng) -> List<Fold>
+    fails EmptySide {
   claim if succeeds {
     result.size == count and every fold in result { identical(fold.split, split) }
   }
 
   var folds = List<Fold>(), times_validated = List.filled(split.fates.size, 0)
-  for at, period in periods(training_times(split).sorted(), count) {
+  for at, period in periods(times_of(:train, split.fates, forecast).sorted(), count) {
     (early, late) = (groups_for(:fit, split, period), groups_for(:validate, split, period))
     validated = choose_groups(early, late, count, times_validated, edit rng)
     for group in validated { times_validated[group] += 1 }
@@ -34,15 +35,6 @@ pub fn roll(split: Split, count: FoldCount, edit rng: Rng) -> List<Fold> fails E
   }
 
   folds
-}
-
-fn training_times(split: Split) -> List<Time> {
-  var times = List<Time>()
-  for row, fate in split.fates {
-    if fate is :train and split.facts.time_of(row) is some(time) { times.push(time) }
-  }
-
-  times
 }
 
 // `times` has each training row's, in order.

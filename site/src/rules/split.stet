@@ -16,6 +16,30 @@ pub type Reason =
 
 pub type Fate = train | test | dropped(Reason)
 
+// What the page and the download call the side that a row is on.
+pub fn Fate.side(self) -> Str {
+  match self {
+    :train => "train"
+    :test => "test"
+    :dropped(_) => "dropped"
+  }
+}
+
+// The rows that have this fate, in order.
+pub fn rows_fated(wanted: Fate, fates: [Fate]) -> List<Size> {
+  var rows = List<Size>()
+  for row, fate in fates {
+    if fate == wanted { rows.push(row) }
+  }
+
+  rows
+}
+
+// The times of those rows.
+pub fn times_of(wanted: Fate, fates: [Fate], forecast: Forecast) -> List<Time> {
+  rows_fated(wanted, fates).filter_map(row => forecast.times[row])
+}
+
 // The groups to test on. In a forecast, only their rows from `cutoff` on are tested.
 pub data Proposal { test_groups: Set<Size>, cutoff: Time = no_cutoff }
 
@@ -206,12 +230,7 @@ pub fn Split.keeps_choice(self) -> Bool {
 
 // How many groups have a row with this fate.
 pub fn Split.group_count(self, wanted: Fate) -> Size {
-  var found = Set<Size>()
-  for row, fate in @fates {
-    if fate == wanted { found.add(@facts.groups[row]) }
-  }
-
-  found.size
+  Set.of(rows_fated(wanted, @fates).map(row => @facts.groups[row])).size
 }
 
 // Whether each of these rows is linked directly to the next.

@@ -1,8 +1,7 @@
 // Lays each fold out as a strip, to be drawn one above another.
-import ./audit { times_of }
 import ./facts { Forecast }
 import ./fold { Fold, Role }
-import ./split { Split }
+import ./split { Split, times_of }
 
 // A strip has no more slots than this along time, so that one is still visible on a phone.
 const most_slots = 60

@@ -1,7 +1,6 @@
 // Counts a forecast's rows along its time column, for a chart.
-import ./audit { times_of }
 import ./facts { Forecast }
-import ./split { Fate }
+import ./split { Fate, times_of }
 
 // With more distinct times than this, neighboring ones share a bar.
 const most_bars = 120

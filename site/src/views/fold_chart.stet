@@ -1,7 +1,6 @@
 // The folds, one above another.
-import ../rules/audit { times_of }
 import ../rules/fold { Fold, Role }
-import ../rules/split { Split }
+import ../rules/split { Split, times_of }
 import ../rules/strips { Patch, strips_of }
 import ../rules/wording { rows }
 import ../study

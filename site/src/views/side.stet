@@ -5,11 +5,9 @@ import ../rules/layout { tray_of }
 import ../rules/split { Fate }
 
 pub view Side(fate: Fate, dataset: Dataset) {
-  tray = tray_of(fate)
-
   <span class="fate">
-    <span class="swatch {tray.name}"></span>
-    {tray.name}
+    <span class="swatch {tray_of(fate).name}"></span>
+    {fate.side()}
     if fate is :dropped(reason) {
       <small class="muted">": {explain_reason(reason, dataset)}"</small>
     }
