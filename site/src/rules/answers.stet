@@ -144,6 +144,8 @@ pub fn Answers.columns_with_blanks(self, dataset: Dataset) -> List<Size> {
 }
 
 pub fn Answers.answer_blanks(edit self, choice: Blanks, dataset: Dataset) {
+  claim @blanks_in(dataset) == choice
+
   @blanks = BlanksAnswer(choice, @columns_with_blanks(dataset), dataset)
 }
 
@@ -153,6 +155,8 @@ pub fn Answers.blanks_in(self, dataset: Dataset) -> Blanks? {
 }
 
 pub fn Answers.answer_twins(edit self, are_linked: Bool, dataset: Dataset) {
+  claim @links_twins_in(dataset) == are_linked
+
   @twins = TwinsAnswer(are_linked, dataset)
 }
 

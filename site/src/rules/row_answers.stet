@@ -23,6 +23,7 @@ pub fn BlanksAnswer.was_about(self, column: Size, row: Size) -> Bool {
 
 // Returns none if one of these columns has a blank that she wasn't asked about.
 pub fn BlanksAnswer.choice_for(self, columns: [Size], dataset: Dataset) -> Blanks? {
+  proved require every at in columns { at < dataset.columns.size }
   spec is_known = every at in columns {
     every row, code in dataset.columns[at].codes { code is not none or @was_about(at, row) }
   }
