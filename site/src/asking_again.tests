@@ -1,5 +1,4 @@
-// An answer about twins or blanks only speaks for those that she was asked about. The numbered
-// cases were asked for.
+// An answer about twins or blanks only speaks for those that she was asked about.
 import test_tabs { BrowserTab, css }
 import ./steps {
   answers_shown, begin, change_table, click_all, download, question, reasons_that, split_new,
@@ -17,7 +16,7 @@ fn is_asking(tab: BrowserTab, title: Str) -> Bool {
 
 fn has_advice(tab: BrowserTab) -> Bool { question(tab) == "" and not verdict(tab).is_empty() }
 
-test "case 5: she's asked about twins again when an edit brings others, and only then" {
+test "she's asked about twins again when an edit brings others, and only then" {
   fifty = table_of("site", List.filled_by(50, row => "S{row / 10}"))
   (_, rows) = fifty.cut('\n')
   tab = begin("{fifty}\nS0,1.5,ill")
@@ -33,7 +32,7 @@ test "case 5: she's asked about twins again when an edit brings others, and only
   expect sides[1..51] == sides[51..] and sides.has("test")
 }
 
-test "case 6: she's asked about blanks again when an answer brings others" {
+test "she's asked about blanks again when an answer brings others" {
   rows = List.filled_by(100, row => {
     device: Text = if row == 0 { "" } else { "D{row / 2}" }
     if row < 66 { "{device},P{row / 2}" } else { "{device}," }

@@ -1,4 +1,4 @@
-// Folds, from the choice to the download. The numbered cases are the ones that were asked for.
+// Folds, from the choice to the download.
 import test_tabs { BrowserTab, css }
 import ./rules/fold { Role }
 import ./steps {
@@ -60,11 +60,11 @@ fn counts(lists: [Text]) -> List<Int> { lists.map(values => Int(values.words().l
 
 fn figures(tab: BrowserTab, side: Literal) -> List<Text> { tab.texts(css(".folds td .{side}")) }
 
-fn warnings(tab: BrowserTab) -> List<Text> { tab.texts(css(".folds .caution h3")) }
+fn fold_warnings(tab: BrowserTab) -> List<Text> { tab.texts(css(".folds .caution h3")) }
 
 fn refusal(tab: BrowserTab) -> Text { tab.texts(css(".refusal p")).join(" ") }
 
-test "case 1: eight training patients make up to eight folds, and the split stays as it was" {
+test "eight training patients make up to eight folds, and the split stays as it was" {
   tab = ten_patients()
   unfolded = download(tab)
   expect unfolded[0].join(",") == "patient,x,label,split,split_group,drop_reason"
@@ -78,7 +78,7 @@ test "case 1: eight training patients make up to eight folds, and the split stay
   expect rows.map(row => row[..3].list() + row[7..]) == unfolded
   expect figures(tab, "fitted") == List.filled(4, "12 rows in 6 groups")
   expect figures(tab, "validated") == List.filled(4, "4 rows in 2 groups")
-  expect warnings(tab).is_empty()
+  expect fold_warnings(tab).is_empty()
 
   choose(tab, 8)
   expect counts(having("validate", tab)) == List.filled(8, 1) and refusal(tab) == ""
@@ -95,7 +95,7 @@ test "case 1: eight training patients make up to eight folds, and the split stay
   expect download(tab) == unfolded
 }
 
-test "case 2: patients that dropped rows link are validated together" {
+test "patients that dropped rows link are validated together" {
   tab = three_linked_patients()
   choose(tab, 2)
   expect counts(having("validate", tab)) == [4, 4]
@@ -109,35 +109,35 @@ test "case 2: patients that dropped rows link are validated together" {
   expect having("validate", tab).is_empty() and tab.is_visible("Use 6 folds")
 }
 
-test "case 3: the two large sites are validated together, which balances both folds" {
+test "the two large sites are validated together, which balances both folds" {
   tab = six_sites()
   choose(tab, 2)
-  expect having("validate", tab).sorted() == ["A B", "C D E"] and warnings(tab).is_empty()
+  expect having("validate", tab).sorted() == ["A B", "C D E"] and fold_warnings(tab).is_empty()
 
   // The windows are from 34 to 46 rows, so only the fold of 40 is balanced.
   choose(tab, 3)
   sizes = figures(tab, "validated")
   expect sizes.sorted() == ["30 rows in 1 group", "40 rows in 2 groups", "50 rows in 2 groups"]
   off = [1, 2, 3].filter(number => not sizes[number - 1].starts_with("40"))
-  expect warnings(tab) == ["Folds {off[0]} and {off[1]} aren’t balanced"]
+  expect fold_warnings(tab) == ["Folds {off[0]} and {off[1]} aren’t balanced"]
 }
 
-test "case 4: two ill rows go to a fold each" {
+test "two ill rows go to a fold each" {
   tab = few_ill()
   choose(tab, 2)
   ill = download(tab).filter(row => row[2] == "ill").map(row => row[3..5].join(","))
-  expect ill.sorted() == [",", "fit,validate", "validate,fit"] and warnings(tab).is_empty()
+  expect ill.sorted() == [",", "fit,validate", "validate,fit"] and fold_warnings(tab).is_empty()
   expect tab.texts(css(".folds .outcomes li")) == ["well ×11", "ill ×1", "well ×11", "ill ×1"]
 
   choose(tab, 3)
   number = (having("validate", tab, column: 2).find("well") else panic("one has no ill row")) + 1
-  expect warnings(tab)
+  expect fold_warnings(tab)
     == ["Fold {number} isn’t balanced", "Fold {number} lacks an outcome that training has"]
   said = "Fold {number} validates no row with the outcome “ill”."
   expect tab.texts(css(".folds .caution p"))[1] == said and reasons_that(tab, said)
 }
 
-test "case 5: a forecast's folds roll forward, a gap after what they fit" {
+test "a forecast's folds roll forward, a gap after what they fit" {
   tab = seventeen_days()
   choose(tab, 2)
   expect having("fit", tab) == ["1 2", "1 2 3 4 5 6"]
@@ -145,7 +145,7 @@ test "case 5: a forecast's folds roll forward, a gap after what they fit" {
   expect having("unused", tab) == ["3 4 9 10 11 12", "7 8"]
   expect figures(tab, "fitted")
     == ["2 rows in 2 groups from 1 to 2", "6 rows in 6 groups from 1 to 6"]
-  expect figures(tab, "unused") == ["6 rows", "2 rows"] and warnings(tab).is_empty()
+  expect figures(tab, "unused") == ["6 rows", "2 rows"] and fold_warnings(tab).is_empty()
   expect reasons_that(tab, "and fits the rows that come at least 3 steps before its start.")
   expect reasons_that(
     tab,
@@ -163,7 +163,7 @@ test "case 5: a forecast's folds roll forward, a gap after what they fit" {
   expect having("fit", tab).is_empty()
 }
 
-test "case 6: no day is parted" {
+test "no day is parted" {
   tab = split_forecast(table_of("day", List.filled_by(15, at => "{at / 3 + 1}")), 0)
   choose(tab, 2)
   expect having("fit", tab) == ["1", "1 2"] and having("validate", tab) == ["2", "3 4"]
@@ -173,7 +173,7 @@ test "case 6: no day is parted" {
     and tab.is_visible("Use 3 folds")
 }
 
-test "case 7: stations take turns to be validated" {
+test "stations take turns to be validated" {
   tab = five_stations()
   choose(tab, 2)
   (fitted, validated) = (having("fit", tab, column: 1), having("validate", tab, column: 1))
@@ -184,7 +184,7 @@ test "case 7: stations take turns to be validated" {
     == ["4 rows in 2 groups from 3 to 4", "4 rows in 2 groups from 5 to 6"]
 }
 
-test "case 8: her own fold columns make way, but only when the download has folds" {
+test "her own fold columns make way, but only when the download has folds" {
   rows = List.filled_by(20, row => "P{row / 2 + 1},a{row},b{row},c{row}")
   tab = split_new(table_of("patient,fold,fold_1,fold_7", rows))
   for choice in ["No folds", "9 folds"] {
@@ -219,7 +219,7 @@ test "an outcome that only the test has is no fault of a fold's, but one with a 
     List.filled_by(20, at => if at < 2 { "A" } else if at < 11 { "B" } else { "C" })
   tab = split_new(table_of("site", rows, ill_rows: ill_rows), share: 10)
   choose(tab, 2)
-  expect having("validate", tab).sorted() == ["B", "C"] and warnings(tab) == titles
+  expect having("validate", tab).sorted() == ["B", "C"] and fold_warnings(tab) == titles
   expect tab.screen().contains("can’t have the only training row with the outcome “ill” on both")
     == not titles.is_empty()
 }
@@ -337,7 +337,8 @@ test "the folds, or their refusal, follow a change of use and of outcome" {
   tab.click("Change Outcome")
   tab.type("Outcome", "It isn’t in this table")
   click_all(tab, ["Continue", "None of these"])
-  expect tab.texts(css(".folds th")) == ["Fold", "Fits", "Validates"] and warnings(tab).is_empty()
+  expect tab.texts(css(".folds th")) == ["Fold", "Fits", "Validates"]
+    and fold_warnings(tab).is_empty()
 }
 
 test "no run of clicks among the folds makes the page panic" {

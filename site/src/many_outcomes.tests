@@ -1,11 +1,11 @@
-// What's said of balance when there are more than 12 outcomes. The numbered case was asked for.
+// What's said of balance when there are more than 12 outcomes.
 import test_tabs { BrowserTab, css }
 import ./steps { download, reasons_that, split_new, verdict }
 
 with test_tabs
 
 // Ten sites of twelve rows, with these labels.
-fn ten_sites(labels: [Text]) -> Text {
+fn labeled_sites(labels: [Text]) -> Text {
   rows = List.filled_by(120, row => "S{row / 12 + 1},{row + 1}.5,{labels[row]}")
   "site,x,label\n{rows.join("\n")}"
 }
@@ -19,13 +19,13 @@ fn says_each(tab: BrowserTab) -> Bool {
 
 const letters = "ABCDEFGHIJKLMNOPQRSTU"
 
-test "case 8: it says that labels were pooled, and warns of those that are on one side" {
+test "it says that labels were pooled, and warns of those that are on one side" {
   labels: List<Text> = List.filled_by(120, row => {
     at = if row % 12 < 11 { row % 12 } else { 11 + row / 12 }
     letters[at..at + 1]
   })
 
-  tab = split_new(ten_sites(labels))
+  tab = split_new(labeled_sites(labels))
   tab.type("Folds to tune with", "2 folds")
   pooled = "The rarest of the 21 labels in `label` were pooled as “everything else”, so what counts for balance is that pool as a whole, and the labels outside it."
   expect verdict(tab) == [
@@ -40,8 +40,8 @@ test "case 8: it says that labels were pooled, and warns of those that are on on
   expect tab.texts(css(".verdict .caution p")).has(warning) and reasons_that(tab, warning)
 }
 
-test "case 8: it says that a number was put in bands, and gives no such warning" {
-  tab = split_new(ten_sites(List.filled_by(120, row => "{row + 1}")), answers: [
+test "it says that a number was put in bands, and gives no such warning" {
+  tab = split_new(labeled_sites(List.filled_by(120, row => "{row + 1}")), answers: [
     "No, the same ones",
   ])
   tab.type("Folds to tune with", "2 folds")
@@ -55,13 +55,13 @@ test "case 8: it says that a number was put in bands, and gives no such warning"
 }
 
 test "twelve labels are still balanced one by one" {
-  tab = split_new(ten_sites(List.filled_by(120, row => "k{row % 12}")))
+  tab = split_new(labeled_sites(List.filled_by(120, row => "k{row % 12}")))
   expect verdict(tab)[1].ends_with("and on a fair share of each label.") and says_each(tab)
 }
 
 test "it names ten of the labels on a side, and long ones fit a phone" {
   long = "Diagnosis".repeat(8)
-  tab = split_new(ten_sites(List.filled_by(120, row => "{long}{row}")))
+  tab = split_new(labeled_sites(List.filled_by(120, row => "{long}{row}")))
   tab.resize(360, 740)
   tab.click("Reasoning")
   warning = tab.texts(css(".verdict .caution p"))[0]

@@ -1,4 +1,4 @@
-// Forecasts whose months or days are written in digits. The numbered cases were asked for.
+// Forecasts whose months or days are written in digits.
 import random
 import test_tabs { BrowserTab, css }
 import ./steps { begin, click_all, download, on_side, split_forecast, table_of }
@@ -26,20 +26,20 @@ fn inside_gap(tab: BrowserTab) -> List<Text> {
   download(tab).filter(row => row.last() == "inside the gap").map(row => row[0])
 }
 
-test "case 1: the latest months are tested, and the download keeps them as they were written" {
+test "the latest months are tested, and the download keeps them as they were written" {
   months = months_from_2025(24, 2, each(:dotted, :run_together, :slashed, :unpadded))
   tab = split_forecast(table_of("month", months), 0)
   expect on_side("train", tab) == months[..38] and on_side("test", tab) == months[38..]
 }
 
-test "case 2: a gap between months is counted in days" {
+test "a gap between months is counted in days" {
   months = months_from_2025(15, 4, :run_together)
   tab = split_forecast(table_of("month", months), 90)
   expect on_side("train", tab) == months[..40] and on_side("test", tab) == months[48..]
   expect inside_gap(tab) == months[40..48]
 }
 
-test "case 2: eight digits are a date, even with .0 after them" {
+test "eight digits are a date, even with .0 after them" {
   days = List.filled_by(37, at => "{if at < 30 { 20260401 + at } else { 20260471 + at }}.0")
   tab = split_forecast(table_of("day", days), 7)
   expect on_side("train", tab) == days[..25] and on_side("test", tab) == days[31..]
@@ -47,7 +47,7 @@ test "case 2: eight digits are a date, even with .0 after them" {
 
 const plain_numbers = "These are plain numbers, so they aren’t read as dates."
 
-test "case 2: other numbers have a gap in steps, and she's told that they aren't dates" {
+test "other numbers have a gap in steps, and she's told that they aren't dates" {
   (first, count, is_plain) = each((1, 20, true), (202501, 40, true), (202501, 12, false))
   tab = begin(table_of("day", List.filled_by(count, at => "{first + at}")))
   tab.click("To forecast")

@@ -1,4 +1,4 @@
-// Naming what's tested, from the choice to the download. The numbered cases were asked for.
+// Naming what's tested, from the choice to the download.
 import test_tabs { BrowserTab, css, open_tab }
 import ./steps {
   change_table, choice, click_all, download, name, on_side, reasons_that, split_forecast, split_new,
@@ -12,7 +12,7 @@ fn sites(letters: Str, count: Int = 10) -> List<Text> {
   List.filled_by(letters.size * count, row => letters[row / count..row / count + 1])
 }
 
-fn ten_sites(answer: Str = "Yes, a new one") -> BrowserTab {
+fn split_ten_sites(answer: Str = "Yes, a new one") -> BrowserTab {
   split_new(table_of("site", sites("ABCDEFGHIJ")), answers: [answer])
 }
 
@@ -23,9 +23,9 @@ const balanced = "A balanced split is possible"
 const ten_of_c =
   "“C” in site is named for the test. 10 rows of “C” are tested, and none is trained on."
 
-test "case 1: the named site is tested in every draw, and clearing it gives the old split" {
+test "the named site is tested in every draw, and clearing it gives the old split" {
   set_time_limit(120s)
-  tab = ten_sites()
+  tab = split_ten_sites()
   before = download(tab)
   expect tested(tab) == "BJ" and choice(tab) == "" and not tab.is_visible("Clear the choice")
 
@@ -55,8 +55,8 @@ fn change_share(tab: BrowserTab, share: Int) {
   tab.click("Split the rows")
 }
 
-test "case 2: the choice survives another share, and its rows are in no fold" {
-  tab = ten_sites()
+test "the choice survives another share, and its rows are in no fold" {
+  tab = split_ten_sites()
   name(tab, "C")
   change_share(tab, 30)
   expect tested(tab).has('C') and tested(tab).size == 3
@@ -70,13 +70,13 @@ test "case 2: the choice survives another share, and its rows are in no fold" {
   }
 }
 
-test "case 3: a site that isn't new can be named, and a value that's refused changes nothing" {
+test "a site that isn't new can be named, and a value that's refused changes nothing" {
   (typed, refusal) = each(
     ("K", "No row has “K” in site."),
     ("NA", "“NA” counts as a blank, which can’t be named."),
     (" ", "Type one of the values in site."),
   )
-  tab = ten_sites(answer: "No, the same ones")
+  tab = split_ten_sites(answer: "No, the same ones")
   name(tab, " c ")
   rows = on_side("test", tab)
   expect verdict(tab)[0] == balanced and rows.count(site => site == "C") == 10 and rows.size == 20
@@ -89,7 +89,7 @@ test "case 3: a site that isn't new can be named, and a value that's refused cha
   expect tab.count(css(".named-choice [role=alert]")) == 0 and choice(tab) == ten_of_c
 }
 
-test "case 4: a site that's too large is tested alone, and the verdict names it" {
+test "a site that's too large is tested alone, and the verdict names it" {
   tab = split_new(table_of("site", sites("AAAAABCDEF")))
   name(tab, "B")
   expect tested(tab) is "BC" | "BD" | "BE" | "BF" and verdict(tab)[0] == balanced
@@ -102,7 +102,7 @@ test "case 4: a site that's too large is tested alone, and the verdict names it"
     ]
 }
 
-test "case 5: a value that every row has leaves no split, until it's cleared" {
+test "a value that every row has leaves no split, until it's cleared" {
   rows = sites("ABCDEFGHIJ").map(site => "{site},UK")
   tab = split_new(table_of("site,country", rows), answers: ["Yes, a new one", "None of these"])
   name(tab, "UK", column: "country")
@@ -123,7 +123,7 @@ fn twenty_days(z_days: [Int]) -> BrowserTab {
   tab
 }
 
-test "case 6: a forecast fills its test period around the named rows" {
+test "a forecast fills its test period around the named rows" {
   tab = twenty_days([19, 20])
   expect on_side("train", tab) == List.filled_by(16, at => "{at + 1}")
   expect on_side("test", tab) == ["17", "18", "19", "20"]
@@ -158,8 +158,8 @@ fn notice(tab: BrowserTab) -> Text { tab.texts(css(".lost-choice")).join("") }
 const lost_c =
   "Nothing is named for the test any more, since this table has no row with “C” in site."
 
-test "case 7: the choice survives a change of rows, until its own are gone" {
-  tab = ten_sites()
+test "the choice survives a change of rows, until its own are gone" {
+  tab = split_ten_sites()
   name(tab, "C")
   change_table(tab, table_of("site", sites("KABCDEFGHIJ")))
   expect choice(tab) == ten_of_c and tested(tab).has('C') and notice(tab) == ""
@@ -171,7 +171,7 @@ test "case 7: the choice survives a change of rows, until its own are gone" {
 }
 
 test "the choice follows its column's name and its value, though the other answers are cleared" {
-  tab = ten_sites()
+  tab = split_ten_sites()
   name(tab, "C")
   change_table(tab, table_of("country,site", sites("cABDE").map(site => "UK,{site}")))
   click_all(tab, ["To judge new cases", "Continue", "Yes, a new one", "None of these"])
@@ -181,7 +181,7 @@ test "the choice follows its column's name and its value, though the other answe
 }
 
 test "she's told at once if its column is gone, and a table that can't be read clears nothing" {
-  tab = ten_sites()
+  tab = split_ten_sites()
   name(tab, "C")
   change_table(tab, "oops")
   tab.click("Cancel")
@@ -223,7 +223,7 @@ test "part of a value offers the whole, and Enter names what's in the field" {
 }
 
 test "the column and the value are side by side, each under its words" {
-  tab = ten_sites()
+  tab = split_ten_sites()
   tab.resize(each(390, 1280), 800)
   (column, value) = (tab.bounding_box("Column to test by"), tab.bounding_box("Value to test"))
   expect (column.width, column.height) == (value.width, value.height) and column.y == value.y

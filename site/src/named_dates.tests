@@ -1,4 +1,4 @@
-// Naming a date, or a code that looks like one. The numbered cases were asked for.
+// Naming a date, or a code that looks like one.
 import test_tabs { BrowserTab, css }
 import ./steps {
   change_table, choice, click_all, download, name, on_side, reasons_that, split_forecast, split_new,
@@ -32,7 +32,7 @@ fn offered(tab: BrowserTab, typed: Str) -> List<Text> {
 
 const twelfth_of_march = "“03/12/2026” in date is named for the test. 1 row of “03/12/2026” is tested, and none is trained on."
 
-test "case 3: a date goes by her order, and stays with its row if she changes that" {
+test "a date goes by her order, and stays with its row if she changes that" {
   tab = month_first()
   name(tab, each("12 March 2026", "2026-03-12", "03/12/2026"), column: "date")
   days = ambiguous_days()
@@ -61,7 +61,7 @@ test "dates are suggested as the table writes them, and go by her order too" {
   expect offered(tab, each("03/1", "2026-03-1")) == ["03/10/2026", "03/11/2026", "03/12/2026"]
 }
 
-test "case 4: a code that looks like a month is suggested and named as it's written" {
+test "a code that looks like a month is suggested and named as it's written" {
   subjects = List.filled_by(60, row => "{1001 + row / 20}-0{row / 4 % 5 + 1}")
   tab = split_new(table_of("subject", subjects))
   expect offered(tab, "1002") == ["1002-01", "1002-02", "1002-03", "1002-04", "1002-05"]

@@ -39,7 +39,7 @@ test "for new cases, each group is validated once and fitted in the rest, if the
   }
 }
 
-// Each row's role in fold k by its time alone, in the ticket's words.
+// Each row's role in fold k by its time alone, as README.md puts it.
 fn kinds(rows: [(Int, Int)], k: Int, count: Int, gap: Int) -> List<Str> {
   times = rows.map(row => row.1).sorted()
   start = times[k * rows.size / (count + 1)]
@@ -68,7 +68,7 @@ fn first_empty(rows: [(Int, Int)], count: Int, gap: Int) -> Int? {
   })
 }
 
-fn expect_the_tickets_folds(rows: [(Int, Int)], count: FoldCount, gap: Gap) {
+fn expect_as_in_model(rows: [(Int, Int)], count: FoldCount, gap: Gap) {
   found = folded(rows, count, gap: gap)
   if first_empty(rows, count, gap) is some(number) {
     works = List.filled_by(count - 2, at => at + 2).filter(it => first_empty(rows, it, gap) is none)
@@ -107,11 +107,7 @@ test "a forecast's folds, or its refusal and offer, are those of a plain model" 
   count: FoldCount,
   gap: Few,
 ) {
-  expect_the_tickets_folds(
-    [(0, 0)] + more.map(((site, day)) => (Int(site), Int(day))),
-    count,
-    gap / 2,
-  )
+  expect_as_in_model([(0, 0)] + more.map(((site, day)) => (Int(site), Int(day))), count, gap / 2)
 }
 
 test "so are those of longer records, in which sites come and go" {
@@ -122,7 +118,7 @@ test "so are those of longer records, in which sites come and go" {
     (rng.below(sites) + day * drift / 40, day - 20)
   })
 
-  expect_the_tickets_folds(rows, each(2, 3, 5, 10), Gap(rng.below(3)))
+  expect_as_in_model(rows, each(2, 3, 5, 10), Gap(rng.below(3)))
 }
 
 test "a lone group with rows of both kinds is validated, unless nothing else could be fitted" {

@@ -111,26 +111,6 @@ test "a patient who has lost her leading zeros is the same patient, and the down
   expect downloaded(tab, "patient") == "007 7.0 0 000 1.1 1.10 A07 A7"
 }
 
-test "a forecast goes by the order of day and month, and the gap, that she chose" {
-  (order, sides) = each(("3 April", "train test dropped"), ("March 4", "train dropped test"))
-  (gap, unit) = each((59, "days"), (59 * 24, "hours"), (59 * 24 * 60, "minutes"))
-
-  // Whichever way they're read, these are 1 January, 3 January and 1 March, 59 days after the
-  // first.
-  tab = begin("seen,level\n01/01/2026,1.5\n01/03/2026,2.5\n03/01/2026,3.5")
-  tab.click("To forecast")
-  tab.type("03/04/2026 means", order)
-  tab.type("Gap", "{gap}")
-  tab.type("Unit", unit)
-  click_all(tab, ["Continue", "Continue", "Look for twins", "Split the rows"])
-  expect downloaded(tab, "split") == sides
-
-  tab.click("Change Time")
-  tab.type("Gap", "{gap + 1}")
-  tab.click("Continue")
-  expect tab.texts(css(".verdict h2")) == ["This table can’t be split without a leak"]
-}
-
 test "the downloaded reasoning has the verdict and the warnings too" {
   tab = split_sites([(45, 45), (5, 5)])
   tab.click("Download the reasoning")

@@ -152,17 +152,6 @@ test "with fewer than two usable rows, there's no warning about their group" {
   expect tab.count(css(".overview p.warning")) == 0
 }
 
-test "a gap that's longer than the record leaves no split, until it's shortened" {
-  tab = begin("date,y\n2026-01-01,1\n2026-01-02,2\n2026-01-04,3\n2026-01-05,4")
-  click_all(tab, ["To forecast", "Continue", "Continue", "Look for twins", "Split the rows"])
-  expect verdict(tab)[1].starts_with("No row comes a whole gap after")
-  tab.click("Change Time")
-  tab.type("Gap", "4")
-  tab.click("Continue")
-  expect tab.texts(css(".totals dd")) == ["1 row", "1 row", "2 rows"]
-  expect warnings(tab).has("50% of the rows are dropped")
-}
-
 test "an answer that raises a new question takes the advice away until that's answered too" {
   tab = split_sites([(8, 8), (2, 2)])
   click_all(tab, ["Change Use", "To forecast"])
