@@ -1,5 +1,5 @@
 import test_tabs { css, open_tab, role }
-import ./steps { answers_shown, begin, click_all, split_stations }
+import ./steps { answers_shown, begin, change_table, click_all, drop_file, split_stations }
 
 with test_tabs
 
@@ -27,8 +27,7 @@ test "a dropped file is opened, unless it isn't text" {
   tab.add_file("book.xlsx", "application/zip", [0x50, 0x4b, 0xff, 0xfe])
   tab.drop_files(css(".paste"), ["book.xlsx"])
   expect tab.has_text(role(:alert), "isn’t UTF-8 text")
-  tab.add_file("visits.csv", "text/csv", "a,b\n1,2\n3,4\n5,6".bytes)
-  tab.drop_files(css(".paste"), ["visits.csv"])
+  drop_file(tab, "visits.csv", "a,b\n1,2\n3,4\n5,6")
   expect tab.texts(css(".source")) == ["visits.csv · 3 rows · 2 columns"]
 }
 
@@ -37,8 +36,8 @@ test "a change of table can be called off, even after a mistake" {
   tab.click("River levels")
   tab.click("Change table")
   expect tab.value(css("textarea")).starts_with("date,station,water_temp_c,level_m\n2026-03-01,")
-  tab.type(css("textarea"), "oops")
-  tab.click("Start the interview")
+  tab.click("Cancel")
+  change_table(tab, "oops")
   tab.click("Cancel")
   expect tab.texts(css(".source")) == ["River levels · 450 rows · 4 columns"]
 }

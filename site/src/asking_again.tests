@@ -1,8 +1,8 @@
 // An answer about twins or blanks only speaks for those that she was asked about.
 import test_tabs { BrowserTab, css }
 import ./steps {
-  answers_shown, begin, change_table, click_all, download, question, reasons_that, split_new,
-  table_of, verdict,
+  answers_shown, change_table, click_all, download, question, reasons_that, split_new, table_of,
+  verdict,
 }
 
 with test_tabs
@@ -16,12 +16,15 @@ fn is_asking(tab: BrowserTab, title: Str) -> Bool {
 
 fn has_advice(tab: BrowserTab) -> Bool { question(tab) == "" and not verdict(tab).is_empty() }
 
+// Says that no column will be new, and that the twins match by chance.
+fn split_by_chance(text: Str) -> BrowserTab {
+  split_new(text, answers: ["No, the same ones", "None of these"], twins: "It’s a coincidence")
+}
+
 test "she's asked about twins again when an edit brings others, and only then" {
   fifty = table_of("site", List.filled_by(50, row => "S{row / 10}"))
   (_, rows) = fifty.cut('\n')
-  tab = begin("{fifty}\nS0,1.5,ill")
-  click_all(tab, ["To judge new cases", "Continue", "No, the same ones", "None of these"])
-  click_all(tab, ["Look for twins", "It’s a coincidence", "Split the rows"])
+  tab = split_by_chance("{fifty}\nS0,1.5,ill")
   change_table(tab, "{fifty}\nS0,1.5,ill\nS1,99.5,well")
   expect has_advice(tab) and answers_shown(tab).has("A coincidence")
 
@@ -30,6 +33,17 @@ test "she's asked about twins again when an edit brings others, and only then" {
   tab.click("Keep them together")
   sides = download(tab).map(row => row[3])
   expect sides[1..51] == sides[51..] and sides.has("test")
+}
+
+test "twins keep her answer if one of their cells is corrected, but not if two are" {
+  fifty = table_of("site", List.filled_by(50, row => "S{row / 10}"))
+  text = "{fifty}\nS0,1.5,ill"
+  tab = split_by_chance(text)
+  change_table(tab, text.replace("S0,1.5,ill", "S0,0.5,ill"))
+  expect has_advice(tab)
+  expect reasons_that(tab, "The 2 rows that have a twin were taken to match by chance.")
+  change_table(tab, text.replace("S0,1.5,ill", "S0,0.25,well"))
+  expect is_asking(tab, "2 rows have a twin. Are they copies?")
 }
 
 test "she's asked about blanks again when an answer brings others" {
@@ -52,10 +66,9 @@ test "she's asked about blanks again when an answer brings others" {
 }
 
 test "other ticks keep her answer if they bring no other twins" {
-  tab = begin("photo,width,depth,label\na,1,2,ill\nb,1,2,ill\nc,3,4,well\nd,5,6,well")
-  click_all(tab, ["To judge new cases", "Continue", "None of these", "Look for twins"])
-  click_all(tab, ["Keep them together", "Split the rows", "Change Row names", "depth"])
-  tab.click("Look for twins")
+  text = "photo,width,depth,label\na,1,2,ill\nb,1,2,ill\nc,3,4,well\nd,5,6,well"
+  tab = split_new(text, answers: ["None of these"], twins: "Keep them together")
+  click_all(tab, ["Change Row names", "depth", "Look for twins"])
   expect has_advice(tab) and answers_shown(tab).has("Kept together")
 }
 
@@ -121,10 +134,8 @@ test "after any edits and answers, she's asked just when there are twins or blan
   set_time_limit(120s)
   var visits = [0, 0, 1, 2].map(number => Visit { number }).list(), is_patient_new = false
   visits.push(Visit { number: 3, lacks_device: true })
-  tab = begin(text_of(visits))
-  click_all(tab, ["To judge new cases", "Continue", "Yes, a new one", "No, the same ones"])
-  click_all(tab, ["None of these", "Keep them, unlinked", "Look for twins", "It’s a coincidence"])
-  tab.click("Split the rows")
+  answers = ["Yes, a new one", "No, the same ones", "None of these", "Keep them, unlinked"]
+  tab = split_new(text_of(visits), answers: answers, twins: "It’s a coincidence")
 
   var asked_twins = twins_in(visits), asked_blanks = blanks_in(visits, false)
   for at, step in steps {
@@ -152,17 +163,4 @@ test "after any edits and answers, she's asked just when there are twins or blan
 
     expect has_advice(tab)
   }
-}
-
-test "twins keep her answer if one of their cells is corrected, but not if two are" {
-  fifty = table_of("site", List.filled_by(50, row => "S{row / 10}"))
-  text = "{fifty}\nS0,1.5,ill"
-  tab = begin(text)
-  click_all(tab, ["To judge new cases", "Continue", "No, the same ones", "None of these"])
-  click_all(tab, ["Look for twins", "It’s a coincidence", "Split the rows"])
-  change_table(tab, text.replace("S0,1.5,ill", "S0,0.5,ill"))
-  expect has_advice(tab)
-  expect reasons_that(tab, "The 2 rows that have a twin were taken to match by chance.")
-  change_table(tab, text.replace("S0,1.5,ill", "S0,0.25,well"))
-  expect is_asking(tab, "2 rows have a twin. Are they copies?")
 }

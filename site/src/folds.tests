@@ -2,7 +2,7 @@
 import test_tabs { BrowserTab, css }
 import ./rules/fold { Role }
 import ./steps {
-  begin, click_all, download, reasons_that, split_forecast, split_new, split_sites, split_stations,
+  click_all, download, reasons_that, sites_table, split_forecast, split_new, split_stations,
   table_of,
 }
 
@@ -243,8 +243,8 @@ test "an example starts with no folds" {
 }
 
 test "there are no folds to choose when there's no split" {
-  expect not split_sites([(5, 5)]).is_visible("Folds to tune with")
-  expect split_sites([(5, 5), (1, 1)]).is_visible("Folds to tune with")
+  expect not split_new(sites_table([(5, 5)])).is_visible("Folds to tune with")
+  expect split_new(sites_table([(5, 5), (1, 1)])).is_visible("Folds to tune with")
 }
 
 // The roles that are drawn in one fold's strip, from the left.
@@ -310,7 +310,7 @@ test "the advice to cross-validate points to the folds, or to where they're chos
 }
 
 test "there's no such advice once no number of folds works" {
-  tab = split_sites([(8, 8), (2, 2)])
+  tab = split_new(sites_table([(8, 8), (2, 2)]))
   expect tab.screen().contains("cross-validate")
   choose(tab, 2)
   expect not tab.screen().contains("cross-validate")
@@ -318,7 +318,7 @@ test "there's no such advice once no number of folds works" {
 }
 
 test "a draw that changes only the folds says so" {
-  tab = split_sites([(5, 5)] + List.filled(3, (7, 7)), share: 20)
+  tab = split_new(sites_table([(5, 5)] + List.filled(3, (7, 7))), share: 20)
   choose(tab, 3)
   before = download(tab)
   tab.click("Draw again")

@@ -1,6 +1,9 @@
 // Where a forecast's test starts, and which rows that costs.
 import test_tabs { css }
-import ./steps { begin, click_all, download, reasons_that, split_forecast, table_of, verdict }
+import ./steps {
+  begin, download, download_column, finish_interview, reasons_that, split_forecast, table_of,
+  verdict,
+}
 
 with test_tabs
 
@@ -45,8 +48,9 @@ test "a forecast goes by the order of day and month, and the gap, that she chose
   tab.type("03/04/2026 means", order)
   tab.type("Gap", "{gap}")
   tab.type("Unit", unit)
-  click_all(tab, ["Continue", "Continue", "Look for twins", "Split the rows"])
-  expect download(tab)[1..].map(row => row[2]).join(" ") == sides
+  tab.click("Continue")
+  finish_interview(tab, [])
+  expect download_column(tab, "split") == sides
 
   tab.click("Change Time")
   tab.type("Gap", "{gap + 1}")
@@ -55,8 +59,7 @@ test "a forecast goes by the order of day and month, and the gap, that she chose
 }
 
 test "a gap that's longer than the record leaves no split, until it's shortened" {
-  tab = begin("date,y\n2026-01-01,1\n2026-01-02,2\n2026-01-04,3\n2026-01-05,4")
-  click_all(tab, ["To forecast", "Continue", "Continue", "Look for twins", "Split the rows"])
+  tab = split_forecast("date,y\n2026-01-01,1\n2026-01-02,2\n2026-01-04,3\n2026-01-05,4", 7)
   expect verdict(tab)[1].starts_with("No row comes a whole gap after")
   tab.click("Change Time")
   tab.type("Gap", "4")

@@ -1,14 +1,13 @@
 // The page at the edges of what it takes.
 import test_tabs { BrowserTab, css, open_tab }
 import ./rules/dataset { max_rows }
-import ./steps { choice, click_all, name, question, verdict }
+import ./steps { choice, click_all, download, drop_file, finish_interview, name, question, verdict }
 
 with test_tabs
 
 fn open_file(text: Str) -> BrowserTab {
   tab = open_tab("/")
-  tab.add_file("large.csv", "text/csv", text.bytes)
-  tab.drop_files(css(".paste"), ["large.csv"])
+  drop_file(tab, "large.csv", text)
   tab
 }
 
@@ -23,15 +22,15 @@ test "the longest table is split as a forecast for new patients" {
   }
 
   tab = open_file(text)
-  click_all(tab, ["To forecast", "Continue", "Continue", "Yes, a new one", "None of these"])
-  click_all(tab, ["Look for twins", "Split the rows", "Download the split"])
+  click_all(tab, ["To forecast", "Continue"])
+  finish_interview(tab, ["Yes, a new one", "None of these"])
   expect tab.texts(css(".verdict h2")) == ["A balanced split is possible"]
   expect tab.count(css(".dot")) == 600
 
   var side_of = Map<Text, Text>(), last_trained = 0, first_tested = 500
-  lines = tab.downloads()[0].text().lines().map(line => copy line)
-  for line in lines[1..] {
-    [_, patient, day, _, _, side, ..] = line.split(',').list() else panic("a line is short")
+  rows = download(tab)
+  for cells in rows[1..] {
+    (patient, day, side) = (cells[1], cells[2], cells[5])
     if side == "dropped" { continue }
     expect side_of.get_or_insert(patient, side) == side
     number = day.to_int() else panic("a day is a number")
@@ -42,7 +41,7 @@ test "the longest table is split as a forecast for new patients" {
     }
   }
 
-  expect lines.size == max_rows + 1 and first_tested - last_trained == 7
+  expect rows.size == max_rows + 1 and first_tested - last_trained == 7
 }
 
 test "the longest table has its twins and its giant found, in spite of untidy rows" {
@@ -108,6 +107,20 @@ test "a wide table of bits that was pasted without its names is read at once" {
   expect tab.has_text(css(".alert"), "but it looks like data")
 }
 
+// The table's `day` is either a forecast's time, or a column that repeats but won't be new.
+fn split_with_days(text: Str, is_forecast: Bool, answers: [Str]) -> BrowserTab {
+  tab = open_file(text)
+  if is_forecast {
+    click_all(tab, ["To forecast", "Continue"])
+    finish_interview(tab, answers)
+  } else {
+    tab.click("To judge new cases")
+    finish_interview(tab, answers.list() + ["None of these"])
+  }
+
+  tab
+}
+
 test "the longest table gets ten folds that keep its patients apart" {
   set_time_limit(120s)
   is_forecast = each(false, true)
@@ -116,23 +129,14 @@ test "the longest table gets ten folds that keep its patients apart" {
     text.add("\nP{row * 7919 % 5000},{row / 100},L{row * row % 23}")
   }
 
-  tab = open_file(text)
-  click_all(
-    tab,
-    if is_forecast { ["To forecast", "Continue"].list() } else { ["To judge new cases"] },
-  )
-  click_all(tab, ["Continue", "Yes, a new one"])
-  if not is_forecast { tab.click("None of these") }
-  click_all(tab, ["Look for twins", "Split the rows"])
+  tab = split_with_days(text, is_forecast, ["Yes, a new one"])
   tab.type("Folds to tune with", "10 folds")
-  tab.click("Download the split")
   expect tab.count(css(".strip")) == 10 and tab.count(css(".folds .caution")) == 0
 
   var role_of = Map<(Int, Text), Text>(), turns = 0
   var last_fitted = [0; 10], first_validated = [500; 10]
-  lines = tab.downloads()[0].text().lines().map(line => copy line)
-  for line in lines[1..] {
-    cells = line.split(',').list()
+  rows = download(tab)
+  for cells in rows[1..] {
     day = cells[1].to_int() else panic("a day is a number")
     for fold, role in cells[3..13] {
       expect role.is_empty() == (cells[13] != "train")
@@ -169,23 +173,13 @@ test "the longest table tests a named site, whose patients have also been to oth
     )
   }
 
-  tab = open_file(text)
-  click_all(
-    tab,
-    if is_forecast { ["To forecast", "Continue"].list() } else { ["To judge new cases"] },
-  )
-  click_all(tab, ["Continue", "Yes, a new one", "No, the same ones"])
-  if not is_forecast { tab.click("None of these") }
-  click_all(tab, ["Look for twins", "Split the rows"])
-  tab.type("Column to test by", "site")
-  tab.type("Value to test", "s0")
-  click_all(tab, ["Put it in the test", "Download the split"])
+  tab = split_with_days(text, is_forecast, ["Yes, a new one", "No, the same ones"])
+  name(tab, "s0")
   expect tab.texts(css(".verdict h2")) == ["A balanced split is possible"]
 
-  lines =
-    tab.downloads()[0].text().lines().map(line => copy line).filter(line => line.contains(",S0,"))
-  tested = lines.count(line => line.contains(",test,"))
-  expect not lines.any(line => line.contains(",train,")) and (tested == lines.size) != is_forecast
+  sides = download(tab).filter(row => row[1] == "S0").map(row => row[4])
+  tested = sides.count(side => side == "test")
+  expect not sides.has("train") and (tested == sides.size) != is_forecast
   expect tab.has_text(css(".named"), "{tested.with_commas()} rows of “S0” are tested")
 }
 
@@ -207,9 +201,7 @@ test "the longest table keeps a named date and her answers through an edit that 
   name(tab, "2 Nov 2026", column: "seen")
 
   tab.click("Change table")
-  edited = "seen,patient,label\n13/1/2026,P1,L1\n{rows.reversed().join("\n")}"
-  tab.add_file("edited.csv", "text/csv", edited.bytes)
-  tab.drop_files(css(".paste"), ["edited.csv"])
+  drop_file(tab, "edited.csv", "seen,patient,label\n13/1/2026,P1,L1\n{rows.reversed().join("\n")}")
   tab.type("03/04/2026 means", "March 4")
   tab.click("Continue")
   expect choice(tab).ends_with("350 rows of “11/2/2026” are tested, and none is trained on.")

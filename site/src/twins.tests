@@ -1,6 +1,8 @@
 // Finding twins in a table whose names are untidy.
 import test_tabs { BrowserTab, css }
-import ./steps { answers_shown, begin, click_all, groups, question, reasons_that, sides }
+import ./steps {
+  answers_shown, begin, change_table, click_all, groups, question, reasons_that, sides, split_new,
+}
 
 with test_tabs
 
@@ -85,8 +87,8 @@ test "every column is compared if different rows share a name, or the table is n
 }
 
 test "the columns that were set aside are named even if no twins were found" {
-  tab = begin("photo,n,width,depth,label\na.jpg,1,4.5,1.5,ill\nb.jpg,2,5.5,2.5,ill")
-  click_all(tab, ["To judge new cases", "Continue", "Look for twins", "Split the rows"])
+  text = "photo,n,width,depth,label\na.jpg,1,4.5,1.5,ill\nb.jpg,2,5.5,2.5,ill"
+  tab = split_new(text, answers: [])
   expect reasons_that(
     tab,
     "No column was found that could link rows. In looking for twins, `photo` and `n` were set aside",
@@ -166,8 +168,7 @@ test "she's asked about twins again if other ticks bring more, but not if she le
 test "her ticks outlast an edit of the rows" {
   tab = reach_names(filtered())
   click_all(tab, ["column_1", "Look for twins", "Keep them together", "Split the rows"])
-  tab.click("Change table")
-  tab.type(css("textarea"), "{filtered()}\n20,4,11,31,ill")
-  click_all(tab, ["Start the interview", "Keep them together", "Row assignments"])
+  change_table(tab, "{filtered()}\n20,4,11,31,ill")
+  click_all(tab, ["Keep them together", "Row assignments"])
   expect groups(tab) == "{five_pairs} 1"
 }

@@ -1,11 +1,11 @@
 import test_tabs { css, role, wait }
-import ../steps { begin, click_all, sites_table, split_sites, split_stations }
+import ../steps { click_all, sites_table, split_new, split_stations }
 
 with test_tabs
 
 test "the leaks of a random split are set beside this one's" {
   // A random test of 8 rows can't take the whole of a site, so all 8 have their site in training.
-  tab = split_sites(List.filled(4, (5, 5)))
+  tab = split_new(sites_table(List.filled(4, (5, 5))))
   expect tab.texts(css(".leaks td"))
     == ["Test rows that share their site with a training row", "100%", "0%"]
   expect tab.attribute(css(".leaks td:nth-child(2) .meter"), "data-tip") == "8 of 8"
@@ -13,7 +13,7 @@ test "the leaks of a random split are set beside this one's" {
 }
 
 test "the keyboard can find the count behind a percentage" {
-  tab = split_sites(List.filled(4, (5, 5)))
+  tab = split_new(sites_table(List.filled(4, (5, 5))))
   tab.focus(role(:tab, "Evidence"))
   var tips = List<Text>()
   for _ in 0..12 {
@@ -26,16 +26,14 @@ test "the keyboard can find the count behind a percentage" {
 }
 
 test "a column that will be familiar is counted, but not as a leak" {
-  tab = begin(sites_table(List.filled(4, (5, 5))))
-  click_all(tab, ["To judge new cases", "Continue", "No, the same ones", "Look for twins"])
-  tab.click("Split the rows")
+  tab = split_new(sites_table(List.filled(4, (5, 5))), answers: ["No, the same ones"])
   expect tab.texts(css(".leaks td"))
     == ["Test rows that share their site with a training row (as in real use)", "100%", "100%"]
   expect tab.count(css(".tone-leak")) == 0
 }
 
 test "the balance is given for each outcome, and one that's lopsided is marked" {
-  tab = split_sites([(30, 10), (9, 0)])
+  tab = split_new(sites_table([(30, 10), (9, 0)]))
   expect tab.texts(css(".balance td")) == [
     "well", "30", "9", "23%",
     "ill unbalanced", "10", "0", "0%",
@@ -50,15 +48,13 @@ test "a copycat is flattered by a random split of near twins" {
     text.add(if row < 40 { "\nS1,{row}.5,well" } else { "\nS2,{500 + row}.5,ill" })
   }
 
-  tab = begin(text)
-  click_all(tab, ["To judge new cases", "Continue", "Yes, a new one", "Look for twins"])
-  tab.click("Split the rows")
+  tab = split_new(text)
   expect tab.texts(css(".copycat dd")) == ["100%", "0%", "0%"]
   expect tab.has_text(css(".copycat small"), "from 12 rows of one test and 20 rows of the other")
 }
 
 test "a bar is as long as its figure" {
-  tab = split_sites([(30, 10), (10, 0)])
+  tab = split_new(sites_table([(30, 10), (10, 0)]))
   expect tab.attribute(css(".balance tbody tr:first-child .fill"), "style")?.contains("25%") == true
 }
 
@@ -70,9 +66,8 @@ test "a forecast is checked for test rows that come too soon" {
 
 test "twins are kept together or not, as she says, and the check counts them" {
   // Every row has nine twins, so any test that's drawn row by row has twins in training.
-  tab = begin("size,label\n" + List.filled_by(50, row => "{row % 5}.5,well").join("\n"))
-  click_all(tab, ["To judge new cases", "Continue", "None of these"])
-  click_all(tab, ["Look for twins", "Keep them together", "Split the rows"])
+  text = "size,label\n" + List.filled_by(50, row => "{row % 5}.5,well").join("\n")
+  tab = split_new(text, answers: ["None of these"], twins: "Keep them together")
   expect tab.texts(css(".leaks td")) == ["Test rows that have a twin in training", "100%", "0%"]
   click_all(tab, ["Change Twins", "It’s a coincidence"])
   expect tab.texts(css(".leaks td"))[1..] == ["100%", "100%"]

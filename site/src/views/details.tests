@@ -1,5 +1,5 @@
 import test_tabs { css }
-import ../steps { split_sites, split_stations }
+import ../steps { sites_table, split_new, split_stations }
 
 with test_tabs
 
@@ -57,7 +57,7 @@ test "the reasoning states the limits of balance that applied" {
     ),
     (20, ""),
   )
-  tab = split_sites(List.filled(10, (1, 1)), share: share)
+  tab = split_new(sites_table(List.filled(10, (1, 1))), share: share)
   tab.click("Reasoning")
   expect tab.has_text(
     css(".reasoning"),
@@ -66,7 +66,7 @@ test "the reasoning states the limits of balance that applied" {
 }
 
 test "the tab that's open follows a change of answer" {
-  tab = split_sites(List.filled(10, (1, 1)))
+  tab = split_new(sites_table(List.filled(10, (1, 1))))
   tab.click("Row assignments")
   tab.click("Change Test size")
   tab.type("Test share", "50")

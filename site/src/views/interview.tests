@@ -1,5 +1,5 @@
 import test_tabs { css, open_tab, role }
-import ../steps { answers_shown, begin, question }
+import ../steps { answers_shown, begin, change_table, question }
 
 with test_tabs
 
@@ -107,9 +107,7 @@ test "her answers outlast an edit of the rows, but not a change of columns" {
   tab = begin(visits)
   tab.click("To judge new cases")
   for (text, kept) in [("{visits}\nBath,09/09/2026,1,ill", 1), ("a,b\n1,2\n3,4", 0)] {
-    tab.click("Change table")
-    tab.type(css("textarea"), text)
-    tab.click("Start the interview")
+    change_table(tab, text)
     expect answers_shown(tab).size == kept
   }
 }

@@ -1,15 +1,11 @@
 import test_tabs { BrowserTab, css, role }
-import ../steps { begin, click_all, groups, reasons_that, split_new, split_stations, table_of }
+import ../steps { click_all, groups, reasons_that, split_new, split_stations, table_of }
 
 with test_tabs
 
 fn split_chain() -> BrowserTab {
-  tab = begin("site,device,y\ne,6,0\na,1,0\na,2,1\nb,2,0\nb,3,1")
-  click_all(tab, [
-    "To judge new cases", "Continue", "Yes, a new one", "Yes, a new one", "Look for twins",
-    "Split the rows",
-  ])
-  tab
+  text = "site,device,y\ne,6,0\na,1,0\na,2,1\nb,2,0\nb,3,1"
+  split_new(text, answers: ["Yes, a new one", "Yes, a new one"])
 }
 
 test "the giant's warning leads to a chain through it" {

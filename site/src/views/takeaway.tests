@@ -1,34 +1,22 @@
-import csv
-import test_tabs { BrowserTab, css }
-import ../steps { begin, click_all, question, split_sites, split_stations }
+import test_tabs { css }
+import ../steps {
+  begin, click_all, download, download_column, download_reasoning, fetch, question, reasons_that,
+  sites_table, split_new, split_stations,
+}
 
 with test_tabs
 
-fn last_download(tab: BrowserTab) -> (Text, Text) {
-  file = tab.downloads().last() else panic("nothing was downloaded")
-  (file.name, file.text())
-}
-
 test "the download is her table, unaltered, with each row's side, group and reason" {
-  tab = split_stations()
-  tab.click("Download the split")
-  (name, text) = last_download(tab)
+  file = fetch(split_stations(), "Download the split")
+  text = file.text()
   lines = text.lines()
-  expect name == "pasted-table-split.csv" and lines.size == 18
+  expect file.name == "pasted-table-split.csv" and lines.size == 18
   expect lines[0] == "day,station,old_split,level,split,split_group,drop_reason"
   expect lines[1] == `2026-03-01,A,"x, y",low,train,1,`
     and lines[2] == "2026-03-02,A,=1+1,high,train,1,"
   expect lines[9] == "2026-03-09,A,9,low,dropped,1,inside the gap"
   expect lines[13] == "2026-03-10,b,13,low,test,2,"
   expect lines[17] == "2026-03-10,B,,,dropped,2,wrong number of cells"
-}
-
-// One column of the downloaded split, with a space between rows.
-fn downloaded(tab: BrowserTab, name: Str) -> Text {
-  tab.click("Download the split")
-  rows = csv.rows(last_download(tab).1, ',') catch _ { panic("the download is CSV") }
-  at = rows[0].find(name) else panic("the download has that column")
-  rows[1..].map(row => row[at]).join(" ")
 }
 
 const split_before = """
@@ -39,17 +27,11 @@ const split_before = """
   P2,well,train,d,refused
   """
 
-fn split_again() -> BrowserTab {
-  tab = begin(split_before)
-  click_all(tab, ["To judge new cases", "Continue", "Yes, a new one", "None of these"])
-  click_all(tab, ["Look for twins", "Split the rows"])
-  tab
-}
-
 test "the download's split is this one, even if her table had a split already" {
-  tab = split_again()
-  expect ["train train test test", "test test train train"].has(downloaded(tab, "split"))
-  lines = last_download(tab).1.lines().map(line => copy line)
+  tab = split_new(split_before, answers: ["Yes, a new one", "None of these"])
+  expect ["train train test test", "test test train train"].has(download_column(tab, "split"))
+  text = fetch(tab, "Download the split").text()
+  lines = text.lines()
   expect lines[0]
     == "patient,label,old_old_split,old_split,old_drop_reason,split,split_group,drop_reason"
   for row in 1..5 {
@@ -58,18 +40,16 @@ test "the download's split is this one, even if her table had a split already" {
 }
 
 test "the page and the reasoning name each column that's renamed" {
-  tab = split_again()
+  tab = split_new(split_before, answers: ["Yes, a new one", "None of these"])
   said = "To make way for this split’s columns in the download, your `split` is renamed `old_old_split` and your `drop_reason` is renamed `old_drop_reason`."
   expect tab.texts(css(".verdict .renames")) == [said.replace("`", "")]
-  click_all(tab, ["Reasoning", "Download the reasoning"])
-  expect tab.has_text(css(".reasoning"), said.replace("`", ""))
-  expect last_download(tab).1.contains(said)
+  expect reasons_that(tab, said)
 }
 
 test "a table with none of the download's names gets no such note" {
-  tab = split_sites([(8, 8), (2, 2)])
-  click_all(tab, ["Reasoning", "Download the reasoning"])
-  expect not tab.screen().contains("renamed") and not last_download(tab).1.contains("renamed")
+  tab = split_new(sites_table([(8, 8), (2, 2)]))
+  tab.click("Reasoning")
+  expect not tab.screen().contains("renamed") and not download_reasoning(tab).contains("renamed")
 }
 
 // The proofs start from her answers, so they'd never notice a button that records the wrong one.
@@ -94,8 +74,8 @@ test "each answer about a column, its blanks and twins does what its button says
     tab,
     ["To judge new cases", "Continue"] + answers.split('|').list() + ["Split the rows"],
   )
-  expect downloaded(tab, "split_group") == groups
-  for row, side in downloaded(tab, "split").words().list() {
+  expect download_column(tab, "split_group") == groups
+  for row, side in download_column(tab, "split").words().list() {
     expect (side == "dropped") == dropped.has(row)
   }
 }
@@ -107,15 +87,15 @@ test "a patient who has lost her leading zeros is the same patient, and the down
   click_all(tab, ["To judge new cases", "Continue"])
   expect question(tab) == "In real use, will the patient be one that the model has never met?"
   click_all(tab, ["Yes, a new one", "Look for twins", "Split the rows"])
-  expect downloaded(tab, "split_group") == "1 1 2 2 3 4 5 6"
-  expect downloaded(tab, "patient") == "007 7.0 0 000 1.1 1.10 A07 A7"
+  expect download_column(tab, "split_group") == "1 1 2 2 3 4 5 6"
+  expect download_column(tab, "patient") == "007 7.0 0 000 1.1 1.10 A07 A7"
 }
 
 test "the downloaded reasoning has the verdict and the warnings too" {
-  tab = split_sites([(45, 45), (5, 5)])
-  tab.click("Download the reasoning")
-  (name, text) = last_download(tab)
-  expect name == "pasted-table-reasoning.md"
+  tab = split_new(sites_table([(45, 45), (5, 5)]))
+  file = fetch(tab, "Download the reasoning")
+  text = file.text()
+  expect file.name == "pasted-table-reasoning.md"
   expect text.lines().filter(line => line.starts_with("#"))[..5] == [
     "# Training and test split: Pasted table",
     "## No balanced split is possible",
@@ -126,21 +106,19 @@ test "the downloaded reasoning has the verdict and the warnings too" {
 }
 
 test "another draw gives another split, and the download follows it" {
-  tab = split_sites(List.filled(25, (2, 1)))
-  tab.click("Download the split")
-  first = last_download(tab)
+  tab = split_new(sites_table(List.filled(25, (2, 1))))
+  first = download(tab)
   tab.click("Draw again")
-  tab.click("Download the split")
-  expect last_download(tab) != first and tab.count(css(".toast")) == 0
+  expect download(tab) != first and tab.count(css(".toast")) == 0
   expect tab.texts(css(".totals dd strong")) == ["60 rows", "15 rows", "0 rows"]
 }
 
 test "a draw that changes nothing says so" {
-  tab = split_sites([(8, 8), (2, 2)])
+  tab = split_new(sites_table([(8, 8), (2, 2)]))
   tab.click("Draw again")
   expect tab.has_text(css(".toast"), "That draw gave the same split.")
 }
 
 test "there's nothing to download when there's no split" {
-  expect not split_sites([(5, 5)]).is_visible("Download the split")
+  expect not split_new(sites_table([(5, 5)])).is_visible("Download the split")
 }

@@ -1,5 +1,5 @@
 import test_tabs { css }
-import ../steps { split_sites, split_stations }
+import ../steps { sites_table, split_new, split_stations }
 
 with test_tabs
 
@@ -19,5 +19,5 @@ test "a forecast is charted along time, with its real gap" {
 }
 
 test "a split that isn't a forecast has no such chart" {
-  expect split_sites([(8, 8), (2, 2)]).count(css(".time-chart")) == 0
+  expect split_new(sites_table([(8, 8), (2, 2)])).count(css(".time-chart")) == 0
 }

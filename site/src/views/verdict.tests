@@ -1,12 +1,12 @@
 import test_tabs { BrowserTab, css }
-import ../steps { begin, click_all, question, split_sites, verdict }
+import ../steps { begin, click_all, download_reasoning, question, sites_table, split_new, verdict }
 
 with test_tabs
 
 fn warnings(tab: BrowserTab) -> List<Text> { tab.texts(css(".caution h3")) }
 
 test "a balanced split of many groups needs no warning" {
-  tab = split_sites(List.filled(25, (2, 1)))
+  tab = split_new(sites_table(List.filled(25, (2, 1))))
   expect verdict(tab) == [
     "A balanced split is possible",
     "It tests on 20% of the rows that it keeps, and on a fair share of each label.",
@@ -16,7 +16,7 @@ test "a balanced split of many groups needs no warning" {
 }
 
 test "groups that are too large are named as the obstacle" {
-  tab = split_sites([(15, 15), (10, 10)])
+  tab = split_new(sites_table([(15, 15), (10, 10)]))
   expect verdict(tab) == [
     "No balanced split is possible",
     "A test of about 20% needs from 7 to 13 rows, and no set of whole groups adds up to that. The closest one found still keeps linked rows together, and tests on 40% of the rows that it keeps.",
@@ -25,12 +25,12 @@ test "groups that are too large are named as the obstacle" {
 }
 
 test "an outcome that's all in one group is named as the obstacle" {
-  tab = split_sites([(10, 6), (5, 0), (4, 0)])
+  tab = split_new(sites_table([(10, 6), (5, 0), (4, 0)]))
   expect verdict(tab)[1].starts_with("All 6 rows with the outcome “ill” are in one group")
 }
 
 test "it says so if the size and each outcome could be balanced alone, but not together" {
-  tab = split_sites([(24, 0), (60, 2), (50, 8)])
+  tab = split_new(sites_table([(24, 0), (60, 2), (50, 8)]))
   expect verdict(tab)[0] == "No balanced split is possible"
   expect verdict(tab)[1].starts_with(
     "Every set of whole groups was tried, and none has both the right size and a fair share of each outcome."
@@ -41,31 +41,31 @@ test "an outcome needs half of the asked share in the test, rounded down" {
   (share, least) = each((10, 5), (15, 7), (20, 10))
   (at_b, title) =
     each((least - 1, "No balanced split is possible"), (least, "A balanced split is possible"))
-  tab = split_sites([(0, 100 - at_b), (0, at_b)] + List.filled(90, (10, 0)), share: share)
+  tab = split_new(
+    sites_table([(0, 100 - at_b), (0, at_b)] + List.filled(90, (10, 0))),
+    share: share,
+  )
   expect verdict(tab)[0] == title
   expect tab.texts(css(".balance td")).has("ill unbalanced") == (at_b < least)
 }
 
 test "one site can't be split for use at another" {
-  tab = split_sites([(5, 5)])
+  tab = split_new(sites_table([(5, 5)]))
   expect verdict(tab)[0] == "This table can’t be split without a leak"
   expect warnings(tab) == ["One group swallows nearly everything"]
   expect tab.count(css(".totals")) == 0 and tab.count(css(".dot.unsplit")) == 10
 }
 
 test "the warning about one group says how many rows are outside it, even under a balanced verdict" {
-  tab = split_sites([(4, 4), (1, 1)])
+  tab = split_new(sites_table([(4, 4), (1, 1)]))
   expect verdict(tab)[0] == "A balanced split is possible"
   expect tab.texts(css(".giant p"))[0]
     == "8 rows, or 80% of the usable rows, are tied together by their site. They can’t be parted, and 2 usable rows are outside that group."
 }
 
 test "a giant group gets a warning, which says what would break it up and leads back there" {
-  tab = begin("site,device,y\na,1,0\na,2,1\nb,2,0\nb,3,1\nc,3,0\nc,4,1\nd,4,0\nd,4,1\nd,5,1\ne,6,0")
-  click_all(tab, [
-    "To judge new cases", "Continue", "Yes, a new one", "Yes, a new one", "Look for twins",
-    "Split the rows",
-  ])
+  text = "site,device,y\na,1,0\na,2,1\nb,2,0\nb,3,1\nc,3,0\nc,4,1\nd,4,0\nd,4,1\nd,5,1\ne,6,0"
+  tab = split_new(text, answers: ["Yes, a new one", "Yes, a new one"])
   expect tab.has_text(
     css(".giant"),
     "9 rows, or 90% of the usable rows, are chained together by site and device.",
@@ -81,9 +81,8 @@ test "a giant group gets a warning, which says what would break it up and leads 
 }
 
 test "a giant group of twins gets the same warning, which leads back to their question" {
-  tab = begin("x,label\n{"1.5,ill\n".repeat(8)}2.5,well\n3.5,well")
-  click_all(tab, ["To judge new cases", "Continue", "None of these", "Look for twins"])
-  click_all(tab, ["Keep them together", "Split the rows"])
+  text = "x,label\n{"1.5,ill\n".repeat(8)}2.5,well\n3.5,well"
+  tab = split_new(text, answers: ["None of these"], twins: "Keep them together")
   expect tab.has_text(css(".giant"), "8 rows, or 80% of the usable rows, are twins.")
   expect tab.texts(css(".way-out")) == [
     "Without linking by twins, the usable rows would form 10 groups, the largest with 10% of them. Revisit twins",
@@ -123,9 +122,9 @@ test "rows with no outcome don't hide a group that holds 80% of the usable ones"
   expect tab.texts(css(".overview p.warning")) == [
     "The largest has {from_a} rows, or {from_a * 5}% of the table. A group is never parted. One holds {from_a}0% of the usable rows.",
   ]
-  click_all(tab, ["Split the rows", "Download the reasoning"])
+  tab.click("Split the rows")
   said = "{from_a} rows, or {from_a}0% of the usable rows, are tied together by their"
-  expect tab.has_text(css(".giant"), said) and tab.downloads()[0].text().contains(said)
+  expect tab.has_text(css(".giant"), said) and download_reasoning(tab).contains(said)
   expect tab.texts(css(".way-out")) == [
     "Without linking by site, the usable rows would form 10 groups, the largest with 10% of them. Revisit site",
   ]
@@ -153,7 +152,7 @@ test "with fewer than two usable rows, there's no warning about their group" {
 }
 
 test "an answer that raises a new question takes the advice away until that's answered too" {
-  tab = split_sites([(8, 8), (2, 2)])
+  tab = split_new(sites_table([(8, 8), (2, 2)]))
   click_all(tab, ["Change Use", "To forecast"])
   expect verdict(tab).is_empty() and question(tab) == "How far ahead will it forecast?"
 }
