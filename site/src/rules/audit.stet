@@ -7,7 +7,7 @@ import ./dataset { Dataset }
 import ./facts { Forecast }
 import ./interview { suspects }
 import ./pairs { Pair, linking_pairs }
-import ./split { Fate, rows_fated, times_of }
+import ./split { Fate, times_of }
 
 // What she'd get by shuffling the usable rows and ignoring every link.
 pub fn random_fates(advice: Advice) -> List<Fate> {
@@ -24,8 +24,16 @@ pub fn random_fates(advice: Advice) -> List<Fate> {
 
 // How many test rows have a code that some training row has too.
 pub fn overlap(fates: [Fate], codes: [Size?]) -> Int {
-  trained = Set.of(rows_fated(:train, fates).filter_map(row => codes[row]))
-  rows_fated(:test, fates).count(row => codes[row] is some(code) and trained.has(code))
+  var trained = Set<Size>(), count = 0
+  for row, code in codes {
+    if fates[row] is :train and code is some(known) { trained.add(known) }
+  }
+
+  for row, code in codes {
+    if fates[row] is :test and code is some(known) and trained.has(known) { count += 1 }
+  }
+
+  count
 }
 
 // How many test rows have a value in one of these columns that some training row has in any of

@@ -1,16 +1,24 @@
 // Numbers the distinct values of a column, so that the rest of the page can compare small codes.
 
+// Whether a list with a place for each row would also have one for each code.
+pub spec fn are_small(codes: [Size?]) -> Bool {
+  every code in codes {
+    if code is some(at) { at < codes.size }
+  }
+}
+
 // Rows have the same code exactly when they have the same key, and a row with no key has no code.
 pub fn encode(keys: [Text?]) -> List<Size?> {
   claim result.size == keys.size
   claim every row, key in keys { (result[row] is none) == (key is none) }
+  claim are_small(result)
   claim every a, key in keys {
     every b, other in keys { (result[a] == result[b]) == (key == other) }
   }
 
   var known = Map<Text, Size>(), codes = List<Size?>()
   for row, maybe_key in keys {
-    invariant codes.size == row
+    invariant codes.size == row and known.size <= row
     invariant every _, code in known { code < known.size }
     invariant every a, code in known {
       every b, other in known {

@@ -1,6 +1,6 @@
 // Reads pasted text into columns, and finds the rows that are copies of each other.
 import csv
-import ./coding { encode, has_repeat, tally }
+import ./coding { are_small, encode, has_repeat, tally }
 import ./column { Column, time_of_day_key }
 
 pub const max_rows = 50_000
@@ -47,6 +47,7 @@ pub type Dataset {
   pub readonly twin_codes: List<Size?>,
 }
   claim @copy_codes.size == @is_ragged.size and @twin_codes.size == @is_ragged.size
+  claim are_small(@copy_codes) and are_small(@twin_codes)
   claim every column in @columns { column.cells.size == @is_ragged.size }
 
 pub fn Dataset.row_count(self) -> Size { @is_ragged.size }

@@ -17,8 +17,9 @@ pub data Forecast { times: List<Time?>, gap: Gap }
 // Even with no gap, a training row has to come strictly before a test row.
 pub fn Forecast.least_lead(self) -> Int { max(@gap, 1) }
 
-// Whether a row at `time` comes a whole gap before `start`, and so could be learned from.
-pub fn Forecast.is_gap_before(self, time: Time, start: Time) -> Bool {
+// Whether a row at `time` comes a whole gap before `start`, and so could be learned from. It's
+// inline because the search asks this of every row, at every cutoff.
+pub inline fn Forecast.is_gap_before(self, time: Time, start: Time) -> Bool {
   claim result == (time < start and start - time >= @gap)
 
   time <= start - @least_lead()
@@ -84,14 +85,9 @@ pub fn Facts.usability(self) -> List<Bool> {
 
 pub fn Facts.is_named(self, row: Size) -> Bool { @named.get(row) == true }
 
-// Whether a row is usable, and in a forecast isn't before the cutoff.
-pub fn Facts.can_test(self, row: Size, cutoff: Time) -> Bool {
-  @is_usable(row) and (@time_of(row) else cutoff) >= cutoff
-}
-
-// Whether her choice means that a row has to be tested.
+// Whether a row has to be tested: it's named, usable, and in a forecast not before the cutoff.
 pub fn Facts.is_due(self, row: Size, cutoff: Time) -> Bool {
-  @is_named(row) and @can_test(row, cutoff)
+  @is_named(row) and @is_usable(row) and (@time_of(row) else cutoff) >= cutoff
 }
 
 // Whether her choice holds a group in the test. A named row that's dropped holds none.

@@ -1,6 +1,7 @@
 // Her answers about blanks and about twins. Each is kept with the rows that it was about, and only
 // gives its choice while there are no others, so she's asked again if there are. It isn't forgotten
 // then, since she may undo what brought them.
+import ./coding { are_small }
 import ./dataset { Dataset }
 
 // What to do with a row that's blank in a column that links rows.
@@ -84,20 +85,27 @@ pub fn TwinsAnswer.choice_for(self, dataset: Dataset) -> Bool? {
 }
 
 fn TwinsAnswer.covers(self, codes: [Size?]) -> Bool {
+  proved require are_small(codes)
   claim result == @knows_twins(codes)
 
-  var first_rows = Map<Size, Size>()
+  var first_rows = List<Size?>.filled(codes.size, none)
   for row, maybe_code in codes {
-    invariant every code, first in first_rows { first < row and codes[first] == code }
+    invariant every code, found in first_rows {
+      if found is some(first) { first < row and codes[first] == code }
+    }
+
     invariant every done in 0..row {
       if codes[done] is some(code) {
-        first_rows.get(code) is some(first) and (first == done or @was_about(first, done))
+        first_rows.get(code) is some(some(first)) and (first == done or @was_about(first, done))
       }
     }
 
     code = maybe_code else continue
-    first = first_rows.get_or_insert(code, row)
-    if first != row and not @was_about(first, row) { return false }
+    if first_rows[code] is some(first) {
+      if not @was_about(first, row) { return false }
+    } else {
+      first_rows[code] = row
+    }
   }
 
   true

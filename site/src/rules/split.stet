@@ -168,8 +168,8 @@ pub fn Proposal.tightened(self, facts: Facts) -> Proposal {
       }
     }
 
-    if facts.can_test(row, @cutoff) and (@test_groups.has(group) or held.has(group)) {
-      time = facts.time_of(row) else @cutoff
+    time = facts.time_of(row) else @cutoff
+    if facts.is_usable(row) and time >= @cutoff and (@test_groups.has(group) or held.has(group)) {
       test_groups.add(group)
       start = min(time, start else time)
     }
